@@ -1,0 +1,104 @@
+// Exact decimals, as they're read and printed. In between, the program counts in whole units of a
+// Scale, so that no float ever decides which side of an edge a value is on.
+import big { Integer }
+
+// The most digits on either side of the point. That's room for any 64-bit float written out in
+// its shortest form, and it keeps a short cell such as 1e999999999 from filling the memory.
+pub const max_digits = 400
+
+// A Scale has this many more places than the data, for edges that fall between recorded values.
+pub const spare_places = 3
+
+// The decimal `digits` × 10^`exponent`. `digits` has no trailing zeros, so `==` compares values.
+pub type Number { digits: Integer, exponent: Int }
+
+pub type ParseError = not_a_number | too_long
+
+fn split_sign(text: Str) -> (Bool, Str) {
+  if text.strip_prefix("-") is some(rest) { (true, rest) } else { (false, text.trim_prefix("+")) }
+}
+
+fn is_digits(text: Str) -> Bool {
+  not text.is_empty() and text.bytes.all(byte => byte.is_digit())
+}
+
+fn parse_exponent(text: Str) -> i32 {
+  if not is_digits(split_sign(text).1) { fail ParseError.not_a_number }
+  exponent = text.to_int() else fail ParseError.too_long
+  i32.of(exponent) else fail ParseError.too_long
+}
+
+// Returns the digits without the zeros at either end, and how many zeros came after them.
+fn trim_zeros(digits: Str) -> (Str, Int) {
+  last = digits.bytes.find_last_where(byte => byte != '0') else return ("0", 0)
+  (digits.trim_chars("0"), digits.size - 1 - last)
+}
+
+// Reads a decimal such as 12, -0.50, .5 or 1.2e-3.
+pub fn parse(text: Str) -> Number {
+  (is_negative, unsigned) = split_sign(text)
+  (mantissa, power) = unsigned.cut(if unsigned.has('E') { 'E' } else { 'e' })
+  (whole, after_point) = mantissa.cut('.')
+  fraction = after_point else ""
+  written = "{whole}{fraction}"
+  if not is_digits(written) { fail ParseError.not_a_number }
+
+  shift = if power is some(given) { parse_exponent(given) } else { 0 }
+  (significant, zeros) = trim_zeros(written)
+  exponent = if significant == "0" { 0 } else { Int(shift) + zeros - fraction.size }
+  if -exponent > max_digits or significant.size + exponent > max_digits { fail ParseError.too_long }
+
+  magnitude = big.Nat.parse_decimal(significant) else panic("the digits were checked")
+  Number { digits: Integer.from_sign_and_magnitude(is_negative, magnitude), exponent }
+}
+
+// Writes `digits` × 10^`exponent` exactly, with an exponent only if it saves a long run of zeros.
+fn spell(digits: Integer, exponent: Int) -> Text {
+  if digits.is_zero() { return "0" }
+  sign = if digits.negative { "-" } else { "" }
+  written = digits.magnitude.decimal()
+  (significant, zeros) = trim_zeros(written)
+  whole_digits = significant.size + zeros + exponent
+  if whole_digits < -8 or whole_digits - significant.size > 12 {
+    "{sign}{with_point(significant, 1)}e{whole_digits - 1}"
+  } else {
+    "{sign}{with_point(significant, whole_digits)}"
+  }
+}
+
+fn with_point(digits: Str, whole_digits: Int) -> Text {
+  if whole_digits <= 0 { return "0.{"0".repeat(-whole_digits)}{digits}" }
+  if whole_digits >= digits.size { return digits.pad_end(whole_digits, '0') }
+  "{digits.first_bytes(whole_digits)}.{digits.last_bytes(digits.size - whole_digits)}"
+}
+
+pub Number is Shown, FromText {
+  misfit = "must be a decimal, such as 0 or -2.5"
+
+  fn text(self) -> Text { spell(@digits, @exponent) }
+  fn read(text: Str) -> Number? {
+    some(parse(text)) catch _ { none }
+  }
+}
+
+pub fn Number.is_below(self, other: Number) -> Bool {
+  scale = Scale {}.holding(self).holding(other)
+  scale.units(self).compare(scale.units(other)) < 0
+}
+
+pub fn power_of_ten(exponent: Size) -> Integer { Integer.from_int(10).pow(exponent) }
+
+// A unit of 10^-`places`.
+pub data Scale { places: Size = spare_places }
+
+// Returns a scale that's fine enough for `number` too.
+pub fn Scale.holding(self, number: Number) -> Scale {
+  Scale { places: max(@places, spare_places - number.exponent) }
+}
+
+// The scale has to be one that's `holding` the number.
+pub fn Scale.units(self, number: Number) -> Integer {
+  number.digits.mul(power_of_ten(@places + number.exponent))
+}
+
+pub fn Scale.show(self, units: Integer) -> Text { spell(units, -@places) }
