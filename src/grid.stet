@@ -1,0 +1,23 @@
+// Evenly spaced points, such as the values that rounding can produce.
+import big { Integer }
+
+// The points `origin` + k × `step`, where `origin` is the lowest that isn't negative.
+pub type Grid { pub readonly step: Integer, pub readonly origin: Integer }
+
+pub fn Grid.new(step: Integer, through: Integer = Integer.from_int(0)) -> Grid {
+  require step.sign() > 0
+
+  Grid { step, origin: divide(through, step).remainder }
+}
+
+// Returns the k of the nearest point at or below `value`.
+pub fn Grid.index_of(self, value: Integer) -> Integer { divide(value.sub(@origin), @step).quotient }
+
+pub fn Grid.point(self, index: Integer) -> Integer { @origin.add(index.mul(@step)) }
+pub fn Grid.round_down(self, value: Integer) -> Integer { @point(@index_of(value)) }
+pub fn Grid.round(self, value: Integer) -> Integer { @round_down(value.add(@step.shr(1))) }
+pub fn Grid.has(self, value: Integer) -> Bool { divide(value, @step).remainder == @origin }
+
+fn divide(value: Integer, step: Integer) -> big.Division {
+  value.div_rem_floor(step) else panic("a grid's step is positive")
+}
