@@ -102,3 +102,8 @@ pub fn Scale.units(self, number: Number) -> Integer {
 }
 
 pub fn Scale.show(self, units: Integer) -> Text { spell(units, -@places) }
+
+// Returns `part` / `whole`, for statistics and drawing. It has to be within a float's range.
+pub fn ratio(part: Integer, whole: Integer) -> F64 {
+  part.divide_to_float(whole) else panic("a ratio is taken between lengths of a similar size")
+}

@@ -1,0 +1,106 @@
+// Lays out bins at several multiples of the rounding step, and scores each against the data.
+import big { Integer }
+import ./bins { Histogram, Layout }
+import ./grid { Grid }
+import ./number
+
+// Each of these, times a power of ten, is a number of steps that a bin may span.
+const round_multiples = [1, 2, 3, 4, 5]
+
+const fewest_bins = 5
+
+// From this many steps in a bin, half a step is too small to see, and round edges read better.
+const fine_steps_per_bin = 100
+
+// Bins start at the lowest value, in place of a round one, if that scores this much better.
+const clear_gain = 3.0
+
+// `values` is sorted, and leaves out the far outliers.
+pub data Sample { values: [Integer], grid: Grid, min: Integer?, max: Integer? }
+
+fn Sample.lowest(self) -> Integer { @values[0] }
+fn Sample.highest(self) -> Integer { @values[@values.size - 1] }
+
+pub data Candidate { histogram: Histogram, score: F64 }
+
+fn most_bins(rows: Size) -> Int { (2 * rows.isqrt()).clamp(12, 100) }
+
+// A recorded 10 stands for all that rounds to 10, so an edge belongs halfway between two steps.
+pub fn has_halfway_edges(steps_per_bin: Integer) -> Bool {
+  steps_per_bin.to_int() is some(steps) and steps < fine_steps_per_bin
+}
+
+// Returns bins that cover the sample, one of which has `first` as its lowest point of the grid.
+// Returns none if that takes too many bins.
+fn Sample.cover(self, steps_per_bin: Integer, first: Integer) -> Layout? {
+  claim if result is some(layout) { layout.step == @grid.step }
+
+  edge = if has_halfway_edges(steps_per_bin) { first.sub(@grid.step.shr(1)) } else { first }
+  edges = Grid(@grid.step.mul(steps_per_bin), through: edge)
+  last_bin = try edges.index_of(@highest()).sub(edges.index_of(@lowest())).to_int()
+  if last_bin >= most_bins(@values.size) { return none }
+  Layout(@grid.step, steps_per_bin, edges.round_down(@lowest()), last_bin + 1)
+}
+
+// A bin that straddles a limit would be a false dip. If `layout` has one, this returns the point to
+// start a bin at instead.
+fn Sample.start_for_limits(self, layout: Layout) -> Integer? {
+  if @min is some(limit) and limit.compare(layout.start()) >= 0 {
+    return @grid.round_down(limit.sub_int(1)).add(@grid.step)
+  }
+
+  limit = try @max
+  if limit.compare(layout.end()) > 0 { return none }
+  last = @grid.round_down(limit)
+  needs_room = has_halfway_edges(layout.steps_per_bin) or @highest().compare(last) >= 0
+  if needs_room { last.add(@grid.step) } else { last }
+}
+
+// Birgé and Rozenholc's penalized log-likelihood (2006), up to a constant. Higher is better.
+fn Sample.score(self, layout: Layout) -> Candidate {
+  claim result.histogram.layout == layout
+
+  histogram = bins.count(layout, @values)
+  width = number.ratio(layout.width, @highest().sub(@lowest()).add(@grid.step))
+  var fit = 0.0
+  for count in histogram.counts() {
+    if count > 0 { fit += F64(count) * (F64(count) / width).ln() }
+  }
+
+  bin_count = F64(layout.bin_count())
+  Candidate { histogram, score: fit - (bin_count - 1.0 + bin_count.ln().pow(2.5)) }
+}
+
+fn Sample.candidate(self, steps_per_bin: Integer) -> Candidate? {
+  claim if result is some(found) { found.histogram.layout.step == @grid.step }
+
+  layout = try @cover(steps_per_bin, @grid.origin)
+  if @start_for_limits(layout) is some(first) { return @score(try @cover(steps_per_bin, first)) }
+
+  // Data such as 1 to 100 has limits that nobody stated.
+  round = @score(layout)
+  if has_halfway_edges(steps_per_bin)
+      and @cover(steps_per_bin, @grid.round(@lowest())) is some(moved) {
+    snug = @score(moved)
+    if snug.score > round.score + clear_gain { return snug }
+  }
+
+  round
+}
+
+// Returns at least one candidate, with the narrowest bins first.
+pub fn Sample.candidates(self) -> List<Candidate> {
+  claim result.size >= 1
+  claim every found in result { found.histogram.layout.step == @grid.step }
+
+  var found = List<Candidate>(), decade = Integer.from_int(1)
+  loop {
+    for multiple in round_multiples {
+      next = @candidate(decade.mul_int(multiple)) else continue
+      if not found.is_empty() and next.histogram.layout.bin_count() < fewest_bins { return found }
+      found.push(next)
+    }
+
+    decade = decade.mul_int(10)
+  }
+}
