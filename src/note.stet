@@ -1,0 +1,89 @@
+// The sentences that explain a histogram.
+import ./analysis { Analysis }
+import ./column { Column }
+import ./widths
+
+pub fn sentences(source: Column, found: Analysis) -> List<Text> {
+  var all: List<Text> = [on_rounding(source, found), on_width(source, found), on_edges(found)]
+  all.append(on_limits(source, found))
+  all.append(on_overflow(source, found))
+  all.append(column.describe_skipped(source.skipped))
+  all
+}
+
+pub fn totals(found: Analysis) -> Text {
+  histogram = found.histogram
+  rows = histogram.slots.sum().with_noun("valid row")
+  bins = histogram.layout.bin_count().with_noun("bin")
+  overflow = histogram.below() + histogram.above()
+  if overflow == 0 { return "{rows} in {bins}" }
+  "{rows}: {histogram.counts().sum().with_commas()} in {bins}, {overflow.with_commas()} in overflow"
+}
+
+fn on_rounding(source: Column, found: Analysis) -> Text {
+  grid = found.rounding.grid
+  step = source.scale.show(grid.step)
+  match found.rounding.evidence {
+    :single_value => "One value can't show a rounding step, so its last digit's is used: {step}."
+    :counted(rows) => {
+      share = if rows == found.inlier_rows { "all" } else { "{rows.with_commas()} of" }
+      offset = if grid.origin.is_zero() { "" } else { ", plus {source.scale.show(grid.origin)}" }
+      aside = if found.inlier_rows < source.values.size { " (far outliers aside)" } else { "" }
+      "The rounding step is {step}: {share} {found.inlier_rows.with_commas()} values{aside} "
+        + "are multiples of it{offset}."
+    }
+  }
+}
+
+fn on_width(source: Column, found: Analysis) -> Text {
+  layout = found.histogram.layout
+  steps = layout.steps_per_bin
+  size = if steps.to_int() is some(few) { few.with_noun("step") } else { "{steps} steps" }
+  reason = if found.candidates.size == 1 {
+    "Any wider would leave too few bins."
+  } else {
+    "Of the {found.candidates.size} widths compared, this one best balances detail against noise."
+  }
+
+  "Bins are {source.scale.show(layout.width)} wide, exactly {size}, "
+    + "so each has room for equally many rounded values. {reason}"
+}
+
+fn on_edges(found: Analysis) -> Text {
+  if widths.has_halfway_edges(found.histogram.layout.steps_per_bin) {
+    "Edges lie halfway between steps, and a value on an edge goes in the bin above."
+  } else {
+    "A value on an edge goes in the bin above."
+  }
+}
+
+fn on_limits(source: Column, found: Analysis) -> List<Text> {
+  layout = found.histogram.layout
+  var said = List<Text>()
+  if source.min is some(limit) and limit.compare(layout.start()) > 0 {
+    said.push(
+      "The limit at {source.scale.show(limit)} cuts the first bin short, so it may look low."
+    )
+  }
+
+  if source.max is some(limit) and limit.compare(layout.end()) < 0 {
+    said.push(
+      "The limit at {source.scale.show(limit)} cuts the last bin short, so it may look low."
+    )
+  }
+
+  said
+}
+
+fn on_overflow(source: Column, found: Analysis) -> List<Text> {
+  sides = [
+    ("lower", source.values.first_items(found.histogram.below())),
+    ("upper", source.values.last_items(found.histogram.above())),
+  ]
+  sides.filter_map(((side, values)) => {
+    low = source.scale.show(try values.first())
+    high = source.scale.show(try values.last())
+    place = if low == high { "at {low}" } else { "from {low} to {high}" }
+    some("The {side} overflow bin has {values.size.with_noun("far outlier")}, {place}.")
+  })
+}
