@@ -1,4 +1,6 @@
 // Infers how the values were rounded.
+part heaps
+
 import big { Integer }
 import ./grid { Grid }
 
@@ -51,5 +53,6 @@ pub fn detect(sorted: [Integer], one: Integer) -> Rounding {
     return Rounding { grid: last_digit_grid(only.value, one), evidence: :single_value }
   }
 
-  Rounding { grid: exact_grid(levels), evidence: :counted(sorted.size) }
+  heaped = heaped_grid(sorted, exact_grid(levels))
+  Rounding { grid: heaped, evidence: :counted(sorted.count(value => heaped.has(value))) }
 }

@@ -27,3 +27,31 @@ test "the step of a rounded sample is found" (seed: u16) {
   step = each(0.01, 0.125, 1.0, 2.0, 5.0, 15.0)
   expect detected(samples.bell(150, 4.0 * step, step, seed)) == "{step}"
 }
+
+test "a few precise values don't hide the step" {
+  step = each(0.25, 2.0, 2.54, 5.0, 7.0, 15.0)
+  text = samples.bell(200, 3.0 * step, step, each(0..5))
+  expect detected("{text}100.137 99.9") == "{step}"
+}
+
+test "nor do they hide a grid that misses zero" {
+  expect detected("{"2.5 7.5 12.5 17.5 ".repeat(20)}9.1") == "5 from 2.5"
+}
+
+test "a step that a third of the values were rounded to is found" {
+  (fine, coarse) = each((1.0, 5.0), (2.0, 10.0), (0.1, 1.0))
+  text = samples.lines(1500, each(0..3), (edit rng) => {
+    step = if rng.below(3) == 0 { coarse } else { fine }
+    samples.rounded(200.0 + 4.0 * coarse * rng.normal(), step)
+  })
+
+  expect detected(text) == "{coarse}"
+}
+
+test "real peaks aren't taken for rounding" {
+  ratings = "0 1 2 3 4 5 6 7 8 9 10 "
+  expect detected(ratings.repeat(900)) == "1"
+  expect detected("{ratings}0 5 10 ".repeat(100)) == "1"
+  expect detected(samples.bell(5000, 0.6, 1.0)) == "1"
+  expect detected("{"0 200 ".repeat(500)}{samples.bell(500, 30.0, 1.0)}") == "1"
+}

@@ -1,0 +1,72 @@
+// Finds a step that only some of the values were rounded to. One reading of 12.3 among multiples of
+// 5 makes the exact step 0.1, but the others would still make a comb.
+part of rounding
+
+// A step grows by one prime at a time, because multiples of 5 would pass for heaps at the tens if
+// they were compared with whole numbers. 3 is for quarter hours, 7 for weeks and 127 for 2.54 cm.
+const step_factors = [5, 2, 3, 7, 127]
+
+// This many rows can show the faintest heaps that matter, which hold this share of the rows.
+const enough_rows = 10_000
+const faintest_share = 0.05
+
+// Heaps have to be less likely than e^-7, about 1 in 1,000, to come by chance.
+const least_surprise = 7.0
+
+// Fewer heaps than this may be real peaks, unless they hold nearly all of the rows.
+const fewest_heaps = 6
+
+fn is_nearly_all(rows: Int, total: Int) -> Bool { 10 * rows >= 9 * total }
+
+fn rows_in(levels: [Level]) -> Int { levels.sum(level => level.rows) }
+
+// Chernoff's bound: so many hits come by chance with a probability under e^-surprise.
+fn surprise(hits: Int, misses: Int, chance: F64) -> F64 {
+  tries = F64(hits + misses)
+  [(hits, chance), (misses, 1.0 - chance)].sum(((seen, share)) => {
+    if seen == 0 { 0.0 } else { F64(seen) * (F64(seen) / (tries * share)).ln() }
+  })
+}
+
+// `coarser` has one in every `factor` points of the grid that `levels` lie on. `all_rows` also
+// counts the rows that aren't on that grid.
+fn are_heaped(levels: [Level], coarser: Grid, factor: Int, all_rows: Int) -> Bool {
+  heaps =
+    levels.filter_map(level => if coarser.has(level.value) { level.rows } else { none }).sorted()
+  [.., third, second, tallest] = heaps else return false
+
+  // A spike or two, as at 0 and 100%, isn't rounding. Leaving out the tallest heap altogether also
+  // allows for a range such as 0 to 10, which has more even values than odd ones.
+  spikes = tallest + second - third
+  hits = heaps.sum() - spikes
+  misses = rows_in(levels) - heaps.sum()
+  excess = F64(hits) - F64(misses) / F64(factor - 1)
+  excess >= faintest_share * F64(all_rows - spikes)
+    and surprise(hits, misses, 1.0 / F64(factor)) >= least_surprise
+    and (heaps.size >= fewest_heaps or is_nearly_all(hits, all_rows - spikes))
+}
+
+fn next_coarser(levels: [Level], current: Grid, all_rows: Int) -> Grid? {
+  commonest = try levels.max_by(level => level.rows)
+  anchors = [current.origin, commonest.value]
+  for factor in step_factors {
+    for anchor in anchors {
+      coarser = Grid(current.step.mul_int(factor), through: anchor)
+      if are_heaped(levels, coarser, factor, all_rows) { return coarser }
+    }
+  }
+
+  none
+}
+
+// Returns the coarsest part of `exact` that the values heap up on, which may be all of it.
+fn heaped_grid(sorted: [Integer], exact: Grid) -> Grid {
+  thinned = sorted.chunks(sorted.size.ceil_div(enough_rows)).map(chunk => chunk[0])
+  var levels = levels_of(thinned), current = exact
+  while next_coarser(levels, current, thinned.size) is some(coarser) {
+    levels.retain(level => coarser.has(level.value))
+    current = coarser
+  }
+
+  current
+}
