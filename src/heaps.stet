@@ -6,8 +6,7 @@ part of rounding
 // they were compared with whole numbers. 3 is for quarter hours, 7 for weeks and 127 for 2.54 cm.
 const step_factors = [5, 2, 3, 7, 127]
 
-// This many rows can show the faintest heaps that matter, which hold this share of the rows.
-const enough_rows = 10_000
+// Heaps matter if at least this share of the rows were rounded to them.
 const faintest_share = 0.05
 
 // Heaps have to be less likely than e^-7, about 1 in 1,000, to come by chance.
@@ -15,8 +14,6 @@ const least_surprise = 7.0
 
 // Fewer heaps than this may be real peaks, unless they hold nearly all of the rows.
 const fewest_heaps = 6
-
-fn is_nearly_all(rows: Int, total: Int) -> Bool { 10 * rows >= 9 * total }
 
 fn rows_in(levels: [Level]) -> Int { levels.sum(level => level.rows) }
 
@@ -61,9 +58,9 @@ fn next_coarser(levels: [Level], current: Grid, all_rows: Int) -> Grid? {
 
 // Returns the coarsest part of `exact` that the values heap up on, which may be all of it.
 fn heaped_grid(sorted: [Integer], exact: Grid) -> Grid {
-  thinned = sorted.chunks(sorted.size.ceil_div(enough_rows)).map(chunk => chunk[0])
-  var levels = levels_of(thinned), current = exact
-  while next_coarser(levels, current, thinned.size) is some(coarser) {
+  sample = thinned(sorted)
+  var levels = levels_of(sample), current = exact
+  while next_coarser(levels, current, sample.size) is some(coarser) {
     levels.retain(level => coarser.has(level.value))
     current = coarser
   }

@@ -30,8 +30,9 @@ fn on_rounding(source: Column, found: Analysis) -> Text {
       offset = if grid.origin.is_zero() { "" } else { ", plus {source.scale.show(grid.origin)}" }
       aside = if found.inlier_rows < source.values.size { " (far outliers aside)" } else { "" }
       odds = if rows < found.inlier_rows { ", which is too many to be chance" } else { "" }
+      noise = if found.rounding.ignores_noise { " but for floating-point noise" } else { "" }
       "The rounding step is {step}: {share} {found.inlier_rows.with_commas()} values{aside} "
-        + "are multiples of it{offset}{odds}."
+        + "are multiples of it{noise}{offset}{odds}."
     }
   }
 }

@@ -1,5 +1,5 @@
 // Infers how the values were rounded.
-part heaps
+part heaps, noise
 
 import big { Integer }
 import ./grid { Grid }
@@ -8,36 +8,32 @@ pub type Evidence =
   | single_value  // The step is only the place of that value's last digit.
   | counted(rows_on_grid: Int)
 
-pub data Rounding { grid: Grid, evidence: Evidence }
+pub data Rounding { grid: Grid, evidence: Evidence, ignores_noise: Bool = false }
 
 // A value, and how many rows have it.
 data Level { value: Integer, rows: Int }
 
 fn levels_of(sorted: [Integer]) -> List<Level> {
-  var levels = List<Level>()
-  for value in sorted { add_rows(edit levels, value, 1) }
-  levels
+  sorted.chunks_by(value => value).map(run => Level { value: run[0], rows: run.size })
 }
 
-fn add_rows(edit levels: List<Level>, value: Integer, rows: Int) {
-  if levels.last() is some(last) and last.value == value {
-    levels[levels.size - 1].rows += rows
-  } else {
-    levels.push(Level { value, rows })
-  }
+// This many rows are enough to show any pattern that would be seen in a histogram.
+const enough_rows = 10_000
+
+fn thinned(sorted: [Integer]) -> List<Integer> {
+  sorted.chunks(sorted.size.ceil_div(enough_rows)).map(chunk => chunk[0])
 }
 
-// Returns the coarsest grid that holds `anchor` and all the levels, one of which must differ from
-// it.
-fn common_grid(levels: [Level], anchor: Integer) -> Grid {
+fn is_nearly_all(rows: Int, total: Int) -> Bool { 10 * rows >= 9 * total }
+
+// Returns the coarsest grid that holds all the values, which mustn't all be the same.
+fn exact_grid(sorted: [Integer]) -> Grid {
+  // Any two values are evenly spaced, so it takes three to show a grid that misses zero.
+  has_three = sorted.any(value => value != sorted[0] and value != sorted[sorted.size - 1])
+  anchor = if has_three { sorted[0] } else { Integer.from_int(0) }
   var step = big.Nat.zero()
-  for level in levels { step = step.gcd(level.value.sub(anchor).magnitude) }
+  for value in sorted { step = step.gcd(value.sub(anchor).magnitude) }
   Grid(step.to_integer(), through: anchor)
-}
-
-// Any two values are evenly spaced, so it takes three to show a grid that misses zero.
-fn exact_grid(levels: [Level]) -> Grid {
-  common_grid(levels, if levels.size >= 3 { levels[0].value } else { Integer.from_int(0) })
 }
 
 fn last_digit_grid(value: Integer, one: Integer) -> Grid {
@@ -46,13 +42,19 @@ fn last_digit_grid(value: Integer, one: Integer) -> Grid {
   Grid(step)
 }
 
+fn infer(sorted: [Integer], exact: Grid) -> Rounding {
+  heaped = heaped_grid(sorted, exact)
+  Rounding { grid: heaped, evidence: :counted(sorted.count(value => heaped.has(value))) }
+}
+
 // `one` is the number 1 in the values' units.
 pub fn detect(sorted: [Integer], one: Integer) -> Rounding {
-  levels = levels_of(sorted)
-  if levels is [only] {
-    return Rounding { grid: last_digit_grid(only.value, one), evidence: :single_value }
+  if sorted[0] == sorted[sorted.size - 1] {
+    return Rounding { grid: last_digit_grid(sorted[0], one), evidence: :single_value }
   }
 
-  heaped = heaped_grid(sorted, exact_grid(levels))
-  Rounding { grid: heaped, evidence: :counted(sorted.count(value => heaped.has(value))) }
+  exact = exact_grid(sorted)
+  place = noisy_place(sorted, exact, one) else return infer(sorted, exact)
+  cleaned = without_noise(sorted, place)
+  Rounding { ..infer(cleaned, exact_grid(cleaned)), ignores_noise: cleaned != sorted }
 }

@@ -55,3 +55,20 @@ test "real peaks aren't taken for rounding" {
   expect detected(samples.bell(5000, 0.6, 1.0)) == "1"
   expect detected("{"0 200 ".repeat(500)}{samples.bell(500, 30.0, 1.0)}") == "1"
 }
+
+test "the noise in differences of floats is ignored" {
+  text = samples.lines(300, 1, (edit rng) => {
+    "{F64(1000 + rng.below(30)) / 10.0 - F64(1000 + rng.below(30)) / 10.0}"
+  })
+
+  expect text.contains("99999") and detected(text) == "0.1"
+}
+
+test "so is the noise of 32-bit floats" {
+  expect detected("1013.2000122070312 1013.4000244140625 1013.7999877929688") == "0.2"
+}
+
+test "fine detail isn't noise" {
+  expect detected("1.0000001 1.0000002 1.0000004") == "0.0000001"
+  expect detected("1.001 2 3") == "0.001"
+}

@@ -1,0 +1,38 @@
+// Sees through the error that binary floats leave, as in 100.3 - 100.1 = 0.20000000000000284. Only
+// the detection of the step does so. Values are always counted as they were written.
+part of rounding
+
+// Noise is at most a thousandth of the place that a value was rounded to, and its digits run on
+// for at least five places after that one.
+const place_per_noise = 1000
+const steps_per_noisy_place = 100_000
+
+fn is_noisy_point(place: Grid, value: Integer) -> Bool {
+  value.sub(place.round(value)).abs().mul_int(place_per_noise).compare(place.step) <= 0
+}
+
+// Returns the first decimal place, from the ones down, at which nearly all values stop but for
+// noise.
+fn noisy_place(sorted: [Integer], exact: Grid, one: Integer) -> Grid? {
+  levels = levels_of(thinned(sorted))
+  range = sorted[sorted.size - 1].sub(sorted[0])
+  finest = exact.step.mul_int(steps_per_noisy_place)
+  var size = one
+  while size.compare(finest) >= 0 {
+    place = Grid(size)
+
+    // A place that's much larger than the range would take all the detail for noise.
+    if size.compare(range.mul_int(2)) <= 0
+        and is_nearly_all(levels.count(level => is_noisy_point(place, level.value)), levels.size) {
+      return place
+    }
+
+    size = size.div_rounded(Integer.from_int(10), :down) else panic("10 isn't 0")
+  }
+
+  none
+}
+
+fn without_noise(sorted: [Integer], place: Grid) -> List<Integer> {
+  sorted.map(value => if is_noisy_point(place, value) { place.round(value) } else { value })
+}
