@@ -27,7 +27,7 @@ fn noisy_place(sorted: [Integer], exact: Grid, one: Integer) -> Grid? {
       return place
     }
 
-    size = size.div_rounded(Integer.from_int(10), :down) else panic("10 isn't 0")
+    size = divided(size, 10)
   }
 
   none

@@ -25,6 +25,8 @@ fn on_rounding(source: Column, found: Analysis) -> Text {
   step = source.scale.show(grid.step)
   match found.rounding.evidence {
     :single_value => "One value can't show a rounding step, so its last digit's is used: {step}."
+    :converted => "The rounding step is close to {step}: the values are spaced that far apart, "
+      + "as if they were converted from another unit and rounded again."
     :counted(rows) => {
       share = if rows == found.inlier_rows { "all" } else { "{rows.with_commas()} of" }
       offset = if grid.origin.is_zero() { "" } else { ", plus {source.scale.show(grid.origin)}" }

@@ -107,3 +107,13 @@ pub fn Scale.show(self, units: Integer) -> Text { spell(units, -@places) }
 pub fn ratio(part: Integer, whole: Integer) -> F64 {
   part.divide_to_float(whole) else panic("a ratio is taken between lengths of a similar size")
 }
+
+// Returns `length` × `factor`, rounded down, for a factor that comes from statistics.
+pub fn scaled(length: Integer, factor: F64) -> Integer {
+  fixed_point = Integer.from_float(factor.ldexp(64)) else panic("the factor is finite")
+  length.mul(fixed_point).shr(64)
+}
+
+pub fn divided(length: Integer, parts: Int) -> Integer {
+  length.div_rounded(Integer.from_int(parts), :half_even) else panic("there's at least one part")
+}

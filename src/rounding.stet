@@ -1,12 +1,14 @@
 // Infers how the values were rounded.
-part heaps, noise
+part converted, heaps, noise
 
 import big { Integer }
 import ./grid { Grid }
+import ./number { divided }
 
 pub type Evidence =
   | single_value  // The step is only the place of that value's last digit.
   | counted(rows_on_grid: Int)
+  | converted  // Every value is near the grid, as after a change of units.
 
 pub data Rounding { grid: Grid, evidence: Evidence, ignores_noise: Bool = false }
 
@@ -44,7 +46,13 @@ fn last_digit_grid(value: Integer, one: Integer) -> Grid {
 
 fn infer(sorted: [Integer], exact: Grid) -> Rounding {
   heaped = heaped_grid(sorted, exact)
-  Rounding { grid: heaped, evidence: :counted(sorted.count(value => heaped.has(value))) }
+  rows_on_grid = sorted.count(value => heaped.has(value))
+  is_settled = heaped != exact and is_nearly_all(rows_on_grid, sorted.size)
+  if not is_settled and converted_grid(sorted, exact) is some(near) {
+    return Rounding { grid: near, evidence: :converted }
+  }
+
+  Rounding { grid: heaped, evidence: :counted(rows_on_grid) }
 }
 
 // `one` is the number 1 in the values' units.

@@ -1,5 +1,4 @@
 import ./column
-import ./number
 import ./samples
 
 // Returns the step, and the origin if it isn't 0. Values are separated by spaces or line breaks.
@@ -71,4 +70,20 @@ test "so is the noise of 32-bit floats" {
 test "fine detail isn't noise" {
   expect detected("1.0000001 1.0000002 1.0000004") == "0.0000001"
   expect detected("1.001 2 3") == "0.001"
+}
+
+test "the step from before a change of units is found" {
+  // Inches as centimeters, °F as °C, °C as °F, and thirds.
+  (factor, places) = each((2.54, 1), (2.54, 0), (5.0 / 9.0, 1), (1.8, 0), (1.0 / 3.0, 15))
+  text = samples.lines(800, each(0..4), (edit rng) => {
+    ((68.0 + 5.0 * rng.normal()).round() * factor).to_fixed(places)
+  })
+
+  step = detected(text).cut(' ').0.to_float() else panic("a step is a number")
+  expect (step / factor).is_near(1.0, 0.005)
+}
+
+test "uneven values aren't taken for converted ones" {
+  expect detected("2 3 5 8 13 21 34 55 89 ".repeat(5)) == "1"
+  expect detected("1.0 2.2 2.9 4.1 4.8 6.3 7.0 7.7 9.2 ".repeat(3)) == "0.1"
 }

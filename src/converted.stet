@@ -1,0 +1,81 @@
+// Finds the step of values that were rounded, converted to another unit and rounded again. Whole
+// inches as centimeters go 152.4, 154.9, 157.5, so their exact step is 0.1, but their comb's is
+// 2.54.
+part of rounding
+
+// Fewer different values than this may be evenly spaced by chance.
+const fewest_converted_levels = 8
+
+const most_step_digits = 8
+
+// Returns the mean gap in the middle half of the levels, where none is likely to be missing.
+fn typical_gap(levels: [Level]) -> Integer {
+  middle = levels[levels.size / 4..levels.size - levels.size / 4]
+  span = middle[middle.size - 1].value.sub(middle[0].value)
+  divided(span, middle.size - 1)
+}
+
+// Numbers the levels from 0, by how many gaps each is above the first. Returns none if two of them
+// are too close to have different numbers, or too far apart to count the gaps between them.
+fn ranks_of(levels: [Level], gap: Integer) -> List<Int>? {
+  var ranks: List<Int> = [0]
+  for at in 1..levels.size {
+    gaps = try levels[at].value.sub(levels[at - 1].value).div_rounded(gap, :half_even)
+    if gaps.is_zero() { return none }
+    ranks.push(try gaps.add_int(ranks[at - 1]).to_int())
+  }
+
+  ranks
+}
+
+// Improves on `gap` by least squares.
+fn fitted_gap(levels: [Level], ranks: [Int], gap: Integer) -> Integer {
+  mean = ranks.sum(rank => F64(rank)) / F64(ranks.size)
+  var covariance = 0.0, variance = 0.0
+  for at, level in levels {
+    distance = F64(ranks[at]) - mean
+    covariance += distance * number.ratio(level.value.sub(levels[0].value), gap)
+    variance += distance * distance
+  }
+
+  number.scaled(gap, covariance / variance)
+}
+
+// Returns the grid with this step that runs through the levels, if they fit in a band that's
+// `tolerance` wide. Its origin is a point of `precision`.
+fn grid_near(
+  levels: [Level],
+  ranks: [Int],
+  step: Integer,
+  tolerance: Integer,
+  precision: Grid,
+) -> Grid? {
+  var offsets = List.filled_by(levels.size, at => levels[at].value.sub(step.mul_int(ranks[at])))
+  offsets.sort_with((a, b) => a.compare(b) < 0)
+  (low, high) = (offsets[0], offsets[offsets.size - 1])
+  if high.sub(low).compare(tolerance) > 0 { return none }
+  Grid(step, through: precision.round(low.add(high).shr(1)))
+}
+
+fn converted_grid(sorted: [Integer], exact: Grid) -> Grid? {
+  levels = levels_of(sorted)
+  if levels.size < fewest_converted_levels or sorted.size < 2 * levels.size { return none }
+
+  // With a gap of less than one and a half steps, the second rounding hides the first.
+  gap = typical_gap(levels)
+  if gap.mul_int(2).compare(exact.step.mul_int(3)) < 0 { return none }
+
+  ranks = try ranks_of(levels, gap)
+  estimate = fitted_gap(levels, ranks, gap)
+
+  // The second rounding spreads the values over one step. The rest allows for a short estimate.
+  tolerance = exact.step.add(divided(exact.step, 4)).add(divided(gap, 100))
+  length = estimate.decimal().size
+  for digits in 2..=min(length, most_step_digits) {
+    precision = Grid(number.power_of_ten(length - digits))
+    fitting = grid_near(levels, ranks, precision.round(estimate), tolerance, precision)
+    if fitting is not none { return fitting }
+  }
+
+  none
+}
