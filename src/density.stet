@@ -1,0 +1,89 @@
+// A Gaussian kernel density estimate, reflected at the stated limits. Positions are measured in
+// bins from the first edge, and heights in rows per bin, so the curve shares the axes of the bars.
+import big { Integer }
+import math
+import ./bins { Histogram, Layout }
+import ./column { Column }
+import ./number
+
+// A bin is never narrower than the rounding step, so at this deviation the rounding leaves a ripple
+// of under 0.2%. The usual rules shrink the kernel as rows are added, until it draws the comb.
+const bandwidth = 0.6
+
+// A kernel is too faint to see beyond this many bins.
+const reach = 3
+
+// The curve runs on for this many bins past an end that has no overflow.
+const margin = 1
+
+// Values that are close together share a kernel, so that long columns are quick.
+const pools_per_bin = 16.0
+
+const segments = 480
+
+pub fn position(layout: Layout, value: Integer) -> F64 {
+  number.ratio(value.sub(layout.start()), layout.width)
+}
+
+// Returns none if the value is too far away to change the curve.
+fn nearby_position(layout: Layout, value: Integer) -> F64? {
+  at = try value.sub(layout.start()).divide_to_float(layout.width)
+  if -F64(margin + reach) <= at <= F64(layout.bin_count() + margin + reach) { at } else { none }
+}
+
+// The positions that the picture shows, and those of any limits in or near them.
+pub data Window { low: F64, high: F64, floor: F64?, ceiling: F64? }
+
+pub fn Window.new(source: Column, histogram: Histogram) -> Window {
+  layout = histogram.layout
+  floor = if source.min is some(limit) { nearby_position(layout, limit) } else { none }
+  ceiling = if source.max is some(limit) { nearby_position(layout, limit) } else { none }
+  low = F64(if histogram.below() > 0 { 0 } else { -margin })
+  high = F64(layout.bin_count() + if histogram.above() > 0 { 0 } else { margin })
+  Window { low: max(low, floor else low), high: min(high, ceiling else high), floor, ceiling }
+}
+
+data Kernel { center: F64, rows: F64 }
+
+fn pooled(sorted: [Integer], layout: Layout) -> List<Kernel> {
+  positions = sorted.filter_map(value => nearby_position(layout, value))
+  positions.chunks_by(at => (at * pools_per_bin).floor()).map(pool => {
+    Kernel { center: math.sum(pool) / F64(pool.size), rows: F64(pool.size) }
+  })
+}
+
+// Returns `center` and its mirror images, which bring back what its kernel spills over the limits.
+fn Window.images(self, center: F64) -> List<F64> {
+  mirror = @floor else @ceiling else return [center]
+  pair = [center, 2.0 * mirror - center]
+  (some(low), some(high)) = (@floor, @ceiling) else return copy pair[..]
+
+  // Two mirrors face each other, so the pair repeats.
+  period = 2.0 * (high - low)
+  repeats = (F64(reach) / period + 1.0).to_int() else panic("two values lie between the limits")
+  var all = List<F64>()
+  for turn in -repeats..=repeats { all.append(pair.map(image => image + F64(turn) * period)) }
+  all
+}
+
+fn Kernel.height(self, at: F64) -> F64 {
+  distance = (at - @center) / bandwidth
+  @rows * (-0.5 * distance * distance).exp() / (bandwidth * math.tau.sqrt())
+}
+
+pub data Point { at: F64, height: F64 }
+
+// Returns evenly spaced points across the window, or no points if all the values are the same.
+pub fn curve(sorted: [Integer], layout: Layout, window: Window) -> List<Point> {
+  if sorted[0] == sorted[sorted.size - 1] { return [] }
+
+  kernels = pooled(sorted, layout).flat_map(kernel => {
+    window.images(kernel.center).map(center => Kernel { center, rows: kernel.rows })
+  })
+
+  List.filled_by(segments + 1, index => {
+    share = F64(index) / F64(segments)
+    at = window.low * (1.0 - share) + window.high * share
+    Point { at, height: kernels.sum(kernel => kernel.height(at)) }
+  })
+}
