@@ -6,6 +6,7 @@ import system
 import ./analysis
 import ./column { Column, Limits }
 import ./number { Number }
+import ./picture
 import ./report
 
 // Makes a histogram of a column of decimals, with bins that suit how they were rounded.
@@ -14,10 +15,20 @@ data Options {
   column: Text?,          // the column's heading, or its position from 1
   min: Number?,           // the lowest possible value, such as 0
   max: Number?,           // the highest possible value
+  title: Text?,           // the picture's title (default: the column's heading)
+  format: Format = :svg,  // a picture, or tables with exact edges
+  out: cli.File?,         // where to save it (default: standard output)
 } where are_in_order(min, max), "--min has to be below --max"
 
+type Format = svg | text
+
 Options is cli.Cli {
-  file as "FILE", column as "-c --column NAME", min as "--min X", max as "--max X"
+  file as "FILE",
+  column as "-c --column NAME",
+  min as "--min X",
+  max as "--max X",
+  format as "--format",
+  out as "-o --out FILE"
 }
 
 fn are_in_order(low: Number?, high: Number?) -> Bool {
@@ -48,12 +59,29 @@ fn read_column(options: Options) -> Column {
   }
 }
 
+fn refuse_to_overwrite_input(options: Options) {
+  (some(input), some(output)) = (options.file?.path(), options.out?.path()) else return
+  is_same = io.is_same_file(input, output) catch e {
+    fail Failure { trouble: :cannot_start, message: "{e}" }
+  }
+
+  if is_same {
+    fail Failure { trouble: :cannot_start, message: "--out is the input file" }
+  }
+}
+
 fn run(options: Options) {
+  refuse_to_overwrite_input(options)
   source = read_column(options)
   for warning in column.describe_skipped(source.skipped) { io.print_error("histogram: {warning}") }
 
-  output = report.write(source, analysis.analyze(source))
-  io.with_stdout(add => add(output)) catch e {
+  found = analysis.analyze(source)
+  output = match options.format {
+    :svg => picture.draw(source, found, options.title else source.name else "Histogram")
+    :text => report.write(source, found)
+  }
+
+  io.save_or_print(options.out?.path(), add => add(output)) catch e {
     fail Failure { trouble: :output_lost, message: "{e}" }
   }
 }

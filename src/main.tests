@@ -1,5 +1,5 @@
 // These tests run the real main on a simulated machine.
-import server/scenarios { CommandResult, run_command, start_command }
+import server/scenarios { CommandResult, read_file, run_command, start_command }
 
 const waits = "id,minutes\na,0\nb,5\nc,5\nd,10\ne,10\nf,10\ng,15\nh,NA\ni,20\nj,600\nk,-1\n"
 
@@ -37,7 +37,7 @@ test "the report has the counts, the widths and the note" with scenarios {
 
     """
   with_tool(() => {
-    expect run_command("waits.csv -c minutes --min 0")
+    expect run_command("waits.csv -c minutes --min 0 --format text")
       == CommandResult { stdout: expected, stderr: warnings }
   })
 }
@@ -63,5 +63,17 @@ test "a reader that goes away ends the tool with 141" with scenarios {
     process = start_command("waits.csv -c 2")
     process.close_output()
     expect process.wait_for_exit(1m) == 141
+  })
+}
+
+test "the picture is printed or saved, but never over the input" with scenarios {
+  with_tool(() => {
+    svg = run_command("waits.csv -c minutes --max 600").stdout
+    expect svg.starts_with("<svg ") and svg.contains("<title>minutes</title>")
+    expect run_command("waits.csv -c minutes --max 600 -o waits.svg").stdout == ""
+    expect read_file("waits.svg") == svg
+    expect run_command("waits.csv -c 2 -o nowhere/waits.svg").exit_code == 3
+    expect run_command("waits.csv -c 2 -o ./waits.csv") == refusal(2, "--out is the input file")
+    expect read_file("waits.csv") == waits
   })
 }

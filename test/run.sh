@@ -3,6 +3,6 @@
 set -eu
 
 awk 'BEGIN { for (i = 0; i < 1000000; i++) print (i % 10 + i % 7) * 5; print 1e9 }' > large
-"$PROGRAM" large > report
+"$PROGRAM" large --format text > report
 grep -F '1,000,001 valid rows: 1,000,000 in 16 bins, 1 in overflow' report
 grep -F 'The rounding step is 5:' report

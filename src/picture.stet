@@ -1,0 +1,78 @@
+// Draws the histogram as an SVG page: a heading, the plot and the note. Lengths are in pixels.
+part plot
+
+import big { Integer }
+import markup
+import unicode
+import unicode/wrapping
+import ./analysis { Analysis }
+import ./column { Column }
+import ./density { Point, Window }
+import ./note
+import ./number
+import ./report
+import ./ticks
+
+const page_width = 960.0
+const left = 80.0
+const right = 920.0
+
+// A generous width for a character of a label or the note.
+const character_width = 7.0
+const line_height = 20.0
+const longest_word = 28
+const longest_title = 68
+
+const style: Html = embed "style.svg"
+
+fn px(length: F64) -> F64 { length.round_to(1) }
+fn text_width(text: Str) -> F64 { F64(unicode.display_width(text)) * character_width }
+
+// Leaves out the middle of a text that has more than `most` characters.
+fn shortened(text: Str, most: Int) -> Text {
+  characters = text.char_list()
+  if characters.size <= most { return text }
+  ends = [characters.first_items((most - 1) / 2), characters.last_items(most / 2)]
+  ends.map(end => end.map(character => "{character}").join("")).join("…")
+}
+
+type Anchor = start | middle | end
+type Role = title | heading | plain | muted | count | warning
+
+fn label(x: F64, y: F64, anchor: Anchor, role: Role, text: Str) -> Html {
+  "<text x='{px(x)}' y='{px(y)}' text-anchor='{anchor}' class='{role}'>{text}</text>\n"
+}
+
+fn note_lines(sentences: [Text]) -> List<Text> {
+  sentences.flat_map(sentence => {
+    words = sentence.words().map(word => shortened(word, longest_word))
+    wrapping.at_spaces(words.join(" "), right - left, text_width)
+  })
+}
+
+pub fn draw(source: Column, found: Analysis, title: Str) -> Text {
+  sentences = note.sentences(source, found)
+  var parts: List<Html> = [
+    label(left, 42.0, :start, :title, shortened(title, longest_title)),
+    label(left, 66.0, :start, :plain, note.totals(found)),
+    Plot(source, found).draw(),
+  ]
+
+  var y = plot_bottom + 80.0
+  parts.push(label(left, y, :start, :heading, "Why these bins"))
+  for line in note_lines(sentences) {
+    y += line_height
+    parts.push(label(left, y + 4.0, :start, :plain, line))
+  }
+
+  height = y + 36.0
+  page: Html = """
+    <svg xmlns='http://www.w3.org/2000/svg' width='{page_width}' height='{height}' viewBox='0 0 {page_width} {height}' role='img'>
+    <title>{title}</title>
+    <desc>{note.totals(found)}. {sentences.join(" ")}</desc>
+    {style}<rect width='100%' height='100%' fill='white'/>
+    {parts}</svg>
+
+    """
+  page.xml()
+}

@@ -1,0 +1,41 @@
+import ./column { Limits }
+
+fn drawn(text: Str, limits: Limits = Limits {}, title: Str = "Test") -> Text {
+  source = column.read(text, limits: limits)
+  draw(source, analysis.analyze(source), title)
+}
+
+// Returns what each bar says when it's pointed at.
+fn tooltips(svg: Str) -> List<Text> {
+  svg.lines()
+    .filter_map(line => some("{(try line.strip_suffix("</title></rect>")).trim_prefix("<title>")}"))
+}
+
+test "each bar gives its exact edges, and overflow bins are marked" {
+  svg = drawn("-999\n5\n5\n10\n10\n10\n15\n15\n999\n")
+  expect tooltips(svg) == [
+    "&lt; 2.5 (overflow): 1",
+    "[2.5, 7.5): 2",
+    "[7.5, 12.5): 3",
+    "[12.5, 17.5): 2",
+    "≥ 17.5 (overflow): 1",
+  ]
+  expect svg.count("<rect class='overflow'") == 2 and svg.count(">overflow</text>") == 2
+  expect svg.contains("<polyline class='curve'") and svg.contains(">The rounding step is 5:")
+}
+
+test "a limit is marked, and the curve starts at it" {
+  svg = drawn("0\n0\n1\n2\n", Limits { min: number.parse("0") })
+  expect svg.contains(">limit 0</text>") and svg.contains("<path class='limit' d='M80 ")
+  expect svg.contains("points='80,")
+}
+
+test "a title can't add markup" {
+  expect not drawn("1", title: "<script>").contains("<script>")
+}
+
+test "any decimals can be drawn, and the bars add up" (first: i8, rest: List<(i16, i8)>) {
+  text = "{first}\n" + rest.map(((digits, power)) => "{digits}e{3 * Int(power)}\n").join("")
+  counts = tooltips(drawn(text)).filter_map(tip => (try tip.cut_last(' ').1).to_int())
+  expect counts.sum() == 1 + rest.size
+}
