@@ -14,6 +14,7 @@ pub data Analysis {
   candidates: List<Candidate>,
   chosen: Int,
   histogram: Histogram,
+  toothed: Histogram?,
 }
 
 pub fn analyze(column: Column) -> Analysis {
@@ -36,5 +37,6 @@ pub fn analyze(column: Column) -> Analysis {
   candidates = sample.candidates()
   chosen = candidates.find_max_by(each => each.score) else panic("there's always a candidate")
   histogram = bins.count(candidates[chosen].histogram.layout, column.values)
-  Analysis { inlier_rows: inliers.size, rounding: detected, candidates, chosen, histogram }
+  toothed = sample.toothed(histogram.layout)
+  Analysis { inlier_rows: inliers.size, rounding: detected, candidates, chosen, histogram, toothed }
 }

@@ -60,3 +60,9 @@ test "far outliers go in the overflow bins, and leave the others as they were" {
   expect histogram.below() == 1 and histogram.above() == 2
   expect edges(with_outliers) == edges(text)
 }
+
+test "fives in bins four wide are the comb that's avoided" {
+  found = analyze(column.read("0\n5\n10\n15\n20\n25\n30\n35\n40\n".repeat(9)))
+  expect found.histogram.counts() == [9, 9, 9, 9, 9, 9, 9, 9, 9]
+  expect found.toothed is some(comb) and comb.counts() == [9, 9, 9, 9, 0, 9, 9, 9, 9, 0, 9]
+}

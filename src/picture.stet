@@ -1,11 +1,13 @@
-// Draws the histogram as an SVG page: a heading, the plot and the note. Lengths are in pixels.
-part plot
+// Draws the histogram as an SVG page: a heading, the plot, the widths and the note. Lengths are in
+// pixels.
+part comparison, plot
 
 import big { Integer }
 import markup
 import unicode
 import unicode/wrapping
 import ./analysis { Analysis }
+import ./bins { Histogram }
 import ./column { Column }
 import ./density { Point, Window }
 import ./note
@@ -37,7 +39,7 @@ fn shortened(text: Str, most: Int) -> Text {
 }
 
 type Anchor = start | middle | end
-type Role = title | heading | plain | muted | count | warning
+type Role = title | heading | strong | plain | muted | count | warning
 
 fn label(x: F64, y: F64, anchor: Anchor, role: Role, text: Str) -> Html {
   "<text x='{px(x)}' y='{px(y)}' text-anchor='{anchor}' class='{role}'>{text}</text>\n"
@@ -59,6 +61,8 @@ pub fn draw(source: Column, found: Analysis, title: Str) -> Text {
   ]
 
   var y = plot_bottom + 80.0
+  parts.push(draw_comparison(found, source.scale, y))
+  y += comparison_height
   parts.push(label(left, y, :start, :heading, "Why these bins"))
   for line in note_lines(sentences) {
     y += line_height

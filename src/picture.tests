@@ -39,3 +39,8 @@ test "any decimals can be drawn, and the bars add up" (first: i8, rest: List<(i1
   counts = tooltips(drawn(text)).filter_map(tip => (try tip.cut_last(' ').1).to_int())
   expect counts.sum() == 1 + rest.size
 }
+
+test "each width that was compared is sketched" {
+  svg = drawn("0\n5\n10\n15\n20\n25\n30\n35\n40\n45\n")
+  expect svg.count("<polygon class='{each("chosen", "rival", "toothed")}'") == 1
+}

@@ -56,7 +56,19 @@ fn Sample.start_for_limits(self, layout: Layout) -> Integer? {
   if needs_room { last.add(@grid.step) } else { last }
 }
 
-// Birgé and Rozenholc's penalized log-likelihood (2006), up to a constant. Higher is better.
+// Where the data stops abruptly, an end bin that it only partly covers is a false dip. Each end bin
+// costs its rows times the share of it that's beyond the data, which in a thin tail is very little.
+fn Sample.overhang(self, histogram: Histogram) -> F64 {
+  layout = histogram.layout
+  counts = histogram.counts()
+  half_step = @grid.step.shr(1)
+  below = number.ratio(@lowest().sub(half_step).sub(layout.start()), layout.width)
+  above = number.ratio(layout.end().sub(half_step).sub(@highest()), layout.width)
+  F64(counts[0]) * max(below, 0.0) + F64(counts[counts.size - 1]) * max(above, 0.0)
+}
+
+// Birgé and Rozenholc's penalized log-likelihood (2006), up to a constant, less the overhang.
+// Higher is better.
 fn Sample.score(self, layout: Layout) -> Candidate {
   claim result.histogram.layout == layout
 
@@ -68,7 +80,10 @@ fn Sample.score(self, layout: Layout) -> Candidate {
   }
 
   bin_count = F64(layout.bin_count())
-  Candidate { histogram, score: fit - (bin_count - 1.0 + bin_count.ln().pow(2.5)) }
+  Candidate {
+    histogram,
+    score: fit - (bin_count - 1.0 + bin_count.ln().pow(2.5)) - @overhang(histogram),
+  }
 }
 
 fn Sample.candidate(self, steps_per_bin: Integer) -> Candidate? {
@@ -103,4 +118,17 @@ pub fn Sample.candidates(self) -> List<Candidate> {
 
     decade = decade.mul_int(10)
   }
+}
+
+// Returns the counts in bins that are four fifths as wide as `chosen`, to show the comb that was
+// avoided. From five steps in a bin, there's little to show.
+pub fn Sample.toothed(self, chosen: Layout) -> Histogram? {
+  if chosen.steps_per_bin.to_int() is not some(1..=4) or chosen.bin_count() < fewest_bins {
+    return none
+  }
+
+  fifth = number.divided(chosen.width, 5)
+  edges = Grid(fifth.mul_int(4))
+  bin_count = try edges.index_of(@highest()).sub(edges.index_of(@lowest())).add_int(1).to_int()
+  bins.count(Layout(fifth, Integer.from_int(4), edges.round_down(@lowest()), bin_count), @values)
 }
