@@ -24,11 +24,11 @@ test "the report has the counts, the widths and the note" with scenarios {
 
     The rounding step is 5: all 8 values (far outliers aside) are multiples of it.
     Bins are 5 wide, exactly 1 step, so each has room for equally many rounded
-    values. Any wider would leave too few bins. Edges lie halfway between steps, and
-    a value on an edge goes in the bin above. The limit at 0 cuts the first bin
-    short, so it may look low. The upper overflow bin has 1 far outlier, at 600.
-    Skipped 1 row with no value, on line 9. Skipped 1 row beyond the stated limits,
-    on line 12.
+    values. The other multiples that were tried give too few bins or too many. Edges
+    lie halfway between steps, and a value on an edge goes in the bin above. A
+    stated limit cuts the first bin short, so it may look low. The upper overflow
+    bin has 1 far outlier, at 600. Skipped 1 row with no value, on line 9. Skipped 1
+    row beyond the stated limits, on line 12.
 
     """
   warnings = """

@@ -1,10 +1,23 @@
 // The sentences that explain a histogram.
 import ./analysis { Analysis }
 import ./column { Column }
+import ./density
 import ./widths
 
+// With this many steps in a bin, the "step" is only where the digits of a float run out.
+const unrounded_steps_per_bin = 1_000_000_000
+
+// The note mentions a limit that takes at least this share of a bin.
+const visible_cut = 0.05
+
 pub fn sentences(source: Column, found: Analysis) -> List<Text> {
-  var all: List<Text> = [on_rounding(source, found), on_width(source, found), on_edges(found)]
+  var all: List<Text> = if is_unrounded(found) {
+    [on_unrounded(source, found)]
+  } else {
+    [on_rounding(source, found), on_width(source, found)]
+  }
+
+  all.append([on_choice(found), on_edges(found)])
   all.append(on_limits(source, found))
   all.append(on_overflow(source, found))
   all.append(column.describe_skipped(source.skipped))
@@ -31,7 +44,7 @@ fn on_rounding(source: Column, found: Analysis) -> Text {
       share = if rows == found.inlier_rows { "all" } else { "{rows.with_commas()} of" }
       offset = if grid.origin.is_zero() { "" } else { ", plus {source.scale.show(grid.origin)}" }
       aside = if found.inlier_rows < source.values.size { " (far outliers aside)" } else { "" }
-      odds = if rows < found.inlier_rows { ", which is too many to be chance" } else { "" }
+      odds = if rows < found.inlier_rows { ", too many for chance" } else { "" }
       noise = if found.rounding.ignores_noise { " but for floating-point noise" } else { "" }
       "The rounding step is {step}: {share} {found.inlier_rows.with_commas()} values{aside} "
         + "are multiples of it{noise}{offset}{odds}."
@@ -39,18 +52,30 @@ fn on_rounding(source: Column, found: Analysis) -> Text {
   }
 }
 
+fn is_unrounded(found: Analysis) -> Bool {
+  steps = found.histogram.layout.steps_per_bin.to_int() else return true
+  steps >= unrounded_steps_per_bin
+}
+
+fn on_unrounded(source: Column, found: Analysis) -> Text {
+  layout = found.histogram.layout
+  "The rounding step is {source.scale.show(layout.step)}, far too fine to make teeth. "
+    + "Bins are {source.scale.show(layout.width)} wide, a whole multiple of it."
+}
+
 fn on_width(source: Column, found: Analysis) -> Text {
   layout = found.histogram.layout
-  steps = layout.steps_per_bin
-  size = if steps.to_int() is some(few) { few.with_noun("step") } else { "{steps} steps" }
-  reason = if found.candidates.size == 1 {
-    "Any wider would leave too few bins."
-  } else {
-    "Of the {found.candidates.size} widths compared, this one best balances detail against noise."
+  steps = layout.steps_per_bin.to_int() else panic("more steps than that count as unrounded")
+  "Bins are {source.scale.show(layout.width)} wide, exactly {steps.with_noun("step")}, "
+    + "so each has room for equally many rounded values."
+}
+
+fn on_choice(found: Analysis) -> Text {
+  if found.candidates.size == 1 {
+    return "The other multiples that were tried give too few bins or too many."
   }
 
-  "Bins are {source.scale.show(layout.width)} wide, exactly {size}, "
-    + "so each has room for equally many rounded values. {reason}"
+  "Of the {found.candidates.size} multiples compared, this one best balances detail against noise."
 }
 
 fn on_edges(found: Analysis) -> Text {
@@ -62,21 +87,11 @@ fn on_edges(found: Analysis) -> Text {
 }
 
 fn on_limits(source: Column, found: Analysis) -> List<Text> {
-  layout = found.histogram.layout
-  var said = List<Text>()
-  if source.min is some(limit) and limit.compare(layout.start()) > 0 {
-    said.push(
-      "The limit at {source.scale.show(limit)} cuts the first bin short, so it may look low."
-    )
-  }
-
-  if source.max is some(limit) and limit.compare(layout.end()) < 0 {
-    said.push(
-      "The limit at {source.scale.show(limit)} cuts the last bin short, so it may look low."
-    )
-  }
-
-  said
+  window = density.Window(source, found.histogram)
+  cuts = [("first", window.low), ("last", F64(found.histogram.layout.bin_count()) - window.high)]
+  cuts
+    .filter(((_, share)) => share >= visible_cut)
+    .map(((bin, _)) => "A stated limit cuts the {bin} bin short, so it may look low.")
 }
 
 fn on_overflow(source: Column, found: Analysis) -> List<Text> {

@@ -118,6 +118,17 @@ fn Plot.overflow_caption(self, bar: Bar) -> Html {
   ])
 }
 
+// A count stands on its bar, or above the curve if that would run through it.
+fn Plot.label_baseline(self, bar: Bar) -> F64 {
+  top = @bar_top(bar.count)
+  reach = text_width(bar.count.with_commas()) / 2.0
+  heights = @curve
+    .filter(point => (@x(point.at) - bar.center).abs() <= reach)
+    .map(point => @y(point.height))
+  is_crossed = heights.any(y => top - line_height < y < top)
+  (if is_crossed and heights.min() is some(highest) { highest } else { top }) - 5.0
+}
+
 // Overflow bins always show their counts. The others do if there's room for all of them.
 fn Plot.bar_labels(self, bars: [Bar]) -> Html {
   has_room =
@@ -126,9 +137,7 @@ fn Plot.bar_labels(self, bars: [Bar]) -> Html {
   for bar in bars {
     if bar.kind is :overflow { parts.push(@overflow_caption(bar)) }
     if bar.kind is :overflow or has_room {
-      parts.push(
-        label(bar.center, @bar_top(bar.count) - 6.0, :middle, :count, bar.count.with_commas())
-      )
+      parts.push(label(bar.center, @label_baseline(bar), :middle, :count, bar.count.with_commas()))
     }
   }
 
