@@ -66,3 +66,8 @@ test "fives in bins four wide are the comb that's avoided" {
   expect found.histogram.counts() == [9, 9, 9, 9, 9, 9, 9, 9, 9]
   expect found.toothed is some(comb) and comb.counts() == [9, 9, 9, 9, 0, 9, 9, 9, 9, 0, 9]
 }
+
+test "a precise value beside a limit doesn't get a sliver of a bin" {
+  text = List.filled_by(29, at => "{5 + 5 * at}\n").join("") + "1.1"
+  expect edges(text, Limits { min: number.parse("1") }).first() == "-2.5"
+}

@@ -2,6 +2,7 @@
 // bins from the first edge, and heights in rows per bin, so the curve shares the axes of the bars.
 import big { Integer }
 import math
+import ./analysis { Analysis }
 import ./bins { Histogram, Layout }
 import ./column { Column }
 import ./number
@@ -74,10 +75,17 @@ fn Kernel.height(self, at: F64) -> F64 {
 pub data Point { at: F64, height: F64 }
 
 // Returns evenly spaced points across the window, or no points if all the values are the same.
-pub fn curve(sorted: [Integer], layout: Layout, window: Window) -> List<Point> {
-  if sorted[0] == sorted[sorted.size - 1] { return [] }
+pub fn curve(sorted: [Integer], found: Analysis, window: Window) -> List<Point> {
+  layout = found.histogram.layout
+  originals = match found.rounding.evidence {
+    :single_value => return []
+    :counted(_) => pooled(sorted, layout)
+    // The second rounding leaves uneven gaps, such as 2, 3, 2, 3, which would make the curve
+    // ripple.
+    :converted => pooled(sorted.map(value => found.rounding.grid.round(value)), layout)
+  }
 
-  kernels = pooled(sorted, layout).flat_map(kernel => {
+  kernels = originals.flat_map(kernel => {
     window.images(kernel.center).map(center => Kernel { center, rows: kernel.rows })
   })
 

@@ -1,4 +1,3 @@
-import ./analysis
 import ./column { Limits }
 import ./samples
 
@@ -6,11 +5,12 @@ import ./samples
 fn curve_of(text: Str, low: Str? = none, high: Str? = none) -> List<Point> {
   limits = Limits { min: low.map(x => number.parse(x)), max: high.map(x => number.parse(x)) }
   source = column.read(text, limits: limits)
-  histogram = analysis.analyze(source).histogram
+  found = analysis.analyze(source)
+  histogram = found.histogram
   one = number.power_of_ten(source.scale.places)
   start = number.ratio(histogram.layout.start(), one)
   width = number.ratio(histogram.layout.width, one)
-  curve(source.values, histogram.layout, Window(source, histogram)).map(point => {
+  curve(source.values, found, Window(source, histogram)).map(point => {
     Point { at: start + point.at * width, height: point.height / width }
   })
 }
@@ -61,3 +61,11 @@ test "distant limits change nothing" {
 }
 
 test "one value has no curve" { expect curve_of("5\n5\n", "4.999", "5.001").is_empty() }
+
+test "inches as whole centimeters don't make the curve ripple" {
+  text = List.filled_by(20, at => "{(F64(at) * 2.54).round()}\n").join("").repeat(50)
+
+  // A sharp peak at one end calls for the narrowest bins.
+  middle = curve_of(text + "0\n".repeat(200)).filter(point => 12.0 < point.at < 36.0)
+  expect middle.all(point => (point.height / middle[0].height).is_near(1.0, 0.01))
+}

@@ -37,7 +37,7 @@ fn on_rounding(source: Column, found: Analysis) -> Text {
   grid = found.rounding.grid
   step = source.scale.show(grid.step)
   match found.rounding.evidence {
-    :single_value => "One value can't show a rounding step, so its last digit's is used: {step}."
+    :single_value => "One value can't show a rounding step, so {step} is assumed."
     :converted => "The rounding step is close to {step}: the values are spaced that far apart, "
       + "as if they were converted from another unit and rounded again."
     :counted(rows) => {

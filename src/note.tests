@@ -7,7 +7,7 @@ fn said(text: Str, highest: number.Number? = none) -> Text {
 }
 
 test "the note says what the step rests on" {
-  expect said("7.25").contains("its last digit's is used: 0.01.")
+  expect said("7.25").contains("so 0.01 is assumed.")
   expect said("1\n3\n5").contains("is 2: all 3 values are multiples of it, plus 1.")
   expect said("{samples.bell(99, 15.0, 5.0)}99.9").contains("is 5: 99 of 100 values")
   expect said("0.1\n0.2\n0.30000000000000004").contains("but for floating-point noise")

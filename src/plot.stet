@@ -27,7 +27,7 @@ data Plot {
 fn Plot.new(source: Column, found: Analysis) -> Plot {
   histogram = found.histogram
   window = Window(source, histogram)
-  curve = density.curve(source.values, histogram.layout, window)
+  curve = density.curve(source.values, found, window)
   var top_count = 0.0
   for count in histogram.slots { top_count = max(top_count, F64(count)) }
   for point in curve { top_count = max(top_count, point.height) }

@@ -46,12 +46,16 @@ fn Sample.cover(self, steps_per_bin: Integer, first: Integer) -> Layout? {
 // start a bin at instead.
 fn Sample.start_for_limits(self, layout: Layout) -> Integer? {
   if @min is some(limit) and limit.compare(layout.start()) >= 0 {
-    return @grid.round_down(limit.sub_int(1)).add(@grid.step)
+    // A value that's off the grid may belong to a point just beyond the limit.
+    inside = @grid.round_down(limit.sub_int(1)).add(@grid.step)
+    used = @grid.round(@lowest())
+    return if used.compare(inside) < 0 { used } else { inside }
   }
 
   limit = try @max
   if limit.compare(layout.end()) > 0 { return none }
-  last = @grid.round_down(limit)
+  (inside, used) = (@grid.round_down(limit), @grid.round(@highest()))
+  last = if used.compare(inside) > 0 { used } else { inside }
   needs_room = has_halfway_edges(layout.steps_per_bin) or @highest().compare(last) >= 0
   if needs_room { last.add(@grid.step) } else { last }
 }
