@@ -15,3 +15,23 @@
 4. A far outlier doesn't squash my picture, and doesn't vanish: it's in a marked overflow bin.
 5. The density curve never crosses a limit that I stated, and loses no area there.
 6. The curve doesn't show the teeth that the bins avoid.
+
+## Other rules that a user would notice
+- A decimal has a point, not a comma, and may have an exponent. One with over 400 digits on either
+  side of its point stops the run, since 1e999999999 would fill the memory. Any 64-bit float fits.
+- Blank lines aren't rows. An empty cell, NA, N/A, NaN or null is skipped as having no value. A row
+  with more cells than the first is skipped too, so that 1,234 isn't read as 1.
+- The first cell is a heading unless it's a missing value or starts like a number.
+- A `--column` that could be a position is one, even if a heading has that name.
+- The outlier fences move outward if the quartiles are equal, or if more than a tenth of the rows
+  (and more than three) lie beyond one, unless those are all one value, such as -999.
+- A value beyond a fence stays in an ordinary bin if one reaches it. An empty overflow bin isn't shown.
+- Partial rounding counts if about 5% of the rows or more show it. It takes six heaps, unless they
+  hold nine rows in ten, so peaks at 0, 5 and 10 on a rating scale stay visible.
+- If all values are the same, the step is their last decimal place, or 1, and there's no curve.
+- The widths tried are 1 to 5 steps times a power of ten. They give at least 5 bins if the data spans
+  that many steps, and at most 12 to 100, according to the number of rows.
+- Edges lie halfway between steps, but on the steps themselves if a bin spans 100 or more.
+- A bar that straddles a limit is drawn only up to it, and its height is still its count. Bins line
+  up with the lower limit before the upper one, so values at the upper limit may get a thin bar.
+- The picture shortens a very long number or title with "…". Tooltips and `--format text` don't.
