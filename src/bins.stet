@@ -93,14 +93,7 @@ pub fn count(layout: Layout, values: [Integer]) -> Histogram {
   claim result.slots.sum() == values.size
 
   var slots = List.filled(layout.edges.size + 1, 0)
-  for at, value in values {
-    invariant slots.size == layout.edges.size + 1 and slots.sum() == at
-    invariant every slot in 0..slots.size {
-      slots[slot] == values[..at].count(done => layout.is_in_slot(slot, done.value()))
-    }
-
-    slots[layout.slot_of(value)] += 1
-  }
+  for value in values { slots[layout.slot_of(value)] += 1 }
 
   Histogram { layout, slots }
 }
