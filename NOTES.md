@@ -1,10 +1,7 @@
 # Notes
 
 ## Open questions about the spec
-- Is a value beyond a stated limit a valid row? Here it isn't: with `--min 0`, a -999 is skipped and
-  reported, and doesn't go in an overflow bin.
-- What is the rounding step if only some values were rounded to it? Here it's the coarsest step that
-  clearly more values lie on than chance would put there, since those values alone make a comb.
+None.
 
 ## Rules that must always hold
 1. My bins are all equally wide, and that width is a whole multiple of the detected rounding step,
@@ -21,11 +18,14 @@
   side of its point stops the run, since 1e999999999 would fill the memory. Any 64-bit float fits.
 - Blank lines aren't rows. An empty cell, NA, N/A, NaN or null is skipped as having no value. A row
   with more cells than the first is skipped too, so that 1,234 isn't read as 1.
+- A value beyond a stated limit isn't a valid row, so it doesn't go in an overflow bin.
 - The first cell is a heading unless it's a missing value or starts like a number.
 - A `--column` that could be a position is one, even if a heading has that name.
 - The outlier fences move outward if the quartiles are equal, or if more than a tenth of the rows
   (and more than three) lie beyond one, unless those are all one value, such as -999.
 - A value beyond a fence stays in an ordinary bin if one reaches it. An empty overflow bin isn't shown.
+- If only some values were rounded, the step is the coarsest that clearly more of them lie on than
+  chance would put there, since those values alone make a comb.
 - Partial rounding counts if about 5% of the rows or more show it. It takes six heaps, unless they
   hold nine rows in ten, so peaks at 0, 5 and 10 on a rating scale stay visible.
 - If all values are the same, the step is their last decimal place, or 1, and there's no curve.
