@@ -13,3 +13,17 @@ pub fn rounded(value: F64, step: F64) -> Text { ((value / step).round() * step).
 pub fn bell(rows: Size, deviation: F64, step: F64, seed: Int = 1) -> Text {
   lines(rows, seed, (edit rng) => rounded(100.0 + deviation * rng.normal(), step))
 }
+
+// Converts `steps` whole numbers from `first` up, and writes them to one decimal place. The ones at
+// the ends have `rise` rows, and each has that many more than the last toward the middle.
+pub fn triangle(first: Int, steps: Int, rise: Int, convert: fn(F64) -> F64) -> Text {
+  var text = ""
+  for at in 0..steps {
+    text.add("{convert(F64(first + at)).to_fixed(1)}\n".repeat(rise * min(at + 1, steps - at)))
+  }
+
+  text
+}
+
+// 810 heights from 152.4 to 193.0, taken in whole inches and given in centimeters.
+pub fn heights() -> Text { triangle(60, 17, 10, inches => inches * 2.54) }
