@@ -1,0 +1,97 @@
+// Draws converted columns within README.md's limit, and adds stray rows of every kind.
+import random
+import ./analysis
+import ./column
+import ./samples
+
+// Whole numbers become `factor` × number + `shift`, written to so many `places`.
+table Conversion | factor: F64 | shift: F64  | places: Size {
+  inches         | 2.54        | 0.0         | 1
+  fahrenheit     | 1.0 / 1.8   | -32.0 / 1.8 | 1
+  pounds         | 0.45359237  | 0.0         | 2
+  ounces         | 28.349523   | 0.0         | 0
+  thirds         | 1.0 / 3.0   | 0.0         | 12
+}
+
+type Shape = bell | flat | skewed | two_peaks
+type Placing = among | below | above | all_over | one_value | more_digits
+
+fn draw(edit rng: random.Rng, shape: Shape, spread: F64) -> F64 {
+  deviations = match shape {
+    :bell => rng.normal()
+    :flat => 4.0 * rng.float()
+    :skewed => 1.5 * rng.normal().abs()
+    :two_peaks => 3.0 * F64(rng.below(2)) + 0.7 * rng.normal()
+  }
+
+  (40.0 + spread * deviations).round()
+}
+
+fn Conversion.row(self, original: F64, extra_places: Size = 0) -> Text {
+  "{(original * @factor + @shift).to_fixed(@places + extra_places)}\n"
+}
+
+data Drawn { clean: Text, strays: Text }
+
+// Returns 200 to 1,000 rows, and either one stray or as many as make one row in twenty.
+fn drawn(conversion: Conversion, shape: Shape, placing: Placing, seed: Int) -> Drawn {
+  var rng = random.new(seed)
+  rows = 200 + rng.below(801)
+  spread = 3.5 + rng.float() * F64(rows) / 70.0
+  originals = List.filled_by(rows, _ => draw(edit rng, shape, spread)).sorted()
+  (low, high) = (originals[0], originals[rows - 1])
+  count = if rng.below(3) == 0 { 1 } else { rows / 19 }
+  strays = List.filled_by(count, _ => {
+    whole = match placing {
+      :among | :one_value => draw(edit rng, shape, spread)
+      :below => low - 1.0 - spread * rng.float()
+      :above => high + spread * rng.float()
+      :all_over | :more_digits => low - spread + (high - low + 2.0 * spread) * rng.float()
+    }
+
+    extra_places = if placing is :more_digits { 2 } else { 0 }
+    conversion.row(whole.floor() + 0.35 + 0.3 * rng.float(), extra_places)
+  })
+
+  Drawn {
+    clean: originals.map(original => conversion.row(original)).join(""),
+    strays: if placing is :one_value { strays[0].repeat(count) } else { strays.join("") },
+  }
+}
+
+fn check_strays_are_borne(conversion: Conversion, shape: Shape, placing: Placing, seed: Int) {
+  rows = drawn(conversion, shape, placing, seed)
+  source = column.read(rows.clean + rows.strays)
+  found = analysis.analyze(source)
+  step = source.scale.show(found.rounding.grid.step).to_float() else panic("a step is a number")
+  expect (step / conversion.factor).is_near(1.0, 0.015)
+}
+
+test "up to one stray in twenty rows doesn't hide a converted step" (
+  conversion: Conversion,
+  shape: Shape,
+  placing: Placing,
+  seed: u16,
+) {
+  check_strays_are_borne(conversion, shape, placing, seed)
+}
+
+test "that holds for each conversion and each placing of the strays" {
+  check_strays_are_borne(each(Conversion.all), :bell, each(Placing.all), 1)
+}
+
+test "a few precise rows don't make a rounded column look converted" {
+  (coarse, fine) = each((2.0, 1.0), (3.0, 1.0), (5.0, 1.0), (5.0, 0.1), (11.0, 1.0), (2.54, 0.01))
+  percent = each(1, 4, 8)
+  text = samples.lines(800, each(0..3), (edit rng) => {
+    step = if rng.below(100) < percent { fine } else { coarse }
+    samples.rounded(coarse * (68.0 + 10.0 * rng.normal()), step)
+  })
+
+  expect analysis.analyze(column.read(text)).rounding.evidence is :counted(_)
+}
+
+test "nor do the gaps that chance leaves in a short column" {
+  text = samples.bell(each(20, 40, 80), each(3.0, 6.0, 12.0), 1.0, each(0..10))
+  expect analysis.analyze(column.read(text)).rounding.evidence is :counted(_)
+}
