@@ -3,8 +3,9 @@
 // 2.54.
 part of rounding
 
-// Fewer different values than this may be evenly spaced by chance.
+// Fewer different values than this, or ones that seldom repeat, may be evenly spaced by chance.
 const fewest_converted_levels = 8
+const fewest_rows_per_level = 2
 
 const most_step_digits = 8
 
@@ -57,19 +58,8 @@ fn grid_near(
   Grid(step, through: precision.round(low.add(high).shr(1)))
 }
 
-fn converted_grid(sorted: [Integer], exact: Grid) -> Grid? {
-  levels = levels_of(sorted)
-  if levels.size < fewest_converted_levels or sorted.size < 2 * levels.size { return none }
-
-  // With a gap of less than one and a half steps, the second rounding hides the first.
-  gap = typical_gap(levels)
-  if gap.mul_int(2).compare(exact.step.mul_int(3)) < 0 { return none }
-
-  ranks = try ranks_of(levels, gap)
-  estimate = fitted_gap(levels, ranks, gap)
-
-  // The second rounding spreads the values over one step. The rest allows for a short estimate.
-  tolerance = exact.step.add(divided(exact.step, 4)).add(divided(gap, 100))
+// Returns the grid through the levels whose step is `estimate` to the fewest digits.
+fn roundest_grid(levels: [Level], ranks: [Int], estimate: Integer, tolerance: Integer) -> Grid? {
   length = estimate.decimal().size
   for digits in 2..=min(length, most_step_digits) {
     precision = Grid(number.power_of_ten(length - digits))
@@ -78,4 +68,26 @@ fn converted_grid(sorted: [Integer], exact: Grid) -> Grid? {
   }
 
   none
+}
+
+// The second rounding spreads the values over one step of `written`. The rest allows for a short
+// estimate.
+fn tolerance_for(gap: Integer, written: Grid) -> Integer {
+  written.step.add(divided(written.step, 4)).add(divided(gap, 100))
+}
+
+fn can_show_conversion(levels: [Level]) -> Bool {
+  levels.size >= fewest_converted_levels and rows_in(levels) >= fewest_rows_per_level * levels.size
+}
+
+// Returns the grid that all of the levels are near.
+fn converted_grid(levels: [Level], exact: Grid) -> Grid? {
+  if not can_show_conversion(levels) { return none }
+
+  // With a gap of less than one and a half steps, the second rounding hides the first.
+  gap = typical_gap(levels)
+  if gap.mul_int(2).compare(exact.step.mul_int(3)) < 0 { return none }
+
+  ranks = try ranks_of(levels, gap)
+  roundest_grid(levels, ranks, fitted_gap(levels, ranks, gap), tolerance_for(gap, exact))
 }

@@ -48,7 +48,7 @@ fn infer(sorted: [Integer], exact: Grid) -> Rounding {
   heaped = heaped_grid(sorted, exact)
   rows_on_grid = sorted.count(value => heaped.has(value))
   is_settled = heaped != exact and is_nearly_all(rows_on_grid, sorted.size)
-  if not is_settled and converted_grid(sorted, exact) is some(near) {
+  if not is_settled and converted_grid(levels_of(sorted), exact) is some(near) {
     return Rounding { grid: near, evidence: :converted }
   }
 
