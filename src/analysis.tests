@@ -61,6 +61,11 @@ test "far outliers go in the overflow bins, and leave the others as they were" {
   expect edges(with_outliers) == edges(text)
 }
 
+test "a stray is counted by its exact digits, even on an edge" {
+  found = analyze(column.read("{samples.heights()}153.66999999999999999999\n153.67\n153.67"))
+  expect found.histogram.slots[..4] == [0, 11, 22, 30]
+}
+
 test "fives in bins four wide are the comb that's avoided" {
   found = analyze(column.read("0\n5\n10\n15\n20\n25\n30\n35\n40\n".repeat(9)))
   expect found.histogram.counts() == [9, 9, 9, 9, 9, 9, 9, 9, 9]

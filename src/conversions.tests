@@ -65,6 +65,10 @@ fn check_strays_are_borne(conversion: Conversion, shape: Shape, placing: Placing
   found = analysis.analyze(source)
   step = source.scale.show(found.rounding.grid.step).to_float() else panic("a step is a number")
   expect (step / conversion.factor).is_near(1.0, 0.015)
+
+  // No row that was converted is taken for a stray.
+  expect found.rounding.evidence is :converted(rows_near_grid)
+    and found.inlier_rows - rows_near_grid <= rows.strays.lines().size
 }
 
 test "up to one stray in twenty rows doesn't hide a converted step" (

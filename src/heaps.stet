@@ -17,9 +17,14 @@ const fewest_heaps = 6
 
 fn rows_in(levels: [Level]) -> Int { levels.sum(level => level.rows) }
 
+fn rows_on(points: Grid, levels: [Level]) -> Int {
+  levels.sum(level => if points.has(level.value) { level.rows } else { 0 })
+}
+
 // Chernoff's bound: so many hits come by chance with a probability under e^-surprise.
 fn surprise(hits: Int, misses: Int, chance: F64) -> F64 {
   tries = F64(hits + misses)
+  if F64(hits) <= chance * tries { return 0.0 }
   [(hits, chance), (misses, 1.0 - chance)].sum(((seen, share)) => {
     if seen == 0 { 0.0 } else { F64(seen) * (F64(seen) / (tries * share)).ln() }
   })
@@ -43,24 +48,28 @@ fn are_heaped(levels: [Level], coarser: Grid, factor: Int, all_rows: Int) -> Boo
     and (heaps.size >= fewest_heaps or is_nearly_all(hits, all_rows - spikes))
 }
 
-fn next_coarser(levels: [Level], current: Grid, all_rows: Int) -> Grid? {
+fn next_coarser(levels: [Level], current: Grid, all_rows: Int, least_share: F64) -> Grid? {
   commonest = try levels.max_by(level => level.rows)
   anchors = [current.origin, commonest.value]
   for factor in step_factors {
     for anchor in anchors {
       coarser = Grid(current.step.mul_int(factor), through: anchor)
-      if are_heaped(levels, coarser, factor, all_rows) { return coarser }
+      if are_heaped(levels, coarser, factor, all_rows)
+          and F64(rows_on(coarser, levels)) >= least_share * F64(all_rows) {
+        return coarser
+      }
     }
   }
 
   none
 }
 
-// Returns the coarsest part of `exact` that the values heap up on, which may be all of it.
-fn heaped_grid(sorted: [Integer], exact: Grid) -> Grid {
+// Returns the coarsest part of `exact` that the values heap up on, which may be all of it. It holds
+// about `least_share` of the rows, or more.
+fn heaped_grid(sorted: [Integer], exact: Grid, least_share: F64 = 0.0) -> Grid {
   sample = thinned(sorted)
   var levels = levels_of(sample), current = exact
-  while next_coarser(levels, current, sample.size) is some(coarser) {
+  while next_coarser(levels, current, sample.size, least_share) is some(coarser) {
     levels.retain(level => coarser.has(level.value))
     current = coarser
   }

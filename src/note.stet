@@ -36,18 +36,26 @@ pub fn totals(found: Analysis) -> Text {
 fn on_rounding(source: Column, found: Analysis) -> Text {
   grid = found.rounding.grid
   step = source.scale.show(grid.step)
+  aside = if found.inlier_rows < source.values.size { " (far outliers aside)" } else { "" }
+  values = "{found.inlier_rows.with_commas()} values{aside}"
   match found.rounding.evidence {
     :single_value => "One value can't show a rounding step, so {step} is assumed."
-    :converted => "The rounding step is close to {step}: the values are spaced that far apart, "
-      + "as if they were converted from another unit and rounded again."
+    :converted(rows) => {
+      spaced = if rows == found.inlier_rows {
+        "the values"
+      } else {
+        "{rows.with_commas()} of {values}"
+      }
+
+      "The rounding step is close to {step}: {spaced} are spaced that far apart, "
+        + "as if they were converted from another unit and rounded again."
+    }
     :counted(rows) => {
       share = if rows == found.inlier_rows { "all" } else { "{rows.with_commas()} of" }
       offset = if grid.origin.is_zero() { "" } else { ", plus {source.scale.show(grid.origin)}" }
-      aside = if found.inlier_rows < source.values.size { " (far outliers aside)" } else { "" }
       odds = if rows < found.inlier_rows { ", too many for chance" } else { "" }
       noise = if found.rounding.ignores_noise { " but for floating-point noise" } else { "" }
-      "The rounding step is {step}: {share} {found.inlier_rows.with_commas()} values{aside} "
-        + "are multiples of it{noise}{offset}{odds}."
+      "The rounding step is {step}: {share} {values} are multiples of it{noise}{offset}{odds}."
     }
   }
 }

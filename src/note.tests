@@ -15,6 +15,26 @@ test "the note says what the step rests on" {
   expect said(samples.lines(99, 1, (edit rng) => "{rng.normal()}")).contains("far too fine")
 }
 
+test "the count of values on a converted step leaves out the far outliers" {
+  heights = samples.heights()
+  expect said("{heights}171.3\n999")
+    .contains("2.54: 810 of 811 values (far outliers aside) are spaced")
+  expect said("{heights}999").contains("2.54: the values are spaced")
+}
+
+test "a stray counts as one if it's right beside a step, or has more digits" {
+  stray = each("170.1", "170.3", "170.18", "195.61", "171.3456789012345")
+  expect said(samples.heights() + stray).contains("2.54: 810 of 811 values are spaced")
+}
+
+test "one valid row in twenty may be a stray, far outliers included" {
+  heights = samples.heights()
+  expect said(heights + "171.3\n".repeat(42)).contains("2.54: 810 of 852 values are")
+  expect not said(heights + "171.3\n".repeat(43)).contains("converted")
+  expect said(heights + "171.3\n".repeat(43) + "508\n".repeat(7))
+    .contains("2.54: 810 of 853 values")
+}
+
 test "a limit is mentioned only if it visibly cuts a bin" {
   expect said("1\n2\n3", number.parse("3")).contains("cuts the last bin short")
   expect not said("1.001\n2\n3", number.parse("3")).contains("limit")

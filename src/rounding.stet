@@ -1,14 +1,15 @@
 // Infers how the values were rounded.
-part converted, heaps, noise
+part converted, heaps, noise, strays
 
 import big { Integer }
 import ./grid { Grid }
 import ./number { divided }
+import ./spacing
 
 pub type Evidence =
   | single_value  // The step is only the place of that value's last digit.
   | counted(rows_on_grid: Int)
-  | converted  // Every value is near the grid, as after a change of units.
+  | converted(rows_near_grid: Int)  // They were rounded again, as after a change of units.
 
 pub data Rounding { grid: Grid, evidence: Evidence, ignores_noise: Bool = false }
 
@@ -44,25 +45,28 @@ fn last_digit_grid(value: Integer, one: Integer) -> Grid {
   Grid(step)
 }
 
-fn infer(sorted: [Integer], exact: Grid) -> Rounding {
+fn infer(sorted: [Integer], exact: Grid, valid_rows: Int) -> Rounding {
   heaped = heaped_grid(sorted, exact)
   rows_on_grid = sorted.count(value => heaped.has(value))
   is_settled = heaped != exact and is_nearly_all(rows_on_grid, sorted.size)
-  if not is_settled and converted_grid(levels_of(sorted), exact) is some(near) {
-    return Rounding { grid: near, evidence: :converted }
+  levels = levels_of(sorted)
+  if not is_settled and converted_grid(levels, exact) is some(near) {
+    return Rounding { grid: near, evidence: :converted(sorted.size) }
   }
 
-  Rounding { grid: heaped, evidence: :counted(rows_on_grid) }
+  converted_but_for_strays(sorted, levels, exact, valid_rows)
+    else Rounding { grid: heaped, evidence: :counted(rows_on_grid) }
 }
 
-// `one` is the number 1 in the values' units.
-pub fn detect(sorted: [Integer], one: Integer) -> Rounding {
+// `one` is the number 1 in the values' units. `valid_rows` also counts the far outliers, which
+// `sorted` leaves out.
+pub fn detect(sorted: [Integer], one: Integer, valid_rows: Int) -> Rounding {
   if sorted[0] == sorted[sorted.size - 1] {
     return Rounding { grid: last_digit_grid(sorted[0], one), evidence: :single_value }
   }
 
   exact = exact_grid(sorted)
-  place = noisy_place(sorted, exact, one) else return infer(sorted, exact)
+  place = noisy_place(sorted, exact, one) else return infer(sorted, exact, valid_rows)
   cleaned = without_noise(sorted, place)
-  Rounding { ..infer(cleaned, exact_grid(cleaned)), ignores_noise: cleaned != sorted }
+  Rounding { ..infer(cleaned, exact_grid(cleaned), valid_rows), ignores_noise: cleaned != sorted }
 }

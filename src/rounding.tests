@@ -4,7 +4,7 @@ import ./samples
 // Returns the step, and the origin if it isn't 0. Values are separated by spaces or line breaks.
 fn detected(values: Str) -> Text {
   read = column.read(values.replace(" ", "\n"))
-  found = detect(read.values, number.power_of_ten(read.scale.places)).grid
+  found = detect(read.values, number.power_of_ten(read.scale.places), read.values.size).grid
   step = read.scale.show(found.step)
   if found.origin.is_zero() { step } else { "{step} from {read.scale.show(found.origin)}" }
 }
@@ -81,6 +81,11 @@ test "the step from before a change of units is found" {
 
   step = detected(text).cut(' ').0.to_float() else panic("a step is a number")
   expect (step / factor).is_near(1.0, 0.005)
+}
+
+test "a stray may have as many digits as any value can" {
+  degrees = samples.triangle(22, 21, 10, fahrenheit => (fahrenheit - 32.0) / 1.8)
+  expect detected("{degrees}0.{"3".repeat(400)}") == detected(degrees)
 }
 
 test "uneven values aren't taken for converted ones" {

@@ -1,0 +1,73 @@
+// Finds a converted step that a few rows lie off, such as one height that was measured in
+// centimeters among those taken in inches.
+part of rounding
+
+// One valid row in this many may lie off the step.
+const rows_per_stray = 20
+
+// How far a share of the `thinned` rows may be from the same share of them all.
+const thinning_error = 0.01
+
+// At least this share of the rows have to be paired with one on the next step, a spike aside.
+const least_paired_share = 0.2
+
+// Leaving rows out gives many chances of a fit, so this asks more of the levels that are `kept`
+// than `converted_grid` does.
+fn is_convincing(
+  fit: spacing.Fit,
+  kept: [Level],
+  strays: Int,
+  gap: Integer,
+  written: Grid,
+) -> Bool {
+  if not can_show_conversion(kept) { return false }
+  commonest = kept.max_by(level => level.rows) else panic("there are several levels")
+
+  // Heaps at the fives lie on steps of 2.5 too, but leave every other one almost empty.
+  paired = fit.paired_rows()
+  fills_its_steps = typical_gap(kept).mul_int(2).compare(gap.mul_int(3)) <= 0
+    and F64(paired) >= least_paired_share * F64(fit.rows() - commonest.rows)
+
+  // Values that are exactly a step apart weren't rounded again, even if a stray or two lie beside
+  // steps that have no rows of their own.
+  even = Grid(Grid(written.step).round(gap), through: commonest.value)
+  uneven = fit.rows() - rows_on(even, kept)
+  fills_its_steps and surprise(min(paired, uneven), strays, fit.chance) >= least_surprise
+}
+
+// Returns none if there are no strays, since `converted_grid` alone judges such a column.
+fn converted_but_for_strays(
+  sorted: [Integer],
+  levels: [Level],
+  exact: Grid,
+  valid_rows: Int,
+) -> Rounding? {
+  most_strays = valid_rows / rows_per_stray
+  rows = rows_in(levels)
+
+  // Spare the search if the values would seldom repeat even without the strays.
+  if rows < fewest_rows_per_level * (levels.size - most_strays) { return none }
+
+  // The second rounding's grid is coarser than `exact` if a stray has more digits.
+  written = heaped_grid(sorted, exact, 1.0 - F64(most_strays) / F64(rows) - thinning_error)
+  range = levels[levels.size - 1].value.sub(levels[0].value)
+  marks = List.filled_by(levels.size, index => spacing.Mark {
+    index,
+    position: number.ratio(levels[index].value.sub(levels[0].value), range),
+    rows: levels[index].rows,
+    has_extra_digits: not written.has(levels[index].value),
+  })
+
+  fit = try spacing.find(marks, number.ratio(written.step, range), most_strays)
+  kept = fit.marks.map(mark => levels[mark.index])
+  strays = rows - fit.rows()
+  gap = number.scaled(range, fit.spacing.step)
+  if strays == 0 or not is_convincing(fit, kept, strays, gap, written) { return none }
+
+  // Least squares comes first, since it gives the step that these rows would get by themselves.
+  ranks = fit.marks.map(mark => fit.spacing.rank_of(mark))
+  tolerance = tolerance_for(gap, written)
+  grid = roundest_grid(kept, ranks, fitted_gap(kept, ranks, gap), tolerance)
+    else roundest_grid(kept, ranks, gap, tolerance)
+  Rounding { grid: try grid, evidence: :converted(fit.rows()) }
+}
