@@ -11,10 +11,9 @@ fn is_noisy_point(place: Grid, value: Integer) -> Bool {
   value.sub(place.round(value)).abs().mul_int(place_per_noise).compare(place.step) <= 0
 }
 
-// Returns the first decimal place, from the ones down, at which nearly all values stop but for
+// Returns the first decimal place, from the ones down, at which nearly all of `sample` stop but for
 // noise.
-fn noisy_place(sorted: [Integer], exact: Grid, one: Integer) -> Grid? {
-  levels = levels_of(thinned(sorted))
+fn noisy_place(sorted: [Integer], sample: [Integer], exact: Grid, one: Integer) -> Grid? {
   range = sorted[sorted.size - 1].sub(sorted[0])
   finest = exact.step.mul_int(steps_per_noisy_place)
   var size = one
@@ -23,7 +22,7 @@ fn noisy_place(sorted: [Integer], exact: Grid, one: Integer) -> Grid? {
 
     // A place that's much larger than the range would take all the detail for noise.
     if size.compare(range.mul_int(2)) <= 0
-        and is_nearly_all(levels.count(level => is_noisy_point(place, level.value)), levels.size) {
+        and is_nearly_all(sample.count(value => is_noisy_point(place, value)), sample.size) {
       return place
     }
 

@@ -23,8 +23,11 @@ fn levels_of(sorted: [Integer]) -> List<Level> {
 // This many rows are enough to show any pattern that would be seen in a histogram.
 const enough_rows = 10_000
 
-fn thinned(sorted: [Integer]) -> List<Integer> {
-  sorted.chunks(sorted.size.ceil_div(enough_rows)).map(chunk => chunk[0])
+// And this many to show what nearly all rows have in common.
+const enough_rows_for_noise = 1000
+
+fn thinned(sorted: [Integer], most_rows: Int = enough_rows) -> List<Integer> {
+  sorted.chunks(sorted.size.ceil_div(most_rows)).map(chunk => chunk[0])
 }
 
 fn is_nearly_all(rows: Int, total: Int) -> Bool { 10 * rows >= 9 * total }
@@ -58,6 +61,11 @@ fn infer(sorted: [Integer], exact: Grid, valid_rows: Int) -> Rounding {
     else Rounding { grid: heaped, evidence: :counted(rows_on_grid) }
 }
 
+fn infer_without_noise(sorted: [Integer], place: Grid, valid_rows: Int) -> Rounding {
+  cleaned = without_noise(sorted, place)
+  Rounding { ..infer(cleaned, exact_grid(cleaned), valid_rows), ignores_noise: cleaned != sorted }
+}
+
 // `one` is the number 1 in the values' units. `valid_rows` also counts the far outliers, which
 // `sorted` leaves out.
 pub fn detect(sorted: [Integer], one: Integer, valid_rows: Int) -> Rounding {
@@ -66,7 +74,18 @@ pub fn detect(sorted: [Integer], one: Integer, valid_rows: Int) -> Rounding {
   }
 
   exact = exact_grid(sorted)
-  place = noisy_place(sorted, exact, one) else return infer(sorted, exact, valid_rows)
-  cleaned = without_noise(sorted, place)
-  Rounding { ..infer(cleaned, exact_grid(cleaned), valid_rows), ignores_noise: cleaned != sorted }
+  place = noisy_place(sorted, levels_of(thinned(sorted)).map(level => level.value), exact, one)
+  found = match place {
+    some(noisy) => infer_without_noise(sorted, noisy, valid_rows)
+    none => infer(sorted, exact, valid_rows)
+  }
+
+  if found.evidence is :converted(_) { return found }
+
+  // A few long strays can be many of the different values, and so hide the noise in the rest.
+  place_by_rows =
+    noisy_place(sorted, thinned(sorted, enough_rows_for_noise), exact, one) else return found
+  if place_by_rows == place { return found }
+  retried = infer_without_noise(sorted, place_by_rows, valid_rows)
+  if retried.evidence is :converted(rows) and rows < sorted.size { retried } else { found }
 }

@@ -88,6 +88,16 @@ test "a stray may have as many digits as any value can" {
   expect detected("{degrees}0.{"3".repeat(400)}") == detected(degrees)
 }
 
+test "long strays don't hide a converted step behind the noise of floats" {
+  text = samples.heights()
+    .lines()
+    .map(line => { "{F64(line.to_f32() else panic("a height is a number"))} " })
+    .join("")
+
+  expect text.starts_with("152.3999") and detected(text) == "2.54"
+  expect detected("{text}171.3456789 161.2345678 181.6543219") == "2.54"
+}
+
 test "uneven values aren't taken for converted ones" {
   expect detected("2 3 5 8 13 21 34 55 89 ".repeat(5)) == "1"
   expect detected("1.0 2.2 2.9 4.1 4.8 6.3 7.0 7.7 9.2 ".repeat(3)) == "0.1"
