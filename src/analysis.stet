@@ -32,7 +32,7 @@ pub fn analyze(column: Column) -> Analysis {
   claim result.histogram.slots.sum() == column.values.size
 
   inliers = outliers.inliers(column.values)
-  detected = rounding.detect(inliers, number.power_of_ten(column.scale.places), column.values.size)
+  detected = rounding.detect(inliers, number.power_of_ten(column.scale.places), column.values)
   sample = Sample { values: inliers, grid: detected.grid, min: column.min, max: column.max }
   candidates = sample.candidates()
   chosen = candidates.find_max_by(each => each.score) else panic("there's always a candidate")

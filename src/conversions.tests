@@ -84,6 +84,10 @@ test "that holds for each conversion and each placing of the strays" {
   check_strays_are_borne(each(Conversion.all), :bell, each(Placing.all), 1)
 }
 
+test "and for strays that are far outliers, and move a fence past some of the other rows" {
+  check_strays_are_borne(each(Conversion.all), :skewed, :above, 21)
+}
+
 test "a few precise rows don't make a rounded column look converted" {
   (coarse, fine) = each((2.0, 1.0), (3.0, 1.0), (5.0, 1.0), (5.0, 0.1), (11.0, 1.0), (2.54, 0.01))
   percent = each(1, 4, 8)

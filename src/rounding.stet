@@ -48,7 +48,7 @@ fn last_digit_grid(value: Integer, one: Integer) -> Grid {
   Grid(step)
 }
 
-fn infer(sorted: [Integer], exact: Grid, valid_rows: Int) -> Rounding {
+fn infer(sorted: [Integer], exact: Grid, valid: [Integer]) -> Rounding {
   heaped = heaped_grid(sorted, exact)
   rows_on_grid = sorted.count(value => heaped.has(value))
   is_settled = heaped != exact and is_nearly_all(rows_on_grid, sorted.size)
@@ -57,18 +57,18 @@ fn infer(sorted: [Integer], exact: Grid, valid_rows: Int) -> Rounding {
     return Rounding { grid: near, evidence: :converted(sorted.size) }
   }
 
-  converted_but_for_strays(sorted, levels, exact, valid_rows)
+  converted_but_for_strays(sorted, levels, exact, valid)
     else Rounding { grid: heaped, evidence: :counted(rows_on_grid) }
 }
 
-fn infer_without_noise(sorted: [Integer], place: Grid, valid_rows: Int) -> Rounding {
+fn infer_without_noise(sorted: [Integer], place: Grid, valid: [Integer]) -> Rounding {
   cleaned = without_noise(sorted, place)
-  Rounding { ..infer(cleaned, exact_grid(cleaned), valid_rows), ignores_noise: cleaned != sorted }
+  Rounding { ..infer(cleaned, exact_grid(cleaned), valid), ignores_noise: cleaned != sorted }
 }
 
-// `one` is the number 1 in the values' units. `valid_rows` also counts the far outliers, which
+// `one` is the number 1 in the values' units. `valid` also has the far outliers, which
 // `sorted` leaves out.
-pub fn detect(sorted: [Integer], one: Integer, valid_rows: Int) -> Rounding {
+pub fn detect(sorted: [Integer], one: Integer, valid: [Integer]) -> Rounding {
   if sorted[0] == sorted[sorted.size - 1] {
     return Rounding { grid: last_digit_grid(sorted[0], one), evidence: :single_value }
   }
@@ -76,8 +76,8 @@ pub fn detect(sorted: [Integer], one: Integer, valid_rows: Int) -> Rounding {
   exact = exact_grid(sorted)
   place = noisy_place(sorted, levels_of(thinned(sorted)).map(level => level.value), exact, one)
   found = match place {
-    some(noisy) => infer_without_noise(sorted, noisy, valid_rows)
-    none => infer(sorted, exact, valid_rows)
+    some(noisy) => infer_without_noise(sorted, noisy, valid)
+    none => infer(sorted, exact, valid)
   }
 
   if found.evidence is :converted(_) { return found }
@@ -86,6 +86,6 @@ pub fn detect(sorted: [Integer], one: Integer, valid_rows: Int) -> Rounding {
   place_by_rows =
     noisy_place(sorted, thinned(sorted, enough_rows_for_noise), exact, one) else return found
   if place_by_rows == place { return found }
-  retried = infer_without_noise(sorted, place_by_rows, valid_rows)
+  retried = infer_without_noise(sorted, place_by_rows, valid)
   if retried.evidence is :converted(rows) and rows < sorted.size { retried } else { found }
 }

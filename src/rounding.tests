@@ -4,7 +4,7 @@ import ./samples
 // Returns the step, and the origin if it isn't 0. Values are separated by spaces or line breaks.
 fn detected(values: Str) -> Text {
   read = column.read(values.replace(" ", "\n"))
-  found = detect(read.values, number.power_of_ten(read.scale.places), read.values.size).grid
+  found = detect(read.values, number.power_of_ten(read.scale.places), read.values).grid
   step = read.scale.show(found.step)
   if found.origin.is_zero() { step } else { "{step} from {read.scale.show(found.origin)}" }
 }

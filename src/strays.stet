@@ -40,9 +40,9 @@ fn converted_but_for_strays(
   sorted: [Integer],
   levels: [Level],
   exact: Grid,
-  valid_rows: Int,
+  valid: [Integer],
 ) -> Rounding? {
-  most_strays = valid_rows / rows_per_stray
+  most_strays = valid.size / rows_per_stray
   rows = rows_in(levels)
 
   // Spare the search if the values would seldom repeat even without the strays.
@@ -62,12 +62,19 @@ fn converted_but_for_strays(
   kept = fit.marks.map(mark => levels[mark.index])
   strays = rows - fit.rows()
   gap = number.scaled(range, fit.spacing.step)
-  if strays == 0 or not is_convincing(fit, kept, strays, gap, written) { return none }
+  if not is_convincing(fit, kept, strays, gap, written) { return none }
 
   // Least squares comes first, since it gives the step that these rows would get by themselves.
   ranks = fit.marks.map(mark => fit.spacing.rank_of(mark))
   tolerance = tolerance_for(gap, written)
-  grid = roundest_grid(kept, ranks, fitted_gap(kept, ranks, gap), tolerance)
-    else roundest_grid(kept, ranks, gap, tolerance)
-  Rounding { grid: try grid, evidence: :converted(fit.rows()) }
+  all_digits = Grid(Integer.from_int(1))
+  fitted = grid_near(kept, ranks, fitted_gap(kept, ranks, gap), tolerance, all_digits)
+    else try grid_near(kept, ranks, gap, tolerance, all_digits)
+
+  // Strays that are far outliers count too, since they move the fences.
+  has_strays =
+    strays > 0 or valid.any(value => value.sub(fitted.round(value)).abs().compare(tolerance) > 0)
+  if not has_strays { return none }
+  near = try roundest_grid(kept, ranks, fitted.step, tolerance)
+  Rounding { grid: near, evidence: :converted(fit.rows()) }
 }
