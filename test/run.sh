@@ -12,3 +12,15 @@ awk 'BEGIN { for (i = 1; i <= 1000000; i++) printf "%.17g\n", -log(i / 1000001) 
 "$PROGRAM" floats --min 0 -o floats.svg
 drawn=$(awk '/<\/title><\/rect>$/ { rows += $NF } END { print rows }' floats.svg)
 test "$drawn" = 1000000
+
+# Whole inches as centimeters. Every twentieth row is a stray with more digits, and most differ.
+awk 'BEGIN {
+  for (i = 0; i < 1000000; i++) {
+    inches = 60 + i % 11 + i % 7
+    if (i % 20) printf "%.1f\n", inches * 2.54
+    else printf "%.6f\n", (inches + 0.2 + i / 2000000) * 2.54
+  }
+}' > heights
+"$PROGRAM" heights --format text > report
+grep -F '1,000,000 valid rows in' report
+grep -F 'The rounding step is close to 2.54: 950,000 of 1,000,000 values' report
