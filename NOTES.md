@@ -1,7 +1,12 @@
 # Notes
 
 ## Open questions about the spec
-None.
+- Should strays be borne where a conversion is exact, as in multiples of 2.2 or 0.45359237? Such a
+  column looks like one that wasn't converted, and those keep their answers. So a stray can still
+  hide its step, unless that's a product of 2, 3, 5, 7 and 127, as 1.8 and 2.54 are.
+- Should a converted column with no strays get the search that strays get? A lone value that's on
+  the step, but many steps past the rest, can hide the step. The search would find it, but such
+  columns keep their answers (`has_strays` in src/strays.stet).
 
 ## Rules that must always hold
 1. My bins are all equally wide, and that width is a whole multiple of the detected rounding step,
@@ -12,6 +17,9 @@ None.
 4. A far outlier doesn't squash my picture, and doesn't vanish: it's in a marked overflow bin.
 5. The density curve never crosses a limit that I stated, and loses no area there.
 6. The curve doesn't show the teeth that the bins avoid.
+7. Within the limit in README.md, a few stray rows don't hide the step of my converted column.
+8. A stray row is never dropped or moved: it's in the one bin that its exact digits give, and the
+   width is still a whole multiple of the step.
 
 ## Other rules that a user would notice
 - A decimal has a point, not a comma, and may have an exponent. One with over 400 digits on either
@@ -28,7 +36,12 @@ None.
   chance would put there, since those values alone make a comb.
 - Partial rounding counts if about 5% of the rows or more show it. It takes six heaps, unless they
   hold nine rows in ten, so peaks at 0, 5 and 10 on a rating scale stay visible.
-- If all values are the same, the step is their last decimal place, or 1, and there's no curve.
+- A value is on a converted step if the second rounding could have put it there. Of two such values
+  at one step, the rarer is a stray.
+- If some rows are off a converted step, the note says "810 of 811 values are spaced that far apart".
+  That count leaves out any far outliers, and then says "(far outliers aside)".
+- A converted column's curve takes every value, even a stray, at its nearest step. The counts don't.
+, the step is their last decimal place, or 1, and there's no curve.
 - The widths tried are 1 to 5 steps times a power of ten. They give at least 5 bins if the data spans
   that many steps, and at most 12 to 100, according to the number of rows.
 - Edges lie halfway between steps, but on the steps themselves if a bin spans 100 or more.

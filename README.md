@@ -39,6 +39,22 @@ failure. A million rows take about 3 seconds and 200 MB.
 3. **The width** is the multiple of the step with the best penalized likelihood (src/widths.stet).
 4. **The curve** is a Gaussian kernel estimate, reflected at the limits (src/density.stet).
 
+## Stray rows in a converted column
+
+Where a converted step is found without them, **up to one valid row in twenty** may lie off it, such
+as a few heights measured in centimeters among those taken in inches. Strays may all differ or be
+the same, have more digits than the rest, and lie among them or beyond either end. They're counted
+as written, and the note says how many values are on the step (src/strays.stet).
+
+That takes **200 rows on a dozen steps or more**, averaging five rows a step. Less is often enough.
+Strays beyond an end can change the step's last digits. Three kinds of column may take more data,
+or bear fewer strays:
+- The step is under five times what the values were rounded to afterward, as with inches given in
+  whole centimeters. Then many a stray passes for the next step.
+- Most rows are on one value, or on heaps with little at the steps between them.
+- Over two thirds of the rows are an exact number of round steps apart, as in a narrow range of
+  kilograms given in pounds, which go up by just 2.2. Then the conversion hardly shows.
+
 ## What's proved and what's tested
 
 Proved of the values once they've been read, whenever the analysis returns:
@@ -53,6 +69,7 @@ Only tested:
 - Reading and printing decimals exactly, and that each row is either a value or reported as skipped.
 - That the step is the one the data was rounded to, and the choice of outliers and of the width.
   These are statistical guesses, and a handful of rows can mislead them.
+- That strays don't hide a converted step, on drawn columns within the limit above.
 - That the curve stays within the limits, keeps its area there and has no teeth.
 - That the picture and the tables show the counts that were worked out, and that odd input doesn't
   crash or hang the program.
