@@ -46,9 +46,9 @@ as a few heights measured in centimeters among those taken in inches. Strays may
 the same, have more digits than the rest, and lie among them or beyond either end. They're counted
 as written, and the note says how many values are on the step (src/strays.stet).
 
-That takes **200 rows on a dozen steps or more**, averaging five rows a step. Less is often enough.
-Strays beyond an end can change the step's last digits. Three kinds of column may take more data,
-or bear fewer strays:
+That takes **200 rows on a dozen steps or more**, far outliers aside, averaging five rows a step.
+Less is often enough. Strays beyond an end can change the step's last digits. Three kinds of column
+may take more data, or bear fewer strays:
 - The step is under five times what the values were rounded to afterward, as with inches given in
   whole centimeters. Then many a stray passes for the next step.
 - Most rows are on one value, or on heaps with little at the steps between them.
