@@ -41,7 +41,7 @@
 - If some rows are off a converted step, the note says "810 of 811 values are spaced that far apart".
   That count leaves out any far outliers, and then says "(far outliers aside)".
 - A converted column's curve takes every value, even a stray, at its nearest step. The counts don't.
-, the step is their last decimal place, or 1, and there's no curve.
+- If all values are the same, the step is their last decimal place, or 1, and there's no curve.
 - The widths tried are 1 to 5 steps times a power of ten. They give at least 5 bins if the data spans
   that many steps, and at most 12 to 100, according to the number of rows.
 - Edges lie halfway between steps, but on the steps themselves if a bin spans 100 or more.
