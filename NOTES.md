@@ -1,9 +1,9 @@
 # Notes
 
 ## Open questions about the spec
-- Should strays be borne where a conversion is exact, as in multiples of 2.2 or 0.45359237? Such a
-  column looks like one that wasn't converted, and those keep their answers. So a stray can still
-  hide its step, unless that's a product of 2, 3, 5, 7 and 127, as 1.8 and 2.54 are.
+- May a column with no strays change its answer to keep the rule on partial rounding below? An
+  earlier ticket had such columns keep theirs, but here the rule wins. So kilograms given in pounds
+  to one place get a step of 2.2 where no conversion is found, and not 0.1 or 0.2 with a comb.
 - Should a converted column with no strays get the search that strays get? A lone value that's on
   the step, but many steps past the rest, can hide the step. The search would find it, but such
   columns keep their answers (`has_strays` in src/strays.stet).
@@ -36,6 +36,8 @@
   chance would put there, since those values alone make a comb.
 - Partial rounding counts if about 5% of the rows or more show it. It takes six heaps, unless they
   hold nine rows in ten, so peaks at 0, 5 and 10 on a rating scale stay visible.
+- A step that needs a prime other than 2, 3, 5, 7 or 127, as 1.852 and 2.2 do, always takes six
+  heaps. They have to come one after another when the 48 commonest values are ranked by their rows.
 - A value is on a converted step if the second rounding could have put it there. Of two such values
   at one step, the rarer is a stray.
 - If some rows are off a converted step, the note says "810 of 811 values are spaced that far apart".

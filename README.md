@@ -44,7 +44,9 @@ failure. A million rows take about 3 seconds and 200 MB.
 Where a converted step is found without them, **up to one valid row in twenty** may lie off it, such
 as a few heights measured in centimeters among those taken in inches. Strays may all differ or be
 the same, have more digits than the rest, and lie among them or beyond either end. They're counted
-as written, and the note says how many values are on the step (src/strays.stet).
+as written, and the note says how many values are on the step (src/strays.stet). A conversion
+that's exact, such as whole knots given as multiples of 1.852 km/h, bears them too, whatever its
+step's digits (src/heaps.stet).
 
 That takes **200 rows on a dozen steps or more**, far outliers aside, averaging five rows a step.
 Less is often enough. Strays beyond an end can change the step's last digits. Three kinds of column
@@ -53,7 +55,8 @@ may take more data, or bear fewer strays:
   whole centimeters. Then many a stray passes for the next step.
 - Most rows are on one value, or on heaps with little at the steps between them.
 - Over two thirds of the rows are an exact number of round steps apart, as in a narrow range of
-  kilograms given in pounds, which go up by just 2.2. Then the conversion hardly shows.
+  kilograms given in pounds, which go up by just 2.2. Then the conversion hardly shows, and the
+  step may be given as 2.2.
 
 ## What's proved and what's tested
 

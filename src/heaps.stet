@@ -15,6 +15,10 @@ const least_surprise = 7.0
 // Fewer heaps than this may be real peaks, unless they hold nearly all of the rows.
 const fewest_heaps = 6
 
+// A step with any other prime, as 1.852 has 463, has to show in the gaps between that many common
+// values. They're sought among this many of the commonest, since some of those may be strays.
+const common_levels = 48
+
 fn rows_in(levels: [Level]) -> Int { levels.sum(level => level.rows) }
 
 fn rows_on(points: Grid, levels: [Level]) -> Int {
@@ -64,8 +68,39 @@ fn next_coarser(levels: [Level], current: Grid, all_rows: Int, least_share: F64)
   none
 }
 
-// Returns the coarsest part of `exact` that the values heap up on, which may be all of it. It holds
-// about `least_share` of the rows, or more.
+fn has_unusual_prime(factor: Integer) -> Bool {
+  require factor.sign() > 0
+
+  var rest = factor
+  for prime in step_factors {
+    while Grid(Integer.from_int(prime)).has(rest) { rest = divided(rest, prime) }
+  }
+
+  rest != Integer.from_int(1)
+}
+
+// Returns the grid that holds the most rows, since one group may skip steps that the others fill.
+fn next_unusual(levels: [Level], current: Grid, all_rows: Int) -> Grid? {
+  common = levels.sorted_by(level => -level.rows)
+  var tried = List<Grid>(), heaped = List<Grid>()
+  for end in fewest_heaps..=min(common.size, common_levels) {
+    group = common[end - fewest_heaps..end].map(level => level.value)
+    coarser = grid_through(group[0], group)
+    factor = Grid(current.step).index_of(coarser.step)
+    if tried.has(coarser) or not has_unusual_prime(factor) { continue }
+    tried.push(coarser)
+
+    // A factor that's too large for an Int leaves even less to chance.
+    if are_heaped(levels, coarser, factor.to_int() else Int.max_value(), all_rows) {
+      heaped.push(coarser)
+    }
+  }
+
+  heaped.max_by(coarser => rows_on(coarser, levels))
+}
+
+// Returns the coarsest part of `exact` that the values heap up on, by `step_factors` alone, which
+// may be all of it. It holds about `least_share` of the rows, or more.
 fn heaped_grid(sorted: [Integer], exact: Grid, least_share: F64 = 0.0) -> Grid {
   sample = thinned(sorted)
   var levels = levels_of(sample), current = exact
@@ -75,4 +110,18 @@ fn heaped_grid(sorted: [Integer], exact: Grid, least_share: F64 = 0.0) -> Grid {
   }
 
   current
+}
+
+// Returns the coarsest part of `exact` that the values heap up on, if it takes an unusual factor.
+// Look for a conversion first, or a run of its values that are equally far apart passes for heaps.
+fn unusually_heaped_grid(sorted: [Integer], exact: Grid) -> Grid? {
+  sample = thinned(sorted)
+  var levels = levels_of(sample)
+  var current = try next_unusual(levels, exact, sample.size)
+  loop {
+    levels.retain(level => current.has(level.value))
+    current = next_coarser(levels, current, sample.size, 0.0)
+      else next_unusual(levels, current, sample.size)
+      else return current
+  }
 }

@@ -96,6 +96,20 @@ test "a stray may lie beyond an end" {
   ]
 }
 
+test "one more row doesn't make a comb of whole knots given exactly in km/h" {
+  var speeds = ""
+  for knots in 5..25 {
+    speeds.add("{(F64(knots) * 1.852).to_fixed(3)}\n".repeat(25))
+  }
+
+  expect outline("{speeds}25.0") == [
+    "501 valid rows in 5 bins",
+    "[8.334, 15.742)",
+    "100 100 101 100 100",
+    "The rounding step is 1.852: 500 of 501 values are multiples of it, too many for chance.",
+  ]
+}
+
 test "a converted column with no strays has no count of them" {
   expect outline(samples.heights()) == [
     "810 valid rows in 17 bins",

@@ -32,14 +32,18 @@ fn thinned(sorted: [Integer], most_rows: Int = enough_rows) -> List<Integer> {
 
 fn is_nearly_all(rows: Int, total: Int) -> Bool { 10 * rows >= 9 * total }
 
+// Returns the coarsest grid that holds `anchor` and the values, one of which has to differ from it.
+fn grid_through(anchor: Integer, values: [Integer]) -> Grid {
+  var step = big.Nat.zero()
+  for value in values { step = step.gcd(value.sub(anchor).magnitude) }
+  Grid(step.to_integer(), through: anchor)
+}
+
 // Returns the coarsest grid that holds all the values, which mustn't all be the same.
 fn exact_grid(sorted: [Integer]) -> Grid {
   // Any two values are evenly spaced, so it takes three to show a grid that misses zero.
   has_three = sorted.any(value => value != sorted[0] and value != sorted[sorted.size - 1])
-  anchor = if has_three { sorted[0] } else { Integer.from_int(0) }
-  var step = big.Nat.zero()
-  for value in sorted { step = step.gcd(value.sub(anchor).magnitude) }
-  Grid(step.to_integer(), through: anchor)
+  grid_through(if has_three { sorted[0] } else { Integer.from_int(0) }, sorted)
 }
 
 fn last_digit_grid(value: Integer, one: Integer) -> Grid {
@@ -50,15 +54,22 @@ fn last_digit_grid(value: Integer, one: Integer) -> Grid {
 
 fn infer(sorted: [Integer], exact: Grid, valid: [Integer]) -> Rounding {
   heaped = heaped_grid(sorted, exact)
-  rows_on_grid = sorted.count(value => heaped.has(value))
-  is_settled = heaped != exact and is_nearly_all(rows_on_grid, sorted.size)
   levels = levels_of(sorted)
+  is_settled = heaped != exact and is_nearly_all(rows_on(heaped, levels), sorted.size)
   if not is_settled and converted_grid(levels, exact) is some(near) {
     return Rounding { grid: near, evidence: :converted(sorted.size) }
   }
 
-  converted_but_for_strays(sorted, levels, exact, valid)
-    else Rounding { grid: heaped, evidence: :counted(rows_on_grid) }
+  if converted_but_for_strays(sorted, levels, exact, valid) is some(found) { return found }
+
+  unusual = unusually_heaped_grid(sorted, exact)
+  coarsest = if unusual is some(grid) and grid.step.compare(heaped.step) > 0 {
+    grid
+  } else {
+    heaped
+  }
+
+  Rounding { grid: coarsest, evidence: :counted(rows_on(coarsest, levels)) }
 }
 
 fn infer_without_noise(sorted: [Integer], place: Grid, valid: [Integer]) -> Rounding {

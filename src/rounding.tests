@@ -47,6 +47,40 @@ test "a step that a third of the values were rounded to is found" {
   expect detected(text) == "{coarse}"
 }
 
+// Whole knots in km/h, pounds in kilograms, kilograms in pounds, miles in kilometers, and a prime.
+const unusual_steps = [1.852, 0.45359237, 2.2, 1.609344, 13.0]
+
+fn whole_units(rows: Size, step: F64, seed: Int) -> Text {
+  samples.lines(rows, seed, (edit rng) => ((30.0 + 4.0 * rng.normal()).round() * step).to_fixed(8))
+}
+
+test "strays don't hide an exact conversion, whatever its step's factors" (seed: u16) {
+  step = each(unusual_steps)
+  strays = each("25.0", "25.0 ".repeat(26), "25.0 31.37 0.{"3".repeat(60)} 26.1 26.1")
+  found = detected(whole_units(500, step, seed) + strays)
+
+  // A step with so many digits may also be found as a converted one, and then it's shortened.
+  expect found == "{step}" or (step == 0.45359237 and found.starts_with("0.4536 "))
+}
+
+test "nor do twice as many values that weren't rounded to it" {
+  step = each(unusual_steps)
+  precise = samples.lines(600, 9, (edit rng) => ((30.0 + 4.0 * rng.normal()) * step).to_fixed(2))
+  expect detected(whole_units(300, step, each(0..3)) + precise) == "{step}"
+}
+
+test "heaps at every fifth of such steps make that the step" {
+  expect detected(
+    "{whole_units(500, 1.852, 1)}{"37.04 46.3 55.56 64.82 74.08 83.34 ".repeat(50)}25"
+  ) == "9.26"
+}
+
+test "such a step takes six heaps" {
+  expect detected("{"11 22 33 44 55 66 ".repeat(50)}30") == "11"
+  expect detected("{"11 22 33 44 55 ".repeat(50)}30") == "1"
+  expect detected("{"89 100 111 ".repeat(100)}{samples.bell(500, 30.0, 1.0)}") == "1"
+}
+
 test "real peaks aren't taken for rounding" {
   ratings = "0 1 2 3 4 5 6 7 8 9 10 "
   expect detected(ratings.repeat(900)) == "1"
@@ -81,6 +115,12 @@ test "the step from before a change of units is found" {
 
   step = detected(text).cut(' ').0.to_float() else panic("a step is a number")
   expect (step / factor).is_near(1.0, 0.005)
+}
+
+test "kilograms as pounds get their step even if they go up by just 2.2" {
+  pounds = samples.triangle(each(50..56), 15, 5, kilograms => kilograms * 2.20462)
+  step = detected("{pounds}{each("", "130.7")}").cut(' ').0.to_float() else panic("it's a number")
+  expect step.is_near(2.20462, 0.01)
 }
 
 test "a stray may have as many digits as any value can" {
