@@ -1,7 +1,11 @@
 // Draws converted columns within README.md's limit, and adds stray rows of every kind.
+import big
 import random
 import ./analysis
 import ./column
+import ./note
+import ./number
+import ./outliers
 import ./samples
 
 // Whole numbers become `factor` × number + `shift`, written to so many `places`.
@@ -59,6 +63,14 @@ fn drawn(conversion: Conversion, shape: Shape, placing: Placing, seed: Int) -> D
   }
 }
 
+// Counts the rows that lie from the first of the `inliers` to the last.
+fn count_among(rows: Str, inliers: [big.Integer], scale: number.Scale) -> Int {
+  rows.lines().count(row => {
+    value = scale.units(number.parse(row))
+    inliers[0].compare(value) <= 0 and value.compare(inliers[inliers.size - 1]) <= 0
+  })
+}
+
 fn check_strays_are_borne(conversion: Conversion, shape: Shape, placing: Placing, seed: Int) {
   rows = drawn(conversion, shape, placing, seed)
   source = column.read(rows.clean + rows.strays)
@@ -66,9 +78,16 @@ fn check_strays_are_borne(conversion: Conversion, shape: Shape, placing: Placing
   step = source.scale.show(found.rounding.grid.step).to_float() else panic("a step is a number")
   expect (step / conversion.factor).is_near(1.0, 0.015)
 
-  // No row that was converted is taken for a stray.
-  expect found.rounding.evidence is :converted(rows_near_grid)
-    and found.inlier_rows - rows_near_grid <= rows.strays.lines().size
+  // No row that was converted is taken for a stray, and no stray for a converted row.
+  inliers = outliers.inliers(source.values)
+  on_step = count_among(rows.clean, inliers, source.scale)
+  strays = count_among(rows.strays, inliers, source.scale)
+  expect found.rounding.evidence == :converted(on_step)
+
+  aside = if on_step + strays < source.values.size { " (far outliers aside)" } else { "" }
+  counted = "{on_step.with_commas()} of {(on_step + strays).with_commas()} values{aside}"
+  spaced = if strays == 0 { "the values" } else { counted }
+  expect note.sentences(source, found)[0].contains(": {spaced} are spaced that far apart")
 }
 
 test "up to one stray in twenty rows doesn't hide a converted step" (
