@@ -32,6 +32,16 @@ test "the curve starts at a limit, and keeps the area that would have crossed it
   expect area(points).is_near(12.0, 0.01)
 }
 
+test "an upper limit by itself gives the mirror image of a lower one" {
+  rising = curve_of("0\n0\n0\n0\n0\n-1\n-1\n-1\n-2\n-2\n-3\n-4\n", high: "0")
+  falling = curve_of("0\n0\n0\n0\n0\n1\n1\n1\n2\n2\n3\n4\n", "0")
+  expect rising.size == falling.size
+  for at, point in rising.reversed() {
+    expect point.at.is_near(-falling[at].at, 1e-9)
+      and point.height.is_near(falling[at].height, 1e-9)
+  }
+}
+
 type Score = Int where 0 <= it <= 30
 
 test "between two limits, the area is the number of rows" (scores: List<Score>, top: Score) {

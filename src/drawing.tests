@@ -1,0 +1,341 @@
+// Reads the picture as an analyst would, against its own axes, and compares that with the rows.
+import random
+import ./analysis
+import ./column { Limits }
+import ./number
+import ./picture
+
+// Lengths are written to a tenth of a pixel, and reading one off an axis adds a few such errors.
+const pixel_error = 0.3
+
+fn between(text: Str, before: Str, after: Str) -> Str {
+  rest = text.cut_text(before).1 else panic("the picture lacks {before}")
+  rest.cut_text(after).0
+}
+
+fn float(text: Str) -> F64 {
+  text.replace(",", "").to_float() else panic("{text} isn't a number")
+}
+
+fn attribute(element: Str, name: Str) -> F64 { float(between(element, " {name}='", "'")) }
+
+fn elements(svg: Str, start: Str) -> List<Text> {
+  svg.replace(">\n<title>", "><title>")
+    .lines()
+    .filter(line => line.starts_with(start))
+    .map(line => "{line}")
+}
+
+data Label { x: F64, y: F64, text: Text }
+
+fn labels(svg: Str, anchor: Str, role: Str) -> List<Label> {
+  elements(svg, "<text ")
+    .filter(line => line.contains("text-anchor='{anchor}' class='{role}'"))
+    .map(line => Label {
+      x: attribute(line, "x"),
+      y: attribute(line, "y"),
+      text: between(line, ">", "<"),
+    })
+}
+
+data Spot { x: F64, y: F64 }
+
+fn spots(element: Str) -> List<Spot> {
+  between(element, "points='", "'").words().map(pair => {
+    (x, y) = pair.cut(',')
+    Spot { x: float(x), y: float(y else "") }
+  })
+}
+
+// A bar holds the values from `low` up to `high`, by its tooltip.
+data Bar {
+  is_overflow: Bool,
+  low: F64,
+  high: F64,
+  count: F64,
+  left: F64,
+  right: F64,
+  top: F64,
+  bottom: F64,
+}
+
+fn Bar.new(element: Str) -> Bar {
+  tip = between(element, "<title>", "</title>")
+  (low, high) = if tip.starts_with("&lt;") {
+    (-F64.infinity(), float(between(tip, " ", " ")))
+  } else if tip.starts_with("≥") {
+    (float(between(tip, " ", " ")), F64.infinity())
+  } else {
+    (float(between(tip, "[", ",")), float(between(tip, ", ", ")")))
+  }
+
+  (left, top) = (attribute(element, "x"), attribute(element, "y"))
+  Bar {
+    is_overflow: element.contains("class='overflow'"),
+    low,
+    high,
+    count: float(between(element, ": ", "<")),
+    left,
+    right: left + attribute(element, "width"),
+    top,
+    bottom: top + attribute(element, "height"),
+  }
+}
+
+fn Bar.center(self) -> F64 { (@left + @right) / 2.0 }
+
+// Each tick is a number and its pixel.
+data Axis { ticks: List<(F64, F64)> }
+
+fn Axis.pixel(self, value: F64) -> F64 {
+  [first, .., last] = @ticks else panic("an axis can't be read from under two ticks")
+  first.1 + (value - first.0) * (last.1 - first.1) / (last.0 - first.0)
+}
+
+data Chart { svg: Text, across: Axis, up: Axis, bars: List<Bar>, curve: List<Spot> }
+
+fn Chart.new(rows: Str, lowest: F64? = none, highest: F64? = none) -> Chart {
+  limits = Limits {
+    min: lowest.map(x => number.parse("{x}")),
+    max: highest.map(x => number.parse("{x}")),
+  }
+
+  source = column.read(rows, limits: limits)
+  svg = picture.draw(source, analysis.analyze(source), "Test")
+
+  // A count is written 4 pixels below its rule, and a value 20 below the rule for 0.
+  counts = labels(svg, "end", "muted").filter(label => label.text[0].is_digit())
+  up = Axis { ticks: counts.map(label => (float(label.text), label.y - 4.0)) }
+  values = labels(svg, "middle", "muted").filter(label => label.y == up.pixel(0.0) + 20.0)
+  Chart {
+    across: Axis { ticks: values.map(label => (float(label.text), label.x)) },
+    up,
+    bars: elements(svg, "<rect class=").map(element => Bar(element)),
+    curve: elements(svg, "<polyline").flat_map(spots),
+    svg,
+  }
+}
+
+// Returns the area under the curve, in rows.
+fn Chart.area(self) -> F64 {
+  bar = @bars.first_where(each => not each.is_overflow) else panic("there's an ordinary bar")
+  one_row = (@across.pixel(bar.high) - @across.pixel(bar.low)) * (@up.pixel(0.0) - @up.pixel(1.0))
+  var pixels = 0.0
+  for at in 1..@curve.size {
+    (left, right) = (@curve[at - 1], @curve[at])
+    pixels += (right.x - left.x) * (@up.pixel(0.0) - (left.y + right.y) / 2.0)
+  }
+
+  pixels / one_row
+}
+
+type Shape = bell | flat | rising | spike
+type End = open | outlier | limit_on_it | limit_at_half_a_step | limit_at_a_step
+
+table Step | size: F64 {
+  eighths  | 0.125
+  ones     | 1.0
+  fives    | 5.0
+}
+
+data Case { values: List<F64>, lowest: F64?, highest: F64? }
+
+// `outward` is a step away from the other values.
+fn limit_past(value: F64, outward: F64, end: End) -> F64? {
+  match end {
+    :open | :outlier => none
+    :limit_on_it => value
+    :limit_at_half_a_step => value + outward / 2.0
+    :limit_at_a_step => value + outward
+  }
+}
+
+fn Case.new(shape: Shape, step: Step, low: End, high: End, seed: Int) -> Case {
+  var rng = random.new(seed)
+  spread = 2.0 * F64(3.0).powi(rng.below(6))
+  var values = List
+    .filled_by(20 + rng.below(600), _ => {
+      deviations = match shape {
+        :bell => rng.normal()
+        :flat => 4.0 * rng.float()
+        :rising => -2.0 * rng.normal().abs()
+        :spike => if rng.below(2) == 0 { 0.0 } else { 2.0 * rng.normal() }
+      }
+
+      (spread * deviations).round() * step.size
+    })
+    .sorted()
+
+  lowest = limit_past(values[0], -step.size, low)
+  highest = limit_past(values[values.size - 1], step.size, high)
+  if low is :outlier { values.push(-1e6) }
+  if high is :outlier { values.append([1e6, 2e6]) }
+  Case { values, lowest, highest }
+}
+
+fn Case.chart(self) -> Chart {
+  Chart(@values.map(value => "{value}\n").join(""), @lowest, @highest)
+}
+
+fn check_axes(chart: Chart) {
+  for (count, y) in chart.up.ticks {
+    expect y.is_near(chart.up.pixel(count), pixel_error)
+    expect chart.svg.contains("<path class='rule' d='M80 {y.round_to(1)}H920'/>")
+  }
+
+  for (value, x) in chart.across.ticks {
+    expect x.is_near(chart.across.pixel(value), pixel_error)
+    expect chart.svg.contains("<path class='axis' d='M{x} 440v5'/>")
+  }
+
+  expect chart.across.pixel(0.0) < chart.across.pixel(1.0) and chart.up.pixel(0.0) == 440.0
+}
+
+fn check_bars(case: Case, chart: Chart) {
+  // Together these put each row in just one bar.
+  expect case.values.all(value => chart.bars.count(bar => bar.low <= value < bar.high) == 1)
+  for bar in chart.bars {
+    expect bar.count == F64(case.values.count(value => bar.low <= value < bar.high))
+
+    // A bar stands on the axis and is as tall as its count, or else just tall enough to see.
+    expect bar.bottom.is_near(chart.up.pixel(0.0), 1e-9)
+    expect bar.top.is_near(min(chart.up.pixel(bar.count), bar.bottom - 2.5), pixel_error)
+    expect bar.top >= 116.0
+
+    expect bar.is_overflow == (bar.high - bar.low == F64.infinity())
+    if bar.is_overflow { continue }
+
+    // It runs from edge to edge, but not past a limit, and is wide enough to see.
+    left = chart.across.pixel(max(bar.low, case.lowest else bar.low))
+    right = chart.across.pixel(min(bar.high, case.highest else bar.high))
+    expect bar.center().is_near((left + right) / 2.0, pixel_error)
+    expect (bar.right - bar.left).is_near(max(right - left, 5.0), pixel_error)
+  }
+
+  // An overflow bar stands apart on its own side, and the others fill most of the plot.
+  for at, bar in chart.bars {
+    if not bar.is_overflow { continue }
+    is_lower = bar.low == -F64.infinity()
+    expect at == if is_lower { 0 } else { chart.bars.size - 1 }
+    if is_lower {
+      expect 80.0 <= bar.left < bar.right < chart.curve[0].x - 20.0
+    } else {
+      expect chart.curve[chart.curve.size - 1].x + 20.0 < bar.left < bar.right <= 920.0
+    }
+
+    bound = if is_lower { "&lt; {bar.high}" } else { "≥ {bar.low}" }
+    captions = labels(chart.svg, "middle", "warning")
+      .filter(label => label.x == bar.center() and label.y < 500.0)
+    expect captions.map(label => label.text) == ["overflow", bound]
+  }
+
+  ordinary = chart.bars.filter(bar => not bar.is_overflow)
+  expect ordinary[ordinary.size - 1].right - ordinary[0].left >= 400.0
+}
+
+fn check_counts(chart: Chart) {
+  // The ordinary bars go without their counts only if the longest wouldn't fit on one.
+  ordinary = chart.bars.filter(bar => not bar.is_overflow)
+  width = chart.across.pixel(ordinary[0].high) - chart.across.pixel(ordinary[0].low)
+  room = width - (ordinary.map(bar => 7.0 * F64("{bar.count}".size)).max() else 0.0)
+  counts = labels(chart.svg, "middle", "count")
+  is_bare = counts.size < chart.bars.size
+  expect if is_bare { room < pixel_error } else { room > -pixel_error }
+
+  labeled = chart.bars.filter(bar => bar.is_overflow or not is_bare)
+  expect counts.size == labeled.size
+  for at, bar in labeled {
+    expect float(counts[at].text) == bar.count
+    expect counts[at].x.is_near(bar.center(), pixel_error)
+
+    // It's just above the bar, or above the curve there.
+    nearby = chart.curve.filter(spot => (spot.x - bar.center()).abs() <= 11.0).map(spot => spot.y)
+    highest = min(bar.top, nearby.min() else bar.top)
+    expect highest - 5.0 - pixel_error <= counts[at].y <= bar.top - 5.0 + pixel_error
+  }
+}
+
+fn check_curve(case: Case, chart: Chart) {
+  expect chart.curve.map(spot => spot.x).is_sorted()
+  expect chart.curve.all(spot => 116.0 <= spot.y <= chart.up.pixel(0.0))
+  if case.lowest is some(limit) {
+    expect chart.curve[0].x >= chart.across.pixel(limit) - pixel_error
+  }
+
+  if case.highest is some(limit) {
+    expect chart.curve[chart.curve.size - 1].x <= chart.across.pixel(limit) + pixel_error
+  }
+
+  ends = [
+    (case.lowest, chart.curve[0].x, chart.bars[0]),
+    (case.highest, chart.curve[chart.curve.size - 1].x, chart.bars[chart.bars.size - 1]),
+  ]
+  for (stated, x, bar) in ends {
+    limit = stated else continue
+
+    // Past an overflow bin, the limit is off the axis.
+    if bar.is_overflow { continue }
+    expect x.is_near(chart.across.pixel(limit), pixel_error)
+    expect chart.svg.contains("<path class='limit' d='M{x} 440V")
+      and chart.svg.contains(">limit {limit}<")
+  }
+
+  if case.lowest is not none
+      and case.highest is not none
+      and chart.bars.all(bar => not bar.is_overflow) {
+    expect (chart.area() / F64(case.values.size)).is_near(1.0, 0.005)
+  }
+}
+
+fn check(case: Case) {
+  chart = case.chart()
+  check_axes(chart)
+  check_bars(case, chart)
+  check_counts(chart)
+  check_curve(case, chart)
+}
+
+test "the bars, their counts and the curve are where the axes say" (
+  shape: Shape,
+  step: Step,
+  low: End,
+  high: End,
+  seed: u16,
+) {
+  check(Case(shape, step, low, high, seed))
+}
+
+test "that holds for each kind of end" {
+  check(Case(:flat, :fives, each(End.all), each(End.all), 1))
+}
+
+test "the drawn curve stops at an upper limit, and keeps the area that would have crossed it" {
+  chart = Chart("{"10\n".repeat(40)}{"9\n".repeat(20)}{"8\n".repeat(8)}7\n7\n6\n", highest: 10.0)
+  expect chart.curve.last()?.x == 920.0 and chart.across.pixel(10.0).is_near(920.0, pixel_error)
+  expect chart.curve.last()?.y == chart.curve.map(spot => spot.y).min()
+  expect chart.area().is_near(71.0, 0.2)
+}
+
+test "values on an upper limit that's an edge get a bar that can be seen" {
+  values = List.filled_by(400, at => F64(at * at * 7919 % 100_003 % 100_000) / 1000.0) + [100.0]
+  case = Case { values, lowest: 0.0, highest: 100.0 }
+  check(case)
+  expect case.chart().bars.last()?.low == 100.0
+}
+
+test "one row beside thousands can be seen, and a long count isn't squeezed onto a narrow bar" {
+  rows = List.filled_by(60, at => "{at}\n".repeat(if 20 <= at < 41 { 1200 } else { 1 })).join("")
+  chart = Chart("{rows}9999\n")
+  check_counts(chart)
+  expect labels(chart.svg, "middle", "count").map(label => label.text) == ["1"]
+  expect chart.bars.all(bar => bar.count > 1.0 or bar.bottom - bar.top == 2.5)
+}
+
+test "the chosen sketch has the shape of the bars" {
+  chart = Chart("5\n10\n10\n15\n15\n15\n15\n25\n")
+  outline = elements(chart.svg, "<polygon class='chosen'").flat_map(spots)
+  expect outline[2..].map(spot => outline[0].y - spot.y)
+    == [12.0, 12.0, 24.0, 24.0, 48.0, 48.0, 0.0, 0.0, 12.0, 12.0]
+  expect outline[2..].map(spot => (spot.x - outline[1].x).round_to(1))
+    == [0.0, 31.6, 31.6, 63.2, 63.2, 94.8, 94.8, 126.4, 126.4, 158.0]
+}
