@@ -31,9 +31,14 @@ pub fn analyze(column: Column) -> Analysis {
   // The counts, including overflow, add up to the valid rows.
   claim result.histogram.slots.sum() == column.values.size
 
+  // Far outliers don't squash the picture: there are at most 100 bins, from the one that holds the
+  // lowest of the other values to the one that holds the highest. So only far outliers overflow.
+  claim result.histogram.layout.edges.size - 1 <= 100
+  claim result.histogram.layout.just_covers(outliers.inliers(column.values))
+
   inliers = outliers.inliers(column.values)
   detected = rounding.detect(inliers, number.power_of_ten(column.scale.places), column.values)
-  sample = Sample { values: inliers, grid: detected.grid, min: column.min, max: column.max }
+  sample = Sample(inliers, detected.grid, column.min, column.max)
   candidates = sample.candidates()
   chosen = candidates.find_max_by(each => each.score) else panic("there's always a candidate")
   histogram = bins.count(candidates[chosen].histogram.layout, column.values)

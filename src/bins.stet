@@ -1,6 +1,7 @@
 // Equal bins, and the counts in them. Other modules choose the step, the width and the first edge
 // by statistics, and whatever they choose, the claims here hold.
 import big { Integer }
+import ./number
 
 // Bins of one width, side by side. Each includes its lower edge and leaves out its upper one.
 pub type Layout {
@@ -44,12 +45,23 @@ pub fn Layout.bin_count(self) -> Int { @edges.size - 1 }
 pub fn Layout.start(self) -> Integer { @edges[0] }
 pub fn Layout.end(self) -> Integer { @edges[@edges.size - 1] }
 
+// The first bin holds the lowest of these values and the last bin the highest, so none overflows.
+pub spec fn Layout.just_covers(self, sorted: [Integer]) -> Bool {
+  sorted.size >= 1
+    and @is_in_slot(1, sorted[0].value())
+    and @is_in_slot(@edges.size - 1, sorted[sorted.size - 1].value())
+}
+
 // A slot is a bin or an overflow bin. Slot 0 is all that's below the first edge, and the last slot
 // is all from the last edge up.
 pub spec fn Layout.is_in_slot(self, slot: Int, value: Int) -> Bool {
   0 <= slot <= @edges.size
     and (slot == 0 or @edges[slot - 1].value() <= value)
     and (slot == @edges.size or value < @edges[slot].value())
+}
+
+pub spec fn Layout.in_slot(self, slot: Int, values: [Integer]) -> [Integer] {
+  values.filter(value => @is_in_slot(slot, value.value()))
 }
 
 fn Layout.slot_of(self, value: Integer) -> Int {
@@ -98,8 +110,43 @@ pub fn count(layout: Layout, values: [Integer]) -> Histogram {
   Histogram { layout, slots }
 }
 
+// Each count is the number of these values between that slot's edges.
+pub spec fn Histogram.is_of(self, values: [Integer]) -> Bool {
+  every slot in 0..@slots.size {
+    @slots[slot] == values.count(value => @layout.is_in_slot(slot, value.value()))
+  }
+}
+
 pub fn Histogram.below(self) -> Int { @slots[0] }
 pub fn Histogram.above(self) -> Int { @slots[@slots.size - 1] }
+
+pub proof fn overflow_is_at_the_ends(histogram: Histogram, sorted: [Integer]) {
+  require number.is_ranked(sorted), histogram.is_of(sorted)
+
+  spec layout = histogram.layout
+  spec last = layout.edges.size
+  claim 0 <= histogram.slots[0] <= sorted.size and 0 <= histogram.slots[last] <= sorted.size
+  claim layout.in_slot(0, sorted) == sorted[..histogram.slots[0]]
+  claim layout.in_slot(last, sorted) == sorted[sorted.size - histogram.slots[last]..]
+
+  spec first = first_from(sorted, layout.edges[0].value())
+  prove layout.in_slot(0, sorted[..first]) == sorted[..first]
+  prove layout.in_slot(0, sorted[first..]) == []
+  prove sorted == sorted[..first] + sorted[first..]
+  prove layout.in_slot(0, sorted) == sorted[..first]
+  prove histogram.slots[0] == first
+
+  spec end = first_from(sorted, layout.edges[last - 1].value())
+  prove layout.in_slot(last, sorted[..end]) == []
+  prove layout.in_slot(last, sorted[end..]) == sorted[end..]
+  prove sorted == sorted[..end] + sorted[end..]
+  prove layout.in_slot(last, sorted) == sorted[end..]
+  prove histogram.slots[last] == sorted.size - end
+}
+
+spec fn first_from(values: [Integer], edge: Int) -> Int {
+  values.find_where(value => value.value() >= edge) else values.size
+}
 
 // Returns the counts of the ordinary bins.
 pub fn Histogram.counts(self) -> [Int] {

@@ -20,15 +20,17 @@ pub table Flaw  | description: Str {
 
 pub data Skipped { rows: Int, first_line: Int }
 
-// `values` is sorted and isn't empty. It and the limits are in units of `scale`.
-pub data Column {
-  name: Text?,
-  scale: Scale,
-  values: List<Integer>,
-  min: Integer?,
-  max: Integer?,
-  skipped: Map<Flaw, Skipped>,
+// The values and the limits are in units of `scale`.
+pub type Column {
+  pub readonly name: Text?,
+  pub readonly scale: Scale,
+  pub readonly values: List<Integer>,
+  pub readonly min: Integer?,
+  pub readonly max: Integer?,
+  pub readonly skipped: Map<Flaw, Skipped>,
 }
+  // The values are sorted, and there's at least one.
+  claim number.is_ranked(@values)
 
 pub type ReadError =
   | column_needed(first_row: List<Text>)

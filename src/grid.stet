@@ -3,15 +3,21 @@ import big { Integer }
 
 // The points `origin` + k × `step`, where `origin` is the lowest that isn't negative.
 pub type Grid { pub readonly step: Integer, pub readonly origin: Integer }
+  claim 0 <= @origin.value() < @step.value()
 
 pub fn Grid.new(step: Integer, through: Integer = Integer.from_int(0)) -> Grid {
   require step.sign() > 0
+  claim result.step == step
 
   Grid { step, origin: divide(through, step).remainder }
 }
 
 // Returns the k of the nearest point at or below `value`.
-pub fn Grid.index_of(self, value: Integer) -> Integer { divide(value.sub(@origin), @step).quotient }
+pub fn Grid.index_of(self, value: Integer) -> Integer {
+  claim 0 <= value.value() - (@origin.value() + result.value() * @step.value()) < @step.value()
+
+  divide(value.sub(@origin), @step).quotient
+}
 
 pub fn Grid.point(self, index: Integer) -> Integer { @origin.add(index.mul(@step)) }
 pub fn Grid.round_down(self, value: Integer) -> Integer { @point(@index_of(value)) }

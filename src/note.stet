@@ -1,5 +1,7 @@
 // The sentences that explain a histogram.
+import big { Integer }
 import ./analysis { Analysis }
+import ./bins { Histogram }
 import ./column { Column }
 import ./density
 import ./widths
@@ -11,6 +13,8 @@ const unrounded_steps_per_bin = 1_000_000_000
 const visible_cut = 0.05
 
 pub fn sentences(source: Column, found: Analysis) -> List<Text> {
+  proved require found.histogram.is_of(source.values)
+
   var all: List<Text> = if is_unrounded(found) {
     [on_unrounded(source, found)]
   } else {
@@ -102,11 +106,21 @@ fn on_limits(source: Column, found: Analysis) -> List<Text> {
     .map(((bin, _)) => "A stated limit cuts the {bin} bin short, so it may look low.")
 }
 
+// Returns the values in the lower overflow bin and those in the upper one, in order.
+fn overflowing(source: Column, histogram: Histogram) -> ([Integer], [Integer]) {
+  proved require histogram.is_of(source.values)
+  claim result.0 == histogram.layout.in_slot(0, source.values)
+  claim result.1 == histogram.layout.in_slot(histogram.slots.size - 1, source.values)
+
+  proof bins.overflow_is_at_the_ends(histogram, source.values)
+  (source.values.first_items(histogram.below()), source.values.last_items(histogram.above()))
+}
+
 fn on_overflow(source: Column, found: Analysis) -> List<Text> {
-  sides = [
-    ("lower", source.values.first_items(found.histogram.below())),
-    ("upper", source.values.last_items(found.histogram.above())),
-  ]
+  proved require found.histogram.is_of(source.values)
+
+  (lower, upper) = overflowing(source, found.histogram)
+  sides = [("lower", lower), ("upper", upper)]
   sides.filter_map(((side, values)) => {
     low = source.scale.show(try values.first())
     high = source.scale.show(try values.last())

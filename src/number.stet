@@ -103,6 +103,13 @@ pub fn Scale.units(self, number: Number) -> Integer {
 
 pub fn Scale.show(self, units: Integer) -> Text { spell(units, -@places) }
 
+// There's at least one value, and they run from the lowest to the highest.
+pub spec fn is_ranked(values: [Integer]) -> Bool {
+  values.size >= 1 and every high in 0..values.size {
+    every low in 0..high { values[low].value() <= values[high].value() }
+  }
+}
+
 // Returns `part` / `whole`, for statistics and drawing. It has to be within a float's range.
 pub fn ratio(part: Integer, whole: Integer) -> F64 {
   part.divide_to_float(whole) else panic("a ratio is taken between lengths of a similar size")

@@ -1,15 +1,25 @@
 // Decides which values the ordinary bins have to cover.
 import big { Integer }
+import ./number
 
 // Tukey's distance for "far out", in spreads between the quartiles.
 const fence_spreads = 3
 
-// Returns the values that aren't far outliers. Unless all the values are the same, they include two
-// different ones.
+// Returns the values that aren't far outliers.
 //
 // The quartiles can mislead, as when most values are 0 or a fifth of them are a second group. Then
 // this measures the spread further out, between the eighths, the sixteenths and so on.
 pub fn inliers(sorted: [Integer]) -> [Integer] {
+  proved require number.is_ranked(sorted)
+  claim number.is_ranked(result)
+
+  // Only values beyond both ends of those that stay are set aside.
+  claim result == within(sorted, result[0].value(), result[result.size - 1].value())
+
+  // At least half the values stay, and they aren't all alike unless the whole column is.
+  claim 2 * result.size >= sorted.size
+  claim if result[0].value() == result[result.size - 1].value() { result == sorted }
+
   var tail = (sorted.size - 1) / 4
   while tail > 0 {
     (low, high) = (sorted[tail], sorted[sorted.size - 1 - tail])
@@ -20,13 +30,35 @@ pub fn inliers(sorted: [Integer]) -> [Integer] {
     if low != high
         and are_strays(sorted[..first], sorted.size)
         and are_strays(sorted[end..], sorted.size) {
+      proof low.equals_by_value(high)
+      prove first <= tail and sorted.size - tail <= end
+      proof a_run_is_all_in_its_range(sorted, first, end)
       return sorted[first..end]
     }
 
     tail /= 2
   }
 
+  proof a_run_is_all_in_its_range(sorted, 0, sorted.size)
   sorted
+}
+
+pub spec fn within(values: [Integer], low: Int, high: Int) -> [Integer] {
+  values.filter(value => low <= value.value() <= high)
+}
+
+proof fn a_run_is_all_in_its_range(sorted: [Integer], first: Int, end: Int) {
+  require number.is_ranked(sorted), 0 <= first < end <= sorted.size
+  require first == 0 or sorted[first - 1].value() < sorted[first].value()
+  require end == sorted.size or sorted[end - 1].value() < sorted[end].value()
+  claim sorted[first..end] == within(sorted, sorted[first].value(), sorted[end - 1].value())
+
+  spec low = sorted[first].value()
+  spec high = sorted[end - 1].value()
+  prove within(sorted[..first], low, high) == []
+  prove within(sorted[end..], low, high) == []
+  prove within(sorted[first..end], low, high) == sorted[first..end]
+  prove sorted == sorted[..first] + sorted[first..end] + sorted[end..]
 }
 
 // The values beyond a fence are strays if they're few, or are all one code such as -999.

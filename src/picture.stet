@@ -53,6 +53,8 @@ fn note_lines(sentences: [Text]) -> List<Text> {
 }
 
 pub fn draw(source: Column, found: Analysis, title: Str) -> Text {
+  proved require found.histogram.is_of(source.values)
+
   sentences = note.sentences(source, found)
   var parts: List<Html> = [
     label(left, 42.0, :start, :title, shortened(title, longest_title)),

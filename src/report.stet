@@ -46,6 +46,8 @@ fn candidates_table(found: Analysis, scale: Scale) -> Text {
 }
 
 pub fn write(source: Column, found: Analysis) -> Text {
+  proved require found.histogram.is_of(source.values)
+
   explanation = note.sentences(source, found).join(" ")
   lines = wrapping.at_spaces(explanation, line_length, words => F64(words.char_count()))
   sections: List<Text> = [

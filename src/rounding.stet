@@ -80,6 +80,8 @@ fn infer_without_noise(sorted: [Integer], place: Grid, valid: [Integer]) -> Roun
 // `one` is the number 1 in the values' units. `valid` also has the far outliers, which
 // `sorted` leaves out.
 pub fn detect(sorted: [Integer], one: Integer, valid: [Integer]) -> Rounding {
+  proved require number.is_ranked(sorted)
+
   if sorted[0] == sorted[sorted.size - 1] {
     return Rounding { grid: last_digit_grid(sorted[0], one), evidence: :single_value }
   }

@@ -15,11 +15,22 @@ const fine_steps_per_bin = 100
 // Bins start at the lowest value, in place of a round one, if that scores this much better.
 const clear_gain = 3.0
 
-// `values` is sorted, and leaves out the far outliers.
-pub data Sample { values: [Integer], grid: Grid, min: Integer?, max: Integer? }
+// `values` leaves out the far outliers.
+pub type Sample { values: [Integer], grid: Grid, min: Integer?, max: Integer? }
+  claim number.is_ranked(@values)
+
+pub fn Sample.new(values: [Integer], grid: Grid, min: Integer?, max: Integer?) -> Sample {
+  proved require number.is_ranked(values)
+
+  Sample { values, grid, min, max }
+}
 
 fn Sample.lowest(self) -> Integer { @values[0] }
 fn Sample.highest(self) -> Integer { @values[@values.size - 1] }
+
+pub spec fn Sample.suits(self, layout: Layout) -> Bool {
+  layout.step == @grid.step and layout.just_covers(@values) and layout.edges.size - 1 <= 100
+}
 
 pub data Candidate { histogram: Histogram, score: F64 }
 
@@ -33,13 +44,24 @@ pub fn has_halfway_edges(steps_per_bin: Integer) -> Bool {
 // Returns bins that cover the sample, one of which has `first` as its lowest point of the grid.
 // Returns none if that takes too many bins.
 fn Sample.cover(self, steps_per_bin: Integer, first: Integer) -> Layout? {
-  claim if result is some(layout) { layout.step == @grid.step }
+  claim if result is some(layout) { @suits(layout) }
 
   edge = if has_halfway_edges(steps_per_bin) { first.sub(@grid.step.shr(1)) } else { first }
   edges = Grid(@grid.step.mul(steps_per_bin), through: edge)
   last_bin = try edges.index_of(@highest()).sub(edges.index_of(@lowest())).to_int()
   if last_bin >= most_bins(@values.size) { return none }
-  Layout(@grid.step, steps_per_bin, edges.round_down(@lowest()), last_bin + 1)
+  layout = Layout(@grid.step, steps_per_bin, edges.round_down(@lowest()), last_bin + 1)
+  spec width = layout.width.value()
+  spec start = layout.edges[0].value()
+  prove width == edges.step.value()
+  prove start == edges.origin.value() + edges.index_of(@lowest()).value() * width
+  prove start <= @lowest().value() < start + width
+  prove start + last_bin * width
+    == edges.origin.value() + edges.index_of(@highest()).value() * width
+  prove layout.edges[1].value() == start + width
+  prove layout.edges[last_bin].value() == start + last_bin * width
+  prove layout.edges[last_bin + 1].value() == start + last_bin * width + width
+  layout
 }
 
 // A bin that straddles a limit would be a false dip. If `layout` has one, this returns the point to
@@ -91,7 +113,7 @@ fn Sample.score(self, layout: Layout) -> Candidate {
 }
 
 fn Sample.candidate(self, steps_per_bin: Integer) -> Candidate? {
-  claim if result is some(found) { found.histogram.layout.step == @grid.step }
+  claim if result is some(found) { @suits(found.histogram.layout) }
 
   layout = try @cover(steps_per_bin, @grid.origin)
   if @start_for_limits(layout) is some(first) { return @score(try @cover(steps_per_bin, first)) }
@@ -110,7 +132,7 @@ fn Sample.candidate(self, steps_per_bin: Integer) -> Candidate? {
 // Returns at least one candidate, with the narrowest bins first.
 pub fn Sample.candidates(self) -> List<Candidate> {
   claim result.size >= 1
-  claim every found in result { found.histogram.layout.step == @grid.step }
+  claim every found in result { @suits(found.histogram.layout) }
 
   var found = List<Candidate>(), decade = Integer.from_int(1)
   loop {
