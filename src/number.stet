@@ -1,6 +1,7 @@
 // Exact decimals, as they're read and printed. In between, the program counts in whole units of a
 // Scale, so that no float ever decides which side of an edge a value is on.
 import big { Integer }
+import ./written { Exact }
 
 // The most digits on either side of the point. That's room for any 64-bit float written out in
 // its shortest form, and it keeps a short cell such as 1e999999999 from filling the memory.
@@ -12,9 +13,13 @@ pub const spare_places = 3
 // The decimal `digits` × 10^`exponent`. `digits` has no trailing zeros, so `==` compares values.
 pub type Number { digits: Integer, exponent: Int }
 
+pub spec fn Number.exact(self) -> Exact { Exact { digits: @digits.value(), exponent: @exponent } }
+
 pub type ParseError = not_a_number | too_long
 
 fn split_sign(text: Str) -> (Bool, Str) {
+  claim result.0 == (written.sign(text) < 0) and result.1 == written.unsigned(text)
+
   if text.strip_prefix("-") is some(rest) { (true, rest) } else { (false, text.trim_prefix("+")) }
 }
 
@@ -23,6 +28,13 @@ fn is_digits(text: Str) -> Bool {
 }
 
 fn parse_exponent(text: Str) -> i32 {
+  claim (fails :not_a_number)
+    == not (written.unsigned(text).size > 0 and written.are_digits(written.unsigned(text)))
+  claim if fails :too_long { value_of_digits(written.unsigned(text), 10) > max_digits }
+  claim if succeeds {
+    result == written.sign(text) * value_of_digits(written.unsigned(text), 10)
+  }
+
   if not is_digits(split_sign(text).1) { fail ParseError.not_a_number }
   exponent = text.to_int() else fail ParseError.too_long
   i32.of(exponent) else fail ParseError.too_long
@@ -30,25 +42,54 @@ fn parse_exponent(text: Str) -> i32 {
 
 // Returns the digits without the zeros at either end, and how many zeros came after them.
 fn trim_zeros(digits: Str) -> (Str, Int) {
+  proved require written.are_digits(digits)
+  claim result.0.size > 0 and written.are_digits(result.0)
+  claim result.1 >= 0 and result.0.size + result.1 <= max(digits.size, 1)
+  claim value_of_digits(digits, 10) == value_of_digits(result.0, 10) * Int(10).power(result.1)
+
+  prove if every byte in digits.bytes { byte == '0' } { value_of_digits(digits, 10) == 0 } by {
+    written.leading_zeros_add_nothing(digits, [])
+  }
+
   last = digits.bytes.find_last_where(byte => byte != '0') else return ("0", 0)
-  (digits.trim_chars("0"), digits.size - 1 - last)
+  significant = digits.trim_chars("0")
+  spec first = last + 1 - significant.size
+  prove digits.bytes.trim_end_chars("0") == digits.bytes[..last + 1]
+  prove significant == digits.bytes[first..last + 1]
+  proof written.leading_zeros_add_nothing(digits.bytes[..first], significant)
+  proof written.trailing_zeros_multiply(digits.bytes[..last + 1], digits.bytes[last + 1..])
+  prove digits.bytes[..first] + significant.bytes == digits.bytes[..last + 1]
+  prove digits.bytes[..last + 1] + digits.bytes[last + 1..] == digits.bytes
+  (significant, digits.size - 1 - last)
 }
 
 // Reads a decimal such as 12, -0.50, .5 or 1.2e-3.
 pub fn parse(text: Str) -> Number {
+  // No digit is lost or changed, and no decimal is taken for something else.
+  claim if succeeds { written.spells(text, result.exact()) }
+  claim (fails :not_a_number) == not written.is_decimal(text)
+  claim if fails :too_long {
+    text.size + value_of_digits(written.unsigned(written.parts(text).power), 10) > max_digits
+  }
+
   (is_negative, unsigned) = split_sign(text)
   (mantissa, power) = unsigned.cut(if unsigned.has('E') { 'E' } else { 'e' })
   (whole, after_point) = mantissa.cut('.')
   fraction = after_point else ""
-  written = "{whole}{fraction}"
-  if not is_digits(written) { fail ParseError.not_a_number }
+  digits = "{whole}{fraction}"
+  prove written.parts(text).whole == whole and written.parts(text).fraction == fraction
+  prove written.parts(text).power == (power else "0")
+  if not is_digits(digits) { fail ParseError.not_a_number }
 
   shift = if power is some(given) { parse_exponent(given) } else { 0 }
-  (significant, zeros) = trim_zeros(written)
+  (significant, zeros) = trim_zeros(digits)
   exponent = if significant == "0" { 0 } else { Int(shift) + zeros - fraction.size }
   if -exponent > max_digits or significant.size + exponent > max_digits { fail ParseError.too_long }
 
   magnitude = big.Nat.parse_decimal(significant) else panic("the digits were checked")
+  prove written.meaning(text).exponent == Int(shift) - fraction.size
+  prove written.meaning(text).digits
+    == written.sign(text) * magnitude.value() * Int(10).power(zeros)
   Number { digits: Integer.from_sign_and_magnitude(is_negative, magnitude), exponent }
 }
 
@@ -56,8 +97,8 @@ pub fn parse(text: Str) -> Number {
 fn spell(digits: Integer, exponent: Int) -> Text {
   if digits.is_zero() { return "0" }
   sign = if digits.negative { "-" } else { "" }
-  written = digits.magnitude.decimal()
-  (significant, zeros) = trim_zeros(written)
+  all = digits.magnitude.decimal()
+  (significant, zeros) = trim_zeros(all)
   whole_digits = significant.size + zeros + exponent
   if whole_digits < -8 or whole_digits - significant.size > 12 {
     "{sign}{with_point(significant, 1)}e{whole_digits - 1}"
@@ -82,14 +123,26 @@ pub Number is Shown, FromText {
 }
 
 pub fn Number.is_below(self, other: Number) -> Bool {
+  claim result == @exact().is_below(other.exact())
+
   scale = Scale {}.holding(self).holding(other)
+  proof written.units_compare_alike(@exact(), other.exact(), -scale.places)
   scale.units(self).compare(scale.units(other)) < 0
 }
 
-pub fn power_of_ten(exponent: Size) -> Integer { Integer.from_int(10).pow(exponent) }
+pub fn power_of_ten(exponent: Size) -> Integer {
+  claim result.value() == Int(10).power(exponent)
+
+  prove every n in 0..exponent + 1 { big.power(10, n) == Int(10).power(n) }
+  Integer.from_int(10).pow(exponent)
+}
 
 // A unit of 10^-`places`.
 pub data Scale { places: Size = spare_places }
+
+pub spec fn Scale.exact(self, units: Integer) -> Exact {
+  Exact { digits: units.value(), exponent: -@places }
+}
 
 // Returns a scale that's fine enough for `number` too.
 pub fn Scale.holding(self, number: Number) -> Scale {
@@ -98,6 +151,9 @@ pub fn Scale.holding(self, number: Number) -> Scale {
 
 // The scale has to be one that's `holding` the number.
 pub fn Scale.units(self, number: Number) -> Integer {
+  claim @places + number.exponent >= 0 and result.value() == number.exact().in_units(-@places)
+  claim number.exact().equals(@exact(result))
+
   number.digits.mul(power_of_ten(@places + number.exponent))
 }
 
