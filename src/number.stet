@@ -95,22 +95,75 @@ pub fn parse(text: Str) -> Number {
 
 // Writes `digits` × 10^`exponent` exactly, with an exponent only if it saves a long run of zeros.
 fn spell(digits: Integer, exponent: Int) -> Text {
+  claim written.spells(result, Exact { digits: digits.value(), exponent })
+
+  proof written.digits_spell_their_value("0")
   if digits.is_zero() { return "0" }
   sign = if digits.negative { "-" } else { "" }
-  all = digits.magnitude.decimal()
-  (significant, zeros) = trim_zeros(all)
+  (significant, zeros) = trim_zeros(digits.magnitude.decimal())
   whole_digits = significant.size + zeros + exponent
+  proof decimal_back(digits.magnitude.value())
+  spec magnitude = value_of_digits(significant, 10)
+  spec trimmed = Exact { digits: written.sign(sign) * magnitude, exponent: zeros + exponent }
+  spec wanted = Exact { digits: digits.value(), exponent }
+  prove trimmed.equals(wanted)
   if whole_digits < -8 or whole_digits - significant.size > 12 {
-    "{sign}{with_point(significant, 1)}e{whole_digits - 1}"
+    plain = with_point(significant, 1)
+    text = "{sign}{plain}e{whole_digits - 1}"
+    proof written.a_power_shifts(sign, plain, whole_digits - 1, Exact {
+      digits: magnitude,
+      exponent: 1 - significant.size,
+    })
+
+    prove written.spells(text, trimmed)
+    proof written.equals_can_stand_in(trimmed, wanted, written.meaning(text))
+    text
   } else {
-    "{sign}{with_point(significant, whole_digits)}"
+    plain = with_point(significant, whole_digits)
+    text = "{sign}{plain}"
+    proof written.a_sign_negates(sign, plain, Exact {
+      digits: magnitude,
+      exponent: zeros + exponent,
+    })
+
+    prove written.spells(text, trimmed)
+    proof written.equals_can_stand_in(trimmed, wanted, written.meaning(text))
+    text
   }
 }
 
 fn with_point(digits: Str, whole_digits: Int) -> Text {
-  if whole_digits <= 0 { return "0.{"0".repeat(-whole_digits)}{digits}" }
-  if whole_digits >= digits.size { return digits.pad_end(whole_digits, '0') }
-  "{digits.first_bytes(whole_digits)}.{digits.last_bytes(digits.size - whole_digits)}"
+  proved require digits.size > 0 and written.are_digits(digits)
+  claim written.is_plain(result)
+  claim written.spells(result, Exact {
+    digits: value_of_digits(digits, 10),
+    exponent: whole_digits - digits.size,
+  })
+
+  if whole_digits <= 0 {
+    zeros = "0".repeat(-whole_digits)
+    prove every byte in zeros.bytes { byte == '0' }
+    proof written.a_point_divides("0", zeros.bytes + digits.bytes)
+    proof written.leading_zeros_add_nothing("0".bytes + zeros.bytes, digits)
+    prove "0".bytes + zeros.bytes + digits.bytes == "0".bytes + (zeros.bytes + digits.bytes)
+    text = "0.{zeros}{digits}"
+    prove text.bytes == "0".bytes + ['.'] + (zeros.bytes + digits.bytes)
+    return text
+  }
+
+  if whole_digits >= digits.size {
+    spec zeros = repeated_byte('0', whole_digits - digits.size)
+    proof written.each_digit_is_a_character(digits)
+    proof written.trailing_zeros_multiply(digits, zeros)
+    proof written.digits_spell_their_value(digits.bytes + zeros)
+    return digits.pad_end(whole_digits, '0')
+  }
+
+  (whole, fraction) =
+    (digits.first_bytes(whole_digits), digits.last_bytes(digits.size - whole_digits))
+  prove whole.size == whole_digits and whole.bytes + fraction.bytes == digits.bytes
+  proof written.a_point_divides(whole, fraction)
+  "{whole}.{fraction}"
 }
 
 pub Number is Shown, FromText {
@@ -157,7 +210,12 @@ pub fn Scale.units(self, number: Number) -> Integer {
   number.digits.mul(power_of_ten(@places + number.exponent))
 }
 
-pub fn Scale.show(self, units: Integer) -> Text { spell(units, -@places) }
+pub fn Scale.show(self, units: Integer) -> Text {
+  // What's printed is a decimal with exactly this value.
+  claim written.spells(result, @exact(units))
+
+  spell(units, -@places)
+}
 
 // There's at least one value, and they run from the lowest to the highest.
 pub spec fn is_ranked(values: [Integer]) -> Bool {

@@ -2,7 +2,7 @@
 import unicode
 import unicode/wrapping
 import ./analysis { Analysis }
-import ./bins { Layout }
+import ./bins { Histogram, Layout }
 import ./column { Column }
 import ./note
 import ./number { Scale }
@@ -11,6 +11,16 @@ const longest_bar = 40
 const line_length = 80.0
 
 pub fn describe_slot(layout: Layout, slot: Int, scale: Scale) -> Text {
+  // It names the edges that `Layout.is_in_slot` counts by, and says which of them is included.
+  claim if slot == 0 { result == "< {scale.show(layout.edges[0])} (overflow)" }
+  claim if slot == layout.edges.size {
+    result == "≥ {scale.show(layout.edges[slot - 1])} (overflow)"
+  }
+
+  claim if 0 < slot < layout.edges.size {
+    result == "[{scale.show(layout.edges[slot - 1])}, {scale.show(layout.edges[slot])})"
+  }
+
   if slot == 0 { return "< {scale.show(layout.start())} (overflow)" }
   if slot == layout.edges.size { return "≥ {scale.show(layout.end())} (overflow)" }
   "[{scale.show(layout.edges[slot - 1])}, {scale.show(layout.edges[slot])})"
@@ -22,17 +32,38 @@ pub fn verdict(found: Analysis, at: Int) -> Text {
   "{(found.candidates[found.chosen].score - found.candidates[at].score).to_fixed(1)} worse"
 }
 
-fn counts_table(found: Analysis, scale: Scale) -> Text {
-  slots = found.histogram.slots
-  tallest = slots.max() else panic("a histogram has slots")
-  var rows: List<List<Text>> = [["bin", "count"]]
-  for slot, count in slots {
-    if count == 0 and (slot == 0 or slot == slots.size - 1) { continue }
-    bar = "#".repeat((count * longest_bar).ceil_div(tallest))
-    rows.push([describe_slot(found.histogram.layout, slot, scale), "{count}", bar])
+// Returns the cells of a line for each slot.
+fn count_rows(histogram: Histogram, scale: Scale) -> List<List<Text>> {
+  // Only an empty overflow bin is left out, and each line has its own slot's edges and count.
+  spec first = Int(histogram.below() == 0)
+  claim result.size == histogram.slots.size - first - Int(histogram.above() == 0)
+  claim every at, row in result {
+    row.size == 3
+      and row[0] == describe_slot(histogram.layout, first + at, scale)
+      and row[1] == signed_decimal(histogram.slots[first + at])
   }
 
-  unicode.format_table(rows, [:left, :right])
+  slots = histogram.slots
+  tallest = slots.max() else panic("a histogram has slots")
+  var rows = List<List<Text>>()
+  for slot in Int(histogram.below() == 0)..slots.size - Int(histogram.above() == 0) {
+    invariant rows.size == slot - first
+    invariant every at, row in rows {
+      row.size == 3
+        and row[0] == describe_slot(histogram.layout, first + at, scale)
+        and row[1] == signed_decimal(histogram.slots[first + at])
+    }
+
+    bar = "#".repeat((slots[slot] * longest_bar).ceil_div(tallest))
+    rows.push([describe_slot(histogram.layout, slot, scale), "{slots[slot]}", bar])
+  }
+
+  rows
+}
+
+fn counts_table(found: Analysis, scale: Scale) -> Text {
+  heading: List<List<Text>> = [["bin", "count"]]
+  unicode.format_table(heading + count_rows(found.histogram, scale), [:left, :right])
 }
 
 fn candidates_table(found: Analysis, scale: Scale) -> Text {

@@ -103,3 +103,79 @@ pub proof fn trailing_zeros_multiply(digits: [u8], zeros: [u8]) {
 
   if zeros.size > 0 { trailing_zeros_multiply(digits, zeros[..zeros.size - 1]) }
 }
+
+// Digits and at most one point, with no sign or exponent.
+pub spec fn is_plain(text: [u8]) -> Bool {
+  every byte in text { '0' <= byte <= '9' or byte == '.' }
+}
+
+pub proof fn digits_spell_their_value(digits: [u8]) {
+  require digits.size > 0, are_digits(digits)
+  claim is_plain(digits) and is_decimal(digits)
+  claim meaning(digits) == Exact { digits: value_of_digits(digits, 10), exponent: 0 }
+
+  prove unsigned(digits) == digits and not digits.has('E')
+  prove digits.find('e') is none and digits.find('.') is none
+  prove parts(digits).whole == digits
+    and parts(digits).fraction == []
+    and parts(digits).power == ['0']
+}
+
+pub proof fn a_point_divides(whole: [u8], fraction: [u8]) {
+  require whole.size > 0, are_digits(whole), are_digits(fraction)
+
+  spec text = whole + ['.'] + fraction
+  claim is_plain(text) and is_decimal(text)
+  claim meaning(text)
+    == Exact { digits: value_of_digits(whole + fraction, 10), exponent: -fraction.size }
+
+  prove is_plain(text)
+  prove unsigned(text) == text and not text.has('E')
+  prove text.find('e') is none and text.find('.') == whole.size
+  prove parts(text).whole == whole
+    and parts(text).fraction == fraction
+    and parts(text).power == ['0']
+}
+
+// `minus` is a minus sign or nothing.
+pub proof fn a_sign_negates(minus: [u8], plain: [u8], number: Exact) {
+  require minus == [] or minus == ['-'], is_plain(plain), spells(plain, number)
+  claim spells(minus + plain, Exact { ..number, digits: sign(minus) * number.digits })
+
+  prove unsigned(plain) == plain and unsigned(minus + plain) == plain
+  prove sign(plain) == 1 and sign(minus + plain) == sign(minus)
+  prove parts(minus + plain) == parts(plain)
+}
+
+pub proof fn a_power_shifts(minus: [u8], plain: [u8], power: Int, number: Exact) {
+  require minus == [] or minus == ['-'], is_plain(plain), spells(plain, number)
+
+  spec text = minus + plain + ['e'] + signed_decimal(power)
+  claim spells(text, Exact {
+    digits: sign(minus) * number.digits,
+    exponent: number.exponent + power,
+  })
+
+  spec tail = signed_decimal(power)
+  spec rest = plain + ['e'] + tail
+  decimal_back(if power < 0 { -power } else { power })
+  prove unsigned(tail) == decimal(if power < 0 { -power } else { power })
+  prove sign(tail) * value_of_digits(unsigned(tail), 10) == power
+  prove unsigned(plain) == plain and not plain.has('E') and plain.find('e') is none
+  prove parts(plain).power == ['0']
+  prove unsigned(text) == rest and sign(text) == sign(minus) and sign(plain) == 1
+  prove not rest.has('E') and rest.find('e') == plain.size
+  prove rest[..plain.size] == plain and rest[plain.size + 1..] == tail
+  prove parts(text).whole == parts(plain).whole and parts(text).fraction == parts(plain).fraction
+  prove parts(text).power == tail
+  prove meaning(text).digits == sign(minus) * meaning(plain).digits
+  prove meaning(text).exponent == meaning(plain).exponent + power
+}
+
+pub proof fn each_digit_is_a_character(digits: [u8]) {
+  require are_digits(digits)
+  claim digits.char_count() == digits.size
+  decreases digits.size
+
+  if digits.size > 0 { each_digit_is_a_character(digits[..digits.size - 1]) }
+}
