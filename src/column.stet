@@ -1,12 +1,17 @@
 // Reads one column of a list or a CSV file, and accounts for each row that it can't use.
+part accounting
+
 import big { Integer }
 import csv
 import ./number { Number, Scale }
+import ./written
 
 // What the analyst says that a value can be. Both limits are allowed values.
 pub data Limits { min: Number? = none, max: Number? = none }
 
 fn Limits.allow(self, value: Number) -> Bool {
+  claim result == @include(value.exact())
+
   if @min is some(lowest) and value.is_below(lowest) { return false }
   not (@max is some(highest) and highest.is_below(value))
 }
@@ -23,6 +28,7 @@ pub data Skipped { rows: Int, first_line: Int }
 // The values and the limits are in units of `scale`.
 pub type Column {
   pub readonly name: Text?,
+  pub readonly index: ProofOnly<Int>,  // of its cell in each row
   pub readonly scale: Scale,
   pub readonly values: List<Integer>,
   pub readonly min: Integer?,
@@ -31,6 +37,16 @@ pub type Column {
 }
   // The values are sorted, and there's at least one.
   claim number.is_ranked(@values)
+
+// Each row of the table, a heading aside, is either one of the values or reported as skipped.
+pub spec fn Column.accounts_for(self, table: [List<List<u8>>], limits: Limits) -> Bool {
+  if table.size == 0 { return false }
+  rows = table[Int(@name is not none)..]
+  rule = Rule { index: @index, cell_count: table[0].size, limits }
+  @holds(rule.valid_cells(rows))
+    and rule.reports(@skipped, rows)
+    and @values.size + @skipped.values().sum(found => found.rows) == rows.size
+}
 
 pub type ReadError =
   | column_needed(first_row: List<Text>)
@@ -58,7 +74,11 @@ pub fn ReadError.message(self) -> Text {
   }
 }
 
-fn is_missing(cell: Str) -> Bool { cell.lower_ascii() is "" | "na" | "n/a" | "nan" | "null" }
+fn is_missing(cell: Str) -> Bool {
+  claim result == says_missing(cell)
+
+  cell.lower_ascii() is "" | "na" | "n/a" | "nan" | "null"
+}
 
 // A first cell that starts like a number is a row, so that a typo there is reported.
 fn is_heading(cell: Str) -> Bool {
@@ -67,8 +87,22 @@ fn is_heading(cell: Str) -> Bool {
 
 data Selection { index: Int, cell_count: Int, heading: Text? }
 
+spec fn Selection.rule(self, limits: Limits) -> Rule {
+  Rule { index: @index, cell_count: @cell_count, limits }
+}
+
 // `wanted` is a position from 1, or else a heading.
 fn select(first_row: [Text], wanted: Str?) -> Selection {
+  claim if succeeds {
+    0 <= result.index < first_row.size and result.cell_count == first_row.size
+  }
+
+  // A number is only taken for a heading if it was asked for by name.
+  claim if succeeds and result.heading is some(heading) {
+    heading == first_row[result.index].trim()
+      and (wanted == heading or not written.is_decimal(heading))
+  }
+
   cell_count = first_row.size
   if wanted is none and cell_count > 1 { fail ReadError.column_needed(first_row) }
 
@@ -88,6 +122,17 @@ fn select(first_row: [Text], wanted: Str?) -> Selection {
 type Row = valid(Number) | flawed(Flaw)
 
 fn judge(cells: [Text], line: Int, selection: Selection, limits: Limits) -> Row {
+  spec rule = selection.rule(limits)
+  spec row = bytes_of(cells)
+  claim if succeeds {
+    match result {
+      :valid(value) => rule.flaw(row) is none and written.spells(rule.cell(row), value.exact())
+      :flawed(flaw) => rule.flaw(row) == flaw
+    }
+  }
+
+  prove not written.is_decimal([])
+
   // Otherwise 1,234 would count as 1.
   if cells.size > selection.cell_count { return :flawed(:extra_cells) }
   if selection.index >= cells.size { return :flawed(:missing) }
@@ -98,42 +143,116 @@ fn judge(cells: [Text], line: Int, selection: Selection, limits: Limits) -> Row 
     return :flawed(if is_missing(cell) { :missing } else { :not_a_number })
   }
 
+  proof limits_go_by_value(limits, written.meaning(cell), value.exact())
   if limits.allow(value) { :valid(value) } else { :flawed(:beyond_limits) }
 }
 
-pub fn read(text: Str, wanted: Str? = none, limits: Limits = Limits {}) -> Column {
-  separator = csv.guess_separator(text)
-  leniency = csv.Leniency { quotes: :allow_stray, trim_around_quotes: true, allow_lone_cr: true }
-  repaired = csv.repair(text, separator, leniency)
-  var rows = csv.reader(repaired, separator)
-  var numbers = List<Number>(), skipped = Map<Flaw, Skipped>()
-  if not rows.next() { fail ReadError.no_values(skipped) }
+data Tally { numbers: List<Number> = [], skipped: Map<Flaw, Skipped> = Map() }
 
-  selection = select(rows.row, wanted)
-  var has_row = selection.heading is none or rows.next()
-  while has_row {
-    match judge(rows.row, rows.line, selection, limits) {
-      :valid(value) => numbers.push(value)
-      :flawed(flaw) =>
-        skipped.get_or_insert(flaw, Skipped { rows: 0, first_line: rows.line }).rows += 1
-    }
+spec fn Tally.accounts_for(self, rows: [List<List<u8>>], rule: Rule) -> Bool {
+  are_read_from(@numbers, rule.valid_cells(rows))
+    and rule.reports(@skipped, rows)
+    and @numbers.size + @skipped.values().sum(found => found.rows) == rows.size
+}
 
-    has_row = rows.next()
+fn Tally.add(
+  edit self,
+  cells: [Text],
+  line: Int,
+  selection: Selection,
+  limits: Limits,
+  earlier: ProofOnly<List<List<List<u8>>>>,
+) {
+  spec rule = selection.rule(limits)
+  proved require @accounts_for(earlier, rule)
+  claim if succeeds { @accounts_for(earlier + [bytes_of(cells)], rule) }
+
+  match judge(cells, line, selection, limits) {
+    :valid(value) => @numbers.push(value)
+    :flawed(flaw) => @skipped.get_or_insert(flaw, Skipped { rows: 0, first_line: line }).rows += 1
+  }
+}
+
+// `cells` are those that the tally's numbers were read from.
+fn Column.new(
+  selection: Selection,
+  take tally: Tally,
+  limits: Limits,
+  cells: ProofOnly<List<List<u8>>>,
+) -> Column {
+  require not tally.numbers.is_empty()
+  proved require are_read_from(tally.numbers, cells)
+  claim result.name == selection.heading and result.index == selection.index
+  claim identical(result.skipped, tally.skipped)
+  claim result.holds(cells) and result.values.size == tally.numbers.size
+
+  scale = common_scale(tally.numbers, limits)
+  var values = tally.numbers.map(value => scale.units(value))
+  prove every at, value in tally.numbers { written.spells(cells[at], scale.exact(values[at])) } by {
+    written.equals_can_stand_in(value.exact(), scale.exact(values[at]), written.meaning(cells[at]))
   }
 
-  if numbers.is_empty() { fail ReadError.no_values(skipped) }
-
-  scale = common_scale(numbers, limits)
-  var values = numbers.map(value => scale.units(value))
+  prove are_units_of(values, scale, cells)
   values.sort_with((a, b) => a.compare(b) < 0)
   Column {
     name: selection.heading,
+    index: proof_only(selection.index),
     scale,
     values,
     min: limits.min.map(limit => scale.units(limit)),
     max: limits.max.map(limit => scale.units(limit)),
-    skipped,
+    skipped: tally.skipped,
   }
+}
+
+fn read_strict(text: Str, separator: csv.Separator, wanted: Str?, limits: Limits) -> Column {
+  claim if succeeds { result.accounts_for(table_in(text, separator), limits) }
+
+  spec table = table_in(text, separator)
+  var rows = csv.reader(text, separator), tally = Tally {}
+  if not rows.next() { fail ReadError.no_values(tally.skipped) }
+
+  prove table.size >= 1 and table[0] == bytes_of(rows.row)
+  selection = select(rows.row, wanted)
+  spec first = Int(selection.heading is not none)
+  spec var done = first
+  var has_row = selection.heading is none or rows.next()
+  while has_row {
+    invariant first <= done <= table.size and has_row == (done < table.size)
+    invariant rows.separator_byte() == separator and not rows.is_exact()
+    invariant if has_row {
+      table[done] == bytes_of(rows.row)
+        and table[done + 1..] == csv.table_of(rows.remaining(), separator)
+    }
+
+    invariant tally.accounts_for(table[first..done], selection.rule(limits))
+
+    tally.add(rows.row, rows.line, selection, limits, proof_only(table[first..done]))
+    prove table[first..done + 1] == table[first..done] + [bytes_of(rows.row)]
+    spec done += 1
+    has_row = rows.next()
+  }
+
+  if tally.numbers.is_empty() { fail ReadError.no_values(tally.skipped) }
+  Column(selection, tally, limits, proof_only(selection.rule(limits).valid_cells(table[first..])))
+}
+
+const leniency = csv.Leniency {
+  quotes: :allow_stray,
+  trim_around_quotes: true,
+  allow_lone_cr: true,
+}
+
+pub fn read(text: Str, wanted: Str? = none, limits: Limits = Limits {}) -> Column {
+  // Each row is either a value, with its exact digits, or reported as skipped for the right reason.
+  // - How the text is split into rows and cells is left to the csv library.
+  claim if succeeds {
+    mark = csv.guess_separator(text)
+    result.accounts_for(table_in(csv.repair(text, mark, leniency), mark), limits)
+  }
+
+  separator = csv.guess_separator(text)
+  read_strict(csv.repair(text, separator, leniency), separator, wanted, limits)
 }
 
 fn common_scale(numbers: [Number], limits: Limits) -> Scale {
