@@ -1,10 +1,12 @@
 // Puts the steps together: outliers, rounding, width and counts.
+import big { Integer }
 import ./bins { Histogram }
 import ./column { Column }
-import ./number
+import ./number { Scale }
 import ./outliers
 import ./rounding { Rounding }
 import ./widths { Candidate, Sample }
+import ./written
 
 // `rounding` and `candidates` go by the `inlier_rows` that aren't far outliers, and `histogram`
 // counts every valid row.
@@ -36,6 +38,10 @@ pub fn analyze(column: Column) -> Analysis {
   claim result.histogram.layout.edges.size - 1 <= 100
   claim result.histogram.layout.just_covers(outliers.inliers(column.values))
 
+  // The note's count of the values that are multiples of the step is exact, float noise aside.
+  claim result.inlier_rows == outliers.inliers(column.values).size
+  claim result.rounding.is_true_of(outliers.inliers(column.values))
+
   inliers = outliers.inliers(column.values)
   detected = rounding.detect(inliers, number.power_of_ten(column.scale.places), column.values)
   sample = Sample(inliers, detected.grid, column.min, column.max)
@@ -44,4 +50,64 @@ pub fn analyze(column: Column) -> Analysis {
   histogram = bins.count(candidates[chosen].histogram.layout, column.values)
   toothed = sample.toothed(histogram.layout)
   Analysis { inlier_rows: inliers.size, rounding: detected, candidates, chosen, histogram, toothed }
+}
+
+// The cell's decimal is at or above the slot's lower edge, and below its upper one.
+pub spec fn is_written_in_slot(cell: [u8], layout: bins.Layout, slot: Int, scale: Scale) -> Bool {
+  value = written.meaning(cell)
+  0 <= slot <= layout.edges.size
+    and (slot == 0 or not value.is_below(scale.exact(layout.edges[slot - 1])))
+    and (slot == layout.edges.size or value.is_below(scale.exact(layout.edges[slot])))
+}
+
+// This joins the claims of `column.read` and `analyze`: each count is the number of valid cells
+// whose digits, as they were written, lie between that slot's edges.
+pub proof fn counts_go_by_the_written_digits(
+  source: Column,
+  cells: [List<u8>],
+  histogram: Histogram,
+  slot: Int,
+) {
+  require source.holds(cells), histogram.is_of(source.values), 0 <= slot < histogram.slots.size
+
+  spec layout = histogram.layout
+  spec scale = source.scale
+  claim histogram.slots[slot] == cells.count(cell => is_written_in_slot(cell, layout, slot, scale))
+
+  prove every unsorted: List<Integer> {
+    if is_permutation(source.values, unsorted) and column.are_units_of(unsorted, scale, cells) {
+      histogram.slots[slot] == cells.count(cell => is_written_in_slot(cell, layout, slot, scale))
+    }
+  } by {
+    units_fall_as_their_cells_do(unsorted, cells, layout, slot, scale)
+  }
+}
+
+proof fn units_fall_as_their_cells_do(
+  values: [Integer],
+  cells: [List<u8>],
+  layout: bins.Layout,
+  slot: Int,
+  scale: Scale,
+) {
+  require column.are_units_of(values, scale, cells), 0 <= slot <= layout.edges.size
+  claim values.count(value => layout.is_in_slot(slot, value.value()))
+    == cells.count(cell => is_written_in_slot(cell, layout, slot, scale))
+  decreases values.size
+
+  if values.size > 0 {
+    spec last = values.size - 1
+    spec (as_written, in_units) = (written.meaning(cells[last]), scale.exact(values[last]))
+    if slot > 0 {
+      written.equals_can_stand_in(as_written, in_units, scale.exact(layout.edges[slot - 1]))
+    }
+
+    if slot < layout.edges.size {
+      written.equals_can_stand_in(as_written, in_units, scale.exact(layout.edges[slot]))
+    }
+
+    prove layout.is_in_slot(slot, values[last].value())
+      == is_written_in_slot(cells[last], layout, slot, scale)
+    units_fall_as_their_cells_do(values[..last], cells[..last], layout, slot, scale)
+  }
 }

@@ -22,7 +22,18 @@ pub fn Grid.index_of(self, value: Integer) -> Integer {
 pub fn Grid.point(self, index: Integer) -> Integer { @origin.add(index.mul(@step)) }
 pub fn Grid.round_down(self, value: Integer) -> Integer { @point(@index_of(value)) }
 pub fn Grid.round(self, value: Integer) -> Integer { @round_down(value.add(@step.shr(1))) }
-pub fn Grid.has(self, value: Integer) -> Bool { divide(value, @step).remainder == @origin }
+
+pub spec fn Grid.holds(self, value: Int) -> Bool {
+  value.floor_mod(@step.value()) == @origin.value()
+}
+
+pub fn Grid.has(self, value: Integer) -> Bool {
+  claim result == @holds(value.value())
+
+  division = divide(value, @step)
+  proof division.remainder.equals_by_value(@origin)
+  division.remainder == @origin
+}
 
 fn divide(value: Integer, step: Integer) -> big.Division {
   value.div_rem_floor(step) else panic("a grid's step is positive")

@@ -13,6 +13,14 @@ pub type Evidence =
 
 pub data Rounding { grid: Grid, evidence: Evidence, ignores_noise: Bool = false }
 
+pub spec fn Rounding.is_true_of(self, values: [Integer]) -> Bool {
+  if @evidence is :counted(rows) and not @ignores_noise {
+    rows == values.count(value => @grid.holds(value.value()))
+  } else {
+    true
+  }
+}
+
 // A value, and how many rows have it.
 data Level { value: Integer, rows: Int }
 
@@ -53,6 +61,8 @@ fn last_digit_grid(value: Integer, one: Integer) -> Grid {
 }
 
 fn infer(sorted: [Integer], exact: Grid, valid: [Integer]) -> Rounding {
+  claim result.is_true_of(sorted) and not result.ignores_noise
+
   heaped = heaped_grid(sorted, exact)
   levels = levels_of(sorted)
   is_settled = heaped != exact and is_nearly_all(rows_on(heaped, levels), sorted.size)
@@ -69,10 +79,12 @@ fn infer(sorted: [Integer], exact: Grid, valid: [Integer]) -> Rounding {
     heaped
   }
 
-  Rounding { grid: coarsest, evidence: :counted(rows_on(coarsest, levels)) }
+  Rounding { grid: coarsest, evidence: :counted(sorted.count(value => coarsest.has(value))) }
 }
 
 fn infer_without_noise(sorted: [Integer], place: Grid, valid: [Integer]) -> Rounding {
+  claim result.is_true_of(sorted)
+
   cleaned = without_noise(sorted, place)
   Rounding { ..infer(cleaned, exact_grid(cleaned), valid), ignores_noise: cleaned != sorted }
 }
@@ -81,6 +93,7 @@ fn infer_without_noise(sorted: [Integer], place: Grid, valid: [Integer]) -> Roun
 // `sorted` leaves out.
 pub fn detect(sorted: [Integer], one: Integer, valid: [Integer]) -> Rounding {
   proved require number.is_ranked(sorted)
+  claim result.is_true_of(sorted)
 
   if sorted[0] == sorted[sorted.size - 1] {
     return Rounding { grid: last_digit_grid(sorted[0], one), evidence: :single_value }

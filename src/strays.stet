@@ -42,6 +42,8 @@ fn converted_but_for_strays(
   exact: Grid,
   valid: [Integer],
 ) -> Rounding? {
+  claim if result is some(found) { found.evidence is :converted(_) and not found.ignores_noise }
+
   most_strays = valid.size / rows_per_stray
   rows = rows_in(levels)
 
