@@ -52,6 +52,16 @@ test "each mistake has a message and an exit code" with scenarios {
     expect run_command("waits.csv")
       == refusal(1, "choose a column with --column. The first row has: id | minutes")
     expect run_command("-", input: "1\n\"2\n") == refusal(1, "a quote isn't closed, on line 2")
+    expect run_command("waits.csv -c age")
+      == refusal(1, "there's no such column. The first row has: id | minutes")
+    expect run_command("-c a", input: "a,a\n1,2\n")
+      == refusal(1, "several columns have that name, so choose one by its position")
+    expect run_command("", input: "1\n1e400\n")
+      == refusal(1, "line 2: a number can have at most 400 digits on each side of its point")
+    expect run_command("--max 5", input: "6\n7\n") == refusal(
+      1,
+      "there are no valid rows. Skipped 2 rows beyond the stated limits, the first on line 1.",
+    )
     expect run_command("x") == refusal(2, "\"x\": no such file or folder")
     expect run_command("--min -1 --max -1.0").stderr.contains("--min has to be below --max")
     expect run_command("--min zero").exit_code == 2

@@ -35,6 +35,13 @@ test "one valid row in twenty may be a stray, far outliers included" {
     .contains("2.54: 810 of 853 values")
 }
 
+test "each overflow bin's values are named, whatever order the rows came in" {
+  expect said("900\n-500.5\n{samples.bell(99, 15.0, 5.0)}1e4\n-700\n950").ends_with(
+    "The lower overflow bin has 2 far outliers, from -700 to -500.5. "
+      + "The upper overflow bin has 3 far outliers, from 900 to 10000."
+  )
+}
+
 test "a limit is mentioned only if it visibly cuts a bin" {
   expect said("1\n2\n3", number.parse("3")).contains("cuts the last bin short")
   expect not said("1.001\n2\n3", number.parse("3")).contains("limit")

@@ -40,6 +40,23 @@ test "any decimals can be drawn, and the bars add up" (first: i8, rest: List<(i1
   expect counts.sum() == 1 + rest.size
 }
 
+test "between any two limits, each row is in a bar or is said to be skipped" (
+  cells: List<(i16, i8)>,
+  ends: ((i16, i8), (i16, i8)),
+) {
+  all = (cells + [ends.0, ends.1]).map(((digits, power)) => "{digits}e{Int(power) / 8}")
+  (low, high) = (number.parse(all[all.size - 2]), number.parse(all[all.size - 1]))
+  if low == high { return }
+  (lowest, highest) = if low.is_below(high) { (low, high) } else { (high, low) }
+
+  svg = drawn(all.join("\n"), Limits { min: lowest, max: highest })
+  counts = tooltips(svg).filter_map(tip => (try tip.cut_last(' ').1).to_int())
+  skipped = all.size - counts.sum()
+  expect svg.contains(">Skipped {skipped.with_noun("row")} beyond the stated limits")
+    == (skipped != 0)
+  expect not svg.contains("NaN") and not svg.contains("inf")
+}
+
 test "each width that was compared is sketched" {
   svg = drawn("0\n5\n10\n15\n20\n25\n30\n35\n40\n45\n")
   expect svg.count("<polygon class='{each("chosen", "rival", "toothed")}'") == 1
