@@ -132,14 +132,11 @@ pub proof fn overflow_is_at_the_ends(histogram: Histogram, sorted: [Integer]) {
   spec first = first_from(sorted, layout.edges[0].value())
   prove layout.in_slot(0, sorted[..first]) == sorted[..first]
   prove layout.in_slot(0, sorted[first..]) == []
-  prove sorted == sorted[..first] + sorted[first..]
-  prove layout.in_slot(0, sorted) == sorted[..first]
   prove histogram.slots[0] == first
 
   spec end = first_from(sorted, layout.edges[last - 1].value())
   prove layout.in_slot(last, sorted[..end]) == []
   prove layout.in_slot(last, sorted[end..]) == sorted[end..]
-  prove sorted == sorted[..end] + sorted[end..]
   prove layout.in_slot(last, sorted) == sorted[end..]
   prove histogram.slots[last] == sorted.size - end
 }

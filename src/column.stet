@@ -131,8 +131,6 @@ fn judge(cells: [Text], line: Int, selection: Selection, limits: Limits) -> Row 
     }
   }
 
-  prove not written.is_decimal([])
-
   // Otherwise 1,234 would count as 1.
   if cells.size > selection.cell_count { return :flawed(:extra_cells) }
   if selection.index >= cells.size { return :flawed(:missing) }
@@ -186,13 +184,14 @@ fn Column.new(
   claim identical(result.skipped, tally.skipped)
   claim result.holds(cells) and result.values.size == tally.numbers.size
 
-  scale = common_scale(tally.numbers, limits)
-  var values = tally.numbers.map(value => scale.units(value))
-  prove every at, value in tally.numbers { written.spells(cells[at], scale.exact(values[at])) } by {
+  // Taking the tally apart frees the numbers before the sort needs its memory.
+  Tally { numbers, skipped } = take tally
+  scale = common_scale(numbers, limits)
+  var values = numbers.map(value => scale.units(value))
+  prove every at, value in numbers { written.spells(cells[at], scale.exact(values[at])) } by {
     written.equals_can_stand_in(value.exact(), scale.exact(values[at]), written.meaning(cells[at]))
   }
 
-  prove are_units_of(values, scale, cells)
   values.sort_with((a, b) => a.compare(b) < 0)
   Column {
     name: selection.heading,
@@ -201,7 +200,7 @@ fn Column.new(
     values,
     min: limits.min.map(limit => scale.units(limit)),
     max: limits.max.map(limit => scale.units(limit)),
-    skipped: tally.skipped,
+    skipped,
   }
 }
 
@@ -225,10 +224,10 @@ fn read_strict(text: Str, separator: csv.Separator, wanted: Str?, limits: Limits
         and table[done + 1..] == csv.table_of(rows.remaining(), separator)
     }
 
+    // The tally has all the rows before this one.
     invariant tally.accounts_for(table[first..done], selection.rule(limits))
 
     tally.add(rows.row, rows.line, selection, limits, proof_only(table[first..done]))
-    prove table[first..done + 1] == table[first..done] + [bytes_of(rows.row)]
     spec done += 1
     has_row = rows.next()
   }

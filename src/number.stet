@@ -55,11 +55,8 @@ fn trim_zeros(digits: Str) -> (Str, Int) {
   significant = digits.trim_chars("0")
   spec first = last + 1 - significant.size
   prove digits.bytes.trim_end_chars("0") == digits.bytes[..last + 1]
-  prove significant == digits.bytes[first..last + 1]
   proof written.leading_zeros_add_nothing(digits.bytes[..first], significant)
   proof written.trailing_zeros_multiply(digits.bytes[..last + 1], digits.bytes[last + 1..])
-  prove digits.bytes[..first] + significant.bytes == digits.bytes[..last + 1]
-  prove digits.bytes[..last + 1] + digits.bytes[last + 1..] == digits.bytes
   (significant, digits.size - 1 - last)
 }
 
@@ -88,8 +85,6 @@ pub fn parse(text: Str) -> Number {
 
   magnitude = big.Nat.parse_decimal(significant) else panic("the digits were checked")
   prove written.meaning(text).exponent == Int(shift) - fraction.size
-  prove written.meaning(text).digits
-    == written.sign(text) * magnitude.value() * Int(10).power(zeros)
   Number { digits: Integer.from_sign_and_magnitude(is_negative, magnitude), exponent }
 }
 
@@ -97,38 +92,28 @@ pub fn parse(text: Str) -> Number {
 fn spell(digits: Integer, exponent: Int) -> Text {
   claim written.spells(result, Exact { digits: digits.value(), exponent })
 
-  proof written.digits_spell_their_value("0")
   if digits.is_zero() { return "0" }
   sign = if digits.negative { "-" } else { "" }
   (significant, zeros) = trim_zeros(digits.magnitude.decimal())
   whole_digits = significant.size + zeros + exponent
-  proof decimal_back(digits.magnitude.value())
-  spec magnitude = value_of_digits(significant, 10)
-  spec trimmed = Exact { digits: written.sign(sign) * magnitude, exponent: zeros + exponent }
+
+  // Trimming the zeros doesn't change the value.
+  spec size = Exact { digits: value_of_digits(significant, 10), exponent: zeros + exponent }
+  spec trimmed = Exact { ..size, digits: written.sign(sign) * size.digits }
   spec wanted = Exact { digits: digits.value(), exponent }
-  prove trimmed.equals(wanted)
+  prove every other: Exact { other.equals(trimmed) == other.equals(wanted) } by {
+    written.equals_can_stand_in(trimmed, wanted, other)
+  }
+
   if whole_digits < -8 or whole_digits - significant.size > 12 {
     plain = with_point(significant, 1)
-    text = "{sign}{plain}e{whole_digits - 1}"
-    proof written.a_power_shifts(sign, plain, whole_digits - 1, Exact {
-      digits: magnitude,
-      exponent: 1 - significant.size,
-    })
-
-    prove written.spells(text, trimmed)
-    proof written.equals_can_stand_in(trimmed, wanted, written.meaning(text))
-    text
+    spec mantissa = Exact { ..size, exponent: 1 - significant.size }
+    proof written.a_power_shifts(sign, plain, whole_digits - 1, mantissa)
+    "{sign}{plain}e{whole_digits - 1}"
   } else {
     plain = with_point(significant, whole_digits)
-    text = "{sign}{plain}"
-    proof written.a_sign_negates(sign, plain, Exact {
-      digits: magnitude,
-      exponent: zeros + exponent,
-    })
-
-    prove written.spells(text, trimmed)
-    proof written.equals_can_stand_in(trimmed, wanted, written.meaning(text))
-    text
+    proof written.a_sign_negates(sign, plain, size)
+    "{sign}{plain}"
   }
 }
 
@@ -142,13 +127,9 @@ fn with_point(digits: Str, whole_digits: Int) -> Text {
 
   if whole_digits <= 0 {
     zeros = "0".repeat(-whole_digits)
-    prove every byte in zeros.bytes { byte == '0' }
     proof written.a_point_divides("0", zeros.bytes + digits.bytes)
     proof written.leading_zeros_add_nothing("0".bytes + zeros.bytes, digits)
-    prove "0".bytes + zeros.bytes + digits.bytes == "0".bytes + (zeros.bytes + digits.bytes)
-    text = "0.{zeros}{digits}"
-    prove text.bytes == "0".bytes + ['.'] + (zeros.bytes + digits.bytes)
-    return text
+    return "0.{zeros}{digits}"
   }
 
   if whole_digits >= digits.size {
@@ -161,7 +142,6 @@ fn with_point(digits: Str, whole_digits: Int) -> Text {
 
   (whole, fraction) =
     (digits.first_bytes(whole_digits), digits.last_bytes(digits.size - whole_digits))
-  prove whole.size == whole_digits and whole.bytes + fraction.bytes == digits.bytes
   proof written.a_point_divides(whole, fraction)
   "{whole}.{fraction}"
 }

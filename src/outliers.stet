@@ -39,7 +39,6 @@ pub fn inliers(sorted: [Integer]) -> [Integer] {
     tail /= 2
   }
 
-  proof a_run_is_all_in_its_range(sorted, 0, sorted.size)
   sorted
 }
 
@@ -58,7 +57,6 @@ proof fn a_run_is_all_in_its_range(sorted: [Integer], first: Int, end: Int) {
   prove within(sorted[..first], low, high) == []
   prove within(sorted[end..], low, high) == []
   prove within(sorted[first..end], low, high) == sorted[first..end]
-  prove sorted == sorted[..first] + sorted[first..end] + sorted[end..]
 }
 
 // The values beyond a fence are strays if they're few, or are all one code such as -999.

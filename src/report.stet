@@ -48,11 +48,6 @@ fn count_rows(histogram: Histogram, scale: Scale) -> List<List<Text>> {
   var rows = List<List<Text>>()
   for slot in Int(histogram.below() == 0)..slots.size - Int(histogram.above() == 0) {
     invariant rows.size == slot - first
-    invariant every at, row in rows {
-      row.size == 3
-        and row[0] == describe_slot(histogram.layout, first + at, scale)
-        and row[1] == signed_decimal(histogram.slots[first + at])
-    }
 
     bar = "#".repeat((slots[slot] * longest_bar).ceil_div(tallest))
     rows.push([describe_slot(histogram.layout, slot, scale), "{slots[slot]}", bar])

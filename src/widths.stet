@@ -55,12 +55,9 @@ fn Sample.cover(self, steps_per_bin: Integer, first: Integer) -> Layout? {
   spec start = layout.edges[0].value()
   prove width == edges.step.value()
   prove start == edges.origin.value() + edges.index_of(@lowest()).value() * width
-  prove start <= @lowest().value() < start + width
   prove start + last_bin * width
     == edges.origin.value() + edges.index_of(@highest()).value() * width
   prove layout.edges[1].value() == start + width
-  prove layout.edges[last_bin].value() == start + last_bin * width
-  prove layout.edges[last_bin + 1].value() == start + last_bin * width + width
   layout
 }
 

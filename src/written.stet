@@ -66,7 +66,6 @@ pub proof fn units_compare_alike(a: Exact, b: Exact, place: Int) {
   spec factor = Int(10).power(low - place)
   power_of_sum(10, a.exponent - low, low - place)
   power_of_sum(10, b.exponent - low, low - place)
-  prove a.in_units(place) == a.lined_up(b) * factor
   prove b.in_units(place) == b.lined_up(a) * factor
 }
 
@@ -79,8 +78,6 @@ pub proof fn equals_can_stand_in(a: Exact, b: Exact, other: Exact) {
   units_compare_alike(a, b, place)
   units_compare_alike(a, other, place)
   units_compare_alike(b, other, place)
-  units_compare_alike(other, a, place)
-  units_compare_alike(other, b, place)
 }
 
 pub proof fn leading_zeros_add_nothing(zeros: [u8], digits: [u8]) {
@@ -113,12 +110,6 @@ pub proof fn digits_spell_their_value(digits: [u8]) {
   require digits.size > 0, are_digits(digits)
   claim is_plain(digits) and is_decimal(digits)
   claim meaning(digits) == Exact { digits: value_of_digits(digits, 10), exponent: 0 }
-
-  prove unsigned(digits) == digits and not digits.has('E')
-  prove digits.find('e') is none and digits.find('.') is none
-  prove parts(digits).whole == digits
-    and parts(digits).fraction == []
-    and parts(digits).power == ['0']
 }
 
 pub proof fn a_point_divides(whole: [u8], fraction: [u8]) {
@@ -128,13 +119,6 @@ pub proof fn a_point_divides(whole: [u8], fraction: [u8]) {
   claim is_plain(text) and is_decimal(text)
   claim meaning(text)
     == Exact { digits: value_of_digits(whole + fraction, 10), exponent: -fraction.size }
-
-  prove is_plain(text)
-  prove unsigned(text) == text and not text.has('E')
-  prove text.find('e') is none and text.find('.') == whole.size
-  prove parts(text).whole == whole
-    and parts(text).fraction == fraction
-    and parts(text).power == ['0']
 }
 
 // `minus` is a minus sign or nothing.
@@ -142,9 +126,7 @@ pub proof fn a_sign_negates(minus: [u8], plain: [u8], number: Exact) {
   require minus == [] or minus == ['-'], is_plain(plain), spells(plain, number)
   claim spells(minus + plain, Exact { ..number, digits: sign(minus) * number.digits })
 
-  prove unsigned(plain) == plain and unsigned(minus + plain) == plain
   prove sign(plain) == 1 and sign(minus + plain) == sign(minus)
-  prove parts(minus + plain) == parts(plain)
 }
 
 pub proof fn a_power_shifts(minus: [u8], plain: [u8], power: Int, number: Exact) {
@@ -158,17 +140,13 @@ pub proof fn a_power_shifts(minus: [u8], plain: [u8], power: Int, number: Exact)
 
   spec tail = signed_decimal(power)
   spec rest = plain + ['e'] + tail
-  decimal_back(if power < 0 { -power } else { power })
   prove unsigned(tail) == decimal(if power < 0 { -power } else { power })
   prove sign(tail) * value_of_digits(unsigned(tail), 10) == power
-  prove unsigned(plain) == plain and not plain.has('E') and plain.find('e') is none
   prove parts(plain).power == ['0']
   prove unsigned(text) == rest and sign(text) == sign(minus) and sign(plain) == 1
   prove not rest.has('E') and rest.find('e') == plain.size
-  prove rest[..plain.size] == plain and rest[plain.size + 1..] == tail
   prove parts(text).whole == parts(plain).whole and parts(text).fraction == parts(plain).fraction
   prove parts(text).power == tail
-  prove meaning(text).digits == sign(minus) * meaning(plain).digits
   prove meaning(text).exponent == meaning(plain).exponent + power
 }
 
