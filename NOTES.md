@@ -37,7 +37,8 @@
 - Partial rounding counts if about 5% of the rows or more show it. It takes six heaps, unless they
   hold nine rows in ten, so peaks at 0, 5 and 10 on a rating scale stay visible.
 - A step that needs a prime other than 2, 3, 5, 7 or 127, as 1.852 and 2.2 do, always takes six
-  heaps. They have to come one after another when the 48 commonest values are ranked by their rows.
+  heaps. They have to come one after another when the 48 commonest values are ranked by their rows,
+  so equally tall heaps on some other step can hide them.
 - A value is on a converted step if the second rounding could have put it there. Of two such values
   at one step, the rarer is a stray.
 - If some rows are off a converted step, the note says "810 of 811 values are spaced that far apart".

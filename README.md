@@ -60,19 +60,35 @@ may take more data, or bear fewer strays:
 
 ## What's proved and what's tested
 
-Proved of the values once they've been read, whenever the analysis returns:
-- All bins have the same width, which is a whole multiple of the detected step. So each has room
-  for equally many values that are a step apart.
-- Every value is in exactly one bin or overflow bin, by exact arithmetic, and a value on an edge is
-  in the bin above.
-- Each count is the number of values between its edges, and the counts, including overflow, add up
-  to the number of values.
+Proved for any input that's accepted, whenever the run doesn't crash or hang:
+- **Rows.** Each row but a heading is either a value or counted as skipped, for the right reason. A
+  row is a value just if it has no extra cells and its cell is a decimal within your limits. This
+  starts from the rows and cells that the csv library finds, and from the column that was chosen.
+- **Digits.** A value is exactly the decimal that was written. The values are sorted, and there's at
+  least one. src/written.stet says what a written decimal means.
+- **Widths.** All bins have the same width, which is a whole multiple of the detected step. So each
+  has room for equally many values that are a step apart.
+- **Counts.** Every value is in exactly one bin or overflow bin, by its written digits, and a value
+  on an edge is in the bin above. Each count is the number of values between its edges, and the
+  counts, including overflow, add up to the number of values.
+- **Outliers.** Far outliers lie beyond all the other values, and are at most half of the column.
+  There are at most 100 bins, from the one with the lowest of the others to the one with the
+  highest, so only far outliers overflow.
+- **Printed edges.** An edge is written as exactly the decimal that was counted by. Each line of the
+  table of counts has its own bin's edges and count, and only an empty overflow bin is left out.
+  This stops at the cells, before they're lined up and printed.
+- **The note's numbers.** Its overflow sentences are made from just the values in the overflow bins.
+  Its count of values that are multiples of the step is exact, unless it mentions floating-point
+  noise. This stops before the sentences are worded.
 
 Only tested:
-- Reading and printing decimals exactly, and that each row is either a value or reported as skipped.
+- Finding the separator, the column and the heading, which inputs are refused, and the line numbers
+  and wording of the messages.
 - That the step is the one the data was rounded to, and the choice of outliers and of the width.
   These are statistical guesses, and a handful of rows can mislead them.
-- That strays don't hide a converted step, on drawn columns within the limit above.
+- That strays don't hide a converted step, and that the note's "810 of 811 values" is then exact, on
+  drawn columns within the limit above. Exact conversions are tried with five steps.
 - That the curve stays within the limits, keeps its area there and has no teeth.
-- That the picture and the tables show the counts that were worked out, and that odd input doesn't
-  crash or hang the program.
+- The picture. On drawn columns, each bar's place, height and count, and the ends and area of the
+  curve, are read against the picture's own axes and compared with the rows (src/drawing.tests).
+- That odd input doesn't crash or hang the program. Indexes and arithmetic are checked as it runs.
