@@ -76,7 +76,7 @@ Proved for any input that's accepted, whenever the run doesn't crash or hang:
   highest, so only far outliers overflow.
 - **Printed edges.** An edge is written as exactly the decimal that was counted by. Each line of the
   table of counts has its own bin's edges and count, and only an empty overflow bin is left out.
-  This stops at the cells, before they're lined up and printed.
+  Giving the table the column's scale, and lining up and printing its cells, are only tested.
 - **The note's numbers.** Its overflow sentences are made from just the values in the overflow bins.
   Its count of values that are multiples of the step is exact, unless it mentions floating-point
   noise. This stops before the sentences are worded.
