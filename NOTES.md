@@ -29,6 +29,7 @@
 - A value beyond a stated limit isn't a valid row, so it doesn't go in an overflow bin.
 - The first cell is a heading unless it's a missing value or starts like a number.
 - A `--column` that could be a position is one, even if a heading has that name.
+- `--out` is refused if it's the input file, even by a link or after `<`. A pipe hides its source.
 - The outlier fences move outward if the quartiles are equal, or if more than a tenth of the rows
   (and more than three) lie beyond one, unless those are all one value, such as -999.
 - A value beyond a fence stays in an ordinary bin if one reaches it. An empty overflow bin isn't shown.

@@ -43,8 +43,28 @@ table Trouble  | exit_code: u8 {
 
 type Failure { trouble: Trouble, message: Text }
 
+fn refuse_to_overwrite(input: io.Stat?, out: cli.File?) {
+  (some(source), some(path)) = (input, out?.path()) else return
+  existing = io.stat(path) catch e { fail Failure { trouble: :output_lost, message: "{e}" } }
+  if existing is some(target) and target.is_same_file(source) {
+    fail Failure { trouble: :cannot_start, message: "--out is the input file" }
+  }
+}
+
+fn open_input(options: Options) -> io.Reader {
+  if options.file?.path() is some(path) {
+    refuse_to_overwrite(io.stat(path), options.out)
+    return io.reader(path)
+  }
+
+  // After `< data.csv`, standard input is a file too.
+  file = io.open_stdin() else return io.stdin()
+  refuse_to_overwrite(file.stat(), options.out)
+  file.into_reader()
+}
+
 fn read_column(options: Options) -> Column {
-  input = (io.reader_or_stdin(options.file?.path()).read_all()) catch e {
+  input = (open_input(options).read_all()) catch io.Error(e) {
     fail Failure { trouble: :cannot_start, message: "{e}" }
   }
 
@@ -59,19 +79,7 @@ fn read_column(options: Options) -> Column {
   }
 }
 
-fn refuse_to_overwrite_input(options: Options) {
-  (some(input), some(output)) = (options.file?.path(), options.out?.path()) else return
-  is_same = io.is_same_file(input, output) catch e {
-    fail Failure { trouble: :cannot_start, message: "{e}" }
-  }
-
-  if is_same {
-    fail Failure { trouble: :cannot_start, message: "--out is the input file" }
-  }
-}
-
 fn run(options: Options) {
-  refuse_to_overwrite_input(options)
   source = read_column(options)
   for warning in column.describe_skipped(source.skipped) { io.print_error("histogram: {warning}") }
 

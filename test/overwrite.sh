@@ -31,3 +31,11 @@ for out in new twin; do
   "$PROGRAM" -o "$out" < data
   cmp expected "$out"
 done
+
+# An output that can't even be looked at is one that can't be written.
+ln -s loop loop
+for input in data -; do
+  status=0
+  "$PROGRAM" "$input" -o loop < data || status=$?
+  test "$status" = 3
+done
