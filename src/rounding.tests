@@ -89,6 +89,10 @@ test "real peaks aren't taken for rounding" {
   expect detected("{"0 200 ".repeat(500)}{samples.bell(500, 30.0, 1.0)}") == "1"
 }
 
+test "a long run of whole numbers has a step of 1" {
+  expect detected(List.filled_by(20_000, at => "{at + 1}").join(" ")) == "1"
+}
+
 test "the noise in differences of floats is ignored" {
   text = samples.lines(300, 1, (edit rng) => {
     "{F64(1000 + rng.below(30)) / 10.0 - F64(1000 + rng.below(30)) / 10.0}"
