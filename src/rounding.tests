@@ -93,6 +93,33 @@ test "a long run of whole numbers has a step of 1" {
   expect detected(List.filled_by(20_000, at => "{at + 1}").join(" ")) == "1"
 }
 
+// Returns the step of the whole numbers from 0 up, of which each multiple of 5 has `heap_rows` rows
+// and each other one has `rows`.
+fn step_of_even_column(length: Size, rows: Size, heap_rows: Size) -> Int? {
+  one = number.power_of_ten(number.spare_places)
+  var values = List<Integer>(), whole = 0
+  while values.size < length {
+    values.grow_by(if whole % 5 == 0 { heap_rows } else { rows }, one.mul_int(whole))
+    whole += 1
+  }
+
+  Grid(one).index_of(detect(values, one, values).grid.step).to_int()
+}
+
+type Length = Int where 500 <= it <= 70_000
+
+test "the step doesn't depend on how long the column is" (length: Length) {
+  expect step_of_even_column(length, 1, 1) == 1
+  expect step_of_even_column(length, 1, 2) == 5
+}
+
+test "not even if its rows repeat in step with the ones that are sampled" {
+  length = each(2..=7) * enough_rows - 10
+  rows = each(1, 2)
+  expect step_of_even_column(length, rows, rows) == 1
+  expect step_of_even_column(length, rows, 2 * rows) == 5
+}
+
 test "the noise in differences of floats is ignored" {
   text = samples.lines(300, 1, (edit rng) => {
     "{F64(1000 + rng.below(30)) / 10.0 - F64(1000 + rng.below(30)) / 10.0}"
