@@ -2,6 +2,7 @@
 part converted, heaps, noise, strays
 
 import big { Integer }
+import random
 import ./grid { Grid }
 import ./number { divided }
 import ./spacing
@@ -34,8 +35,11 @@ const enough_rows = 10_000
 // And this many to show what nearly all rows have in common.
 const enough_rows_for_noise = 1000
 
+// Takes one row from each stretch of the column. It's picked at random, since every tenth row of
+// 1, 2, 3 and so on would have a step of its own. The seed is fixed, so that runs agree.
 fn thinned(sorted: [Integer], most_rows: Int = enough_rows) -> List<Integer> {
-  sorted.chunks(sorted.size.ceil_div(most_rows)).map(chunk => chunk[0])
+  var rng = random.new(1)
+  sorted.chunks(sorted.size.ceil_div(most_rows)).map(chunk => chunk[rng.below(chunk.size)])
 }
 
 fn is_nearly_all(rows: Int, total: Int) -> Bool { 10 * rows >= 9 * total }
