@@ -127,3 +127,25 @@ test "thin tails aren't taken for strays" {
     "The rounding step is 0.1: all 512 values are multiples of it.",
   ]
 }
+
+test "the heights of toddlers and adults make two peaks, and no comb" {
+  in_cm = [(38, 9), (62, 13)].map(((first, steps)) => {
+    samples.triangle(first, steps, 10, inches => inches * 2.54)
+  })
+
+  expect outline(in_cm.join("")) == [
+    "740 valid rows in 19 bins",
+    "[95.25, 100.33)",
+    "30 70 90 50 10 0 0 0 0 0 0 0 30 70 110 130 90 50 10",
+    "The rounding step is close to 2.54: the values",
+  ]
+}
+
+test "whole numbers in two groups aren't taken for converted ones" {
+  expect outline([1, 10].map(first => samples.triangle(first, 5, 10, whole => whole)).join("")) == [
+    "180 valid rows in 14 bins",
+    "[0.5, 1.5)",
+    "10 20 30 20 10 0 0 0 0 10 20 30 20 10",
+    "The rounding step is 1: all 180 values are multiples of it.",
+  ]
+}
