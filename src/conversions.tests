@@ -17,7 +17,7 @@ table Conversion | factor: F64 | shift: F64  | places: Size {
   thirds         | 1.0 / 3.0   | 0.0         | 12
 }
 
-type Shape = bell | flat | skewed | two_peaks
+type Shape = bell | flat | skewed | two_peaks | two_groups
 type Placing = among | below | above | all_over | one_value | more_digits
 
 fn draw(edit rng: random.Rng, shape: Shape, spread: F64) -> F64 {
@@ -26,6 +26,7 @@ fn draw(edit rng: random.Rng, shape: Shape, spread: F64) -> F64 {
     :flat => 4.0 * rng.float()
     :skewed => 1.5 * rng.normal().abs()
     :two_peaks => 3.0 * F64(rng.below(2)) + 0.7 * rng.normal()
+    :two_groups => 8.0 * F64(rng.below(2)) + 0.7 * rng.normal()
   }
 
   (40.0 + spread * deviations).round()
@@ -71,12 +72,15 @@ fn count_among(rows: Str, inliers: [big.Integer], scale: number.Scale) -> Int {
   })
 }
 
+fn step_of(source: column.Column, found: analysis.Analysis) -> F64 {
+  source.scale.show(found.rounding.grid.step).to_float() else panic("a step is a number")
+}
+
 fn check_strays_are_borne(conversion: Conversion, shape: Shape, placing: Placing, seed: Int) {
   rows = drawn(conversion, shape, placing, seed)
   source = column.read(rows.clean + rows.strays)
   found = analysis.analyze(source)
-  step = source.scale.show(found.rounding.grid.step).to_float() else panic("a step is a number")
-  expect (step / conversion.factor).is_near(1.0, 0.015)
+  expect (step_of(source, found) / conversion.factor).is_near(1.0, 0.015)
 
   // No row that was converted is taken for a stray, and no stray for a converted row.
   inliers = outliers.inliers(source.values)
@@ -105,6 +109,37 @@ test "that holds for each conversion and each placing of the strays" {
 
 test "and for strays that are far outliers, and move a fence past some of the other rows" {
   check_strays_are_borne(each(Conversion.all), :skewed, :above, 21)
+}
+
+type GroupSteps = Int where 4 <= it <= 20
+type EmptySteps = Int where 1 <= it <= 40
+
+// Returns the whole numbers in two groups, with 10 rows each.
+fn two_groups(lower: GroupSteps, empty: EmptySteps, upper: GroupSteps) -> List<F64> {
+  wholes = List.filled_by(lower + upper, at => if at < lower { 40 + at } else { 40 + empty + at })
+  wholes.flat_map(whole => List.filled(10, F64(whole)))
+}
+
+test "steps with no rows don't change the step of whole numbers" {
+  (lower, empty, upper) = (each(4, 5, 6, 9, 20), each(1, 2, 3, 4, 5, 8, 13, 40), each(4, 5, 7, 20))
+  source = column.read(two_groups(lower, empty, upper).map(whole => "{whole}\n").join(""))
+  found = analysis.analyze(source)
+  expect step_of(source, found) == 1.0 and found.rounding.evidence == :counted(found.inlier_rows)
+}
+
+test "nor do they hide a converted step" (
+  conversion: Conversion,
+  lower: GroupSteps,
+  empty: EmptySteps,
+  upper: GroupSteps,
+) {
+  source = column.read(two_groups(lower, empty, upper).map(whole => conversion.row(whole)).join(""))
+  found = analysis.analyze(source)
+  expect found.rounding.evidence == :converted(found.inlier_rows)
+
+  // Narrow groups may fit as well with one step more or less in a long stretch between them.
+  doubt = if empty > 10 { 1.5 / F64(lower + empty + upper) } else { 0.0 }
+  expect (step_of(source, found) / conversion.factor).is_near(1.0, max(0.015, doubt))
 }
 
 test "a few precise rows don't make a rounded column look converted" {
