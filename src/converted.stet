@@ -9,11 +9,17 @@ const fewest_rows_per_level = 2
 
 const most_step_digits = 8
 
-// Returns the mean gap in the middle half of the levels, where none is likely to be missing.
+// Returns the mean gap between neighbors. It leaves out the gaps that are over one and a half times
+// the median, where some steps have no rows, as in a tail or between two groups.
 fn typical_gap(levels: [Level]) -> Integer {
-  middle = levels[levels.size / 4..levels.size - levels.size / 4]
-  span = middle[middle.size - 1].value.sub(middle[0].value)
-  divided(span, middle.size - 1)
+  var gaps = List.filled_by(levels.size - 1, at => levels[at + 1].value.sub(levels[at].value))
+  gaps.sort_with((a, b) => a.compare(b) < 0)
+  widest = divided(gaps[gaps.size / 2].mul_int(3), 2)
+  gaps.retain(gap => gap.compare(widest) <= 0)
+
+  var total = Integer.from_int(0)
+  for gap in gaps { total = total.add(gap) }
+  divided(total, gaps.size)
 }
 
 // Numbers the levels from 0, by how many gaps each is above the first. Returns none if two of them
