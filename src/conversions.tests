@@ -142,6 +142,16 @@ test "nor do they hide a converted step" (
   expect (step_of(source, found) / conversion.factor).is_near(1.0, max(0.015, doubt))
 }
 
+test "nor does a lone value far past the rest, even if the second rounding is coarse" {
+  (first, far) = (each(0..5), each(18..=30))
+  celsius = List.filled_by(17, at => List.filled(10 * min(at + 1, 17 - at), first + at)).join([])
+  fahrenheit = (celsius + [first + far]).map(degrees => (F64(degrees) * 1.8 + 32.0).to_fixed(0))
+  source = column.read(fahrenheit.join("\n"))
+  found = analysis.analyze(source)
+  expect step_of(source, found).is_near(1.8, 0.03)
+  expect found.rounding.evidence == :converted(found.inlier_rows)
+}
+
 test "a few precise rows don't make a rounded column look converted" {
   (coarse, fine) = each((2.0, 1.0), (3.0, 1.0), (5.0, 1.0), (5.0, 0.1), (11.0, 1.0), (2.54, 0.01))
   percent = each(1, 4, 8)
