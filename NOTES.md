@@ -1,12 +1,9 @@
 # Notes
 
 ## Open questions about the spec
-- May a column with no strays change its answer to keep the rule on partial rounding below? An
-  earlier ticket had such columns keep theirs, but here the rule wins. So kilograms given in pounds
-  to one place get a step of 2.2 where no conversion is found, and not 0.1 or 0.2 with a comb.
-- Should a converted column with no strays get the search that strays get? A lone value that's on
-  the step, but many steps past the rest, can hide the step. The search would find it, but such
-  columns keep their answers (`has_strays` in src/strays.stet).
+- May a column with no strays change its answer to keep the rules below? An earlier ticket had such
+  columns keep theirs, but here the rules win. So a conversion is found across steps with no rows,
+  and kilograms given in pounds to one place get a step of 2.2 or so, and not 0.1 with a comb.
 
 ## Rules that must always hold
 1. My bins are all equally wide, and that width is a whole multiple of the detected rounding step,

@@ -43,7 +43,7 @@ pub fn analyze(column: Column) -> Analysis {
   claim result.rounding.is_true_of(outliers.inliers(column.values))
 
   inliers = outliers.inliers(column.values)
-  detected = rounding.detect(inliers, number.power_of_ten(column.scale.places), column.values)
+  detected = rounding.detect(inliers, number.power_of_ten(column.scale.places), column.values.size)
   sample = Sample(inliers, detected.grid, column.min, column.max)
   candidates = sample.candidates()
   chosen = candidates.find_max_by(each => each.score) else panic("there's always a candidate")

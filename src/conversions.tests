@@ -137,8 +137,10 @@ test "nor do they hide a converted step" (
   found = analysis.analyze(source)
   expect found.rounding.evidence == :converted(found.inlier_rows)
 
-  // Narrow groups may fit as well with one step more or less in a long stretch between them.
-  doubt = if empty > 10 { 1.5 / F64(lower + empty + upper) } else { 0.0 }
+  // A long gap can't always be counted in steps. Then only the wider group shows the step. Its
+  // width may be off by a last written place, and a fit may miss that by one and a quarter.
+  place = F64(10.0).powi(-conversion.places) / conversion.factor
+  doubt = if empty > 10 { 2.25 * place / F64(max(lower, upper) - 1) } else { 0.0 }
   expect (step_of(source, found) / conversion.factor).is_near(1.0, max(0.015, doubt))
 }
 

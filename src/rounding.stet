@@ -64,7 +64,7 @@ fn last_digit_grid(value: Integer, one: Integer) -> Grid {
   Grid(step)
 }
 
-fn infer(sorted: [Integer], exact: Grid, valid: [Integer]) -> Rounding {
+fn infer(sorted: [Integer], exact: Grid, valid_rows: Int) -> Rounding {
   claim result.is_true_of(sorted) and not result.ignores_noise
 
   heaped = heaped_grid(sorted, exact)
@@ -74,7 +74,7 @@ fn infer(sorted: [Integer], exact: Grid, valid: [Integer]) -> Rounding {
     return Rounding { grid: near, evidence: :converted(sorted.size) }
   }
 
-  if converted_but_for_strays(sorted, levels, exact, valid) is some(found) { return found }
+  if converted_but_for_strays(sorted, levels, exact, valid_rows) is some(found) { return found }
 
   unusual = unusually_heaped_grid(sorted, exact)
   coarsest = if unusual is some(grid) and grid.step.compare(heaped.step) > 0 {
@@ -86,16 +86,16 @@ fn infer(sorted: [Integer], exact: Grid, valid: [Integer]) -> Rounding {
   Rounding { grid: coarsest, evidence: :counted(sorted.count(value => coarsest.has(value))) }
 }
 
-fn infer_without_noise(sorted: [Integer], place: Grid, valid: [Integer]) -> Rounding {
+fn infer_without_noise(sorted: [Integer], place: Grid, valid_rows: Int) -> Rounding {
   claim result.is_true_of(sorted)
 
   cleaned = without_noise(sorted, place)
-  Rounding { ..infer(cleaned, exact_grid(cleaned), valid), ignores_noise: cleaned != sorted }
+  Rounding { ..infer(cleaned, exact_grid(cleaned), valid_rows), ignores_noise: cleaned != sorted }
 }
 
-// `one` is the number 1 in the values' units. `valid` also has the far outliers, which
+// `one` is the number 1 in the values' units. `valid_rows` also counts the far outliers, which
 // `sorted` leaves out.
-pub fn detect(sorted: [Integer], one: Integer, valid: [Integer]) -> Rounding {
+pub fn detect(sorted: [Integer], one: Integer, valid_rows: Int) -> Rounding {
   proved require number.is_ranked(sorted)
   claim result.is_true_of(sorted)
 
@@ -106,8 +106,8 @@ pub fn detect(sorted: [Integer], one: Integer, valid: [Integer]) -> Rounding {
   exact = exact_grid(sorted)
   place = noisy_place(sorted, levels_of(thinned(sorted)).map(level => level.value), exact, one)
   found = match place {
-    some(noisy) => infer_without_noise(sorted, noisy, valid)
-    none => infer(sorted, exact, valid)
+    some(noisy) => infer_without_noise(sorted, noisy, valid_rows)
+    none => infer(sorted, exact, valid_rows)
   }
 
   if found.evidence is :converted(_) { return found }
@@ -116,6 +116,6 @@ pub fn detect(sorted: [Integer], one: Integer, valid: [Integer]) -> Rounding {
   place_by_rows =
     noisy_place(sorted, thinned(sorted, enough_rows_for_noise), exact, one) else return found
   if place_by_rows == place { return found }
-  retried = infer_without_noise(sorted, place_by_rows, valid)
+  retried = infer_without_noise(sorted, place_by_rows, valid_rows)
   if retried.evidence is :converted(rows) and rows < sorted.size { retried } else { found }
 }

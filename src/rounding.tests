@@ -4,7 +4,7 @@ import ./samples
 // Returns the step, and the origin if it isn't 0. Values are separated by spaces or line breaks.
 fn detected(values: Str) -> Text {
   read = column.read(values.replace(" ", "\n"))
-  found = detect(read.values, number.power_of_ten(read.scale.places), read.values).grid
+  found = detect(read.values, number.power_of_ten(read.scale.places), read.values.size).grid
   step = read.scale.show(found.step)
   if found.origin.is_zero() { step } else { "{step} from {read.scale.show(found.origin)}" }
 }
@@ -103,7 +103,7 @@ fn step_of_even_column(length: Size, rows: Size, heap_rows: Size) -> Int? {
     whole += 1
   }
 
-  Grid(one).index_of(detect(values, one, values).grid.step).to_int()
+  Grid(one).index_of(detect(values, one, values.size).grid.step).to_int()
 }
 
 type Length = Int where 500 <= it <= 70_000

@@ -35,16 +35,17 @@ fn is_convincing(
   fills_its_steps and surprise(min(paired, uneven), strays, fit.chance) >= least_surprise
 }
 
-// Returns none if there are no strays, since `converted_grid` alone judges such a column.
+// This may find that there are no strays, since it's better than `converted_grid` at counting the
+// steps in a long gap.
 fn converted_but_for_strays(
   sorted: [Integer],
   levels: [Level],
   exact: Grid,
-  valid: [Integer],
+  valid_rows: Int,
 ) -> Rounding? {
   claim if result is some(found) { found.evidence is :converted(_) and not found.ignores_noise }
 
-  most_strays = valid.size / rows_per_stray
+  most_strays = valid_rows / rows_per_stray
   rows = rows_in(levels)
 
   // Spare the search if the values would seldom repeat even without the strays.
@@ -72,11 +73,6 @@ fn converted_but_for_strays(
   all_digits = Grid(Integer.from_int(1))
   fitted = grid_near(kept, ranks, fitted_gap(kept, ranks, gap), tolerance, all_digits)
     else try grid_near(kept, ranks, gap, tolerance, all_digits)
-
-  // Strays that are far outliers count too, since they move the fences.
-  has_strays =
-    strays > 0 or valid.any(value => value.sub(fitted.round(value)).abs().compare(tolerance) > 0)
-  if not has_strays { return none }
   near = try roundest_grid(kept, ranks, fitted.step, tolerance)
   Rounding { grid: near, evidence: :converted(fit.rows()) }
 }
