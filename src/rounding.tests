@@ -169,6 +169,32 @@ test "long strays don't hide a converted step behind the noise of floats" {
   expect detected("{text}171.3456789 161.2345678 181.6543219") == "2.54"
 }
 
+// Turns "7×2 8×1" into "7 7 8".
+fn rows_of(tally: Str) -> Text {
+  rows = tally.words().map(entry => {
+    (value, some(count)) = entry.cut_text("×") else panic("each value has a count")
+    "{value} ".repeat(count.to_int() else panic("a count is a number"))
+  })
+
+  rows.join("")
+}
+
+test "strays near the halfway points don't make a finer conversion" {
+  degrees = "12.8×29 13.3×53 13.9×102 14.4×108 15.0×112 15.6×123 16.1×132 16.7×131 17.2×132 "
+    + "17.8×42 18.3×36"
+  strays = "13.6×1 13.7×1 14.1×5 14.2×3 14.7×2 15.2×4 15.3×7 15.4×2 15.8×6 15.9×2 16.3×3 16.4×6 "
+    + "16.9×4 17.0×4 17.5×2"
+  expect detected(rows_of("{degrees} {strays}")) == detected(rows_of(degrees))
+}
+
+test "whole numbers with a few heaps aren't taken for converted ones" {
+  tally = each(
+    "100×189 101×2 102×3 105×91 107×1 108×1 110×12 115×1",
+    "93×8 96×48 97×6 98×4 99×90 100×6 101×5 102×91 103×3 105×34 108×5",
+  )
+  expect detected(rows_of(tally)) == "1"
+}
+
 test "uneven values aren't taken for converted ones" {
   expect detected("2 3 5 8 13 21 34 55 89 ".repeat(5)) == "1"
   expect detected("1.0 2.2 2.9 4.1 4.8 6.3 7.0 7.7 9.2 ".repeat(3)) == "0.1"
