@@ -17,7 +17,7 @@ table Conversion | factor: F64 | shift: F64  | places: Size {
   thirds         | 1.0 / 3.0   | 0.0         | 12
 }
 
-type Shape = bell | flat | skewed | two_peaks | two_groups
+type Shape = bell | flat | skewed | two_peaks | two_groups | dozen_steps
 type Placing = among | below | above | all_over | one_value | more_digits
 
 fn draw(edit rng: random.Rng, shape: Shape, spread: F64) -> F64 {
@@ -27,6 +27,7 @@ fn draw(edit rng: random.Rng, shape: Shape, spread: F64) -> F64 {
     :skewed => 1.5 * rng.normal().abs()
     :two_peaks => 3.0 * F64(rng.below(2)) + 0.7 * rng.normal()
     :two_groups => 8.0 * F64(rng.below(2)) + 0.7 * rng.normal()
+    :dozen_steps => F64(rng.below(12)) / spread
   }
 
   (40.0 + spread * deviations).round()
@@ -111,6 +112,10 @@ test "and for strays that are far outliers, and move a fence past some of the ot
   check_strays_are_borne(each(Conversion.all), :skewed, :above, 21)
 }
 
+test "and for strays that crowd the gaps of a narrow column" {
+  check_strays_are_borne(each(Conversion.all), :dozen_steps, :among, each(0..20))
+}
+
 type GroupSteps = Int where 4 <= it <= 20
 type EmptySteps = Int where 1 <= it <= 40
 
@@ -160,6 +165,16 @@ test "a few precise rows don't make a rounded column look converted" {
   text = samples.lines(800, each(0..3), (edit rng) => {
     step = if rng.below(100) < percent { fine } else { coarse }
     samples.rounded(coarse * (68.0 + 10.0 * rng.normal()), step)
+  })
+
+  expect analysis.analyze(column.read(text)).rounding.evidence is :counted(_)
+}
+
+test "nor do they if it's narrow, with just a few heaps" {
+  (coarse, deviation, percent) = (each(2.0, 3.0, 5.0), each(0.6, 1.0, 2.0), each(3, 8, 20))
+  text = samples.lines(300, each(0..10), (edit rng) => {
+    step = if rng.below(100) < percent { 1.0 } else { coarse }
+    samples.rounded(coarse * (68.0 + deviation * rng.normal()), step)
   })
 
   expect analysis.analyze(column.read(text)).rounding.evidence is :counted(_)
