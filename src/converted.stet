@@ -9,6 +9,12 @@ const fewest_rows_per_level = 2
 
 const most_step_digits = 8
 
+// If the bands around the steps cover more of the axis than this, almost any values fit in them.
+const widest_telling_band = 0.55
+
+// At least this share of the rows have to be paired with one on the next step, a spike aside.
+const least_paired_share = 0.2
+
 // Returns the mean gap between neighbors. It leaves out the gaps that are over one and a half times
 // the median, where some steps have no rows, as in a tail or between two groups.
 fn typical_gap(levels: [Level]) -> Integer {
@@ -65,12 +71,16 @@ fn grid_near(
 }
 
 // Returns the grid through the levels whose step is `estimate` to the fewest digits.
-fn roundest_grid(levels: [Level], ranks: [Int], estimate: Integer, tolerance: Integer) -> Grid? {
+fn roundest_grid(levels: [Level], ranks: [Int], estimate: Integer, written: Grid) -> Grid? {
+  tolerance = tolerance_for(estimate, written)
   length = estimate.decimal().size
   for digits in 2..=min(length, most_step_digits) {
     precision = Grid(number.power_of_ten(length - digits))
-    fitting = grid_near(levels, ranks, precision.round(estimate), tolerance, precision)
-    if fitting is not none { return fitting }
+    fitting =
+      grid_near(levels, ranks, precision.round(estimate), tolerance, precision) else continue
+
+    // Every written value is within half a written step of such a grid, so its fit shows nothing.
+    return if fitting.step == written.step.mul_int(2) { none } else { fitting }
   }
 
   none
@@ -86,6 +96,24 @@ fn can_show_conversion(levels: [Level]) -> Bool {
   levels.size >= fewest_converted_levels and rows_in(levels) >= fewest_rows_per_level * levels.size
 }
 
+fn are_well_paired(levels: [Level], paired_rows: Int) -> Bool {
+  spike = levels.map(level => level.rows).max() else panic("there are several levels")
+  F64(paired_rows) >= least_paired_share * F64(rows_in(levels) - spike)
+}
+
+// Where a fit alone shows little, the rows have to fill one step after another too.
+fn is_believable(levels: [Level], ranks: [Int], step: Integer, written: Grid) -> Bool {
+  chance = number.ratio(tolerance_for(step, written), step)
+  if chance <= widest_telling_band { return true }
+
+  var paired = 0
+  for at in 1..levels.size {
+    if ranks[at] - ranks[at - 1] == 1 { paired += min(levels[at - 1].rows, levels[at].rows) }
+  }
+
+  are_well_paired(levels, paired) and surprise(paired, 0, chance) >= least_surprise
+}
+
 // Returns the grid that all of the levels are near.
 fn converted_grid(levels: [Level], exact: Grid) -> Grid? {
   if not can_show_conversion(levels) { return none }
@@ -95,5 +123,7 @@ fn converted_grid(levels: [Level], exact: Grid) -> Grid? {
   if gap.mul_int(2).compare(exact.step.mul_int(3)) < 0 { return none }
 
   ranks = try ranks_of(levels, gap)
-  roundest_grid(levels, ranks, fitted_gap(levels, ranks, gap), tolerance_for(gap, exact))
+  step = fitted_gap(levels, ranks, gap)
+  if not is_believable(levels, ranks, step, exact) { return none }
+  roundest_grid(levels, ranks, step, exact)
 }

@@ -188,11 +188,10 @@ test "strays near the halfway points don't make a finer conversion" {
 }
 
 test "whole numbers with a few heaps aren't taken for converted ones" {
-  tally = each(
-    "100×189 101×2 102×3 105×91 107×1 108×1 110×12 115×1",
-    "93×8 96×48 97×6 98×4 99×90 100×6 101×5 102×91 103×3 105×34 108×5",
-  )
-  expect detected(rows_of(tally)) == "1"
+  four_heaps = "100×189 101×2 102×3 105×91 107×1 108×1 110×12 115×1"
+  six_heaps = "93×8 96×48 97×6 98×4 99×90 100×6 101×5 102×91 103×3 105×34 108×5"
+  expect detected(rows_of(four_heaps)) == "1"
+  expect detected(rows_of(six_heaps)) == "3"
 }
 
 test "uneven values aren't taken for converted ones" {

@@ -8,9 +8,6 @@ const rows_per_stray = 20
 // How far a share of the `thinned` rows may be from the same share of them all.
 const thinning_error = 0.01
 
-// At least this share of the rows have to be paired with one on the next step, a spike aside.
-const least_paired_share = 0.2
-
 // Leaving rows out gives many chances of a fit, so this asks more of the levels that are `kept`
 // than `converted_grid` does.
 fn is_convincing(
@@ -25,8 +22,8 @@ fn is_convincing(
 
   // Heaps at the fives lie on steps of 2.5 too, but leave every other one almost empty.
   paired = fit.paired_rows()
-  fills_its_steps = typical_gap(kept).mul_int(2).compare(gap.mul_int(3)) <= 0
-    and F64(paired) >= least_paired_share * F64(fit.rows() - commonest.rows)
+  fills_its_steps =
+    typical_gap(kept).mul_int(2).compare(gap.mul_int(3)) <= 0 and are_well_paired(kept, paired)
 
   // Values that are exactly a step apart weren't rounded again, even if a stray or two lie beside
   // steps that have no rows of their own.
@@ -73,6 +70,6 @@ fn converted_but_for_strays(
   all_digits = Grid(Integer.from_int(1))
   fitted = grid_near(kept, ranks, fitted_gap(kept, ranks, gap), tolerance, all_digits)
     else try grid_near(kept, ranks, gap, tolerance, all_digits)
-  near = try roundest_grid(kept, ranks, fitted.step, tolerance)
+  near = try roundest_grid(kept, ranks, fitted.step, written)
   Rounding { grid: near, evidence: :converted(fit.rows()) }
 }
