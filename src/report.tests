@@ -149,3 +149,12 @@ test "whole numbers in two groups aren't taken for converted ones" {
     "The rounding step is 1: all 180 values are multiples of it.",
   ]
 }
+
+test "weights that were often given to the nearest five pounds make no comb in kilograms" {
+  whole = samples.triangle(128, 45, 2, pounds => pounds * 0.45359237)
+  rounded = samples.triangle(26, 9, 30, fives => fives * 5.0 * 0.45359237)
+  expect outline(whole + rounded)[2..] == [
+    "60 140 220 300 368 300 220 140 60",
+    "The rounding step is close to 2.27: 964 of 1,808 values",
+  ]
+}
