@@ -2,6 +2,7 @@
 import big
 import random
 import ./analysis
+import ./bins
 import ./column
 import ./note
 import ./number
@@ -157,6 +158,47 @@ test "nor does a lone value far past the rest, even if the second rounding is co
   found = analysis.analyze(source)
   expect step_of(source, found).is_near(1.8, 0.03)
   expect found.rounding.evidence == :converted(found.inlier_rows)
+}
+
+table Heaps | units: F64 {
+  twos      | 2.0
+  fives     | 5.0
+  tens      | 10.0
+}
+
+type Percent = Int where 30 <= it <= 60
+
+test "heaps set the step of a converted column too" (
+  conversion: Conversion,
+  heaps: Heaps,
+  percent: Percent,
+  has_strays: Bool,
+  seed: u16,
+) {
+  var rng = random.new(seed)
+  originals = List.filled_by(2000, _ => {
+    step = if rng.below(100) < percent { heaps.units } else { 1.0 }
+    ((150.0 + 3.0 * heaps.units * rng.normal()) / step).round() * step
+  })
+
+  strays = originals.first_items(if has_strays { 10 } else { 0 }).map(whole => whole + 0.5)
+  source = column.read((originals + strays).map(original => conversion.row(original)).join(""))
+  found = analysis.analyze(source)
+  expect (step_of(source, found) / (heaps.units * conversion.factor)).is_near(1.0, 0.015)
+
+  // The note counts just the rows that are on the heaps.
+  on_heaps = originals.filter(whole => (whole / heaps.units).round() * heaps.units == whole)
+  rows = on_heaps.map(whole => conversion.row(whole)).join("")
+  count = count_among(rows, outliers.inliers(source.values), source.scale)
+  expect note.sentences(source, found)[0].contains(": {count.with_commas()} of ")
+
+  // No bin has room for more of the original units than another, whichever way each was rounded.
+  each_unit = List.filled_by(400, whole => {
+    source.scale.units(number.parse(conversion.row(F64(whole - 50)).trim()))
+  })
+
+  room = bins.count(found.histogram.layout, each_unit)
+  expect room.counts().all(units => units == room.counts()[0])
 }
 
 test "a few precise rows don't make a rounded column look converted" {
