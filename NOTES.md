@@ -39,9 +39,12 @@
   so equally tall heaps on some other step can hide them.
 - A value is on a converted step if the second rounding could have put it there. Of two such values
   at one step, the rarer is a stray.
+- Heaps set the step of a converted column too, as for pounds given to the nearest five and shown in
+  kilograms. If a unit lies halfway between two heaps, the edge is half a unit below it.
 - If some rows are off a converted step, the note says "810 of 811 values are spaced that far apart".
   That count leaves out any far outliers, and then says "(far outliers aside)".
-- A converted column's curve takes every value, even a stray, at its nearest step. The counts don't.
+- A converted column's curve takes every value, even a stray, at its nearest converted unit. The
+  counts don't.
 - If all values are the same, the step is their last decimal place, or 1, and there's no curve.
 - The widths tried are 1 to 5 steps times a power of ten. They give at least 5 bins if the data spans
   that many steps, and at most 12 to 100, according to the number of rows.

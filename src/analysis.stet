@@ -44,7 +44,7 @@ pub fn analyze(column: Column) -> Analysis {
 
   inliers = outliers.inliers(column.values)
   detected = rounding.detect(inliers, number.power_of_ten(column.scale.places), column.values.size)
-  sample = Sample(inliers, detected.grid, column.min, column.max)
+  sample = Sample(inliers, detected.centers(), column.min, column.max)
   candidates = sample.candidates()
   chosen = candidates.find_max_by(each => each.score) else panic("there's always a candidate")
   histogram = bins.count(candidates[chosen].histogram.layout, column.values)

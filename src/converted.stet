@@ -127,3 +127,12 @@ fn converted_grid(levels: [Level], exact: Grid) -> Grid? {
   if not is_believable(levels, ranks, step, exact) { return none }
   roundest_grid(levels, ranks, step, exact)
 }
+
+// The levels are near `units`, and may heap up on some of them, as pounds do at the fives.
+fn converted_rounding(levels: [Level], units: Grid) -> Rounding {
+  claim result.evidence is :converted(_, _) and not result.ignores_noise
+
+  originals = levels.map(level => Level { ..level, value: units.round(level.value) })
+  grid = heaped_grid(originals, units)
+  Rounding { grid, evidence: :converted(rows_on(grid, originals), units) }
+}

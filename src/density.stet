@@ -82,7 +82,7 @@ pub fn curve(sorted: [Integer], found: Analysis, window: Window) -> List<Point> 
     :counted(_) => pooled(sorted, layout)
     // The second rounding leaves uneven gaps, such as 2, 3, 2, 3, which would make the curve
     // ripple.
-    :converted(_) => pooled(sorted.map(value => found.rounding.grid.round(value)), layout)
+    :converted(_, units) => pooled(sorted.map(value => units.round(value)), layout)
   }
 
   kernels = originals.flat_map(kernel => {

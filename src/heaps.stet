@@ -99,12 +99,12 @@ fn next_unusual(levels: [Level], current: Grid, all_rows: Int) -> Grid? {
   heaped.max_by(coarser => rows_on(coarser, levels))
 }
 
-// Returns the coarsest part of `exact` that the values heap up on, by `step_factors` alone, which
-// may be all of it. It holds about `least_share` of the rows, or more.
-fn heaped_grid(sorted: [Integer], exact: Grid, least_share: F64 = 0.0) -> Grid {
-  sample = thinned(sorted)
-  var levels = levels_of(sample), current = exact
-  while next_coarser(levels, current, sample.size, least_share) is some(coarser) {
+// Returns the coarsest part of `exact` that the levels heap up on, by `step_factors` alone, which
+// may be all of it. It holds `least_share` of their rows, or more.
+fn heaped_grid(take levels: List<Level>, exact: Grid, least_share: F64 = 0.0) -> Grid {
+  all_rows = rows_in(levels)
+  var current = exact
+  while next_coarser(levels, current, all_rows, least_share) is some(coarser) {
     levels.retain(level => coarser.has(level.value))
     current = coarser
   }

@@ -44,7 +44,7 @@ fn on_rounding(source: Column, found: Analysis) -> Text {
   values = "{found.inlier_rows.with_commas()} values{aside}"
   match found.rounding.evidence {
     :single_value => "One value can't show a rounding step, so {step} is assumed."
-    :converted(rows) => {
+    :converted(rows, _) => {
       spaced = if rows == found.inlier_rows {
         "the values"
       } else {
@@ -92,7 +92,13 @@ fn on_choice(found: Analysis) -> Text {
 
 fn on_edges(found: Analysis) -> Text {
   if widths.has_halfway_edges(found.histogram.layout.steps_per_bin) {
-    "Edges lie halfway between steps, and a value on an edge goes in the bin above."
+    place = if found.rounding.centers() == found.rounding.grid {
+      "halfway"
+    } else {
+      "about halfway"
+    }
+
+    "Edges lie {place} between steps, and a value on an edge goes in the bin above."
   } else {
     "A value on an edge goes in the bin above."
   }

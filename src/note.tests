@@ -35,6 +35,12 @@ test "one valid row in twenty may be a stray, far outliers included" {
     .contains("2.54: 810 of 853 values")
 }
 
+test "edges are only about halfway between heaps if a converted unit lies just halfway" {
+  evens = samples.triangle(30, 9, 20, twos => twos * 2.0 * 2.54)
+  expect said(samples.heights()).contains("Edges lie halfway between steps")
+  expect said(samples.heights() + evens).contains("Edges lie about halfway between steps")
+}
+
 test "each overflow bin's values are named, whatever order the rows came in" {
   expect said("900\n-500.5\n{samples.bell(99, 15.0, 5.0)}1e4\n-700\n950").ends_with(
     "The lower overflow bin has 2 far outliers, from -700 to -500.5. "

@@ -10,7 +10,9 @@ import ./spacing
 pub type Evidence =
   | single_value  // The step is only the place of that value's last digit.
   | counted(rows_on_grid: Int)
-  | converted(rows_near_grid: Int)  // They were rounded again, as after a change of units.
+  // They were rounded again, as after a change of units. `units` has the whole numbers from before,
+  // and the step is one of those, or several if the values heap up.
+  | converted(rows_near_grid: Int, units: Grid)
 
 pub data Rounding { grid: Grid, evidence: Evidence, ignores_noise: Bool = false }
 
@@ -20,6 +22,18 @@ pub spec fn Rounding.is_true_of(self, values: [Integer]) -> Bool {
   } else {
     true
   }
+}
+
+// Returns the points that an edge belongs halfway between. If a converted unit would lie on that
+// edge, its second rounding would choose its side, so they're lowered to put it in the bin above.
+pub fn Rounding.centers(self) -> Grid {
+  claim result.step == @grid.step
+
+  if @evidence is :converted(_, units) and Grid(units.step.mul_int(2)).has(@grid.step) {
+    return Grid(@grid.step, through: @grid.origin.sub(units.step.shr(1)))
+  }
+
+  @grid
 }
 
 // A value, and how many rows have it.
@@ -67,11 +81,11 @@ fn last_digit_grid(value: Integer, one: Integer) -> Grid {
 fn infer(sorted: [Integer], exact: Grid, valid_rows: Int) -> Rounding {
   claim result.is_true_of(sorted) and not result.ignores_noise
 
-  heaped = heaped_grid(sorted, exact)
+  heaped = heaped_grid(levels_of(thinned(sorted)), exact)
   levels = levels_of(sorted)
   is_settled = heaped != exact and is_nearly_all(rows_on(heaped, levels), sorted.size)
-  if not is_settled and converted_grid(levels, exact) is some(near) {
-    return Rounding { grid: near, evidence: :converted(sorted.size) }
+  if not is_settled and converted_grid(levels, exact) is some(units) {
+    return converted_rounding(levels, units)
   }
 
   if converted_but_for_strays(sorted, levels, exact, valid_rows) is some(found) { return found }
@@ -110,12 +124,12 @@ pub fn detect(sorted: [Integer], one: Integer, valid_rows: Int) -> Rounding {
     none => infer(sorted, exact, valid_rows)
   }
 
-  if found.evidence is :converted(_) { return found }
+  if found.evidence is :converted(_, _) { return found }
 
   // A few long strays can be many of the different values, and so hide the noise in the rest.
   place_by_rows =
     noisy_place(sorted, thinned(sorted, enough_rows_for_noise), exact, one) else return found
   if place_by_rows == place { return found }
   retried = infer_without_noise(sorted, place_by_rows, valid_rows)
-  if retried.evidence is :converted(rows) and rows < sorted.size { retried } else { found }
+  if retried.evidence is :converted(rows, _) and rows < sorted.size { retried } else { found }
 }

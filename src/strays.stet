@@ -40,7 +40,9 @@ fn converted_but_for_strays(
   exact: Grid,
   valid_rows: Int,
 ) -> Rounding? {
-  claim if result is some(found) { found.evidence is :converted(_) and not found.ignores_noise }
+  claim if result is some(found) {
+    found.evidence is :converted(_, _) and not found.ignores_noise
+  }
 
   most_strays = valid_rows / rows_per_stray
   rows = rows_in(levels)
@@ -49,7 +51,8 @@ fn converted_but_for_strays(
   if rows < fewest_rows_per_level * (levels.size - most_strays) { return none }
 
   // The second rounding's grid is coarser than `exact` if a stray has more digits.
-  written = heaped_grid(sorted, exact, 1.0 - F64(most_strays) / F64(rows) - thinning_error)
+  least_share = 1.0 - F64(most_strays) / F64(rows) - thinning_error
+  written = heaped_grid(levels_of(thinned(sorted)), exact, least_share)
   range = levels[levels.size - 1].value.sub(levels[0].value)
   marks = List.filled_by(levels.size, index => spacing.Mark {
     index,
@@ -70,6 +73,5 @@ fn converted_but_for_strays(
   all_digits = Grid(Integer.from_int(1))
   fitted = grid_near(kept, ranks, fitted_gap(kept, ranks, gap), tolerance, all_digits)
     else try grid_near(kept, ranks, gap, tolerance, all_digits)
-  near = try roundest_grid(kept, ranks, fitted.step, written)
-  Rounding { grid: near, evidence: :converted(fit.rows()) }
+  converted_rounding(kept, try roundest_grid(kept, ranks, fitted.step, written))
 }
