@@ -15,6 +15,10 @@ test "a common code for a missing value is set aside" {
   expect covered(List.filled(20, -999) + List.filled_by(80, at => at)) == "0 to 79"
 }
 
+test "even if there's another far outlier on its side" {
+  expect covered(List.filled(20, -999) + List.filled_by(80, at => at) + [-500]) == "0 to 79"
+}
+
 test "a second group isn't set aside" {
   values = List.filled_by(80, at => at) + List.filled_by(20, at => 1000 + at) + [99_999]
   expect covered(values) == "0 to 1019"
