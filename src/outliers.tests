@@ -19,6 +19,20 @@ test "even if there's another far outlier on its side" {
   expect covered(List.filled(20, -999) + List.filled_by(80, at => at) + [-500]) == "0 to 79"
 }
 
+type Percent = Int where 0 <= it <= 20
+type Far = Int where 2000 <= it <= 9999
+
+test "a code and a few other far outliers never squash the rest" (
+  percent: Percent,
+  code: Far,
+  others: [Far; 10],
+  is_low: Bool,
+) {
+  far = List.filled(5 * percent, code) + others.first_items(each(0, 1, 10))
+  ordinary = List.filled_by(500 - far.size, at => at % 80)
+  expect covered(ordinary + far.map(value => if is_low { -value } else { value })) == "0 to 79"
+}
+
 test "a second group isn't set aside" {
   values = List.filled_by(80, at => at) + List.filled_by(20, at => 1000 + at) + [99_999]
   expect covered(values) == "0 to 1019"
