@@ -28,7 +28,7 @@
 - A `--column` that could be a position is one, even if a heading has that name.
 - `--out` is refused if it's the input file, even by a link or after `<`. A pipe hides its source.
 - The outlier fences move outward if the quartiles are equal, or if more than a tenth of the rows
-  (and more than three) lie beyond one, unless those are all one value, such as -999.
+  (and more than three) lie beyond one, unless three in four of those are one value, such as -999.
 - A value beyond a fence stays in an ordinary bin if one reaches it. An empty overflow bin isn't shown.
 - If only some values were rounded, the step is the coarsest that clearly more of them lie on than
   chance would put there, since those values alone make a comb.

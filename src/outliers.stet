@@ -59,7 +59,10 @@ proof fn a_run_is_all_in_its_range(sorted: [Integer], first: Int, end: Int) {
   prove within(sorted[first..end], low, high) == sorted[first..end]
 }
 
-// The values beyond a fence are strays if they're few, or are all one code such as -999.
+// The values beyond a fence are strays if they're few, or if three in four are one code such as
+// -999. Such a code would be their median.
 fn are_strays(beyond: [Integer], row_count: Int) -> Bool {
-  beyond.size <= max(3, row_count / 10) or beyond[0] == beyond[beyond.size - 1]
+  if beyond.size <= max(3, row_count / 10) { return true }
+  median = beyond[beyond.size / 2]
+  4 * beyond.count(value => value == median) >= 3 * beyond.size
 }
