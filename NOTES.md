@@ -4,6 +4,17 @@
 - May a column with no strays change its answer to keep the rules below? An earlier ticket had such
   columns keep theirs, but here the rules win. So a conversion is found across steps with no rows,
   and kilograms given in pounds to one place get a step of 2.2 or so, and not 0.1 with a comb.
+- Should the combs that remain be removed too, at the risk of hiding real gaps and peaks?
+  Marks out of 80 in whole percent leave every fifth bin empty. Ages from 18 to 42, half of them
+  rounded to five, keep their five heaps. README.md lists these limits, and those on strays.
+- Should I be told when my first cell is taken for a heading, or not taken for one? In a list, a
+  first "<0.5" or "−5" (with a Unicode minus) is dropped with no warning, which bends rule 3. With
+  `--column 2`, a heading such as 2024 is counted as a value.
+- Should there be an option to name a missing-value code? Far values squash the picture, against
+  rule 4, if a code has a quarter of the rows, if two codes on one side share over a tenth of them,
+  or if there are under five rows. The program can't tell those from a second group.
+- Should the last bin include a stated upper limit? By rule 2, one 100 among percentages with two
+  decimals and `--max 100` can get a bin of its own, [100, 120), which looks like a dip.
 
 ## Rules that must always hold
 1. My bins are all equally wide, and that width is a whole multiple of the detected rounding step,

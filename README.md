@@ -39,6 +39,17 @@ failure. A million rows take about 3 seconds and 200 MB.
 3. **The width** is the multiple of the step with the best penalized likelihood (src/widths.stet).
 4. **The curve** is a Gaussian kernel estimate, reflected at the limits (src/density.stet).
 
+## Where a comb can remain
+
+A conversion is found even if the values heap up on some of its units, or come in groups with
+nothing between them. It's missed, or its step is a few percent off, if:
+- There are fewer than eight different values, as with sixths from 0 to 1, or under two rows each.
+- The step is under one and a half times what the values were rounded to afterward, as with marks
+  out of 80 given in whole percent. Up to about twice, a short column may not show it either.
+- The groups are only a few steps wide, and many times as far apart.
+
+Partial rounding is missed if it makes fewer than six heaps, unless they hold nine rows in ten.
+
 ## Stray rows in a converted column
 
 Where a converted step is found without them, **up to one valid row in twenty** may lie off it, such
@@ -85,7 +96,10 @@ Only tested:
 - Finding the separator, the column and the heading, which inputs are refused, and the line numbers
   and wording of the messages.
 - That the step is the one the data was rounded to, and the choice of outliers and of the width.
-  These are statistical guesses, and a handful of rows can mislead them.
+  These are statistical guesses, and a handful of rows can mislead them. The proofs would allow any
+  step, and a picture that far outliers squash.
+- That each bin has room for equally many of a converted column's original units.
+- The line of totals above the table or the picture, and that `--out` never replaces the input file.
 - That strays don't hide a converted step, and that the note's "810 of 811 values" is then exact, on
   drawn columns within the limit above. Exact conversions are tried with five steps.
 - That the curve stays within the limits, keeps its area there and has no teeth.

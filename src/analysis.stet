@@ -33,8 +33,8 @@ pub fn analyze(column: Column) -> Analysis {
   // The counts, including overflow, add up to the valid rows.
   claim result.histogram.slots.sum() == column.values.size
 
-  // Far outliers don't squash the picture: there are at most 100 bins, from the one that holds the
-  // lowest of the other values to the one that holds the highest. So only far outliers overflow.
+  // Only far outliers overflow: there are at most 100 bins, from the one that holds the lowest of
+  // the other values to the one that holds the highest. That far outliers are found is only tested.
   claim result.histogram.layout.edges.size - 1 <= 100
   claim result.histogram.layout.just_covers(outliers.inliers(column.values))
 
