@@ -45,7 +45,7 @@ A conversion is found even if the values heap up on some of its units, or come i
 nothing between them. It's missed, or its step is a few percent off, if:
 - There are fewer than eight different values, as with sixths from 0 to 1, or under two rows each.
 - The step is under one and a half times what the values were rounded to afterward, as with marks
-  out of 80 given in whole percent. Up to about twice, a short column may not show it either.
+  out of 80 given in whole percent. Under twice, it takes more rows, and at about twice it's missed.
 - The groups are only a few steps wide, and many times as far apart.
 
 Partial rounding is missed if it makes fewer than six heaps, unless they hold nine rows in ten.
