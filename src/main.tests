@@ -87,3 +87,81 @@ test "the picture is printed or saved, but never over the input" with scenarios 
     expect read_file("waits.csv") == waits
   })
 }
+
+// Returns each word as a row.
+fn rows(words: Str) -> Text { "{words.words().list().join("\n")}\n" }
+
+// Expects a report that begins with `counts`. Standard error has the `guess`, if any, and then the
+// `skipped` sentences, which also end the note.
+fn expect_report(result: CommandResult, counts: Str, guess: Str? = none, skipped: [Str] = []) {
+  told = if guess is some(sentence) { "histogram: {sentence}\n" } else { "" }
+  expect result.stderr == told + skipped.map(sentence => "histogram: {sentence}\n").join("")
+  expect result.exit_code == 0 and result.stdout.starts_with("{counts}\n\n")
+  expect result.stdout.replace("\n", " ").trim().ends_with("above. {skipped.join(" ")}".trim())
+}
+
+const lab_results = "0.9 0.6 0.8 0.7 0.9 1.0 0.7 0.7 0.5 <0.5 0.8 0.5 0.8 0.7 0.7 0.7 0.8 0.8 0.6 "
+  + "0.7 0.6 0.9 0.6"
+
+const lab_counts = """
+  22 valid rows in 6 bins
+
+  bin           count
+  [0.45, 0.55)      2  ############
+  [0.55, 0.65)      4  #######################
+  [0.65, 0.75)      7  ########################################
+  [0.75, 0.85)      5  #############################
+  [0.85, 0.95)      3  ##################
+  [0.95, 1.05)      1  ######
+  """
+
+const fives = "10 20 10 10 10 10 15 5 15 15 0 10 5 15 5 10 5 10 20 5 0"
+
+const fives_counts = """
+  21 valid rows in 5 bins
+
+  bin           count
+  [-2.5, 2.5)       2  ##########
+  [2.5, 7.5)        5  #########################
+  [7.5, 12.5)       8  ########################################
+  [12.5, 17.5)      4  ####################
+  [17.5, 22.5)      2  ##########
+  """
+
+// Returns the words as a second column, beside the labels `prefix`1, `prefix`2 and so on.
+fn labeled(prefix: Str, words: Str) -> Text {
+  var text = ""
+  for at, word in words.words().list() { text.add("{prefix}{at + 1},{word}\n") }
+  text
+}
+
+test "a first row such as <0.5 or −5 is reported as skipped" with scenarios {
+  with_tool(() => {
+    expect_report(
+      run_command("--format text", input: rows("<0.5 {lab_results}")),
+      lab_counts,
+      skipped: ["Skipped 2 rows with something other than a decimal, the first on line 1."],
+    )
+    expect_report(run_command("--format text", input: rows("−5 {fives}")), fives_counts, skipped: [
+      "Skipped 1 row with something other than a decimal, on line 1.",
+    ])
+  })
+}
+
+test "but it's a heading if it's asked for by name" with scenarios {
+  with_tool(() => {
+    input = "town,<5\n{labeled("t", fives)}"
+    expect_report(run_command("--format text -c '<5'", input), fives_counts)
+  })
+}
+
+test "a word that's taken for a heading is told of" with scenarios {
+  with_tool(() => {
+    input = rows("ND {lab_results.replace("<0.5", "")}")
+    expect_report(
+      run_command("--format text", input),
+      lab_counts,
+      guess: `Took "ND", on line 1, for a heading.`,
+    )
+  })
+}
