@@ -165,3 +165,94 @@ test "a word that's taken for a heading is told of" with scenarios {
     )
   })
 }
+
+const not_a_decimal = "with something other than a decimal"
+
+// A word is a heading if it comes first. Otherwise a cell is valid unless it has a `flaw`.
+table Cell | text: Str | is_word: Bool | flaw: Str? {
+  whole    | "2024"    | false         | none
+  signed   | "+2.50"   | false         | none
+  blank    | "NA"      | false         | "with no value"
+  typo     | "1.2x"    | false         | not_a_decimal
+  below    | "<0.5"    | false         | not_a_decimal
+  above    | "> 90"    | false         | not_a_decimal
+  at_most  | "≤1"      | false         | not_a_decimal
+  at_least | "≥1"      | false         | not_a_decimal
+  minus    | "−5"      | false         | not_a_decimal
+  word     | "ND"      | true          | not_a_decimal
+  unit     | "µg/l"    | true          | not_a_decimal
+  about    | "≈5"      | true          | not_a_decimal
+}
+
+type Choice = only_column | first_of_one | second_of_two | by_name
+type BlankLines = Int where 0 <= it <= 2
+
+// A file whose chosen column has these cells, each after some blank lines.
+data Sheet { choice: Choice, first: (BlankLines, Cell), rest: List<(BlankLines, Cell)> }
+
+fn Sheet.run(self, ending: Str = "") -> CommandResult {
+  (option, label) = match @choice {
+    :only_column => ("", "")
+    :first_of_one => ("-c 1", "")
+    :second_of_two => ("-c 2", "a,")
+    :by_name => ("-c '{@first.1.text}'", "a,")
+  }
+
+  var input = ""
+  for (blanks, cell) in [@first] + @rest { input.add("{"\n".repeat(blanks)}{label}{cell.text}\n") }
+  run_command("--format text {option}", input + ending)
+}
+
+// What has to be said of the rows. `guess` is a line of standard error, or empty.
+data Account { guess: Text = "", valid_rows: Int = 0, skipped: Map<Text, List<Int>> = Map() }
+
+fn Sheet.account(self) -> Account {
+  var account = Account {}, line = 0
+  for at, (blanks, cell) in [@first] + @rest {
+    line += blanks + 1
+    if at == 0 and @choice is :by_name { continue }
+    if at == 0 and cell.is_word {
+      account.guess = "histogram: Took \"{cell.text}\", on line {line}, for a heading.\n"
+    } else if cell.flaw is some(flaw) {
+      account.skipped.get_or_insert(flaw, []).push(line)
+    } else {
+      account.valid_rows += 1
+    }
+  }
+
+  account
+}
+
+fn Account.sentences(self) -> List<Text> {
+  @skipped.map((flaw, lines) => match lines {
+    [line] => "Skipped 1 row {flaw}, on line {line}."
+    else => "Skipped {lines.size} rows {flaw}, the first on line {lines[0]}."
+  })
+}
+
+test "each row is counted, reported as skipped, or a heading that was named or told of" (
+  sheet: Sheet,
+) with scenarios {
+  account = sheet.account()
+  with_tool(() => {
+    result = sheet.run()
+    if account.valid_rows == 0 {
+      message = "there are no valid rows. {account.sentences().join(" ")}"
+      expect result
+        == CommandResult { exit_code: 1, stderr: "{account.guess}histogram: {message.trim()}\n" }
+    } else {
+      warnings = account.sentences().map(sentence => "histogram: {sentence}\n")
+      expect result.exit_code == 0 and result.stderr == account.guess + warnings.join("")
+      expect result.stdout.starts_with(account.valid_rows.with_noun("valid row"))
+      expect not result.stdout.contains("Took")
+    }
+  })
+}
+
+test "a guess is told of even if a later line stops the run" (sheet: Sheet) with scenarios {
+  with_tool(() => {
+    result = sheet.run(ending: "\"")
+    expect result.exit_code == 1
+    expect result.stderr.starts_with("{sheet.account().guess}histogram: a quote isn't closed")
+  })
+}
