@@ -7,9 +7,8 @@
 - Should the combs that remain be removed too, at the risk of hiding real gaps and peaks?
   Marks out of 80 in whole percent leave every fifth bin empty. Ages from 18 to 42, half of them
   rounded to five, keep their five heaps. README.md lists these limits, and those on strays.
-- Should I be told when my first cell is taken for a heading, or not taken for one? In a list, a
-  first "<0.5" or "−5" (with a Unicode minus) is dropped with no warning, which bends rule 3. With
-  `--column 2`, a heading such as 2024 is counted as a value.
+- Should I be told when my first cell isn't taken for a heading? With `--column 2`, a heading such
+  as 2024 is counted as a value.
 - Should there be an option to name a missing-value code? Far values squash the picture, against
   rule 4, if a code has a quarter of the rows, if two codes on one side share over a tenth of them,
   or if there are under five rows. The program can't tell those from a second group.
@@ -28,6 +27,7 @@
 7. Within the limit in README.md, a few stray rows don't hide the step of my converted column.
 8. A stray row is never dropped or moved: it's in the one bin that its exact digits give, and the
    width is still a whole multiple of the step.
+9. Every row of my file is counted, or reported as skipped, or is a heading that I named or was told of.
 
 ## Other rules that a user would notice
 - A decimal has a point, not a comma, and may have an exponent. One with over 400 digits on either
@@ -35,7 +35,8 @@
 - Blank lines aren't rows. An empty cell, NA, N/A, NaN or null is skipped as having no value. A row
   with more cells than the first is skipped too, so that 1,234 isn't read as 1.
 - A value beyond a stated limit isn't a valid row, so it doesn't go in an overflow bin.
-- The first cell is a heading unless it's a missing value or starts like a number.
+- A guess about the first cell comes first on standard error, even if the run then fails. It gives
+  the cell without the spaces around it, with control characters escaped, and the line it starts on.
 - A `--column` that could be a position is one, even if a heading has that name.
 - `--out` is refused if it's the input file, even by a link or after `<`. A pipe hides its source.
 - The outlier fences move outward if the quartiles are equal, or if more than a tenth of the rows

@@ -80,12 +80,14 @@ fn is_missing(cell: Str) -> Bool {
   cell.lower_ascii() is "" | "na" | "n/a" | "nan" | "null"
 }
 
-// A first cell that starts like a number is a row, so that a typo there is reported.
+// A first cell that starts like a number or a bound on one is a row, so that it's reported if it
+// isn't valid.
 fn is_heading(cell: Str) -> Bool {
-  not is_missing(cell) and cell[0] is not '0'..='9' | '+' | '-' | '.'
+  if is_missing(cell) { return false }
+  cell.char_list()[0] is not '0'..='9' | '+' | '-' | '−' | '.' | '<' | '>' | '≤' | '≥'
 }
 
-data Selection { index: Int, cell_count: Int, heading: Text? }
+data Selection { index: Int, cell_count: Int, heading: Text?, is_by_name: Bool = false }
 
 spec fn Selection.rule(self, limits: Limits) -> Rule {
   Rule { index: @index, cell_count: @cell_count, limits }
@@ -116,7 +118,7 @@ fn select(first_row: [Text], wanted: Str?) -> Selection {
   index =
     first_row.find_where(cell => cell.trim() == name) else fail ReadError.no_such_column(first_row)
   if first_row.count(cell => cell.trim() == name) > 1 { fail ReadError.repeated_name }
-  Selection { index, cell_count, heading: name }
+  Selection { index, cell_count, heading: name, is_by_name: true }
 }
 
 type Row = valid(Number) | flawed(Flaw)
@@ -143,6 +145,18 @@ fn judge(cells: [Text], line: Int, selection: Selection, limits: Limits) -> Row 
 
   proof limits_go_by_value(limits, written.meaning(cell), value.exact())
   if limits.allow(value) { :valid(value) } else { :flawed(:beyond_limits) }
+}
+
+// A first cell that was taken for a heading, though the input can't settle that.
+pub type Guess { cell: Text, line: Int }
+
+pub fn Guess.message(self) -> Text { "Took \"{@cell}\", on line {@line}, for a heading." }
+
+// `line` is where the row starts. A quoted cell before the chosen one may have line breaks.
+fn guess_at(first_row: [Text], line: Int, selection: Selection) -> Guess? {
+  if selection.is_by_name { return none }
+  line_breaks = first_row[..selection.index].sum(cell => cell.count("\n"))
+  Guess { cell: try selection.heading, line: line + line_breaks }
 }
 
 data Tally { numbers: List<Number> = [], skipped: Map<Flaw, Skipped> = Map() }
@@ -204,7 +218,13 @@ fn Column.new(
   }
 }
 
-fn read_strict(text: Str, separator: csv.Separator, wanted: Str?, limits: Limits) -> Column {
+fn read_strict(
+  text: Str,
+  separator: csv.Separator,
+  wanted: Str?,
+  limits: Limits,
+  tell: fn(Guess),
+) -> Column {
   claim if succeeds { result.accounts_for(table_in(text, separator), limits) }
 
   spec table = table_in(text, separator)
@@ -213,6 +233,8 @@ fn read_strict(text: Str, separator: csv.Separator, wanted: Str?, limits: Limits
 
   prove table.size >= 1 and table[0] == bytes_of(rows.row)
   selection = select(rows.row, wanted)
+  if guess_at(rows.row, rows.line, selection) is some(guess) { tell(guess) }
+
   spec first = Int(selection.heading is not none)
   spec var done = first
   var has_row = selection.heading is none or rows.next()
@@ -242,7 +264,15 @@ const leniency = csv.Leniency {
   allow_lone_cr: true,
 }
 
-pub fn read(text: Str, wanted: Str? = none, limits: Limits = Limits {}) -> Column {
+pub fn ignore_guess(_guess: Guess) {}
+
+// Passes any guess about the first cell to `tell` at once, so that it's known even if this fails.
+pub fn read(
+  text: Str,
+  wanted: Str? = none,
+  limits: Limits = Limits {},
+  tell: fn(Guess) = ignore_guess,
+) -> Column {
   // Each row is either a value, with its exact digits, or reported as skipped for the right reason.
   // - How the text is split into rows and cells is left to the csv library.
   claim if succeeds {
@@ -251,7 +281,7 @@ pub fn read(text: Str, wanted: Str? = none, limits: Limits = Limits {}) -> Colum
   }
 
   separator = csv.guess_separator(text)
-  read_strict(csv.repair(text, separator, leniency), separator, wanted, limits)
+  read_strict(csv.repair(text, separator, leniency), separator, wanted, limits, tell)
 }
 
 fn common_scale(numbers: [Number], limits: Limits) -> Scale {

@@ -63,13 +63,16 @@ fn open_input(options: Options) -> io.Reader {
   file.into_reader()
 }
 
+// A message may quote a cell, which mustn't break its line or act on the terminal.
+fn warn(message: Str) { io.print_error("histogram: {system.unquoted_line(message)}") }
+
 fn read_column(options: Options) -> Column {
   input = (open_input(options).read_all()) catch io.Error(e) {
     fail Failure { trouble: :cannot_start, message: "{e}" }
   }
 
   limits = Limits { min: options.min, max: options.max }
-  column.read(input.utf8_lossy(), options.column, limits) catch e {
+  column.read(input.utf8_lossy(), options.column, limits, guess => warn(guess.message())) catch e {
     message = match e {
       column.ReadError(problem) => problem.message()
       csv.ParseError(problem) => "{problem}"
@@ -81,7 +84,7 @@ fn read_column(options: Options) -> Column {
 
 fn run(options: Options) {
   source = read_column(options)
-  for warning in column.describe_skipped(source.skipped) { io.print_error("histogram: {warning}") }
+  for warning in column.describe_skipped(source.skipped) { warn(warning) }
 
   found = analysis.analyze(source)
   output = match options.format {

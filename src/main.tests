@@ -256,3 +256,11 @@ test "a guess is told of even if a later line stops the run" (sheet: Sheet) with
     expect result.stderr.starts_with("{sheet.account().guess}histogram: a quote isn't closed")
   })
 }
+
+test "a guess gives the cell's own line, and stays on one line itself" with scenarios {
+  input = "\u{feff}\r\n\"site\r\nname\",\" depth\n\u{1b}[8m\"\r\na,1"
+  with_tool(() => {
+    expect run_command("-c 2", input).stderr
+      == "histogram: Took \"depth\\x0a\\x1b[8m\", on line 3, for a heading.\n"
+  })
+}
