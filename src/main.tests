@@ -264,3 +264,33 @@ test "a guess gives the cell's own line, and stays on one line itself" with scen
       == "histogram: Took \"depth\\x0a\\x1b[8m\", on line 3, for a heading.\n"
   })
 }
+
+test "a heading that's counted as a value is told of" with scenarios {
+  years =
+    "2023 2022 2023 2023 2025 2025 2022 2024 2021 2022 2024 2024 2026 2023 2025 2024 2023 2023"
+  counts = """
+    19 valid rows in 6 bins
+
+    bin               count
+    [2020.5, 2021.5)      1  #######
+    [2021.5, 2022.5)      3  ####################
+    [2022.5, 2023.5)      6  ########################################
+    [2023.5, 2024.5)      5  ##################################
+    [2024.5, 2025.5)      3  ####################
+    [2025.5, 2026.5)      1  #######
+    """
+  with_tool(() => {
+    expect_report(
+      run_command("--format text -c 2", input: "site,2024\n{labeled("s", years)}"),
+      counts,
+      guess: `Took "2024", on line 1, for a value.`,
+    )
+  })
+}
+
+test "but not if it's skipped, which is reported already" with scenarios {
+  with_tool(() => {
+    expect run_command("-c 2 --max 100", input: "site,2024\na,1\n").stderr
+      == "histogram: Skipped 1 row beyond the stated limits, on line 1.\n"
+  })
+}
