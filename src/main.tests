@@ -184,22 +184,26 @@ table Cell | text: Str | is_word: Bool | flaw: Str? {
   about    | "≈5"      | true          | not_a_decimal
 }
 
-type Choice = only_column | first_of_one | second_of_two | by_name
+type Choice = only_column | first_of_one | first_of_two | second_of_two | by_name
 type BlankLines = Int where 0 <= it <= 2
 
 // A file whose chosen column has these cells, each after some blank lines.
 data Sheet { choice: Choice, first: (BlankLines, Cell), rest: List<(BlankLines, Cell)> }
 
 fn Sheet.run(self, ending: Str = "") -> CommandResult {
-  (option, label) = match @choice {
-    :only_column => ("", "")
-    :first_of_one => ("-c 1", "")
-    :second_of_two => ("-c 2", "a,")
-    :by_name => ("-c '{@first.1.text}'", "a,")
+  (option, before, after) = match @choice {
+    :only_column => ("", "", "")
+    :first_of_one => ("-c 1", "", "")
+    :first_of_two => ("-c 1", "", ";a")
+    :second_of_two => ("-c 2", "a,", "")
+    :by_name => ("-c '{@first.1.text}'", "a,", "")
   }
 
   var input = ""
-  for (blanks, cell) in [@first] + @rest { input.add("{"\n".repeat(blanks)}{label}{cell.text}\n") }
+  for (blanks, cell) in [@first] + @rest {
+    input.add("{"\n".repeat(blanks)}{before}{cell.text}{after}\n")
+  }
+
   run_command("--format text {option}", input + ending)
 }
 
@@ -217,6 +221,9 @@ fn Sheet.account(self) -> Account {
       account.skipped.get_or_insert(flaw, []).push(line)
     } else {
       account.valid_rows += 1
+      if at == 0 and @choice is :first_of_two | :second_of_two {
+        account.guess = "histogram: Took \"{cell.text}\", on line {line}, for a value.\n"
+      }
     }
   }
 
