@@ -7,8 +7,6 @@
 - Should the combs that remain be removed too, at the risk of hiding real gaps and peaks?
   Marks out of 80 in whole percent leave every fifth bin empty. Ages from 18 to 42, half of them
   rounded to five, keep their five heaps. README.md lists these limits, and those on strays.
-- Should I be told when my first cell isn't taken for a heading? With `--column 2`, a heading such
-  as 2024 is counted as a value.
 - Should there be an option to name a missing-value code? Far values squash the picture, against
   rule 4, if a code has a quarter of the rows, if two codes on one side share over a tenth of them,
   or if there are under five rows. The program can't tell those from a second group.

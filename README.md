@@ -24,8 +24,9 @@ may have a heading. Without a file, it's read from standard input.
 
 **A heading is a guess, and asking for it by name settles it.** Otherwise the first cell is a row if
 it has no value, such as NA, or starts with a digit or one of `+ - − . < > ≤ ≥`. Anything else, even
-`ND`, is taken for a heading, and standard error says so. That isn't a failure, and isn't in the
-note or the picture.
+`ND`, is taken for a heading, and standard error says so. It also says so if you choose by position
+among several columns and the first cell is counted, since that could be a heading such as 2024.
+Neither message is a failure, and neither is in the note or the picture.
 
 A limit applies to the quantity before it was rounded: with `--min 0` and a step of 5, a recorded 0
 stands for 0 to 2.5. For counts and ratings, which weren't rounded, give half a step more, such as

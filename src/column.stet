@@ -147,16 +147,25 @@ fn judge(cells: [Text], line: Int, selection: Selection, limits: Limits) -> Row 
   if limits.allow(value) { :valid(value) } else { :flawed(:beyond_limits) }
 }
 
-// A first cell that was taken for a heading, though the input can't settle that.
-pub type Guess { cell: Text, line: Int }
+// What a first cell was taken for, though the input can't settle that.
+pub type Guess { cell: Text, line: Int, role: Role }
+type Role = heading | value
 
-pub fn Guess.message(self) -> Text { "Took \"{@cell}\", on line {@line}, for a heading." }
+pub fn Guess.message(self) -> Text { "Took \"{@cell}\", on line {@line}, for a {@role.name}." }
 
 // `line` is where the row starts. A quoted cell before the chosen one may have line breaks.
-fn guess_at(first_row: [Text], line: Int, selection: Selection) -> Guess? {
+fn guess_at(first_row: [Text], line: Int, selection: Selection, limits: Limits) -> Guess? {
   if selection.is_by_name { return none }
+  role = if selection.heading is not none {
+    Role.heading
+  } else if selection.cell_count > 1 and judge(first_row, line, selection, limits) is :valid(_) {
+    Role.value
+  } else {
+    return none
+  }
+
   line_breaks = first_row[..selection.index].sum(cell => cell.count("\n"))
-  Guess { cell: try selection.heading, line: line + line_breaks }
+  Guess { cell: first_row[selection.index].trim(), line: line + line_breaks, role }
 }
 
 data Tally { numbers: List<Number> = [], skipped: Map<Flaw, Skipped> = Map() }
@@ -233,7 +242,7 @@ fn read_strict(
 
   prove table.size >= 1 and table[0] == bytes_of(rows.row)
   selection = select(rows.row, wanted)
-  if guess_at(rows.row, rows.line, selection) is some(guess) { tell(guess) }
+  if guess_at(rows.row, rows.line, selection, limits) is some(guess) { tell(guess) }
 
   spec first = Int(selection.heading is not none)
   spec var done = first
