@@ -230,25 +230,24 @@ fn Sheet.account(self) -> Account {
   account
 }
 
-fn Account.sentences(self) -> List<Text> {
-  @skipped.map((flaw, lines) => match lines {
-    [line] => "Skipped 1 row {flaw}, on line {line}."
-    else => "Skipped {lines.size} rows {flaw}, the first on line {lines[0]}."
-  })
+fn skipped_sentence(flaw: Str, lines: [Int]) -> Text {
+  if lines.size == 1 { return "Skipped 1 row {flaw}, on line {lines[0]}." }
+  "Skipped {lines.size} rows {flaw}, the first on line {lines[0]}."
 }
 
 test "each row is counted, reported as skipped, or a heading that was named or told of" (
   sheet: Sheet,
 ) with scenarios {
   account = sheet.account()
+  sentences = account.skipped.map((flaw, lines) => skipped_sentence(flaw, lines))
   with_tool(() => {
     result = sheet.run()
     if account.valid_rows == 0 {
-      message = "there are no valid rows. {account.sentences().join(" ")}"
+      message = "there are no valid rows. {sentences.join(" ")}"
       expect result
         == CommandResult { exit_code: 1, stderr: "{account.guess}histogram: {message.trim()}\n" }
     } else {
-      warnings = account.sentences().map(sentence => "histogram: {sentence}\n")
+      warnings = sentences.map(sentence => "histogram: {sentence}\n")
       expect result.exit_code == 0 and result.stderr == account.guess + warnings.join("")
       expect result.stdout.starts_with(account.valid_rows.with_noun("valid row"))
       expect not result.stdout.contains("Took")
@@ -363,5 +362,67 @@ test "codes have to be decimals, separated by commas" with scenarios {
   with_tool(() => {
     expect run_command("--format text --missing '{codes}'", input: rows(fives))
       == refusal(2, "--missing must be decimals separated by commas, such as -99,-98 (see --help)")
+  })
+}
+
+type Hundredths = Int where -9999 <= it <= 9999
+type Spelling = plain | padded | exponent
+
+fn spelled(hundredths: Int, spelling: Spelling) -> Text {
+  match spelling {
+    :plain => (F64(hundredths) / 100.0).to_fixed(2)
+    :padded => (F64(hundredths) / 100.0).to_fixed(5)
+    :exponent => "{hundredths}e-2"
+  }
+}
+
+// A row has one of three codes, a value that's the same float as a code, or a multiple of five.
+type Answer = code(Which, Spelling) | near_code(Which) | fives(i8)
+type Which = Int where 0 <= it <= 2
+
+// Returns the totals, the bars, the curve and the widths.
+fn above_note(svg: Str) -> Str {
+  (_, some(page)) = svg.cut_text("</desc>") else panic("a picture has a description")
+  page.cut_text("Why these bins").0
+}
+
+test "rows with a named code are reported, and leave the picture as it is without them" (
+  codes: [Hundredths; 3],
+  answers: List<Answer>,
+  has_limits: Bool,
+) with scenarios {
+  var whole = "", without = "", coded_lines = List<Int>()
+  for at, answer in answers {
+    cell = match answer {
+      :code(which, spelling) => spelled(codes[which], spelling)
+      :near_code(which) => "{spelled(codes[which], :plain)}00000000000000001"
+      :fives(count) => "{5 * Int(count)}"
+    }
+
+    whole.add("{cell}\n")
+    if answer is :code(_, _) or (answer is :fives(count) and codes.has(500 * Int(count))) {
+      coded_lines.push(at + 1)
+    } else {
+      without.add("{cell}\n")
+    }
+  }
+
+  named = codes.map(code => spelled(code, :plain)).join(",")
+  options = if has_limits { "--min -50 --max 500" } else { "" }
+  with_tool(() => {
+    result = run_command("{options} --missing {named}", input: whole)
+    expected = run_command(options, input: without)
+    expect result.exit_code == expected.exit_code
+    if expected.exit_code == 0 {
+      expect above_note(result.stdout) == above_note(expected.stdout)
+    }
+
+    if coded_lines.is_empty() {
+      expect result == expected
+    } else {
+      sentence = skipped_sentence("with a missing-value code", coded_lines)
+      expect result.stderr.count(sentence) == 1
+      expect result.exit_code != 0 or result.stdout.contains(sentence)
+    }
   })
 }
