@@ -7,9 +7,10 @@
 - Should the combs that remain be removed too, at the risk of hiding real gaps and peaks?
   Marks out of 80 in whole percent leave every fifth bin empty. Ages from 18 to 42, half of them
   rounded to five, keep their five heaps. README.md lists these limits, and those on strays.
-- Should there be an option to name a missing-value code? Far values squash the picture, against
-  rule 4, if a code has a quarter of the rows, if two codes on one side share over a tenth of them,
-  or if there are under five rows. The program can't tell those from a second group.
+- Should a row with a named code still help to give the table its shape? It does today, since cells
+  have to be found before a code can be. So it counts toward the guess at the separator, and if it's
+  the first row, later rows with more cells are skipped and reported. In a file whose rows differ in
+  length, that bends rule 10.
 - Should the last bin include a stated upper limit? By rule 2, one 100 among percentages with two
   decimals and `--max 100` can get a bin of its own, [100, 120), which looks like a dip.
 
@@ -25,7 +26,10 @@
 7. Within the limit in README.md, a few stray rows don't hide the step of my converted column.
 8. A stray row is never dropped or moved: it's in the one bin that its exact digits give, and the
    width is still a whole multiple of the step.
-9. Every row of my file is counted, or reported as skipped, or is a heading that I named or was told of.
+9. Every row of my file is counted, or reported as skipped, or is a heading that I named or was
+   told of.
+10. A row with a code that I named has no effect on the step, the bins, the counts or the curve.
+    They're just as for the file without that row.
 
 ## Other rules that a user would notice
 - A decimal has a point, not a comma, and may have an exponent. One with over 400 digits on either
@@ -33,6 +37,9 @@
 - Blank lines aren't rows. An empty cell, NA, N/A, NaN or null is skipped as having no value. A row
   with more cells than the first is skipped too, so that 1,234 isn't read as 1.
 - A value beyond a stated limit isn't a valid row, so it doesn't go in an overflow bin.
+- `--missing` allows no spaces or empty items, and may be given again to add codes. One sentence
+  reports all the codes, but a row with extra cells is reported for those instead.
+- The sentences on skipped rows are in the order of their first lines.
 - A guess about the first cell comes first on standard error, even if the run then fails. It gives
   the cell without the spaces around it, with control characters escaped, and the line it starts on.
 - A `--column` that could be a position is one, even if a heading has that name.

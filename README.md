@@ -18,6 +18,7 @@ may have a heading. Without a file, it's read from standard input.
 |-|-|
 | `-c`, `--column NAME` | The column's heading, or its position from 1. Needed if there are several. |
 | `--min X`, `--max X` | The lowest and highest possible values. Rows beyond them are skipped and reported. |
+| `--missing CODES` | Decimals that stand for no value, such as `-99,-98`. Their rows are skipped and reported. |
 | `--title TEXT` | The picture's title, in place of the column's heading. |
 | `--format text` | Tables with the exact edges, in place of the SVG. |
 | `-o`, `--out FILE` | Where to save it, in place of standard output. |
@@ -44,6 +45,19 @@ failure. A million rows take about 3 seconds and 200 MB.
    such as whole inches given in centimeters (src/rounding.stet).
 3. **The width** is the multiple of the step with the best penalized likelihood (src/widths.stet).
 4. **The curve** is a Gaussian kernel estimate, reflected at the limits (src/density.stet).
+
+## Missing-value codes
+
+The program can't tell codes from a second group of values, so name them with `--missing`. A cell
+matches by its exact value, so -99.0 is -99. Its row is reported as a code, even if it's beyond a
+limit, and has no effect on the step, the bins, the counts or the curve.
+
+A code that you haven't named is counted as a value. A far one goes in an overflow bin, but it can
+still squash the picture if:
+- The codes on one side have a quarter of the rows or more.
+- Several codes on one side share over a tenth of the rows, and none has three in four of those.
+- Half the rows or more are on one value, or there's a second group. Then a smaller share can do it.
+- There are under five rows.
 
 ## Where a comb can remain
 
@@ -79,8 +93,9 @@ may take more data, or bear fewer strays:
 
 Proved for any input that's accepted, whenever the run doesn't crash or hang:
 - **Rows.** Each row but a heading is either a value or counted as skipped, for the right reason. A
-  row is a value just if it has no extra cells and its cell is a decimal within your limits. This
-  starts from the rows and cells that the csv library finds, and from the column that was chosen.
+  row is a value just if it has no extra cells and its cell is a decimal that's within your limits
+  and isn't exactly equal to one of your codes. This starts from the rows and cells that the csv
+  library finds, from the column that was chosen, and from the limits and codes as they were read.
 - **Digits.** A value is exactly the decimal that was written. The values are sorted, and there's at
   least one. src/written.stet says what a written decimal means.
 - **Widths.** All bins have the same width, which is a whole multiple of the detected step. So each
@@ -101,6 +116,8 @@ Proved for any input that's accepted, whenever the run doesn't crash or hang:
 Only tested:
 - Finding the separator, the column and the heading, which inputs are refused, and the line numbers
   and wording of the messages.
+- That you're told of each guess about the first cell.
+- Reading `--missing`, and that the picture is just as for the file without the rows of codes.
 - That the step is the one the data was rounded to, and the choice of outliers and of the width.
   These are statistical guesses, and a handful of rows can mislead them. The proofs would allow any
   step, and a picture that far outliers squash.

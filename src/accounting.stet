@@ -7,7 +7,8 @@ pub spec fn table_in(text: [u8], separator: u8) -> List<List<List<u8>>> {
 
 pub spec fn bytes_of(cells: [Text]) -> List<List<u8>> { cells.map(cell => cell.bytes) }
 
-// Rows of `cell_count` cells, of which the one at `index` has to be a decimal within the limits.
+// Rows of `cell_count` cells, of which the one at `index` has to be a decimal within the limits,
+// and not a code.
 pub spec data Rule { index: Int, cell_count: Int, limits: Limits }
 
 pub spec fn Rule.cell(self, row: [List<u8>]) -> [u8] {
@@ -17,6 +18,10 @@ pub spec fn Rule.cell(self, row: [List<u8>]) -> [u8] {
 pub spec fn Limits.include(self, value: written.Exact) -> Bool {
   not (@min is some(lowest) and value.is_below(lowest.exact()))
     and not (@max is some(highest) and highest.exact().is_below(value))
+}
+
+pub spec fn Limits.have_code(self, value: written.Exact) -> Bool {
+  any code in @codes { value.equals(code.exact()) }
 }
 
 pub spec fn says_missing(cell: [u8]) -> Bool {
@@ -33,6 +38,7 @@ pub spec fn Rule.flaw(self, row: [List<u8>]) -> Flaw? {
     return if says_missing(cell) { :missing } else { :not_a_number }
   }
 
+  if @limits.have_code(written.meaning(cell)) { return :code }
   if @limits.include(written.meaning(cell)) { none } else { :beyond_limits }
 }
 
@@ -74,4 +80,14 @@ proof fn limits_go_by_value(limits: Limits, a: written.Exact, b: written.Exact) 
 
   if limits.min is some(lowest) { written.equals_can_stand_in(a, b, lowest.exact()) }
   if limits.max is some(highest) { written.equals_can_stand_in(a, b, highest.exact()) }
+}
+
+proof fn codes_go_by_value(limits: Limits, cell: written.Exact, value: Number) {
+  require cell.equals(value.exact())
+  claim limits.have_code(cell) == limits.codes.has(value)
+
+  prove every code: Number { cell.equals(code.exact()) == (value == code) } by {
+    written.equals_can_stand_in(cell, value.exact(), code.exact())
+    value.equals_by_value(code)
+  }
 }

@@ -6,8 +6,9 @@ import csv
 import ./number { Number, Scale }
 import ./written
 
-// What the analyst says that a value can be. Both limits are allowed values.
-pub data Limits { min: Number? = none, max: Number? = none }
+// What the analyst says that a value can be. Both limits are allowed values, and `codes` such as
+// -99 stand for a missing one.
+pub data Limits { min: Number? = none, max: Number? = none, codes: Set<Number> = Set() }
 
 fn Limits.allow(self, value: Number) -> Bool {
   claim result == @include(value.exact())
@@ -18,6 +19,7 @@ fn Limits.allow(self, value: Number) -> Bool {
 
 pub table Flaw  | description: Str {
   missing       | "with no value"
+  code          | "with a missing-value code"
   not_a_number  | "with something other than a decimal"
   extra_cells   | "with more cells than the first row"
   beyond_limits | "beyond the stated limits"
@@ -144,6 +146,8 @@ fn judge(cells: [Text], line: Int, selection: Selection, limits: Limits) -> Row 
   }
 
   proof limits_go_by_value(limits, written.meaning(cell), value.exact())
+  proof codes_go_by_value(limits, written.meaning(cell), value)
+  if limits.codes.has(value) { return :flawed(:code) }
   if limits.allow(value) { :valid(value) } else { :flawed(:beyond_limits) }
 }
 

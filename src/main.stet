@@ -15,6 +15,7 @@ data Options {
   column: Text?,          // the column's heading, or its position from 1
   min: Number?,           // the lowest possible value, such as 0
   max: Number?,           // the highest possible value
+  missing: List<Codes>,   // values that stand for no value, such as -99,-98
   title: Text?,           // the picture's title (default: the column's heading)
   format: Format = :svg,  // a picture, or tables with exact edges
   out: cli.File?,         // where to save it (default: standard output)
@@ -22,11 +23,24 @@ data Options {
 
 type Format = svg | text
 
+// The value of one --missing.
+type Codes { numbers: List<Number> }
+
+Codes is Shown, FromText {
+  misfit = "must be decimals separated by commas, such as -99,-98"
+
+  fn text(self) -> Text { @numbers.map(code => "{code}").join(",") }
+  fn read(text: Str) -> Codes? {
+    some(Codes { numbers: text.split(',').map(item => number.parse(item)) }) catch _ { none }
+  }
+}
+
 Options is cli.Cli {
   file as "FILE",
   column as "-c --column NAME",
   min as "--min X",
   max as "--max X",
+  missing as "--missing CODES",
   format as "--format",
   out as "-o --out FILE"
 }
@@ -71,7 +85,8 @@ fn read_column(options: Options) -> Column {
     fail Failure { trouble: :cannot_start, message: "{e}" }
   }
 
-  limits = Limits { min: options.min, max: options.max }
+  codes = Set.of(options.missing.flat_map(given => given.numbers))
+  limits = Limits { min: options.min, max: options.max, codes }
   column.read(input.utf8_lossy(), options.column, limits, guess => warn(guess.message())) catch e {
     message = match e {
       column.ReadError(problem) => problem.message()

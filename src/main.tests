@@ -400,11 +400,13 @@ test "rows with a named code are reported, and leave the picture as it is withou
     }
 
     whole.add("{cell}\n")
-    if answer is :code(_, _) or (answer is :fives(count) and codes.has(500 * Int(count))) {
-      coded_lines.push(at + 1)
-    } else {
-      without.add("{cell}\n")
+    is_code = match answer {
+      :code(_, _) => true
+      :near_code(_) => false
+      :fives(count) => codes.any(code => code == 500 * Int(count))
     }
+
+    if is_code { coded_lines.push(at + 1) } else { without.add("{cell}\n") }
   }
 
   named = codes.map(code => spelled(code, :plain)).join(",")

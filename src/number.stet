@@ -12,8 +12,15 @@ pub const spare_places = 3
 
 // The decimal `digits` × 10^`exponent`. `digits` has no trailing zeros, so `==` compares values.
 pub type Number { digits: Integer, exponent: Int }
+  claim if @digits.value() == 0 { @exponent == 0 } else { @digits.value() % 10 != 0 }
 
 pub spec fn Number.exact(self) -> Exact { Exact { digits: @digits.value(), exponent: @exponent } }
+
+pub proof fn Number.equals_by_value(self, other: Number) {
+  claim (self == other) == @exact().equals(other.exact())
+
+  @digits.equals_by_value(other.digits)
+}
 
 pub type ParseError = not_a_number | too_long
 
@@ -44,6 +51,7 @@ fn parse_exponent(text: Str) -> i32 {
 fn trim_zeros(digits: Str) -> (Str, Int) {
   proved require written.are_digits(digits)
   claim result.0.size > 0 and written.are_digits(result.0)
+  claim result.0 == "0" or value_of_digits(result.0, 10) % 10 != 0
   claim result.1 >= 0 and result.0.size + result.1 <= max(digits.size, 1)
   claim value_of_digits(digits, 10) == value_of_digits(result.0, 10) * Int(10).power(result.1)
 

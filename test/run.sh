@@ -7,6 +7,12 @@ awk 'BEGIN { for (i = 0; i < 1000000; i++) print (i % 10 + i % 7) * 5; print 1e9
 grep -F '1,000,001 valid rows: 1,000,000 in 16 bins, 1 in overflow' report
 grep -F 'The rounding step is 5:' report
 
+# Ten thousand codes, of which three are in the file.
+zeros_and_fives=$(grep -cx '[05]' large)
+"$PROGRAM" large --format text --missing "$(seq -s, -9992 5),1e9" > report 2> warnings
+tr -d , < report | grep "^$((1000000 - zeros_and_fives)) valid rows in"
+tr -d , < warnings | grep -F "Skipped $((zeros_and_fives + 1)) rows with a missing-value code"
+
 # Values that are all different, with every digit of a float, are the slowest kind.
 awk 'BEGIN { for (i = 1; i <= 1000000; i++) printf "%.17g\n", -log(i / 1000001) }' > floats
 "$PROGRAM" floats --min 0 -o floats.svg
