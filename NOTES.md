@@ -1,18 +1,10 @@
 # Notes
 
 ## Open questions about the spec
-- May a column with no strays change its answer to keep the rules below? An earlier ticket had such
-  columns keep theirs, but here the rules win. So a conversion is found across steps with no rows,
-  and kilograms given in pounds to one place get a step of 2.2 or so, and not 0.1 with a comb.
-- Should the combs that remain be removed too, at the risk of hiding real gaps and peaks?
-  Marks out of 80 in whole percent leave every fifth bin empty. Ages from 18 to 42, half of them
-  rounded to five, keep their five heaps. README.md lists these limits, and those on strays.
 - Should a row with a named code still help to give the table its shape? It does today, since cells
   have to be found before a code can be. So it counts toward the guess at the separator, and if it's
   the first row, later rows with more cells are skipped and reported. In a file whose rows differ in
   length, that bends rule 10.
-- Should the last bin include a stated upper limit? By rule 2, one 100 among percentages with two
-  decimals and `--max 100` can get a bin of its own, [100, 120), which looks like a dip.
 
 ## Rules that must always hold
 1. My bins are all equally wide, and that width is a whole multiple of the detected rounding step,
@@ -54,6 +46,9 @@
 - A step that needs a prime other than 2, 3, 5, 7 or 127, as 1.852 and 2.2 do, always takes six
   heaps. They have to come one after another when the 48 commonest values are ranked by their rows,
   so equally tall heaps on some other step can hide them.
+- A conversion is found across steps with no rows, and in a column with no strays. So kilograms given
+  in pounds to one place get a step of 2.2 or so, and not 0.1 with a comb.
+- The combs that README.md lists may remain, since removing them could hide real gaps and peaks.
 - A value is on a converted step if the second rounding could have put it there. Of two such values
   at one step, the rarer is a stray.
 - Heaps set the step of a converted column too, as for pounds given to the nearest five and shown in
@@ -68,4 +63,6 @@
 - Edges lie halfway between steps, but on the steps themselves if a bin spans 100 or more.
 - A bar that straddles a limit is drawn only up to it, and its height is still its count. Bins line
   up with the lower limit before the upper one, so values at the upper limit may get a thin bar.
+- A value at the upper limit that's on an edge goes in the bin above, like any other. So one 100
+  among percentages with two decimals and `--max 100` can get a bin of its own, [100, 120).
 - The picture shortens a very long number or title with "…". Tooltips and `--format text` don't.
