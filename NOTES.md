@@ -1,14 +1,14 @@
 # Notes
 
 ## Open questions about the spec
-- Should a row with a named code still help to give the table its shape? It does today, since cells
-  have to be found before a code can be. So it counts toward the guess at the separator, and if it's
-  the first row, later rows with more cells are skipped and reported. In a file whose rows differ in
-  length, that bends rule 10.
+- Should a group whose values are all the same help to set the shared step? It does today, since it
+  has the step that it would have alone, which is assumed. So 20 zeros, with a step of 1, give bins
+  1 wide to another group that lies between 0 and 1.
 
 ## Rules that must always hold
 1. My bins are all equally wide, and that width is a whole multiple of the detected rounding step,
-   so no bin has room for more of the rounded values than its neighbor.
+   so no bin has room for more of the rounded values than its neighbor. With `--by`, the width is a
+   whole multiple of every group's step, or I'm told which group may show false teeth.
 2. Each of my values lands in exactly one bin. Its exact decimal digits decide which, and a value on
    an edge goes in the bin above.
 3. The counts, including overflow, add up to my valid rows, and I'm told of the rows that were skipped.
@@ -21,7 +21,9 @@
 9. Every row of my file is counted, or reported as skipped, or is a heading that I named or was
    told of.
 10. A row with a code that I named has no effect on the step, the bins, the counts or the curve.
-    They're just as for the file without that row.
+    They're just as for the file without that row, except that it helps to give the table its shape.
+11. With `--by`, every valid row is counted once, in its own group, on edges that all groups share.
+    Each group's counts, including overflow, add up to its valid rows.
 
 ## Other rules that a user would notice
 - A decimal has a point, not a comma, and may have an exponent. One with over 400 digits on either
@@ -31,6 +33,8 @@
 - A value beyond a stated limit isn't a valid row, so it doesn't go in an overflow bin.
 - `--missing` allows no spaces or empty items, and may be given again to add codes. One sentence
   reports all the codes, but a row with extra cells is reported for those instead.
+- A row with a code counts toward the guess at the separator, and if it's the first row, later rows
+  with more cells are skipped and reported.
 - The sentences on skipped rows are in the order of their first lines.
 - A guess about the first cell comes first on standard error, even if the run then fails. It gives
   the cell without the spaces around it, with control characters escaped, and the line it starts on.
@@ -66,3 +70,16 @@
 - A value at the upper limit that's on an edge goes in the bin above, like any other. So one 100
   among percentages with two decimals and `--max 100` can get a bin of its own, [100, 120).
 - The picture shortens a very long number or title with "…". Tooltips and `--format text` don't.
+
+With `--by`:
+- A row is reported as having no group only if nothing else is wrong with it.
+- The spaces that a name loses are ASCII ones, as for any cell. A control character in it is shown
+  as U+FFFD.
+- A larger group is one with more valid rows, or the earlier of two with equally many. The 2% is of
+  the step that it counts as having. The note still gives each group's own step.
+- Of several groups with the coarsest step, the largest places the edges. They move onto the steps
+  when a bin spans 100 of that group's steps.
+- The most bins go by the rows of all the groups, and the sketches show those rows together. A group
+  that has only far outliers adds nothing to the scores.
+- The line of totals and the overflow sentences are about all the groups together. The table has a
+  line for an overflow bin if any group has a row in it.
