@@ -8,11 +8,15 @@ pub spec fn table_in(text: [u8], separator: u8) -> List<List<List<u8>>> {
 pub spec fn bytes_of(cells: [Text]) -> List<List<u8>> { cells.map(cell => cell.bytes) }
 
 // Rows of `cell_count` cells, of which the one at `index` has to be a decimal within the limits,
-// and not a code.
-pub spec data Rule { index: Int, cell_count: Int, limits: Limits }
+// and not a code. The one at any `group_index` can't be blank.
+pub spec data Rule { index: Int, group_index: Int?, cell_count: Int, limits: Limits }
 
 pub spec fn Rule.cell(self, row: [List<u8>]) -> [u8] {
   if 0 <= @index < row.size { row[@index].trim() } else { [] }
+}
+
+pub spec fn Rule.group_name(self, row: [List<u8>]) -> [u8] {
+  if @group_index is some(index) and 0 <= index < row.size { row[index].trim() } else { [] }
 }
 
 pub spec fn Limits.include(self, value: written.Exact) -> Bool {
@@ -39,7 +43,8 @@ pub spec fn Rule.flaw(self, row: [List<u8>]) -> Flaw? {
   }
 
   if @limits.have_code(written.meaning(cell)) { return :code }
-  if @limits.include(written.meaning(cell)) { none } else { :beyond_limits }
+  if not @limits.include(written.meaning(cell)) { return :beyond_limits }
+  if @group_index is not none and @group_name(row).size == 0 { :no_group } else { none }
 }
 
 pub spec fn Rule.valid_cells(self, rows: [List<List<u8>>]) -> List<List<u8>> {

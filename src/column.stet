@@ -1,10 +1,13 @@
-// Reads one column of a list or a CSV file, and accounts for each row that it can't use.
+// Reads one column of a list or a CSV file, and accounts for each row that it can't use. A second
+// column may divide the rows into groups.
 part accounting
 
 import big { Integer }
 import csv
 import ./number { Number, Scale }
 import ./written
+
+pub const most_groups = 12
 
 // What the analyst says that a value can be. Both limits are allowed values, and `codes` such as
 // -99 stand for a missing one.
@@ -23,16 +26,29 @@ pub table Flaw  | description: Str {
   not_a_number  | "with something other than a decimal"
   extra_cells   | "with more cells than the first row"
   beyond_limits | "beyond the stated limits"
+  no_group      | "with no group"
 }
 
 pub data Skipped { rows: Int, first_line: Int }
 
-// The values and the limits are in units of `scale`.
+// The valid rows that have one name. The values are in units of the whole column's scale, which may
+// be finer than the `own_scale` that they would have alone.
+pub type Group {
+  pub readonly name: Text,
+  pub readonly own_scale: Scale,
+  pub readonly values: List<Integer>,
+}
+  claim number.is_ranked(@values)
+
+// The values and the limits are in units of `scale`. `values` has those of all the groups, and
+// `groups` is empty if none were asked for.
 pub type Column {
   pub readonly name: Text?,
   pub readonly index: ProofOnly<Int>,  // of its cell in each row
+  pub readonly group_index: ProofOnly<Int?>,
   pub readonly scale: Scale,
   pub readonly values: List<Integer>,
+  pub readonly groups: List<Group>,
   pub readonly min: Integer?,
   pub readonly max: Integer?,
   pub readonly skipped: Map<Flaw, Skipped>,
@@ -44,7 +60,7 @@ pub type Column {
 pub spec fn Column.accounts_for(self, table: [List<List<u8>>], limits: Limits) -> Bool {
   if table.size == 0 { return false }
   rows = table[Int(@name is not none)..]
-  rule = Rule { index: @index, cell_count: table[0].size, limits }
+  rule = Rule { index: @index, group_index: @group_index, cell_count: table[0].size, limits }
   @holds(rule.valid_cells(rows))
     and rule.reports(@skipped, rows)
     and @values.size + @skipped.values().sum(found => found.rows) == rows.size
@@ -53,7 +69,10 @@ pub spec fn Column.accounts_for(self, table: [List<List<u8>>], limits: Limits) -
 pub type ReadError =
   | column_needed(first_row: List<Text>)
   | no_such_column(first_row: List<Text>)
+  | no_such_group_column(first_row: List<Text>)
   | repeated_name
+  | same_column
+  | too_many_groups(line: Int)
   | too_long(line: Int)
   | no_values(skipped: Map<Flaw, Skipped>)
 
@@ -69,7 +88,11 @@ pub fn ReadError.message(self) -> Text {
   match self {
     :column_needed(cells) => "choose a column with --column. The first row has: {cells.join(" | ")}"
     :no_such_column(cells) => "there's no such column. The first row has: {cells.join(" | ")}"
+    :no_such_group_column(cells) =>
+      "there's no such column for --by. The first row has: {cells.join(" | ")}"
     :repeated_name => "several columns have that name, so choose one by its position"
+    :same_column => "--by has to be a different column from the values"
+    :too_many_groups(line) => "line {line}: at most {most_groups} groups can be compared"
     :too_long(line) =>
       "line {line}: a number can have at most {number.max_digits} digits on each side of its point"
     :no_values(skipped) => "there are no valid rows. {describe_skipped(skipped).join(" ")}".trim()
@@ -89,38 +112,64 @@ fn is_heading(cell: Str) -> Bool {
   cell.char_list()[0] is not '0'..='9' | '+' | '-' | '−' | '.' | '<' | '>' | '≤' | '≥'
 }
 
-data Selection { index: Int, cell_count: Int, heading: Text?, is_by_name: Bool = false }
-
-spec fn Selection.rule(self, limits: Limits) -> Rule {
-  Rule { index: @index, cell_count: @cell_count, limits }
-}
+// Where a column is, and how it was asked for.
+data Place { index: Int, is_by_name: Bool }
 
 // `wanted` is a position from 1, or else a heading.
-fn select(first_row: [Text], wanted: Str?) -> Selection {
+fn locate(first_row: [Text], wanted: Str) -> Place? {
+  claim if succeeds and result is some(place) {
+    0 <= place.index < first_row.size
+      and if place.is_by_name { first_row[place.index].trim() == wanted }
+  }
+
+  if wanted.to_int() is some(position) and 1 <= position <= first_row.size {
+    return Place { index: position - 1, is_by_name: false }
+  }
+
+  index = try first_row.find_where(cell => cell.trim() == wanted)
+  if first_row.count(cell => cell.trim() == wanted) > 1 { fail ReadError.repeated_name }
+  Place { index, is_by_name: true }
+}
+
+data Selection { index: Int, group_index: Int?, cell_count: Int, heading: Text?, is_by_name: Bool }
+
+spec fn Selection.rule(self, limits: Limits) -> Rule {
+  Rule { index: @index, group_index: @group_index, cell_count: @cell_count, limits }
+}
+
+fn select(first_row: [Text], wanted: Str?, grouped_by: Str?) -> Selection {
   claim if succeeds {
     0 <= result.index < first_row.size and result.cell_count == first_row.size
   }
 
-  // A number is only taken for a heading if it was asked for by name.
+  claim if succeeds { (result.group_index is none) == (grouped_by is none) }
+  claim if succeeds and result.group_index is some(index) {
+    0 <= index < first_row.size and index != result.index
+  }
+
+  // A number is only taken for a heading if it, or the groups' column, was asked for by name.
   claim if succeeds and result.heading is some(heading) {
     heading == first_row[result.index].trim()
-      and (wanted == heading or not written.is_decimal(heading))
+      and (wanted == heading
+        or (result.group_index is some(index) and grouped_by == first_row[index].trim())
+        or not written.is_decimal(heading))
   }
 
   cell_count = first_row.size
   if wanted is none and cell_count > 1 { fail ReadError.column_needed(first_row) }
 
-  name = wanted else "1"
-  if name.to_int() is some(position) and 1 <= position <= cell_count {
-    cell = first_row[position - 1].trim()
-    heading: Text? = if is_heading(cell) { cell } else { none }
-    return Selection { index: position - 1, cell_count, heading }
+  values = locate(first_row, wanted else "1") else fail ReadError.no_such_column(first_row)
+  var group_index: Int? = none, is_by_name = values.is_by_name
+  if grouped_by is some(name) {
+    groups = locate(first_row, name) else fail ReadError.no_such_group_column(first_row)
+    if groups.index == values.index { fail ReadError.same_column }
+    group_index = groups.index
+    is_by_name = is_by_name or groups.is_by_name
   }
 
-  index =
-    first_row.find_where(cell => cell.trim() == name) else fail ReadError.no_such_column(first_row)
-  if first_row.count(cell => cell.trim() == name) > 1 { fail ReadError.repeated_name }
-  Selection { index, cell_count, heading: name, is_by_name: true }
+  cell = first_row[values.index].trim()
+  heading: Text? = if is_by_name or is_heading(cell) { cell } else { none }
+  Selection { index: values.index, group_index, cell_count, heading, is_by_name }
 }
 
 type Row = valid(Number) | flawed(Flaw)
@@ -148,7 +197,12 @@ fn judge(cells: [Text], line: Int, selection: Selection, limits: Limits) -> Row 
   proof limits_go_by_value(limits, written.meaning(cell), value.exact())
   proof codes_go_by_value(limits, written.meaning(cell), value)
   if limits.codes.has(value) { return :flawed(:code) }
-  if limits.allow(value) { :valid(value) } else { :flawed(:beyond_limits) }
+  if not limits.allow(value) { return :flawed(:beyond_limits) }
+  if selection.group_index is some(index) and (index >= cells.size or cells[index].trim() == "") {
+    return :flawed(:no_group)
+  }
+
+  :valid(value)
 }
 
 // What a first cell was taken for, though the input can't settle that.
@@ -172,7 +226,11 @@ fn guess_at(first_row: [Text], line: Int, selection: Selection, limits: Limits) 
   Guess { cell: first_row[selection.index].trim(), line: line + line_breaks, role }
 }
 
-data Tally { numbers: List<Number> = [], skipped: Map<Flaw, Skipped> = Map() }
+data Tally {
+  numbers: List<Number> = [],
+  groups: Map<Text, List<Number>> = Map(),
+  skipped: Map<Flaw, Skipped> = Map(),
+}
 
 spec fn Tally.accounts_for(self, rows: [List<List<u8>>], rule: Rule) -> Bool {
   are_read_from(@numbers, rule.valid_cells(rows))
@@ -193,9 +251,22 @@ fn Tally.add(
   claim if succeeds { @accounts_for(earlier + [bytes_of(cells)], rule) }
 
   match judge(cells, line, selection, limits) {
-    :valid(value) => @numbers.push(value)
+    :valid(value) => {
+      if selection.group_index is some(index) {
+        @groups.get_or_insert(cells[index].trim(), []).push(value)
+        if @groups.size > most_groups { fail ReadError.too_many_groups(line) }
+      }
+
+      @numbers.push(value)
+    }
     :flawed(flaw) => @skipped.get_or_insert(flaw, Skipped { rows: 0, first_line: line }).rows += 1
   }
+}
+
+fn ranked_units(take numbers: List<Number>, scale: Scale) -> List<Integer> {
+  var values = numbers.map(value => scale.units(value))
+  values.sort_with((a, b) => a.compare(b) < 0)
+  values
 }
 
 // `cells` are those that the tally's numbers were read from.
@@ -208,23 +279,25 @@ fn Column.new(
   require not tally.numbers.is_empty()
   proved require are_read_from(tally.numbers, cells)
   claim result.name == selection.heading and result.index == selection.index
+  claim result.group_index == selection.group_index
   claim identical(result.skipped, tally.skipped)
   claim result.holds(cells) and result.values.size == tally.numbers.size
 
   // Taking the tally apart frees the numbers before the sort needs its memory.
-  Tally { numbers, skipped } = take tally
+  Tally { numbers, groups, skipped } = take tally
   scale = common_scale(numbers, limits)
-  var values = numbers.map(value => scale.units(value))
-  prove every at, value in numbers { written.spells(cells[at], scale.exact(values[at])) } by {
-    written.equals_can_stand_in(value.exact(), scale.exact(values[at]), written.meaning(cells[at]))
-  }
-
-  values.sort_with((a, b) => a.compare(b) < 0)
+  values = ranked_units(numbers, scale)
   Column {
     name: selection.heading,
     index: proof_only(selection.index),
+    group_index: proof_only(selection.group_index),
     scale,
     values,
+    groups: groups.map((name, own) => Group {
+      name,
+      own_scale: common_scale(own, limits),
+      values: ranked_units(own, scale),
+    }),
     min: limits.min.map(limit => scale.units(limit)),
     max: limits.max.map(limit => scale.units(limit)),
     skipped,
@@ -235,6 +308,7 @@ fn read_strict(
   text: Str,
   separator: csv.Separator,
   wanted: Str?,
+  grouped_by: Str?,
   limits: Limits,
   tell: fn(Guess),
 ) -> Column {
@@ -245,7 +319,7 @@ fn read_strict(
   if not rows.next() { fail ReadError.no_values(tally.skipped) }
 
   prove table.size >= 1 and table[0] == bytes_of(rows.row)
-  selection = select(rows.row, wanted)
+  selection = select(rows.row, wanted, grouped_by)
   if guess_at(rows.row, rows.line, selection, limits) is some(guess) { tell(guess) }
 
   spec first = Int(selection.heading is not none)
@@ -285,6 +359,7 @@ pub fn read(
   wanted: Str? = none,
   limits: Limits = Limits {},
   tell: fn(Guess) = ignore_guess,
+  grouped_by: Str? = none,
 ) -> Column {
   // Each row is either a value, with its exact digits, or reported as skipped for the right reason.
   // - How the text is split into rows and cells is left to the csv library.
@@ -294,7 +369,7 @@ pub fn read(
   }
 
   separator = csv.guess_separator(text)
-  read_strict(csv.repair(text, separator, leniency), separator, wanted, limits, tell)
+  read_strict(csv.repair(text, separator, leniency), separator, wanted, grouped_by, limits, tell)
 }
 
 fn common_scale(numbers: [Number], limits: Limits) -> Scale {

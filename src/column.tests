@@ -48,3 +48,48 @@ test "every row is either a value or skipped" (cells: List<Cell>) {
   expect column.values.size == 1 + cells.count(cell => cell.is_valid)
   expect column.skipped.values().sum(found => found.rows) == cells.count(cell => not cell.is_valid)
 }
+
+// Returns each group's name and values.
+fn Column.shown_by_group(self) -> List<Text> {
+  @groups.map(group => "{group.name}: {group.values.map(value => @scale.show(value)).join(" ")}")
+}
+
+test "groups come in the order of their first valid rows, under their exact names" {
+  column = read("x,g\nNA,a\n3,b\n2, NA \n1.5,b\n4,B\n5,NA\n6,a\n", "x", grouped_by: each("g", "2"))
+  expect column.shown_by_group() == ["b: 1.5 3", "NA: 2 5", "B: 4", "a: 6"]
+  expect column.shown() == "1.5 2 3 4 5 6"
+}
+
+test "a row has no group only if it's otherwise valid" {
+  limits = Limits { min: number.parse("0") }
+  column = read("x,g\n1,a\n2,a\n2\n3, \n-1,\nx,\n4,,\n,\n", "x", limits, grouped_by: "g")
+  expect describe_skipped(column.skipped) == [
+    "Skipped 2 rows with no group, the first on line 4.",
+    "Skipped 1 row beyond the stated limits, on line 6.",
+    "Skipped 1 row with something other than a decimal, on line 7.",
+    "Skipped 1 row with more cells than the first row, on line 8.",
+    "Skipped 1 row with no value, on line 9.",
+  ]
+}
+
+test "the first row is a heading if either column is named, and otherwise the values decide" {
+  expect read("site,2024\na,1\n", "2", grouped_by: "site").shown_by_group() == ["a: 1"]
+  expect read("site,2024\na,1\n", "2024", grouped_by: "1").shown_by_group() == ["a: 1"]
+  expect read("site,2024\na,1\n", "2", grouped_by: "1").shown_by_group() == ["site: 2024", "a: 1"]
+  expect read("7,cm\na,1\n", "2", grouped_by: "1").shown_by_group() == ["a: 1"]
+}
+
+test "the groups need a column of their own" {
+  text = "g,x,y,y\na,1,2,3\n"
+  expect read(text, grouped_by: "g") fails ReadError.column_needed(_)
+  expect read(text, "x", grouped_by: each("G", "0", "5")) fails ReadError.no_such_group_column(_)
+  expect read(text, "x", grouped_by: "y") fails ReadError.repeated_name
+  expect read(text, each("x", "2"), grouped_by: each("x", "2")) fails ReadError.same_column
+  expect read("1\n2\n", grouped_by: "1") fails ReadError.same_column
+}
+
+test "only groups with valid rows count toward the limit of twelve" {
+  twelve = "g,x\n{List.filled_by(12, at => "g{at},1\n").join("")}"
+  expect read("{twelve}other,NA\ng0,2\n", "x", grouped_by: "g").groups.size == 12
+  expect read("{twelve}other,2\n", "x", grouped_by: "g") fails ReadError.too_many_groups(14)
+}
