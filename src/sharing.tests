@@ -1,0 +1,64 @@
+fn grid_of(step: Int, origin: Int = 0) -> Grid {
+  Grid(Integer.from_int(step), Integer.from_int(origin))
+}
+
+fn exact(step: Int, rows: Int = 20, origin: Int = 0) -> Member {
+  Member { rows, rounding: Rounding { grid: grid_of(step, origin), evidence: :counted(rows) } }
+}
+
+fn converted(step: Int, rows: Int) -> Member {
+  grid = grid_of(step)
+  Member { rows, rounding: Rounding { grid, evidence: :converted(rows, grid) } }
+}
+
+fn shared_step(steps: List<Int>) -> Int? { share(steps.map(step => exact(step))).step().to_int() }
+
+test shared_step {
+  [2, 5]       => 10
+  [25, 10]     => 50
+  [4, 5]       => 20
+  [100, 254]   => 254
+  [5, 7]       => 7
+  [2, 3, 5]    => 15
+  [2, 3, 4, 5] => 20
+  [2, 5, 7]    => 14
+}
+
+type Step = Int where 1 <= it <= 30
+
+test "the shared step agrees with the ticket's words" (first: Step, rest: List<Step>) {
+  var steps: List<Int> = [first]
+  for step in rest { steps.push(step) }
+
+  coarsest_first = steps.sorted().reversed()
+  var expected = 1
+  for step in coarsest_first {
+    multiple = expected * step / expected.gcd(step)
+    if multiple <= 4 * coarsest_first[0] { expected = multiple }
+  }
+
+  expect shared_step(steps) == expected
+}
+
+fn counted(members: List<Member>) -> Text { share(members).steps.map(step => "{step}").join(" ") }
+
+test "a converted step within 2% of a larger group's counts as that step" {
+  expect counted([converted(2550, 30), converted(2500, 31)]) == "2500 2500"
+  expect counted([converted(2450, 30), converted(2500, 31)]) == "2500 2500"
+  expect counted([converted(2551, 30), converted(2500, 31)]) == "2551 2500"
+  expect counted([converted(2449, 30), converted(2500, 31)]) == "2449 2500"
+  expect counted([converted(2550, 30), converted(2500, 30)]) == "2550 2550"
+  expect counted([converted(2580, 20), converted(2540, 30), converted(2500, 40)])
+    == "2580 2500 2500"
+}
+
+test "but not if either step is exact" {
+  expect counted([exact(2500, 30), converted(2540, 99)]) == "2500 2540"
+  expect counted([converted(2540, 30), exact(2500, 99)]) == "2540 2500"
+}
+
+test "the largest group with the coarsest step places the edges" {
+  expect share([exact(2, 99), exact(4, 30, 1), exact(4, 31, 2), exact(4, 31, 3)]).coarsest.grid
+    == grid_of(4, 2)
+  expect share([converted(2550, 30), converted(2540, 31)]).coarsest.grid == grid_of(2540)
+}
