@@ -1,15 +1,19 @@
 // Puts the steps together: outliers, rounding, width and counts.
+part groups
+
 import big { Integer }
 import ./bins { Histogram }
-import ./column { Column }
+import ./column { Column, Group }
+import ./grid { Grid }
 import ./number { Scale }
 import ./outliers
 import ./rounding { Rounding }
-import ./widths { Candidate, Sample }
+import ./sharing { Member, Sharing }
+import ./widths { Candidate, Part, Sample }
 import ./written
 
 // `rounding` and `candidates` go by the `inlier_rows` that aren't far outliers, and `histogram`
-// counts every valid row.
+// counts every valid row. With a `grouping`, the edges go by `rounding`, the coarsest group's.
 pub data Analysis {
   inlier_rows: Int,
   rounding: Rounding,
@@ -17,6 +21,17 @@ pub data Analysis {
   chosen: Int,
   histogram: Histogram,
   toothed: Histogram?,
+  grouping: Grouping? = none,
+}
+
+// Counts all the `values` in the bins that suit the sample best.
+fn choose(sample: Sample, detected: Rounding, values: [Integer]) -> Analysis {
+  candidates = sample.candidates()
+  chosen = candidates.find_max_by(each => each.score) else panic("there's always a candidate")
+  histogram = bins.count(candidates[chosen].histogram.layout, values)
+  toothed = sample.toothed(histogram.layout)
+  inlier_rows = sample.values.size
+  Analysis { inlier_rows, rounding: detected, candidates, chosen, histogram, toothed }
 }
 
 pub fn analyze(column: Column) -> Analysis {
@@ -44,12 +59,7 @@ pub fn analyze(column: Column) -> Analysis {
 
   inliers = outliers.inliers(column.values)
   detected = rounding.detect(inliers, number.power_of_ten(column.scale.places), column.values.size)
-  sample = Sample(inliers, detected.centers(), column.min, column.max)
-  candidates = sample.candidates()
-  chosen = candidates.find_max_by(each => each.score) else panic("there's always a candidate")
-  histogram = bins.count(candidates[chosen].histogram.layout, column.values)
-  toothed = sample.toothed(histogram.layout)
-  Analysis { inlier_rows: inliers.size, rounding: detected, candidates, chosen, histogram, toothed }
+  choose(Sample(inliers, detected.centers(), column.min, column.max), detected, column.values)
 }
 
 // The cell's decimal is at or above the slot's lower edge, and below its upper one.

@@ -36,6 +36,16 @@ pub fn Rounding.centers(self) -> Grid {
   @grid
 }
 
+// Returns the same rounding, in units that are `factor` times finer.
+pub fn Rounding.times(self, factor: Integer) -> Rounding {
+  evidence = match @evidence {
+    :single_value | :counted(_) => @evidence
+    :converted(rows, units) => Evidence.converted(rows, units.times(factor))
+  }
+
+  Rounding { ..self, grid: @grid.times(factor), evidence }
+}
+
 // A value, and how many rows have it.
 data Level { value: Integer, rows: Int }
 

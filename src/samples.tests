@@ -27,3 +27,13 @@ pub fn triangle(first: Int, steps: Int, rise: Int, convert: fn(F64) -> F64) -> T
 
 // 810 heights from 152.4 to 193.0, taken in whole inches and given in centimeters.
 pub fn heights() -> Text { triangle(60, 17, 10, inches => inches * 2.54) }
+
+// Returns a table with the columns g and x, in which each group has these lines.
+pub fn grouped(groups: [(Text, Text)]) -> Text {
+  var text = "g,x\n"
+  for (name, rows) in groups {
+    for row in rows.words() { text.add("\"{name}\",{row}\n") }
+  }
+
+  text
+}

@@ -15,14 +15,32 @@ const fine_steps_per_bin = 100
 // Bins start at the lowest value, in place of a round one, if that scores this much better.
 const clear_gain = 3.0
 
-// `values` leaves out the far outliers.
-pub type Sample { values: [Integer], grid: Grid, min: Integer?, max: Integer? }
+// Sorted values that are scored together, and the step that they were rounded to.
+pub data Part { values: [Integer], step: Integer }
+
+// `values` leaves out the far outliers. If there are any `groups`, it has the values of them all. A
+// bin spans a multiple of `stride` steps.
+pub type Sample {
+  pub readonly values: [Integer],
+  grid: Grid,
+  min: Integer?,
+  max: Integer?,
+  groups: [Part],
+  stride: Int,
+}
   claim number.is_ranked(@values)
 
-pub fn Sample.new(values: [Integer], grid: Grid, min: Integer?, max: Integer?) -> Sample {
+pub fn Sample.new(
+  values: [Integer],
+  grid: Grid,
+  min: Integer?,
+  max: Integer?,
+  groups: [Part] = [],
+  stride: Int = 1,
+) -> Sample {
   proved require number.is_ranked(values)
 
-  Sample { values, grid, min, max }
+  Sample { values, grid, min, max, groups, stride }
 }
 
 fn Sample.lowest(self) -> Integer { @values[0] }
@@ -79,34 +97,50 @@ fn Sample.start_for_limits(self, layout: Layout) -> Integer? {
   if needs_room { last.add(@grid.step) } else { last }
 }
 
+fn Part.lowest(self) -> Integer { @values[0] }
+fn Part.highest(self) -> Integer { @values[@values.size - 1] }
+
 // Where the data stops abruptly, an end bin that it only partly covers is a false dip. Each end bin
 // costs its rows times the share of it that's beyond the data, which in a thin tail is very little.
-fn Sample.overhang(self, histogram: Histogram) -> F64 {
+fn Part.overhang(self, histogram: Histogram) -> F64 {
   layout = histogram.layout
   counts = histogram.counts()
-  half_step = @grid.step.shr(1)
+  half_step = @step.shr(1)
   below = number.ratio(@lowest().sub(half_step).sub(layout.start()), layout.width)
   above = number.ratio(layout.end().sub(half_step).sub(@highest()), layout.width)
   F64(counts[0]) * max(below, 0.0) + F64(counts[counts.size - 1]) * max(above, 0.0)
 }
 
 // Birgé and Rozenholc's penalized log-likelihood (2006), up to a constant, less the overhang.
-// Higher is better.
-fn Sample.score(self, layout: Layout) -> Candidate {
-  claim result.histogram.layout == layout
-
-  histogram = bins.count(layout, @values)
-  width = number.ratio(layout.width, @highest().sub(@lowest()).add(@grid.step))
+// Higher is better. `width` is a bin's, in any unit that all the candidates share.
+fn Part.score(self, histogram: Histogram, width: F64) -> F64 {
   var fit = 0.0
   for count in histogram.counts() {
     if count > 0 { fit += F64(count) * (F64(count) / width).ln() }
   }
 
-  bin_count = F64(layout.bin_count())
-  Candidate {
-    histogram,
-    score: fit - (bin_count - 1.0 + bin_count.ln().pow(2.5)) - @overhang(histogram),
+  bin_count = F64(histogram.layout.bin_count())
+  fit - (bin_count - 1.0 + bin_count.ln().pow(2.5)) - @overhang(histogram)
+}
+
+fn Sample.score(self, layout: Layout) -> Candidate {
+  claim result.histogram.layout == layout
+
+  histogram = bins.count(layout, @values)
+  width = number.ratio(layout.width, @highest().sub(@lowest()).add(@grid.step))
+  score = if @groups.is_empty() {
+    Part { values: @values, step: @grid.step }.score(histogram, width)
+  } else {
+    @groups.sum(group => {
+      if group.values.is_empty() {
+        0.0
+      } else {
+        group.score(bins.count(layout, group.values), width)
+      }
+    })
   }
+
+  Candidate { histogram, score }
 }
 
 fn Sample.candidate(self, steps_per_bin: Integer) -> Candidate? {
@@ -131,7 +165,7 @@ pub fn Sample.candidates(self) -> List<Candidate> {
   claim result.size >= 1
   claim every found in result { @suits(found.histogram.layout) }
 
-  var found = List<Candidate>(), decade = Integer.from_int(1)
+  var found = List<Candidate>(), decade = Integer.from_int(@stride)
   loop {
     for multiple in round_multiples {
       next = @candidate(decade.mul_int(multiple)) else continue

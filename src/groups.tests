@@ -1,0 +1,152 @@
+import ./column { Limits }
+import ./samples
+
+data Outcome { source: Column, found: Analysis, grouping: Grouping }
+
+fn Outcome.new(groups: [(Text, Text)], limits: Limits = Limits {}) -> Outcome {
+  source = column.read(samples.grouped(groups), "x", limits, grouped_by: "g")
+  found = analyze_groups(source)
+  Outcome { grouping: found.grouping else panic("there are groups"), source, found }
+}
+
+fn Outcome.shared_step(self) -> Text { @source.scale.show(@grouping.shared_step) }
+fn Outcome.slots(self, group: Int) -> List<Int> { @grouping.groups[group].histogram.slots }
+
+fn Outcome.edges(self) -> List<Text> {
+  @found.histogram.layout.edges.map(edge => @source.scale.show(edge))
+}
+
+fn Outcome.toothed(self) -> List<Text> {
+  @grouping.groups.filter(group => group.may_show_teeth()).map(group => group.name)
+}
+
+// Returns `count` values from `first` up, each `rows` times.
+fn evenly(first: Int, step: Int, count: Int, rows: Int) -> Text {
+  List.filled_by(count, at => "{first + at * step}\n".repeat(rows)).join("")
+}
+
+test "flat groups that were rounded to 2 and to 5 both stay flat" {
+  outcome = Outcome([("a", evenly(0, 2, 30, 4)), ("b", evenly(0, 5, 12, 3))])
+  expect outcome.shared_step() == "10" and outcome.toothed().is_empty()
+  expect outcome.edges() == ["-2.5", "7.5", "17.5", "27.5", "37.5", "47.5", "57.5", "67.5"]
+  expect outcome.slots(0) == [0, 16, 20, 20, 20, 20, 20, 4, 0]
+  expect outcome.slots(1) == [0, 6, 6, 6, 6, 6, 6, 0, 0]
+}
+
+test "a group has a step from 20 rows" {
+  ones = evenly(0, 1, 30, 1)
+  expect Outcome([("a", ones), ("b", evenly(0, 5, 19, 1))]).shared_step() == "1"
+  expect Outcome([("a", ones), ("b", evenly(0, 5, 20, 1))]).shared_step() == "5"
+}
+
+test "and from 20 rows it's not in overflow for lying far from the others" {
+  many = evenly(0, 1, 3, 100)
+  expect Outcome([("a", many), ("b", "9\n".repeat(19))]).slots(1) == [0, 0, 0, 0, 19]
+  expect Outcome([("a", many), ("b", "9\n".repeat(20))]).found.histogram.above() == 0
+}
+
+test "a small group's value isn't a far outlier just for lying far from its own group" {
+  outcome = Outcome([("a", evenly(0, 1, 40, 1)), ("b", "1 1 2 2 2 3 3 60")])
+  expect outcome.found.histogram.above() == 0
+}
+
+test "a group with only far outliers leaves the bins and their scores as they were" {
+  bell = samples.bell(400, 15.0, 1.0)
+  (alone, both) = (Outcome([("a", bell)]), Outcome([("a", bell), ("b", "9000 9001")]))
+  expect both.found.candidates == alone.found.candidates
+}
+
+test "a step that was left out only shows teeth if the width isn't a multiple of it" {
+  expect Outcome([("a", evenly(0, 5, 8, 5)), ("b", evenly(0, 7, 6, 5))]).toothed() == ["a"]
+
+  wide = Outcome([("a", evenly(0, 5, 70, 1)), ("b", evenly(0, 7, 50, 1))])
+  expect wide.shared_step() == "7" and wide.edges()[..2] == ["-3.5", "66.5"]
+  expect wide.toothed().is_empty()
+}
+
+test "two estimates of a converted step are one step" {
+  narrow = samples.triangle(50, 9, 2, fahrenheit => (fahrenheit - 32.0) / 1.8)
+  wide = samples.triangle(40, 61, 1, fahrenheit => (fahrenheit - 32.0) / 1.8)
+  outcome = Outcome([("few", "20"), ("narrow", narrow), ("wide", wide)])
+  steps = outcome.grouping.groups.filter_map(group => group.step)
+  expect steps[0].rounding.grid.step != steps[1].rounding.grid.step
+  expect outcome.grouping.shared_step == steps[1].rounding.grid.step
+  expect outcome.toothed().is_empty()
+}
+
+test "each group is scored by itself, and the scores are added" {
+  // Together these are flat, and would get the widest bins.
+  stripes = [0, 2].map(first => evenly(first, 4, 10, 9) + evenly(first + 1, 4, 10, 9))
+  outcome = Outcome([("a", stripes[0]), ("b", stripes[1])])
+  expect outcome.edges()[..2] == ["-0.5", "1.5"]
+
+  bell = samples.bell(400, 15.0, 1.0)
+  (once, twice) = (Outcome([("a", bell)]), Outcome([("a", bell), ("b", bell)]))
+  for single in once.found.candidates {
+    width = single.histogram.layout.width
+    double = twice.found.candidates.first_where(each => each.histogram.layout.width == width)
+    expect double?.score == 2.0 * single.score
+  }
+}
+
+test "a limit places the edges by the coarsest step" {
+  groups: List<(Text, Text)> = [("a", evenly(16, 2, 30, 1)), ("b", evenly(15, 5, 12, 2))]
+  expect Outcome(groups, Limits { min: number.parse("15") }).edges().first() == "12.5"
+  expect Outcome(groups, Limits { max: number.parse("75") }).edges().last() == "77.5"
+}
+
+type Kind = ones | twos | fives | quarters | inches | pounds | floats | constant
+type Rows = Int where 1 <= it <= 120
+
+data Drawn { kind: Kind, rows: Rows, center: i8, has_outlier: Bool, seed: u16 }
+
+fn Drawn.lines(self) -> Text {
+  lines = samples.lines(@rows, @seed, (edit rng) => {
+    value = F64(@center) + 12.0 * rng.normal()
+    match @kind {
+      :ones => samples.rounded(value, 1.0)
+      :twos => samples.rounded(value, 2.0)
+      :fives => samples.rounded(value, 5.0)
+      :quarters => samples.rounded(value, 0.25)
+      :inches => ((value / 2.54).round() * 2.54).to_fixed(1)
+      :pounds => ((value / 4.0).round() * 0.45359237).to_fixed(2)
+      :floats => "{value}"
+      :constant => "{@center}"
+    }
+  })
+
+  if @has_outlier { "{lines}1e9\n" } else { lines }
+}
+
+test "one group has the bins and the counts that it has without groups" (
+  drawn: Drawn,
+  has_limit: Bool,
+) {
+  limits = Limits { min: if has_limit { number.parse("-200") } else { none } }
+  alone = analyze(column.read(drawn.lines(), limits: limits))
+  outcome = Outcome([("a", drawn.lines())], limits)
+  expect Analysis { ..outcome.found, grouping: none } == alone
+  expect outcome.grouping.groups[0].histogram == alone.histogram
+}
+
+test "beside any others, a large group has its own step, and only its own outliers overflow" (
+  first: Drawn,
+  others: [Drawn?; 3],
+) {
+  all = [first] + others.filter_map(other => other)
+  outcome = Outcome(List.filled_by(all.size, at => ("g{at}", all[at].lines())))
+  (scale, layout) = (outcome.source.scale, outcome.found.histogram.layout)
+  expect Grid(outcome.grouping.shared_step).has(layout.width)
+
+  for at, group in outcome.grouping.groups {
+    source = column.read(all[at].lines())
+    expect group.histogram.layout == layout and group.rows() == source.values.size
+    expect (group.step is none) == (source.values.size < 20)
+    step = group.step else continue
+
+    alone = analyze(source)
+    expect scale.show(step.rounding.grid.step) == source.scale.show(alone.rounding.grid.step)
+    expect scale.show(step.rounding.grid.origin) == source.scale.show(alone.rounding.grid.origin)
+    expect step.inlier_rows == alone.inlier_rows <= group.histogram.counts().sum()
+  }
+}
