@@ -2,6 +2,7 @@
 part groups
 
 import big { Integer }
+import printf
 import ./bins { Histogram }
 import ./column { Column, Group }
 import ./grid { Grid }

@@ -10,6 +10,9 @@ pub data Step { rounding: Rounding, inlier_rows: Int, counted: Integer }
 
 pub data GroupCounts { name: Text, step: Step?, histogram: Histogram }
 
+// A name mustn't break its line or act on the terminal.
+pub fn GroupCounts.shown_name(self) -> Text { printf.replace_control_chars(@name) }
+
 pub fn GroupCounts.rows(self) -> Int { @histogram.slots.sum() }
 
 pub fn GroupCounts.may_show_teeth(self) -> Bool {

@@ -5,6 +5,7 @@ import io
 import system
 import ./analysis
 import ./column { Column, Limits }
+import ./note
 import ./number { Number }
 import ./picture
 import ./report
@@ -13,6 +14,7 @@ import ./report
 data Options {
   file: cli.FileOrDash?,  // one value on each line, or CSV (default: standard input)
   column: Text?,          // the column's heading, or its position from 1
+  grouped_by: Text?,      // a column of group names, to compare the groups on the same bins
   min: Number?,           // the lowest possible value, such as 0
   max: Number?,           // the highest possible value
   missing: List<Codes>,   // values that stand for no value, such as -99,-98
@@ -38,6 +40,7 @@ Codes is Shown, FromText {
 Options is cli.Cli {
   file as "FILE",
   column as "-c --column NAME",
+  grouped_by as "--by COLUMN",
   min as "--min X",
   max as "--max X",
   missing as "--missing CODES",
@@ -87,7 +90,14 @@ fn read_column(options: Options) -> Column {
 
   codes = Set.of(options.missing.flat_map(given => given.numbers))
   limits = Limits { min: options.min, max: options.max, codes }
-  column.read(input.utf8_lossy(), options.column, limits, guess => warn(guess.message())) catch e {
+  text = input.utf8_lossy()
+  column.read(
+    text,
+    options.column,
+    limits,
+    guess => warn(guess.message()),
+    options.grouped_by,
+  ) catch e {
     message = match e {
       column.ReadError(problem) => problem.message()
       csv.ParseError(problem) => "{problem}"
@@ -101,7 +111,14 @@ fn run(options: Options) {
   source = read_column(options)
   for warning in column.describe_skipped(source.skipped) { warn(warning) }
 
-  found = analysis.analyze(source)
+  found = if source.groups.is_empty() {
+    analysis.analyze(source)
+  } else {
+    analysis.analyze_groups(source)
+  }
+
+  for warning in note.on_teeth(found) { warn(warning) }
+
   output = match options.format {
     :svg => picture.draw(source, found, options.title else source.name else "Histogram")
     :text => report.write(source, found)

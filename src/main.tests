@@ -428,3 +428,261 @@ test "rows with a named code are reported, and leave the picture as it is withou
     }
   })
 }
+
+test "clinics that round to 2 and to 5 share bins 10 wide" with scenarios {
+  input = rows("""
+    clinic,systolic Brook,135 Ashby,132 Ashby,136 Ashby,126 Ashby,154 Brook,105 Ashby,132
+    Ashby,130 Brook,130 Brook,115 Brook,130 Ashby,126 Brook,135 Brook,120 Brook,140 Brook,125
+    Ashby,100 Brook,140 Ashby,146 Ashby,108 Ashby,116 Ashby,122 Ashby,128 Ashby,134 Ashby,116
+    Ashby,148 Ashby,142 Ashby,126 Brook,135 Brook,145 Ashby,130 Brook,140 Brook,125 Brook,130
+    Brook,150 Ashby,118 Ashby,120 Brook,120 Brook,110 Brook,135 Ashby,120 Ashby,122 Brook,150
+    Ashby,120 Ashby,124 Ashby,128 Ashby,138 Ashby,138 Ashby,122 Ashby,110 Brook,130 Ashby,124
+    Ashby,140 Brook,145 Ashby,104 Ashby,112 Ashby,112 Ashby,118 Brook,155 Ashby,130 Brook,125
+    Ashby,114 Ashby,124 Ashby,134
+    """)
+  stdout = """
+    64 valid rows in 6 bins
+
+    bin                   Brook        Ashby
+    [97.5, 107.5)      1 (4.2%)     2 (5.0%)
+    [107.5, 117.5)     2 (8.3%)    7 (17.5%)
+    [117.5, 127.5)    5 (20.8%)   14 (35.0%)
+    [127.5, 137.5)    8 (33.3%)   10 (25.0%)
+    [137.5, 147.5)    5 (20.8%)    5 (12.5%)
+    [147.5, 157.5)    3 (12.5%)     2 (5.0%)
+    total           24 (100.0%)  40 (100.0%)
+
+    width  bins  score
+       10     6  chosen
+
+    For Brook, the rounding step is 5: all 24 values are multiples of it. For Ashby,
+    the rounding step is 2: all 40 values are multiples of it. The shared step is
+    10. Bins are 10 wide, exactly 1 step, so each has room for equally many rounded
+    values. The other multiples that were tried give too few bins or too many. Edges
+    lie halfway between the coarsest steps, and a value on an edge goes in the bin
+    above.
+
+    """
+  with_tool(() => {
+    expect run_command("-c systolic --by clinic --format text", input) == CommandResult { stdout }
+  })
+}
+
+test "a group whose step doesn't go into the width is told of" with scenarios {
+  input = rows("""
+    site,cm Boston,172.72 Lyon,172 Lyon,174 Lyon,171 Lyon,173 Lyon,165 Lyon,175 Lyon,162 Lyon,177
+    Boston,172.72 Boston,162.56 Boston,177.80 Lyon,170 Lyon,175 Boston,170.18 Boston,175.26
+    Lyon,171 Boston,172.72 Boston,167.64 Boston,167.64 Boston,165.10 Boston,165.10 Lyon,170
+    Boston,167.64 Lyon,168 Boston,175.26 Boston,170.18 Boston,172.72 Boston,177.80 Boston,170.18
+    Lyon,168 Boston,170.18 Lyon,173 Lyon,166 Lyon,170 Lyon,164 Boston,167.64 Boston,170.18
+    Boston,170.18 Boston,175.26 Lyon,167 Lyon,169 Lyon,169 Boston,172.72 Lyon,172 Lyon,167
+    Lyon,178 Boston,167.64 Boston,165.10
+    """)
+  stdout = """
+    49 valid rows in 7 bins
+
+    bin                    Boston         Lyon
+    [161.29, 163.83)     1 (4.0%)     1 (4.2%)
+    [163.83, 166.37)    3 (12.0%)    3 (12.5%)
+    [166.37, 168.91)    5 (20.0%)    4 (16.7%)
+    [168.91, 171.45)    6 (24.0%)    7 (29.2%)
+    [171.45, 173.99)    5 (20.0%)    4 (16.7%)
+    [173.99, 176.53)    3 (12.0%)    3 (12.5%)
+    [176.53, 179.07)     2 (8.0%)     2 (8.3%)
+    total             25 (100.0%)  24 (100.0%)
+
+    width  bins  score
+     2.54     7  chosen
+
+    For Boston, the rounding step is 2.54: all 25 values are multiples of it. For
+    Lyon, the rounding step is 1: all 24 values are multiples of it. The shared step
+    is 2.54. Bins are 2.54 wide, exactly 1 step, so each has room for equally many
+    rounded values. For Lyon, the width isn't a whole multiple of the step, so false
+    teeth may show. The other multiples that were tried give too few bins or too
+    many. Edges lie halfway between the coarsest steps, and a value on an edge goes
+    in the bin above.
+
+    """
+  stderr = """
+    histogram: For Lyon, the width isn't a whole multiple of the step, so false teeth may show.
+
+    """
+  with_tool(() => {
+    expect run_command("-c cm --by site --format text", input) == CommandResult { stdout, stderr }
+  })
+}
+
+test "a small group has no step, and a row with no group is reported" with scenarios {
+  input = rows("""
+    region,wait APAC,-99 EU,25 EU,10 EU,15 NA,12 ,20 ,-99 EU,20 EU,10 EU,25 EU,20 EU,30 EU,20
+    _NA_,19 ,25 EU,20 EU,25 EU,30 EU,20 EU,15 EU,25 EU,20 EU,15 EU,25 EU,15 EU,20 NA,26 EU,
+    """)
+    .replace("_", " ")
+  stdout = """
+    23 valid rows in 5 bins
+
+    bin                    EU          NA
+    [7.5, 12.5)     2 (10.0%)   1 (33.3%)
+    [12.5, 17.5)    4 (20.0%)    0 (0.0%)
+    [17.5, 22.5)    7 (35.0%)   1 (33.3%)
+    [22.5, 27.5)    5 (25.0%)   1 (33.3%)
+    [27.5, 32.5)    2 (10.0%)    0 (0.0%)
+    total         20 (100.0%)  3 (100.0%)
+
+    width  bins  score
+        5     5  chosen
+
+    For EU, the rounding step is 5: all 20 values are multiples of it. For NA, there
+    are too few rows to show a step. The shared step is 5. Bins are 5 wide, exactly
+    1 step, so each has room for equally many rounded values. The other multiples
+    that were tried give too few bins or too many. Edges lie halfway between the
+    coarsest steps, and a value on an edge goes in the bin above. Skipped 2 rows
+    with a missing-value code, the first on line 2. Skipped 2 rows with no group,
+    the first on line 7. Skipped 1 row with no value, on line 29.
+
+    """
+  stderr = """
+    histogram: Skipped 2 rows with a missing-value code, the first on line 2.
+    histogram: Skipped 2 rows with no group, the first on line 7.
+    histogram: Skipped 1 row with no value, on line 29.
+
+    """
+  with_tool(() => {
+    expect run_command("-c wait --by region --missing -99 --format text", input)
+      == CommandResult { stdout, stderr }
+  })
+}
+
+test "naming the groups' column makes a heading of the first row" with scenarios {
+  input = rows("""
+    site;2024 south;1.50 north;1.2 south;2.50 north;250 north;1.0 south;2.25 north;1.8 north;2.2
+    south;1.50 north;2.0 south;1.25 north;2.3 north;2.9 south;2.50 north;2.1 north;1.9 south;2.00
+    south;1.75 south;3.25 south;2.25 south;2.75 north;2.3 north;2.4 south;2.00 south;2.25
+    north;1.6 north;3.1 north;2.7 north;1.6 south;2.75 north;1.1 south;2.00 north;1.4 north;1.8
+    south;2.50 south;1.75 north;2.1 south;1.75 north;1.7 south;2.25 north;2.6 south;3.00
+    south;1.00 north;1.9
+    """)
+  stdout = """
+    44 valid rows: 43 in 5 bins, 1 in overflow
+
+    bin                       south        north
+    [0.875, 1.375)         2 (9.5%)    3 (13.0%)
+    [1.375, 1.875)        5 (23.8%)    6 (26.1%)
+    [1.875, 2.375)        7 (33.3%)    8 (34.8%)
+    [2.375, 2.875)        5 (23.8%)    3 (13.0%)
+    [2.875, 3.375)         2 (9.5%)     2 (8.7%)
+    ≥ 3.375 (overflow)     0 (0.0%)     1 (4.3%)
+    total               21 (100.0%)  23 (100.0%)
+
+    width  bins  score
+      0.5     5  chosen
+
+    For south, the rounding step is 0.25: all 21 values are multiples of it. For
+    north, the rounding step is 0.1: all 22 values (far outliers aside) are
+    multiples of it. The shared step is 0.5. Bins are 0.5 wide, exactly 1 step, so
+    each has room for equally many rounded values. The other multiples that were
+    tried give too few bins or too many. Edges lie halfway between the coarsest
+    steps, and a value on an edge goes in the bin above. The upper overflow bin has
+    1 far outlier, at 250.
+
+    """
+  with_tool(() => {
+    expect run_command("-c 2 --by site --format text", input) == CommandResult { stdout }
+  })
+}
+
+test "a group that lies far from the others isn't in overflow" with scenarios {
+  input = rows("faults,tool")
+    + "0,good\n".repeat(90)
+    + "1,good\n".repeat(80)
+    + "2,good\n".repeat(30)
+    + "5,worn\n".repeat(6)
+    + "6,worn\n".repeat(9)
+    + "7,worn\n".repeat(5)
+  stdout = """
+    220 valid rows in 8 bins
+
+    bin                  good         worn
+    [-0.5, 0.5)    90 (45.0%)     0 (0.0%)
+    [0.5, 1.5)     80 (40.0%)     0 (0.0%)
+    [1.5, 2.5)     30 (15.0%)     0 (0.0%)
+    [2.5, 3.5)       0 (0.0%)     0 (0.0%)
+    [3.5, 4.5)       0 (0.0%)     0 (0.0%)
+    [4.5, 5.5)       0 (0.0%)    6 (30.0%)
+    [5.5, 6.5)       0 (0.0%)    9 (45.0%)
+    [6.5, 7.5)       0 (0.0%)    5 (25.0%)
+    total        200 (100.0%)  20 (100.0%)
+
+    width  bins  score
+        1     8  chosen
+
+    For good, the rounding step is 1: all 200 values are multiples of it. For worn,
+    the rounding step is 1: all 20 values are multiples of it. The shared step is 1.
+    Bins are 1 wide, exactly 1 step, so each has room for equally many rounded
+    values. The other multiples that were tried give too few bins or too many. Edges
+    lie halfway between the coarsest steps, and a value on an edge goes in the bin
+    above.
+
+    """
+  with_tool(() => {
+    expect run_command("-c faults --by tool --format text", input) == CommandResult { stdout }
+  })
+}
+
+test "groups that are all small give the step together" with scenarios {
+  input = rows("""
+    2,0 2,10 2,5 2,15 2,15 1,20 2,10 2,10 1,15 2,10 1,20 1,10 1,15 1,5 2,15 2,15 2,10 2,10 2,20
+    2,10 2,5 2,5 1,10 1,15
+    """)
+  stdout = """
+    24 valid rows in 5 bins
+
+    bin                     2           1
+    [-2.5, 2.5)      1 (6.3%)    0 (0.0%)
+    [2.5, 7.5)      3 (18.8%)   1 (12.5%)
+    [7.5, 12.5)     7 (43.8%)   2 (25.0%)
+    [12.5, 17.5)    4 (25.0%)   3 (37.5%)
+    [17.5, 22.5)     1 (6.3%)   2 (25.0%)
+    total         16 (100.0%)  8 (100.0%)
+
+    width  bins  score
+        5     5  chosen
+
+    For 2, there are too few rows to show a step. For 1, there are too few rows to
+    show a step. The shared step is 5. Bins are 5 wide, exactly 1 step, so each has
+    room for equally many rounded values. The other multiples that were tried give
+    too few bins or too many. Edges lie halfway between the coarsest steps, and a
+    value on an edge goes in the bin above.
+
+    """
+  stderr = """
+    histogram: Took "0", on line 1, for a value.
+
+    """
+  with_tool(() => {
+    expect run_command("-c 2 --by 1 --format text", input) == CommandResult { stdout, stderr }
+  })
+}
+
+test "each mistake with --by has a message, and exits with 1" with scenarios {
+  thirteen = "g,v\n{labeled("g", "0 1 2 3 4 5 6 7 8 9 10 11 12")}"
+  with_tool(() => {
+    expect run_command("-c v --by g --format text", input: thirteen)
+      == refusal(1, "line 14: at most 12 groups can be compared")
+    expect run_command("-c v --by 2 --format text", input: "g,v\na,1\nb,2\n")
+      == refusal(1, "--by has to be a different column from the values")
+    expect run_command("waits.csv -c 2 --by age")
+      == refusal(1, "there's no such column for --by. The first row has: id | minutes")
+    expect run_command("waits.csv --by id")
+      == refusal(1, "choose a column with --column. The first row has: id | minutes")
+  })
+}
+
+test "a group's name can't break a line or act on the terminal" with scenarios {
+  input = "g,v\n{"\"a\n\u{1b}[8m\",5\n\"a\n\u{1b}[8m\",10\nb,7\nb,14\n".repeat(10)}"
+  with_tool(() => {
+    result = run_command("-c v --by g --format text", input)
+    expect result.stderr.starts_with("histogram: For a\u{fffd}\u{fffd}[8m, the width isn't")
+    expect result.stdout.count("a\u{fffd}\u{fffd}[8m") == 3 and not result.stdout.contains("\u{1b}")
+  })
+}

@@ -1,9 +1,12 @@
 // The sentences that explain a histogram.
 import big { Integer }
-import ./analysis { Analysis }
-import ./bins { Histogram }
+import ./analysis { Analysis, GroupCounts, Grouping }
+import ./bins { Histogram, Layout }
 import ./column { Column }
 import ./density
+import ./grid { Grid }
+import ./number { Scale }
+import ./rounding { Rounding }
 import ./widths
 
 // With this many steps in a bin, the "step" is only where the digits of a float run out.
@@ -15,12 +18,12 @@ const visible_cut = 0.05
 pub fn sentences(source: Column, found: Analysis) -> List<Text> {
   proved require found.histogram.is_of(source.values)
 
-  var all: List<Text> = if is_unrounded(found) {
-    [on_unrounded(source, found)]
-  } else {
-    [on_rounding(source, found), on_width(source, found)]
+  var all = match found.grouping {
+    some(grouping) => on_groups(grouping, found.histogram.layout, source.scale)
+    none => on_column(source, found)
   }
 
+  all.append(on_teeth(found))
   all.append([on_choice(found), on_edges(found)])
   all.append(on_limits(source, found))
   all.append(on_overflow(source, found))
@@ -37,49 +40,80 @@ pub fn totals(found: Analysis) -> Text {
   "{rows}: {histogram.counts().sum().with_commas()} in {bins}, {overflow.with_commas()} in overflow"
 }
 
-fn on_rounding(source: Column, found: Analysis) -> Text {
-  grid = found.rounding.grid
-  step = source.scale.show(grid.step)
-  aside = if found.inlier_rows < source.values.size { " (far outliers aside)" } else { "" }
-  values = "{found.inlier_rows.with_commas()} values{aside}"
-  match found.rounding.evidence {
-    :single_value => "One value can't show a rounding step, so {step} is assumed."
+// Returns a sentence without its capital, so that it can follow a group's name.
+fn on_rounding(detected: Rounding, inlier_rows: Int, valid_rows: Int, scale: Scale) -> Text {
+  grid = detected.grid
+  step = scale.show(grid.step)
+  aside = if inlier_rows < valid_rows { " (far outliers aside)" } else { "" }
+  values = "{inlier_rows.with_commas()} values{aside}"
+  match detected.evidence {
+    :single_value => "one value can't show a rounding step, so {step} is assumed."
     :converted(rows, _) => {
-      spaced = if rows == found.inlier_rows {
-        "the values"
-      } else {
-        "{rows.with_commas()} of {values}"
-      }
-
-      "The rounding step is close to {step}: {spaced} are spaced that far apart, "
+      spaced = if rows == inlier_rows { "the values" } else { "{rows.with_commas()} of {values}" }
+      "the rounding step is close to {step}: {spaced} are spaced that far apart, "
         + "as if they were converted from another unit and rounded again."
     }
     :counted(rows) => {
-      share = if rows == found.inlier_rows { "all" } else { "{rows.with_commas()} of" }
-      offset = if grid.origin.is_zero() { "" } else { ", plus {source.scale.show(grid.origin)}" }
-      odds = if rows < found.inlier_rows { ", too many for chance" } else { "" }
-      noise = if found.rounding.ignores_noise { " but for floating-point noise" } else { "" }
-      "The rounding step is {step}: {share} {values} are multiples of it{noise}{offset}{odds}."
+      share = if rows == inlier_rows { "all" } else { "{rows.with_commas()} of" }
+      offset = if grid.origin.is_zero() { "" } else { ", plus {scale.show(grid.origin)}" }
+      odds = if rows < inlier_rows { ", too many for chance" } else { "" }
+      noise = if detected.ignores_noise { " but for floating-point noise" } else { "" }
+      "the rounding step is {step}: {share} {values} are multiples of it{noise}{offset}{odds}."
     }
   }
 }
 
-fn is_unrounded(found: Analysis) -> Bool {
-  steps = found.histogram.layout.steps_per_bin.to_int() else return true
-  steps >= unrounded_steps_per_bin
+fn capitalized(sentence: Str) -> Text { "{sentence[..1].upper_ascii()}{sentence[1..]}" }
+
+fn is_unrounded(step: Integer, layout: Layout) -> Bool {
+  layout.width.compare(step.mul_int(unrounded_steps_per_bin)) >= 0
 }
 
-fn on_unrounded(source: Column, found: Analysis) -> Text {
-  layout = found.histogram.layout
-  "The rounding step is {source.scale.show(layout.step)}, far too fine to make teeth. "
-    + "Bins are {source.scale.show(layout.width)} wide, a whole multiple of it."
+fn on_unrounded(step: Integer, scale: Scale) -> Text {
+  "the rounding step is {scale.show(step)}, far too fine to make teeth."
 }
 
-fn on_width(source: Column, found: Analysis) -> Text {
-  layout = found.histogram.layout
-  steps = layout.steps_per_bin.to_int() else panic("more steps than that count as unrounded")
-  "Bins are {source.scale.show(layout.width)} wide, exactly {steps.with_noun("step")}, "
+fn on_width(step: Integer, layout: Layout, scale: Scale) -> Text {
+  width = scale.show(layout.width)
+  if is_unrounded(step, layout) { return "Bins are {width} wide, a whole multiple of it." }
+
+  steps = Grid(step).index_of(layout.width).to_int() else panic("that many count as unrounded")
+  "Bins are {width} wide, exactly {steps.with_noun("step")}, "
     + "so each has room for equally many rounded values."
+}
+
+fn on_column(source: Column, found: Analysis) -> List<Text> {
+  (layout, scale) = (found.histogram.layout, source.scale)
+  width = on_width(layout.step, layout, scale)
+  if is_unrounded(layout.step, layout) {
+    return ["{capitalized(on_unrounded(layout.step, scale))} {width}"]
+  }
+
+  [capitalized(on_rounding(found.rounding, found.inlier_rows, source.values.size, scale)), width]
+}
+
+fn on_group(group: GroupCounts, scale: Scale) -> Text {
+  step = group.step else return "there are too few rows to show a step."
+  own = step.rounding.grid.step
+  if is_unrounded(own, group.histogram.layout) { return on_unrounded(own, scale) }
+  on_rounding(step.rounding, step.inlier_rows, group.rows(), scale)
+}
+
+fn on_groups(grouping: Grouping, layout: Layout, scale: Scale) -> List<Text> {
+  var all = grouping.groups.map(group => "For {group.shown_name()}, {on_group(group, scale)}")
+  all.push("The shared step is {scale.show(grouping.shared_step)}.")
+  all.push(on_width(grouping.shared_step, layout, scale))
+  all
+}
+
+pub const teeth_warning = "the width isn't a whole multiple of the step, so false teeth may show"
+
+// Returns a sentence for each group whose step doesn't go into the width.
+pub fn on_teeth(found: Analysis) -> List<Text> {
+  grouping = found.grouping else return []
+  grouping.groups
+    .filter(group => group.may_show_teeth())
+    .map(group => "For {group.shown_name()}, {teeth_warning}.")
 }
 
 fn on_choice(found: Analysis) -> Text {
@@ -98,7 +132,8 @@ fn on_edges(found: Analysis) -> Text {
       "about halfway"
     }
 
-    "Edges lie {place} between steps, and a value on an edge goes in the bin above."
+    steps = if found.grouping is none { "steps" } else { "the coarsest steps" }
+    "Edges lie {place} between {steps}, and a value on an edge goes in the bin above."
   } else {
     "A value on an edge goes in the bin above."
   }

@@ -52,3 +52,28 @@ test "a limit is mentioned only if it visibly cuts a bin" {
   expect said("1\n2\n3", number.parse("3")).contains("cuts the last bin short")
   expect not said("1.001\n2\n3", number.parse("3")).contains("limit")
 }
+
+fn said_of_groups(groups: [(Text, Text)]) -> Text {
+  source = column.read(samples.grouped(groups), "x", grouped_by: "g")
+  sentences(source, analysis.analyze_groups(source)).join(" ")
+}
+
+test "each group gets the usual sentence on its step" {
+  floats = samples.lines(99, 1, (edit rng) => (170.0 + rng.normal()).to_fixed(12))
+  note =
+    said_of_groups([("a", "170 ".repeat(20)), ("b", floats), ("c", samples.heights() + "171.3")])
+  expect note.starts_with(
+    "For a, one value can't show a rounding step, so 1 is assumed. "
+      + "For b, the rounding step is 1e-12, far too fine to make teeth. "
+      + "For c, the rounding step is close to 2.54: 810 of 811 values are spaced"
+  )
+  expect said_of_groups([("b", floats)]).contains("wide, a whole multiple of it.")
+}
+
+test "the overflow sentences are about all the groups" {
+  expect said_of_groups([("a", "{samples.bell(99, 15.0, 5.0)}950"), ("b", "100 900 -500")])
+    .ends_with(
+      "The lower overflow bin has 1 far outlier, at -500. "
+        + "The upper overflow bin has 2 far outliers, from 900 to 950."
+    )
+}

@@ -1,7 +1,7 @@
 // The histogram as plain text, with each edge written exactly.
 import unicode
 import unicode/wrapping
-import ./analysis { Analysis }
+import ./analysis { Analysis, GroupCounts }
 import ./bins { Histogram, Layout }
 import ./column { Column }
 import ./note
@@ -56,7 +56,44 @@ fn count_rows(histogram: Histogram, scale: Scale) -> List<List<Text>> {
   rows
 }
 
+// Returns the share in tenths of a percent.
+fn share_of(count: Int, rows: Int) -> Int {
+  require 0 <= count <= rows, rows > 0
+
+  // It's the nearest tenth, and the higher one of two that are equally near.
+  claim (2 * result - 1) * rows <= 2000 * count < (2 * result + 1) * rows
+
+  (2000 * count + rows) / (2 * rows)
+}
+
+fn with_share(count: Int, rows: Int) -> Text {
+  tenths = share_of(count, rows)
+  "{count} ({tenths / 10}.{tenths % 10}%)"
+}
+
+// Returns the cells of a line for each slot. `all` has the counts of the groups together.
+fn group_rows(all: Histogram, groups: [GroupCounts], scale: Scale) -> List<List<Text>> {
+  var rows = List<List<Text>>()
+  for slot in Int(all.below() == 0)..all.slots.size - Int(all.above() == 0) {
+    counts = groups.map(group => with_share(group.histogram.slots[slot], group.rows()))
+    rows.push([describe_slot(all.layout, slot, scale)] + counts)
+  }
+
+  rows
+}
+
+fn groups_table(all: Histogram, groups: [GroupCounts], scale: Scale) -> Text {
+  var rows: List<List<Text>> = [["bin"] + groups.map(group => group.shown_name())]
+  rows.append(group_rows(all, groups, scale))
+  rows.push(["total"] + groups.map(group => with_share(group.rows(), group.rows())))
+  unicode.format_table(rows, [:left] + List.filled(groups.size, unicode.Align.right))
+}
+
 fn counts_table(found: Analysis, scale: Scale) -> Text {
+  if found.grouping is some(grouping) {
+    return groups_table(found.histogram, grouping.groups, scale)
+  }
+
   heading: List<List<Text>> = [["bin", "count"]]
   unicode.format_table(heading + count_rows(found.histogram, scale), [:left, :right])
 }
