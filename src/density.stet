@@ -2,10 +2,10 @@
 // bins from the first edge, and heights in rows per bin, so the curve shares the axes of the bars.
 import big { Integer }
 import math
-import ./analysis { Analysis }
 import ./bins { Histogram, Layout }
 import ./column { Column }
 import ./number
+import ./rounding { Rounding }
 
 // A bin is never narrower than the rounding step, so at this deviation the rounding leaves a ripple
 // of under 0.2%. The usual rules shrink the kernel as rows are added, until it draws the comb.
@@ -75,9 +75,8 @@ fn Kernel.height(self, at: F64) -> F64 {
 pub data Point { at: F64, height: F64 }
 
 // Returns evenly spaced points across the window, or no points if all the values are the same.
-pub fn curve(sorted: [Integer], found: Analysis, window: Window) -> List<Point> {
-  layout = found.histogram.layout
-  originals = match found.rounding.evidence {
+pub fn curve(sorted: [Integer], layout: Layout, detected: Rounding, window: Window) -> List<Point> {
+  originals = match detected.evidence {
     :single_value => return []
     :counted(_) => pooled(sorted, layout)
     // The second rounding leaves uneven gaps, such as 2, 3, 2, 3, which would make the curve

@@ -1,3 +1,4 @@
+import ./analysis
 import ./column { Limits }
 import ./samples
 
@@ -10,7 +11,7 @@ fn curve_of(text: Str, low: Str? = none, high: Str? = none) -> List<Point> {
   one = number.power_of_ten(source.scale.places)
   start = number.ratio(histogram.layout.start(), one)
   width = number.ratio(histogram.layout.width, one)
-  curve(source.values, found, Window(source, histogram)).map(point => {
+  curve(source.values, histogram.layout, found.rounding, Window(source, histogram)).map(point => {
     Point { at: start + point.at * width, height: point.height / width }
   })
 }

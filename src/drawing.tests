@@ -4,6 +4,7 @@ import ./analysis
 import ./column { Limits }
 import ./number
 import ./picture
+import ./samples
 
 // Lengths are written to a tenth of a pixel, and reading one off an axis adds a few such errors.
 const pixel_error = 0.3
@@ -94,18 +95,23 @@ fn Axis.pixel(self, value: F64) -> F64 {
 
 data Chart { svg: Text, across: Axis, up: Axis, bars: List<Bar>, curve: List<Spot> }
 
+fn limits_of(lowest: F64?, highest: F64?) -> Limits {
+  Limits { min: lowest.map(x => number.parse("{x}")), max: highest.map(x => number.parse("{x}")) }
+}
+
 fn Chart.new(rows: Str, lowest: F64? = none, highest: F64? = none) -> Chart {
-  limits = Limits {
-    min: lowest.map(x => number.parse("{x}")),
-    max: highest.map(x => number.parse("{x}")),
-  }
+  source = column.read(rows, limits: limits_of(lowest, highest))
+  read_chart(picture.draw(source, analysis.analyze(source), "Test"))
+}
 
-  source = column.read(rows, limits: limits)
-  svg = picture.draw(source, analysis.analyze(source), "Test")
-
+// `unit` follows each number on the vertical axis.
+fn read_chart(take svg: Text, unit: Str = "") -> Chart {
   // A count is written 4 pixels below its rule, and a value 20 below the rule for 0.
   counts = labels(svg, "end", "muted").filter(label => label.text[0].is_digit())
-  up = Axis { ticks: counts.map(label => (float(label.text), label.y - 4.0)) }
+  up = Axis {
+    ticks: counts.map(label => (float(between("({label.text})", "(", "{unit})")), label.y - 4.0)),
+  }
+
   values = labels(svg, "middle", "muted").filter(label => label.y == up.pixel(0.0) + 20.0)
   Chart {
     across: Axis { ticks: values.map(label => (float(label.text), label.x)) },
@@ -116,7 +122,7 @@ fn Chart.new(rows: Str, lowest: F64? = none, highest: F64? = none) -> Chart {
   }
 }
 
-// Returns the area under the curve, in rows.
+// Returns the area under the curve, in rows or in a panel's percent.
 fn Chart.area(self) -> F64 {
   bar = @bars.first_where(each => not each.is_overflow) else panic("there's an ordinary bar")
   one_row = (@across.pixel(bar.high) - @across.pixel(bar.low)) * (@up.pixel(0.0) - @up.pixel(1.0))
@@ -338,4 +344,124 @@ test "the chosen sketch has the shape of the bars" {
     == [12.0, 12.0, 24.0, 24.0, 48.0, 48.0, 0.0, 0.0, 12.0, 12.0]
   expect outline[2..].map(spot => (spot.x - outline[1].x).round_to(1))
     == [0.0, 31.6, 31.6, 63.2, 63.2, 94.8, 94.8, 126.4, 126.4, 158.0]
+}
+
+fn panels(groups: [(Text, Text)], lowest: F64? = none, highest: F64? = none) -> List<Chart> {
+  source = column.read(samples.grouped(groups), "x", limits_of(lowest, highest), grouped_by: "g")
+  svg = picture.draw(source, analysis.analyze_groups(source), "Test")
+  expect svg.count(">Widths compared") == 1 and svg.count(">Why these bins<") == 1
+  svg.split_text("<g class='panel'>")
+    .list()[1..]
+    .map(rest => read_chart(rest.cut_text("</g>").0, "%"))
+}
+
+fn Chart.heights(self) -> List<(F64, F64)> {
+  @up.ticks.map(((percent, y)) => (percent, (@up.pixel(0.0) - y).round_to(1)))
+}
+
+fn check_panel(case: Case, chart: Chart) {
+  expect case.values.all(value => chart.bars.count(bar => bar.low <= value < bar.high) == 1)
+  counts = labels(chart.svg, "middle", "count")
+  for bar in chart.bars {
+    expect bar.count == F64(case.values.count(value => bar.low <= value < bar.high))
+    percent = 100.0 * bar.count / F64(case.values.size)
+    expect bar.bottom.is_near(chart.up.pixel(0.0), 1e-9)
+    expect bar.top.is_near(min(chart.up.pixel(percent), bar.bottom - 2.5), pixel_error)
+    expect bar.top >= bar.bottom - 150.0
+
+    expect bar.is_overflow == (bar.high - bar.low == F64.infinity())
+    if bar.is_overflow or counts.size == chart.bars.size {
+      expect counts.any(
+        label => label.x.is_near(bar.center(), pixel_error) and float(label.text) == bar.count
+      )
+    }
+
+    if bar.is_overflow { continue }
+    left = chart.across.pixel(max(bar.low, case.lowest else bar.low))
+    right = chart.across.pixel(min(bar.high, case.highest else bar.high))
+    expect bar.center().is_near((left + right) / 2.0, pixel_error)
+  }
+
+  expect chart.svg.count(">overflow<") == chart.bars.count(bar => bar.is_overflow)
+  for spot in chart.curve {
+    expect chart.up.pixel(0.0) - 150.0 <= spot.y <= chart.up.pixel(0.0)
+    if case.lowest is some(limit) { expect spot.x >= chart.across.pixel(limit) - pixel_error }
+    if case.highest is some(limit) { expect spot.x <= chart.across.pixel(limit) + pixel_error }
+  }
+}
+
+// A small group has just the middle values of its case.
+data Member { shape: Shape, step: Step, is_small: Bool, has_outliers: Bool, seed: u16 }
+
+fn Member.values(self) -> List<F64> {
+  values = Case(@shape, @step, :open, if @has_outliers { :outlier } else { :open }, @seed).values
+  if @is_small { values[values.size / 2 - 5..values.size / 2 + 5] } else { values }
+}
+
+test "each panel has its own group's bars, on the same axes as the others" (
+  members: [Member; 3],
+  has_limits: Bool,
+) {
+  groups = members.map(member => member.values())
+  all = groups.flat_map(values => values)
+  (lowest, highest) = if has_limits {
+    (all.min(), all.max().map(x => x + 1.0))
+  } else {
+    (none, none)
+  }
+
+  named = List.filled_by(3, at => ("g{at}", groups[at].map(value => "{value}").join(" ")))
+  charts = panels(named, lowest, highest)
+  expect charts.size == 3
+  for at, chart in charts {
+    check_panel(Case { values: groups[at], lowest, highest }, chart)
+    expect chart.across == charts[0].across and chart.heights() == charts[0].heights()
+
+    heading = labels(chart.svg, "start", "heading")[0]
+    expect heading.text == "g{at}" and (at == 0 or heading.y > charts[at - 1].up.pixel(0.0) + 50.0)
+    expect chart.svg.contains(">{groups[at].size} valid rows, ")
+    if has_limits
+        and all.all(value => value < 1e6)
+        and charts.all(each => each.bars.all(bar => not bar.is_overflow))
+        and not chart.curve.is_empty() {
+      expect chart.area().is_near(100.0, 1.0)
+    }
+  }
+}
+
+test "40 rows and 4,000 of the same shape look the same" {
+  shape = "5 10 10 15 15 15 15 20 20 25 "
+  [few, many] =
+    panels([("few", shape.repeat(4)), ("many", shape.repeat(400))]) else panic("there are two")
+  shift = many.up.pixel(0.0) - few.up.pixel(0.0)
+  expect labels(many.svg, "middle", "count").map(label => label.text)
+    == ["400", "800", "1,600", "800", "400"]
+  expect few.curve.size == many.curve.size and few.area().is_near(100.0, 0.5)
+  for at, spot in few.curve {
+    expect (spot.y + shift).is_near(many.curve[at].y, pixel_error)
+  }
+
+  for at, bar in few.bars {
+    expect (bar.top + shift).is_near(many.bars[at].top, pixel_error)
+  }
+}
+
+test "a panel gives its group's step, and says if it may show teeth" {
+  charts = panels([
+    ("inches", samples.heights()),
+    ("whole", samples.triangle(160, 19, 1, cm => cm)),
+    ("same", "170 ".repeat(20)),
+    ("few", "171 175"),
+    ("far", "9000"),
+  ])
+  expect charts.map(chart => labels(chart.svg, "start", "muted")[0].text) == [
+    "810 valid rows, step close to 2.54",
+    "100 valid rows, step 1",
+    "20 valid rows, step 1 assumed",
+    "2 valid rows, too few to show a step",
+    "1 valid row, too few to show a step",
+  ]
+  expect charts.map(chart => chart.svg.contains("false teeth may show"))
+    == [false, true, true, false, false]
+  expect charts.map(chart => not chart.curve.is_empty()) == [true, true, false, true, false]
 }

@@ -1,18 +1,19 @@
 // Draws the histogram as an SVG page: a heading, the plot, the widths and the note. Lengths are in
 // pixels.
-part comparison, plot
+part comparison, panels, plot
 
 import big { Integer }
 import markup
 import unicode
 import unicode/wrapping
-import ./analysis { Analysis }
+import ./analysis { Analysis, GroupCounts }
 import ./bins { Histogram }
 import ./column { Column }
 import ./density { Point, Window }
 import ./note
 import ./number
 import ./report
+import ./rounding { Rounding }
 import ./ticks
 
 const page_width = 960.0
@@ -56,13 +57,18 @@ pub fn draw(source: Column, found: Analysis, title: Str) -> Text {
   proved require found.histogram.is_of(source.values)
 
   sentences = note.sentences(source, found)
+  (plots, bottom) = match found.grouping {
+    some(grouping) => draw_panels(source, found, grouping.groups)
+    none => draw_column(source, found)
+  }
+
   var parts: List<Html> = [
     label(left, 42.0, :start, :title, shortened(title, longest_title)),
     label(left, 66.0, :start, :plain, note.totals(found)),
-    Plot(source, found).draw(),
+    plots,
   ]
 
-  var y = plot_bottom + 80.0
+  var y = bottom + 80.0
   parts.push(draw_comparison(found, source.scale, y))
   y += comparison_height
   parts.push(label(left, y, :start, :heading, "Why these bins"))

@@ -12,45 +12,83 @@ const overflow_width = 36.0
 const least_bar_height = 2.5
 const least_bar_width = 5.0
 
-const curve_legend = "density, in rows per full bin"
+// What the vertical axis measures.
+table Unit | caption: Str | suffix: Str | legend: Str {
+  rows     | "rows"       | ""          | "density, in rows per full bin"
+  percent  | "of group"   | "%"         | "density, in % per full bin"
+}
 
+// What one plot shows: the whole column, or a group. The curve's heights are in rows.
+data Series { histogram: Histogram, curve: List<Point>, unit: Unit }
+
+fn Series.in_units(self, rows: F64) -> F64 {
+  match @unit {
+    :rows => rows
+    :percent => 100.0 * rows / F64(@histogram.slots.sum())
+  }
+}
+
+fn Series.peak(self) -> F64 {
+  var rows = 0.0
+  for count in @histogram.slots { rows = max(rows, F64(count)) }
+  for point in @curve { rows = max(rows, point.height) }
+  @in_units(rows)
+}
+
+// The vertical axis runs from 0 at `bottom` to `peak` at `top`. The horizontal one goes by the
+// whole column.
 data Plot {
   source: read Column,
   found: read Analysis,
+  series: read Series,
   window: Window,
-  curve: List<Point>,
   axis_left: F64,
   axis_right: F64,
-  top_count: F64,
+  top: F64,
+  bottom: F64,
+  peak: F64,
 }
 
-fn Plot.new(source: Column, found: Analysis) -> Plot {
-  histogram = found.histogram
-  window = Window(source, histogram)
-  curve = density.curve(source.values, found, window)
-  var top_count = 0.0
-  for count in histogram.slots { top_count = max(top_count, F64(count)) }
-  for point in curve { top_count = max(top_count, point.height) }
-
-  axis_left = if histogram.below() > 0 { left + overflow_column } else { left }
-  axis_right = if histogram.above() > 0 { right - overflow_column } else { right }
-  Plot { source, found, window, curve, axis_left, axis_right, top_count }
+fn Plot.new(
+  source: Column,
+  found: Analysis,
+  series: Series,
+  top: F64,
+  bottom: F64,
+  peak: F64,
+) -> Plot {
+  all = found.histogram
+  axis_left = if all.below() > 0 { left + overflow_column } else { left }
+  axis_right = if all.above() > 0 { right - overflow_column } else { right }
+  Plot {
+    source,
+    found,
+    series,
+    window: Window(source, all),
+    axis_left,
+    axis_right,
+    top,
+    bottom,
+    peak,
+  }
 }
 
 fn Plot.bin_width(self) -> F64 { (@axis_right - @axis_left) / (@window.high - @window.low) }
 fn Plot.x(self, position: F64) -> F64 { @axis_left + (position - @window.low) * @bin_width() }
-fn Plot.y(self, count: F64) -> F64 { plot_bottom - (plot_bottom - plot_top) * count / @top_count }
-fn Plot.bar_top(self, count: Int) -> F64 { min(@y(F64(count)), plot_bottom - least_bar_height) }
+fn Plot.level(self, units: F64) -> F64 { @bottom - (@bottom - @top) * units / @peak }
+fn Plot.y(self, rows: F64) -> F64 { @level(@series.in_units(rows)) }
+fn Plot.bar_top(self, count: Int) -> F64 { min(@y(F64(count)), @bottom - least_bar_height) }
 
 fn Plot.count_axis(self) -> Html {
-  var parts: List<Html> = [label(left - 8.0, plot_top - 18.0, :end, :muted, "rows")]
-  spacing = ticks.count_spacing(@top_count)
-  var count = 0
-  while F64(count) <= @top_count {
-    y = @y(F64(count))
+  unit = @series.unit
+  var parts: List<Html> = [label(left - 8.0, @top - 18.0, :end, :muted, unit.caption)]
+  spacing = ticks.count_spacing(@peak)
+  var tick = 0
+  while F64(tick) <= @peak {
+    y = @level(F64(tick))
     parts.push("<path class='rule' d='M{left} {px(y)}H{right}'/>\n")
-    parts.push(label(left - 8.0, y + 4.0, :end, :muted, count.with_commas()))
-    count += spacing
+    parts.push(label(left - 8.0, y + 4.0, :end, :muted, "{tick.with_commas()}{unit.suffix}"))
+    tick += spacing
   }
 
   Html.join(parts)
@@ -65,12 +103,12 @@ fn Plot.value_axis(self) -> Html {
     characters: ((@axis_right - @axis_left) / character_width).to_int_clamped(),
   }
 
-  var parts: List<Html> = ["<path class='axis' d='M{@axis_left} {plot_bottom}H{@axis_right}'/>\n"]
+  var parts: List<Html> = ["<path class='axis' d='M{@axis_left} {@bottom}H{@axis_right}'/>\n"]
   for tick in axis.ticks(@found.rounding.grid) {
     x = @x(density.position(layout, tick))
     text = shortened(@source.scale.show(tick), longest_word)
-    parts.push("<path class='axis' d='M{px(x)} {plot_bottom}v5'/>\n")
-    parts.push(label(x, plot_bottom + 20.0, :middle, :muted, text))
+    parts.push("<path class='axis' d='M{px(x)} {@bottom}v5'/>\n")
+    parts.push(label(x, @bottom + 20.0, :middle, :muted, text))
   }
 
   Html.join(parts)
@@ -80,7 +118,7 @@ type BarKind = bar | overflow
 data Bar { kind: BarKind, slot: Int, count: Int, center: F64, width: F64 }
 
 fn Plot.bar(self, slot: Int) -> Bar {
-  slots = @found.histogram.slots
+  slots = @series.histogram.slots
   count = slots[slot]
   if slot == 0 or slot == slots.size - 1 {
     center = if slot == 0 { left + overflow_width * 0.75 } else { right - overflow_width * 0.75 }
@@ -102,7 +140,7 @@ fn Plot.draw_bar(self, bar: Bar) -> Html {
   (x, y) = (px(bar.center - bar.width / 2.0), px(@bar_top(bar.count)))
   range = report.describe_slot(@found.histogram.layout, bar.slot, @source.scale)
   """
-    <rect class='{bar.kind}' x='{x}' y='{y}' width='{px(bar.width)}' height='{px(plot_bottom - y)}'>
+    <rect class='{bar.kind}' x='{x}' y='{y}' width='{px(bar.width)}' height='{px(@bottom - y)}'>
     <title>{range}: {bar.count}</title></rect>
 
     """
@@ -113,8 +151,8 @@ fn Plot.overflow_caption(self, bar: Bar) -> Html {
   (sign, edge) = if bar.slot == 0 { ("<", layout.start()) } else { ("≥", layout.end()) }
   bound = "{sign} {shortened(@source.scale.show(edge), 16)}"
   Html.join([
-    label(bar.center, plot_bottom + 20.0, :middle, :warning, "overflow"),
-    label(bar.center, plot_bottom + 36.0, :middle, :warning, bound),
+    label(bar.center, @bottom + 20.0, :middle, :warning, "overflow"),
+    label(bar.center, @bottom + 36.0, :middle, :warning, bound),
   ])
 }
 
@@ -122,7 +160,7 @@ fn Plot.overflow_caption(self, bar: Bar) -> Html {
 fn Plot.label_baseline(self, bar: Bar) -> F64 {
   top = @bar_top(bar.count)
   reach = text_width(bar.count.with_commas()) / 2.0
-  heights = @curve
+  heights = @series.curve
     .filter(point => (@x(point.at) - bar.center).abs() <= reach)
     .map(point => @y(point.height))
   is_crossed = heights.any(y => top - line_height < y < top)
@@ -145,24 +183,26 @@ fn Plot.bar_labels(self, bars: [Bar]) -> Html {
 }
 
 fn Plot.draw_curve(self) -> Html {
-  if @curve.is_empty() { return "" }
-  points = @curve.map(point => "{px(@x(point.at))},{px(@y(point.height))}").join(" ")
-  legend = right - 150.0
-  """
-    <polyline class='curve' points='{points}'/>
-    <path class='curve' d='M{legend - 32.0} 62h24'/>
-    {label(legend, 66.0, :start, :muted, curve_legend)}
-    """
+  if @series.curve.is_empty() { return "" }
+  points = @series.curve.map(point => "{px(@x(point.at))},{px(@y(point.height))}").join(" ")
+  "<polyline class='curve' points='{points}'/>\n"
+}
+
+// Explains the curves, if there are any.
+fn draw_legend(all: [Series]) -> Html {
+  series = all.first_where(each => not each.curve.is_empty()) else return ""
+  x = right - 150.0
+  "<path class='curve' d='M{x - 32.0} 62h24'/>\n{label(x, 66.0, :start, :muted, series.unit.legend)}"
 }
 
 fn Plot.draw_limit(self, x: F64, anchor: Anchor, limit: Integer) -> Html {
   text = "limit {shortened(@source.scale.show(limit), longest_word)}"
   caption =
-    label(if anchor is :start { x + 5.0 } else { x - 5.0 }, plot_top - 22.0, anchor, :muted, text)
-  "<path class='limit' d='M{x} {plot_bottom}V{plot_top - 32.0}'/>\n{caption}"
+    label(if anchor is :start { x + 5.0 } else { x - 5.0 }, @top - 22.0, anchor, :muted, text)
+  "<path class='limit' d='M{x} {@bottom}V{@top - 32.0}'/>\n{caption}"
 }
 
-fn Plot.draw(self) -> Html {
+fn Plot.draw(self, legend: Html = "") -> Html {
   bars =
     List.filled_by(@found.histogram.slots.size, slot => @bar(slot)).filter(bar => bar.count > 0)
   var parts: List<Html> = [@count_axis()]
@@ -175,5 +215,14 @@ fn Plot.draw(self) -> Html {
     parts.push(@draw_limit(@axis_right, :end, limit))
   }
 
-  "{parts}{@value_axis()}{@draw_curve()}{@bar_labels(bars)}"
+  "{parts}{@value_axis()}{@draw_curve()}{legend}{@bar_labels(bars)}"
+}
+
+// Returns the plot of the whole column, and where its axis is.
+fn draw_column(source: Column, found: Analysis) -> (Html, F64) {
+  histogram = found.histogram
+  curve = density.curve(source.values, histogram.layout, found.rounding, Window(source, histogram))
+  series = Series { histogram, curve, unit: :rows }
+  plot = Plot(source, found, series, plot_top, plot_bottom, series.peak())
+  (plot.draw(draw_legend([series])), plot_bottom)
 }

@@ -1,0 +1,71 @@
+// A plot for each group, one above another, on the same axes.
+part of picture
+
+const first_panel_top = 104.0
+const room_above_plot = 40.0
+const panel_plot_height = 150.0
+const panel_gap = 70.0
+
+// A small group has no step for the bins to go by, but its curve needs to know how it was rounded.
+// Returns none if none of its values is in an ordinary bin.
+fn rounding_for_curve(values: [Integer], group: GroupCounts, scale: number.Scale) -> Rounding? {
+  proved require number.is_ranked(values)
+
+  if group.step is some(step) { return step.rounding }
+  shown = values[group.histogram.below()..values.size - group.histogram.above()]
+  if shown.is_empty() { return none }
+  rounding.detect(shown, number.power_of_ten(scale.places), values.size)
+}
+
+fn describe_step(group: GroupCounts, scale: number.Scale) -> Text {
+  step = group.step else return "too few to show a step"
+  own = step.rounding.grid.step
+  (size, counted) =
+    (shortened(scale.show(own), longest_word), shortened(scale.show(step.counted), longest_word))
+  match step.rounding.evidence {
+    :single_value => "step {size} assumed"
+    :counted(_) => "step {size}"
+    :converted(_, _) if own == step.counted => "step close to {size}"
+    :converted(_, _) => "step close to {size}, which counts as {counted}"
+  }
+}
+
+// Returns the heading, and the baseline of its last line.
+fn draw_panel_heading(group: GroupCounts, scale: number.Scale, top: F64) -> (Html, F64) {
+  var parts: List<Html> = [label(left, top, :start, :heading, group.shown_name())]
+  var y = top + line_height
+  facts = "{group.rows().with_noun("valid row")}, {describe_step(group, scale)}"
+  parts.push(label(left, y, :start, :muted, facts))
+  if group.may_show_teeth() {
+    y += line_height
+    parts.push(label(left, y, :start, :warning, "Here {note.teeth_warning}."))
+  }
+
+  (Html.join(parts), y)
+}
+
+// Returns the panels, and where the last one's axis is.
+fn draw_panels(source: Column, found: Analysis, groups: [GroupCounts]) -> (Html, F64) {
+  window = Window(source, found.histogram)
+  all = List.filled_by(groups.size, at => {
+    (values, histogram) = (source.groups[at].values, groups[at].histogram)
+    curve = match rounding_for_curve(values, groups[at], source.scale) {
+      some(detected) => density.curve(values, histogram.layout, detected, window)
+      none => []
+    }
+
+    Series { histogram, curve, unit: :percent }
+  })
+
+  peak = all.map(series => series.peak()).max() else panic("there's a group")
+  var parts: List<Html> = [draw_legend(all)], top = first_panel_top
+  for at, group in groups {
+    (heading, baseline) = draw_panel_heading(group, source.scale, top)
+    axis_top = baseline + room_above_plot
+    plot = Plot(source, found, all[at], axis_top, axis_top + panel_plot_height, peak)
+    parts.push("<g class='panel'>\n{heading}{plot.draw()}</g>\n")
+    top = plot.bottom + panel_gap
+  }
+
+  (Html.join(parts), top - panel_gap)
+}
