@@ -83,3 +83,4 @@ With `--by`:
   that has only far outliers adds nothing to the scores.
 - The line of totals and the overflow sentences are about all the groups together. The table has a
   line for an overflow bin if any group has a row in it.
+- A panel shortens a name that doesn't fit on its line, and adds its position, as in "(group 3)".

@@ -350,9 +350,11 @@ fn panels(groups: [(Text, Text)], lowest: F64? = none, highest: F64? = none) -> 
   source = column.read(samples.grouped(groups), "x", limits_of(lowest, highest), grouped_by: "g")
   svg = picture.draw(source, analysis.analyze_groups(source), "Test")
   expect svg.count(">Widths compared") == 1 and svg.count(">Why these bins<") == 1
-  svg.split_text("<g class='panel'>")
+  (above_widths, _) = svg.cut_text(">Widths compared")
+  above_widths.cut_last('\n').0
+    .split_text("<g class='panel'>")
     .list()[1..]
-    .map(rest => read_chart(rest.cut_text("</g>").0, "%"))
+    .map(panel => read_chart(panel, "%"))
 }
 
 fn Chart.heights(self) -> List<(F64, F64)> {

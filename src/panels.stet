@@ -6,6 +6,10 @@ const room_above_plot = 40.0
 const panel_plot_height = 150.0
 const panel_gap = 70.0
 
+// A heading is up to a quarter wider than the same text in the note.
+const widest_name = (right - left) / 1.25
+const longest_name = 86
+
 // A small group has no step for the bins to go by, but its curve needs to know how it was rounded.
 // Returns none if none of its values is in an ordinary bin.
 fn rounding_for_curve(values: [Integer], group: GroupCounts, scale: number.Scale) -> Rounding? {
@@ -30,9 +34,27 @@ fn describe_step(group: GroupCounts, scale: number.Scale) -> Text {
   }
 }
 
+// A name that's shortened gets its group's position, since others may differ only in the middle.
+fn fitted_name(name: Str, position: Int) -> Text {
+  var fitted: Text = name, most = longest_name
+  while name_width(fitted) > widest_name {
+    fitted = "{shortened(name, most)} (group {position})"
+    most -= 1
+  }
+
+  fitted
+}
+
 // Returns the heading, and the baseline of its last line.
-fn draw_panel_heading(group: GroupCounts, scale: number.Scale, top: F64) -> (Html, F64) {
-  var parts: List<Html> = [label(left, top, :start, :heading, group.shown_name())]
+fn draw_panel_heading(
+  group: GroupCounts,
+  position: Int,
+  scale: number.Scale,
+  top: F64,
+) -> (Html, F64) {
+  name = group.shown_name()
+  heading = label(left, top, :start, :heading, fitted_name(name, position))
+  var parts: List<Html> = ["<g><title>{name}</title>\n{heading}</g>\n"]
   var y = top + line_height
   facts = "{group.rows().with_noun("valid row")}, {describe_step(group, scale)}"
   parts.push(label(left, y, :start, :muted, facts))
@@ -60,7 +82,7 @@ fn draw_panels(source: Column, found: Analysis, groups: [GroupCounts]) -> (Html,
   peak = all.map(series => series.peak()).max() else panic("there's a group")
   var parts: List<Html> = [draw_legend(all)], top = first_panel_top
   for at, group in groups {
-    (heading, baseline) = draw_panel_heading(group, source.scale, top)
+    (heading, baseline) = draw_panel_heading(group, at + 1, source.scale, top)
     axis_top = baseline + room_above_plot
     plot = Plot(source, found, all[at], axis_top, axis_top + panel_plot_height, peak)
     parts.push("<g class='panel'>\n{heading}{plot.draw()}</g>\n")

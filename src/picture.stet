@@ -31,6 +31,16 @@ const style: Html = embed "style.svg"
 fn px(length: F64) -> F64 { length.round_to(1) }
 fn text_width(text: Str) -> F64 { F64(unicode.display_width(text)) * character_width }
 
+// A group's name may be all capitals, or in any script, so this allows more for those.
+fn name_width(text: Str) -> F64 {
+  character_width * text.char_list().sum(character => match character {
+    'm' | 'w' | 'M' | 'W' | '@' | '%' => 2.0
+    'A'..='Z' => 1.5
+    ' '..='~' => 1.0
+    else => 1.0 + F64(unicode.char_width(character))
+  })
+}
+
 // Leaves out the middle of a text that has more than `most` characters.
 fn shortened(text: Str, most: Int) -> Text {
   characters = text.char_list()
@@ -46,10 +56,14 @@ fn label(x: F64, y: F64, anchor: Anchor, role: Role, text: Str) -> Html {
   "<text x='{px(x)}' y='{px(y)}' text-anchor='{anchor}' class='{role}'>{text}</text>\n"
 }
 
-fn note_lines(sentences: [Text]) -> List<Text> {
+fn note_lines(sentences: [Text], has_names: Bool) -> List<Text> {
   sentences.flat_map(sentence => {
     words = sentence.words().map(word => shortened(word, longest_word))
-    wrapping.at_spaces(words.join(" "), right - left, text_width)
+    wrapping.at_spaces(words.join(" "), right - left, line => if has_names {
+      name_width(line)
+    } else {
+      text_width(line)
+    })
   })
 }
 
@@ -72,7 +86,7 @@ pub fn draw(source: Column, found: Analysis, title: Str) -> Text {
   parts.push(draw_comparison(found, source.scale, y))
   y += comparison_height
   parts.push(label(left, y, :start, :heading, "Why these bins"))
-  for line in note_lines(sentences) {
+  for line in note_lines(sentences, found.grouping is not none) {
     y += line_height
     parts.push(label(left, y + 4.0, :start, :plain, line))
   }

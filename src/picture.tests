@@ -1,4 +1,5 @@
 import ./column { Limits }
+import ./samples
 
 fn drawn(text: Str, limits: Limits = Limits {}, title: Str = "Test") -> Text {
   source = column.read(text, limits: limits)
@@ -60,4 +61,35 @@ test "between any two limits, each row is in a bar or is said to be skipped" (
 test "each width that was compared is sketched" {
   svg = drawn("0\n5\n10\n15\n20\n25\n30\n35\n40\n45\n")
   expect svg.count("<polygon class='{each("chosen", "rival", "toothed")}'") == 1
+}
+
+fn drawn_by_name(names: [Text]) -> Text {
+  rows = samples.grouped(names.map(name => (name, "5 10 15")))
+  source = column.read(rows, "x", grouped_by: "g")
+  draw(source, analysis.analyze_groups(source), "Test")
+}
+
+// Returns the text of each label with this role.
+fn texts(svg: Str, role: Role) -> List<Text> {
+  svg.lines()
+    .filter_map(line => some("{(try line.cut_text("class='{role}'>").1).trim_suffix("</text>")}"))
+}
+
+test "twelve long names fit the page, and can be told apart" {
+  // At most this many of each fit in 840 pixels, in a heading and in the note.
+  (letter, in_heading, in_note) = each(("n", 98, 120), ("N", 83, 86), ("W", 63, 65), ("病", 60, 62))
+  half = "{letter.repeat(20)} ".repeat(9)
+  names = List.filled_by(12, at => "{half}{at} {half}end")
+  svg = drawn_by_name(names)
+  headings = texts(svg, :heading)[..12]
+  expect Set.of(headings).size == 12
+  expect headings.all(heading => 20 <= heading.count(letter) and heading.char_count() <= in_heading)
+  expect texts(svg, :plain).all(line => line.count(letter) <= in_note)
+  expect names.all(name => svg.contains("<title>{name}</title>"))
+}
+
+test "a name can't add markup, or turn the text around it" {
+  svg = drawn_by_name(["</text><script>&", "a\u{202e}b\nc"])
+  expect texts(svg, :heading)[..2] == ["&lt;/text&gt;&lt;script&gt;&amp;", "a\u{fffd}b\u{fffd}c"]
+  expect not svg.contains("<script>") and not svg.contains("\u{202e}")
 }
