@@ -84,3 +84,6 @@ With `--by`:
 - The line of totals and the overflow sentences are about all the groups together. The table has a
   line for an overflow bin if any group has a row in it.
 - A panel shortens a name that doesn't fit on its line, and adds its position, as in "(group 3)".
+- A small group's curve is smoothed by the spacing of its own values, if that's wider than a bin.
+- A group has no curve if its values are all the same, or all in overflow. None has one if the
+  limits are under a fifth of a bin apart.

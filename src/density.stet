@@ -7,8 +7,9 @@ import ./column { Column }
 import ./number
 import ./rounding { Rounding }
 
-// A bin is never narrower than the rounding step, so at this deviation the rounding leaves a ripple
-// of under 0.2%. The usual rules shrink the kernel as rows are added, until it draws the comb.
+// The deviation, in bins, or in rounding steps where those are wider, as a small group's may be.
+// The rounding then leaves a ripple of under 0.2%. The usual rules shrink the kernel as rows are
+// added, until it draws the comb.
 const bandwidth = 0.6
 
 // A kernel is too faint to see beyond this many bins.
@@ -16,6 +17,10 @@ const reach = 3
 
 // The curve runs on for this many bins past an end that has no overflow.
 const margin = 1
+
+// Another group's step can make a bin far wider than the limits are apart. A curve between them
+// would be flat, and so high that it squashed the bars.
+const narrowest_window = 0.2
 
 // Values that are close together share a kernel, so that long columns are quick.
 const pools_per_bin = 16.0
@@ -54,28 +59,31 @@ fn pooled(sorted: [Integer], layout: Layout) -> List<Kernel> {
 }
 
 // Returns `center` and its mirror images, which bring back what its kernel spills over the limits.
-fn Window.images(self, center: F64) -> List<F64> {
+fn Window.images(self, center: F64, stretch: F64) -> List<F64> {
   mirror = @floor else @ceiling else return [center]
   pair = [center, 2.0 * mirror - center]
   (some(low), some(high)) = (@floor, @ceiling) else return copy pair[..]
 
   // Two mirrors face each other, so the pair repeats.
   period = 2.0 * (high - low)
-  repeats = (F64(reach) / period + 1.0).to_int() else panic("two values lie between the limits")
+  repeats =
+    (F64(reach) * stretch / period + 1.0).to_int() else panic("two values lie between the limits")
   var all = List<F64>()
   for turn in -repeats..=repeats { all.append(pair.map(image => image + F64(turn) * period)) }
   all
 }
 
-fn Kernel.height(self, at: F64) -> F64 {
-  distance = (at - @center) / bandwidth
-  @rows * (-0.5 * distance * distance).exp() / (bandwidth * math.tau.sqrt())
+fn Kernel.height(self, at: F64, deviation: F64) -> F64 {
+  distance = (at - @center) / deviation
+  @rows * (-0.5 * distance * distance).exp() / (deviation * math.tau.sqrt())
 }
 
 pub data Point { at: F64, height: F64 }
 
 // Returns evenly spaced points across the window, or no points if all the values are the same.
 pub fn curve(sorted: [Integer], layout: Layout, detected: Rounding, window: Window) -> List<Point> {
+  if window.high - window.low < narrowest_window { return [] }
+
   originals = match detected.evidence {
     :single_value => return []
     :counted(_) => pooled(sorted, layout)
@@ -84,13 +92,15 @@ pub fn curve(sorted: [Integer], layout: Layout, detected: Rounding, window: Wind
     :converted(_, units) => pooled(sorted.map(value => units.round(value)), layout)
   }
 
+  step = detected.grid.step
+  stretch = if step.compare(layout.width) > 0 { number.ratio(step, layout.width) } else { 1.0 }
   kernels = originals.flat_map(kernel => {
-    window.images(kernel.center).map(center => Kernel { center, rows: kernel.rows })
+    window.images(kernel.center, stretch).map(center => Kernel { center, rows: kernel.rows })
   })
 
   List.filled_by(segments + 1, index => {
     share = F64(index) / F64(segments)
     at = window.low * (1.0 - share) + window.high * share
-    Point { at, height: kernels.sum(kernel => kernel.height(at)) }
+    Point { at, height: kernels.sum(kernel => kernel.height(at, bandwidth * stretch)) }
   })
 }

@@ -467,3 +467,21 @@ test "a panel gives its group's step, and says if it may show teeth" {
     == [false, true, true, false, false]
   expect charts.map(chart => not chart.curve.is_empty()) == [true, true, false, true, false]
 }
+
+test "a small group's curve has no teeth, though its step is wider than the bins" {
+  sharp = samples.triangle(0, 41, 1, whole => whole) + "20\n".repeat(400)
+  charts = panels([("sharp", sharp), ("tens", "0 10 10 20 20 20 30 30 40")], 0.0, 40.0)
+  expect charts[1].bars.all(bar => bar.high - bar.low == 1.0)
+
+  heights = charts[1].curve.map(spot => -spot.y)
+  peak = heights.find_max_by(height => height) else panic("there's a curve")
+  expect heights[..peak].is_sorted() and heights[peak..].reversed().is_sorted()
+  expect charts[1].area().is_near(100.0, 1.0)
+}
+
+test "limits that are far closer than another group's step leave no room for a curve" {
+  unit = each(1e-3, 1e-12)
+  fine = List.filled_by(30, at => "{F64(at) * unit / 32.0}").join(" ")
+  charts = panels([("zeros", "0 ".repeat(20)), ("fine", fine)], 0.0, unit)
+  expect charts.all(chart => chart.curve.is_empty() and chart.bars[0].top == chart.up.pixel(100.0))
+}
