@@ -79,6 +79,8 @@ With `--by`:
   the step that it counts as having. The note still gives each group's own step.
 - Of several groups with the coarsest step, the largest places the edges. They move onto the steps
   when a bin spans 100 of that group's steps.
+- If a finer group's converted units would lie on the edges, the edges are half a unit lower, as for
+  heaps in one column. Otherwise rule 1 would break without a warning.
 - The most bins go by the rows of all the groups, and the sketches show those rows together. A group
   that has only far outliers adds nothing to the scores.
 - The line of totals and the overflow sentences are about all the groups together. The table has a

@@ -19,8 +19,8 @@ pub fn GroupCounts.may_show_teeth(self) -> Bool {
   @step is some(step) and not Grid(step.counted).has(@histogram.layout.width)
 }
 
-// `groups` is in the order of the column's.
-pub data Grouping { shared_step: Integer, groups: List<GroupCounts> }
+// Edges lie halfway between `centers`. `groups` is in the order of the column's.
+pub data Grouping { shared_step: Integer, centers: Grid, groups: List<GroupCounts> }
 
 // Returns the group's values that aren't far outliers. A small group may have none.
 fn inliers_of(group: Group, source: Column) -> [Integer] {
@@ -45,21 +45,21 @@ fn rounding_of(group: Group, scale: Scale) -> Rounding? {
   rounding.detect(alone, one, group.values.size).times(own_units.step)
 }
 
+fn member_of(sorted: [Integer], detected: Rounding) -> Member {
+  Member { rows: sorted.size, median: sorted[sorted.size / 2], rounding: detected }
+}
+
 // `roundings` has an item for each group.
 fn share_steps(source: Column, roundings: [Rounding?]) -> Sharing {
   var members = List<Member>()
   for at, group in source.groups {
-    if roundings[at] is some(own) {
-      members.push(Member { rows: group.values.size, rounding: own })
-    }
+    if roundings[at] is some(own) { members.push(member_of(group.values, own)) }
   }
 
   if members.is_empty() {
-    (one, rows) = (number.power_of_ten(source.scale.places), source.values.size)
-    members.push(Member {
-      rows,
-      rounding: rounding.detect(outliers.inliers(source.values), one, rows),
-    })
+    one = number.power_of_ten(source.scale.places)
+    together = rounding.detect(outliers.inliers(source.values), one, source.values.size)
+    members.push(member_of(source.values, together))
   }
 
   sharing.share(members)
@@ -79,7 +79,7 @@ pub fn analyze_groups(source: Column) -> Analysis {
   }
 
   inliers.sort_with((a, b) => a.compare(b) < 0)
-  sample = Sample(inliers, shared.coarsest.centers(), source.min, source.max, parts, shared.stride)
+  sample = Sample(inliers, shared.centers, source.min, source.max, parts, shared.stride)
   found = choose(sample, shared.coarsest, source.values)
 
   var groups = List<GroupCounts>()
@@ -94,5 +94,8 @@ pub fn analyze_groups(source: Column) -> Analysis {
     groups.push(GroupCounts { name: group.name, step, histogram })
   }
 
-  Analysis { ..found, grouping: Grouping { shared_step: shared.step(), groups } }
+  Analysis {
+    ..found,
+    grouping: Grouping { shared_step: shared.step(), centers: shared.centers, groups },
+  }
 }

@@ -150,3 +150,13 @@ test "beside any others, a large group has its own step, and only its own outlie
     expect step.inlier_rows == alone.inlier_rows <= group.histogram.counts().sum()
   }
 }
+
+test "an edge doesn't lie on a finer group's converted unit" {
+  places = each(1, 2)
+  even = List.filled_by(9, at => "{(F64(60 + 2 * at) * 2.54).to_fixed(places)}\n".repeat(20))
+  whole = List.filled_by(18, at => "{(F64(59 + at) * 2.54).to_fixed(1)}\n".repeat(20))
+  outcome = Outcome([("even", even.join("")), ("whole", whole.join(""))])
+  expect outcome.shared_step() == "5.08" and outcome.edges().first() == "148.59"
+  expect outcome.slots(0) == [0, 20, 20, 20, 20, 20, 20, 20, 20, 20, 0]
+  expect outcome.slots(1) == [0, 40, 40, 40, 40, 40, 40, 40, 40, 40, 0]
+}

@@ -3,12 +3,17 @@ fn grid_of(step: Int, origin: Int = 0) -> Grid {
 }
 
 fn exact(step: Int, rows: Int = 20, origin: Int = 0) -> Member {
-  Member { rows, rounding: Rounding { grid: grid_of(step, origin), evidence: :counted(rows) } }
+  grid = grid_of(step, origin)
+  Member { rows, median: grid.origin, rounding: Rounding { grid, evidence: :counted(rows) } }
 }
 
 fn converted(step: Int, rows: Int) -> Member {
   grid = grid_of(step)
-  Member { rows, rounding: Rounding { grid, evidence: :converted(rows, grid) } }
+  Member {
+    rows,
+    median: grid.origin,
+    rounding: Rounding { grid, evidence: :converted(rows, grid) },
+  }
 }
 
 fn shared_step(steps: List<Int>) -> Int? { share(steps.map(step => exact(step))).step().to_int() }
