@@ -51,6 +51,10 @@ pub spec fn Rule.valid_cells(self, rows: [List<List<u8>>]) -> List<List<u8>> {
   rows.filter(row => @flaw(row) is none).map(row => @cell(row))
 }
 
+pub spec fn Rule.cells_of(self, name: [u8], rows: [List<List<u8>>]) -> List<List<u8>> {
+  rows.filter(row => @flaw(row) is none and @group_name(row) == name).map(row => @cell(row))
+}
+
 pub spec fn rows_with(skipped: Map<Flaw, Skipped>, flaw: Flaw) -> Int {
   if skipped.get(flaw) is some(found) { found.rows } else { 0 }
 }
@@ -73,10 +77,24 @@ pub spec fn are_units_of(values: [Integer], scale: Scale, cells: [List<u8>]) -> 
 }
 
 // In some order, the values are exactly the decimals in these cells.
-pub spec fn Column.holds(self, cells: [List<u8>]) -> Bool {
+pub spec fn are_values_of(values: [Integer], scale: Scale, cells: [List<u8>]) -> Bool {
   any unsorted: List<Integer> {
-    is_permutation(@values, unsorted) and are_units_of(unsorted, @scale, cells)
+    is_permutation(values, unsorted) and are_units_of(unsorted, scale, cells)
   }
+}
+
+pub spec fn Column.holds(self, cells: [List<u8>]) -> Bool { are_values_of(@values, @scale, cells) }
+
+// Each group has just the valid rows with its name, and each valid row is in one group.
+pub spec fn Column.is_grouped_as(self, rows: [List<List<u8>>], rule: Rule) -> Bool {
+  if rule.group_index is none { return @groups.size == 0 }
+  (every group in @groups {
+    are_values_of(group.values, @scale, rule.cells_of(group.name, rows))
+  })
+    and (every high in 0..@groups.size {
+      every low in 0..high { @groups[low].name != @groups[high].name }
+    })
+    and @groups.sum(group => group.values.size) == @values.size
 }
 
 proof fn limits_go_by_value(limits: Limits, a: written.Exact, b: written.Exact) {

@@ -27,6 +27,10 @@ pub data Analysis {
 
 // Counts all the `values` in the bins that suit the sample best.
 fn choose(sample: Sample, detected: Rounding, values: [Integer]) -> Analysis {
+  claim sample.suits(result.histogram.layout) and sample.keeps_stride(result.histogram.layout)
+  claim result.histogram.is_of(values) and result.histogram.slots.sum() == values.size
+  claim result.inlier_rows == sample.values.size and result.rounding == detected
+
   candidates = sample.candidates()
   chosen = candidates.find_max_by(each => each.score) else panic("there's always a candidate")
   histogram = bins.count(candidates[chosen].histogram.layout, values)

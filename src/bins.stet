@@ -52,6 +52,14 @@ pub spec fn Layout.just_covers(self, sorted: [Integer]) -> Bool {
     and @is_in_slot(@edges.size - 1, sorted[sorted.size - 1].value())
 }
 
+pub spec fn Layout.covers(self, value: Int) -> Bool {
+  @edges[0].value() <= value < @edges[@edges.size - 1].value()
+}
+
+pub spec fn is_multiple(length: Integer, step: Integer) -> Bool {
+  step.value() >= 1 and length.value().floor_mod(step.value()) == 0
+}
+
 // A slot is a bin or an overflow bin. Slot 0 is all that's below the first edge, and the last slot
 // is all from the last edge up.
 pub spec fn Layout.is_in_slot(self, slot: Int, value: Int) -> Bool {

@@ -62,6 +62,7 @@ pub spec fn Column.accounts_for(self, table: [List<List<u8>>], limits: Limits) -
   rows = table[Int(@name is not none)..]
   rule = Rule { index: @index, group_index: @group_index, cell_count: table[0].size, limits }
   @holds(rule.valid_cells(rows))
+    and @is_grouped_as(rows, rule)
     and rule.reports(@skipped, rows)
     and @values.size + @skipped.values().sum(found => found.rows) == rows.size
 }
@@ -238,6 +239,16 @@ spec fn Tally.accounts_for(self, rows: [List<List<u8>>], rule: Rule) -> Bool {
     and @numbers.size + @skipped.values().sum(found => found.rows) == rows.size
 }
 
+spec fn Tally.is_grouped_as(self, rows: [List<List<u8>>], rule: Rule) -> Bool {
+  if rule.group_index is none { return @groups.size == 0 }
+  (every name: Text {
+    match @groups.get(name) {
+      some(own) => own.size >= 1 and are_read_from(own, rule.cells_of(name, rows))
+      none => rule.cells_of(name, rows).size == 0
+    }
+  }) and @groups.values().sum(own => own.size) == @numbers.size
+}
+
 fn Tally.add(
   edit self,
   cells: [Text],
@@ -247,8 +258,9 @@ fn Tally.add(
   earlier: ProofOnly<List<List<List<u8>>>>,
 ) {
   spec rule = selection.rule(limits)
-  proved require @accounts_for(earlier, rule)
+  proved require @accounts_for(earlier, rule) and @is_grouped_as(earlier, rule)
   claim if succeeds { @accounts_for(earlier + [bytes_of(cells)], rule) }
+  claim if succeeds { @is_grouped_as(earlier + [bytes_of(cells)], rule) }
 
   match judge(cells, line, selection, limits) {
     :valid(value) => {
@@ -263,41 +275,70 @@ fn Tally.add(
   }
 }
 
-fn ranked_units(take numbers: List<Number>, scale: Scale) -> List<Integer> {
+// `cells` are those that the numbers were read from.
+fn ranked_units(
+  take numbers: List<Number>,
+  scale: Scale,
+  cells: ProofOnly<List<List<u8>>>,
+) -> List<Integer> {
+  proved require numbers.size >= 1 and are_read_from(numbers, cells)
+  claim number.is_ranked(result) and result.size == numbers.size
+  claim are_values_of(result, scale, cells)
+
   var values = numbers.map(value => scale.units(value))
+  prove every at, value in numbers { written.spells(cells[at], scale.exact(values[at])) } by {
+    written.equals_can_stand_in(value.exact(), scale.exact(values[at]), written.meaning(cells[at]))
+  }
+
   values.sort_with((a, b) => a.compare(b) < 0)
   values
 }
 
-// `cells` are those that the tally's numbers were read from.
+fn Group.new(
+  name: Str,
+  numbers: [Number],
+  scale: Scale,
+  selection: Selection,
+  limits: Limits,
+  rows: ProofOnly<List<List<List<u8>>>>,
+) -> Group {
+  spec cells = selection.rule(limits).cells_of(name, rows)
+  proved require numbers.size >= 1 and are_read_from(numbers, cells)
+  claim result.name == name and result.values.size == numbers.size
+  claim are_values_of(result.values, scale, cells)
+
+  values = ranked_units(numbers, scale, proof_only(cells))
+  Group { name, own_scale: common_scale(numbers, limits), values }
+}
+
 fn Column.new(
   selection: Selection,
   take tally: Tally,
   limits: Limits,
-  cells: ProofOnly<List<List<u8>>>,
+  rows: ProofOnly<List<List<List<u8>>>>,
 ) -> Column {
+  spec rule = selection.rule(limits)
   require not tally.numbers.is_empty()
-  proved require are_read_from(tally.numbers, cells)
+  proved require tally.accounts_for(rows, rule) and tally.is_grouped_as(rows, rule)
   claim result.name == selection.heading and result.index == selection.index
   claim result.group_index == selection.group_index
   claim identical(result.skipped, tally.skipped)
-  claim result.holds(cells) and result.values.size == tally.numbers.size
+  claim result.holds(rule.valid_cells(rows)) and result.values.size == tally.numbers.size
+  claim result.is_grouped_as(rows, rule)
 
   // Taking the tally apart frees the numbers before the sort needs its memory.
   Tally { numbers, groups, skipped } = take tally
   scale = common_scale(numbers, limits)
-  values = ranked_units(numbers, scale)
+  values = ranked_units(numbers, scale, proof_only(rule.valid_cells(rows)))
+  named = groups.map((name, own) => Group(name, own, scale, selection, limits, rows))
+  prove named.map(group => group.values.size) == groups.values().map(own => own.size)
   Column {
     name: selection.heading,
     index: proof_only(selection.index),
     group_index: proof_only(selection.group_index),
     scale,
     values,
-    groups: groups.map((name, own) => Group {
-      name,
-      own_scale: common_scale(own, limits),
-      values: ranked_units(own, scale),
-    }),
+    groups: named,
     min: limits.min.map(limit => scale.units(limit)),
     max: limits.max.map(limit => scale.units(limit)),
     skipped,
@@ -313,6 +354,7 @@ fn read_strict(
   tell: fn(Guess),
 ) -> Column {
   claim if succeeds { result.accounts_for(table_in(text, separator), limits) }
+  claim if succeeds { (result.group_index is none) == (grouped_by is none) }
 
   spec table = table_in(text, separator)
   var rows = csv.reader(text, separator), tally = Tally {}
@@ -335,6 +377,7 @@ fn read_strict(
 
     // The tally has all the rows before this one.
     invariant tally.accounts_for(table[first..done], selection.rule(limits))
+    invariant tally.is_grouped_as(table[first..done], selection.rule(limits))
 
     tally.add(rows.row, rows.line, selection, limits, proof_only(table[first..done]))
     spec done += 1
@@ -342,7 +385,7 @@ fn read_strict(
   }
 
   if tally.numbers.is_empty() { fail ReadError.no_values(tally.skipped) }
-  Column(selection, tally, limits, proof_only(selection.rule(limits).valid_cells(table[first..])))
+  Column(selection, tally, limits, proof_only(table[first..]))
 }
 
 const leniency = csv.Leniency {
@@ -367,6 +410,8 @@ pub fn read(
     mark = csv.guess_separator(text)
     result.accounts_for(table_in(csv.repair(text, mark, leniency), mark), limits)
   }
+
+  claim if succeeds { (result.group_index is none) == (grouped_by is none) }
 
   separator = csv.guess_separator(text)
   read_strict(csv.repair(text, separator, leniency), separator, wanted, grouped_by, limits, tell)

@@ -15,7 +15,19 @@ pub fn GroupCounts.shown_name(self) -> Text { printf.replace_control_chars(@name
 
 pub fn GroupCounts.rows(self) -> Int { @histogram.slots.sum() }
 
+// Each count is the number of the group's values between its edges, and they add up to its rows.
+pub spec fn GroupCounts.is_of(self, group: Group, layout: bins.Layout) -> Bool {
+  @name == group.name
+    and @histogram.layout == layout
+    and @histogram.is_of(group.values)
+    and @histogram.slots.sum() == group.values.size
+    and if @step is some(step) { sharing.can_count_as(step.rounding, step.counted) }
+}
+
 pub fn GroupCounts.may_show_teeth(self) -> Bool {
+  claim result
+    == (@step is some(step) and not bins.is_multiple(@histogram.layout.width, step.counted))
+
   @step is some(step) and not Grid(step.counted).has(@histogram.layout.width)
 }
 
@@ -65,35 +77,85 @@ fn share_steps(source: Column, roundings: [Rounding?]) -> Sharing {
   sharing.share(members)
 }
 
+fn GroupCounts.new(
+  group: Group,
+  own: Rounding?,
+  shared: Sharing,
+  layout: bins.Layout,
+) -> GroupCounts {
+  claim result.is_of(group, layout)
+
+  step = own.map(detected => Step {
+    rounding: detected,
+    inlier_rows: outliers.inliers(group.values).size,
+    counted: shared.estimates.step_for(detected),
+  })
+
+  GroupCounts { name: group.name, step, histogram: bins.count(layout, group.values) }
+}
+
+// Returns the parts' values together, in order.
+fn merged(parts: [Part]) -> List<Integer> {
+  claim number.is_ranked(result)
+  claim every each in parts {
+    every value in each.values {
+      result[0].value() <= value.value() <= result[result.size - 1].value()
+    }
+  }
+
+  var values = List<Integer>()
+  for at, each in parts {
+    invariant every done in parts[..at] {
+      every value in done.values { values.has(value) }
+    }
+
+    values.extend(each.values)
+  }
+
+  if values.is_empty() { panic("some group has a value that isn't a far outlier") }
+  spec unsorted = values
+  values.sort_with((a, b) => a.compare(b) < 0)
+  prove every value in unsorted { values.has(value) }
+  prove every value in values {
+    values[0].value() <= value.value() <= values[values.size - 1].value()
+  }
+
+  values
+}
+
 pub fn analyze_groups(source: Column) -> Analysis {
   require not source.groups.is_empty()
 
+  claim result.histogram.is_of(source.values) and result.histogram.slots.sum() == source.values.size
+
+  // Every group is counted on the same edges, and the width is a whole multiple of the shared step.
+  claim result.grouping is some(grouping)
+    and grouping.groups.size == source.groups.size
+    and (every at, counts in grouping.groups {
+      counts.is_of(source.groups[at], result.histogram.layout)
+    })
+    and bins.is_multiple(result.histogram.layout.width, grouping.shared_step)
+
+  // Only far outliers overflow, and there are at most 100 bins.
+  claim result.histogram.layout.edges.size - 1 <= 100
+  claim every group in source.groups {
+    every value in inliers_of(group, source) { result.histogram.layout.covers(value.value()) }
+  }
+
   roundings = source.groups.map(group => rounding_of(group, source.scale))
   shared = share_steps(source, roundings)
+  parts = List.filled_by(source.groups.size, at => Part {
+    values: inliers_of(source.groups[at], source),
+    step: (roundings[at] else shared.coarsest).grid.step,
+  })
 
-  var parts = List<Part>(), inliers = List<Integer>()
-  for at, group in source.groups {
-    values = inliers_of(group, source)
-    inliers.extend(values)
-    parts.push(Part { values, step: (roundings[at] else shared.coarsest).grid.step })
-  }
-
-  inliers.sort_with((a, b) => a.compare(b) < 0)
+  inliers = merged(parts)
   sample = Sample(inliers, shared.centers, source.min, source.max, parts, shared.stride)
   found = choose(sample, shared.coarsest, source.values)
-
-  var groups = List<GroupCounts>()
-  for at, group in source.groups {
-    step = roundings[at].map(own => Step {
-      rounding: own,
-      inlier_rows: parts[at].values.size,
-      counted: shared.steps[groups.count(earlier => earlier.step is not none)],
-    })
-
-    histogram = bins.count(found.histogram.layout, group.values)
-    groups.push(GroupCounts { name: group.name, step, histogram })
-  }
-
+  groups = List.filled_by(
+    source.groups.size,
+    at => GroupCounts(source.groups[at], roundings[at], shared, found.histogram.layout),
+  )
   Analysis {
     ..found,
     grouping: Grouping { shared_step: shared.step(), centers: shared.centers, groups },

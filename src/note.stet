@@ -108,12 +108,18 @@ fn on_groups(grouping: Grouping, layout: Layout, scale: Scale) -> List<Text> {
 
 pub const teeth_warning = "the width isn't a whole multiple of the step, so false teeth may show"
 
+fn warning_for(group: GroupCounts) -> Text { "For {group.shown_name()}, {teeth_warning}." }
+
 // Returns a sentence for each group whose step doesn't go into the width.
 pub fn on_teeth(found: Analysis) -> List<Text> {
+  claim if found.grouping is some(grouping) {
+    every group in grouping.groups {
+      if group.may_show_teeth() { result.has(warning_for(group)) }
+    }
+  }
+
   grouping = found.grouping else return []
-  grouping.groups
-    .filter(group => group.may_show_teeth())
-    .map(group => "For {group.shown_name()}, {teeth_warning}.")
+  grouping.groups.filter(group => group.may_show_teeth()).map(group => warning_for(group))
 }
 
 fn on_choice(found: Analysis) -> Text {

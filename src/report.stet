@@ -73,8 +73,22 @@ fn with_share(count: Int, rows: Int) -> Text {
 
 // Returns the cells of a line for each slot. `all` has the counts of the groups together.
 fn group_rows(all: Histogram, groups: [GroupCounts], scale: Scale) -> List<List<Text>> {
+  // Only an overflow bin that's empty in every group is left out, and each cell has the count of
+  // its own slot and group.
+  spec first = Int(all.below() == 0)
+  claim result.size == all.slots.size - first - Int(all.above() == 0)
+  claim every at, row in result {
+    row.size == 1 + groups.size
+      and row[0] == describe_slot(all.layout, first + at, scale)
+      and every place, group in groups {
+        row[1 + place] == with_share(group.histogram.slots[first + at], group.rows())
+      }
+  }
+
   var rows = List<List<Text>>()
   for slot in Int(all.below() == 0)..all.slots.size - Int(all.above() == 0) {
+    invariant rows.size == slot - first
+
     counts = groups.map(group => with_share(group.histogram.slots[slot], group.rows()))
     rows.push([describe_slot(all.layout, slot, scale)] + counts)
   }

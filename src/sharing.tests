@@ -45,7 +45,10 @@ test "the shared step agrees with the ticket's words" (first: Step, rest: List<S
   expect shared_step(steps) == expected
 }
 
-fn counted(members: List<Member>) -> Text { share(members).steps.map(step => "{step}").join(" ") }
+fn counted(members: List<Member>) -> Text {
+  estimates = share(members).estimates
+  members.map(member => "{estimates.step_for(member.rounding)}").join(" ")
+}
 
 test "a converted step within 2% of a larger group's counts as that step" {
   expect counted([converted(2550, 30), converted(2500, 31)]) == "2500 2500"

@@ -28,7 +28,7 @@ pub type Sample {
   groups: [Part],
   stride: Int,
 }
-  claim number.is_ranked(@values)
+  claim number.is_ranked(@values) and @stride >= 1
 
 pub fn Sample.new(
   values: [Integer],
@@ -38,6 +38,7 @@ pub fn Sample.new(
   groups: [Part] = [],
   stride: Int = 1,
 ) -> Sample {
+  require stride >= 1
   proved require number.is_ranked(values)
 
   Sample { values, grid, min, max, groups, stride }
@@ -48,6 +49,10 @@ fn Sample.highest(self) -> Integer { @values[@values.size - 1] }
 
 pub spec fn Sample.suits(self, layout: Layout) -> Bool {
   layout.step == @grid.step and layout.just_covers(@values) and layout.edges.size - 1 <= 100
+}
+
+pub spec fn Sample.keeps_stride(self, layout: Layout) -> Bool {
+  layout.steps_per_bin.value().floor_mod(@stride) == 0
 }
 
 pub data Candidate { histogram: Histogram, score: F64 }
@@ -62,7 +67,7 @@ pub fn has_halfway_edges(steps_per_bin: Integer) -> Bool {
 // Returns bins that cover the sample, one of which has `first` as its lowest point of the grid.
 // Returns none if that takes too many bins.
 fn Sample.cover(self, steps_per_bin: Integer, first: Integer) -> Layout? {
-  claim if result is some(layout) { @suits(layout) }
+  claim if result is some(layout) { @suits(layout) and layout.steps_per_bin == steps_per_bin }
 
   edge = if has_halfway_edges(steps_per_bin) { first.sub(@grid.step.shr(1)) } else { first }
   edges = Grid(@grid.step.mul(steps_per_bin), through: edge)
@@ -144,7 +149,9 @@ fn Sample.score(self, layout: Layout) -> Candidate {
 }
 
 fn Sample.candidate(self, steps_per_bin: Integer) -> Candidate? {
-  claim if result is some(found) { @suits(found.histogram.layout) }
+  claim if result is some(found) {
+    @suits(found.histogram.layout) and found.histogram.layout.steps_per_bin == steps_per_bin
+  }
 
   layout = try @cover(steps_per_bin, @grid.origin)
   if @start_for_limits(layout) is some(first) { return @score(try @cover(steps_per_bin, first)) }
@@ -164,6 +171,7 @@ fn Sample.candidate(self, steps_per_bin: Integer) -> Candidate? {
 pub fn Sample.candidates(self) -> List<Candidate> {
   claim result.size >= 1
   claim every found in result { @suits(found.histogram.layout) }
+  claim every found in result { @keeps_stride(found.histogram.layout) }
 
   var found = List<Candidate>(), decade = Integer.from_int(@stride)
   loop {
