@@ -375,7 +375,7 @@ fn read_strict(
         and table[done + 1..] == csv.table_of(rows.remaining(), separator)
     }
 
-    // The tally has all the rows before this one.
+    // The tally has all the rows before this one, each in its own group.
     invariant tally.accounts_for(table[first..done], selection.rule(limits))
     invariant tally.is_grouped_as(table[first..done], selection.rule(limits))
 

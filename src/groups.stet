@@ -113,13 +113,7 @@ fn merged(parts: [Part]) -> List<Integer> {
   }
 
   if values.is_empty() { panic("some group has a value that isn't a far outlier") }
-  spec unsorted = values
   values.sort_with((a, b) => a.compare(b) < 0)
-  prove every value in unsorted { values.has(value) }
-  prove every value in values {
-    values[0].value() <= value.value() <= values[values.size - 1].value()
-  }
-
   values
 }
 

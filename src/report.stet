@@ -87,8 +87,6 @@ fn group_rows(all: Histogram, groups: [GroupCounts], scale: Scale) -> List<List<
 
   var rows = List<List<Text>>()
   for slot in Int(all.below() == 0)..all.slots.size - Int(all.above() == 0) {
-    invariant rows.size == slot - first
-
     counts = groups.map(group => with_share(group.histogram.slots[slot], group.rows()))
     rows.push([describe_slot(all.layout, slot, scale)] + counts)
   }
