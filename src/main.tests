@@ -686,3 +686,69 @@ test "a group's name can't break a line or act on the terminal" with scenarios {
     expect result.stdout.count("a\u{fffd}\u{fffd}[8m") == 3 and not result.stdout.contains("\u{1b}")
   })
 }
+
+// A group's cell, and the name that it gives.
+table Site | text: Str | group: Str {
+  lower    | "a"       | "a"
+  padded   | " a "     | "a"
+  upper    | "A"       | "A"
+  na       | "NA"      | "NA"
+  blank    | " "       | ""
+}
+
+type Times = Int where 1 <= it <= 12
+
+// Rows that are all alike. Their value is one of the site's steps, or else the code -999.
+data Visits { site: Site, steps: i8?, times: Times }
+
+fn Visits.value(self) -> Int? {
+  @steps.map(steps => Int(steps) * if @site is :upper { 5 } else { 2 })
+}
+
+fn cells_in(line: Str) -> List<Text> {
+  line.split_text("  ").list().filter(cell => not cell.is_blank()).map(cell => "{cell.trim()}")
+}
+
+// `bin` is the first cell of a line of the table.
+fn is_in_bin(value: Int, bin: Str) -> Bool {
+  edges = bin.words()
+    .filter_map(word => word.trim_prefix("[").trim_suffix(",").trim_suffix(")").to_float())
+  if bin == "total" { return true }
+  if bin.starts_with("<") { return F64(value) < edges[0] }
+  edges[0] <= F64(value) and (bin.starts_with("≥") or F64(value) < edges[1])
+}
+
+test "the table has each valid row once, in its own group, with its share" (all: List<Visits>)
+    with scenarios {
+  var input = "site,x\n", groups = Map<Text, List<Int>>(), ungrouped = 0
+  for visits in all {
+    input.add("{visits.site.text},{visits.value() else -999}\n".repeat(visits.times))
+    value = visits.value() else continue
+    if visits.site is :blank {
+      ungrouped += visits.times
+    } else {
+      groups.get_or_insert(visits.site.group, []).grow_by(visits.times, value)
+    }
+  }
+
+  with_tool(() => {
+    result = run_command("-c x --by site --missing -999 --format text", input)
+    expect result.exit_code == if groups.is_empty() { 1 } else { 0 }
+    expect result.stderr.contains("Skipped {ungrouped.with_noun("row")} with no group")
+      == (ungrouped > 0)
+    if groups.is_empty() { return }
+
+    lines = result.stdout.split_text("\n\n").list()[1].lines().map(cells_in)
+    expect lines[0] == ["bin"] + groups.keys() and lines[lines.size - 1][0] == "total"
+    for at, values in groups.values() {
+      expect values.all(
+        value => lines[1..lines.size - 1].count(line => is_in_bin(value, line[0])) == 1
+      )
+      for line in lines[1..] {
+        count = values.count(value => is_in_bin(value, line[0]))
+        percent = (1000.0 * F64(count) / F64(values.size)).round() / 10.0
+        expect line[1 + at] == "{count} ({percent.to_fixed(1)}%)"
+      }
+    }
+  })
+}

@@ -30,3 +30,19 @@ awk 'BEGIN {
 "$PROGRAM" heights --format text > report
 grep -F '1,000,000 valid rows in' report
 grep -F 'The rounding step is close to 2.54: 950,000 of 1,000,000 values' report
+
+# Twelve groups, which round to 2, to 5 or not at all.
+awk 'BEGIN {
+  print "clinic,systolic"
+  for (i = 0; i < 1000000; i++) {
+    clinic = i % 12
+    if (clinic == 11) printf "c11,%.17g\n", 90 + 60 * i / 1000001
+    else if (clinic % 2) print "c" clinic "," 90 + 5 * (i % 5 + i % 7)
+    else print "c" clinic "," 90 + 2 * (i % 13 + i % 17)
+  }
+}' > clinics
+"$PROGRAM" clinics -c systolic --by clinic -o clinics.svg
+grep -F 'The shared step is 10.' clinics.svg > /dev/null
+test "$(grep -c "<g class='panel'>" clinics.svg)" = 12
+drawn=$(awk '/<\/title><\/rect>$/ { rows += $NF } END { print rows }' clinics.svg)
+test "$drawn" = 1000000
