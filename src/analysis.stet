@@ -75,22 +75,24 @@ pub spec fn is_written_in_slot(cell: [u8], layout: bins.Layout, slot: Int, scale
     and (slot == layout.edges.size or value.is_below(scale.exact(layout.edges[slot])))
 }
 
-// This joins the claims of `column.read` and `analyze`: each count is the number of valid cells
-// whose digits, as they were written, lie between that slot's edges.
+// This joins the claims of `column.read` and the analysis, for a column or a group: each count is
+// the number of valid cells whose digits, as they were written, lie between that slot's edges.
 pub proof fn counts_go_by_the_written_digits(
-  source: Column,
+  values: [Integer],
+  scale: Scale,
   cells: [List<u8>],
   histogram: Histogram,
   slot: Int,
 ) {
-  require source.holds(cells), histogram.is_of(source.values), 0 <= slot < histogram.slots.size
+  require column.are_values_of(values, scale, cells),
+    histogram.is_of(values),
+    0 <= slot < histogram.slots.size
 
   spec layout = histogram.layout
-  spec scale = source.scale
   claim histogram.slots[slot] == cells.count(cell => is_written_in_slot(cell, layout, slot, scale))
 
   prove every unsorted: List<Integer> {
-    if is_permutation(source.values, unsorted) and column.are_units_of(unsorted, scale, cells) {
+    if is_permutation(values, unsorted) and column.are_units_of(unsorted, scale, cells) {
       histogram.slots[slot] == cells.count(cell => is_written_in_slot(cell, layout, slot, scale))
     }
   } by {
