@@ -38,7 +38,7 @@
 - The sentences on skipped rows are in the order of their first lines.
 - A guess about the first cell comes first on standard error, even if the run then fails. It gives
   the cell without the spaces around it, with control characters escaped, and the line it starts on.
-- A `--column` that could be a position is one, even if a heading has that name.
+- A `--column` or `--by` that could be a position is one, even if a heading has that name.
 - `--out` is refused if it's the input file, even by a link or after `<`. A pipe hides its source.
 - The outlier fences move outward if the quartiles are equal, or if more than a tenth of the rows
   (and more than three) lie beyond one, unless three in four of those are one value, such as -999.

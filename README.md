@@ -17,17 +17,19 @@ may have a heading. Without a file, it's read from standard input.
 | Option | Meaning |
 |-|-|
 | `-c`, `--column NAME` | The column's heading, or its position from 1. Needed if there are several. |
+| `--by COLUMN` | A column of group names, by heading or position. See "Comparing groups". |
 | `--min X`, `--max X` | The lowest and highest possible values. Rows beyond them are skipped and reported. |
 | `--missing CODES` | Decimals that stand for no value, such as `-99,-98`. Their rows are skipped and reported. |
 | `--title TEXT` | The picture's title, in place of the column's heading. |
 | `--format text` | Tables with the exact edges, in place of the SVG. |
 | `-o`, `--out FILE` | Where to save it, in place of standard output. |
 
-**A heading is a guess, and asking for it by name settles it.** Otherwise the first cell is a row if
-it has no value, such as NA, or starts with a digit or one of `+ - − . < > ≤ ≥`. Anything else, even
-`ND`, is taken for a heading, and standard error says so. It also says so if you choose by position
-among several columns and the first cell is counted, since that could be a heading such as 2024.
-Neither message is a failure, and neither is in the note or the picture.
+**A heading is a guess, and asking for either column by name settles it.** Otherwise the values'
+first cell is a row if it has no value, such as NA, or starts with a digit or one of
+`+ - − . < > ≤ ≥`. Anything else, even `ND`, is taken for a heading, and standard error says so. It
+also says so if you choose by position among several columns and the first cell is counted, since
+that could be a heading such as 2024. Neither message is a failure, and neither is in the note or
+the picture.
 
 A limit applies to the quantity before it was rounded: with `--min 0` and a step of 5, a recorded 0
 stands for 0 to 2.5. For counts and ratings, which weren't rounded, give half a step more, such as
@@ -35,7 +37,7 @@ stands for 0 to 2.5. For counts and ratings, which weren't rounded, give half a 
 
 It exits with 1 if the data can't be used, 2 for a wrong option or an unreadable file, and 3 if the
 output can't be written. Skipped rows are reported in the note and on standard error, and aren't a
-failure. A million rows take about 3 seconds and 200 MB.
+failure. A million rows take about 3 seconds and 200 MB, or 300 MB with `--by`.
 
 ## How it chooses
 
@@ -45,6 +47,40 @@ failure. A million rows take about 3 seconds and 200 MB.
    such as whole inches given in centimeters (src/rounding.stet).
 3. **The width** is the multiple of the step with the best penalized likelihood (src/widths.stet).
 4. **The curve** is a Gaussian kernel estimate, reflected at the limits (src/density.stet).
+
+## Comparing groups
+
+`--by` makes a histogram for each group, on the same bins. Here one clinic rounds to 5 and the other
+to 2, so the bins are 10 wide:
+
+    tmp/main demo/clinics.csv -c systolic --by clinic --format text
+
+    bin                   Brook        Ashby
+    [97.5, 107.5)      1 (4.2%)     2 (5.0%)
+    [107.5, 117.5)     2 (8.3%)    7 (17.5%)
+    [117.5, 127.5)    5 (20.8%)   14 (35.0%)
+    [127.5, 137.5)    8 (33.3%)   10 (25.0%)
+    [137.5, 147.5)    5 (20.8%)    5 (12.5%)
+    [147.5, 157.5)    3 (12.5%)     2 (5.0%)
+    total           24 (100.0%)  40 (100.0%)
+
+A share is of the group's valid rows, overflow included. The picture has a panel for each group, all
+with the same horizontal axis and the same scale in percent. Limits and codes apply to every group.
+
+- **Names.** A name is its cell without the spaces around it. Case matters, and `NA` is a name. A
+  row without one is skipped and reported. Groups come in the order of their first valid rows.
+- **At most 12 groups** may have valid rows. It exits with 1 if there are more, or if the column
+  doesn't exist or is the values' own.
+- **From 20 valid rows,** a group has the step and the far outliers that it would have alone. A
+  smaller one has no step, so its bars may show teeth without a warning, and its far outliers are
+  those of all the rows together. If every group is smaller, those rows together give the step.
+- **A converted step within 2%** of a larger group's converted step counts as that step.
+- **The shared step** is the least common multiple of the groups' steps. They're taken from coarsest
+  to finest, and any that would make it **over four times the coarsest** is left out
+  (src/sharing.stet). If the width then isn't a whole multiple of a group's step, as with 2.54 and
+  1, the note, that group's panel and standard error say that false teeth may show. It's no failure.
+- **The width** is the multiple of the shared step with the best sum of the groups' scores. Edges go
+  by the coarsest group's step (src/groups.stet).
 
 ## Missing-value codes
 
@@ -93,25 +129,34 @@ may take more data, or bear fewer strays:
 
 Proved for any input that's accepted, whenever the run doesn't crash or hang:
 - **Rows.** Each row but a heading is either a value or counted as skipped, for the right reason. A
-  row is a value just if it has no extra cells and its cell is a decimal that's within your limits
-  and isn't exactly equal to one of your codes. This starts from the rows and cells that the csv
-  library finds, from the column that was chosen, and from the limits and codes as they were read.
+  row is a value just if it has no extra cells, its cell is a decimal that's within your limits and
+  isn't exactly equal to one of your codes, and with `--by` it has a group. This starts from the
+  rows and cells that the csv library finds, from the columns that were chosen, and from the limits
+  and codes as they were read.
 - **Digits.** A value is exactly the decimal that was written. The values are sorted, and there's at
   least one. src/written.stet says what a written decimal means.
-- **Widths.** All bins have the same width, which is a whole multiple of the detected step. So each
-  has room for equally many values that are a step apart.
+- **Widths.** All bins have the same width, which is a whole multiple of the detected step, or with
+  `--by` of the shared step. So each has room for equally many values that are a step apart.
 - **Counts.** Every value is in exactly one bin or overflow bin, by its written digits, and a value
   on an edge is in the bin above. Each count is the number of values between its edges, and the
   counts, including overflow, add up to the number of values.
-- **Outliers.** Far outliers lie beyond all the other values, and are at most half of the column.
-  There are at most 100 bins, from the one with the lowest of the others to the one with the
-  highest, so only far outliers overflow.
+- **Groups.** Each valid row is in just the group that its cell names. All groups are counted on the
+  same edges, and what's said of the counts above holds for each.
+- **Teeth in a group.** A warning is made for each group whose step doesn't go into the width. That
+  step is the group's own, or within 2% of it if it's converted. Showing the warning in the note,
+  the panel and standard error is only tested.
+- **Outliers.** There are at most 100 bins, and only far outliers overflow. Without `--by`, far
+  outliers lie beyond all the other values and are at most half of the column, and the bins run from
+  the one with the lowest of the others to the one with the highest. With it, which values are a
+  group's far outliers is only tested.
 - **Printed edges.** An edge is written as exactly the decimal that was counted by. Each line of the
   table of counts has its own bin's edges and count, and only an empty overflow bin is left out.
-  Giving the table the column's scale, and lining up and printing its cells, are only tested.
+  A group's share is worked out to the nearest tenth of a percent, with halves rounded up. Giving
+  the table the column's scale, wording a group's cell, and lining up and printing the cells, are
+  only tested.
 - **The note's numbers.** Its overflow sentences are made from just the values in the overflow bins.
-  Its count of values that are multiples of the step is exact, unless it mentions floating-point
-  noise. This stops before the sentences are worded.
+  Without `--by`, its count of values that are multiples of the step is exact, unless it mentions
+  floating-point noise. This stops before the sentences are worded.
 
 Only tested:
 - Finding the separator, the column and the heading, which inputs are refused, and the line numbers
@@ -121,6 +166,8 @@ Only tested:
 - That the step is the one the data was rounded to, and the choice of outliers and of the width.
   These are statistical guesses, and a handful of rows can mislead them. The proofs would allow any
   step, and a picture that far outliers squash.
+- The order of the groups, that each large one has the step that it would have alone, the choice of
+  the shared step, and that one group has the bins that it has without `--by`.
 - That each bin has room for equally many of a converted column's original units.
 - The line of totals above the table or the picture, and that `--out` never replaces the input file.
 - That strays don't hide a converted step, and that the note's "810 of 811 values" is then exact, on
@@ -128,4 +175,5 @@ Only tested:
 - That the curve stays within the limits, keeps its area there and has no teeth.
 - The picture. On drawn columns, each bar's place, height and count, and the ends and area of the
   curve, are read against the picture's own axes and compared with the rows (src/drawing.tests).
+  So are the panels of drawn groups.
 - That odd input doesn't crash or hang the program. Indexes and arithmetic are checked as it runs.
