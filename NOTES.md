@@ -1,9 +1,12 @@
 # Notes
 
 ## Open questions about the spec
-- Should a group whose values are all the same help to set the shared step? It does today, since it
-  has the step that it would have alone, which is assumed. So 20 zeros, with a step of 1, give bins
-  1 wide to another group that lies between 0 and 1.
+- Should a `--width` that isn't a whole multiple of the step ever give a histogram, with a warning?
+  Today it exits with 1, to keep rule 1. So `--width 7` is refused for values rounded to 5, and a
+  width that suited last month may not suit this month's rows. That goes for the shared step of
+  `--by` too, and for a step that's assumed, so a column of zeros refuses `--width 0.5`.
+- Should 20 zeros and one 500 count as all the same, "far outliers aside"? Far outliers are as they
+  were, and a value is never one if all the rest are alike. So that group still has a step, of 500.
 
 ## Rules that must always hold
 1. My bins are all equally wide, and that width is a whole multiple of the detected rounding step,
@@ -24,6 +27,9 @@
     They're just as for the file without that row, except that it helps to give the table its shape.
 11. With `--by`, every valid row is counted once, in its own group, on edges that all groups share.
     Each group's counts, including overflow, add up to its valid rows.
+12. If I give a width and get a histogram, its bins are exactly that wide.
+13. Whatever the width, every valid row is counted once, and the counts, including overflow, add up
+    to my valid rows.
 
 ## Other rules that a user would notice
 - A decimal has a point, not a comma, and may have an exponent. One with over 400 digits on either
@@ -71,6 +77,14 @@
   among percentages with two decimals and `--max 100` can get a bin of its own, [100, 120).
 - The picture shortens a very long number or title with "…". Tooltips and `--format text` don't.
 
+With `--width`:
+- It has to be an exact multiple even of a converted step, so 0.555 allows 1.11 but not 1.1.
+- Its digits have no effect on the step that's found.
+- The edges are placed first, and then the bins are counted against the limit, overflow bins aside.
+  So 1 to 700 fits in 100 bins of 7, which start at 0.5.
+- A width that isn't a multiple is refused with the step and its nearest multiples. The limit on
+  bins is given too if the values, far outliers aside, span 100 such widths or more.
+
 With `--by`:
 - A row is reported as having no group only if nothing else is wrong with it.
 - The spaces that a name loses are ASCII ones, as for any cell. A control character in it is shown
@@ -87,5 +101,7 @@ With `--by`:
   line for an overflow bin if any group has a row in it.
 - A panel shortens a name that doesn't fit on its line, and adds its position, as in "(group 3)".
 - A small group's curve is smoothed by the spacing of its own values, if that's wider than a bin.
+- A large group whose values are all the same is never warned of teeth, and its panel says "all the
+  same" in place of a step.
 - A group has no curve if its values are all the same, or all in overflow. None has one if the
   limits are under a fifth of a bin apart.
