@@ -8,6 +8,7 @@ import ./number
 const round_multiples = [1, 2, 3, 4, 5]
 
 const fewest_bins = 5
+pub const bin_limit = 100
 
 // From this many steps in a bin, half a step is too small to see, and round edges read better.
 const fine_steps_per_bin = 100
@@ -47,8 +48,15 @@ pub fn Sample.new(
 fn Sample.lowest(self) -> Integer { @values[0] }
 fn Sample.highest(self) -> Integer { @values[@values.size - 1] }
 
+spec fn Sample.is_covered_by(self, layout: Layout, steps_per_bin: Integer, most: Int) -> Bool {
+  layout.step == @grid.step
+    and layout.steps_per_bin == steps_per_bin
+    and layout.just_covers(@values)
+    and layout.edges.size - 1 <= most
+}
+
 pub spec fn Sample.suits(self, layout: Layout) -> Bool {
-  layout.step == @grid.step and layout.just_covers(@values) and layout.edges.size - 1 <= 100
+  @is_covered_by(layout, layout.steps_per_bin, 100)
 }
 
 pub spec fn Sample.keeps_stride(self, layout: Layout) -> Bool {
@@ -57,7 +65,7 @@ pub spec fn Sample.keeps_stride(self, layout: Layout) -> Bool {
 
 pub data Candidate { histogram: Histogram, score: F64 }
 
-fn most_bins(rows: Size) -> Int { (2 * rows.isqrt()).clamp(12, 100) }
+fn most_bins(rows: Size) -> Int { (2 * rows.isqrt()).clamp(12, bin_limit) }
 
 // A recorded 10 stands for all that rounds to 10, so an edge belongs halfway between two steps.
 pub fn has_halfway_edges(steps_per_bin: Integer) -> Bool {
@@ -65,14 +73,14 @@ pub fn has_halfway_edges(steps_per_bin: Integer) -> Bool {
 }
 
 // Returns bins that cover the sample, one of which has `first` as its lowest point of the grid.
-// Returns none if that takes too many bins.
-fn Sample.cover(self, steps_per_bin: Integer, first: Integer) -> Layout? {
-  claim if result is some(layout) { @suits(layout) and layout.steps_per_bin == steps_per_bin }
+// Returns none if that takes more than `most` bins.
+fn Sample.cover(self, steps_per_bin: Integer, first: Integer, most: Int) -> Layout? {
+  claim if result is some(layout) { @is_covered_by(layout, steps_per_bin, most) }
 
   edge = if has_halfway_edges(steps_per_bin) { first.sub(@grid.step.shr(1)) } else { first }
   edges = Grid(@grid.step.mul(steps_per_bin), through: edge)
   last_bin = try edges.index_of(@highest()).sub(edges.index_of(@lowest())).to_int()
-  if last_bin >= most_bins(@values.size) { return none }
+  if last_bin >= most { return none }
   layout = Layout(@grid.step, steps_per_bin, edges.round_down(@lowest()), last_bin + 1)
   spec width = layout.width.value()
   spec start = layout.edges[0].value()
@@ -100,6 +108,25 @@ fn Sample.start_for_limits(self, layout: Layout) -> Integer? {
   last = if used.compare(inside) > 0 { used } else { inside }
   needs_room = has_halfway_edges(layout.steps_per_bin) or @highest().compare(last) >= 0
   if needs_room { last.add(@grid.step) } else { last }
+}
+
+// Where bins of one width may lie. `snug` starts at the lowest value, for data such as 1 to 100,
+// which has limits that nobody stated.
+data Placing { usual: Layout, snug: Layout? = none }
+
+fn Sample.place(self, steps_per_bin: Integer, most: Int) -> Placing? {
+  claim if result is some(placing) {
+    @is_covered_by(placing.usual, steps_per_bin, most)
+      and if placing.snug is some(snug) { @is_covered_by(snug, steps_per_bin, most) }
+  }
+
+  round = try @cover(steps_per_bin, @grid.origin, most)
+  if @start_for_limits(round) is some(first) {
+    return Placing { usual: try @cover(steps_per_bin, first, most) }
+  }
+
+  if not has_halfway_edges(steps_per_bin) { return Placing { usual: round } }
+  Placing { usual: round, snug: @cover(steps_per_bin, @grid.round(@lowest()), most) }
 }
 
 fn Part.lowest(self) -> Integer { @values[0] }
@@ -148,23 +175,33 @@ fn Sample.score(self, layout: Layout) -> Candidate {
   Candidate { histogram, score }
 }
 
+fn Sample.best_of(self, placing: Placing) -> Candidate {
+  claim result.histogram.layout == placing.usual or result.histogram.layout == placing.snug
+
+  usual = @score(placing.usual)
+  snug = @score(placing.snug else return usual)
+  if snug.score > usual.score + clear_gain { snug } else { usual }
+}
+
 fn Sample.candidate(self, steps_per_bin: Integer) -> Candidate? {
   claim if result is some(found) {
     @suits(found.histogram.layout) and found.histogram.layout.steps_per_bin == steps_per_bin
   }
 
-  layout = try @cover(steps_per_bin, @grid.origin)
-  if @start_for_limits(layout) is some(first) { return @score(try @cover(steps_per_bin, first)) }
+  @best_of(try @place(steps_per_bin, most_bins(@values.size)))
+}
 
-  // Data such as 1 to 100 has limits that nobody stated.
-  round = @score(layout)
-  if has_halfway_edges(steps_per_bin)
-      and @cover(steps_per_bin, @grid.round(@lowest())) is some(moved) {
-    snug = @score(moved)
-    if snug.score > round.score + clear_gain { return snug }
-  }
+// Returns the bins that a candidate of this width would have, however few the rows, or none if
+// they're over the limit.
+pub fn Sample.lay_out(self, steps_per_bin: Integer) -> Layout? {
+  claim if result is some(layout) { @suits(layout) and layout.steps_per_bin == steps_per_bin }
 
-  round
+  // Round edges may take one bin more than the edges that replace them.
+  placing = try @place(steps_per_bin, bin_limit + 1)
+
+  // Without a rival there's no need for a score, which a vast width would overflow.
+  layout = if placing.snug is none { placing.usual } else { @best_of(placing).histogram.layout }
+  if layout.bin_count() <= bin_limit { layout } else { none }
 }
 
 // Returns at least one candidate, with the narrowest bins first.
