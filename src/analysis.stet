@@ -13,15 +13,16 @@ import ./sharing { Member, Sharing }
 import ./widths { Candidate, Part, Sample }
 import ./written
 
-// `rounding` and `candidates` go by the `inlier_rows` that aren't far outliers, and `histogram`
+// The widths that were tried. `toothed` has bins that aren't a multiple of the step.
+pub data Comparison { candidates: List<Candidate>, chosen: Int, toothed: Histogram? }
+
+// `rounding` and `comparison` go by the `inlier_rows` that aren't far outliers, and `histogram`
 // counts every valid row. With a `grouping`, the edges go by `rounding`, the coarsest group's.
 pub data Analysis {
   inlier_rows: Int,
   rounding: Rounding,
-  candidates: List<Candidate>,
-  chosen: Int,
+  comparison: Comparison,
   histogram: Histogram,
-  toothed: Histogram?,
   grouping: Grouping? = none,
 }
 
@@ -34,9 +35,8 @@ fn choose(sample: Sample, detected: Rounding, values: [Integer]) -> Analysis {
   candidates = sample.candidates()
   chosen = candidates.find_max_by(each => each.score) else panic("there's always a candidate")
   histogram = bins.count(candidates[chosen].histogram.layout, values)
-  toothed = sample.toothed(histogram.layout)
-  inlier_rows = sample.values.size
-  Analysis { inlier_rows, rounding: detected, candidates, chosen, histogram, toothed }
+  comparison = Comparison { candidates, chosen, toothed: sample.toothed(histogram.layout) }
+  Analysis { inlier_rows: sample.values.size, rounding: detected, comparison, histogram }
 }
 
 pub fn analyze(column: Column) -> Analysis {

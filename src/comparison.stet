@@ -14,18 +14,18 @@ table Standing | role: Role {
 
 data Card { histogram: Histogram, standing: Standing, verdict: Text }
 
-fn cards_of(found: Analysis) -> List<Card> {
+fn cards_of(compared: Comparison) -> List<Card> {
   var cards = List<Card>()
-  if found.toothed is some(histogram) {
+  if compared.toothed is some(histogram) {
     cards.push(Card { histogram, standing: :toothed, verdict: "not a multiple" })
   }
 
-  for at, candidate in found.candidates {
-    standing: Standing = if at == found.chosen { :chosen } else { :rival }
+  for at, candidate in compared.candidates {
+    standing: Standing = if at == compared.chosen { :chosen } else { :rival }
     cards.push(Card {
       histogram: candidate.histogram,
       standing,
-      verdict: report.verdict(found, at),
+      verdict: report.verdict(compared, at),
     })
   }
 
@@ -45,8 +45,8 @@ fn Card.sketch(self, x: F64, bottom: F64, width: F64) -> Html {
   "<polygon class='{@standing}' points='{points}'/>\n"
 }
 
-fn draw_comparison(found: Analysis, scale: number.Scale, top: F64) -> Html {
-  cards = cards_of(found)
+fn draw_comparison(compared: Comparison, scale: number.Scale, top: F64) -> Html {
+  cards = cards_of(compared)
   pitch = min(widest_card, (right - left + card_padding) / F64(cards.size))
   width = pitch - card_padding
   bottom = top + 14.0 + sketch_height

@@ -12,6 +12,8 @@ fn Outcome.new(groups: [(Text, Text)], limits: Limits = Limits {}) -> Outcome {
 fn Outcome.shared_step(self) -> Text { @source.scale.show(@grouping.shared_step) }
 fn Outcome.slots(self, group: Int) -> List<Int> { @grouping.groups[group].histogram.slots }
 
+fn Outcome.candidates(self) -> List<Candidate> { @found.comparison.candidates }
+
 fn Outcome.edges(self) -> List<Text> {
   @found.histogram.layout.edges.map(edge => @source.scale.show(edge))
 }
@@ -53,7 +55,7 @@ test "a small group's value isn't a far outlier just for lying far from its own 
 test "a group with only far outliers leaves the bins and their scores as they were" {
   bell = samples.bell(400, 15.0, 1.0)
   (alone, both) = (Outcome([("a", bell)]), Outcome([("a", bell), ("b", "9000 9001")]))
-  expect both.found.candidates == alone.found.candidates
+  expect both.candidates() == alone.candidates()
 }
 
 test "a step that was left out only shows teeth if the width isn't a multiple of it" {
@@ -82,9 +84,9 @@ test "each group is scored by itself, and the scores are added" {
 
   bell = samples.bell(400, 15.0, 1.0)
   (once, twice) = (Outcome([("a", bell)]), Outcome([("a", bell), ("b", bell)]))
-  for single in once.found.candidates {
+  for single in once.candidates() {
     width = single.histogram.layout.width
-    double = twice.found.candidates.first_where(each => each.histogram.layout.width == width)
+    double = twice.candidates().first_where(each => each.histogram.layout.width == width)
     expect double?.score == 2.0 * single.score
   }
 }

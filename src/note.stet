@@ -123,11 +123,12 @@ pub fn on_teeth(found: Analysis) -> List<Text> {
 }
 
 fn on_choice(found: Analysis) -> Text {
-  if found.candidates.size == 1 {
+  count = found.comparison.candidates.size
+  if count == 1 {
     return "The other multiples that were tried give too few bins or too many."
   }
 
-  "Of the {found.candidates.size} multiples compared, this one best balances detail against noise."
+  "Of the {count} multiples compared, this one best balances detail against noise."
 }
 
 fn on_edges(found: Analysis) -> Text {

@@ -6,7 +6,7 @@ import big { Integer }
 import markup
 import unicode
 import unicode/wrapping
-import ./analysis { Analysis, GroupCounts }
+import ./analysis { Analysis, Comparison, GroupCounts }
 import ./bins { Histogram }
 import ./column { Column }
 import ./density { Point, Window }
@@ -83,7 +83,7 @@ pub fn draw(source: Column, found: Analysis, title: Str) -> Text {
   ]
 
   var y = bottom + 80.0
-  parts.push(draw_comparison(found, source.scale, y))
+  parts.push(draw_comparison(found.comparison, source.scale, y))
   y += comparison_height
   parts.push(label(left, y, :start, :heading, "Why these bins"))
   for line in note_lines(sentences, found.grouping is not none) {

@@ -1,7 +1,7 @@
 // The histogram as plain text, with each edge written exactly.
 import unicode
 import unicode/wrapping
-import ./analysis { Analysis, GroupCounts }
+import ./analysis { Analysis, Comparison, GroupCounts }
 import ./bins { Histogram, Layout }
 import ./column { Column }
 import ./note
@@ -27,9 +27,10 @@ pub fn describe_slot(layout: Layout, slot: Int, scale: Scale) -> Text {
 }
 
 // Says how far a candidate's score is behind the best.
-pub fn verdict(found: Analysis, at: Int) -> Text {
-  if at == found.chosen { return "chosen" }
-  "{(found.candidates[found.chosen].score - found.candidates[at].score).to_fixed(1)} worse"
+pub fn verdict(compared: Comparison, at: Int) -> Text {
+  if at == compared.chosen { return "chosen" }
+  best = compared.candidates[compared.chosen]
+  "{(best.score - compared.candidates[at].score).to_fixed(1)} worse"
 }
 
 // Returns the cells of a line for each slot.
@@ -110,11 +111,11 @@ fn counts_table(found: Analysis, scale: Scale) -> Text {
   unicode.format_table(heading + count_rows(found.histogram, scale), [:left, :right])
 }
 
-fn candidates_table(found: Analysis, scale: Scale) -> Text {
+fn candidates_table(compared: Comparison, scale: Scale) -> Text {
   var rows: List<List<Text>> = [["width", "bins", "score"]]
-  for at, candidate in found.candidates {
+  for at, candidate in compared.candidates {
     layout = candidate.histogram.layout
-    rows.push([scale.show(layout.width), "{layout.bin_count()}", verdict(found, at)])
+    rows.push([scale.show(layout.width), "{layout.bin_count()}", verdict(compared, at)])
   }
 
   unicode.format_table(rows, [:right, :right])
@@ -128,7 +129,7 @@ pub fn write(source: Column, found: Analysis) -> Text {
   sections: List<Text> = [
     "{note.totals(found)}\n",
     counts_table(found, source.scale),
-    candidates_table(found, source.scale),
+    candidates_table(found.comparison, source.scale),
     "{lines.join("\n")}\n",
   ]
   sections.join("\n")
