@@ -1,12 +1,12 @@
 // Puts the steps together: outliers, rounding, width and counts.
-part groups
+part asked, groups
 
 import big { Integer }
 import printf
 import ./bins { Histogram }
 import ./column { Column, Group }
 import ./grid { Grid }
-import ./number { Scale }
+import ./number { Number, Scale }
 import ./outliers
 import ./rounding { Rounding }
 import ./sharing { Member, Sharing }
@@ -18,53 +18,89 @@ pub data Comparison { candidates: List<Candidate>, chosen: Int, toothed: Histogr
 
 // `rounding` and `comparison` go by the `inlier_rows` that aren't far outliers, and `histogram`
 // counts every valid row. With a `grouping`, the edges go by `rounding`, the coarsest group's.
+// Nothing is compared if a width was asked for.
 pub data Analysis {
   inlier_rows: Int,
   rounding: Rounding,
-  comparison: Comparison,
+  comparison: Comparison?,
   histogram: Histogram,
   grouping: Grouping? = none,
 }
 
-// Counts all the `values` in the bins that suit the sample best.
-fn choose(sample: Sample, detected: Rounding, values: [Integer]) -> Analysis {
-  claim sample.suits(result.histogram.layout) and sample.keeps_stride(result.histogram.layout)
-  claim result.histogram.is_of(values) and result.histogram.slots.sum() == values.size
-  claim result.inlier_rows == sample.values.size and result.rounding == detected
+// The bins are exactly as wide as the decimal that was `asked` for, if any was.
+pub spec fn Analysis.has_width(self, asked: Number?, scale: Scale) -> Bool {
+  if asked is some(width) { width.exact().equals(scale.exact(@histogram.layout.width)) }
+}
+
+// Returns the bins that suit the sample best.
+fn compare_widths(sample: Sample) -> (bins.Layout, Comparison?) {
+  claim sample.suits(result.0) and sample.keeps_stride(result.0)
 
   candidates = sample.candidates()
   chosen = candidates.find_max_by(each => each.score) else panic("there's always a candidate")
-  histogram = bins.count(candidates[chosen].histogram.layout, values)
-  comparison = Comparison { candidates, chosen, toothed: sample.toothed(histogram.layout) }
+  layout = candidates[chosen].histogram.layout
+  (layout, Comparison { candidates, chosen, toothed: sample.toothed(layout) })
+}
+
+// Counts all the values in bins of the `asked` width, or else in those that suit the sample best.
+fn choose(sample: Sample, detected: Rounding, source: Column, asked: Number?) -> Analysis {
+  claim if asked is none { succeeds }
+  claim if succeeds {
+    sample.suits(result.histogram.layout)
+      and sample.keeps_stride(result.histogram.layout)
+      and result.has_width(asked, source.scale)
+      and result.histogram.is_of(source.values)
+      and result.histogram.slots.sum() == source.values.size
+      and result.inlier_rows == sample.values.size
+      and result.rounding == detected
+  }
+
+  (layout, comparison) = match asked {
+    some(width) => (lay_out_asked(sample, source.scale, width), none)
+    none => compare_widths(sample)
+  }
+
+  histogram = bins.count(layout, source.values)
   Analysis { inlier_rows: sample.values.size, rounding: detected, comparison, histogram }
 }
 
-pub fn analyze(column: Column) -> Analysis {
-  // The chosen width is a whole multiple of the detected step.
-  claim result.histogram.layout.width.value()
-    == result.histogram.layout.steps_per_bin.value() * result.rounding.grid.step.value()
+// Any `asked` width has to be above zero.
+pub fn analyze(column: Column, asked: Number? = none) -> Analysis {
+  // Only a width that was asked for can be refused. If it isn't, the bins are exactly that wide.
+  claim if asked is none { succeeds }
+  claim if succeeds { result.has_width(asked, column.scale) }
+
+  // The width is a whole multiple of the detected step.
+  claim if succeeds {
+    result.histogram.layout.width.value()
+      == result.histogram.layout.steps_per_bin.value() * result.rounding.grid.step.value()
+  }
 
   // Each count is the number of valid rows between its edges.
-  claim every slot in 0..result.histogram.slots.size {
-    result.histogram.slots[slot]
-      == column.values.count(value => result.histogram.layout.is_in_slot(slot, value.value()))
+  claim if succeeds {
+    every slot in 0..result.histogram.slots.size {
+      result.histogram.slots[slot]
+        == column.values.count(value => result.histogram.layout.is_in_slot(slot, value.value()))
+    }
   }
 
   // The counts, including overflow, add up to the valid rows.
-  claim result.histogram.slots.sum() == column.values.size
+  claim if succeeds { result.histogram.slots.sum() == column.values.size }
 
   // Only far outliers overflow: there are at most 100 bins, from the one that holds the lowest of
   // the other values to the one that holds the highest. That far outliers are found is only tested.
-  claim result.histogram.layout.edges.size - 1 <= 100
-  claim result.histogram.layout.just_covers(outliers.inliers(column.values))
+  claim if succeeds { result.histogram.layout.edges.size - 1 <= 100 }
+  claim if succeeds {
+    result.histogram.layout.just_covers(outliers.inliers(column.values))
+  }
 
   // The note's count of the values that are multiples of the step is exact, float noise aside.
-  claim result.inlier_rows == outliers.inliers(column.values).size
-  claim result.rounding.is_true_of(outliers.inliers(column.values))
+  claim if succeeds { result.inlier_rows == outliers.inliers(column.values).size }
+  claim if succeeds { result.rounding.is_true_of(outliers.inliers(column.values)) }
 
   inliers = outliers.inliers(column.values)
   detected = rounding.detect(inliers, number.power_of_ten(column.scale.places), column.values.size)
-  choose(Sample(inliers, detected.centers(), column.min, column.max), detected, column.values)
+  choose(Sample(inliers, detected.centers(), column.min, column.max), detected, column, asked)
 }
 
 // The cell's decimal is at or above the slot's lower edge, and below its upper one.

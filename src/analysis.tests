@@ -69,7 +69,7 @@ test "a stray is counted by its exact digits, even on an edge" {
 test "fives in bins four wide are the comb that's avoided" {
   found = analyze(column.read("0\n5\n10\n15\n20\n25\n30\n35\n40\n".repeat(9)))
   expect found.histogram.counts() == [9, 9, 9, 9, 9, 9, 9, 9, 9]
-  expect found.comparison.toothed is some(comb)
+  expect found.comparison?.toothed is some(comb)
     and comb.counts() == [9, 9, 9, 9, 0, 9, 9, 9, 9, 0, 9]
 }
 

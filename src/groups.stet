@@ -117,23 +117,31 @@ fn merged(parts: [Part]) -> List<Integer> {
   values
 }
 
-pub fn analyze_groups(source: Column) -> Analysis {
+pub fn analyze_groups(source: Column, asked: Number? = none) -> Analysis {
   require not source.groups.is_empty()
 
-  claim result.histogram.is_of(source.values) and result.histogram.slots.sum() == source.values.size
+  claim if asked is none { succeeds }
+  claim if succeeds { result.has_width(asked, source.scale) }
+  claim if succeeds {
+    result.histogram.is_of(source.values) and result.histogram.slots.sum() == source.values.size
+  }
 
   // Every group is counted on the same edges, and the width is a whole multiple of the shared step.
-  claim result.grouping is some(grouping)
-    and grouping.groups.size == source.groups.size
-    and (every at, counts in grouping.groups {
-      counts.is_of(source.groups[at], result.histogram.layout)
-    })
-    and bins.is_multiple(result.histogram.layout.width, grouping.shared_step)
+  claim if succeeds {
+    result.grouping is some(grouping)
+      and grouping.groups.size == source.groups.size
+      and (every at, counts in grouping.groups {
+        counts.is_of(source.groups[at], result.histogram.layout)
+      })
+      and bins.is_multiple(result.histogram.layout.width, grouping.shared_step)
+  }
 
   // Only far outliers overflow, and there are at most 100 bins.
-  claim result.histogram.layout.edges.size - 1 <= 100
-  claim every group in source.groups {
-    every value in inliers_of(group, source) { result.histogram.layout.covers(value.value()) }
+  claim if succeeds { result.histogram.layout.edges.size - 1 <= 100 }
+  claim if succeeds {
+    every group in source.groups {
+      every value in inliers_of(group, source) { result.histogram.layout.covers(value.value()) }
+    }
   }
 
   roundings = source.groups.map(group => rounding_of(group, source.scale))
@@ -145,7 +153,7 @@ pub fn analyze_groups(source: Column) -> Analysis {
 
   inliers = merged(parts)
   sample = Sample(inliers, shared.centers, source.min, source.max, parts, shared.stride)
-  found = choose(sample, shared.coarsest, source.values)
+  found = choose(sample, shared.coarsest, source, asked)
   groups = List.filled_by(
     source.groups.size,
     at => GroupCounts(source.groups[at], roundings[at], shared, found.histogram.layout),

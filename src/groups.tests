@@ -12,7 +12,9 @@ fn Outcome.new(groups: [(Text, Text)], limits: Limits = Limits {}) -> Outcome {
 fn Outcome.shared_step(self) -> Text { @source.scale.show(@grouping.shared_step) }
 fn Outcome.slots(self, group: Int) -> List<Int> { @grouping.groups[group].histogram.slots }
 
-fn Outcome.candidates(self) -> List<Candidate> { @found.comparison.candidates }
+fn Outcome.candidates(self) -> List<Candidate> {
+  @found.comparison?.candidates else panic("no width was asked for")
+}
 
 fn Outcome.edges(self) -> List<Text> {
   @found.histogram.layout.edges.map(edge => @source.scale.show(edge))

@@ -3,7 +3,7 @@ import cli
 import csv
 import io
 import system
-import ./analysis
+import ./analysis { Analysis }
 import ./column { Column, Limits }
 import ./note
 import ./number { Number }
@@ -18,6 +18,7 @@ data Options {
   min: Number?,           // the lowest possible value, such as 0
   max: Number?,           // the highest possible value
   missing: List<Codes>,   // values that stand for no value, such as -99,-98
+  width: Width?,          // the width of a bin (default: the one that suits the data best)
   title: Text?,           // the picture's title (default: the column's heading)
   format: Format = :svg,  // a picture, or tables with exact edges
   out: cli.File?,         // where to save it (default: standard output)
@@ -37,6 +38,19 @@ Codes is Shown, FromText {
   }
 }
 
+// The value of --width.
+type Width { number: Number }
+
+Width is Shown, FromText {
+  misfit = "must be a decimal above zero, such as 7 or 0.5"
+
+  fn text(self) -> Text { "{@number}" }
+  fn read(text: Str) -> Width? {
+    width = try Number.read(text)
+    if width.is_positive() { Width { number: width } } else { none }
+  }
+}
+
 Options is cli.Cli {
   file as "FILE",
   column as "-c --column NAME",
@@ -44,6 +58,7 @@ Options is cli.Cli {
   min as "--min X",
   max as "--max X",
   missing as "--missing CODES",
+  width as "--width W",
   format as "--format",
   out as "-o --out FILE"
 }
@@ -107,14 +122,21 @@ fn read_column(options: Options) -> Column {
   }
 }
 
+fn analyze(source: Column, width: Number?) -> Analysis {
+  if source.groups.is_empty() {
+    analysis.analyze(source, width)
+  } else {
+    analysis.analyze_groups(source, width)
+  }
+}
+
 fn run(options: Options) {
   source = read_column(options)
   for warning in column.describe_skipped(source.skipped) { warn(warning) }
 
-  found = if source.groups.is_empty() {
-    analysis.analyze(source)
-  } else {
-    analysis.analyze_groups(source)
+  found = analyze(source, options.width?.number) catch e {
+    reason = e.message(has_groups: not source.groups.is_empty())
+    fail Failure { trouble: :bad_data, message: "--width {reason}" }
   }
 
   for warning in note.on_teeth(found) { warn(warning) }

@@ -123,7 +123,7 @@ pub fn on_teeth(found: Analysis) -> List<Text> {
 }
 
 fn on_choice(found: Analysis) -> Text {
-  count = found.comparison.candidates.size
+  count = found.comparison?.candidates.size else return "The width is the one you asked for."
   if count == 1 {
     return "The other multiples that were tried give too few bins or too many."
   }

@@ -163,6 +163,8 @@ pub Number is Shown, FromText {
   }
 }
 
+pub fn Number.is_positive(self) -> Bool { @digits.sign() > 0 }
+
 pub fn Number.is_below(self, other: Number) -> Bool {
   claim result == @exact().is_below(other.exact())
 

@@ -83,8 +83,11 @@ pub fn draw(source: Column, found: Analysis, title: Str) -> Text {
   ]
 
   var y = bottom + 80.0
-  parts.push(draw_comparison(found.comparison, source.scale, y))
-  y += comparison_height
+  if found.comparison is some(compared) {
+    parts.push(draw_comparison(compared, source.scale, y))
+    y += comparison_height
+  }
+
   parts.push(label(left, y, :start, :heading, "Why these bins"))
   for line in note_lines(sentences, found.grouping is not none) {
     y += line_height

@@ -1,9 +1,9 @@
 import ./column { Limits }
 import ./samples
 
-fn drawn(text: Str, limits: Limits = Limits {}, title: Str = "Test") -> Text {
+fn drawn(text: Str, limits: Limits = Limits {}, title: Str = "Test", width: Str? = none) -> Text {
   source = column.read(text, limits: limits)
-  draw(source, analysis.analyze(source), title)
+  draw(source, analysis.analyze(source, width.map(given => number.parse(given))), title)
 }
 
 // Returns what each bar says when it's pointed at.
@@ -61,6 +61,14 @@ test "between any two limits, each row is in a bar or is said to be skipped" (
 test "each width that was compared is sketched" {
   svg = drawn("0\n5\n10\n15\n20\n25\n30\n35\n40\n45\n")
   expect svg.count("<polygon class='{each("chosen", "rival", "toothed")}'") == 1
+}
+
+test "a width that was asked for has no sketches, and the note takes their place" {
+  svg = drawn("0\n5\n10\n15\n20\n25\n", width: "15")
+  expect tooltips(svg) == ["[-2.5, 12.5): 3", "[12.5, 27.5): 3"]
+  expect not svg.contains("<polygon") and not svg.contains("compared")
+  expect svg.contains("y='520' text-anchor='start' class='heading'>Why these bins<")
+  expect svg.contains(">The width is the one you asked for.<")
 }
 
 fn drawn_by_name(names: [Text]) -> Text {

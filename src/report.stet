@@ -126,11 +126,8 @@ pub fn write(source: Column, found: Analysis) -> Text {
 
   explanation = note.sentences(source, found).join(" ")
   lines = wrapping.at_spaces(explanation, line_length, words => F64(words.char_count()))
-  sections: List<Text> = [
-    "{note.totals(found)}\n",
-    counts_table(found, source.scale),
-    candidates_table(found.comparison, source.scale),
-    "{lines.join("\n")}\n",
-  ]
+  var sections: List<Text> = ["{note.totals(found)}\n", counts_table(found, source.scale)]
+  if found.comparison is some(compared) { sections.push(candidates_table(compared, source.scale)) }
+  sections.push("{lines.join("\n")}\n")
   sections.join("\n")
 }

@@ -23,11 +23,11 @@ pub data Part { values: [Integer], step: Integer }
 // bin spans a multiple of `stride` steps.
 pub type Sample {
   pub readonly values: [Integer],
-  grid: Grid,
+  pub readonly grid: Grid,
   min: Integer?,
   max: Integer?,
   groups: [Part],
-  stride: Int,
+  pub readonly stride: Int,
 }
   claim number.is_ranked(@values) and @stride >= 1
 
@@ -47,6 +47,7 @@ pub fn Sample.new(
 
 fn Sample.lowest(self) -> Integer { @values[0] }
 fn Sample.highest(self) -> Integer { @values[@values.size - 1] }
+pub fn Sample.span(self) -> Integer { @highest().sub(@lowest()) }
 
 spec fn Sample.is_covered_by(self, layout: Layout, steps_per_bin: Integer, most: Int) -> Bool {
   layout.step == @grid.step
@@ -159,7 +160,7 @@ fn Sample.score(self, layout: Layout) -> Candidate {
   claim result.histogram.layout == layout
 
   histogram = bins.count(layout, @values)
-  width = number.ratio(layout.width, @highest().sub(@lowest()).add(@grid.step))
+  width = number.ratio(layout.width, @span().add(@grid.step))
   score = if @groups.is_empty() {
     Part { values: @values, step: @grid.step }.score(histogram, width)
   } else {
