@@ -84,6 +84,8 @@ With `--width`:
   So 1 to 700 fits in 100 bins of 7, which start at 0.5.
 - A width that isn't a multiple is refused with the step and its nearest multiples. The limit on
   bins is given too if the values, far outliers aside, span 100 such widths or more.
+- There's no curve if the limits are under a fifth of a bin apart. If they're too close for a float
+  to tell apart, as with a width of 1e20, the picture shows the whole bin and doesn't mark them.
 
 With `--by`:
 - A row is reported as having no group only if nothing else is wrong with it.

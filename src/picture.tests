@@ -71,6 +71,18 @@ test "a width that was asked for has no sketches, and the note takes their place
   expect svg.contains(">The width is the one you asked for.<")
 }
 
+test "a vast width can be drawn, even between limits" {
+  width = each("1e3", "1e20", "1e305", "1e320", "9e399")
+  limits = Limits {
+    min: each(none, some("0"), some("-1")).map(limit => number.parse(limit)),
+    max: each(none, some("10")).map(limit => number.parse(limit)),
+  }
+
+  svg = drawn("1\n2\n3\n7\n", limits, width: width)
+  expect tooltips(svg).size == 1 and tooltips(svg)[0].ends_with(": 4")
+  expect not svg.contains("NaN") and not svg.contains("inf")
+}
+
 fn drawn_by_name(names: [Text]) -> Text {
   rows = samples.grouped(names.map(name => (name, "5 10 15")))
   source = column.read(rows, "x", grouped_by: "g")

@@ -49,6 +49,14 @@ data Plot {
   peak: F64,
 }
 
+// A vast bin can leave the limits too close together for a float to tell apart. The axis then has
+// the whole bins.
+fn window_to_draw(source: Column, histogram: Histogram) -> Window {
+  window = Window(source, histogram)
+  if ((right - left) / (window.high - window.low)).is_finite() { return window }
+  Window { low: 0.0, high: F64(histogram.layout.bin_count()), floor: none, ceiling: none }
+}
+
 fn Plot.new(
   source: Column,
   found: Analysis,
@@ -64,7 +72,7 @@ fn Plot.new(
     source,
     found,
     series,
-    window: Window(source, all),
+    window: window_to_draw(source, all),
     axis_left,
     axis_right,
     top,
