@@ -77,3 +77,15 @@ test "a precise value beside a limit doesn't get a sliver of a bin" {
   text = List.filled_by(29, at => "{5 + 5 * at}\n").join("") + "1.1"
   expect edges(text, Limits { min: number.parse("1") }).first() == "-2.5"
 }
+
+test "a converted column takes just the multiples of its step" {
+  source = column.read(samples.heights())
+  expect analyze(source, number.parse("15.24")).histogram.counts() == [210, 450, 150]
+  expect analyze(source, number.parse(each("2.5", "5", "5.1"))) fails :not_a_multiple(_)
+}
+
+test "values that weren't rounded take a round width, with round edges" {
+  source = column.read(samples.lines(99, 1, (edit rng) => "{1.0 + rng.float()}"))
+  layout = analyze(source, number.parse("0.25")).histogram.layout
+  expect layout.edges.map(edge => source.scale.show(edge)) == ["1", "1.25", "1.5", "1.75", "2"]
+}

@@ -99,9 +99,10 @@ fn limits_of(lowest: F64?, highest: F64?) -> Limits {
   Limits { min: lowest.map(x => number.parse("{x}")), max: highest.map(x => number.parse("{x}")) }
 }
 
-fn Chart.new(rows: Str, lowest: F64? = none, highest: F64? = none) -> Chart {
+fn Chart.new(rows: Str, lowest: F64? = none, highest: F64? = none, width: F64? = none) -> Chart {
   source = column.read(rows, limits: limits_of(lowest, highest))
-  read_chart(picture.draw(source, analysis.analyze(source), "Test"))
+  found = analysis.analyze(source, width.map(x => number.parse("{x}")))
+  read_chart(picture.draw(source, found, "Test"))
 }
 
 // `unit` follows each number on the vertical axis.
@@ -313,6 +314,19 @@ test "the bars, their counts and the curve are where the axes say" (
 
 test "that holds for each kind of end" {
   check(Case(:flat, :fives, each(End.all), each(End.all), 1))
+}
+
+test "it holds for a given width, from one bin to a hundred" {
+  values = List.filled_by(150, at => F64(5 * (at * 7 % 100)))
+  case = Case { values, lowest: 0.0, highest: 495.0 }
+  width = each(5.0, 35.0, 250.0, 495.0, 1000.0)
+  rows = case.values.map(value => "{value}\n").join("")
+  chart = Chart(rows, case.lowest, case.highest, width)
+  check_axes(chart)
+  check_bars(case, chart)
+  check_counts(chart)
+  check_curve(case, chart)
+  expect chart.bars.all(bar => bar.high - bar.low == width)
 }
 
 test "the drawn curve stops at an upper limit, and keeps the area that would have crossed it" {

@@ -164,3 +164,50 @@ test "an edge doesn't lie on a finer group's converted unit" {
   expect outcome.slots(0) == [0, 20, 20, 20, 20, 20, 20, 20, 20, 20, 0]
   expect outcome.slots(1) == [0, 40, 40, 40, 40, 40, 40, 40, 40, 40, 0]
 }
+
+test "asking for a width that was compared gives that candidate's bins" (
+  first: Drawn,
+  second: Drawn?,
+  has_min: Bool,
+  has_max: Bool,
+) {
+  // The limits are the first group's ends, so that they move the edges.
+  own = column.read(first.lines())
+  ends =
+    [own.values[0], own.values[own.values.size - 1]].map(end => number.parse(own.scale.show(end)))
+  limits = Limits {
+    min: if has_min { ends[0] } else { none },
+    max: if has_max { ends[1] } else { none },
+  }
+
+  source = match second {
+    some(other) => column.read(
+      samples.grouped([("a", first.lines()), ("b", other.lines())]),
+      "x",
+      limits,
+      grouped_by: "g",
+    )
+    none => column.read(first.lines(), limits: limits)
+  }
+
+  free = analyzed(source, none)
+  compared = free.comparison else panic("no width was asked for")
+  for at, candidate in compared.candidates {
+    layout = candidate.histogram.layout
+    given = analyzed(source, number.parse(source.scale.show(layout.width)))
+    expect given.histogram.layout == layout
+    if at == compared.chosen { expect given == Analysis { ..free, comparison: none } }
+  }
+}
+
+fn analyzed(source: Column, width: Number?) -> Analysis {
+  if source.groups.is_empty() { analyze(source, width) } else { analyze_groups(source, width) }
+}
+
+test "a given width is warned of for just the groups whose step doesn't go into it" {
+  rows = samples.grouped([("fives", evenly(0, 5, 8, 5)), ("sevens", evenly(0, 7, 6, 5))])
+  source = column.read(rows, "x", grouped_by: "g")
+  (width, has_teeth) = each(("14", true), ("35", false))
+  groups = analyze_groups(source, number.parse(width)).grouping?.groups else panic("there are two")
+  expect groups.map(group => group.may_show_teeth()) == [has_teeth, false]
+}

@@ -712,9 +712,12 @@ fn cells_in(line: Str) -> List<Text> {
 }
 
 // `bin` is the first cell of a line of the table.
+fn edges_of(bin: Str) -> List<F64> {
+  bin.words().filter_map(word => word.trim_prefix("[").trim_suffix(",").trim_suffix(")").to_float())
+}
+
 fn is_in_bin(value: Int, bin: Str) -> Bool {
-  edges = bin.words()
-    .filter_map(word => word.trim_prefix("[").trim_suffix(",").trim_suffix(")").to_float())
+  edges = edges_of(bin)
   if bin == "total" { return true }
   if bin.starts_with("<") { return F64(value) < edges[0] }
   edges[0] <= F64(value) and (bin.starts_with("≥") or F64(value) < edges[1])
@@ -937,5 +940,45 @@ test "a refused width saves nothing" with scenarios {
     }
 
     expect read_file("old.svg") == saved and read_file("new.svg") is none
+  })
+}
+
+type Halves = Int where 1 <= it <= 40
+
+test "a given width is refused for a reason, or is that of every bin, with each row in one" (
+  others: List<i8>,
+  has_outlier: Bool,
+  halves: Halves,
+) with scenarios {
+  // Most rows are spread evenly over the even numbers, so the step is 2 and the rest aren't far.
+  usual = (List.filled_by(81, at => at - 40) + others.first_items(9).map(other => Int(other))).map(
+    half => 2 * half
+  )
+  values = usual + if has_outlier { [1_000_000] } else { [] }
+  span = (usual.max() else 0) - (usual.min() else 0)
+  width = F64(halves) / 2.0
+  with_tool(() => {
+    input = values.map(value => "{value}\n").join("")
+    result = run_command("--width {width} --format text", input)
+
+    // Between 99 and 100 widths, it depends on where the edges lie.
+    is_too_narrow = result.stderr.contains("more than 100 bins")
+    expect if is_too_narrow { F64(span) > 99.0 * width } else { F64(span) < 100.0 * width }
+    expect result.stderr.contains("isn't a whole multiple") == (halves % 4 != 0)
+    if is_too_narrow or halves % 4 != 0 {
+      expect result.exit_code == 1 and result.stdout == ""
+      return
+    }
+
+    lines = result.stdout.split_text("\n\n").list()[1].lines()[1..].map(cells_in)
+    expect values.all(value => lines.count(line => is_in_bin(value, line[0])) == 1)
+    for line in lines {
+      expect line[1] == "{values.count(value => is_in_bin(value, line[0]))}"
+      if edges_of(line[0]) is [low, high] {
+        expect high - low == width
+      } else {
+        expect has_outlier and line[1] == "1"
+      }
+    }
   })
 }

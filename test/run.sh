@@ -7,6 +7,9 @@ awk 'BEGIN { for (i = 0; i < 1000000; i++) print (i % 10 + i % 7) * 5; print 1e9
 grep -F '1,000,001 valid rows: 1,000,000 in 16 bins, 1 in overflow' report
 grep -F 'The rounding step is 5:' report
 
+"$PROGRAM" large --width 35 --format text > report
+grep -F '1,000,001 valid rows: 1,000,000 in 3 bins, 1 in overflow' report
+
 # Ten thousand codes, of which three are in the file.
 zeros_and_fives=$(grep -cx '[05]' large)
 "$PROGRAM" large --format text --missing "$(seq -s, -9992 5),1e9" > report 2> warnings
