@@ -18,8 +18,8 @@ const reach = 3
 // The curve runs on for this many bins past an end that has no overflow.
 const margin = 1
 
-// Another group's step can make a bin far wider than the limits are apart. A curve between them
-// would be flat, and so high that it squashed the bars.
+// A width that was asked for, or that groups share, can be far wider than the limits are apart. A
+// curve between them would be flat, and so high that it squashed the bars.
 const narrowest_window = 0.2
 
 // Values that are close together share a kernel, so that long columns are quick.

@@ -360,12 +360,18 @@ test "the chosen sketch has the shape of the bars" {
     == [0.0, 31.6, 31.6, 63.2, 63.2, 94.8, 94.8, 126.4, 126.4, 158.0]
 }
 
-fn panels(groups: [(Text, Text)], lowest: F64? = none, highest: F64? = none) -> List<Chart> {
+fn panels(
+  groups: [(Text, Text)],
+  lowest: F64? = none,
+  highest: F64? = none,
+  width: F64? = none,
+) -> List<Chart> {
   source = column.read(samples.grouped(groups), "x", limits_of(lowest, highest), grouped_by: "g")
-  svg = picture.draw(source, analysis.analyze_groups(source), "Test")
-  expect svg.count(">Widths compared") == 1 and svg.count(">Why these bins<") == 1
-  (above_widths, _) = svg.cut_text(">Widths compared")
-  above_widths.cut_last('\n').0
+  found = analysis.analyze_groups(source, width.map(x => number.parse("{x}")))
+  svg = picture.draw(source, found, "Test")
+  expect svg.count(">Widths compared") == Int(width is none) and svg.count(">Why these bins<") == 1
+  (plots, _) = svg.cut_text(if width is none { ">Widths compared" } else { ">Why these bins<" })
+  plots.cut_last('\n').0
     .split_text("<g class='panel'>")
     .list()[1..]
     .map(panel => read_chart(panel, "%"))
@@ -473,12 +479,12 @@ test "a panel gives its group's step, and says if it may show teeth" {
   expect charts.map(chart => labels(chart.svg, "start", "muted")[0].text) == [
     "810 valid rows, step close to 2.54",
     "100 valid rows, step 1",
-    "20 valid rows, step 1 assumed",
+    "20 valid rows, all the same",
     "2 valid rows, too few to show a step",
     "1 valid row, too few to show a step",
   ]
   expect charts.map(chart => chart.svg.contains("false teeth may show"))
-    == [false, true, true, false, false]
+    == [false, true, false, false, false]
   expect charts.map(chart => not chart.curve.is_empty()) == [true, true, false, true, false]
 }
 
@@ -493,9 +499,9 @@ test "a small group's curve has no teeth, though its step is wider than the bins
   expect charts[1].area().is_near(100.0, 1.0)
 }
 
-test "limits that are far closer than another group's step leave no room for a curve" {
+test "limits that are far closer than a bin is wide leave no room for a curve" {
   unit = each(1e-3, 1e-12)
   fine = List.filled_by(30, at => "{F64(at) * unit / 32.0}").join(" ")
-  charts = panels([("zeros", "0 ".repeat(20)), ("fine", fine)], 0.0, unit)
+  charts = panels([("zeros", "0 ".repeat(20)), ("fine", fine)], 0.0, unit, width: 1.0)
   expect charts.all(chart => chart.curve.is_empty() and chart.bars[0].top == chart.up.pixel(100.0))
 }

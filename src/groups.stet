@@ -8,12 +8,14 @@ const fewest_rows_alone = 20
 // `counted`, which may be a larger group's.
 pub data Step { rounding: Rounding, inlier_rows: Int, counted: Integer }
 
+// A group has no step if it's small, or if its values are all the same.
 pub data GroupCounts { name: Text, step: Step?, histogram: Histogram }
 
 // A name mustn't break its line or act on the terminal.
 pub fn GroupCounts.shown_name(self) -> Text { printf.replace_control_chars(@name) }
 
 pub fn GroupCounts.rows(self) -> Int { @histogram.slots.sum() }
+pub fn GroupCounts.is_small(self) -> Bool { @rows() < fewest_rows_alone }
 
 // Each count is the number of the group's values between its edges, and they add up to its rows.
 pub spec fn GroupCounts.is_of(self, group: Group, layout: bins.Layout) -> Bool {
@@ -49,6 +51,8 @@ fn rounding_of(group: Group, scale: Scale) -> Rounding? {
   if group.values.size < fewest_rows_alone { return none }
 
   inliers = outliers.inliers(group.values)
+  if inliers[0] == inliers[inliers.size - 1] { return none }
+
   one = number.power_of_ten(group.own_scale.places)
   if group.own_scale == scale { return rounding.detect(inliers, one, group.values.size) }
 

@@ -49,6 +49,24 @@ test "and from 20 rows it's not in overflow for lying far from the others" {
   expect Outcome([("a", many), ("b", "9\n".repeat(20))]).found.histogram.above() == 0
 }
 
+test "a group whose values are all the same doesn't set the step, and isn't warned of" {
+  outcome = Outcome([("same", "{each("0", "7", "0.123")} ".repeat(30)), ("b", evenly(0, 5, 8, 3))])
+  expect outcome.shared_step() == "5" and outcome.toothed().is_empty()
+  expect outcome.grouping.groups[0].step is none
+}
+
+test "if no group has a step, all the rows together give one" {
+  (zeros, sixes) = ("0 ".repeat(20), "6 ".repeat(20))
+  expect Outcome([("a", zeros), ("b", sixes), ("few", "3 9")]).shared_step() == "3"
+  expect Outcome([("a", zeros), ("b", sixes)]).shared_step() == "6"
+  expect Outcome([("a", zeros), ("b", zeros)]).edges() == ["-0.5", "0.5"]
+}
+
+test "one value among 20 zeros isn't a far outlier, so that group has a step" {
+  outcome = Outcome([("a", "0 ".repeat(20) + "500")])
+  expect outcome.shared_step() == "500" and outcome.slots(0) == [0, 20, 1, 0]
+}
+
 test "a small group's value isn't a far outlier just for lying far from its own group" {
   outcome = Outcome([("a", evenly(0, 1, 40, 1)), ("b", "1 1 2 2 2 3 3 60")])
   expect outcome.found.histogram.above() == 0
@@ -145,7 +163,8 @@ test "beside any others, a large group has its own step, and only its own outlie
   for at, group in outcome.grouping.groups {
     source = column.read(all[at].lines())
     expect group.histogram.layout == layout and group.rows() == source.values.size
-    expect (group.step is none) == (source.values.size < 20)
+    is_constant = source.values.all(value => value == source.values[0])
+    expect (group.step is none) == (source.values.size < 20 or is_constant)
     step = group.step else continue
 
     alone = analyze(source)

@@ -666,6 +666,38 @@ test "groups that are all small give the step together" with scenarios {
   })
 }
 
+test "a group whose values are all the same has no step" with scenarios {
+  rises =
+    "0 0.2 0.2 0.1 0.3 0.1 0.1 0.4 0.4 0 0.2 0.3 0.2 0.3 0.5 0.3 0.3 0.3 0.4 0.2 0.1 0.2 0.5 0.2"
+  input =
+    "arm,rise\n{"control,0\n".repeat(20)}{rises.words().map(rise => "dosed,{rise}\n").join("")}"
+  stdout = """
+    44 valid rows in 6 bins
+
+    bin                control        dosed
+    [-0.05, 0.05)  20 (100.0%)     2 (8.3%)
+    [0.05, 0.15)      0 (0.0%)    4 (16.7%)
+    [0.15, 0.25)      0 (0.0%)    7 (29.2%)
+    [0.25, 0.35)      0 (0.0%)    6 (25.0%)
+    [0.35, 0.45)      0 (0.0%)    3 (12.5%)
+    [0.45, 0.55)      0 (0.0%)     2 (8.3%)
+    total          20 (100.0%)  24 (100.0%)
+
+    width  bins  score
+      0.1     6  chosen
+
+    For control, one value can't show a rounding step. For dosed, the rounding step
+    is 0.1: all 24 values are multiples of it. The shared step is 0.1. Bins are 0.1
+    wide, exactly 1 step, so each has room for equally many rounded values. The
+    other multiples that were tried give too few bins or too many. Edges lie halfway
+    between the coarsest steps, and a value on an edge goes in the bin above.
+
+    """
+  with_tool(() => {
+    expect run_command("-c rise --by arm --format text", input) == CommandResult { stdout }
+  })
+}
+
 test "each mistake with --by has a message, and exits with 1" with scenarios {
   thirteen = "g,v\n{labeled("g", "0 1 2 3 4 5 6 7 8 9 10 11 12")}"
   with_tool(() => {

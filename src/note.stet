@@ -93,7 +93,8 @@ fn on_column(source: Column, found: Analysis) -> List<Text> {
 }
 
 fn on_group(group: GroupCounts, scale: Scale) -> Text {
-  step = group.step else return "there are too few rows to show a step."
+  if group.is_small() { return "there are too few rows to show a step." }
+  step = group.step else return "one value can't show a rounding step."
   own = step.rounding.grid.step
   if is_unrounded(own, group.histogram.layout) { return on_unrounded(own, scale) }
   on_rounding(step.rounding, step.inlier_rows, group.rows(), scale)

@@ -63,7 +63,7 @@ test "each group gets the usual sentence on its step" {
   note =
     said_of_groups([("a", "170 ".repeat(20)), ("b", floats), ("c", samples.heights() + "171.3")])
   expect note.starts_with(
-    "For a, one value can't show a rounding step, so 1 is assumed. "
+    "For a, one value can't show a rounding step. "
       + "For b, the rounding step is 1e-12, far too fine to make teeth. "
       + "For c, the rounding step is close to 2.54: 810 of 811 values are spaced"
   )

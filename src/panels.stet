@@ -10,7 +10,7 @@ const panel_gap = 70.0
 const widest_name = (right - left) / 1.25
 const longest_name = 86
 
-// A small group has no step for the bins to go by, but its curve needs to know how it was rounded.
+// A group may have no step for the bins to go by, but its curve needs to know how it was rounded.
 // Returns none if none of its values is in an ordinary bin.
 fn rounding_for_curve(values: [Integer], group: GroupCounts, scale: number.Scale) -> Rounding? {
   proved require number.is_ranked(values)
@@ -22,12 +22,13 @@ fn rounding_for_curve(values: [Integer], group: GroupCounts, scale: number.Scale
 }
 
 fn describe_step(group: GroupCounts, scale: number.Scale) -> Text {
-  step = group.step else return "too few to show a step"
+  if group.is_small() { return "too few to show a step" }
+  step = group.step else return "all the same"
   own = step.rounding.grid.step
   (size, counted) =
     (shortened(scale.show(own), longest_word), shortened(scale.show(step.counted), longest_word))
   match step.rounding.evidence {
-    :single_value => "step {size} assumed"
+    :single_value => panic("a group with one value has no step")
     :counted(_) => "step {size}"
     :converted(_, _) if own == step.counted => "step close to {size}"
     :converted(_, _) => "step close to {size}, which counts as {counted}"
