@@ -31,16 +31,55 @@ fn lay_out_asked(sample: Sample, scale: Scale, width: Number) -> bins.Layout {
   claim if succeeds { sample.suits(result) and sample.keeps_stride(result) }
   claim if succeeds { width.exact().equals(scale.exact(result.width)) }
 
+  // A multiple of the step is never refused if the values span at most 99 of it.
+  spec step = sample.grid.step.value() * sample.stride
+  claim every usable: Integer, count: Int {
+    if width.exact().equals(scale.exact(usable))
+        and usable.value() == count * step
+        and sample.fits_in(99, usable.value()) {
+      succeeds
+    }
+  }
+
   // The width may have more places than the values. Those mustn't go into the column's own scale,
   // which the digits of a converted step depend on.
   fine = scale.holding(width)
   unit = number.power_of_ten(fine.places - scale.places)
   length = fine.units(width)
+  prove every usable: Integer {
+    width.exact().equals(scale.exact(usable)) == (length.value() == usable.value() * unit.value())
+  } by {
+    scale.agrees_with_finer(fine, usable, width)
+  }
+
   steps = Grid(sample.grid.step.mul_int(sample.stride).mul(unit))
+  prove steps.step.value() == step * unit.value() and steps.origin.value() == 0
+  prove every usable: Integer, count: Int {
+    if width.exact().equals(scale.exact(usable)) and usable.value() == count * step {
+      length.value() == count * steps.step.value() and steps.holds(length.value())
+    }
+  }
+
   if not steps.has(length) {
     is_too_narrow = sample.span().mul(unit).compare(length.mul_int(widths.bin_limit)) >= 0
     fail WidthError.not_a_multiple(Misfit { steps, length, scale: fine, is_too_narrow })
   }
 
-  sample.lay_out(steps.index_of(length).mul_int(sample.stride)) else fail WidthError.too_many_bins
+  strides = steps.index_of(length)
+  prove length.value() == strides.value() * steps.step.value()
+  prove length.value() == strides.value() * step * unit.value() and unit.value() >= 1
+  prove every usable: Integer {
+    if width.exact().equals(scale.exact(usable)) { usable.value() == strides.value() * step }
+  } by {
+    a_factor_cancels(usable.value(), strides.value() * step, unit.value())
+  }
+
+  layout = sample.lay_out(strides.mul_int(sample.stride)) else fail WidthError.too_many_bins
+  prove layout.width.value() * unit.value() == length.value()
+  proof scale.agrees_with_finer(fine, layout.width, width)
+  layout
+}
+
+proof fn a_factor_cancels(a: Int, b: Int, factor: Int) {
+  claim if factor >= 1 and a * factor == b * factor { a == b }
 }

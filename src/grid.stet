@@ -7,7 +7,7 @@ pub type Grid { pub readonly step: Integer, pub readonly origin: Integer }
 
 pub fn Grid.new(step: Integer, through: Integer = Integer.from_int(0)) -> Grid {
   require step.sign() > 0
-  claim result.step == step
+  claim result.step == step and result.origin.value() == through.value().floor_mod(step.value())
 
   Grid { step, origin: divide(through, step).remainder }
 }

@@ -200,6 +200,16 @@ pub fn Scale.units(self, number: Number) -> Integer {
   number.digits.mul(power_of_ten(@places + number.exponent))
 }
 
+// A length is the same decimal in a finer scale's units.
+pub proof fn Scale.agrees_with_finer(self, fine: Scale, units: Integer, number: Number) {
+  require @places <= fine.places, fine.places + number.exact().exponent >= 0
+  claim number.exact().equals(@exact(units))
+    == (number.exact().in_units(-fine.places)
+      == units.value() * Int(10).power(fine.places - @places))
+
+  written.units_compare_alike(number.exact(), @exact(units), -fine.places)
+}
+
 pub fn Scale.show(self, units: Integer) -> Text {
   // What's printed is a decimal with exactly this value.
   claim written.spells(result, @exact(units))

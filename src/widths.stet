@@ -60,6 +60,11 @@ pub spec fn Sample.suits(self, layout: Layout) -> Bool {
   @is_covered_by(layout, layout.steps_per_bin, 100)
 }
 
+// The highest value is at most `count` widths above the lowest.
+pub spec fn Sample.fits_in(self, count: Int, width: Int) -> Bool {
+  @values[@values.size - 1].value() - @values[0].value() <= count * width
+}
+
 pub spec fn Sample.keeps_stride(self, layout: Layout) -> Bool {
   layout.steps_per_bin.value().floor_mod(@stride) == 0
 }
@@ -77,10 +82,16 @@ pub fn has_halfway_edges(steps_per_bin: Integer) -> Bool {
 // Returns none if that takes more than `most` bins.
 fn Sample.cover(self, steps_per_bin: Integer, first: Integer, most: Int) -> Layout? {
   claim if result is some(layout) { @is_covered_by(layout, steps_per_bin, most) }
+  claim if @fits_in(most - 1, steps_per_bin.value() * @grid.step.value()) { result is not none }
 
   edge = if has_halfway_edges(steps_per_bin) { first.sub(@grid.step.shr(1)) } else { first }
   edges = Grid(@grid.step.mul(steps_per_bin), through: edge)
-  last_bin = try edges.index_of(@highest()).sub(edges.index_of(@lowest())).to_int()
+  apart = edges.index_of(@highest()).sub(edges.index_of(@lowest()))
+  prove (apart.value() - 1) * edges.step.value()
+    < @values[@values.size - 1].value() - @values[0].value()
+  prove apart.value() >= 0
+  prove if @fits_in(most - 1, edges.step.value()) { apart.value() < most }
+  last_bin = try apart.to_int()
   if last_bin >= most { return none }
   layout = Layout(@grid.step, steps_per_bin, edges.round_down(@lowest()), last_bin + 1)
   spec width = layout.width.value()
@@ -120,6 +131,8 @@ fn Sample.place(self, steps_per_bin: Integer, most: Int) -> Placing? {
     @is_covered_by(placing.usual, steps_per_bin, most)
       and if placing.snug is some(snug) { @is_covered_by(snug, steps_per_bin, most) }
   }
+
+  claim if @fits_in(most - 1, steps_per_bin.value() * @grid.step.value()) { result is not none }
 
   round = try @cover(steps_per_bin, @grid.origin, most)
   if @start_for_limits(round) is some(first) {
@@ -196,6 +209,7 @@ fn Sample.candidate(self, steps_per_bin: Integer) -> Candidate? {
 // they're over the limit.
 pub fn Sample.lay_out(self, steps_per_bin: Integer) -> Layout? {
   claim if result is some(layout) { @suits(layout) and layout.steps_per_bin == steps_per_bin }
+  claim if @fits_in(99, steps_per_bin.value() * @grid.step.value()) { result is not none }
 
   // Round edges may take one bin more than the edges that replace them.
   placing = try @place(steps_per_bin, bin_limit + 1)
