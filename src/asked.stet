@@ -70,16 +70,9 @@ fn lay_out_asked(sample: Sample, scale: Scale, width: Number) -> bins.Layout {
   prove length.value() == strides.value() * step * unit.value() and unit.value() >= 1
   prove every usable: Integer {
     if width.exact().equals(scale.exact(usable)) { usable.value() == strides.value() * step }
-  } by {
-    a_factor_cancels(usable.value(), strides.value() * step, unit.value())
   }
 
   layout = sample.lay_out(strides.mul_int(sample.stride)) else fail WidthError.too_many_bins
   prove layout.width.value() * unit.value() == length.value()
-  proof scale.agrees_with_finer(fine, layout.width, width)
   layout
-}
-
-proof fn a_factor_cancels(a: Int, b: Int, factor: Int) {
-  claim if factor >= 1 and a * factor == b * factor { a == b }
 }
