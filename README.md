@@ -20,6 +20,7 @@ may have a heading. Without a file, it's read from standard input.
 | `--by COLUMN` | A column of group names, by heading or position. See "Comparing groups". |
 | `--min X`, `--max X` | The lowest and highest possible values. Rows beyond them are skipped and reported. |
 | `--missing CODES` | Decimals that stand for no value, such as `-99,-98`. Their rows are skipped and reported. |
+| `--width W` | The width of a bin, in place of the one it would choose. See "Setting the width". |
 | `--title TEXT` | The picture's title, in place of the column's heading. |
 | `--format text` | Tables with the exact edges, in place of the SVG. |
 | `-o`, `--out FILE` | Where to save it, in place of standard output. |
@@ -35,9 +36,10 @@ A limit applies to the quantity before it was rounded: with `--min 0` and a step
 stands for 0 to 2.5. For counts and ratings, which weren't rounded, give half a step more, such as
 `--min 0.5 --max 6.5` for dice, or the curve will rise at the limits.
 
-It exits with 1 if the data can't be used, 2 for a wrong option or an unreadable file, and 3 if the
-output can't be written. Skipped rows are reported in the note and on standard error, and aren't a
-failure. A million rows take about 3 seconds and 200 MB, or 300 MB with `--by`.
+It exits with 1 if the data can't be used, or your width doesn't suit it, 2 for a wrong option or an
+unreadable file, and 3 if the output can't be written. Skipped rows are reported in the note and on
+standard error, and aren't a failure. A million rows take about 3 seconds and 200 MB, or 300 MB with
+`--by`.
 
 ## How it chooses
 
@@ -47,6 +49,28 @@ failure. A million rows take about 3 seconds and 200 MB, or 300 MB with `--by`.
    such as whole inches given in centimeters (src/rounding.stet).
 3. **The width** is the multiple of the step with the best penalized likelihood (src/widths.stet).
 4. **The curve** is a Gaussian kernel estimate, reflected at the limits (src/density.stet).
+
+## Setting the width
+
+`--width` takes a decimal above zero, so that each month's report has the same width of bin:
+
+    tmp/main demo/waits.csv --min 0 --width 15 --format text
+
+    bin                count
+    [-2.5, 12.5)         102  ######################
+    [12.5, 27.5)         188  ########################################
+    [27.5, 42.5)          71  ################
+    [42.5, 57.5)          32  #######
+    [57.5, 72.5)           4  #
+    ≥ 72.5 (overflow)      2  #
+
+The edges lie where they would if the program had chosen that width, so they may move with the data.
+Nothing is compared, so there's no table of widths and there are no sketches. The run exits with 1,
+says why, and prints and saves no histogram, if:
+- **The width isn't a whole multiple of the step,** or with `--by` of the shared step. These waits
+  were rounded to 5, so `--width 7` would make false teeth. The message gives the nearest multiples.
+- **It would take over 100 bins,** overflow bins aside. Any number from 1 to 100 will do, however
+  few the rows.
 
 ## Comparing groups
 
@@ -73,14 +97,16 @@ with the same horizontal axis and the same scale in percent. Limits and codes ap
   doesn't exist or is the values' own.
 - **From 20 valid rows,** a group has the step and the far outliers that it would have alone. A
   smaller one has no step, so its bars may show teeth without a warning, and its far outliers are
-  those of all the rows together. If every group is smaller, those rows together give the step.
+  those of all the rows together.
+- **A group whose values are all the same** has no step, however many rows it has. If no group has a
+  step, all the valid rows together give the shared one.
 - **A converted step within 2%** of a larger group's converted step counts as that step.
 - **The shared step** is the least common multiple of the groups' steps. They're taken from coarsest
   to finest, and any that would make it **over four times the coarsest** is left out
   (src/sharing.stet). If the width then isn't a whole multiple of a group's step, as with 2.54 and
   1, the note, that group's panel and standard error say that false teeth may show. It's no failure.
-- **The width** is the multiple of the shared step with the best sum of the groups' scores. Edges go
-  by the coarsest group's step (src/groups.stet).
+- **The width** is the multiple of the shared step with the best sum of the groups' scores, unless
+  you set it. Edges go by the coarsest group's step (src/groups.stet).
 
 ## Missing-value codes
 
@@ -137,6 +163,10 @@ Proved for any input that's accepted, whenever the run doesn't crash or hang:
   least one. src/written.stet says what a written decimal means.
 - **Widths.** All bins have the same width, which is a whole multiple of the detected step, or with
   `--by` of the shared step. So each has room for equally many values that are a step apart.
+- **Your width.** If you give a width and get a histogram, its bins are exactly that wide, and all
+  that's said here holds for them. This starts from the width as it was read. The check of a width
+  passes any whole multiple of the step if the values span at most 99 such widths, far outliers
+  aside. That nothing else refuses it is only tested.
 - **Counts.** Every value is in exactly one bin or overflow bin, by its written digits, and a value
   on an edge is in the bin above. Each count is the number of values between its edges, and the
   counts, including overflow, add up to the number of values.
@@ -163,11 +193,14 @@ Only tested:
   and wording of the messages.
 - That you're told of each guess about the first cell.
 - Reading `--missing`, and that the picture is just as for the file without the rows of codes.
+- Reading `--width`, that its edges are those that the program would choose, whether values that
+  span between 99 and 100 widths are refused, and that a refused run saves nothing.
 - That the step is the one the data was rounded to, and the choice of outliers and of the width.
   These are statistical guesses, and a handful of rows can mislead them. The proofs would allow any
   step, and a picture that far outliers squash.
-- The order of the groups, that each large one has the step that it would have alone, the choice of
-  the shared step, and that one group has the bins that it has without `--by`.
+- The order of the groups, that each large one has the step that it would have alone, or none if its
+  values are all the same, the choice of the shared step, and that one group has the bins that it
+  has without `--by`.
 - That each bin has room for equally many of a converted column's original units.
 - The line of totals above the table or the picture, and that `--out` never replaces the input file.
 - That strays don't hide a converted step, and that the note's "810 of 811 values" is then exact, on
