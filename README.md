@@ -153,28 +153,33 @@ may take more data, or bear fewer strays:
 
 ## What's proved and what's tested
 
-Proved for any input that's accepted, whenever the run doesn't crash or hang:
+The proofs hold for any input that's accepted, whenever the run doesn't crash or hang. They start
+from your options as they were read, the columns that were chosen, and the rows and cells that the
+csv library finds in UTF-8 text. Getting those from your command and your file is only tested.
+
+Proved:
 - **Rows.** Each row but a heading is either a value or counted as skipped, for the right reason. A
   row is a value just if it has no extra cells, its cell is a decimal that's within your limits and
-  isn't exactly equal to one of your codes, and with `--by` it has a group. This starts from the
-  rows and cells that the csv library finds, from the columns that were chosen, and from the limits
-  and codes as they were read.
+  isn't exactly equal to one of your codes, and with `--by` it has a group.
 - **Digits.** A value is exactly the decimal that was written. The values are sorted, and there's at
   least one. src/written.stet says what a written decimal means.
 - **Widths.** All bins have the same width, which is a whole multiple of the detected step, or with
-  `--by` of the shared step. So each has room for equally many values that are a step apart.
+  `--by` of the shared step. So each has room for equally many values that are exactly a step apart.
+  That doesn't cover converted values or those with floating-point noise, which can still make teeth
+  if they lie on the edges (bugs 2 and 3 in REVIEWS.md).
 - **Your width.** If you give a width and get a histogram, its bins are exactly that wide, and all
-  that's said here holds for them. This starts from the width as it was read. The check of a width
-  passes any whole multiple of the step if the values span at most 99 such widths, far outliers
-  aside. That nothing else refuses it is only tested.
+  that's said here holds for them. A whole multiple of the step passes the check on widths if the
+  values, far outliers aside, span at most 99 such widths. That nothing else refuses it is only
+  tested.
 - **Counts.** Every value is in exactly one bin or overflow bin, by its written digits, and a value
   on an edge is in the bin above. Each count is the number of values between its edges, and the
   counts, including overflow, add up to the number of values.
-- **Groups.** Each valid row is in just the group that its cell names. All groups are counted on the
-  same edges, and what's said of the counts above holds for each.
+- **Groups.** Each valid row is in just the group that its cell names, if the file is UTF-8. In
+  another encoding, different names can be merged without a warning (bug 1 in REVIEWS.md). All
+  groups are counted on the same edges, and what's said of the counts above holds for each.
 - **Teeth in a group.** A warning is made for each group whose step doesn't go into the width. That
-  step is the group's own, or within 2% of it if it's converted. Showing the warning in the note,
-  the panel and standard error is only tested.
+  step is the group's own, or within 2% of it if it's converted. A group with no step gets no
+  warning. Showing the warning in the note, the panel and standard error is only tested.
 - **Outliers.** There are at most 100 bins, and only far outliers overflow. Without `--by`, far
   outliers lie beyond all the other values and are at most half of the column, and the bins run from
   the one with the lowest of the others to the one with the highest. With it, which values are a
@@ -201,7 +206,8 @@ Only tested:
 - The order of the groups, that each large one has the step that it would have alone, or none if its
   values are all the same, the choice of the shared step, and that one group has the bins that it
   has without `--by`.
-- That each bin has room for equally many of a converted column's original units.
+- That each bin has room for equally many of a converted column's original units. With `--by`, this
+  can fail (bug 3 in REVIEWS.md).
 - The line of totals above the table or the picture, and that `--out` never replaces the input file.
 - That strays don't hide a converted step, and that the note's "810 of 811 values" is then exact, on
   drawn columns within the limit above. Exact conversions are tried with five steps.
