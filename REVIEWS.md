@@ -72,3 +72,86 @@ I saw each of these. All but the last two are named in README.md or NOTES.md, in
   49 zeros with 2, 5, 5, 8, 11, 13, 17, 25, 38, 50 and 54 get a step of 2.8, and refuse `--width 7`.
 - **Two ditto marks hide a row.** If another column has a lone `"` on two lines, CSV makes one cell
   of all that's between them. The second row, and any in between, isn't counted or reported.
+
+## 2027-01-07, a second look at the same code (0a176a6)
+
+### What I tried
+- About 70 columns made as real ones are: mixed roundings, significant figures, 32-bit floats, prices,
+  ratings, gaps between times, and mostly zeros.
+- 1,500 flat columns in 27 conversions, of 12 to 1,024 steps, and 600 pairs of groups with one
+  conversion over different ranges. Every column of up to 400 steps had even bars.
+- The curve as it's drawn, in 769 pictures with two limits. It always ran from one limit to the
+  other, with an area within 0.3% of the rows. I also looked at six pictures in a browser.
+- 3,000 drawn files with sizes from 1e-390 to 1e390, groups, and limits at their very ends. None
+  crashed or made a broken SVG, and the bars always added up.
+- Byte-order marks, old Mac lines, decimal commas, separators inside cells, a named pipe, a folder
+  and a full disk. A million awkward rows took at most 4.1 seconds.
+
+### Bugs, worst first
+The numbers go on from the review above, whose three bugs are still open.
+
+**4. If most rows are one value but for floating-point noise, the histogram is of the noise.** These
+are the gaps between readings taken every 0.1 seconds, of which one in twenty was lost:
+
+    python3 -c "t=[k/10 for k in range(1000) if k%20!=7]; [print(b-a) for a,b in zip(t,t[1:])]" |
+      tmp/main --format text
+
+- Right: a step of 0.1, with 899 rows at 0.1 and 50 at 0.2, as when the gaps are written to one
+  place. README.md says that the step is found through such noise.
+- Seen: "The rounding step is 1e-17", and 48 bins from 0.099999999999994315 to 0.100000000000008715.
+  Eight have rows, so there are false peaks of 245, 340 and 126. All the gaps of 0.2 are "far
+  outliers". The note doesn't mention noise.
+- `--width 0.1` splits the gaps of 0.1 into bars of 395 and 504, and puts half of the gaps of 0.2 in
+  with the second and half in overflow. The note says "far too fine to make teeth".
+
+**5. Two groups with the very same rounding can get a full comb, without a warning.** Both are whole
+inches given in whole centimeters, and both are flat. The larger group has the narrower range:
+
+    python3 -c "print('g,cm'); [print(f'{g},{k*2.54:.0f}') for g,r,n in
+      (('a',range(61,75),100),('b',range(53,98),10)) for k in list(r)*n]" |
+      tmp/main -c cm --by g --format text
+
+- Right: even bars for b, as it has alone, or a warning. See rule 1 in NOTES.md.
+- Seen: bins of 2.5, in which b has 10 each up to 221.25, and then 0, 20, 0, 20, 0, 20, 0, 20, 0, 20.
+  The note gives b's step as 2.54, and still says that each bin has room for equally many.
+- 46 of the 600 pairs had uneven bars and no warning, among them pounds, feet and degrees Fahrenheit.
+  The rule of 2% allows this, as it does the case of 2.54 and 2.575 above. But here the steps are
+  truly the same, which is what that rule is for.
+
+**6. A column that mixes two roundings keeps its comb.** These are flat durations, half of them given
+to the nearest 10 minutes and half to the nearest 15:
+
+    python3 -c "[print(round(k/10/s)*s) for k in range(600,1800) for s in (10,15)]" |
+      tmp/main --format text
+
+- Right: even bars, such as the 599, 601, 599 that `--width 30` gives, or a warning. NOTES.md has
+  the step as the coarsest that clearly more values lie on than chance would put there, and 42% of
+  these are multiples of 30. README.md doesn't list this among the combs that can remain.
+- Seen: bins of 15 with 248, 351, 250, 351, 248, 351, 250. The note says that each has room for
+  equally many, and that the values look "converted from another unit", though all are multiples of
+  5. Some drawn columns of this kind get a step "close to 7.5".
+- Blood pressures to the nearest 2 and 5 have a comb too, if there's no column for `--by`. With
+  `range(1000,1600)` and `(2,5)`, bins of 5 have 89, 112, 89, 110 and so on. `--width 10` is even.
+
+**7. A conversion can be missed if it spans about 500 steps or more.** These are whole days given in
+years, with 30 rows for each day, and 2,000 more at zero:
+
+    python3 -c "[print(f'{k/365.25:.3f}') for k in list(range(700))*30+[0]*2000]" |
+      tmp/main --format text
+
+- Right: a step close to 0.00274 and even bars after the first, as with `range(400)`. The column has
+  no strays, and is none of the kinds that README.md says are missed.
+- Seen: a step of 0.001, and bars of 210, 210, 240, 210, 210, 240 and so on, with no warning.
+- Flat columns of pounds in kilograms are missed at 500 steps, a 10-bit sensor's volts at 650, and
+  minutes in hours at 1,000. On flat columns, the teeth were up to a seventh of a bar.
+
+### For the owner to decide
+- **Values kept to two significant figures get a comb past a power of ten.** A bell around 8 goes
+  156, 135, 305, 0, 0, 0, 0, 189, 0, 0, 0, 0, 43 in bins of 0.2, so its tallest bar is a false one at
+  10. README.md allows it, as fewer than six heaps, but laboratory results are often written so.
+- **Past one stray in twenty, the whole comb is back, with no warning.** Heights in inches with a
+  tenth measured in centimeters give 457, 20, 509, 22, 22, 527. README.md gives that limit.
+- **A row with too few cells is counted without a word,** though one with too many is reported. Under
+  `id,name,age,kg`, the row `2,41,80` has lost its name, and gives an age of 80.
+- **One very small value takes much more memory.** A million p-values, one of them 1e-300, took
+  540 MB, where README.md says about 200.
