@@ -1014,3 +1014,18 @@ test "a given width is refused for a reason, or is that of every bin, with each 
     }
   })
 }
+
+fn unreadable_name(line: Int) -> CommandResult {
+  refusal(1, "line {line}: group names must be UTF-8, so save the file in that encoding")
+}
+
+test "names in Latin-1 are refused, and so are names whose letters were already lost"
+    with scenarios {
+  latin1 = concat(["name,cm\nBauer,168\nM", [0xfc], "ller,171\nM", [0xf6], "ller,180\n"])
+  input = if each(true, false) { latin1 } else { latin1.utf8_lossy().into_bytes() }
+  with_tool(() => {
+    expect run_command("-c cm --by name --format text", input) == unreadable_name(3)
+    expect run_command("-c cm --by name -o cm.svg", input).exit_code == 1
+    expect read_file("cm.svg") is none
+  })
+}
