@@ -1029,3 +1029,44 @@ test "names in Latin-1 are refused, and so are names whose letters were already 
     expect read_file("cm.svg") is none
   })
 }
+
+// One letter of a name, as a file may have it.
+type Letter = plain | u_umlaut | o_umlaut | replacement | high_byte(u8)
+
+fn Letter.bytes(self) -> List<u8> {
+  match self {
+    :plain => concat(["u"])
+    :u_umlaut => concat(["ü"])
+    :o_umlaut => concat(["ö"])
+    :replacement => concat(["\u{fffd}"])
+    :high_byte(byte) => [byte | 0x80]
+  }
+}
+
+data Named { name: Letter, remark: Letter, is_valid: Bool }
+
+test "whatever their bytes, names that differ are groups that differ, or the file is refused" (
+  first: Named,
+  others: [Named?; 5],
+) with scenarios {
+  all = [Named { ..first, is_valid: true }] + others.filter_map(other => other)
+  var input = concat(["g,x,r", first.remark.bytes(), "\n"]), names = Map<List<u8>, Int>()
+  for row in all {
+    value = if row.is_valid { "1" } else { "NA" }
+    input.extend(concat(["M", row.name.bytes(), ",{value},r", row.remark.bytes(), "\n"]))
+    if row.is_valid { names.increment(row.name.bytes()) }
+  }
+
+  with_tool(() => {
+    result = run_command("-c x --by g --format text", input)
+    if all.find_where(row => row.is_valid and row.name is :replacement | :high_byte(_))
+        is some(at) {
+      expect result == unreadable_name(at + 2)
+      return
+    }
+
+    lines = result.stdout.split_text("\n\n").list()[1].lines().map(cells_in)
+    expect lines[0][1..] == names.keys().map(name => "M{name.utf8_lossy()}")
+    expect lines[2][1..] == names.values().map(count => "{count} (100.0%)")
+  })
+}
