@@ -1,10 +1,6 @@
 # Notes
 
 ## Open questions about the spec
-- Should a `--width` that isn't a whole multiple of the step ever give a histogram, with a warning?
-  Today it exits with 1, to keep rule 1. So `--width 7` is refused for values rounded to 5, and a
-  width that suited last month may not suit this month's rows. That goes for the shared step of
-  `--by` too, and for a step that's assumed, so a column of zeros refuses `--width 0.5`.
 - Should 20 zeros and one 500 count as all the same, "far outliers aside"? Far outliers are as they
   were, and a value is never one if all the rest are alike. So that group still has a step, of 500.
 
@@ -30,6 +26,7 @@
 12. If I give a width and get a histogram, its bins are exactly that wide.
 13. Whatever the width, every valid row is counted once, and the counts, including overflow, add up
     to my valid rows.
+14. Rows with different group names are never counted as one group.
 
 ## Other rules that a user would notice
 - A decimal has a point, not a comma, and may have an exponent. One with over 400 digits on either
@@ -78,7 +75,8 @@
 - The picture shortens a very long number or title with "…". Tooltips and `--format text` don't.
 
 With `--width`:
-- It has to be an exact multiple even of a converted step, so 0.555 allows 1.11 but not 1.1.
+- It has to be an exact multiple even of a step that's estimated or assumed. So 0.555 allows 1.11
+  but not 1.1, and a column of zeros refuses 0.5.
 - Its digits have no effect on the step that's found.
 - The edges are placed first, and then the bins are counted against the limit, overflow bins aside.
   So 1 to 700 fits in 100 bins of 7, which start at 0.5.

@@ -93,6 +93,8 @@ with the same horizontal axis and the same scale in percent. Limits and codes ap
 
 - **Names.** A name is its cell without the spaces around it. Case matters, and `NA` is a name. A
   row without one is skipped and reported. Groups come in the order of their first valid rows.
+  Names must be UTF-8: if a valid row's has any other byte, or U+FFFD, the run exits with 1 and
+  gives the first such line.
 - **At most 12 groups** may have valid rows. It exits with 1 if there are more, or if the column
   doesn't exist or is the values' own.
 - **From 20 valid rows,** a group has the step and the far outliers that it would have alone. A
@@ -174,9 +176,9 @@ Proved:
 - **Counts.** Every value is in exactly one bin or overflow bin, by its written digits, and a value
   on an edge is in the bin above. Each count is the number of values between its edges, and the
   counts, including overflow, add up to the number of values.
-- **Groups.** Each valid row is in just the group that its cell names, if the file is UTF-8. In
-  another encoding, different names can be merged without a warning (bug 1 in REVIEWS.md). All
-  groups are counted on the same edges, and what's said of the counts above holds for each.
+- **Groups.** Each valid row is in just the group that its cell names. All groups are counted on
+  the same edges, and what's said of the counts above holds for each. Refusing names that aren't
+  UTF-8 is only tested.
 - **Teeth in a group.** A warning is made for each group whose step doesn't go into the width. That
   step is the group's own, or within 2% of it if it's converted. A group with no step gets no
   warning. Showing the warning in the note, the panel and standard error is only tested.

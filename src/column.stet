@@ -9,6 +9,10 @@ import ./written
 
 pub const most_groups = 12
 
+// Decoding puts this in place of any byte that isn't UTF-8, so names that have it may have
+// differed.
+const lost_letter = "\u{fffd}"
+
 // What the analyst says that a value can be. Both limits are allowed values, and `codes` such as
 // -99 stand for a missing one.
 pub data Limits { min: Number? = none, max: Number? = none, codes: Set<Number> = Set() }
@@ -74,6 +78,7 @@ pub type ReadError =
   | repeated_name
   | same_column
   | too_many_groups(line: Int)
+  | unreadable_name(line: Int)
   | too_long(line: Int)
   | no_values(skipped: Map<Flaw, Skipped>)
 
@@ -94,6 +99,8 @@ pub fn ReadError.message(self) -> Text {
     :repeated_name => "several columns have that name, so choose one by its position"
     :same_column => "--by has to be a different column from the values"
     :too_many_groups(line) => "line {line}: at most {most_groups} groups can be compared"
+    :unreadable_name(line) =>
+      "line {line}: group names must be UTF-8, so save the file in that encoding"
     :too_long(line) =>
       "line {line}: a number can have at most {number.max_digits} digits on each side of its point"
     :no_values(skipped) => "there are no valid rows. {describe_skipped(skipped).join(" ")}".trim()
@@ -265,7 +272,9 @@ fn Tally.add(
   match judge(cells, line, selection, limits) {
     :valid(value) => {
       if selection.group_index is some(index) {
-        @groups.get_or_insert(cells[index].trim(), []).push(value)
+        name = cells[index].trim()
+        if name.contains(lost_letter) { fail ReadError.unreadable_name(line) }
+        @groups.get_or_insert(name, []).push(value)
         if @groups.size > most_groups { fail ReadError.too_many_groups(line) }
       }
 
