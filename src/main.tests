@@ -1,5 +1,6 @@
 // These tests run the real main on a simulated machine.
 import server/scenarios { CommandResult, read_file, run_command, start_command }
+import ./samples
 
 const waits = "id,minutes\na,0\nb,5\nc,5\nd,10\ne,10\nf,10\ng,15\nh,NA\ni,20\nj,600\nk,-1\n"
 
@@ -1069,4 +1070,95 @@ test "whatever their bytes, names that differ are groups that differ, or the fil
     expect lines[0][1..] == names.keys().map(name => "M{name.utf8_lossy()}")
     expect lines[2][1..] == names.values().map(count => "{count} (100.0%)")
   })
+}
+
+test "of two estimates of one step, the one from the wider range places the edges" with scenarios {
+  input = samples.grouped([
+    ("a", samples.flat(61, 74, 100, 2.54, 0)),
+    ("b", samples.flat(53, 97, 10, 2.54, 0)),
+  ])
+  stdout = """
+    1,850 valid rows in 23 bins
+
+    bin                           a             b
+    [133.34, 138.42)       0 (0.0%)     20 (4.4%)
+    [138.42, 143.5)        0 (0.0%)     20 (4.4%)
+    [143.5, 148.58)        0 (0.0%)     20 (4.4%)
+    [148.58, 153.66)       0 (0.0%)     20 (4.4%)
+    [153.66, 158.74)    200 (14.3%)     20 (4.4%)
+    [158.74, 163.82)    200 (14.3%)     20 (4.4%)
+    [163.82, 168.9)     200 (14.3%)     20 (4.4%)
+    [168.9, 173.98)     200 (14.3%)     20 (4.4%)
+    [173.98, 179.06)    200 (14.3%)     20 (4.4%)
+    [179.06, 184.14)    200 (14.3%)     20 (4.4%)
+    [184.14, 189.22)    200 (14.3%)     20 (4.4%)
+    [189.22, 194.3)        0 (0.0%)     20 (4.4%)
+    [194.3, 199.38)        0 (0.0%)     20 (4.4%)
+    [199.38, 204.46)       0 (0.0%)     20 (4.4%)
+    [204.46, 209.54)       0 (0.0%)     20 (4.4%)
+    [209.54, 214.62)       0 (0.0%)     20 (4.4%)
+    [214.62, 219.7)        0 (0.0%)     20 (4.4%)
+    [219.7, 224.78)        0 (0.0%)     20 (4.4%)
+    [224.78, 229.86)       0 (0.0%)     20 (4.4%)
+    [229.86, 234.94)       0 (0.0%)     20 (4.4%)
+    [234.94, 240.02)       0 (0.0%)     20 (4.4%)
+    [240.02, 245.1)        0 (0.0%)     20 (4.4%)
+    [245.1, 250.18)        0 (0.0%)     10 (2.2%)
+    total             1400 (100.0%)  450 (100.0%)
+
+    width  bins  score
+     2.54    45  54.5 worse
+     5.08    23  chosen
+     7.62    16  77.6 worse
+    10.16    12  110.3 worse
+     12.7    10  89.5 worse
+     25.4     5  370.1 worse
+
+    For a, the rounding step is close to 2.5: the values are spaced that far apart,
+    as if they were converted from another unit and rounded again. For b, the
+    rounding step is close to 2.54: the values are spaced that far apart, as if they
+    were converted from another unit and rounded again. The shared step is 2.54.
+    Bins are 5.08 wide, exactly 2 steps, so each has room for equally many rounded
+    values. Of the 6 multiples compared, this one best balances detail against
+    noise. Edges lie halfway between the coarsest steps, and a value on an edge goes
+    in the bin above.
+
+    """
+  with_tool(() => {
+    expect run_command("-c x --by g --format text", input) == CommandResult { stdout }
+  })
+}
+
+// Expects this one warning, in the note, on standard error and in the last group's panel.
+fn expect_teeth(groups: [(Text, Text)], width: Str, reason: Str) {
+  warning = "{reason}, so false teeth may show."
+  sentence = "For {groups[groups.size - 1].0}, {warning}"
+  with_tool(() => {
+    result = run_command("-c x --by g --width {width}", input: samples.grouped(groups))
+    expect result.exit_code == 0 and result.stderr == "histogram: {sentence}\n"
+    expect result.stdout.contains(">{sentence}<") and result.stdout.count(">Here ") == 1
+    expect result.stdout.split_text("<g class='panel'>")
+      .list()[groups.size]
+      .contains(">Here {warning}<")
+  })
+}
+
+test "a step that counts as another, but drifts across the edges, is told of" with scenarios {
+  expect_teeth(
+    [("a", samples.flat(0, 79, 10, 2.54, 1)), ("b", samples.flat(0, 59, 10, 2.575, 1))],
+    "2.54",
+    "the width isn't a whole multiple of the step",
+  )
+}
+
+test "so is a third conversion whose steps lie on the edges" with scenarios {
+  expect_teeth(
+    [
+      ("twos", samples.flat(20, 39, 80, 5.08, 1)),
+      ("ones", samples.flat(40, 79, 40, 2.54, 1)),
+      ("halves", samples.flat(80, 159, 20, 1.27, 1)),
+    ],
+    "5.08",
+    "the steps fall unevenly among the bins",
+  )
 }

@@ -37,3 +37,9 @@ pub fn grouped(groups: [(Text, Text)]) -> Text {
 
   text
 }
+
+// Each whole number from `first` to `last`, times `factor`, on so many `rows`.
+pub fn flat(first: Int, last: Int, rows: Size, factor: F64, places: Size) -> Text {
+  each_once = List.filled_by(last - first + 1, at => (F64(first + at) * factor).to_fixed(places))
+  "{each_once.join("\n")}\n".repeat(rows)
+}
