@@ -1,3 +1,4 @@
+import random
 import ./column { Limits }
 import ./samples
 
@@ -229,4 +230,57 @@ test "a given width is warned of for just the groups whose step doesn't go into 
   (width, has_teeth) = each(("14", true), ("35", false))
   groups = analyze_groups(source, number.parse(width)).grouping?.groups else panic("there are two")
   expect groups.map(group => group.may_show_teeth()) == [has_teeth, false]
+}
+
+// Whole numbers become `factor` times as much, written to so many `places`.
+table Unit     | factor: F64 | places: Size {
+  inches       | 2.54        | 1
+  rough_inches | 2.54        | 0
+  long_inches  | 2.575       | 1
+  half_inches  | 1.27        | 1
+  two_inches   | 5.08        | 1
+}
+
+data Flat { unit: Unit, first: Int, steps: Int, rows: Size }
+
+fn Flat.new(unit: Unit, edit rng: random.Rng) -> Flat {
+  Flat { unit, first: rng.below(40), steps: 12 + rng.below(60), rows: 3 + rng.below(20) }
+}
+
+fn Flat.lines(self) -> Text {
+  samples.flat(@first, @first + @steps - 1, @rows, @unit.factor, @unit.places)
+}
+
+test "a converted group's steps fall evenly among the bins, or just then it's warned of" (
+  others: (Unit, Unit?),
+  seed: u16,
+) {
+  var rng = random.new(seed)
+  units = [some(each(Unit.all)), some(others.0), others.1].filter_map(unit => unit)
+  all = units.map(unit => Flat(unit, edit rng))
+  source = column.read(
+    samples.grouped(List.filled_by(all.size, at => ("g{at}", all[at].lines()))),
+    "x",
+    grouped_by: "g",
+  )
+
+  // Narrow bins show the most teeth, so this tries those and not just the best.
+  compared = analyze_groups(source).comparison else panic("no width was asked for")
+  for candidate in compared.candidates.first_items(3) {
+    layout = candidate.histogram.layout
+    found = analyze_groups(source, number.parse(source.scale.show(layout.width)))
+    for at, group in found.grouping?.groups else panic("there are groups") {
+      step = group.step else panic("each group is large")
+      if step.rounding.evidence is not :converted(_, _) { continue }
+
+      // The group is flat, so only its end bars may be lower than a full one.
+      bars = group.histogram.counts().filter(count => count > 0)
+      runs = group.histogram.counts().chunks_by(count => count > 0).count(run => run[0] > 0)
+      full = number.ratio(layout.width, step.counted) * F64(all[at].rows)
+      is_even = runs == 1
+        and bars.all(count => F64(count) <= full)
+        and (bars.size < 3 or bars[1..bars.size - 1].all(count => F64(count) == full))
+      expect group.may_show_teeth() == not (is_even and Grid(step.counted).has(layout.width))
+    }
+  }
 }
