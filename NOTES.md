@@ -91,8 +91,8 @@ With `--by`:
   as U+FFFD.
 - A larger group is one with more valid rows, or the earlier of two with equally many. The 2% is of
   the step that it counts as having. The note still gives each group's own step.
-- Of several groups with the coarsest step, the largest places the edges. They move onto the steps
-  when a bin spans 100 of that group's steps.
+- Of several groups with the coarsest step, the largest places the edges. If that one is converted,
+  the group whose step stands for it does. They move onto the steps when a bin spans 100 of them.
 - If a finer group's converted units would lie on the edges, the edges are half a unit lower, as for
   heaps in one column. Otherwise rule 1 would break without a warning.
 - The most bins go by the rows of all the groups, and the sketches show those rows together. A group

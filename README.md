@@ -102,7 +102,8 @@ with the same horizontal axis and the same scale in percent. Limits and codes ap
   those of all the rows together.
 - **A group whose values are all the same** has no step, however many rows it has. If no group has a
   step, all the valid rows together give the shared one.
-- **A converted step within 2%** of a larger group's converted step counts as that step.
+- **Converted steps within 2%** of each other count as one: that of the group whose values span the
+  most steps, far outliers aside, or of the larger group if they span equally many.
 - **The shared step** is the least common multiple of the groups' steps. They're taken from coarsest
   to finest, and any that would make it **over four times the coarsest** is left out
   (src/sharing.stet). If the width then isn't a whole multiple of a group's step, as with 2.54 and

@@ -5,7 +5,7 @@ part of analysis
 const fewest_rows_alone = 20
 
 // `rounding` is what a group would have alone, by its `inlier_rows`. It counts as having the step
-// `counted`, which may be a larger group's.
+// `counted`, which may be another group's.
 pub data Step { rounding: Rounding, inlier_rows: Int, counted: Integer }
 
 // A group has no step if it's small, or if its values are all the same.
@@ -62,7 +62,9 @@ fn rounding_of(group: Group, scale: Scale) -> Rounding? {
 }
 
 fn member_of(sorted: [Integer], detected: Rounding) -> Member {
-  Member { rows: sorted.size, median: sorted[sorted.size / 2], rounding: detected }
+  inliers = outliers.inliers(sorted)
+  ends = (inliers[0], inliers[inliers.size - 1])
+  Member { rows: sorted.size, median: sorted[sorted.size / 2], ends, rounding: detected }
 }
 
 // `roundings` has an item for each group.

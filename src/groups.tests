@@ -97,6 +97,11 @@ test "two estimates of a converted step are one step" {
   expect outcome.toothed().is_empty()
 }
 
+test "far outliers don't add to the steps that a group spans" {
+  narrow = samples.flat(61, 74, 100, 2.54, 0) + "9000"
+  expect Outcome([("a", narrow), ("b", samples.flat(53, 97, 10, 2.54, 0))]).shared_step() == "2.54"
+}
+
 test "each group is scored by itself, and the scores are added" {
   // Together these are flat, and would get the widest bins.
   stripes = [0, 2].map(first => evenly(first, 4, 10, 9) + evenly(first + 1, 4, 10, 9))

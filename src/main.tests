@@ -1075,7 +1075,7 @@ test "whatever their bytes, names that differ are groups that differ, or the fil
 test "of two estimates of one step, the one from the wider range places the edges" with scenarios {
   input = samples.grouped([
     ("a", samples.flat(61, 74, 100, 2.54, 0)),
-    ("b", samples.flat(53, 97, 10, 2.54, 0)),
+    ("b", samples.flat(53, 97, 10, 2.54, 0).replace("191", "190")),  // 190.5 went to even.
   ])
   stdout = """
     1,850 valid rows in 23 bins

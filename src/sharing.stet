@@ -1,6 +1,7 @@
 // Finds a step that suits several groups, each of which was rounded in its own way.
 import big { Integer }
 import ./grid { Grid }
+import ./number
 import ./rounding { Rounding }
 
 // The shared step is at most this many of the coarsest, or the bins would hide too much.
@@ -10,11 +11,18 @@ const longest_stride = 4
 const steps_per_estimate_error = 50
 
 // A group that has a step. `rows` counts its valid rows, and `median` is the middle one's value.
-pub data Member { rows: Int, median: Integer, rounding: Rounding }
+// `ends` are its lowest and highest values, far outliers aside.
+pub data Member { rows: Int, median: Integer, ends: (Integer, Integer), rounding: Rounding }
 
 fn Member.is_converted(self) -> Bool { @rounding.evidence is :converted(_, _) }
 
-// The converted steps that others may count as, the largest group's first.
+// The more steps a converted group spans, the better its estimate of one is.
+fn Member.steps_spanned(self) -> F64 {
+  :converted(_, units) = @rounding.evidence else panic("only a converted step is an estimate")
+  number.ratio(units.round(@ends.1).sub(units.round(@ends.0)), @rounding.grid.step)
+}
+
+// The converted steps that others may count as, the best estimate first.
 pub data Estimates { steps: List<Integer> = [] }
 
 // Returns the step that a group with this rounding counts as having.
@@ -23,7 +31,7 @@ pub fn Estimates.step_for(self, own: Rounding) -> Integer {
 
   step = own.grid.step
   if own.evidence is not :converted(_, _) { return step }
-  @steps.first_where(larger => is_close(step, larger)) else step
+  @steps.first_where(better => is_close(step, better)) else step
 }
 
 pub spec fn can_count_as(own: Rounding, step: Integer) -> Bool {
@@ -71,18 +79,24 @@ pub fn share(take members: List<Member>) -> Sharing {
   require not members.is_empty()
 
   members.sort_by(member => -member.rows)
+  converted =
+    members.filter(member => member.is_converted()).sorted_by(member => -member.steps_spanned())
   var estimates = Estimates {}
-  for member in members {
-    if member.is_converted() {
-      estimates.steps.push_unique(estimates.step_for(member.rounding))
-    }
+  for member in converted {
+    estimates.steps.push_unique(estimates.step_for(member.rounding))
   }
 
-  // The sort is stable, so the largest of the coarsest comes first, and its step is its own.
+  // The sort is stable, so the largest of the coarsest comes first.
   members.sort_with(
     (a, b) => estimates.step_for(a.rounding).compare(estimates.step_for(b.rounding)) > 0
   )
-  coarsest = members[0].rounding
+  var coarsest = members[0].rounding
+  if members[0].is_converted() {
+    step = estimates.step_for(coarsest)
+    coarsest = converted.first_where(member => member.rounding.grid.step == step)?.rounding
+      else panic("each estimate is some group's own step")
+  }
+
   stride = stride_for(members.map(member => estimates.step_for(member.rounding)))
 
   // As for heaps in one column, a unit that would lie on an edge goes in the bin above.

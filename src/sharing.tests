@@ -4,14 +4,20 @@ fn grid_of(step: Int, origin: Int = 0) -> Grid {
 
 fn exact(step: Int, rows: Int = 20, origin: Int = 0) -> Member {
   grid = grid_of(step, origin)
-  Member { rows, median: grid.origin, rounding: Rounding { grid, evidence: :counted(rows) } }
-}
-
-fn converted(step: Int, rows: Int) -> Member {
-  grid = grid_of(step)
   Member {
     rows,
     median: grid.origin,
+    ends: (grid.origin, grid.point(Integer.from_int(10))),
+    rounding: Rounding { grid, evidence: :counted(rows) },
+  }
+}
+
+fn converted(step: Int, rows: Int, steps: Int = 10, origin: Int = 0) -> Member {
+  grid = grid_of(step, origin)
+  Member {
+    rows,
+    median: grid.origin,
+    ends: (grid.origin, grid.point(Integer.from_int(steps))),
     rounding: Rounding { grid, evidence: :converted(rows, grid) },
   }
 }
@@ -50,7 +56,14 @@ fn counted(members: List<Member>) -> Text {
   members.map(member => "{estimates.step_for(member.rounding)}").join(" ")
 }
 
-test "a converted step within 2% of a larger group's counts as that step" {
+test "of converted steps within 2%, the one from the most steps stands for the rest" {
+  expect counted([converted(2500, 99, 10), converted(2540, 20, 11)]) == "2540 2540"
+  expect counted([converted(2500, 20, 101), converted(2540, 99, 100)]) == "2500 2500"
+  expect share([converted(2540, 99, 10, 1), converted(2540, 20, 11, 2)]).coarsest.grid
+    == grid_of(2540, 2)
+}
+
+test "or the larger group's, if they span equally many" {
   expect counted([converted(2550, 30), converted(2500, 31)]) == "2500 2500"
   expect counted([converted(2450, 30), converted(2500, 31)]) == "2500 2500"
   expect counted([converted(2551, 30), converted(2500, 31)]) == "2551 2500"
