@@ -27,6 +27,7 @@
 13. Whatever the width, every valid row is counted once, and the counts, including overflow, add up
     to my valid rows.
 14. Rows with different group names are never counted as one group.
+15. A converted group's steps fall evenly among the bins, or I'm warned about that group.
 
 ## Other rules that a user would notice
 - A decimal has a point, not a comma, and may have an exponent. One with over 400 digits on either
@@ -94,7 +95,9 @@ With `--by`:
 - Of several groups with the coarsest step, the largest places the edges. If that one is converted,
   the group whose step stands for it does. They move onto the steps when a bin spans 100 of them.
 - If a finer group's converted units would lie on the edges, the edges are half a unit lower, as for
-  heaps in one column. Otherwise rule 1 would break without a warning.
+  heaps in one column. If a third group's then lie on them, it's warned of.
+- Whether a converted group's steps fall evenly goes by the values that it has on them, strays and
+  far outliers aside. If it has heaps, the units between them have to fall evenly too.
 - The most bins go by the rows of all the groups, and the sketches show those rows together. A group
   that has only far outliers adds nothing to the scores.
 - The line of totals and the overflow sentences are about all the groups together. The table has a

@@ -108,6 +108,7 @@ with the same horizontal axis and the same scale in percent. Limits and codes ap
   to finest, and any that would make it **over four times the coarsest** is left out
   (src/sharing.stet). If the width then isn't a whole multiple of a group's step, as with 2.54 and
   1, the note, that group's panel and standard error say that false teeth may show. It's no failure.
+  They say so too if a converted group's steps fall unevenly among the bins, as 2.575 can beside 2.54.
 - **The width** is the multiple of the shared step with the best sum of the groups' scores, unless
   you set it. Edges go by the coarsest group's step (src/groups.stet).
 

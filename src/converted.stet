@@ -134,5 +134,6 @@ fn converted_rounding(levels: [Level], units: Grid) -> Rounding {
 
   originals = levels.map(level => Level { ..level, value: units.round(level.value) })
   grid = heaped_grid(originals, units)
-  Rounding { grid, evidence: :converted(rows_on(grid, originals), units) }
+  unit_values = levels.map(level => level.value)
+  Rounding { grid, evidence: :converted(rows_on(grid, originals), units), unit_values }
 }

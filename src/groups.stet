@@ -8,6 +8,23 @@ const fewest_rows_alone = 20
 // `counted`, which may be another group's.
 pub data Step { rounding: Rounding, inlier_rows: Int, counted: Integer }
 
+// A converted unit can be in the wrong bin though the width is a multiple of the `counted` step:
+// the true one may differ from that, or the second rounding may take a value across an edge.
+fn Step.falls_evenly(self, layout: bins.Layout) -> Bool {
+  :converted(_, units) = @rounding.evidence else return true
+  units_per_step = Grid(units.step).index_of(@rounding.grid.step)
+  units_per_bin = Grid(@counted).index_of(layout.width).mul(units_per_step)
+  edges = Grid(layout.width, through: layout.start())
+
+  // If each bin has that many units, this is a unit's place in its bin, plus a constant.
+  var places = @rounding.unit_values.map(value => {
+    units.index_of(units.round(value)).sub(edges.index_of(value).mul(units_per_bin))
+  })
+
+  places.sort_with((a, b) => a.compare(b) < 0)
+  places[places.size - 1].sub(places[0]).compare(units_per_bin) < 0
+}
+
 // A group has no step if it's small, or if its values are all the same.
 pub data GroupCounts { name: Text, step: Step?, histogram: Histogram }
 
@@ -28,9 +45,12 @@ pub spec fn GroupCounts.is_of(self, group: Group, layout: bins.Layout) -> Bool {
 
 pub fn GroupCounts.may_show_teeth(self) -> Bool {
   claim result
-    == (@step is some(step) and not bins.is_multiple(@histogram.layout.width, step.counted))
+    == (@step is some(step)
+      and not (bins.is_multiple(@histogram.layout.width, step.counted)
+        and step.falls_evenly(@histogram.layout)))
 
-  @step is some(step) and not Grid(step.counted).has(@histogram.layout.width)
+  step = @step else return false
+  not (Grid(step.counted).has(@histogram.layout.width) and step.falls_evenly(@histogram.layout))
 }
 
 // Edges lie halfway between `centers`. `groups` is in the order of the column's.

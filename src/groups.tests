@@ -97,6 +97,18 @@ test "two estimates of a converted step are one step" {
   expect outcome.toothed().is_empty()
 }
 
+test "a stray beside a step that has no rows isn't taken for a step in the wrong bin" {
+  // There is an edge at 168.91, between the step at 168.6 and the stray.
+  drifting = List.filled_by(20, at => "{(F64(58 + at) * 2.555).to_fixed(1)} ".repeat(10)).join("")
+  rows = samples.grouped([
+    ("a", samples.flat(50, 89, 10, 2.54, 1)),
+    ("b", drifting.replace("168.6 ", "") + "169.3"),
+  ])
+  found = analyze_groups(column.read(rows, "x", grouped_by: "g"), number.parse("2.54"))
+  group = found.grouping?.groups[1] else panic("there are groups")
+  expect group.step?.rounding.evidence is some(:converted(190, _)) and not group.may_show_teeth()
+}
+
 test "far outliers don't add to the steps that a group spans" {
   narrow = samples.flat(61, 74, 100, 2.54, 0) + "9000"
   expect Outcome([("a", narrow), ("b", samples.flat(53, 97, 10, 2.54, 0))]).shared_step() == "2.54"

@@ -1136,10 +1136,9 @@ fn expect_teeth(groups: [(Text, Text)], width: Str, reason: Str) {
   with_tool(() => {
     result = run_command("-c x --by g --width {width}", input: samples.grouped(groups))
     expect result.exit_code == 0 and result.stderr == "histogram: {sentence}\n"
-    expect result.stdout.contains(">{sentence}<") and result.stdout.count(">Here ") == 1
-    expect result.stdout.split_text("<g class='panel'>")
-      .list()[groups.size]
-      .contains(">Here {warning}<")
+    svg = result.stdout.replace("&#39;", "'")
+    expect svg.contains(">{sentence}<") and svg.count(">Here ") == 1
+    expect svg.split_text("<g class='panel'>").list()[groups.size].contains(">Here {warning}<")
   })
 }
 

@@ -107,11 +107,22 @@ fn on_groups(grouping: Grouping, layout: Layout, scale: Scale) -> List<Text> {
   all
 }
 
-pub const teeth_warning = "the width isn't a whole multiple of the step, so false teeth may show"
+// Returns the words for a group that may show teeth.
+pub fn teeth_warning(group: GroupCounts) -> Text {
+  step = group.step else panic("only a group with a step is warned of")
+  width = group.histogram.layout.width
+  reason = if Grid(step.counted).has(width) and Grid(step.rounding.grid.step).has(width) {
+    "the steps fall unevenly among the bins"
+  } else {
+    "the width isn't a whole multiple of the step"
+  }
 
-fn warning_for(group: GroupCounts) -> Text { "For {group.shown_name()}, {teeth_warning}." }
+  "{reason}, so false teeth may show"
+}
 
-// Returns a sentence for each group whose step doesn't go into the width.
+fn warning_for(group: GroupCounts) -> Text { "For {group.shown_name()}, {teeth_warning(group)}." }
+
+// Returns a sentence for each group that may show teeth.
 pub fn on_teeth(found: Analysis) -> List<Text> {
   claim if found.grouping is some(grouping) {
     every group in grouping.groups {

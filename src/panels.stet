@@ -61,7 +61,7 @@ fn draw_panel_heading(
   parts.push(label(left, y, :start, :muted, facts))
   if group.may_show_teeth() {
     y += line_height
-    parts.push(label(left, y, :start, :warning, "Here {note.teeth_warning}."))
+    parts.push(label(left, y, :start, :warning, "Here {note.teeth_warning(group)}."))
   }
 
   (Html.join(parts), y)

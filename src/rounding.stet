@@ -14,7 +14,13 @@ pub type Evidence =
   // and the step is one of those, or several if the values heap up.
   | converted(rows_near_grid: Int, units: Grid)
 
-pub data Rounding { grid: Grid, evidence: Evidence, ignores_noise: Bool = false }
+// After a conversion, `unit_values` has what was written for each unit that has rows, in order.
+pub data Rounding {
+  grid: Grid,
+  evidence: Evidence,
+  ignores_noise: Bool = false,
+  unit_values: List<Integer> = [],
+}
 
 pub spec fn Rounding.is_true_of(self, values: [Integer]) -> Bool {
   if @evidence is :counted(rows) and not @ignores_noise {
@@ -43,7 +49,8 @@ pub fn Rounding.times(self, factor: Integer) -> Rounding {
     :converted(rows, units) => Evidence.converted(rows, units.times(factor))
   }
 
-  Rounding { ..self, grid: @grid.times(factor), evidence }
+  unit_values = @unit_values.map(value => value.mul(factor))
+  Rounding { ..self, grid: @grid.times(factor), evidence, unit_values }
 }
 
 // A value, and how many rows have it.
