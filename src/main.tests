@@ -1161,3 +1161,78 @@ test "so is a third conversion whose steps lie on the edges" with scenarios {
     "the steps fall unevenly among the bins",
   )
 }
+
+// The gaps between 200 readings taken every 0.1 seconds from `start`, of which some were lost.
+fn gaps(start: F64 = 0.0) -> Text {
+  ticks = List.filled_by(200, tick => tick).filter(tick => tick % 20 != 7)
+  times = ticks.map(tick => start + F64(tick) / 10.0)
+  List.filled_by(times.size - 1, at => "{times[at + 1] - times[at]}\n").join("")
+}
+
+test "gaps that are mostly one value but for noise get their step, and no overflow" with scenarios {
+  stdout = """
+    189 valid rows in 2 bins
+
+    bin           count
+    [0.05, 0.15)    179  ########################################
+    [0.15, 0.25)     10  ###
+
+    width  bins  score
+      0.1     2  chosen
+
+    The rounding step is 0.1: all 189 values are multiples of it but for
+    floating-point noise. Bins are 0.1 wide, exactly 1 step, so each has room for
+    equally many rounded values. The other multiples that were tried give too few
+    bins or too many. Edges lie halfway between steps, and a value on an edge goes
+    in the bin above.
+
+    """
+  input = gaps(each(0.0, 86_400.0, 1_700_000_000.0))
+  with_tool(() => {
+    expect run_command("--format text", input) == CommandResult { stdout }
+    expect run_command("--width 0.1 --format text", input).stdout.lines()[..5]
+      == stdout.lines()[..5]
+  })
+}
+
+test "values that are all the same but for noise count as all the same" with scenarios {
+  noisy = gaps().lines().filter(gap => gap.to_float() is some(size) and size < 0.15).join("\n")
+  clean = "0.1\n".repeat(noisy.lines().size)
+  format = each("--format text", "--format svg")
+  with_tool(() => {
+    expect run_command(format, input: noisy) == run_command(format, input: clean)
+    expect run_command("-c x --by g {format}", input: samples.grouped([("a", noisy)]))
+      == run_command("-c x --by g {format}", input: samples.grouped([("a", clean)]))
+  })
+}
+
+test "real fine detail stays, even beside a far outlier" with scenarios {
+  detail = "1 5 5 4 7 4 7 4 3 2 4 4 5 3 3 3 1 6 4 2 5 3 3 6 4 3 5 4 5 6 5 4 6 2 2 2 3 5 4 3 4 4"
+  input = detail.words().map(digit => "10.00000{digit}\n").join("")
+  stdout = """
+    42 valid rows in 7 bins
+
+    bin                       count
+    [10.0000005, 10.0000015)      2  #######
+    [10.0000015, 10.0000025)      5  #################
+    [10.0000025, 10.0000035)      9  ##############################
+    [10.0000035, 10.0000045)     12  ########################################
+    [10.0000045, 10.0000055)      8  ###########################
+    [10.0000055, 10.0000065)      4  ##############
+    [10.0000065, 10.0000075)      2  #######
+
+       width  bins  score
+    0.000001     7  chosen
+
+    The rounding step is 0.000001: all 42 values are multiples of it. Bins are
+    0.000001 wide, exactly 1 step, so each has room for equally many rounded values.
+    The other multiples that were tried give too few bins or too many. Edges lie
+    halfway between steps, and a value on an edge goes in the bin above.
+
+    """
+  with_tool(() => {
+    expect run_command("--format text", input) == CommandResult { stdout }
+    expect run_command("--format text", input: input + each("11", "0", "10.1")).stdout
+      .starts_with("43 valid rows: 42 in 7 bins, 1 in overflow")
+  })
+}
