@@ -1,0 +1,89 @@
+// Draws columns, gives them the noise that floats do, and compares what's found with and without
+// it.
+import random
+import ./analysis
+import ./column { Column }
+import ./rounding { Rounding }
+import ./samples
+
+type Shape = same | zeros | nearly_same | mostly_zero | on_the_fences | bell | heaped | converted
+
+// Returns the values, written to two places.
+fn drawn(shape: Shape, edit rng: random.Rng) -> List<Text> {
+  usual = F64(1 + rng.below(400)) / 10.0
+  List.filled_by(41 + 4 * rng.below(40), row => {
+    value = match shape {
+      :same => usual
+      :zeros => 0.0
+      :nearly_same => usual + if row % 20 == 0 { 0.1 } else { 0.0 }
+      :mostly_zero => if row % 6 == 0 { F64(rng.below(9)) / 10.0 } else { 0.0 }
+      // The quartiles are 0.1 apart, so the fences are at -0.3 and 0.4.
+      :on_the_fences => usual + ([-0.4, -0.3, 0.4, 0.5].get(row) else F64(row % 2) / 10.0)
+      :bell => usual + (5.0 * rng.normal()).round() / 20.0
+      :heaped => usual + F64(rng.below(12) * if row % 2 == 0 { 5 } else { 1 }) / 10.0
+      :converted => F64(rng.below(14)) * 0.45359237
+    }
+
+    value.round_to(2).to_fixed(2)
+  })
+}
+
+type Noise = subtracted | from_timestamps | added_up | widened | fifteen_digits
+
+fn to_fifteen_digits(value: F64) -> Text {
+  if value == 0.0 { return "0" }
+  value.to_fixed(14 - (value.abs().log10().floor().to_int() else panic("it's finite")))
+}
+
+fn Noise.added_to(self, cell: Str, edit rng: random.Rng) -> Text {
+  value = cell.to_float() else panic("a cell is a number")
+  start = F64(rng.below(10_000)) / 10.0
+  parts = 1 + rng.below(50)
+  match self {
+    :subtracted => "{start + value - (start - 0.1) - 0.1}"
+    :from_timestamps => "{1.7e9 + start + value - (1.7e9 + start)}"
+    :added_up => "{List.filled(parts, value / F64(parts)).sum()}"
+    :widened => "{F64(cell.to_f32() else panic("a cell is a number"))}"
+    :fifteen_digits => to_fifteen_digits(start + value - start)
+  }
+}
+
+fn describe(source: Column, detected: Rounding, inlier_rows: Int) -> Text {
+  (step, origin) = (source.scale.show(detected.grid.step), source.scale.show(detected.grid.origin))
+  evidence = match detected.evidence {
+    :single_value => "assumed"
+    :counted(rows) => "{rows} multiples"
+    :converted(rows, _) => "{rows} converted"
+  }
+
+  "{step} from {origin}, {evidence}, {inlier_rows} inliers"
+}
+
+// Returns what's found of the first group alone, of each group, and of them all together.
+fn findings(groups: [List<Text>]) -> List<Text> {
+  alone = column.read(groups[0].join("\n"))
+  found = analysis.analyze(alone)
+  var all: List<Text> = [describe(alone, found.rounding, found.inlier_rows)]
+
+  named = List.filled_by(groups.size, at => ("g{at}", groups[at].join(" ")))
+  source = column.read(samples.grouped(named), "x", grouped_by: "g")
+  together = analysis.analyze_groups(source)
+  all.push(describe(source, together.rounding, together.inlier_rows))
+  for group in together.grouping?.groups else panic("there are groups") {
+    all.push(group.step.map(step => describe(source, step.rounding, step.inlier_rows)) else "none")
+  }
+
+  all
+}
+
+test "noise changes neither the step nor the far outliers, alone or in a group" (
+  shapes: [Shape; 2],
+  noise: Noise,
+  seed: u16,
+) {
+  var rng = random.new(seed)
+  var clean = [each(Shape.all), shapes[0], shapes[1]].map(shape => drawn(shape, edit rng))
+  clean[2].truncate(10)
+  noisy = clean.map(cells => cells.map(cell => noise.added_to(cell, edit rng)))
+  expect findings(noisy) == findings(clean)
+}
