@@ -28,13 +28,15 @@
     to my valid rows.
 14. Rows with different group names are never counted as one group.
 15. A converted group's steps fall evenly among the bins, or I'm warned about that group.
+16. Floating-point noise, as README.md defines it, doesn't change my step or my far outliers.
 
 ## Other rules that a user would notice
 - A decimal has a point, not a comma, and may have an exponent. One with over 400 digits on either
   side of its point stops the run, since 1e999999999 would fill the memory. Any 64-bit float fits.
 - Blank lines aren't rows. An empty cell, NA, N/A, NaN or null is skipped as having no value. A row
   with more cells than the first is skipped too, so that 1,234 isn't read as 1.
-- A value beyond a stated limit isn't a valid row, so it doesn't go in an overflow bin.
+- A value beyond a stated limit isn't a valid row, so it doesn't go in an overflow bin. Limits and
+  codes go by its exact digits, even if it has floating-point noise.
 - `--missing` allows no spaces or empty items, and may be given again to add codes. One sentence
   reports all the codes, but a row with extra cells is reported for those instead.
 - A row with a code counts toward the guess at the separator, and if it's the first row, later rows

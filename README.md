@@ -43,7 +43,8 @@ standard error, and aren't a failure. A million rows take about 3 seconds and 20
 
 ## How it chooses
 
-1. **Outliers** lie more than three interquartile ranges beyond a quartile (src/outliers.stet).
+1. **Outliers** lie more than three interquartile ranges beyond a quartile, floating-point noise
+   aside (src/outliers.stet).
 2. **The step** is the coarsest spacing that the other values share. It's also found if only some
    were rounded, if they carry floating-point noise, or if they were converted from another unit,
    such as whole inches given in centimeters (src/rounding.stet).
@@ -124,6 +125,29 @@ still squash the picture if:
 - Several codes on one side share over a tenth of the rows, and none has three in four of those.
 - Half the rows or more are on one value, or there's a second group. Then a smaller share can do it.
 - There are under five rows.
+
+## Floating-point noise
+
+A gap of 0.1 that's written as 0.09999999999999964 has noise. The step and the far outliers are those
+of the same values without it, and values that differ only by noise count as all the same. They're
+still counted by their exact digits.
+
+A value has noise if it has **12 significant digits or more,** isn't a whole number, and is a shorter
+decimal but for one of these errors (src/floats.stet). Each group is judged by itself.
+- **A slight one,** under a millionth of that decimal's last place, or of 1 if it has none, and under
+  1e-10 of the value. That's a run of six 0s or 9s, as in 0.30000000000000004. Some value with noise
+  has to have 15 digits, so 10.000000000001 can be real detail.
+- **One that leaves a binary fraction,** as in 0.09999990463256836, a gap between Unix times, or in
+  36.599998474121094, a 32-bit float. It follows three 0s or 9s, and is at most 0.00001, or that
+  share of a value above 1. The value is a multiple of a power of two that's at least 1/200 of the
+  error and 1e-11 of the value. Nine in ten rows with 12 digits or more have to have noise.
+- **The same around zero,** as in 5.551115123125783e-17. It's under 1e-9, and the power of two is at
+  least a millionth of it.
+
+Anything else is real detail, such as 10.000001, or the last digits of 1/30. A shorter error, as in
+0.10000038, may still be seen through when the step is found, but not when far outliers are. That
+takes nine in ten different values within a thousandth of one decimal place, digits that run on for
+five more, and a range of half that place (src/noise.stet).
 
 ## Where a comb can remain
 

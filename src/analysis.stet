@@ -6,8 +6,8 @@ import printf
 import ./bins { Histogram }
 import ./column { Column, Group }
 import ./grid { Grid }
+import ./inliers { Inliers }
 import ./number { Number, Scale }
-import ./outliers
 import ./rounding { Rounding }
 import ./sharing { Member, Sharing }
 import ./widths { Candidate, Part, Sample }
@@ -91,16 +91,21 @@ pub fn analyze(column: Column, asked: Number? = none) -> Analysis {
   // the other values to the one that holds the highest. That far outliers are found is only tested.
   claim if succeeds { result.histogram.layout.edges.size - 1 <= 100 }
   claim if succeeds {
-    result.histogram.layout.just_covers(outliers.inliers(column.values))
+    result.histogram.layout.just_covers(Inliers(column.values, column).values)
   }
 
   // The note's count of the values that are multiples of the step is exact, float noise aside.
-  claim if succeeds { result.inlier_rows == outliers.inliers(column.values).size }
-  claim if succeeds { result.rounding.is_true_of(outliers.inliers(column.values)) }
+  claim if succeeds {
+    result.inlier_rows == Inliers(column.values, column).values.size
+  }
 
-  inliers = outliers.inliers(column.values)
-  detected = rounding.detect(inliers, number.power_of_ten(column.scale.places), column.values.size)
-  choose(Sample(inliers, detected.centers(), column.min, column.max), detected, column, asked)
+  claim if succeeds {
+    result.rounding.is_true_of(Inliers(column.values, column).values)
+  }
+
+  usual = Inliers(column.values, column)
+  detected = usual.rounding()
+  choose(Sample(usual.values, detected.centers(), column.min, column.max), detected, column, asked)
 }
 
 // The cell's decimal is at or above the slot's lower edge, and below its upper one.

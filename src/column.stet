@@ -35,13 +35,8 @@ pub table Flaw  | description: Str {
 
 pub data Skipped { rows: Int, first_line: Int }
 
-// The valid rows that have one name. The values are in units of the whole column's scale, which may
-// be finer than the `own_scale` that they would have alone.
-pub type Group {
-  pub readonly name: Text,
-  pub readonly own_scale: Scale,
-  pub readonly values: List<Integer>,
-}
+// The valid rows that have one name. The values are in units of the whole column's scale.
+pub type Group { pub readonly name: Text, pub readonly values: List<Integer> }
   claim number.is_ranked(@values)
 
 // The values and the limits are in units of `scale`. `values` has those of all the groups, and
@@ -316,8 +311,7 @@ fn Group.new(
   claim result.name == name and result.values.size == numbers.size
   claim are_values_of(result.values, scale, cells)
 
-  values = ranked_units(numbers, scale, proof_only(cells))
-  Group { name, own_scale: common_scale(numbers, limits), values }
+  Group { name, values: ranked_units(numbers, scale, proof_only(cells)) }
 }
 
 fn Column.new(

@@ -1,10 +1,45 @@
-// Draws columns, gives them the noise that floats do, and compares what's found with and without
-// it.
 import random
 import ./analysis
 import ./column { Column }
 import ./rounding { Rounding }
 import ./samples
+
+// Returns the values without their noise, in order.
+fn meant(values: Str) -> Text {
+  source = column.read(values.replace(" ", "\n"))
+  noise = Noise(source.values, number.power_of_ten(source.scale.places))
+  noise.removed_from(source.values).map(value => source.scale.show(value)).join(" ")
+}
+
+test meant {
+  "0.09999999999999964 0.30000000000000004"       => "0.1 0.3"
+  "-12345678.900000002 99.9999999999986"          => "-12345678.9 100"
+  "10.000001000000001 1.0000000000000002e-20"     => "1e-20 10.000001"
+  "0.09999990463256836 0.100000143051147"         => "0.1 0.1"
+  "99.99990463256836 1013.2000122070312"          => "100 1013.2"
+  "-2.7755575615628914e-17 5.551115123125783e-17" => "0 0"
+  "2.273181642920008e-14 0"                       => "0 0"
+  "0.0999999999999996 0.10000000000001"           => "0.1 0.1"
+}
+
+test "real detail isn't noise, however fine or long" {
+  detail = each(
+    "10.000000000001 10.000000000002",
+    "1700000000.000001 1700000000.000002",
+    "1700000000000000001 1700000000000000002",
+    "10.000000258916751 10.000000844421852",
+    "1.2345678901234567e-17 1.6021766341234567e-16",
+    "1.234567864605296e-10 7.654321065864167e-10",
+    "0.000020833333333333333 0.000041666666666666665",
+    "0.99993896484375 1.00006103515625",
+    "0.099945068359375 0.100006103515625 0.100067138671875",
+  )
+  expect meant(detail) == detail
+}
+
+test "slight noise is found among values that weren't rounded at all" {
+  expect meant("0.30000000000000004 0.8444218515250481") == "0.3 0.8444218515250481"
+}
 
 type Shape = same | zeros | nearly_same | mostly_zero | on_the_fences | bell | heaped | converted
 
@@ -28,14 +63,14 @@ fn drawn(shape: Shape, edit rng: random.Rng) -> List<Text> {
   })
 }
 
-type Noise = subtracted | from_timestamps | added_up | widened | fifteen_digits
+type Cause = subtracted | from_timestamps | added_up | widened | fifteen_digits
 
 fn to_fifteen_digits(value: F64) -> Text {
   if value == 0.0 { return "0" }
   value.to_fixed(14 - (value.abs().log10().floor().to_int() else panic("it's finite")))
 }
 
-fn Noise.added_to(self, cell: Str, edit rng: random.Rng) -> Text {
+fn Cause.blur(self, cell: Str, edit rng: random.Rng) -> Text {
   value = cell.to_float() else panic("a cell is a number")
   start = F64(rng.below(10_000)) / 10.0
   parts = 1 + rng.below(50)
@@ -78,12 +113,12 @@ fn findings(groups: [List<Text>]) -> List<Text> {
 
 test "noise changes neither the step nor the far outliers, alone or in a group" (
   shapes: [Shape; 2],
-  noise: Noise,
+  cause: Cause,
   seed: u16,
 ) {
   var rng = random.new(seed)
   var clean = [each(Shape.all), shapes[0], shapes[1]].map(shape => drawn(shape, edit rng))
   clean[2].truncate(10)
-  noisy = clean.map(cells => cells.map(cell => noise.added_to(cell, edit rng)))
+  noisy = clean.map(cells => cells.map(cell => cause.blur(cell, edit rng)))
   expect findings(noisy) == findings(clean)
 }

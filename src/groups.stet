@@ -56,48 +56,41 @@ pub fn GroupCounts.may_show_teeth(self) -> Bool {
 // Edges lie halfway between `centers`. `groups` is in the order of the column's.
 pub data Grouping { shared_step: Integer, centers: Grid, groups: List<GroupCounts> }
 
-// Returns the group's values that aren't far outliers. A small group may have none.
-fn inliers_of(group: Group, source: Column) -> [Integer] {
-  if group.values.size >= fewest_rows_alone { return outliers.inliers(group.values) }
+// What a group brings to the choice of bins: its values that aren't far outliers, of which a small
+// group may have none, and its own rounding if it has a step.
+data Voice { inliers: [Integer], rounding: Rounding? }
 
-  all = outliers.inliers(source.values)
-  first = group.values.partition_point(value => value.compare(all[0]) < 0)
-  end = group.values.partition_point(value => value.compare(all[all.size - 1]) <= 0)
-  group.values[first..end]
+// `together` has the inliers of all the valid rows.
+fn Voice.new(group: Group, source: Column, together: Inliers) -> Voice {
+  if group.values.size < fewest_rows_alone {
+    first = group.values.partition_point(value => value.compare(together.lowest()) < 0)
+    end = group.values.partition_point(value => value.compare(together.highest()) <= 0)
+    return Voice { inliers: group.values[first..end], rounding: none }
+  }
+
+  own = Inliers(group.values, source)
+  detected = own.rounding()
+  Voice {
+    inliers: own.values,
+    rounding: if detected.evidence is :single_value { none } else { detected },
+  }
 }
 
-// The digits of a converted step depend on the scale, so this works in the group's own.
-fn rounding_of(group: Group, scale: Scale) -> Rounding? {
-  if group.values.size < fewest_rows_alone { return none }
-
-  inliers = outliers.inliers(group.values)
-  if inliers[0] == inliers[inliers.size - 1] { return none }
-
-  one = number.power_of_ten(group.own_scale.places)
-  if group.own_scale == scale { return rounding.detect(inliers, one, group.values.size) }
-
-  own_units = Grid(number.power_of_ten(scale.places - group.own_scale.places))
-  alone = inliers.map(value => own_units.index_of(value))
-  rounding.detect(alone, one, group.values.size).times(own_units.step)
-}
-
-fn member_of(sorted: [Integer], detected: Rounding) -> Member {
-  inliers = outliers.inliers(sorted)
-  ends = (inliers[0], inliers[inliers.size - 1])
+fn member_of(sorted: [Integer], usual: [Integer], detected: Rounding) -> Member {
+  ends = (usual[0], usual[usual.size - 1])
   Member { rows: sorted.size, median: sorted[sorted.size / 2], ends, rounding: detected }
 }
 
-// `roundings` has an item for each group.
-fn share_steps(source: Column, roundings: [Rounding?]) -> Sharing {
+// `voices` has an item for each group.
+fn share_steps(source: Column, voices: [Voice], together: Inliers) -> Sharing {
   var members = List<Member>()
-  for at, group in source.groups {
-    if roundings[at] is some(own) { members.push(member_of(group.values, own)) }
+  for at, voice in voices {
+    own = voice.rounding else continue
+    members.push(member_of(source.groups[at].values, voice.inliers, own))
   }
 
   if members.is_empty() {
-    one = number.power_of_ten(source.scale.places)
-    together = rounding.detect(outliers.inliers(source.values), one, source.values.size)
-    members.push(member_of(source.values, together))
+    members.push(member_of(source.values, together.values, together.rounding()))
   }
 
   sharing.share(members)
@@ -105,15 +98,15 @@ fn share_steps(source: Column, roundings: [Rounding?]) -> Sharing {
 
 fn GroupCounts.new(
   group: Group,
-  own: Rounding?,
+  voice: Voice,
   shared: Sharing,
   layout: bins.Layout,
 ) -> GroupCounts {
   claim result.is_of(group, layout)
 
-  step = own.map(detected => Step {
+  step = voice.rounding.map(detected => Step {
     rounding: detected,
-    inlier_rows: outliers.inliers(group.values).size,
+    inlier_rows: voice.inliers.size,
     counted: shared.estimates.step_for(detected),
   })
 
@@ -166,23 +159,26 @@ pub fn analyze_groups(source: Column, asked: Number? = none) -> Analysis {
   claim if succeeds { result.histogram.layout.edges.size - 1 <= 100 }
   claim if succeeds {
     every group in source.groups {
-      every value in inliers_of(group, source) { result.histogram.layout.covers(value.value()) }
+      every value in Voice(group, source, Inliers(source.values, source)).inliers {
+        result.histogram.layout.covers(value.value())
+      }
     }
   }
 
-  roundings = source.groups.map(group => rounding_of(group, source.scale))
-  shared = share_steps(source, roundings)
-  parts = List.filled_by(source.groups.size, at => Part {
-    values: inliers_of(source.groups[at], source),
-    step: (roundings[at] else shared.coarsest).grid.step,
+  together = Inliers(source.values, source)
+  voices = source.groups.map(group => Voice(group, source, together))
+  shared = share_steps(source, voices, together)
+  parts = voices.map(voice => Part {
+    values: voice.inliers,
+    step: (voice.rounding else shared.coarsest).grid.step,
   })
 
-  inliers = merged(parts)
-  sample = Sample(inliers, shared.centers, source.min, source.max, parts, shared.stride)
+  usual = merged(parts)
+  sample = Sample(usual, shared.centers, source.min, source.max, parts, shared.stride)
   found = choose(sample, shared.coarsest, source, asked)
   groups = List.filled_by(
     source.groups.size,
-    at => GroupCounts(source.groups[at], roundings[at], shared, found.histogram.layout),
+    at => GroupCounts(source.groups[at], voices[at], shared, found.histogram.layout),
   )
   Analysis {
     ..found,

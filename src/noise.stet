@@ -1,5 +1,6 @@
-// Sees through the error that binary floats leave, as in 100.3 - 100.1 = 0.20000000000000284. Only
-// the detection of the step does so. Values are always counted as they were written.
+// Sees through errors that floats.stet can't tell from real detail by their digits, as in
+// 0.10000038, by how small they are beside the column's range. Only the detection of the step does
+// so.
 part of rounding
 
 // Noise is at most a thousandth of the place that a value was rounded to, and its digits run on

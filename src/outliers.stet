@@ -42,6 +42,25 @@ pub fn inliers(sorted: [Integer]) -> [Integer] {
   sorted
 }
 
+// Returns the values whose places in `sorted` are those of the inliers among `cleaned`, which has
+// the same rows without their noise.
+pub fn inliers_by(cleaned: [Integer], sorted: [Integer]) -> [Integer] {
+  from sorted
+  proved require number.is_ranked(cleaned) and number.is_ranked(sorted)
+  proved require cleaned.size == sorted.size
+  claim number.is_ranked(result) and 2 * result.size >= sorted.size
+  claim result == within(sorted, result[0].value(), result[result.size - 1].value())
+
+  kept = inliers(cleaned)
+  place = cleaned.partition_point(value => value.compare(kept[0]) < 0)
+  (low, high) = (sorted[place], sorted[place + kept.size - 1])
+  first = sorted.partition_point(value => value.compare(low) < 0)
+  end = sorted.partition_point(value => value.compare(high) <= 0)
+  prove first <= place and place + kept.size <= end
+  proof a_run_is_all_in_its_range(sorted, first, end)
+  sorted[first..end]
+}
+
 pub spec fn within(values: [Integer], low: Int, high: Int) -> [Integer] {
   values.filter(value => low <= value.value() <= high)
 }

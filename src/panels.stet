@@ -18,7 +18,8 @@ fn rounding_for_curve(values: [Integer], group: GroupCounts, scale: number.Scale
   if group.step is some(step) { return step.rounding }
   shown = values[group.histogram.below()..values.size - group.histogram.above()]
   if shown.is_empty() { return none }
-  rounding.detect(shown, number.power_of_ten(scale.places), values.size)
+  one = number.power_of_ten(scale.places)
+  rounding.detect(floats.Noise(values, one).removed_from(shown), one, values.size)
 }
 
 fn describe_step(group: GroupCounts, scale: number.Scale) -> Text {

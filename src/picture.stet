@@ -10,6 +10,7 @@ import ./analysis { Analysis, Comparison, GroupCounts }
 import ./bins { Histogram }
 import ./column { Column }
 import ./density { Point, Window }
+import ./floats
 import ./note
 import ./number
 import ./report

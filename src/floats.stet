@@ -1,0 +1,124 @@
+// Finds floating-point noise, as README.md defines it: the error in 0.09999999999999964, which was
+// meant to be 0.1. This goes by each value's digits, and not by how far apart the values are, so it
+// can come before the far outliers are set aside.
+import big { Integer }
+import ./grid { Grid }
+import ./number
+
+// A float is written with at least this many digits, or fewer if its last ones happen to be zeros.
+const float_digits = 15
+const fewest_digits = 12
+
+// An error that's this small beside both the value and its last place is slight.
+const places_per_slight_error = 1_000_000
+const values_per_slight_error = 10_000_000_000
+
+// A larger one, as in a gap between timestamps, is told by the few binary digits that it leaves.
+// It's at most this many of the last binary place, which is coarse enough not to fit by chance.
+const most_binary_places = 200.0
+const finest_binary_share = 1e-11
+const largest_binary_error = 1e-5
+
+// Nothing shows how small an error at zero is, so it has to be tiny, and have fewer binary digits
+// than a 32-bit float.
+const ones_per_error_at_zero = 1_000_000_000
+const most_binary_places_at_zero = 1e6
+
+// How far a value that's written to `float_digits` may be from its float, as a share of it.
+const writing_error = 1e-14
+
+// A value that may be a shorter decimal but for an error.
+data Suspect { value: Integer, meant: Integer, is_slight: Bool, digits: Int, rows: Int }
+
+// `size` and `error` are in the column's own terms, and not in units of its scale.
+fn is_binary_error(size: F64, error: F64, most_places: F64) -> Bool {
+  if error > largest_binary_error * max(size, 1.0) { return false }
+  least = max(error / most_places, finest_binary_share * size)
+  place = F64(2.0).pow(least.log2().ceil())
+  distance = (size - (size / place).round() * place).abs()
+  distance <= writing_error * size and distance < error / 2.0
+}
+
+// Returns the length as a float, unless it's too long or too short for one.
+fn as_float(length: Integer, one: Integer) -> F64? {
+  size = try length.abs().divide_to_float(one)
+  if size > 1e-300 { size } else { none }
+}
+
+fn is_error_at_zero(value: Integer, one: Integer) -> Bool {
+  value.abs().mul_int(ones_per_error_at_zero).compare(one) < 0
+    and as_float(value, one) is some(size)
+    and is_binary_error(size, size, most_binary_places_at_zero)
+}
+
+// Returns the decimal that was meant, and whether the error is slight. In units, the value has
+// these significant `digits`, and `length` in all.
+fn shortened(value: Integer, digits: [u8], length: Int, one: Integer) -> (Integer, Bool)? {
+  if is_error_at_zero(value, one) { return (Integer.from_int(0), false) }
+
+  for at in 0..digits.size - 3 {
+    if digits[at..at + 3] is not ['0', '0', '0'] | ['9', '9', '9'] { continue }
+    place = number.power_of_ten(length - at)
+    if place.compare(one) > 0 { continue }
+
+    meant = Grid(place).round(value)
+    error = value.sub(meant).abs()
+    if error.mul_int(places_per_slight_error).compare(place) < 0
+        and error.mul_int(values_per_slight_error).compare(value.abs()) < 0 {
+      return (meant, true)
+    }
+
+    (some(size), some(distance)) = (as_float(value, one), as_float(error, one)) else continue
+    if is_binary_error(size, distance, most_binary_places) { return (meant, false) }
+  }
+
+  none
+}
+
+// The values that have noise.
+pub type Noise { found: List<Suspect> }
+
+// `one` is the number 1 in the values' units.
+pub fn Noise.new(sorted: [Integer], one: Integer) -> Noise {
+  var suspects = List<Suspect>(), long_rows = 0
+  for run in sorted.chunks_by(value => value) {
+    text = run[0].magnitude.decimal()
+    digits = text.trim_end_chars("0")
+    if digits.size < fewest_digits { continue }
+
+    long_rows += run.size
+    (meant, is_slight) = shortened(run[0], digits, text.size, one) else continue
+    suspects.push(Suspect { value: run[0], meant, is_slight, digits: digits.size, rows: run.size })
+  }
+
+  // Without a float's full digits anywhere, 10.000000000001 may be what was measured.
+  if suspects.all(each => each.digits < float_digits) {
+    suspects.retain(each => not each.is_slight)
+  }
+
+  // Among real binary fractions, such as a sensor's, a few are near a short decimal by chance.
+  if 10 * suspects.sum(each => each.rows) < 9 * long_rows {
+    suspects.retain(each => each.is_slight)
+  }
+
+  Noise { found: suspects }
+}
+
+pub fn Noise.is_empty(self) -> Bool { @found.is_empty() }
+
+pub fn Noise.removed_from(self, sorted: [Integer]) -> List<Integer> {
+  proved require number.is_ranked(sorted)
+  claim number.is_ranked(result) and result.size == sorted.size
+
+  var cleaned = copy sorted
+  for each in @found {
+    var at = sorted.partition_point(value => value.compare(each.value) < 0)
+    while at < sorted.size and sorted[at] == each.value {
+      cleaned[at] = each.meant
+      at += 1
+    }
+  }
+
+  cleaned.sort_with((a, b) => a.compare(b) < 0)
+  cleaned
+}
