@@ -1236,3 +1236,70 @@ test "real fine detail stays, even beside a far outlier" with scenarios {
       .starts_with("43 valid rows: 42 in 7 bins, 1 in overflow")
   })
 }
+
+const dosed = "1 1 2 2 2 2 3 3 3 3 3 3 3 4 4 4 4 4 4 5 5 5 6 6"
+
+test "one odd value among a group's zeros doesn't squash another group" with scenarios {
+  input = samples.grouped([("control", "0 ".repeat(20) + "500"), ("dosed", dosed)])
+  stdout = """
+    45 valid rows: 44 in 7 bins, 1 in overflow
+
+    bin                   control        dosed
+    [-0.5, 0.5)        20 (95.2%)     0 (0.0%)
+    [0.5, 1.5)           0 (0.0%)     2 (8.3%)
+    [1.5, 2.5)           0 (0.0%)    4 (16.7%)
+    [2.5, 3.5)           0 (0.0%)    7 (29.2%)
+    [3.5, 4.5)           0 (0.0%)    6 (25.0%)
+    [4.5, 5.5)           0 (0.0%)    3 (12.5%)
+    [5.5, 6.5)           0 (0.0%)     2 (8.3%)
+    ≥ 6.5 (overflow)     1 (4.8%)     0 (0.0%)
+    total             21 (100.0%)  24 (100.0%)
+
+    width  bins  score
+        1     7  chosen
+
+    For control, too few values differ to show a rounding step. For dosed, the
+    rounding step is 1: all 24 values are multiples of it. The shared step is 1.
+    Bins are 1 wide, exactly 1 step, so each has room for equally many rounded
+    values. The other multiples that were tried give too few bins or too many. Edges
+    lie halfway between the coarsest steps, and a value on an edge goes in the bin
+    above. The upper overflow bin has 1 far outlier, at 500.
+
+    """
+  with_tool(() => {
+    expect run_command("-c x --by g --format text", input) == CommandResult { stdout }
+    expect run_command("-c x --by g", input).stdout
+      .contains(">21 valid rows, too few differ to show a step<")
+  })
+}
+
+test "odd values that lie among the other rows stay in ordinary bins" with scenarios {
+  input = samples.grouped([("control", "0 ".repeat(18) + "5 5"), ("dosed", dosed)])
+  stdout = """
+    44 valid rows in 7 bins
+
+    bin              control        dosed
+    [-0.5, 0.5)   18 (90.0%)     0 (0.0%)
+    [0.5, 1.5)      0 (0.0%)     2 (8.3%)
+    [1.5, 2.5)      0 (0.0%)    4 (16.7%)
+    [2.5, 3.5)      0 (0.0%)    7 (29.2%)
+    [3.5, 4.5)      0 (0.0%)    6 (25.0%)
+    [4.5, 5.5)     2 (10.0%)    3 (12.5%)
+    [5.5, 6.5)      0 (0.0%)     2 (8.3%)
+    total        20 (100.0%)  24 (100.0%)
+
+    width  bins  score
+        1     7  chosen
+
+    For control, too few values differ to show a rounding step. For dosed, the
+    rounding step is 1: all 24 values are multiples of it. The shared step is 1.
+    Bins are 1 wide, exactly 1 step, so each has room for equally many rounded
+    values. The other multiples that were tried give too few bins or too many. Edges
+    lie halfway between the coarsest steps, and a value on an edge goes in the bin
+    above.
+
+    """
+  with_tool(() => {
+    expect run_command("-c x --by g --format text", input) == CommandResult { stdout }
+  })
+}
