@@ -1,5 +1,6 @@
 import random
 import ./column { Limits }
+import ./outliers
 import ./samples
 
 data Outcome { source: Column, found: Analysis, grouping: Grouping }
@@ -300,4 +301,41 @@ test "a converted group's steps fall evenly among the bins, or just then it's wa
       expect group.may_show_teeth() == not (is_even and Grid(step.counted).has(layout.width))
     }
   }
+}
+
+type Usual = Int where 9 <= it <= 200
+
+test "a group that's nearly all one value has no say in the step, and no outliers of its own" (
+  common: i16,
+  common_rows: Usual,
+  first_odd: i16,
+  more_odd: List<i16>,
+  seed: u16,
+) {
+  odd = ([first_odd] + more_odd.first_items(21)).map(value => Int(value)).filter(x => x != common)
+  odd_rows = odd + List.filled(each(0, 17, 18), common + 70_000)
+  control = List.filled(common_rows, Int(common)) + odd_rows
+  outcome = Outcome([
+    ("control", control.map(value => "{value}").join(" ")),
+    ("dosed", samples.bell(300, 3.0, 0.5, seed)),
+  ])
+
+  group = outcome.grouping.groups[0]
+  is_nearly_one_value = 10 * common_rows >= 9 * control.size and odd_rows.size <= 19
+  expect (group.step is none) == (control.size < 20 or is_nearly_one_value)
+  if control.size < 20 or not is_nearly_one_value { return }
+  expect outcome.shared_step() == "0.5"
+
+  // Its common value is in the sample that the bins cover, and so are just those of the others that
+  // aren't far outliers among all the rows.
+  scale = outcome.source.scale
+  usual = outliers.inliers(outcome.source.values)
+  kept = control.count(whole => {
+    value = scale.units(number.parse("{whole}"))
+    whole == common or usual.has(value)
+  })
+
+  dosed = outcome.grouping.groups[1].step else panic("it's large and varied")
+  expect outcome.found.inlier_rows == kept + dosed.inlier_rows
+  expect group.histogram.counts().sum() >= kept
 }
