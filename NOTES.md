@@ -1,8 +1,7 @@
 # Notes
 
 ## Open questions about the spec
-- Should 20 zeros and one 500 count as all the same, "far outliers aside"? Far outliers are as they
-  were, and a value is never one if all the rest are alike. So that group still has a step, of 500.
+None.
 
 ## Rules that must always hold
 1. My bins are all equally wide, and that width is a whole multiple of the detected rounding step,
@@ -105,8 +104,9 @@ With `--by`:
 - The line of totals and the overflow sentences are about all the groups together. The table has a
   line for an overflow bin if any group has a row in it.
 - A panel shortens a name that doesn't fit on its line, and adds its position, as in "(group 3)".
-- A small group's curve is smoothed by the spacing of its own values, if that's wider than a bin.
+- If a group has no step, its curve is smoothed by the spacing of its own values, where that's wider
+  than a bin.
 - A large group whose values are all the same is never warned of teeth, and its panel says "all the
-  same" in place of a step.
-- A group has no curve if its values are all the same, or all in overflow. None has one if the
-  limits are under a fifth of a bin apart.
+  same" in place of a step. So too if they're nearly all the same, with "too few differ".
+- A group has no curve if its values in ordinary bins are all the same, or if it has none there.
+  None has one if the limits are under a fifth of a bin apart.

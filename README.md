@@ -103,6 +103,9 @@ with the same horizontal axis and the same scale in percent. Limits and codes ap
   those of all the rows together.
 - **A group whose values are all the same** has no step, however many rows it has. If no group has a
   step, all the valid rows together give the shared one.
+- **Nor has one that's nearly all one value:** at least nine in ten of its rows, with 1 to 19 that
+  differ. That value is never a far outlier, and the others are just if they're so among all the
+  valid rows together.
 - **Converted steps within 2%** of each other count as one: that of the group whose values span the
   most steps, far outliers aside, or of the larger group if they span equally many.
 - **The shared step** is the least common multiple of the groups' steps. They're taken from coarsest

@@ -75,7 +75,7 @@ fn shortened(value: Integer, digits: [u8], length: Int, one: Integer) -> (Intege
   none
 }
 
-// The values that have noise.
+// The values that have noise, in order.
 pub type Noise { found: List<Suspect> }
 
 // `one` is the number 1 in the values' units.
@@ -105,6 +105,11 @@ pub fn Noise.new(sorted: [Integer], one: Integer) -> Noise {
 }
 
 pub fn Noise.is_empty(self) -> Bool { @found.is_empty() }
+
+pub fn Noise.meant_by(self, value: Integer) -> Integer {
+  at = @found.partition_point(each => each.value.compare(value) < 0)
+  if @found.get(at) is some(noisy) and noisy.value == value { noisy.meant } else { value }
+}
 
 pub fn Noise.removed_from(self, sorted: [Integer]) -> List<Integer> {
   proved require number.is_ranked(sorted)

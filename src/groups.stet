@@ -4,6 +4,9 @@ part of analysis
 // A group with fewer valid rows has no step, and no far outliers of its own.
 const fewest_rows_alone = 20
 
+// Nor has one in which up to this many rows differ from a value that has nine rows in ten.
+const most_odd_rows = 19
+
 // `rounding` is what a group would have alone, by its `inlier_rows`. It counts as having the step
 // `counted`, which may be another group's.
 pub data Step { rounding: Rounding, inlier_rows: Int, counted: Integer }
@@ -25,8 +28,8 @@ fn Step.falls_evenly(self, layout: bins.Layout) -> Bool {
   places[places.size - 1].sub(places[0]).compare(units_per_bin) < 0
 }
 
-// A group has no step if it's small, or if its values are all the same.
-pub data GroupCounts { name: Text, step: Step?, histogram: Histogram }
+// A group has no step if it's small, if its values are all the same, or if too `few_differ`.
+pub data GroupCounts { name: Text, step: Step?, few_differ: Bool, histogram: Histogram }
 
 // A name mustn't break its line or act on the terminal.
 pub fn GroupCounts.shown_name(self) -> Text { printf.replace_control_chars(@name) }
@@ -58,17 +61,24 @@ pub data Grouping { shared_step: Integer, centers: Grid, groups: List<GroupCount
 
 // What a group brings to the choice of bins: its values that aren't far outliers, of which a small
 // group may have none, and its own rounding if it has a step.
-data Voice { inliers: [Integer], rounding: Rounding? }
+data Voice { inliers: List<Integer>, rounding: Rounding? = none, few_differ: Bool = false }
 
 // `together` has the inliers of all the valid rows.
 fn Voice.new(group: Group, source: Column, together: Inliers) -> Voice {
-  if group.values.size < fewest_rows_alone {
-    first = group.values.partition_point(value => value.compare(together.lowest()) < 0)
-    end = group.values.partition_point(value => value.compare(together.highest()) <= 0)
-    return Voice { inliers: group.values[first..end], rounding: none }
+  values = group.values
+  if values.size < fewest_rows_alone { return Voice { inliers: together.among(values) } }
+
+  // A value that has most of the rows is the median.
+  own = Inliers(values, source)
+  median = own.noise.meant_by(values[values.size / 2])
+  first = values.partition_point(value => own.noise.meant_by(value).compare(median) < 0)
+  end = values.partition_point(value => own.noise.meant_by(value).compare(median) <= 0)
+  odd_rows = values.size - (end - first)
+  if 1 <= odd_rows <= most_odd_rows and 10 * odd_rows <= values.size {
+    kept = [together.among(values[..first]), values[first..end], together.among(values[end..])]
+    return Voice { inliers: kept.flat_map(part => copy part), few_differ: true }
   }
 
-  own = Inliers(group.values, source)
   detected = own.rounding()
   Voice {
     inliers: own.values,
@@ -110,7 +120,8 @@ fn GroupCounts.new(
     counted: shared.estimates.step_for(detected),
   })
 
-  GroupCounts { name: group.name, step, histogram: bins.count(layout, group.values) }
+  histogram = bins.count(layout, group.values)
+  GroupCounts { name: group.name, step, few_differ: voice.few_differ, histogram }
 }
 
 // Returns the parts' values together, in order.

@@ -64,9 +64,21 @@ test "if no group has a step, all the rows together give one" {
   expect Outcome([("a", zeros), ("b", zeros)]).edges() == ["-0.5", "0.5"]
 }
 
-test "one value among 20 zeros isn't a far outlier, so that group has a step" {
+test "one value among 20 zeros isn't a far outlier if there are no other rows" {
   outcome = Outcome([("a", "0 ".repeat(20) + "500")])
+  expect outcome.grouping.groups[0].step is none
   expect outcome.shared_step() == "500" and outcome.slots(0) == [0, 20, 1, 0]
+}
+
+test "a group's common value isn't a far outlier, though the odd ones beside it are" {
+  outcome = Outcome([("a", evenly(0, 1, 10, 40)), ("b", "50 ".repeat(18) + "3 60")])
+  expect outcome.edges().last() == "59.5" and outcome.found.histogram.above() == 1
+}
+
+test "a group has a step again from 20 odd rows, or from more than one in ten" {
+  (zeros, fives, has_step) = each((171, 19, false), (170, 19, true), (900, 20, true))
+  outcome = Outcome([("a", "0 ".repeat(zeros) + "5 ".repeat(fives))])
+  expect (outcome.grouping.groups[0].step is not none) == has_step
 }
 
 test "a small group's value isn't a far outlier just for lying far from its own group" {
@@ -182,8 +194,9 @@ test "beside any others, a large group has its own step, and only its own outlie
   for at, group in outcome.grouping.groups {
     source = column.read(all[at].lines())
     expect group.histogram.layout == layout and group.rows() == source.values.size
-    is_constant = source.values.all(value => value == source.values[0])
-    expect (group.step is none) == (source.values.size < 20 or is_constant)
+    odd_rows = source.values.count(value => value != source.values[source.values.size / 2])
+    is_nearly_constant = odd_rows < 20 and 10 * odd_rows <= source.values.size
+    expect (group.step is none) == (source.values.size < 20 or is_nearly_constant)
     step = group.step else continue
 
     alone = analyze(source)

@@ -12,7 +12,7 @@ import ./rounding { Rounding }
 // without noise, on which the digits of a converted step depend.
 pub type Inliers {
   pub readonly values: [Integer],
-  noise: Noise,
+  pub readonly noise: Noise,
   valid_rows: Int,
   one: Integer,
   own_unit: Integer,
@@ -57,8 +57,14 @@ pub fn Inliers.new(sorted: [Integer], source: Column) -> Inliers {
   Inliers { values, noise, valid_rows: sorted.size, one, own_unit }
 }
 
-pub fn Inliers.lowest(self) -> Integer { @values[0] }
-pub fn Inliers.highest(self) -> Integer { @values[@values.size - 1] }
+// Returns those of the `sorted` values that aren't far outliers here.
+pub fn Inliers.among(self, sorted: [Integer]) -> [Integer] {
+  from sorted
+
+  first = sorted.partition_point(value => value.compare(@values[0]) < 0)
+  end = sorted.partition_point(value => value.compare(@values[@values.size - 1]) <= 0)
+  sorted[first..end]
+}
 
 pub fn Inliers.rounding(self) -> Rounding {
   claim result.is_true_of(@values)

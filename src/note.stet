@@ -94,6 +94,7 @@ fn on_column(source: Column, found: Analysis) -> List<Text> {
 
 fn on_group(group: GroupCounts, scale: Scale) -> Text {
   if group.is_small() { return "there are too few rows to show a step." }
+  if group.few_differ { return "too few values differ to show a rounding step." }
   step = group.step else return "one value can't show a rounding step."
   own = step.rounding.grid.step
   if is_unrounded(own, group.histogram.layout) { return on_unrounded(own, scale) }

@@ -24,6 +24,7 @@ fn rounding_for_curve(values: [Integer], group: GroupCounts, scale: number.Scale
 
 fn describe_step(group: GroupCounts, scale: number.Scale) -> Text {
   if group.is_small() { return "too few to show a step" }
+  if group.few_differ { return "too few differ to show a step" }
   step = group.step else return "all the same"
   own = step.rounding.grid.step
   (size, counted) =
