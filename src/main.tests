@@ -1303,3 +1303,70 @@ test "odd values that lie among the other rows stay in ordinary bins" with scena
     expect run_command("-c x --by g --format text", input) == CommandResult { stdout }
   })
 }
+
+// Temperatures from 36 to 37.9, read to so many `tenths`, less 36.6.
+fn differences(tenths: Int) -> Text {
+  List.filled_by(20, at => "{F64(360 + at / tenths * tenths) / 10.0 - 36.6}\n").join("").repeat(5)
+}
+
+test "edges are lowered if a finer group's values lie on them with noise" with scenarios {
+  input = samples.grouped([("a", differences(2)), ("b", differences(1))])
+  stdout = """
+    200 valid rows in 11 bins
+
+    bin                        a             b
+    [-0.75, -0.55)    10 (10.0%)      5 (5.0%)
+    [-0.55, -0.35)    10 (10.0%)    10 (10.0%)
+    [-0.35, -0.15)    10 (10.0%)    10 (10.0%)
+    [-0.15, 0.05)     10 (10.0%)    10 (10.0%)
+    [0.05, 0.25)      10 (10.0%)    10 (10.0%)
+    [0.25, 0.45)      10 (10.0%)    10 (10.0%)
+    [0.45, 0.65)      10 (10.0%)    10 (10.0%)
+    [0.65, 0.85)      10 (10.0%)    10 (10.0%)
+    [0.85, 1.05)      10 (10.0%)    10 (10.0%)
+    [1.05, 1.25)      10 (10.0%)    10 (10.0%)
+    [1.25, 1.45)        0 (0.0%)      5 (5.0%)
+    total           100 (100.0%)  100 (100.0%)
+
+    For a, the rounding step is 0.2: all 100 values are multiples of it but for
+    floating-point noise. For b, the rounding step is 0.1: all 100 values are
+    multiples of it but for floating-point noise. The shared step is 0.2. Bins are
+    0.2 wide, exactly 1 step, so each has room for equally many rounded values. The
+    width is the one you asked for. Edges lie about halfway between the coarsest
+    steps, and a value on an edge goes in the bin above.
+
+    """
+  with_tool(() => {
+    expect run_command("-c x --by g --width 0.2 --format text", input) == CommandResult { stdout }
+  })
+}
+
+test "and if those of a partly rounded column do" with scenarios {
+  stdout = """
+    200 valid rows in 11 bins
+
+    bin             count
+    [-0.75, -0.55)     15  ##############################
+    [-0.55, -0.35)     20  ########################################
+    [-0.35, -0.15)     20  ########################################
+    [-0.15, 0.05)      20  ########################################
+    [0.05, 0.25)       20  ########################################
+    [0.25, 0.45)       20  ########################################
+    [0.45, 0.65)       20  ########################################
+    [0.65, 0.85)       20  ########################################
+    [0.85, 1.05)       20  ########################################
+    [1.05, 1.25)       20  ########################################
+    [1.25, 1.45)        5  ##########
+
+    The rounding step is 0.2: 150 of 200 values are multiples of it but for
+    floating-point noise, too many for chance. Bins are 0.2 wide, exactly 1 step, so
+    each has room for equally many rounded values. The width is the one you asked
+    for. Edges lie about halfway between steps, and a value on an edge goes in the
+    bin above.
+
+    """
+  with_tool(() => {
+    expect run_command("--width 0.2 --format text", input: differences(2) + differences(1))
+      == CommandResult { stdout }
+  })
+}
