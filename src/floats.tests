@@ -1,6 +1,8 @@
 import random
 import ./analysis
+import ./bins
 import ./column { Column }
+import ./note
 import ./rounding { Rounding }
 import ./samples
 
@@ -121,4 +123,70 @@ test "noise changes neither the step nor the far outliers, alone or in a group" 
   clean[2].truncate(10)
   noisy = clean.map(cells => cells.map(cell => cause.blur(cell, edit rng)))
   expect findings(noisy) == findings(clean)
+}
+
+// Steps in hundredths. Half of the `coarse` one is a multiple of the `fine` one.
+table Pair       | coarse: Int | fine: Int {
+  two_and_one    | 20          | 10
+  ten_and_one    | 100         | 10
+  two_and_a_half | 20          | 5
+  four_and_two   | 40          | 20
+}
+
+type Mix = one_column | two_groups | small_group
+
+fn read_mixed(mix: Mix, coarse: [Text], fine: [Text]) -> Column {
+  if mix is :one_column { return column.read((coarse + fine).join("\n")) }
+  column.read(
+    samples.grouped([("a", coarse.join(" ")), ("b", fine.join(" "))]),
+    "x",
+    grouped_by: "g",
+  )
+}
+
+fn with_width(source: Column, width: Str) -> analysis.Analysis {
+  if source.groups.is_empty() {
+    analysis.analyze(source, number.parse(width))
+  } else {
+    analysis.analyze_groups(source, number.parse(width))
+  }
+}
+
+type StepsPerBin = Int where 1 <= it <= 5
+
+test "noise never chooses a value's bin, and edges only move if it could have" (
+  pair: Pair,
+  cause: Cause,
+  steps_per_bin: StepsPerBin,
+  seed: u16,
+) {
+  var rng = random.new(seed)
+  (mix, first) = (each(Mix.all), pair.coarse * (rng.below(40) - 20))
+  fine_rows = if mix is :small_group { 19 } else { 12 * pair.coarse / pair.fine * 4 }
+  hundredths = [
+    List.filled_by(400, row => first + row % 12 * pair.coarse),
+    List.filled_by(fine_rows, row => first + row * pair.fine % (12 * pair.coarse)),
+  ]
+  clean = hundredths.map(list => list.map(value => (F64(value) / 100.0).to_fixed(2)))
+  noisy = clean.map(cells => cells.map(cell => cause.blur(cell, edit rng)))
+  width = (F64(steps_per_bin * pair.coarse) / 100.0).to_fixed(2)
+  source = read_mixed(mix, noisy[0], noisy[1])
+  found = with_width(source, width)
+  layout = found.histogram.layout
+  in_units = clean.map(cells => cells.map(cell => source.scale.units(number.parse(cell))))
+  expect found.histogram == bins.count(layout, in_units.join([]))
+
+  // The edges lie halfway between steps, or else half of the finer step lower.
+  halfway = Grid(layout.step, through: layout.step.shr(1))
+  finer = source.scale.units(number.parse((F64(pair.fine) / 100.0).to_fixed(2)))
+  is_lowered = not halfway.has(layout.start())
+  if is_lowered and mix is not :small_group { expect halfway.has(layout.start().add(finer.shr(1))) }
+  expect note.sentences(source, found).any(line => line.contains("about halfway")) == is_lowered
+
+  has_noise_on_edge = List.filled_by(fine_rows, row => row).any(row => {
+    source.scale.units(number.parse(noisy[1][row])) != in_units[1][row]
+      and Grid(layout.width, through: halfway.round(layout.start())).has(in_units[1][row])
+  })
+
+  expect is_lowered == has_noise_on_edge
 }
