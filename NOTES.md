@@ -69,7 +69,10 @@ None.
 - If all values are the same, the step is their last decimal place, or 1, and there's no curve.
 - The widths tried are 1 to 5 steps times a power of ten. They give at least 5 bins if the data spans
   that many steps, and at most 12 to 100, according to the number of rows.
-- Edges lie halfway between steps, but on the steps themselves if a bin spans 100 or more.
+- Edges lie halfway between steps, but on the steps themselves if a bin spans 100 or more. Noise
+  doesn't move those.
+- One value with noise on an edge is enough to lower the edges, unless it's a far outlier. They go by
+  the finest step that has such a value, or a finer one if they would then land on noise again.
 - A bar that straddles a limit is drawn only up to it, and its height is still its count. Bins line
   up with the lower limit before the upper one, so values at the upper limit may get a thin bar.
 - A value at the upper limit that's on an edge goes in the bin above, like any other. So one 100

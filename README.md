@@ -133,7 +133,8 @@ still squash the picture if:
 
 A gap of 0.1 that's written as 0.09999999999999964 has noise. The step and the far outliers are those
 of the same values without it, and values that differ only by noise count as all the same. They're
-still counted by their exact digits.
+still counted by their exact digits. So if finer values with noise would lie on edges that are
+halfway between steps, the edges go half of that finer step lower (src/hazards.stet).
 
 A value has noise if it has **12 significant digits or more,** isn't a whole number, and is a shorter
 decimal but for one of these errors (src/floats.stet). Each group is judged by itself.
@@ -150,7 +151,7 @@ decimal but for one of these errors (src/floats.stet). Each group is judged by i
 Anything else is real detail, such as 10.000001, or the last digits of 1/30. A shorter error, as in
 0.10000038, may still be seen through when the step is found, but not when far outliers are. That
 takes nine in ten different values within a thousandth of one decimal place, digits that run on for
-five more, and a range of half that place (src/noise.stet).
+five more, and a range of half that place (src/noise.stet). It moves edges if most rows have it.
 
 ## Where a comb can remain
 

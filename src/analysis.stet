@@ -5,7 +5,9 @@ import big { Integer }
 import printf
 import ./bins { Histogram }
 import ./column { Column, Group }
+import ./floats { Noise }
 import ./grid { Grid }
+import ./hazards { Noisy }
 import ./inliers { Inliers }
 import ./number { Number, Scale }
 import ./rounding { Rounding }
@@ -105,7 +107,10 @@ pub fn analyze(column: Column, asked: Number? = none) -> Analysis {
 
   usual = Inliers(column.values, column)
   detected = usual.rounding()
-  choose(Sample(usual.values, detected.centers(), column.min, column.max), detected, column, asked)
+  centers = detected.centers()
+  noisy = Noisy { values: usual.values, meant: detected.noisy, step: centers.step }
+  to_avoid = hazards.find(centers, [noisy])
+  choose(Sample(usual.values, centers, column.min, column.max, to_avoid), detected, column, asked)
 }
 
 // The cell's decimal is at or above the slot's lower edge, and below its upper one.

@@ -9,6 +9,9 @@ import ./number
 const float_digits = 15
 const fewest_digits = 12
 
+// It takes no more than this many to tell any two floats apart.
+const most_float_digits = 17
+
 // An error that's this small beside both the value and its last place is slight.
 const places_per_slight_error = 1_000_000
 const values_per_slight_error = 10_000_000_000
@@ -51,6 +54,14 @@ fn is_error_at_zero(value: Integer, one: Integer) -> Bool {
     and is_binary_error(size, size, most_binary_places_at_zero)
 }
 
+// A float may be written with more digits than it needs, but then they're its own, up to `place`.
+fn is_a_float(value: Integer, place: Integer, one: Integer) -> Bool {
+  size = as_float(value, one) else return false
+  shift = max(64 - (size.log2().to_int() else panic("it's finite")), 0)
+  exact = Integer.from_float(size.ldexp(shift)) else panic("it's finite")
+  exact.mul(one).shr(shift).sub(value.abs()).abs().mul_int(3).compare(place.mul_int(2)) < 0
+}
+
 // Returns the decimal that was meant, and whether the error is slight. In units, the value has
 // these significant `digits`, and `length` in all.
 fn shortened(value: Integer, digits: [u8], length: Int, one: Integer) -> (Integer, Bool)? {
@@ -88,6 +99,8 @@ pub fn Noise.new(sorted: [Integer], one: Integer) -> Noise {
 
     long_rows += run.size
     (meant, is_slight) = shortened(run[0], digits, text.size, one) else continue
+    last_place = number.power_of_ten(text.size - digits.size)
+    if digits.size > most_float_digits and not is_a_float(run[0], last_place, one) { continue }
     suspects.push(Suspect { value: run[0], meant, is_slight, digits: digits.size, rows: run.size })
   }
 
@@ -109,6 +122,14 @@ pub fn Noise.is_empty(self) -> Bool { @found.is_empty() }
 pub fn Noise.meant_by(self, value: Integer) -> Integer {
   at = @found.partition_point(each => each.value.compare(value) < 0)
   if @found.get(at) is some(noisy) and noisy.value == value { noisy.meant } else { value }
+}
+
+// Returns what those of the `sorted` values that have noise were meant to be.
+pub fn Noise.meant_among(self, sorted: [Integer]) -> List<Integer> {
+  @found.filter_map(each => {
+    at = sorted.partition_point(value => value.compare(each.value) < 0)
+    if sorted.get(at) == each.value { each.meant } else { none }
+  })
 }
 
 pub fn Noise.removed_from(self, sorted: [Integer]) -> List<Integer> {

@@ -14,14 +14,15 @@ fn meant(values: Str) -> Text {
 }
 
 test meant {
-  "0.09999999999999964 0.30000000000000004"       => "0.1 0.3"
-  "-12345678.900000002 99.9999999999986"          => "-12345678.9 100"
-  "10.000001000000001 1.0000000000000002e-20"     => "1e-20 10.000001"
-  "0.09999990463256836 0.100000143051147"         => "0.1 0.1"
-  "99.99990463256836 1013.2000122070312"          => "100 1013.2"
-  "-2.7755575615628914e-17 5.551115123125783e-17" => "0 0"
-  "2.273181642920008e-14 0"                       => "0 0"
-  "0.0999999999999996 0.10000000000001"           => "0.1 0.1"
+  "0.09999999999999964 0.30000000000000004"         => "0.1 0.3"
+  "-12345678.900000002 99.9999999999986"            => "-12345678.9 100"
+  "10.000001000000001 1.0000000000000002e-20"       => "1e-20 10.000001"
+  "0.09999990463256836 0.100000143051147"           => "0.1 0.1"
+  "99.99990463256836 1013.2000122070312"            => "100 1013.2"
+  "-2.7755575615628914e-17 5.551115123125783e-17"   => "0 0"
+  "2.273181642920008e-14 0"                         => "0 0"
+  "1.000000000000000056e-01 0.29999999999999998890" => "0.1 0.3"
+  "0.0999999999999996 0.10000000000001"             => "0.1 0.1"
 }
 
 test "real detail isn't noise, however fine or long" {
@@ -32,6 +33,7 @@ test "real detail isn't noise, however fine or long" {
     "10.000000258916751 10.000000844421852",
     "1.2345678901234567e-17 1.6021766341234567e-16",
     "1.234567864605296e-10 7.654321065864167e-10",
+    "2.4999999999999999999 153.66999999999999999999",
     "0.000020833333333333333 0.000041666666666666665",
     "0.99993896484375 1.00006103515625",
     "0.099945068359375 0.100006103515625 0.100067138671875",
@@ -189,4 +191,24 @@ test "noise never chooses a value's bin, and edges only move if it could have" (
   })
 
   expect is_lowered == has_noise_on_edge
+}
+
+fn first_edge(values: Str, width: Str) -> Text {
+  source = column.read(values.replace(" ", "\n"))
+  source.scale.show(with_width(source, width).histogram.layout.start())
+}
+
+test "a value that's just near an edge doesn't move it" {
+  expect first_edge("{"0 5 10 15 20 ".repeat(30)}12.499999", "5") == "-2.5"
+}
+
+test "but the short errors of 32-bit differences do, if most rows have them" {
+  tenths = List.filled_by(20, at => at) + List.filled_by(20, at => at / 2 * 2)
+  rows = tenths.map(at => "{F32(360 + at) / 10.0 - 36.6} ").join("").repeat(5)
+  expect rows.starts_with("-0.5999985 ") and first_edge(rows, "0.2") == "-0.75"
+}
+
+test "edges that lie on the steps themselves stay there" {
+  rows = List.filled_by(600, at => "{F64(at) * 0.1} {F64(at / 2) * 0.2} ").join("")
+  expect first_edge(rows, "0.8") == "-0.15" and first_edge(rows, "20") == "0"
 }

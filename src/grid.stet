@@ -23,6 +23,8 @@ pub fn Grid.point(self, index: Integer) -> Integer { @origin.add(index.mul(@step
 pub fn Grid.round_down(self, value: Integer) -> Integer { @point(@index_of(value)) }
 pub fn Grid.round(self, value: Integer) -> Integer { @round_down(value.add(@step.shr(1))) }
 
+pub fn Grid.halfway(self) -> Grid { Grid(@step, through: @origin.sub(@step.shr(1))) }
+
 pub fn Grid.times(self, factor: Integer) -> Grid {
   Grid(@step.mul(factor), through: @origin.mul(factor))
 }

@@ -12,12 +12,14 @@ const most_odd_rows = 19
 pub data Step { rounding: Rounding, inlier_rows: Int, counted: Integer }
 
 // A converted unit can be in the wrong bin though the width is a multiple of the `counted` step:
-// the true one may differ from that, or the second rounding may take a value across an edge.
+// the true one may differ from that, or the second rounding or noise may take a value across an
+// edge.
 fn Step.falls_evenly(self, layout: bins.Layout) -> Bool {
   :converted(_, units) = @rounding.evidence else return true
   units_per_step = Grid(units.step).index_of(@rounding.grid.step)
   units_per_bin = Grid(@counted).index_of(layout.width).mul(units_per_step)
   edges = Grid(layout.width, through: layout.start())
+  if @rounding.noisy.any(value => edges.has(value)) { return false }
 
   // If each bin has that many units, this is a unit's place in its bin, plus a constant.
   var places = @rounding.unit_values.map(value => {
@@ -56,17 +58,26 @@ pub fn GroupCounts.may_show_teeth(self) -> Bool {
   not (Grid(step.counted).has(@histogram.layout.width) and step.falls_evenly(@histogram.layout))
 }
 
-// Edges lie halfway between `centers`. `groups` is in the order of the column's.
-pub data Grouping { shared_step: Integer, centers: Grid, groups: List<GroupCounts> }
+// `groups` is in the order of the column's.
+pub data Grouping { shared_step: Integer, groups: List<GroupCounts> }
 
 // What a group brings to the choice of bins: its values that aren't far outliers, of which a small
-// group may have none, and its own rounding if it has a step.
-data Voice { inliers: List<Integer>, rounding: Rounding? = none, few_differ: Bool = false }
+// group may have none, what those with noise were meant to be, and its rounding if it has a step.
+data Voice {
+  inliers: List<Integer>,
+  noisy: List<Integer>,
+  rounding: Rounding? = none,
+  few_differ: Bool = false,
+}
 
 // `together` has the inliers of all the valid rows.
 fn Voice.new(group: Group, source: Column, together: Inliers) -> Voice {
   values = group.values
-  if values.size < fewest_rows_alone { return Voice { inliers: together.among(values) } }
+  if values.size < fewest_rows_alone {
+    kept = together.among(values)
+    noise = Noise(values, number.power_of_ten(source.scale.places))
+    return Voice { inliers: kept, noisy: noise.meant_among(kept) }
+  }
 
   // A value that has most of the rows is the median.
   own = Inliers(values, source)
@@ -75,13 +86,15 @@ fn Voice.new(group: Group, source: Column, together: Inliers) -> Voice {
   end = values.partition_point(value => own.noise.meant_by(value).compare(median) <= 0)
   odd_rows = values.size - (end - first)
   if 1 <= odd_rows <= most_odd_rows and 10 * odd_rows <= values.size {
-    kept = [together.among(values[..first]), values[first..end], together.among(values[end..])]
-    return Voice { inliers: kept.flat_map(part => copy part), few_differ: true }
+    runs = [together.among(values[..first]), values[first..end], together.among(values[end..])]
+    kept = runs.flat_map(run => copy run)
+    return Voice { noisy: own.noise.meant_among(kept), inliers: kept, few_differ: true }
   }
 
   detected = own.rounding()
   Voice {
     inliers: own.values,
+    noisy: detected.noisy,
     rounding: if detected.evidence is :single_value { none } else { detected },
   }
 }
@@ -185,14 +198,17 @@ pub fn analyze_groups(source: Column, asked: Number? = none) -> Analysis {
   })
 
   usual = merged(parts)
-  sample = Sample(usual, shared.centers, source.min, source.max, parts, shared.stride)
+  to_avoid = hazards.find(shared.centers, List.filled_by(parts.size, at => Noisy {
+    values: parts[at].values,
+    meant: voices[at].noisy,
+    step: parts[at].step,
+  }))
+
+  sample = Sample(usual, shared.centers, source.min, source.max, to_avoid, parts, shared.stride)
   found = choose(sample, shared.coarsest, source, asked)
   groups = List.filled_by(
     source.groups.size,
     at => GroupCounts(source.groups[at], voices[at], shared, found.histogram.layout),
   )
-  Analysis {
-    ..found,
-    grouping: Grouping { shared_step: shared.step(), centers: shared.centers, groups },
-  }
+  Analysis { ..found, grouping: Grouping { shared_step: shared.step(), groups } }
 }

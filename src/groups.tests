@@ -122,6 +122,17 @@ test "a stray beside a step that has no rows isn't taken for a step in the wrong
   expect group.step?.rounding.evidence is some(:converted(190, _)) and not group.may_show_teeth()
 }
 
+test "edges are lowered past a finer group's values that are finer still" {
+  hundredths = List.filled_by(40, at => 10 * at).flat_map(at => [at, at, at, at + 5])
+  outcome = Outcome([
+    ("a", samples.flat(0, 19, 5, 0.2, 1)),
+    ("b", hundredths.map(at => "{F64(at) / 100.0 + 36.6 - 36.6}").join(" ")),
+  ])
+  finer = outcome.grouping.groups[1].step else panic("it's large and varied")
+  expect outcome.source.scale.show(finer.rounding.grid.step) == "0.1"
+  expect outcome.edges().first() == "-0.125"
+}
+
 test "far outliers don't add to the steps that a group spans" {
   narrow = samples.flat(61, 74, 100, 2.54, 0) + "9000"
   expect Outcome([("a", narrow), ("b", samples.flat(53, 97, 10, 2.54, 0))]).shared_step() == "2.54"

@@ -73,14 +73,14 @@ pub fn Inliers.rounding(self) -> Rounding {
   if is_own_scale and @noise.is_empty() { return rounding.detect(@values, @one, @valid_rows) }
 
   var cleaned = @noise.removed_from(@values)
-  has_noise = cleaned != @values
   own = Grid(@own_unit)
   if not is_own_scale {
     for edit value in cleaned { value = own.index_of(value) }
   }
 
-  found = rounding.detect(cleaned, own.index_of(@one), @valid_rows).times(@own_unit)
-  if has_noise { return Rounding { ..found, ignores_noise: true } }
+  var found = rounding.detect(cleaned, own.index_of(@one), @valid_rows).times(@own_unit)
+  found.noisy.append(@noise.meant_among(@values))
+  if not found.noisy.is_empty() { found.ignores_noise = true }
   if found.evidence is not :counted(_) or found.ignores_noise { return found }
 
   // This is the same count, but it's made from the values as they were written.

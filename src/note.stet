@@ -146,9 +146,8 @@ fn on_choice(found: Analysis) -> Text {
 
 fn on_edges(found: Analysis) -> Text {
   if widths.has_halfway_edges(found.histogram.layout.steps_per_bin) {
-    centers = found.grouping?.centers else found.rounding.centers()
-    place = if centers == found.rounding.grid { "halfway" } else { "about halfway" }
-
+    is_halfway = found.rounding.grid.halfway().has(found.histogram.layout.start())
+    place = if is_halfway { "halfway" } else { "about halfway" }
     steps = if found.grouping is none { "steps" } else { "the coarsest steps" }
     "Edges lie {place} between {steps}, and a value on an edge goes in the bin above."
   } else {

@@ -14,11 +14,13 @@ pub type Evidence =
   // and the step is one of those, or several if the values heap up.
   | converted(rows_near_grid: Int, units: Grid)
 
+// `noisy` has what the values with floating-point noise were taken for.
 // After a conversion, `unit_values` has what was written for each unit that has rows, in order.
 pub data Rounding {
   grid: Grid,
   evidence: Evidence,
   ignores_noise: Bool = false,
+  noisy: List<Integer> = [],
   unit_values: List<Integer> = [],
 }
 
@@ -49,8 +51,13 @@ pub fn Rounding.times(self, factor: Integer) -> Rounding {
     :converted(rows, units) => Evidence.converted(rows, units.times(factor))
   }
 
-  unit_values = @unit_values.map(value => value.mul(factor))
-  Rounding { ..self, grid: @grid.times(factor), evidence, unit_values }
+  Rounding {
+    grid: @grid.times(factor),
+    evidence,
+    ignores_noise: @ignores_noise,
+    noisy: @noisy.map(value => value.mul(factor)),
+    unit_values: @unit_values.map(value => value.mul(factor)),
+  }
 }
 
 // A value, and how many rows have it.
@@ -76,7 +83,7 @@ fn thinned(sorted: [Integer], most_rows: Int = enough_rows) -> List<Integer> {
 fn is_nearly_all(rows: Int, total: Int) -> Bool { 10 * rows >= 9 * total }
 
 // Returns the coarsest grid that holds `anchor` and the values, one of which has to differ from it.
-fn grid_through(anchor: Integer, values: [Integer]) -> Grid {
+pub fn grid_through(anchor: Integer, values: [Integer]) -> Grid {
   var step = big.Nat.zero()
   for value in values { step = step.gcd(value.sub(anchor).magnitude) }
   Grid(step.to_integer(), through: anchor)
@@ -121,7 +128,15 @@ fn infer_without_noise(sorted: [Integer], place: Grid, valid_rows: Int) -> Round
   claim result.is_true_of(sorted)
 
   cleaned = without_noise(sorted, place)
-  Rounding { ..infer(cleaned, exact_grid(cleaned), valid_rows), ignores_noise: cleaned != sorted }
+  var noisy = List<Integer>()
+  for at, value in cleaned {
+    if value != sorted[at] { noisy.push(value) }
+  }
+
+  // A few such values may just be near an edge, so it takes most rows to move the edges.
+  ignores_noise = not noisy.is_empty()
+  if 2 * noisy.size > sorted.size { noisy.dedup() } else { noisy.clear() }
+  Rounding { ..infer(cleaned, exact_grid(cleaned), valid_rows), ignores_noise, noisy }
 }
 
 // `one` is the number 1 in the values' units. `valid_rows` also counts the far outliers, which

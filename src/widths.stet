@@ -2,6 +2,7 @@
 import big { Integer }
 import ./bins { Histogram, Layout }
 import ./grid { Grid }
+import ./hazards { Hazards }
 import ./number
 
 // Each of these, times a power of ten, is a number of steps that a bin may span.
@@ -26,6 +27,7 @@ pub type Sample {
   pub readonly grid: Grid,
   min: Integer?,
   max: Integer?,
+  hazards: Hazards,
   groups: [Part],
   pub readonly stride: Int,
 }
@@ -36,13 +38,14 @@ pub fn Sample.new(
   grid: Grid,
   min: Integer?,
   max: Integer?,
+  take hazards: Hazards = Hazards {},
   groups: [Part] = [],
   stride: Int = 1,
 ) -> Sample {
   require stride >= 1
   proved require number.is_ranked(values)
 
-  Sample { values, grid, min, max, groups, stride }
+  Sample { values, grid, min, max, hazards, groups, stride }
 }
 
 fn Sample.lowest(self) -> Integer { @values[0] }
@@ -84,8 +87,13 @@ fn Sample.cover(self, steps_per_bin: Integer, first: Integer, most: Int) -> Layo
   claim if result is some(layout) { @is_covered_by(layout, steps_per_bin, most) }
   claim if @fits_in(most - 1, steps_per_bin.value() * @grid.step.value()) { result is not none }
 
-  edge = if has_halfway_edges(steps_per_bin) { first.sub(@grid.step.shr(1)) } else { first }
-  edges = Grid(@grid.step.mul(steps_per_bin), through: edge)
+  bin_width = @grid.step.mul(steps_per_bin)
+  edges = if has_halfway_edges(steps_per_bin) {
+    @hazards.avoided_by(Grid(bin_width, through: first.sub(@grid.step.shr(1))))
+  } else {
+    Grid(bin_width, through: first)
+  }
+
   apart = edges.index_of(@highest()).sub(edges.index_of(@lowest()))
   prove (apart.value() - 1) * edges.step.value()
     < @values[@values.size - 1].value() - @values[0].value()
