@@ -72,12 +72,9 @@ pub fn Inliers.rounding(self) -> Rounding {
   is_own_scale = @own_unit == Integer.from_int(1)
   if is_own_scale and @noise.is_empty() { return rounding.detect(@values, @one, @valid_rows) }
 
-  var cleaned = @noise.removed_from(@values)
   own = Grid(@own_unit)
-  if not is_own_scale {
-    for edit value in cleaned { value = own.index_of(value) }
-  }
-
+  var cleaned = @noise.removed_from(@values)
+  if not is_own_scale { cleaned = cleaned.map(value => own.index_of(value)) }
   var found = rounding.detect(cleaned, own.index_of(@one), @valid_rows).times(@own_unit)
   found.noisy.append(@noise.meant_among(@values))
   if not found.noisy.is_empty() { found.ignores_noise = true }

@@ -36,3 +36,16 @@ fn noisy_place(sorted: [Integer], sample: [Integer], exact: Grid, one: Integer) 
 fn without_noise(sorted: [Integer], place: Grid) -> List<Integer> {
   sorted.map(value => if is_noisy_point(place, value) { place.round(value) } else { value })
 }
+
+// Returns the different `cleaned` values that weren't written so, if they're most of the rows. A
+// few may really have been that near to the place.
+fn widely_noisy(sorted: [Integer], cleaned: [Integer]) -> List<Integer> {
+  var noisy = List<Integer>()
+  for at, value in cleaned {
+    if value != sorted[at] { noisy.push(value) }
+  }
+
+  if 2 * noisy.size <= sorted.size { return [] }
+  noisy.dedup()
+  noisy
+}

@@ -128,15 +128,11 @@ fn infer_without_noise(sorted: [Integer], place: Grid, valid_rows: Int) -> Round
   claim result.is_true_of(sorted)
 
   cleaned = without_noise(sorted, place)
-  var noisy = List<Integer>()
-  for at, value in cleaned {
-    if value != sorted[at] { noisy.push(value) }
+  Rounding {
+    ..infer(cleaned, exact_grid(cleaned), valid_rows),
+    ignores_noise: cleaned != sorted,
+    noisy: widely_noisy(sorted, cleaned),
   }
-
-  // A few such values may just be near an edge, so it takes most rows to move the edges.
-  ignores_noise = not noisy.is_empty()
-  if 2 * noisy.size > sorted.size { noisy.dedup() } else { noisy.clear() }
-  Rounding { ..infer(cleaned, exact_grid(cleaned), valid_rows), ignores_noise, noisy }
 }
 
 // `one` is the number 1 in the values' units. `valid_rows` also counts the far outliers, which
