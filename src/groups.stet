@@ -206,6 +206,14 @@ pub fn analyze_groups(source: Column, asked: Number? = none) -> Analysis {
 
   sample = Sample(usual, shared.centers, source.min, source.max, to_avoid, parts, shared.stride)
   found = choose(sample, shared.coarsest, source, asked)
+  prove every each in parts {
+    every value in each.values { found.histogram.layout.covers(value.value()) }
+  }
+
+  prove every at, group in source.groups {
+    parts[at].values == Voice(group, source, together).inliers
+  }
+
   groups = List.filled_by(
     source.groups.size,
     at => GroupCounts(source.groups[at], voices[at], shared, found.histogram.layout),
