@@ -107,8 +107,8 @@ With `--by`:
 - The line of totals and the overflow sentences are about all the groups together. The table has a
   line for an overflow bin if any group has a row in it.
 - A panel shortens a name that doesn't fit on its line, and adds its position, as in "(group 3)".
-- If a group has no step, its curve is smoothed by the spacing of its own values, where that's wider
-  than a bin.
+- A small group's curve is smoothed by the spacing of its own values, if that's wider than a bin.
+  That of a group that's nearly all one value is smoothed by the bins alone.
 - A large group whose values are all the same is never warned of teeth, and its panel says "all the
   same" in place of a step. So too if they're nearly all the same, with "too few differ".
 - A group has no curve if its values in ordinary bins are all the same, or if it has none there.

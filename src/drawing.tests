@@ -499,6 +499,14 @@ test "a small group's curve has no teeth, though its step is wider than the bins
   expect charts[1].area().is_near(100.0, 1.0)
 }
 
+test "a few odd values don't flatten their group's curve" {
+  spread = samples.triangle(0, 41, 1, whole => whole)
+  chart = panels([("spread", spread), ("control", "10 ".repeat(19) + "40")], width: 1.0)[1]
+  peak = chart.curve.min_by(spot => spot.y) else panic("there's a curve")
+  expect peak.x.is_near(chart.across.pixel(10.0), 2.0) and peak.y < chart.up.pixel(60.0)
+  expect chart.area().is_near(100.0, 1.0)
+}
+
 test "limits that are far closer than a bin is wide leave no room for a curve" {
   unit = each(1e-3, 1e-12)
   fine = List.filled_by(30, at => "{F64(at) * unit / 32.0}").join(" ")

@@ -19,7 +19,11 @@ fn rounding_for_curve(values: [Integer], group: GroupCounts, scale: number.Scale
   shown = values[group.histogram.below()..values.size - group.histogram.above()]
   if shown.is_empty() { return none }
   one = number.power_of_ten(scale.places)
-  rounding.detect(floats.Noise(values, one).removed_from(shown), one, values.size)
+  detected = rounding.detect(floats.Noise(values, one).removed_from(shown), one, values.size)
+
+  // The distance to a few odd values says nothing of the rounding, and would flatten the curve.
+  if not group.few_differ or detected.evidence is :single_value { return detected }
+  Rounding { grid: Grid(group.histogram.layout.step), evidence: :counted(shown.size) }
 }
 
 fn describe_step(group: GroupCounts, scale: number.Scale) -> Text {

@@ -11,6 +11,7 @@ import ./bins { Histogram }
 import ./column { Column }
 import ./density { Point, Window }
 import ./floats
+import ./grid { Grid }
 import ./note
 import ./number
 import ./report
