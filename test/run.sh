@@ -49,3 +49,16 @@ grep -F 'The shared step is 10.' clinics.svg > /dev/null
 test "$(grep -c "<g class='panel'>" clinics.svg)" = 12
 drawn=$(awk '/<\/title><\/rect>$/ { rows += $NF } END { print rows }' clinics.svg)
 test "$drawn" = 1000000
+
+# Gaps between readings, which are 0.1 or 0.2 but for floating-point noise.
+awk 'BEGIN {
+  for (tick = 1; rows < 1000000; tick++) {
+    if (tick % 20 == 7) continue
+    printf "%.17g\n", tick / 10 - last
+    last = tick / 10
+    rows++
+  }
+}' > gaps
+"$PROGRAM" gaps --format text > report
+grep -Fx '1,000,000 valid rows in 2 bins' report
+grep -F 'The rounding step is 0.1: all 1,000,000 values' report
