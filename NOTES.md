@@ -1,7 +1,9 @@
 # Notes
 
 ## Open questions about the spec
-None.
+- Should a value that's beyond a limit only by floating-point noise count as within it? Limits and
+  codes go by exact digits, so `--min 0` skips and reports -2.7755575615628914e-17. Rule 16 is about
+  the rows that are valid.
 
 ## Rules that must always hold
 1. My bins are all equally wide, and that width is a whole multiple of the detected rounding step,
@@ -34,8 +36,7 @@ None.
   side of its point stops the run, since 1e999999999 would fill the memory. Any 64-bit float fits.
 - Blank lines aren't rows. An empty cell, NA, N/A, NaN or null is skipped as having no value. A row
   with more cells than the first is skipped too, so that 1,234 isn't read as 1.
-- A value beyond a stated limit isn't a valid row, so it doesn't go in an overflow bin. Limits and
-  codes go by its exact digits, even if it has floating-point noise.
+- A value beyond a stated limit isn't a valid row, so it doesn't go in an overflow bin.
 - `--missing` allows no spaces or empty items, and may be given again to add codes. One sentence
   reports all the codes, but a row with extra cells is reported for those instead.
 - A row with a code counts toward the guess at the separator, and if it's the first row, later rows
@@ -71,8 +72,8 @@ None.
   that many steps, and at most 12 to 100, according to the number of rows.
 - Edges lie halfway between steps, but on the steps themselves if a bin spans 100 or more. Noise
   doesn't move those.
-- One value with noise on an edge is enough to lower the edges, unless it's a far outlier. They go by
-  the finest step that has such a value, or a finer one if they would then land on noise again.
+- One value with noise on an edge is enough to lower the edges, unless it's a far outlier. They go
+  by the finest step that has such a value, or a finer one if they would then land on noise again.
 - A bar that straddles a limit is drawn only up to it, and its height is still its count. Bins line
   up with the lower limit before the upper one, so values at the upper limit may get a thin bar.
 - A value at the upper limit that's on an edge goes in the bin above, like any other. So one 100

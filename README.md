@@ -112,7 +112,8 @@ with the same horizontal axis and the same scale in percent. Limits and codes ap
   to finest, and any that would make it **over four times the coarsest** is left out
   (src/sharing.stet). If the width then isn't a whole multiple of a group's step, as with 2.54 and
   1, the note, that group's panel and standard error say that false teeth may show. It's no failure.
-  They say so too if a converted group's steps fall unevenly among the bins, as 2.575 can beside 2.54.
+  They say so too if a converted group's steps fall unevenly among the bins, as 2.575 can beside
+  2.54.
 - **The width** is the multiple of the shared step with the best sum of the groups' scores, unless
   you set it. Edges go by the coarsest group's step (src/groups.stet).
 
@@ -131,16 +132,18 @@ still squash the picture if:
 
 ## Floating-point noise
 
-A gap of 0.1 that's written as 0.09999999999999964 has noise. The step and the far outliers are those
-of the same values without it, and values that differ only by noise count as all the same. They're
-still counted by their exact digits. So if finer values with noise would lie on edges that are
-halfway between steps, the edges go half of that finer step lower (src/hazards.stet).
+A gap of 0.1 that's written as 0.09999999999999964 has noise. The step and the far outliers are
+those of the same values without it, and values that differ only by noise count as all the same.
+They're still counted by their exact digits. So if finer values with noise would lie on edges that
+are halfway between steps, the edges go half of that finer step lower (src/hazards.stet).
 
-A value has noise if it has **12 significant digits or more,** isn't a whole number, and is a shorter
-decimal but for one of these errors (src/floats.stet). Each group is judged by itself.
-- **A slight one,** under a millionth of that decimal's last place, or of 1 if it has none, and under
-  1e-10 of the value. That's a run of six 0s or 9s, as in 0.30000000000000004. Some value with noise
-  has to have 15 digits, so 10.000000000001 can be real detail.
+A value has noise if it has **12 significant digits or more,** isn't a whole number, and is a
+shorter decimal but for one of these errors (src/floats.stet). Any digits past the 17th have to be a
+float's own. Each group is judged by itself, and all the valid rows together are judged as one
+column.
+- **A slight one,** under a millionth of that decimal's last place, or of 1 if it has none, and
+  under 1e-10 of the value. That's a run of six 0s or 9s, as in 0.30000000000000004. Some value with
+  noise has to have 15 digits, so 10.000000000001 can be real detail.
 - **One that leaves a binary fraction,** as in 0.09999990463256836, a gap between Unix times, or in
   36.599998474121094, a 32-bit float. It follows three 0s or 9s, and is at most 0.00001, or that
   share of a value above 1. The value is a multiple of a power of two that's at least 1/200 of the
@@ -163,6 +166,11 @@ nothing between them. It's missed, or its step is a few percent off, if:
 - The groups are only a few steps wide, and many times as far apart.
 
 Partial rounding is missed if it makes fewer than six heaps, unless they hold nine rows in ten.
+
+Three other combs may remain, with no warning:
+- **Two roundings mixed in one column,** such as durations given to the nearest 10 or 15 minutes.
+- **Values kept to a few significant figures,** whose step grows past each power of ten.
+- **A conversion that spans about 500 steps or more,** which may be missed.
 
 ## Stray rows in a converted column
 
@@ -197,8 +205,7 @@ Proved:
   least one. src/written.stet says what a written decimal means.
 - **Widths.** All bins have the same width, which is a whole multiple of the detected step, or with
   `--by` of the shared step. So each has room for equally many values that are exactly a step apart.
-  That doesn't cover converted values or those with floating-point noise, which can still make teeth
-  if they lie on the edges (bugs 2 and 3 in REVIEWS.md).
+  For converted values and those with floating-point noise, even bins are only tested.
 - **Your width.** If you give a width and get a histogram, its bins are exactly that wide, and all
   that's said here holds for them. A whole multiple of the step passes the check on widths if the
   values, far outliers aside, span at most 99 such widths. That nothing else refuses it is only
@@ -210,8 +217,9 @@ Proved:
   the same edges, and what's said of the counts above holds for each. Refusing names that aren't
   UTF-8 is only tested.
 - **Teeth in a group.** A warning is made for each group whose step doesn't go into the width. That
-  step is the group's own, or within 2% of it if it's converted. A group with no step gets no
-  warning. Showing the warning in the note, the panel and standard error is only tested.
+  step is the group's own, or within 2% of it if it's converted. One is also made for each converted
+  group whose steps were found to fall unevenly. Finding that is only tested, and so is showing the
+  warning in the note, the panel and standard error. A group with no step gets no warning.
 - **Outliers.** There are at most 100 bins, and only far outliers overflow. Without `--by`, far
   outliers lie beyond all the other values and are at most half of the column, and the bins run from
   the one with the lowest of the others to the one with the highest. With it, which values are a
@@ -236,10 +244,12 @@ Only tested:
   These are statistical guesses, and a handful of rows can mislead them. The proofs would allow any
   step, and a picture that far outliers squash.
 - The order of the groups, that each large one has the step that it would have alone, or none if its
-  values are all the same, the choice of the shared step, and that one group has the bins that it
-  has without `--by`.
-- That each bin has room for equally many of a converted column's original units. With `--by`, this
-  can fail (bug 3 in REVIEWS.md).
+  values are all or nearly all the same, the choice of the shared step, and that one group has the
+  bins that it has without `--by`.
+- That each bin has room for equally many of a converted column's original units, and that a
+  converted group's bars are even unless it's warned of. That's tried on drawn flat groups.
+- That noise changes neither the step nor the far outliers, and chooses no value's bin where edges
+  lie between steps. That's tried with five kinds of noise on drawn columns and groups.
 - The line of totals above the table or the picture, and that `--out` never replaces the input file.
 - That strays don't hide a converted step, and that the note's "810 of 811 values" is then exact, on
   drawn columns within the limit above. Exact conversions are tried with five steps.

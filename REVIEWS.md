@@ -1,5 +1,8 @@
 # Reviews
 
+Bugs 1 to 5 below have since been fixed, bug 3 by a warning. The owner accepts 6 and 7, which
+README.md lists.
+
 ## 2027-01-07, after `--width` (e9aa996)
 
 ### What I tried
