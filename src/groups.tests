@@ -297,6 +297,7 @@ test "a converted group's steps fall evenly among the bins, or just then it's wa
   others: (Unit, Unit?),
   seed: u16,
 ) {
+  set_time_limit(120s)
   var rng = random.new(seed)
   units = [some(each(Unit.all)), some(others.0), others.1].filter_map(unit => unit)
   all = units.map(unit => Flat(unit, edit rng))

@@ -56,6 +56,8 @@ pub fn inliers_by(cleaned: [Integer], sorted: [Integer]) -> [Integer] {
   (low, high) = (sorted[place], sorted[place + kept.size - 1])
   first = sorted.partition_point(value => value.compare(low) < 0)
   end = sorted.partition_point(value => value.compare(high) <= 0)
+
+  // Going by value can only add rows, so at least half still stay.
   prove first <= place and place + kept.size <= end
   proof a_run_is_all_in_its_range(sorted, first, end)
   sorted[first..end]

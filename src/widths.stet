@@ -234,14 +234,20 @@ pub fn Sample.candidates(self) -> List<Candidate> {
   claim every found in result { @keeps_stride(found.histogram.layout) }
 
   var found = List<Candidate>(), decade = Integer.from_int(@stride)
+  spec var power = 1
   loop {
+    invariant decade.value() == power * @stride
+
     for multiple in round_multiples {
       next = @candidate(decade.mul_int(multiple)) else continue
+      prove next.histogram.layout.steps_per_bin.value() == power * multiple * @stride
+      prove @keeps_stride(next.histogram.layout)
       if not found.is_empty() and next.histogram.layout.bin_count() < fewest_bins { return found }
       found.push(next)
     }
 
     decade = decade.mul_int(10)
+    spec power *= 10
   }
 }
 
