@@ -32,6 +32,9 @@ also says so if you choose by position among several columns and the first cell 
 that could be a heading such as 2024. Neither message is a failure, and neither is in the note or
 the picture.
 
+A row with more cells than the first is skipped and reported, so that 1,234 isn't read as 1.
+`--out` is refused if it's the input file, even by a link or after `<`, but a pipe hides its source.
+
 A limit applies to the quantity before it was rounded: with `--min 0` and a step of 5, a recorded 0
 stands for 0 to 2.5. For counts and ratings, which weren't rounded, give half a step more, such as
 `--min 0.5 --max 6.5` for dice, or the curve will rise at the limits.
@@ -70,6 +73,8 @@ Nothing is compared, so there's no table of widths and there are no sketches. Th
 says why, and prints and saves no histogram, if:
 - **The width isn't a whole multiple of the step,** or with `--by` of the shared step. These waits
   were rounded to 5, so `--width 7` would make false teeth. The message gives the nearest multiples.
+  The multiple has to be exact, even if the step is an estimate or was assumed. So a step of 0.555
+  allows 1.11 but not 1.1, and a column of zeros refuses 0.5.
 - **It would take over 100 bins,** overflow bins aside. Any number from 1 to 100 will do, however
   few the rows.
 
