@@ -1,10 +1,11 @@
 // These tests run the real main on a simulated machine.
 import server/scenarios { CommandResult, read_file, run_command, start_command }
+import ./command/common { cells_in, clinics, edges_of, fives, is_in_bin, labeled, refusal, rows }
 import ./samples
 
 const waits = "id,minutes\na,0\nb,5\nc,5\nd,10\ne,10\nf,10\ng,15\nh,NA\ni,20\nj,600\nk,-1\n"
 
-fn with_tool(scene: fn()) {
+pub fn with_tool(scene: fn()) {
   scenarios.run(main, autostart: false, files: [("waits.csv", waits)], scene)
 }
 
@@ -41,10 +42,6 @@ test "the report has the counts, the widths and the note" with scenarios {
     expect run_command("waits.csv -c minutes --min 0 --format text")
       == CommandResult { stdout: expected, stderr: warnings }
   })
-}
-
-fn refusal(exit_code: u8, message: Str) -> CommandResult {
-  CommandResult { exit_code, stderr: "histogram: {message}\n" }
 }
 
 test "each mistake has a message and an exit code" with scenarios {
@@ -88,358 +85,6 @@ test "the picture is printed or saved, but never over the input" with scenarios 
     expect read_file("waits.csv") == waits
   })
 }
-
-// Returns each word as a row.
-fn rows(words: Str) -> Text { "{words.words().list().join("\n")}\n" }
-
-// Expects a report that begins with `counts`. Standard error has the `guess`, if any, and then the
-// `skipped` sentences, which also end the note.
-fn expect_report(result: CommandResult, counts: Str, guess: Str? = none, skipped: [Str] = []) {
-  told = if guess is some(sentence) { "histogram: {sentence}\n" } else { "" }
-  expect result.stderr == told + skipped.map(sentence => "histogram: {sentence}\n").join("")
-  expect result.exit_code == 0 and result.stdout.starts_with("{counts}\n\n")
-  expect result.stdout.replace("\n", " ").trim().ends_with("above. {skipped.join(" ")}".trim())
-}
-
-const lab_results = "0.9 0.6 0.8 0.7 0.9 1.0 0.7 0.7 0.5 <0.5 0.8 0.5 0.8 0.7 0.7 0.7 0.8 0.8 0.6 "
-  + "0.7 0.6 0.9 0.6"
-
-const lab_counts = """
-  22 valid rows in 6 bins
-
-  bin           count
-  [0.45, 0.55)      2  ############
-  [0.55, 0.65)      4  #######################
-  [0.65, 0.75)      7  ########################################
-  [0.75, 0.85)      5  #############################
-  [0.85, 0.95)      3  ##################
-  [0.95, 1.05)      1  ######
-  """
-
-const fives = "10 20 10 10 10 10 15 5 15 15 0 10 5 15 5 10 5 10 20 5 0"
-
-const fives_counts = """
-  21 valid rows in 5 bins
-
-  bin           count
-  [-2.5, 2.5)       2  ##########
-  [2.5, 7.5)        5  #########################
-  [7.5, 12.5)       8  ########################################
-  [12.5, 17.5)      4  ####################
-  [17.5, 22.5)      2  ##########
-  """
-
-// Returns the words as a second column, beside the labels `prefix`1, `prefix`2 and so on.
-fn labeled(prefix: Str, words: Str) -> Text {
-  var text = ""
-  for at, word in words.words().list() { text.add("{prefix}{at + 1},{word}\n") }
-  text
-}
-
-test "a first row such as <0.5 or −5 is reported as skipped" with scenarios {
-  with_tool(() => {
-    expect_report(
-      run_command("--format text", input: rows("<0.5 {lab_results}")),
-      lab_counts,
-      skipped: ["Skipped 2 rows with something other than a decimal, the first on line 1."],
-    )
-    expect_report(run_command("--format text", input: rows("−5 {fives}")), fives_counts, skipped: [
-      "Skipped 1 row with something other than a decimal, on line 1.",
-    ])
-  })
-}
-
-test "but it's a heading if it's asked for by name" with scenarios {
-  with_tool(() => {
-    input = "town,<5\n{labeled("t", fives)}"
-    expect_report(run_command("--format text -c '<5'", input), fives_counts)
-  })
-}
-
-test "a word that's taken for a heading is told of" with scenarios {
-  with_tool(() => {
-    input = rows("ND {lab_results.replace("<0.5", "")}")
-    expect_report(
-      run_command("--format text", input),
-      lab_counts,
-      guess: `Took "ND", on line 1, for a heading.`,
-    )
-  })
-}
-
-const not_a_decimal = "with something other than a decimal"
-
-// A word is a heading if it comes first. Otherwise a cell is valid unless it has a `flaw`.
-table Cell | text: Str | is_word: Bool | flaw: Str? {
-  whole    | "2024"    | false         | none
-  signed   | "+2.50"   | false         | none
-  blank    | "NA"      | false         | "with no value"
-  typo     | "1.2x"    | false         | not_a_decimal
-  below    | "<0.5"    | false         | not_a_decimal
-  above    | "> 90"    | false         | not_a_decimal
-  at_most  | "≤1"      | false         | not_a_decimal
-  at_least | "≥1"      | false         | not_a_decimal
-  minus    | "−5"      | false         | not_a_decimal
-  word     | "ND"      | true          | not_a_decimal
-  unit     | "µg/l"    | true          | not_a_decimal
-  about    | "≈5"      | true          | not_a_decimal
-}
-
-type Choice = only_column | first_of_one | first_of_two | second_of_two | by_name
-type BlankLines = Int where 0 <= it <= 2
-
-// A file whose chosen column has these cells, each after some blank lines.
-data Sheet { choice: Choice, first: (BlankLines, Cell), rest: List<(BlankLines, Cell)> }
-
-fn Sheet.run(self, ending: Str = "") -> CommandResult {
-  (option, before, after) = match @choice {
-    :only_column => ("", "", "")
-    :first_of_one => ("-c 1", "", "")
-    :first_of_two => ("-c 1", "", ";a")
-    :second_of_two => ("-c 2", "a,", "")
-    :by_name => ("-c '{@first.1.text}'", "a,", "")
-  }
-
-  var input = ""
-  for (blanks, cell) in [@first] + @rest {
-    input.add("{"\n".repeat(blanks)}{before}{cell.text}{after}\n")
-  }
-
-  run_command("--format text {option}", input + ending)
-}
-
-// What has to be said of the rows. `guess` is a line of standard error, or empty.
-data Account { guess: Text = "", valid_rows: Int = 0, skipped: Map<Text, List<Int>> = Map() }
-
-fn Sheet.account(self) -> Account {
-  var account = Account {}, line = 0
-  for at, (blanks, cell) in [@first] + @rest {
-    line += blanks + 1
-    if at == 0 and @choice is :by_name { continue }
-    if at == 0 and cell.is_word {
-      account.guess = "histogram: Took \"{cell.text}\", on line {line}, for a heading.\n"
-    } else if cell.flaw is some(flaw) {
-      account.skipped.get_or_insert(flaw, []).push(line)
-    } else {
-      account.valid_rows += 1
-      if at == 0 and @choice is :first_of_two | :second_of_two {
-        account.guess = "histogram: Took \"{cell.text}\", on line {line}, for a value.\n"
-      }
-    }
-  }
-
-  account
-}
-
-fn skipped_sentence(flaw: Str, lines: [Int]) -> Text {
-  if lines.size == 1 { return "Skipped 1 row {flaw}, on line {lines[0]}." }
-  "Skipped {lines.size} rows {flaw}, the first on line {lines[0]}."
-}
-
-test "each row is counted, reported as skipped, or a heading that was named or told of" (
-  sheet: Sheet,
-) with scenarios {
-  account = sheet.account()
-  sentences = account.skipped.map((flaw, lines) => skipped_sentence(flaw, lines))
-  with_tool(() => {
-    result = sheet.run()
-    if account.valid_rows == 0 {
-      message = "there are no valid rows. {sentences.join(" ")}"
-      expect result
-        == CommandResult { exit_code: 1, stderr: "{account.guess}histogram: {message.trim()}\n" }
-    } else {
-      warnings = sentences.map(sentence => "histogram: {sentence}\n")
-      expect result.exit_code == 0 and result.stderr == account.guess + warnings.join("")
-      expect result.stdout.starts_with(account.valid_rows.with_noun("valid row"))
-      expect not result.stdout.contains("Took")
-    }
-  })
-}
-
-test "a guess is told of even if a later line stops the run" (sheet: Sheet) with scenarios {
-  with_tool(() => {
-    result = sheet.run(ending: "\"")
-    expect result.exit_code == 1
-    expect result.stderr.starts_with("{sheet.account().guess}histogram: a quote isn't closed")
-  })
-}
-
-test "a guess gives the cell's own line, and stays on one line itself" with scenarios {
-  input = "\u{feff}\r\n\"site\r\nname\",\" depth\n\u{1b}[8m\"\r\na,1"
-  with_tool(() => {
-    expect run_command("-c 2", input).stderr
-      == "histogram: Took \"depth\\x0a\\x1b[8m\", on line 3, for a heading.\n"
-  })
-}
-
-test "a heading that's counted as a value is told of" with scenarios {
-  years =
-    "2023 2022 2023 2023 2025 2025 2022 2024 2021 2022 2024 2024 2026 2023 2025 2024 2023 2023"
-  counts = """
-    19 valid rows in 6 bins
-
-    bin               count
-    [2020.5, 2021.5)      1  #######
-    [2021.5, 2022.5)      3  ####################
-    [2022.5, 2023.5)      6  ########################################
-    [2023.5, 2024.5)      5  ##################################
-    [2024.5, 2025.5)      3  ####################
-    [2025.5, 2026.5)      1  #######
-    """
-  with_tool(() => {
-    expect_report(
-      run_command("--format text -c 2", input: "site,2024\n{labeled("s", years)}"),
-      counts,
-      guess: `Took "2024", on line 1, for a value.`,
-    )
-  })
-}
-
-test "but not if it's skipped, which is reported already" with scenarios {
-  with_tool(() => {
-    expect run_command("-c 2 --max 100", input: "site,2024\na,1\n").stderr
-      == "histogram: Skipped 1 row beyond the stated limits, on line 1.\n"
-  })
-}
-
-const hours_counts = """
-  45 valid rows in 7 bins
-
-  bin           count
-  [22.5, 27.5)      2  ######
-  [27.5, 32.5)      5  ###############
-  [32.5, 37.5)      9  ##########################
-  [37.5, 42.5)     14  ########################################
-  [42.5, 47.5)      8  #######################
-  [47.5, 52.5)      5  ###############
-  [52.5, 57.5)      2  ######
-  """
-
-test "missing-value codes that are named don't squash the picture" with scenarios {
-  survey = "hours 40 -99.0 -99 -98 30 55 -99 40 NA -99 40 40 50 -99 30 30 35 50 45 40 45 -98 40 35 "
-    + "45 50 35 40 45 40 -98 45 50 45 35 45 -98 25 45 40 50 -99 35 25 40 35 30 -98 35 -99 40 55 30 "
-    + "40 -98 -99 35 -99 40 -99 40 35"
-  codes = each("-99,-98", "-98,-99,-9.9e1,7", "-99 --missing -98")
-  with_tool(() => {
-    expect_report(
-      run_command("--format text -c hours --missing {codes}", input: rows(survey)),
-      hours_counts,
-      skipped: [
-        "Skipped 16 rows with a missing-value code, the first on line 3.",
-        "Skipped 1 row with no value, on line 10.",
-      ],
-    )
-  })
-}
-
-test "a code beyond a limit is only reported as a code" with scenarios {
-  survey = "999 45 55 45 30 35 35 45 40 40 55 450 35 45 40 35 45 35 40 50 40 40 40 45 40 25 50 50 "
-    + "45 40 50 40 35 40 35 30 40 50 25 30 30 35 45 40 30 40 35 999"
-  with_tool(() => {
-    expect_report(
-      run_command("--format text --max 168 --missing 999", input: rows(survey)),
-      hours_counts,
-      skipped: [
-        "Skipped 2 rows with a missing-value code, the first on line 1.",
-        "Skipped 1 row beyond the stated limits, on line 12.",
-      ],
-    )
-  })
-}
-
-test "extra cells come before a code, and a file of codes is refused" with scenarios {
-  with_tool(() => {
-    expect run_command("-c 2 --missing 0", input: "a,-0.0\nb,0,c\n") == refusal(
-      1,
-      "there are no valid rows. Skipped 1 row with a missing-value code, on line 1. "
-        + "Skipped 1 row with more cells than the first row, on line 2.",
-    )
-  })
-}
-
-test "codes have to be decimals, separated by commas" with scenarios {
-  codes =
-    each("-99,none", "", ",", "-99,", ",-99", "-99,,-98", "-99, -98", "1;2", "NA", "−99", "1e400")
-  with_tool(() => {
-    expect run_command("--format text --missing '{codes}'", input: rows(fives))
-      == refusal(2, "--missing must be decimals separated by commas, such as -99,-98 (see --help)")
-  })
-}
-
-type Hundredths = Int where -9999 <= it <= 9999
-type Spelling = plain | padded | exponent
-
-fn spelled(hundredths: Int, spelling: Spelling) -> Text {
-  match spelling {
-    :plain => (F64(hundredths) / 100.0).to_fixed(2)
-    :padded => (F64(hundredths) / 100.0).to_fixed(5)
-    :exponent => "{hundredths}e-2"
-  }
-}
-
-// A row has one of three codes, a value that's the same float as a code, or a multiple of five.
-type Answer = code(Which, Spelling) | near_code(Which) | fives(i8)
-type Which = Int where 0 <= it <= 2
-
-// Returns the totals, the bars, the curve and the widths.
-fn above_note(svg: Str) -> Str {
-  (_, some(page)) = svg.cut_text("</desc>") else panic("a picture has a description")
-  page.cut_text("Why these bins").0
-}
-
-test "rows with a named code are reported, and leave the picture as it is without them" (
-  codes: [Hundredths; 3],
-  answers: List<Answer>,
-  has_limits: Bool,
-) with scenarios {
-  var whole = "", without = "", coded_lines = List<Int>()
-  for at, answer in answers {
-    cell = match answer {
-      :code(which, spelling) => spelled(codes[which], spelling)
-      :near_code(which) => "{spelled(codes[which], :plain)}00000000000000001"
-      :fives(count) => "{5 * Int(count)}"
-    }
-
-    whole.add("{cell}\n")
-    is_code = match answer {
-      :code(_, _) => true
-      :near_code(_) => false
-      :fives(count) => codes.any(code => code == 500 * Int(count))
-    }
-
-    if is_code { coded_lines.push(at + 1) } else { without.add("{cell}\n") }
-  }
-
-  named = codes.map(code => spelled(code, :plain)).join(",")
-  options = if has_limits { "--min -50 --max 500" } else { "" }
-  with_tool(() => {
-    result = run_command("{options} --missing {named}", input: whole)
-    expected = run_command(options, input: without)
-    expect result.exit_code == expected.exit_code
-    if expected.exit_code == 0 {
-      expect above_note(result.stdout) == above_note(expected.stdout)
-    }
-
-    if coded_lines.is_empty() {
-      expect result == expected
-    } else {
-      sentence = skipped_sentence("with a missing-value code", coded_lines)
-      expect result.stderr.count(sentence) == 1
-      expect result.exit_code != 0 or result.stdout.contains(sentence)
-    }
-  })
-}
-
-const clinics = """
-  clinic,systolic Brook,135 Ashby,132 Ashby,136 Ashby,126 Ashby,154 Brook,105 Ashby,132
-  Ashby,130 Brook,130 Brook,115 Brook,130 Ashby,126 Brook,135 Brook,120 Brook,140 Brook,125
-  Ashby,100 Brook,140 Ashby,146 Ashby,108 Ashby,116 Ashby,122 Ashby,128 Ashby,134 Ashby,116
-  Ashby,148 Ashby,142 Ashby,126 Brook,135 Brook,145 Ashby,130 Brook,140 Brook,125 Brook,130
-  Brook,150 Ashby,118 Ashby,120 Brook,120 Brook,110 Brook,135 Ashby,120 Ashby,122 Brook,150
-  Ashby,120 Ashby,124 Ashby,128 Ashby,138 Ashby,138 Ashby,122 Ashby,110 Brook,130 Ashby,124
-  Ashby,140 Brook,145 Ashby,104 Ashby,112 Ashby,112 Ashby,118 Brook,155 Ashby,130 Brook,125
-  Ashby,114 Ashby,124 Ashby,134
-  """
 
 test "clinics that round to 2 and to 5 share bins 10 wide" with scenarios {
   input = rows(clinics)
@@ -738,22 +383,6 @@ data Visits { site: Site, steps: i8?, times: Times }
 
 fn Visits.value(self) -> Int? {
   @steps.map(steps => Int(steps) * if @site is :upper { 5 } else { 2 })
-}
-
-fn cells_in(line: Str) -> List<Text> {
-  line.split_text("  ").list().filter(cell => not cell.is_blank()).map(cell => "{cell.trim()}")
-}
-
-// `bin` is the first cell of a line of the table.
-fn edges_of(bin: Str) -> List<F64> {
-  bin.words().filter_map(word => word.trim_prefix("[").trim_suffix(",").trim_suffix(")").to_float())
-}
-
-fn is_in_bin(value: Int, bin: Str) -> Bool {
-  edges = edges_of(bin)
-  if bin == "total" { return true }
-  if bin.starts_with("<") { return F64(value) < edges[0] }
-  edges[0] <= F64(value) and (bin.starts_with("≥") or F64(value) < edges[1])
 }
 
 test "the table has each valid row once, in its own group, with its share" (all: List<Visits>)
