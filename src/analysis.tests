@@ -6,10 +6,6 @@ fn edges(text: Str, limits: Limits = Limits {}) -> List<Text> {
   analyze(read).histogram.layout.edges.map(edge => read.scale.show(edge))
 }
 
-fn each_once(low: Int, high: Int) -> Text {
-  List.filled_by(high - low + 1, at => "{low + at}\n").join("")
-}
-
 test "edges lie halfway between the recorded values" {
   expect edges("0.1\n0.2\n0.3\n0.3") == ["0.05", "0.15", "0.25", "0.35"]
   expect edges("-7") == ["-7.5", "-6.5"]
@@ -35,13 +31,13 @@ test "a rounded bell has one peak" {
 }
 
 test "flat data stays flat to its ends" {
-  histogram = analyze(column.read(each_once(1, 100).repeat(4))).histogram
+  histogram = analyze(column.read(samples.flat(1, 100, 4))).histogram
   expect histogram.slots == [0, 80, 80, 80, 80, 80, 0]
 }
 
 test "bins start or end at a stated limit" {
-  expect edges(each_once(3, 25), Limits { min: number.parse(each("3", "2.2")) }).first() == "2.5"
-  expect edges(each_once(3, 25), Limits { max: number.parse("25") }).last() == "25.5"
+  expect edges(samples.flat(3, 25), Limits { min: number.parse(each("3", "2.2")) }).first() == "2.5"
+  expect edges(samples.flat(3, 25), Limits { max: number.parse("25") }).last() == "25.5"
 }
 
 test "sharp detail gets narrower bins than the widest on offer" {
@@ -74,7 +70,7 @@ test "fives in bins four wide are the comb that's avoided" {
 }
 
 test "a precise value beside a limit doesn't get a sliver of a bin" {
-  text = List.filled_by(29, at => "{5 + 5 * at}\n").join("") + "1.1"
+  text = samples.flat(1, 29, 1, 5.0) + "1.1"
   expect edges(text, Limits { min: number.parse("1") }).first() == "-2.5"
 }
 

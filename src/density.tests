@@ -55,7 +55,7 @@ test "between two limits, the area is the number of rows" (scores: List<Score>, 
 }
 
 test "flat data that was rounded has a flat curve, however many rows it has" {
-  text = List.filled_by(10, at => "{5 * at}\n").join("").repeat(each(1, 1000))
+  text = samples.flat(0, 9, each(1, 1000), 5.0)
   heights = curve_of(text, "-2.5", "47.5").map(point => point.height)
   expect heights.all(height => (height / heights[0]).is_near(1.0, 0.004))
 }

@@ -26,13 +26,8 @@ fn Outcome.toothed(self) -> List<Text> {
   @grouping.groups.filter(group => group.may_show_teeth()).map(group => group.name)
 }
 
-// Returns `count` values from `first` up, each `rows` times.
-fn evenly(first: Int, step: Int, count: Int, rows: Int) -> Text {
-  List.filled_by(count, at => "{first + at * step}\n".repeat(rows)).join("")
-}
-
 test "flat groups that were rounded to 2 and to 5 both stay flat" {
-  outcome = Outcome([("a", evenly(0, 2, 30, 4)), ("b", evenly(0, 5, 12, 3))])
+  outcome = Outcome([("a", samples.flat(0, 29, 4, 2.0)), ("b", samples.flat(0, 11, 3, 5.0))])
   expect outcome.shared_step() == "10" and outcome.toothed().is_empty()
   expect outcome.edges() == ["-2.5", "7.5", "17.5", "27.5", "37.5", "47.5", "57.5", "67.5"]
   expect outcome.slots(0) == [0, 16, 20, 20, 20, 20, 20, 4, 0]
@@ -40,19 +35,20 @@ test "flat groups that were rounded to 2 and to 5 both stay flat" {
 }
 
 test "a group has a step from 20 rows" {
-  ones = evenly(0, 1, 30, 1)
-  expect Outcome([("a", ones), ("b", evenly(0, 5, 19, 1))]).shared_step() == "1"
-  expect Outcome([("a", ones), ("b", evenly(0, 5, 20, 1))]).shared_step() == "5"
+  ones = samples.flat(0, 29)
+  expect Outcome([("a", ones), ("b", samples.flat(0, 18, 1, 5.0))]).shared_step() == "1"
+  expect Outcome([("a", ones), ("b", samples.flat(0, 19, 1, 5.0))]).shared_step() == "5"
 }
 
 test "and from 20 rows it's not in overflow for lying far from the others" {
-  many = evenly(0, 1, 3, 100)
+  many = samples.flat(0, 2, 100)
   expect Outcome([("a", many), ("b", "9\n".repeat(19))]).slots(1) == [0, 0, 0, 0, 19]
   expect Outcome([("a", many), ("b", "9\n".repeat(20))]).found.histogram.above() == 0
 }
 
 test "a group whose values are all the same doesn't set the step, and isn't warned of" {
-  outcome = Outcome([("same", "{each("0", "7", "0.123")} ".repeat(30)), ("b", evenly(0, 5, 8, 3))])
+  outcome =
+    Outcome([("same", "{each("0", "7", "0.123")} ".repeat(30)), ("b", samples.flat(0, 7, 3, 5.0))])
   expect outcome.shared_step() == "5" and outcome.toothed().is_empty()
   expect outcome.grouping.groups[0].step is none
 }
@@ -71,7 +67,7 @@ test "one value among 20 zeros isn't a far outlier if there are no other rows" {
 }
 
 test "a group's common value isn't a far outlier, though the odd ones beside it are" {
-  outcome = Outcome([("a", evenly(0, 1, 10, 40)), ("b", "50 ".repeat(18) + "3 60")])
+  outcome = Outcome([("a", samples.flat(0, 9, 40)), ("b", "50 ".repeat(18) + "3 60")])
   expect outcome.edges().last() == "59.5" and outcome.found.histogram.above() == 1
 }
 
@@ -82,7 +78,7 @@ test "a group has a step again from 20 odd rows, or from more than one in ten" {
 }
 
 test "a small group's value isn't a far outlier just for lying far from its own group" {
-  outcome = Outcome([("a", evenly(0, 1, 40, 1)), ("b", "1 1 2 2 2 3 3 60")])
+  outcome = Outcome([("a", samples.flat(0, 39)), ("b", "1 1 2 2 2 3 3 60")])
   expect outcome.found.histogram.above() == 0
 }
 
@@ -93,9 +89,10 @@ test "a group with only far outliers leaves the bins and their scores as they we
 }
 
 test "a step that was left out only shows teeth if the width isn't a multiple of it" {
-  expect Outcome([("a", evenly(0, 5, 8, 5)), ("b", evenly(0, 7, 6, 5))]).toothed() == ["a"]
+  expect Outcome([("a", samples.flat(0, 7, 5, 5.0)), ("b", samples.flat(0, 5, 5, 7.0))]).toothed()
+    == ["a"]
 
-  wide = Outcome([("a", evenly(0, 5, 70, 1)), ("b", evenly(0, 7, 50, 1))])
+  wide = Outcome([("a", samples.flat(0, 69, 1, 5.0)), ("b", samples.flat(0, 49, 1, 7.0))])
   expect wide.shared_step() == "7" and wide.edges()[..2] == ["-3.5", "66.5"]
   expect wide.toothed().is_empty()
 }
@@ -112,10 +109,10 @@ test "two estimates of a converted step are one step" {
 
 test "a stray beside a step that has no rows isn't taken for a step in the wrong bin" {
   // There is an edge at 168.91, between the step at 168.6 and the stray.
-  drifting = List.filled_by(20, at => "{(F64(58 + at) * 2.555).to_fixed(1)} ".repeat(10)).join("")
+  drifting = samples.flat(58, 77, 10, 2.555, 1)
   rows = samples.grouped([
     ("a", samples.flat(50, 89, 10, 2.54, 1)),
-    ("b", drifting.replace("168.6 ", "") + "169.3"),
+    ("b", drifting.replace("168.6\n", "") + "169.3"),
   ])
   found = analyze_groups(column.read(rows, "x", grouped_by: "g"), number.parse("2.54"))
   group = found.grouping?.groups[1] else panic("there are groups")
@@ -140,7 +137,10 @@ test "far outliers don't add to the steps that a group spans" {
 
 test "each group is scored by itself, and the scores are added" {
   // Together these are flat, and would get the widest bins.
-  stripes = [0, 2].map(first => evenly(first, 4, 10, 9) + evenly(first + 1, 4, 10, 9))
+  stripes = [0.0, 2.0].map(shift => {
+    samples.flat(0, 9, 9, 4.0, shift: shift) + samples.flat(0, 9, 9, 4.0, shift: shift + 1.0)
+  })
+
   outcome = Outcome([("a", stripes[0]), ("b", stripes[1])])
   expect outcome.edges()[..2] == ["-0.5", "1.5"]
 
@@ -154,7 +154,10 @@ test "each group is scored by itself, and the scores are added" {
 }
 
 test "a limit places the edges by the coarsest step" {
-  groups: List<(Text, Text)> = [("a", evenly(16, 2, 30, 1)), ("b", evenly(15, 5, 12, 2))]
+  groups: List<(Text, Text)> = [
+    ("a", samples.flat(8, 37, 1, 2.0)),
+    ("b", samples.flat(3, 14, 2, 5.0)),
+  ]
   expect Outcome(groups, Limits { min: number.parse("15") }).edges().first() == "12.5"
   expect Outcome(groups, Limits { max: number.parse("75") }).edges().last() == "77.5"
 }
@@ -219,9 +222,9 @@ test "beside any others, a large group has its own step, and only its own outlie
 
 test "an edge doesn't lie on a finer group's converted unit" {
   places = each(1, 2)
-  even = List.filled_by(9, at => "{(F64(60 + 2 * at) * 2.54).to_fixed(places)}\n".repeat(20))
-  whole = List.filled_by(18, at => "{(F64(59 + at) * 2.54).to_fixed(1)}\n".repeat(20))
-  outcome = Outcome([("even", even.join("")), ("whole", whole.join(""))])
+  even = samples.flat(30, 38, 20, 5.08, places)
+  whole = samples.flat(59, 76, 20, 2.54, 1)
+  outcome = Outcome([("even", even), ("whole", whole)])
   expect outcome.shared_step() == "5.08" and outcome.edges().first() == "148.59"
   expect outcome.slots(0) == [0, 20, 20, 20, 20, 20, 20, 20, 20, 20, 0]
   expect outcome.slots(1) == [0, 40, 40, 40, 40, 40, 40, 40, 40, 40, 0]
@@ -267,7 +270,8 @@ fn analyzed(source: Column, width: Number?) -> Analysis {
 }
 
 test "a given width is warned of for just the groups whose step doesn't go into it" {
-  rows = samples.grouped([("fives", evenly(0, 5, 8, 5)), ("sevens", evenly(0, 7, 6, 5))])
+  rows =
+    samples.grouped([("fives", samples.flat(0, 7, 5, 5.0)), ("sevens", samples.flat(0, 5, 5, 7.0))])
   source = column.read(rows, "x", grouped_by: "g")
   (width, has_teeth) = each(("14", true), ("35", false))
   groups = analyze_groups(source, number.parse(width)).grouping?.groups else panic("there are two")

@@ -97,11 +97,7 @@ test "a stray may lie beyond an end" {
 }
 
 test "one more row doesn't make a comb of whole knots given exactly in km/h" {
-  var speeds = ""
-  for knots in 5..25 {
-    speeds.add("{(F64(knots) * 1.852).to_fixed(3)}\n".repeat(25))
-  }
-
+  speeds = samples.flat(5, 24, 25, 1.852, 3)
   expect outline("{speeds}25.0") == [
     "501 valid rows in 5 bins",
     "[8.334, 15.742)",

@@ -38,8 +38,15 @@ pub fn grouped(groups: [(Text, Text)]) -> Text {
   text
 }
 
-// Each whole number from `first` to `last`, times `factor`, on so many `rows`.
-pub fn flat(first: Int, last: Int, rows: Size, factor: F64, places: Size) -> Text {
-  each_once = List.filled_by(last - first + 1, at => (F64(first + at) * factor).to_fixed(places))
-  "{each_once.join("\n")}\n".repeat(rows)
+// Each whole number from `first` to `last` on so many `rows`, times `factor` and plus `shift`.
+pub fn flat(
+  first: Int,
+  last: Int,
+  rows: Size = 1,
+  factor: F64 = 1.0,
+  places: Size = 0,
+  shift: F64 = 0.0,
+) -> Text {
+  values = List.filled_by(last - first + 1, at => F64(first + at) * factor + shift)
+  values.map(value => "{value.to_fixed(places)}\n").join("").repeat(rows)
 }

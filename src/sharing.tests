@@ -37,7 +37,10 @@ test shared_step {
 
 type Step = Int where 1 <= it <= 30
 
-test "the shared step agrees with the ticket's words" (first: Step, rest: List<Step>) {
+test "the shared step is the steps' least common multiple, up to four of the coarsest" (
+  first: Step,
+  rest: List<Step>,
+) {
   var steps: List<Int> = [first]
   for step in rest { steps.push(step) }
 
