@@ -1,7 +1,7 @@
 // These tests run the real main on a simulated machine. So do those in command/, which has a file
 // for each further subject.
 import server/scenarios { CommandResult, read_file, run_command, start_command }
-import ./command/common { refusal }
+import ./command/common { refusal, rows }
 
 const waits = "id,minutes\na,0\nb,5\nc,5\nd,10\ne,10\nf,10\ng,15\nh,NA\ni,20\nj,600\nk,-1\n"
 
@@ -41,6 +41,36 @@ test "the report has the counts, the widths and the note" with scenarios {
   with_tool(() => {
     expect run_command("waits.csv -c minutes --min 0 --format text")
       == CommandResult { stdout: expected, stderr: warnings }
+  })
+}
+
+test "a step may miss zero, and both overflow bins are described" with scenarios {
+  input = rows("-999 2.5 7.5 7.5 12.5 12.5 12.5 12.5 17.5 17.5 22.5 400 900")
+  stdout = """
+    13 valid rows: 10 in 5 bins, 3 in overflow
+
+    bin              count
+    < 0 (overflow)       1  ##########
+    [0, 5)               1  ##########
+    [5, 10)              2  ####################
+    [10, 15)             4  ########################################
+    [15, 20)             2  ####################
+    [20, 25)             1  ##########
+    ≥ 25 (overflow)      2  ####################
+
+    width  bins  score
+        5     5  chosen
+
+    The rounding step is 5: all 10 values (far outliers aside) are multiples of it,
+    plus 2.5. Bins are 5 wide, exactly 1 step, so each has room for equally many
+    rounded values. The other multiples that were tried give too few bins or too
+    many. Edges lie halfway between steps, and a value on an edge goes in the bin
+    above. The lower overflow bin has 1 far outlier, at -999. The upper overflow bin
+    has 2 far outliers, from 400 to 900.
+
+    """
+  with_tool(() => {
+    expect run_command("--format text", input) == CommandResult { stdout }
   })
 }
 

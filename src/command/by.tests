@@ -265,6 +265,38 @@ test "odd values that lie among the other rows stay in ordinary bins" with scena
   })
 }
 
+test "a group has a step if over one row in ten differs" with scenarios {
+  input = samples.grouped([
+    ("control", "0 ".repeat(17) + "2 2 4"),
+    ("dosed", dosed.replace("6 6", "6 8")),
+  ])
+  stdout = """
+    44 valid rows in 5 bins
+
+    bin          control        dosed
+    [-1, 1)   17 (85.0%)     0 (0.0%)
+    [1, 3)     2 (10.0%)    6 (25.0%)
+    [3, 5)      1 (5.0%)   13 (54.2%)
+    [5, 7)      0 (0.0%)    4 (16.7%)
+    [7, 9)      0 (0.0%)     1 (4.2%)
+    total    20 (100.0%)  24 (100.0%)
+
+    width  bins  score
+        2     5  chosen
+
+    For control, the rounding step is 2: all 20 values are multiples of it. For
+    dosed, the rounding step is 1: all 24 values are multiples of it. The shared
+    step is 2. Bins are 2 wide, exactly 1 step, so each has room for equally many
+    rounded values. The other multiples that were tried give too few bins or too
+    many. Edges lie halfway between the coarsest steps, and a value on an edge goes
+    in the bin above.
+
+    """
+  with_tool(() => {
+    expect run_command("-c x --by g --format text", input) == CommandResult { stdout }
+  })
+}
+
 test "each mistake with --by has a message, and exits with 1" with scenarios {
   thirteen = "g,v\n{labeled("g", "0 1 2 3 4 5 6 7 8 9 10 11 12")}"
   with_tool(() => {

@@ -137,3 +137,48 @@ test "so is a third conversion whose steps lie on the edges" with scenarios {
     "the steps fall unevenly among the bins",
   )
 }
+
+test "the table shows the teeth that such a warning is of" with scenarios {
+  input = samples.grouped([
+    ("twos", samples.flat(20, 31, 16, 5.08, 1)),
+    ("ones", samples.flat(40, 63, 8, 2.54, 1)),
+    ("halves", samples.flat(80, 127, 4, 1.27, 1)),
+  ])
+  stdout = """
+    576 valid rows in 13 bins
+
+    bin                       twos          ones        halves
+    [97.79, 102.87)      16 (8.3%)      8 (4.2%)      4 (2.1%)
+    [102.87, 107.95)     16 (8.3%)     16 (8.3%)     16 (8.3%)
+    [107.95, 113.03)     16 (8.3%)     16 (8.3%)    20 (10.4%)
+    [113.03, 118.11)     16 (8.3%)     16 (8.3%)     16 (8.3%)
+    [118.11, 123.19)     16 (8.3%)     16 (8.3%)     12 (6.3%)
+    [123.19, 128.27)     16 (8.3%)     16 (8.3%)     16 (8.3%)
+    [128.27, 133.35)     16 (8.3%)     16 (8.3%)    20 (10.4%)
+    [133.35, 138.43)     16 (8.3%)     16 (8.3%)     16 (8.3%)
+    [138.43, 143.51)     16 (8.3%)     16 (8.3%)     16 (8.3%)
+    [143.51, 148.59)     16 (8.3%)     16 (8.3%)     12 (6.3%)
+    [148.59, 153.67)     16 (8.3%)     16 (8.3%)     16 (8.3%)
+    [153.67, 158.75)     16 (8.3%)     16 (8.3%)     16 (8.3%)
+    [158.75, 163.83)      0 (0.0%)      8 (4.2%)     12 (6.3%)
+    total             192 (100.0%)  192 (100.0%)  192 (100.0%)
+
+    For twos, the rounding step is close to 5.08: the values are spaced that far
+    apart, as if they were converted from another unit and rounded again. For ones,
+    the rounding step is close to 2.54: the values are spaced that far apart, as if
+    they were converted from another unit and rounded again. For halves, the
+    rounding step is close to 1.27: the values are spaced that far apart, as if they
+    were converted from another unit and rounded again. The shared step is 5.08.
+    Bins are 5.08 wide, exactly 1 step, so each has room for equally many rounded
+    values. For halves, the steps fall unevenly among the bins, so false teeth may
+    show. The width is the one you asked for. Edges lie about halfway between the
+    coarsest steps, and a value on an edge goes in the bin above.
+
+    """
+  stderr =
+    "histogram: For halves, the steps fall unevenly among the bins, so false teeth may show.\n"
+  with_tool(() => {
+    expect run_command("-c x --by g --width 5.08 --format text", input)
+      == CommandResult { stdout, stderr }
+  })
+}

@@ -168,6 +168,8 @@ test "a width that isn't a multiple of the step is refused" with scenarios {
       == misfit("rounding step, 5", "The nearest multiple is 5.")
     expect run_command("--width {each("7", "5.0000000001")}", input: rows(fives))
       == misfit("rounding step, 5", "The nearest multiples are 5 and 10.")
+    expect run_command("--width 7 --format text", input: rows("0 5 5 10 10 10 15 15 20"))
+      == misfit("rounding step, 5", "The nearest multiples are 5 and 10.")
     expect run_command("--width {each("0.2", "1e-400")}", input: rows(fives)) == misfit(
       "rounding step, 5",
       "It would also take more than 100 bins, which is the limit. The nearest multiple is 5.",
