@@ -4,136 +4,20 @@ import ./analysis
 import ./column { Limits }
 import ./number
 import ./picture
+import ./read_svg { Chart, elements, float, labels, read_chart, spots, texts }
 import ./samples
 
 // Lengths are written to a tenth of a pixel, and reading one off an axis adds a few such errors.
 const pixel_error = 0.3
 
-fn between(text: Str, before: Str, after: Str) -> Str {
-  rest = text.cut_text(before).1 else panic("the picture lacks {before}")
-  rest.cut_text(after).0
-}
-
-fn float(text: Str) -> F64 {
-  text.replace(",", "").to_float() else panic("{text} isn't a number")
-}
-
-fn attribute(element: Str, name: Str) -> F64 { float(between(element, " {name}='", "'")) }
-
-fn elements(svg: Str, start: Str) -> List<Text> {
-  svg.replace(">\n<title>", "><title>")
-    .lines()
-    .filter(line => line.starts_with(start))
-    .map(line => "{line}")
-}
-
-data Label { x: F64, y: F64, text: Text }
-
-fn labels(svg: Str, anchor: Str, role: Str) -> List<Label> {
-  elements(svg, "<text ")
-    .filter(line => line.contains("text-anchor='{anchor}' class='{role}'"))
-    .map(line => Label {
-      x: attribute(line, "x"),
-      y: attribute(line, "y"),
-      text: between(line, ">", "<"),
-    })
-}
-
-data Spot { x: F64, y: F64 }
-
-fn spots(element: Str) -> List<Spot> {
-  between(element, "points='", "'").words().map(pair => {
-    (x, y) = pair.cut(',')
-    Spot { x: float(x), y: float(y else "") }
-  })
-}
-
-// A bar holds the values from `low` up to `high`, by its tooltip.
-data Bar {
-  is_overflow: Bool,
-  low: F64,
-  high: F64,
-  count: F64,
-  left: F64,
-  right: F64,
-  top: F64,
-  bottom: F64,
-}
-
-fn Bar.new(element: Str) -> Bar {
-  tip = between(element, "<title>", "</title>")
-  (low, high) = if tip.starts_with("&lt;") {
-    (-F64.infinity(), float(between(tip, " ", " ")))
-  } else if tip.starts_with("≥") {
-    (float(between(tip, " ", " ")), F64.infinity())
-  } else {
-    (float(between(tip, "[", ",")), float(between(tip, ", ", ")")))
-  }
-
-  (left, top) = (attribute(element, "x"), attribute(element, "y"))
-  Bar {
-    is_overflow: element.contains("class='overflow'"),
-    low,
-    high,
-    count: float(between(element, ": ", "<")),
-    left,
-    right: left + attribute(element, "width"),
-    top,
-    bottom: top + attribute(element, "height"),
-  }
-}
-
-fn Bar.center(self) -> F64 { (@left + @right) / 2.0 }
-
-// Each tick is a number and its pixel.
-data Axis { ticks: List<(F64, F64)> }
-
-fn Axis.pixel(self, value: F64) -> F64 {
-  [first, .., last] = @ticks else panic("an axis can't be read from under two ticks")
-  first.1 + (value - first.0) * (last.1 - first.1) / (last.0 - first.0)
-}
-
-data Chart { svg: Text, across: Axis, up: Axis, bars: List<Bar>, curve: List<Spot> }
-
 fn limits_of(lowest: F64?, highest: F64?) -> Limits {
   Limits { min: lowest.map(x => number.parse("{x}")), max: highest.map(x => number.parse("{x}")) }
 }
 
-fn Chart.new(rows: Str, lowest: F64? = none, highest: F64? = none, width: F64? = none) -> Chart {
+fn chart_of(rows: Str, lowest: F64? = none, highest: F64? = none, width: F64? = none) -> Chart {
   source = column.read(rows, limits: limits_of(lowest, highest))
   found = analysis.analyze(source, width.map(x => number.parse("{x}")))
   read_chart(picture.draw(source, found, "Test"))
-}
-
-// `unit` follows each number on the vertical axis.
-fn read_chart(take svg: Text, unit: Str = "") -> Chart {
-  // A count is written 4 pixels below its rule, and a value 20 below the rule for 0.
-  counts = labels(svg, "end", "muted").filter(label => label.text[0].is_digit())
-  up = Axis {
-    ticks: counts.map(label => (float(between("({label.text})", "(", "{unit})")), label.y - 4.0)),
-  }
-
-  values = labels(svg, "middle", "muted").filter(label => label.y == up.pixel(0.0) + 20.0)
-  Chart {
-    across: Axis { ticks: values.map(label => (float(label.text), label.x)) },
-    up,
-    bars: elements(svg, "<rect class=").map(element => Bar(element)),
-    curve: elements(svg, "<polyline").flat_map(spots),
-    svg,
-  }
-}
-
-// Returns the area under the curve, in rows or in a panel's percent.
-fn Chart.area(self) -> F64 {
-  bar = @bars.first_where(each => not each.is_overflow) else panic("there's an ordinary bar")
-  one_row = (@across.pixel(bar.high) - @across.pixel(bar.low)) * (@up.pixel(0.0) - @up.pixel(1.0))
-  var pixels = 0.0
-  for at in 1..@curve.size {
-    (left, right) = (@curve[at - 1], @curve[at])
-    pixels += (right.x - left.x) * (@up.pixel(0.0) - (left.y + right.y) / 2.0)
-  }
-
-  pixels / one_row
 }
 
 type Shape = bell | flat | rising | spike
@@ -181,7 +65,7 @@ fn Case.new(shape: Shape, step: Step, low: End, high: End, seed: Int) -> Case {
 }
 
 fn Case.chart(self) -> Chart {
-  Chart(@values.map(value => "{value}\n").join(""), @lowest, @highest)
+  chart_of(@values.map(value => "{value}\n").join(""), @lowest, @highest)
 }
 
 fn check_axes(chart: Chart) {
@@ -198,7 +82,8 @@ fn check_axes(chart: Chart) {
   expect chart.across.pixel(0.0) < chart.across.pixel(1.0) and chart.up.pixel(0.0) == 440.0
 }
 
-fn check_bars(case: Case, chart: Chart) {
+// The vertical axis is `height` pixels long, and one row is `per_row` on it.
+fn check_bars(case: Case, chart: Chart, height: F64, per_row: F64) {
   // Together these put each row in just one bar.
   expect case.values.all(value => chart.bars.count(bar => bar.low <= value < bar.high) == 1)
   for bar in chart.bars {
@@ -206,8 +91,8 @@ fn check_bars(case: Case, chart: Chart) {
 
     // A bar stands on the axis and is as tall as its count, or else just tall enough to see.
     expect bar.bottom.is_near(chart.up.pixel(0.0), 1e-9)
-    expect bar.top.is_near(min(chart.up.pixel(bar.count), bar.bottom - 2.5), pixel_error)
-    expect bar.top >= 116.0
+    expect bar.top.is_near(min(chart.up.pixel(bar.count * per_row), bar.bottom - 2.5), pixel_error)
+    expect bar.top >= chart.up.pixel(0.0) - height
 
     expect bar.is_overflow == (bar.high - bar.low == F64.infinity())
     if bar.is_overflow { continue }
@@ -218,8 +103,10 @@ fn check_bars(case: Case, chart: Chart) {
     expect bar.center().is_near((left + right) / 2.0, pixel_error)
     expect (bar.right - bar.left).is_near(max(right - left, 5.0), pixel_error)
   }
+}
 
-  // An overflow bar stands apart on its own side, and the others fill most of the plot.
+// An overflow bar stands apart on its own side, and the others fill most of the plot.
+fn check_overflow(chart: Chart) {
   for at, bar in chart.bars {
     if not bar.is_overflow { continue }
     is_lower = bar.low == -F64.infinity()
@@ -294,13 +181,15 @@ fn check_curve(case: Case, chart: Chart) {
   }
 }
 
-fn check(case: Case) {
-  chart = case.chart()
+fn check_column(case: Case, chart: Chart) {
   check_axes(chart)
-  check_bars(case, chart)
+  check_bars(case, chart, height: 324.0, per_row: 1.0)
+  check_overflow(chart)
   check_counts(chart)
   check_curve(case, chart)
 }
+
+fn check(case: Case) { check_column(case, case.chart()) }
 
 test "the bars, their counts and the curve are where the axes say" (
   shape: Shape,
@@ -321,16 +210,13 @@ test "it holds for a given width, from one bin to a hundred" {
   case = Case { values, lowest: 0.0, highest: 495.0 }
   width = each(5.0, 35.0, 250.0, 495.0, 1000.0)
   rows = case.values.map(value => "{value}\n").join("")
-  chart = Chart(rows, case.lowest, case.highest, width)
-  check_axes(chart)
-  check_bars(case, chart)
-  check_counts(chart)
-  check_curve(case, chart)
+  chart = chart_of(rows, case.lowest, case.highest, width)
+  check_column(case, chart)
   expect chart.bars.all(bar => bar.high - bar.low == width)
 }
 
 test "the drawn curve stops at an upper limit, and keeps the area that would have crossed it" {
-  chart = Chart("{"10\n".repeat(40)}{"9\n".repeat(20)}{"8\n".repeat(8)}7\n7\n6\n", highest: 10.0)
+  chart = chart_of("{"10\n".repeat(40)}{"9\n".repeat(20)}{"8\n".repeat(8)}7\n7\n6\n", highest: 10.0)
   expect chart.curve.last()?.x == 920.0 and chart.across.pixel(10.0).is_near(920.0, pixel_error)
   expect chart.curve.last()?.y == chart.curve.map(spot => spot.y).min()
   expect chart.area().is_near(71.0, 0.2)
@@ -345,14 +231,14 @@ test "values on an upper limit that's an edge get a bar that can be seen" {
 
 test "one row beside thousands can be seen, and a long count isn't squeezed onto a narrow bar" {
   rows = List.filled_by(60, at => "{at}\n".repeat(if 20 <= at < 41 { 1200 } else { 1 })).join("")
-  chart = Chart("{rows}9999\n")
+  chart = chart_of("{rows}9999\n")
   check_counts(chart)
-  expect labels(chart.svg, "middle", "count").map(label => label.text) == ["1"]
+  expect texts(chart.svg, "middle", "count") == ["1"]
   expect chart.bars.all(bar => bar.count > 1.0 or bar.bottom - bar.top == 2.5)
 }
 
 test "the chosen sketch has the shape of the bars" {
-  chart = Chart("5\n10\n10\n15\n15\n15\n15\n25\n")
+  chart = chart_of("5\n10\n10\n15\n15\n15\n15\n25\n")
   outline = elements(chart.svg, "<polygon class='chosen'").flat_map(spots)
   expect outline[2..].map(spot => outline[0].y - spot.y)
     == [12.0, 12.0, 24.0, 24.0, 48.0, 48.0, 0.0, 0.0, 12.0, 12.0]
@@ -377,31 +263,16 @@ fn panels(
     .map(panel => read_chart(panel, "%"))
 }
 
-fn Chart.heights(self) -> List<(F64, F64)> {
-  @up.ticks.map(((percent, y)) => (percent, (@up.pixel(0.0) - y).round_to(1)))
-}
-
 fn check_panel(case: Case, chart: Chart) {
-  expect case.values.all(value => chart.bars.count(bar => bar.low <= value < bar.high) == 1)
+  check_bars(case, chart, height: 150.0, per_row: 100.0 / F64(case.values.size))
+
   counts = labels(chart.svg, "middle", "count")
   for bar in chart.bars {
-    expect bar.count == F64(case.values.count(value => bar.low <= value < bar.high))
-    percent = 100.0 * bar.count / F64(case.values.size)
-    expect bar.bottom.is_near(chart.up.pixel(0.0), 1e-9)
-    expect bar.top.is_near(min(chart.up.pixel(percent), bar.bottom - 2.5), pixel_error)
-    expect bar.top >= bar.bottom - 150.0
-
-    expect bar.is_overflow == (bar.high - bar.low == F64.infinity())
     if bar.is_overflow or counts.size == chart.bars.size {
       expect counts.any(
         label => label.x.is_near(bar.center(), pixel_error) and float(label.text) == bar.count
       )
     }
-
-    if bar.is_overflow { continue }
-    left = chart.across.pixel(max(bar.low, case.lowest else bar.low))
-    right = chart.across.pixel(min(bar.high, case.highest else bar.high))
-    expect bar.center().is_near((left + right) / 2.0, pixel_error)
   }
 
   expect chart.svg.count(">overflow<") == chart.bars.count(bar => bar.is_overflow)
@@ -456,8 +327,7 @@ test "40 rows and 4,000 of the same shape look the same" {
   [few, many] =
     panels([("few", shape.repeat(4)), ("many", shape.repeat(400))]) else panic("there are two")
   shift = many.up.pixel(0.0) - few.up.pixel(0.0)
-  expect labels(many.svg, "middle", "count").map(label => label.text)
-    == ["400", "800", "1,600", "800", "400"]
+  expect texts(many.svg, "middle", "count") == ["400", "800", "1,600", "800", "400"]
   expect few.curve.size == many.curve.size and few.area().is_near(100.0, 0.5)
   for at, spot in few.curve {
     expect (spot.y + shift).is_near(many.curve[at].y, pixel_error)
@@ -476,7 +346,7 @@ test "a panel gives its group's step, and says if it may show teeth" {
     ("few", "171 175"),
     ("far", "9000"),
   ])
-  expect charts.map(chart => labels(chart.svg, "start", "muted")[0].text) == [
+  expect charts.map(chart => texts(chart.svg, "start", "muted")[0]) == [
     "810 valid rows, step close to 2.54",
     "100 valid rows, step 1",
     "20 valid rows, all the same",

@@ -1,15 +1,10 @@
 import ./column { Limits }
+import ./read_svg { rows_in_bars, texts, tooltips }
 import ./samples
 
 fn drawn(text: Str, limits: Limits = Limits {}, title: Str = "Test", width: Str? = none) -> Text {
   source = column.read(text, limits: limits)
   draw(source, analysis.analyze(source, width.map(given => number.parse(given))), title)
-}
-
-// Returns what each bar says when it's pointed at.
-fn tooltips(svg: Str) -> List<Text> {
-  svg.lines()
-    .filter_map(line => some("{(try line.strip_suffix("</title></rect>")).trim_prefix("<title>")}"))
 }
 
 test "each bar gives its exact edges, and overflow bins are marked" {
@@ -37,8 +32,7 @@ test "a title can't add markup" {
 
 test "any decimals can be drawn, and the bars add up" (first: i8, rest: List<(i16, i8)>) {
   text = "{first}\n" + rest.map(((digits, power)) => "{digits}e{3 * Int(power)}\n").join("")
-  counts = tooltips(drawn(text)).filter_map(tip => (try tip.cut_last(' ').1).to_int())
-  expect counts.sum() == 1 + rest.size
+  expect rows_in_bars(drawn(text)) == 1 + rest.size
 }
 
 test "between any two limits, each row is in a bar or is said to be skipped" (
@@ -51,8 +45,7 @@ test "between any two limits, each row is in a bar or is said to be skipped" (
   (lowest, highest) = if low.is_below(high) { (low, high) } else { (high, low) }
 
   svg = drawn(all.join("\n"), Limits { min: lowest, max: highest })
-  counts = tooltips(svg).filter_map(tip => (try tip.cut_last(' ').1).to_int())
-  skipped = all.size - counts.sum()
+  skipped = all.size - rows_in_bars(svg)
   expect svg.contains(">Skipped {skipped.with_noun("row")} beyond the stated limits")
     == (skipped != 0)
   expect not svg.contains("NaN") and not svg.contains("inf")
@@ -89,27 +82,22 @@ fn drawn_by_name(names: [Text]) -> Text {
   draw(source, analysis.analyze_groups(source), "Test")
 }
 
-// Returns the text of each label with this role.
-fn texts(svg: Str, role: Role) -> List<Text> {
-  svg.lines()
-    .filter_map(line => some("{(try line.cut_text("class='{role}'>").1).trim_suffix("</text>")}"))
-}
-
 test "twelve long names fit the page, and can be told apart" {
   // At most this many of each fit in 840 pixels, in a heading and in the note.
   (letter, in_heading, in_note) = each(("n", 98, 120), ("N", 83, 86), ("W", 63, 65), ("病", 60, 62))
   half = "{letter.repeat(20)} ".repeat(9)
   names = List.filled_by(12, at => "{half}{at} {half}end")
   svg = drawn_by_name(names)
-  headings = texts(svg, :heading)[..12]
+  headings = texts(svg, "start", "heading")[..12]
   expect Set.of(headings).size == 12
   expect headings.all(heading => 20 <= heading.count(letter) and heading.char_count() <= in_heading)
-  expect texts(svg, :plain).all(line => line.count(letter) <= in_note)
+  expect texts(svg, "start", "plain").all(line => line.count(letter) <= in_note)
   expect names.all(name => svg.contains("<title>{name}</title>"))
 }
 
 test "a name can't add markup, or turn the text around it" {
   svg = drawn_by_name(["</text><script>&", "a\u{202e}b\nc"])
-  expect texts(svg, :heading)[..2] == ["&lt;/text&gt;&lt;script&gt;&amp;", "a\u{fffd}b\u{fffd}c"]
+  expect texts(svg, "start", "heading")[..2]
+    == ["&lt;/text&gt;&lt;script&gt;&amp;", "a\u{fffd}b\u{fffd}c"]
   expect not svg.contains("<script>") and not svg.contains("\u{202e}")
 }
