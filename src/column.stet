@@ -294,7 +294,7 @@ fn ranked_units(
     written.equals_can_stand_in(value.exact(), scale.exact(values[at]), written.meaning(cells[at]))
   }
 
-  values.sort_with((a, b) => a.compare(b) < 0)
+  number.sort(edit values)
   values
 }
 

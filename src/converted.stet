@@ -19,7 +19,7 @@ const least_paired_share = 0.2
 // the median, where some steps have no rows, as in a tail or between two groups.
 fn typical_gap(levels: [Level]) -> Integer {
   var gaps = List.filled_by(levels.size - 1, at => levels[at + 1].value.sub(levels[at].value))
-  gaps.sort_with((a, b) => a.compare(b) < 0)
+  number.sort(edit gaps)
   widest = divided(gaps[gaps.size / 2].mul_int(3), 2)
   gaps.retain(gap => gap.compare(widest) <= 0)
 
@@ -64,7 +64,7 @@ fn grid_near(
   precision: Grid,
 ) -> Grid? {
   var offsets = List.filled_by(levels.size, at => levels[at].value.sub(step.mul_int(ranks[at])))
-  offsets.sort_with((a, b) => a.compare(b) < 0)
+  number.sort(edit offsets)
   (low, high) = (offsets[0], offsets[offsets.size - 1])
   if high.sub(low).compare(tolerance) > 0 { return none }
   Grid(step, through: precision.round(low.add(high).shr(1)))

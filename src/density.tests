@@ -8,7 +8,7 @@ fn curve_of(text: Str, low: Str? = none, high: Str? = none) -> List<Point> {
   source = column.read(text, limits: limits)
   found = analysis.analyze(source)
   histogram = found.histogram
-  one = number.power_of_ten(source.scale.places)
+  one = source.scale.one()
   start = number.ratio(histogram.layout.start(), one)
   width = number.ratio(histogram.layout.width, one)
   curve(source.values, histogram.layout, found.rounding, Window(source, histogram)).map(point => {

@@ -145,6 +145,6 @@ pub fn Noise.removed_from(self, sorted: [Integer]) -> List<Integer> {
     }
   }
 
-  cleaned.sort_with((a, b) => a.compare(b) < 0)
+  number.sort(edit cleaned)
   cleaned
 }

@@ -9,7 +9,7 @@ import ./samples
 // Returns the values without their noise, in order.
 fn meant(values: Str) -> Text {
   source = column.read(values.replace(" ", "\n"))
-  noise = Noise(source.values, number.power_of_ten(source.scale.places))
+  noise = Noise(source.values, source.scale.one())
   noise.removed_from(source.values).map(value => source.scale.show(value)).join(" ")
 }
 

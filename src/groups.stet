@@ -26,7 +26,7 @@ fn Step.falls_evenly(self, layout: bins.Layout) -> Bool {
     units.index_of(units.round(value)).sub(edges.index_of(value).mul(units_per_bin))
   })
 
-  places.sort_with((a, b) => a.compare(b) < 0)
+  number.sort(edit places)
   places[places.size - 1].sub(places[0]).compare(units_per_bin) < 0
 }
 
@@ -75,19 +75,19 @@ fn Voice.new(group: Group, source: Column, together: Inliers) -> Voice {
   values = group.values
   if values.size < fewest_rows_alone {
     kept = together.among(values)
-    noise = Noise(values, number.power_of_ten(source.scale.places))
+    noise = Noise(values, source.scale.one())
     return Voice { inliers: kept, noisy: noise.meant_among(kept) }
   }
 
   // A value that has most of the rows is the median.
   own = Inliers(values, source)
   median = own.noise.meant_by(values[values.size / 2])
-  first = values.partition_point(value => own.noise.meant_by(value).compare(median) < 0)
-  end = values.partition_point(value => own.noise.meant_by(value).compare(median) <= 0)
-  odd_rows = values.size - (end - first)
+  runs = number.cut_by(values, median, median, value => own.noise.meant_by(value))
+  odd_rows = values.size - runs.within.size
   if 1 <= odd_rows <= most_odd_rows and 10 * odd_rows <= values.size {
-    runs = [together.among(values[..first]), values[first..end], together.among(values[end..])]
-    kept = runs.flat_map(run => copy run)
+    kept = [together.among(runs.below), runs.within, together.among(runs.above)].flat_map(
+      run => copy run
+    )
     return Voice { noisy: own.noise.meant_among(kept), inliers: kept, few_differ: true }
   }
 
@@ -156,7 +156,7 @@ fn merged(parts: [Part]) -> List<Integer> {
   }
 
   if values.is_empty() { panic("some group has a value that isn't a far outlier") }
-  values.sort_with((a, b) => a.compare(b) < 0)
+  number.sort(edit values)
   values
 }
 

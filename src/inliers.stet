@@ -22,7 +22,7 @@ pub type Inliers {
 fn own_unit_of(values: [Integer], source: Column) -> Integer {
   spare = number.power_of_ten(number.spare_places)
   limits = [source.min, source.max].filter_map(limit => limit)
-  var place = Grid(number.power_of_ten(source.scale.places))
+  var place = Grid(source.scale.one())
   for list in [limits[..], values] {
     for value in list {
       if place.step == spare { break }
@@ -45,7 +45,7 @@ pub fn Inliers.new(sorted: [Integer], source: Column) -> Inliers {
   )
   claim 2 * result.values.size >= sorted.size
 
-  one = number.power_of_ten(source.scale.places)
+  one = source.scale.one()
   noise = Noise(sorted, one)
   (values, own_unit) = if noise.is_empty() {
     (outliers.inliers(sorted), own_unit_of(sorted, source))
@@ -61,9 +61,7 @@ pub fn Inliers.new(sorted: [Integer], source: Column) -> Inliers {
 pub fn Inliers.among(self, sorted: [Integer]) -> [Integer] {
   from sorted
 
-  first = sorted.partition_point(value => value.compare(@values[0]) < 0)
-  end = sorted.partition_point(value => value.compare(@values[@values.size - 1]) <= 0)
-  sorted[first..end]
+  number.cut(sorted, @values[0], @values[@values.size - 1]).within
 }
 
 pub fn Inliers.rounding(self) -> Rounding {

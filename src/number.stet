@@ -187,6 +187,9 @@ pub spec fn Scale.exact(self, units: Integer) -> Exact {
   Exact { digits: units.value(), exponent: -@places }
 }
 
+// Returns the number 1 in this scale's units.
+pub fn Scale.one(self) -> Integer { power_of_ten(@places) }
+
 // Returns a scale that's fine enough for `number` too.
 pub fn Scale.holding(self, number: Number) -> Scale {
   Scale { places: max(@places, spare_places - number.exponent) }
@@ -222,6 +225,27 @@ pub spec fn is_ranked(values: [Integer]) -> Bool {
   values.size >= 1 and every high in 0..values.size {
     every low in 0..high { values[low].value() <= values[high].value() }
   }
+}
+
+pub fn sort(edit values: List<Integer>) { values.sort_with((a, b) => a.compare(b) < 0) }
+
+// A sorted list, in the three runs that a range cuts it into.
+pub data Runs { below: [Integer], within: [Integer], above: [Integer] }
+
+// The range has both `low` and `high` in it.
+pub fn cut(sorted: [Integer], low: Integer, high: Integer) -> Runs {
+  from sorted
+
+  cut_by(sorted, low, high, value => value)
+}
+
+// Takes each value for its `key`.
+pub fn cut_by(sorted: [Integer], low: Integer, high: Integer, key: fn(Integer) -> Integer) -> Runs {
+  from sorted
+
+  first = sorted.partition_point(value => key(value).compare(low) < 0)
+  end = sorted.partition_point(value => key(value).compare(high) <= 0)
+  Runs { below: sorted[..first], within: sorted[first..end], above: sorted[end..] }
 }
 
 // Returns `part` / `whole`, for statistics and drawing. It has to be within a float's range.

@@ -41,3 +41,17 @@ test "numbers that are the same float still compare exactly" {
   expect not parse("0.3").is_below(parse("0.300"))
   expect parse("-1e3").is_below(parse("-999.9"))
 }
+
+test "a range cuts a sorted list into what's below it, within it and above it" (
+  values: List<i8>,
+  ends: [i8; 2],
+) {
+  (low, high) = (min(ends[0], ends[1]), max(ends[0], ends[1]))
+  var exact = values.map(value => Integer.from_int(value))
+  sort(edit exact)
+  runs = cut(exact, Integer.from_int(low), Integer.from_int(high))
+  expect runs.below + runs.within + runs.above
+    == values.sorted().map(value => Integer.from_int(value))
+  expect runs.below.size == values.count(value => value < low)
+  expect runs.above.size == values.count(value => value > high)
+}

@@ -24,16 +24,12 @@ pub fn inliers(sorted: [Integer]) -> [Integer] {
   while tail > 0 {
     (low, high) = (sorted[tail], sorted[sorted.size - 1 - tail])
     reach = high.sub(low).mul_int(fence_spreads)
-    (low_fence, high_fence) = (low.sub(reach), high.add(reach))
-    first = sorted.partition_point(value => value.compare(low_fence) < 0)
-    end = sorted.partition_point(value => value.compare(high_fence) <= 0)
-    if low != high
-        and are_strays(sorted[..first], sorted.size)
-        and are_strays(sorted[end..], sorted.size) {
+    runs = number.cut(sorted, low.sub(reach), high.add(reach))
+    if low != high and are_strays(runs.below, sorted.size) and are_strays(runs.above, sorted.size) {
       proof low.equals_by_value(high)
-      prove first <= tail and sorted.size - tail <= end
-      proof a_run_is_all_in_its_range(sorted, first, end)
-      return sorted[first..end]
+      prove runs.below.size <= tail and runs.above.size <= tail
+      proof a_run_is_all_in_its_range(sorted, runs.below.size, sorted.size - runs.above.size)
+      return runs.within
     }
 
     tail /= 2
@@ -52,15 +48,13 @@ pub fn inliers_by(cleaned: [Integer], sorted: [Integer]) -> [Integer] {
   claim result == within(sorted, result[0].value(), result[result.size - 1].value())
 
   kept = inliers(cleaned)
-  place = cleaned.partition_point(value => value.compare(kept[0]) < 0)
-  (low, high) = (sorted[place], sorted[place + kept.size - 1])
-  first = sorted.partition_point(value => value.compare(low) < 0)
-  end = sorted.partition_point(value => value.compare(high) <= 0)
+  place = number.cut(cleaned, kept[0], kept[kept.size - 1]).below.size
+  runs = number.cut(sorted, sorted[place], sorted[place + kept.size - 1])
 
   // Going by value can only add rows, so at least half still stay.
-  prove first <= place and place + kept.size <= end
-  proof a_run_is_all_in_its_range(sorted, first, end)
-  sorted[first..end]
+  prove runs.below.size <= place and place + kept.size <= sorted.size - runs.above.size
+  proof a_run_is_all_in_its_range(sorted, runs.below.size, sorted.size - runs.above.size)
+  runs.within
 }
 
 pub spec fn within(values: [Integer], low: Int, high: Int) -> [Integer] {

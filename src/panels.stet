@@ -18,7 +18,7 @@ fn rounding_for_curve(values: [Integer], group: GroupCounts, scale: number.Scale
   if group.step is some(step) { return step.rounding }
   shown = values[group.histogram.below()..values.size - group.histogram.above()]
   if shown.is_empty() { return none }
-  one = number.power_of_ten(scale.places)
+  one = scale.one()
   detected = rounding.detect(floats.Noise(values, one).removed_from(shown), one, values.size)
 
   // The distance to a few odd values says nothing of the rounding, and would flatten the curve.

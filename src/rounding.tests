@@ -4,7 +4,7 @@ import ./samples
 // Returns the step, and the origin if it isn't 0. Values are separated by spaces or line breaks.
 fn detected(values: Str) -> Text {
   read = column.read(values.replace(" ", "\n"))
-  found = detect(read.values, number.power_of_ten(read.scale.places), read.values.size).grid
+  found = detect(read.values, read.scale.one(), read.values.size).grid
   step = read.scale.show(found.step)
   if found.origin.is_zero() { step } else { "{step} from {read.scale.show(found.origin)}" }
 }
@@ -96,7 +96,7 @@ test "a long run of whole numbers has a step of 1" {
 // Returns the step of the whole numbers from 0 up, of which each multiple of 5 has `heap_rows` rows
 // and each other one has `rows`.
 fn step_of_even_column(length: Size, rows: Size, heap_rows: Size) -> Int? {
-  one = number.power_of_ten(number.spare_places)
+  one = number.Scale {}.one()
   var values = List<Integer>(), whole = 0
   while values.size < length {
     values.grow_by(if whole % 5 == 0 { heap_rows } else { rows }, one.mul_int(whole))
