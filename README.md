@@ -143,7 +143,7 @@ They're still counted by their exact digits. So if finer values with noise would
 are halfway between steps, the edges go half of that finer step lower (src/hazards.stet).
 
 A value has noise if it has **12 significant digits or more,** isn't a whole number, and is a
-shorter decimal but for one of these errors (src/floats.stet). Any digits past the 17th have to be a
+shorter decimal but for one of these errors (src/noise_by_digits.stet). Any digits past the 17th have to be a
 float's own. Each group is judged by itself, and all the valid rows together are judged as one
 column.
 - **A slight one,** under a millionth of that decimal's last place, or of 1 if it has none, and
@@ -159,7 +159,7 @@ column.
 Anything else is real detail, such as 10.000001, or the last digits of 1/30. A shorter error, as in
 0.10000038, may still be seen through when the step is found, but not when far outliers are. That
 takes nine in ten different values within a thousandth of one decimal place, digits that run on for
-five more, and a range of half that place (src/noise.stet). It moves edges if most rows have it.
+five more, and a range of half that place (src/noise_by_range.stet). It moves edges if most rows have it.
 
 ## Where a comb can remain
 

@@ -5,10 +5,10 @@ import big { Integer }
 import printf
 import ./bins { Histogram }
 import ./column { Column, Group }
-import ./floats { Noise }
 import ./grid { Grid }
 import ./hazards { Noisy }
 import ./inliers { Inliers }
+import ./noise { ByDigits }
 import ./number { Number, Scale }
 import ./rounding { Rounding }
 import ./sharing { Member, Sharing }
@@ -108,7 +108,7 @@ pub fn analyze(column: Column, asked: Number? = none) -> Analysis {
   usual = Inliers(column.values, column)
   detected = usual.rounding()
   centers = detected.centers()
-  noisy = Noisy { values: usual.values, meant: detected.noisy, step: centers.step }
+  noisy = Noisy { values: usual.values, meant: detected.meant, step: centers.step }
   to_avoid = hazards.find(centers, [noisy])
   choose(Sample(usual.values, centers, column.min, column.max, to_avoid), detected, column, asked)
 }

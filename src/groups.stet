@@ -19,7 +19,7 @@ fn Step.falls_evenly(self, layout: bins.Layout) -> Bool {
   units_per_step = Grid(units.step).index_of(@rounding.grid.step)
   units_per_bin = Grid(@counted).index_of(layout.width).mul(units_per_step)
   edges = Grid(layout.width, through: layout.start())
-  if @rounding.noisy.any(value => edges.has(value)) { return false }
+  if @rounding.meant.any(value => edges.has(value)) { return false }
 
   // If each bin has that many units, this is a unit's place in its bin, plus a constant.
   var places = @rounding.unit_values.map(value => {
@@ -65,7 +65,7 @@ pub data Grouping { shared_step: Integer, groups: List<GroupCounts> }
 // group may have none, what those with noise were meant to be, and its rounding if it has a step.
 data Voice {
   inliers: List<Integer>,
-  noisy: List<Integer>,
+  meant: List<Integer>,
   rounding: Rounding? = none,
   few_differ: Bool = false,
 }
@@ -75,26 +75,26 @@ fn Voice.new(group: Group, source: Column, together: Inliers) -> Voice {
   values = group.values
   if values.size < fewest_rows_alone {
     kept = together.among(values)
-    noise = Noise(values, source.scale.one())
-    return Voice { inliers: kept, noisy: noise.meant_among(kept) }
+    errors = ByDigits(values, source.scale.one())
+    return Voice { inliers: kept, meant: errors.meant_among(kept) }
   }
 
   // A value that has most of the rows is the median.
   own = Inliers(values, source)
-  median = own.noise.meant_by(values[values.size / 2])
-  runs = number.cut_by(values, median, median, value => own.noise.meant_by(value))
+  median = own.errors.meant_by(values[values.size / 2])
+  runs = number.cut_by(values, median, median, value => own.errors.meant_by(value))
   odd_rows = values.size - runs.within.size
   if 1 <= odd_rows <= most_odd_rows and 10 * odd_rows <= values.size {
     kept = [together.among(runs.below), runs.within, together.among(runs.above)].flat_map(
       run => copy run
     )
-    return Voice { noisy: own.noise.meant_among(kept), inliers: kept, few_differ: true }
+    return Voice { meant: own.errors.meant_among(kept), inliers: kept, few_differ: true }
   }
 
   detected = own.rounding()
   Voice {
     inliers: own.values,
-    noisy: detected.noisy,
+    meant: detected.meant,
     rounding: if detected.evidence is :single_value { none } else { detected },
   }
 }
@@ -200,7 +200,7 @@ pub fn analyze_groups(source: Column, asked: Number? = none) -> Analysis {
   usual = merged(parts)
   to_avoid = hazards.find(shared.centers, List.filled_by(parts.size, at => Noisy {
     values: parts[at].values,
-    meant: voices[at].noisy,
+    meant: voices[at].meant,
     step: parts[at].step,
   }))
 

@@ -2,8 +2,8 @@
 // have alone and without floating-point noise.
 import big { Integer }
 import ./column { Column }
-import ./floats { Noise }
 import ./grid { Grid }
+import ./noise { ByDigits }
 import ./number
 import ./outliers
 import ./rounding { Rounding }
@@ -12,7 +12,7 @@ import ./rounding { Rounding }
 // without noise, on which the digits of a converted step depend.
 pub type Inliers {
   pub readonly values: [Integer],
-  pub readonly noise: Noise,
+  pub readonly errors: ByDigits,
   valid_rows: Int,
   one: Integer,
   own_unit: Integer,
@@ -46,15 +46,15 @@ pub fn Inliers.new(sorted: [Integer], source: Column) -> Inliers {
   claim 2 * result.values.size >= sorted.size
 
   one = source.scale.one()
-  noise = Noise(sorted, one)
-  (values, own_unit) = if noise.is_empty() {
+  errors = ByDigits(sorted, one)
+  (values, own_unit) = if errors.is_empty() {
     (outliers.inliers(sorted), own_unit_of(sorted, source))
   } else {
-    cleaned = noise.removed_from(sorted)
+    cleaned = errors.removed_from(sorted)
     (outliers.inliers_by(cleaned, sorted), own_unit_of(cleaned, source))
   }
 
-  Inliers { values, noise, valid_rows: sorted.size, one, own_unit }
+  Inliers { values, errors, valid_rows: sorted.size, one, own_unit }
 }
 
 // Returns those of the `sorted` values that aren't far outliers here.
@@ -64,20 +64,29 @@ pub fn Inliers.among(self, sorted: [Integer]) -> [Integer] {
   number.cut(sorted, @values[0], @values[@values.size - 1]).within
 }
 
+// Detects the rounding of values that have no noise in their digits, in units of `own_unit`.
+fn Inliers.detect_alone(self, cleaned: [Integer]) -> Rounding {
+  proved require number.is_ranked(cleaned)
+  claim if @is_own_scale() { result.is_true_of(cleaned) }
+
+  if @is_own_scale() { return rounding.detect(cleaned, @one, @valid_rows) }
+  own = Grid(@own_unit)
+  scaled = cleaned.map(value => own.index_of(value))
+  rounding.detect(scaled, own.index_of(@one), @valid_rows).times(@own_unit)
+}
+
+fn Inliers.is_own_scale(self) -> Bool { @own_unit == Integer.from_int(1) }
+
 pub fn Inliers.rounding(self) -> Rounding {
   claim result.is_true_of(@values)
 
-  is_own_scale = @own_unit == Integer.from_int(1)
-  if is_own_scale and @noise.is_empty() { return rounding.detect(@values, @one, @valid_rows) }
+  meant = @errors.meant_among(@values)
+  if not meant.is_empty() {
+    return @detect_alone(@errors.removed_from(@values)).ignoring_noise(meant)
+  }
 
-  own = Grid(@own_unit)
-  var cleaned = @noise.removed_from(@values)
-  if not is_own_scale { cleaned = cleaned.map(value => own.index_of(value)) }
-  var found = rounding.detect(cleaned, own.index_of(@one), @valid_rows).times(@own_unit)
-  found.noisy.append(@noise.meant_among(@values))
-  if not found.noisy.is_empty() { found.ignores_noise = true }
-  if found.evidence is not :counted(_) or found.ignores_noise { return found }
-
-  // This is the same count, but it's made from the values as they were written.
-  Rounding { ..found, evidence: :counted(@values.count(value => found.grid.has(value))) }
+  // The count is the same in any scale, but only because each value is a multiple of `own_unit`,
+  // which isn't proved. So it's made again from the values as they were written, for the claim.
+  found = @detect_alone(@values)
+  if @is_own_scale() { found } else { found.recounted(@values) }
 }

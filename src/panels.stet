@@ -19,7 +19,7 @@ fn rounding_for_curve(values: [Integer], group: GroupCounts, scale: number.Scale
   shown = values[group.histogram.below()..values.size - group.histogram.above()]
   if shown.is_empty() { return none }
   one = scale.one()
-  detected = rounding.detect(floats.Noise(values, one).removed_from(shown), one, values.size)
+  detected = rounding.detect(noise.ByDigits(values, one).removed_from(shown), one, values.size)
 
   // The distance to a few odd values says nothing of the rounding, and would flatten the curve.
   if not group.few_differ or detected.evidence is :single_value { return detected }

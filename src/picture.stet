@@ -10,8 +10,8 @@ import ./analysis { Analysis, Comparison, GroupCounts }
 import ./bins { Histogram }
 import ./column { Column }
 import ./density { Point, Window }
-import ./floats
 import ./grid { Grid }
+import ./noise
 import ./note
 import ./number
 import ./report

@@ -1,9 +1,10 @@
 // Infers how the values were rounded.
-part converted, heaps, noise, strays
+part converted, heaps, strays
 
 import big { Integer }
 import random
 import ./grid { Grid }
+import ./noise { ByRange }
 import ./number { divided }
 import ./spacing
 
@@ -14,13 +15,14 @@ pub type Evidence =
   // and the step is one of those, or several if the values heap up.
   | converted(rows_near_grid: Int, units: Grid)
 
-// `noisy` has what the values with floating-point noise were taken for.
+// If it `ignores_noise`, `meant` has the values that the noise was removed from, without it. Edges
+// have to keep off those.
 // After a conversion, `unit_values` has what was written for each unit that has rows, in order.
 pub data Rounding {
   grid: Grid,
   evidence: Evidence,
   ignores_noise: Bool = false,
-  noisy: List<Integer> = [],
+  meant: List<Integer> = [],
   unit_values: List<Integer> = [],
 }
 
@@ -55,9 +57,24 @@ pub fn Rounding.times(self, factor: Integer) -> Rounding {
     grid: @grid.times(factor),
     evidence,
     ignores_noise: @ignores_noise,
-    noisy: @noisy.map(value => value.mul(factor)),
+    meant: @meant.map(value => value.mul(factor)),
     unit_values: @unit_values.map(value => value.mul(factor)),
   }
+}
+
+// Takes a rounding that was found once some noise was removed, and says so.
+pub fn Rounding.ignoring_noise(take self, take meant: List<Integer>) -> Rounding {
+  claim result.ignores_noise
+
+  Rounding { ..self, ignores_noise: true, meant: @meant + meant }
+}
+
+pub fn Rounding.recounted(take self, values: [Integer]) -> Rounding {
+  claim result.is_true_of(values)
+
+  if @evidence is not :counted(_) or @ignores_noise { return self }
+  rows = values.count(value => @grid.has(value))
+  Rounding { ..self, evidence: :counted(rows) }
 }
 
 // A value, and how many rows have it.
@@ -124,19 +141,18 @@ fn infer(sorted: [Integer], exact: Grid, valid_rows: Int) -> Rounding {
   Rounding { grid: coarsest, evidence: :counted(sorted.count(value => coarsest.has(value))) }
 }
 
-fn infer_without_noise(sorted: [Integer], place: Grid, valid_rows: Int) -> Rounding {
+fn infer_without_noise(sorted: [Integer], errors: ByRange, valid_rows: Int) -> Rounding {
   claim result.is_true_of(sorted)
 
-  cleaned = without_noise(sorted, place)
-  Rounding {
-    ..infer(cleaned, exact_grid(cleaned), valid_rows),
-    ignores_noise: cleaned != sorted,
-    noisy: widely_noisy(sorted, cleaned),
-  }
+  cleaned = errors.removed_from(sorted)
+  found = infer(cleaned, exact_grid(cleaned), valid_rows)
+  if cleaned == sorted { return found }
+  found.ignoring_noise(ByRange.meant_if_common(sorted, cleaned))
 }
 
 // `one` is the number 1 in the values' units. `valid_rows` also counts the far outliers, which
-// `sorted` leaves out.
+// `sorted` leaves out. This finds noise by the range, but the caller removes any that's told by its
+// digits.
 pub fn detect(sorted: [Integer], one: Integer, valid_rows: Int) -> Rounding {
   proved require number.is_ranked(sorted)
   claim result.is_true_of(sorted)
@@ -146,18 +162,18 @@ pub fn detect(sorted: [Integer], one: Integer, valid_rows: Int) -> Rounding {
   }
 
   exact = exact_grid(sorted)
-  place = noisy_place(sorted, levels_of(thinned(sorted)).map(level => level.value), exact, one)
-  found = match place {
-    some(noisy) => infer_without_noise(sorted, noisy, valid_rows)
+  by_levels = ByRange.find(sorted, levels_of(thinned(sorted)).map(level => level.value), exact, one)
+  found = match by_levels {
+    some(errors) => infer_without_noise(sorted, errors, valid_rows)
     none => infer(sorted, exact, valid_rows)
   }
 
   if found.evidence is :converted(_, _) { return found }
 
   // A few long strays can be many of the different values, and so hide the noise in the rest.
-  place_by_rows =
-    noisy_place(sorted, thinned(sorted, enough_rows_for_noise), exact, one) else return found
-  if place_by_rows == place { return found }
-  retried = infer_without_noise(sorted, place_by_rows, valid_rows)
+  by_rows =
+    ByRange.find(sorted, thinned(sorted, enough_rows_for_noise), exact, one) else return found
+  if by_rows == by_levels { return found }
+  retried = infer_without_noise(sorted, by_rows, valid_rows)
   if retried.evidence is :converted(rows, _) and rows < sorted.size { retried } else { found }
 }

@@ -1,9 +1,5 @@
-// Finds floating-point noise, as README.md defines it: the error in 0.09999999999999964, which was
-// meant to be 0.1. This goes by each value's digits, and not by how far apart the values are, so it
-// can come before the far outliers are set aside.
-import big { Integer }
-import ./grid { Grid }
-import ./number
+// Tells noise from real detail by the digits of each value.
+part of noise
 
 // A float is written with at least this many digits, or fewer if its last ones happen to be zeros.
 const float_digits = 15
@@ -87,10 +83,10 @@ fn shortened(value: Integer, digits: [u8], length: Int, one: Integer) -> (Intege
 }
 
 // The values that have noise, in order.
-pub type Noise { found: List<Suspect> }
+pub type ByDigits { found: List<Suspect> }
 
 // `one` is the number 1 in the values' units.
-pub fn Noise.new(sorted: [Integer], one: Integer) -> Noise {
+pub fn ByDigits.new(sorted: [Integer], one: Integer) -> ByDigits {
   var suspects = List<Suspect>(), long_rows = 0
   for run in sorted.chunks_by(value => value) {
     text = run[0].magnitude.decimal()
@@ -114,25 +110,25 @@ pub fn Noise.new(sorted: [Integer], one: Integer) -> Noise {
     suspects.retain(each => each.is_slight)
   }
 
-  Noise { found: suspects }
+  ByDigits { found: suspects }
 }
 
-pub fn Noise.is_empty(self) -> Bool { @found.is_empty() }
+pub fn ByDigits.is_empty(self) -> Bool { @found.is_empty() }
 
-pub fn Noise.meant_by(self, value: Integer) -> Integer {
+pub fn ByDigits.meant_by(self, value: Integer) -> Integer {
   at = @found.partition_point(each => each.value.compare(value) < 0)
   if @found.get(at) is some(noisy) and noisy.value == value { noisy.meant } else { value }
 }
 
 // Returns what those of the `sorted` values that have noise were meant to be.
-pub fn Noise.meant_among(self, sorted: [Integer]) -> List<Integer> {
+pub fn ByDigits.meant_among(self, sorted: [Integer]) -> List<Integer> {
   @found.filter_map(each => {
     at = sorted.partition_point(value => value.compare(each.value) < 0)
     if sorted.get(at) == each.value { each.meant } else { none }
   })
 }
 
-pub fn Noise.removed_from(self, sorted: [Integer]) -> List<Integer> {
+pub fn ByDigits.removed_from(self, sorted: [Integer]) -> List<Integer> {
   proved require number.is_ranked(sorted)
   claim number.is_ranked(result) and result.size == sorted.size
 

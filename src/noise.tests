@@ -9,8 +9,8 @@ import ./samples
 // Returns the values without their noise, in order.
 fn meant(values: Str) -> Text {
   source = column.read(values.replace(" ", "\n"))
-  noise = Noise(source.values, source.scale.one())
-  noise.removed_from(source.values).map(value => source.scale.show(value)).join(" ")
+  errors = ByDigits(source.values, source.scale.one())
+  errors.removed_from(source.values).map(value => source.scale.show(value)).join(" ")
 }
 
 test meant {
