@@ -10,7 +10,7 @@ import ./hazards { Noisy }
 import ./inliers { Inliers }
 import ./noise { ByDigits }
 import ./number { Number, Scale }
-import ./rounding { Rounding }
+import ./rounding { Conversion, Rounding }
 import ./sharing { Member, Sharing }
 import ./widths { Candidate, Part, Sample }
 import ./written

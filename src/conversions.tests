@@ -78,6 +78,12 @@ fn step_of(source: column.Column, found: analysis.Analysis) -> F64 {
   source.scale.show(found.rounding.grid.step).to_float() else panic("a step is a number")
 }
 
+// Expects a step of one converted unit, with so many `rows` on it.
+fn expect_converted(found: analysis.Analysis, rows: Int) {
+  expect found.rounding.conversion()?.rows_near_grid == rows
+  expect found.rounding.conversion()?.units == found.rounding.grid
+}
+
 fn check_strays_are_borne(conversion: Conversion, shape: Shape, placing: Placing, seed: Int) {
   rows = drawn(conversion, shape, placing, seed)
   source = column.read(rows.clean + rows.strays)
@@ -88,7 +94,7 @@ fn check_strays_are_borne(conversion: Conversion, shape: Shape, placing: Placing
   inliers = outliers.inliers(source.values)
   on_step = count_among(rows.clean, inliers, source.scale)
   strays = count_among(rows.strays, inliers, source.scale)
-  expect found.rounding.evidence == :converted(on_step, found.rounding.grid)
+  expect_converted(found, on_step)
 
   aside = if on_step + strays < source.values.size { " (far outliers aside)" } else { "" }
   counted = "{on_step.with_commas()} of {(on_step + strays).with_commas()} values{aside}"
@@ -141,7 +147,7 @@ test "nor do they hide a converted step" (
 ) {
   source = column.read(two_groups(lower, empty, upper).map(whole => conversion.row(whole)).join(""))
   found = analysis.analyze(source)
-  expect found.rounding.evidence == :converted(found.inlier_rows, found.rounding.grid)
+  expect_converted(found, found.inlier_rows)
 
   // A long gap can't always be counted in steps. Then only the wider group shows the step. Its
   // width may be off by a last written place, and a fit may miss that by one and a quarter.
@@ -157,7 +163,7 @@ test "nor does a lone value far past the rest, even if the second rounding is co
   source = column.read(fahrenheit.join("\n"))
   found = analysis.analyze(source)
   expect step_of(source, found).is_near(1.8, 0.03)
-  expect found.rounding.evidence == :converted(found.inlier_rows, found.rounding.grid)
+  expect_converted(found, found.inlier_rows)
 }
 
 table Heaps | units: F64 {

@@ -130,10 +130,11 @@ fn converted_grid(levels: [Level], exact: Grid) -> Grid? {
 
 // The levels are near `units`, and may heap up on some of them, as pounds do at the fives.
 fn converted_rounding(levels: [Level], units: Grid) -> Rounding {
-  claim result.evidence is :converted(_, _) and not result.ignores_noise
+  claim result.evidence is :converted(_) and not result.ignores_noise
 
   originals = levels.map(level => Level { ..level, value: units.round(level.value) })
   grid = heaped_grid(originals, units)
   unit_values = levels.map(level => level.value)
-  Rounding { grid, evidence: :converted(rows_on(grid, originals), units), unit_values }
+  conversion = Conversion { rows_near_grid: rows_on(grid, originals), units, unit_values }
+  Rounding { grid, evidence: :converted(conversion) }
 }

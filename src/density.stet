@@ -89,7 +89,7 @@ pub fn curve(sorted: [Integer], layout: Layout, detected: Rounding, window: Wind
     :counted(_) => pooled(sorted, layout)
     // The second rounding leaves uneven gaps, such as 2, 3, 2, 3, which would make the curve
     // ripple.
-    :converted(_, units) => pooled(sorted.map(value => units.round(value)), layout)
+    :converted(conversion) => pooled(sorted.map(value => conversion.units.round(value)), layout)
   }
 
   step = detected.grid.step

@@ -15,14 +15,14 @@ pub data Step { rounding: Rounding, inlier_rows: Int, counted: Integer }
 // the true one may differ from that, or the second rounding or noise may take a value across an
 // edge.
 fn Step.falls_evenly(self, layout: bins.Layout) -> Bool {
-  :converted(_, units) = @rounding.evidence else return true
+  Conversion { units, unit_values, .. } = @rounding.conversion() else return true
   units_per_step = Grid(units.step).index_of(@rounding.grid.step)
   units_per_bin = Grid(@counted).index_of(layout.width).mul(units_per_step)
   edges = Grid(layout.width, through: layout.start())
   if @rounding.meant.any(value => edges.has(value)) { return false }
 
   // If each bin has that many units, this is a unit's place in its bin, plus a constant.
-  var places = @rounding.unit_values.map(value => {
+  var places = unit_values.map(value => {
     units.index_of(units.round(value)).sub(edges.index_of(value).mul(units_per_bin))
   })
 

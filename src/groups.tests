@@ -116,7 +116,7 @@ test "a stray beside a step that has no rows isn't taken for a step in the wrong
   ])
   found = analyze_groups(column.read(rows, "x", grouped_by: "g"), number.parse("2.54"))
   group = found.grouping?.groups[1] else panic("there are groups")
-  expect group.step?.rounding.evidence is some(:converted(190, _)) and not group.may_show_teeth()
+  expect group.step?.rounding.conversion()?.rows_near_grid == 190 and not group.may_show_teeth()
 }
 
 test "edges are lowered past a finer group's values that are finer still" {
@@ -318,7 +318,7 @@ test "a converted group's steps fall evenly among the bins, or just then it's wa
     found = analyze_groups(source, number.parse(source.scale.show(layout.width)))
     for at, group in found.grouping?.groups else panic("there are groups") {
       step = group.step else panic("each group is large")
-      if step.rounding.evidence is not :converted(_, _) { continue }
+      if step.rounding.evidence is not :converted(_) { continue }
 
       // The group is flat, so only its end bars may be lower than a full one.
       bars = group.histogram.counts().filter(count => count > 0)

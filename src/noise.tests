@@ -92,7 +92,7 @@ fn describe(source: Column, detected: Rounding, inlier_rows: Int) -> Text {
   evidence = match detected.evidence {
     :single_value => "assumed"
     :counted(rows) => "{rows} multiples"
-    :converted(rows, _) => "{rows} converted"
+    :converted(conversion) => "{conversion.rows_near_grid} converted"
   }
 
   "{step} from {origin}, {evidence}, {inlier_rows} inliers"

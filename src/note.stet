@@ -48,7 +48,8 @@ fn on_rounding(detected: Rounding, inlier_rows: Int, valid_rows: Int, scale: Sca
   values = "{inlier_rows.with_commas()} values{aside}"
   match detected.evidence {
     :single_value => "one value can't show a rounding step, so {step} is assumed."
-    :converted(rows, _) => {
+    :converted(conversion) => {
+      rows = conversion.rows_near_grid
       spaced = if rows == inlier_rows { "the values" } else { "{rows.with_commas()} of {values}" }
       "the rounding step is close to {step}: {spaced} are spaced that far apart, "
         + "as if they were converted from another unit and rounded again."

@@ -36,8 +36,8 @@ fn describe_step(group: GroupCounts, scale: number.Scale) -> Text {
   match step.rounding.evidence {
     :single_value => panic("a group with one value has no step")
     :counted(_) => "step {size}"
-    :converted(_, _) if own == step.counted => "step close to {size}"
-    :converted(_, _) => "step close to {size}, which counts as {counted}"
+    :converted(_) if own == step.counted => "step close to {size}"
+    :converted(_) => "step close to {size}, which counts as {counted}"
   }
 }
 

@@ -11,19 +11,24 @@ import ./spacing
 pub type Evidence =
   | single_value  // The step is only the place of that value's last digit.
   | counted(rows_on_grid: Int)
-  // They were rounded again, as after a change of units. `units` has the whole numbers from before,
-  // and the step is one of those, or several if the values heap up.
-  | converted(rows_near_grid: Int, units: Grid)
+  | converted(Conversion)  // They were rounded again, as after a change of units.
+
+// `units` has the whole numbers from before the change. The step is one of those, or several if the
+// values heap up. `unit_values` has what was written for each unit that has rows, in order.
+pub data Conversion { rows_near_grid: Int, units: Grid, unit_values: List<Integer> }
+
+fn Conversion.times(self, factor: Integer) -> Conversion {
+  unit_values = @unit_values.map(value => value.mul(factor))
+  Conversion { rows_near_grid: @rows_near_grid, units: @units.times(factor), unit_values }
+}
 
 // If it `ignores_noise`, `meant` has the values that the noise was removed from, without it. Edges
 // have to keep off those.
-// After a conversion, `unit_values` has what was written for each unit that has rows, in order.
 pub data Rounding {
   grid: Grid,
   evidence: Evidence,
   ignores_noise: Bool = false,
   meant: List<Integer> = [],
-  unit_values: List<Integer> = [],
 }
 
 pub spec fn Rounding.is_true_of(self, values: [Integer]) -> Bool {
@@ -34,12 +39,16 @@ pub spec fn Rounding.is_true_of(self, values: [Integer]) -> Bool {
   }
 }
 
+pub fn Rounding.conversion(self) -> read Conversion? {
+  if @evidence is :converted(conversion) { conversion } else { none }
+}
+
 // Returns the points that an edge belongs halfway between. If a converted unit would lie on that
 // edge, its second rounding would choose its side, so they're lowered to put it in the bin above.
 pub fn Rounding.centers(self) -> Grid {
   claim result.step == @grid.step
 
-  if @evidence is :converted(_, units) and Grid(units.step.mul_int(2)).has(@grid.step) {
+  if @conversion()?.units is some(units) and Grid(units.step.mul_int(2)).has(@grid.step) {
     return Grid(@grid.step, through: @grid.origin.sub(units.step.shr(1)))
   }
 
@@ -50,7 +59,7 @@ pub fn Rounding.centers(self) -> Grid {
 pub fn Rounding.times(self, factor: Integer) -> Rounding {
   evidence = match @evidence {
     :single_value | :counted(_) => @evidence
-    :converted(rows, units) => Evidence.converted(rows, units.times(factor))
+    :converted(conversion) => Evidence.converted(conversion.times(factor))
   }
 
   Rounding {
@@ -58,7 +67,6 @@ pub fn Rounding.times(self, factor: Integer) -> Rounding {
     evidence,
     ignores_noise: @ignores_noise,
     meant: @meant.map(value => value.mul(factor)),
-    unit_values: @unit_values.map(value => value.mul(factor)),
   }
 }
 
@@ -168,12 +176,16 @@ pub fn detect(sorted: [Integer], one: Integer, valid_rows: Int) -> Rounding {
     none => infer(sorted, exact, valid_rows)
   }
 
-  if found.evidence is :converted(_, _) { return found }
+  if found.evidence is :converted(_) { return found }
 
   // A few long strays can be many of the different values, and so hide the noise in the rest.
   by_rows =
     ByRange.find(sorted, thinned(sorted, enough_rows_for_noise), exact, one) else return found
   if by_rows == by_levels { return found }
   retried = infer_without_noise(sorted, by_rows, valid_rows)
-  if retried.evidence is :converted(rows, _) and rows < sorted.size { retried } else { found }
+  if retried.conversion()?.rows_near_grid is some(rows) and rows < sorted.size {
+    retried
+  } else {
+    found
+  }
 }

@@ -14,11 +14,11 @@ const steps_per_estimate_error = 50
 // `ends` are its lowest and highest values, far outliers aside.
 pub data Member { rows: Int, median: Integer, ends: (Integer, Integer), rounding: Rounding }
 
-fn Member.is_converted(self) -> Bool { @rounding.evidence is :converted(_, _) }
+fn Member.is_converted(self) -> Bool { @rounding.evidence is :converted(_) }
 
 // The more steps a converted group spans, the better its estimate of one is.
 fn Member.steps_spanned(self) -> F64 {
-  :converted(_, units) = @rounding.evidence else panic("only a converted step is an estimate")
+  units = @rounding.conversion()?.units else panic("only a converted step is an estimate")
   number.ratio(units.round(@ends.1).sub(units.round(@ends.0)), @rounding.grid.step)
 }
 
@@ -30,13 +30,13 @@ pub fn Estimates.step_for(self, own: Rounding) -> Integer {
   claim can_count_as(own, result)
 
   step = own.grid.step
-  if own.evidence is not :converted(_, _) { return step }
+  if own.evidence is not :converted(_) { return step }
   @steps.first_where(better => is_close(step, better)) else step
 }
 
 pub spec fn can_count_as(own: Rounding, step: Integer) -> Bool {
   step == own.grid.step
-    or (own.evidence is :converted(_, _)
+    or (own.evidence is :converted(_)
       and 98 * step.value() <= 100 * own.grid.step.value() <= 102 * step.value())
 }
 
@@ -67,7 +67,7 @@ fn stride_for(coarsest_first: [Integer]) -> Int {
 // Returns the member's converted unit, if one of them would lie on each edge between `centers`. The
 // second rounding would then choose its side, and make teeth.
 fn Member.unit_on_edges(self, estimates: Estimates, centers: Grid) -> Integer? {
-  :converted(_, units) = @rounding.evidence else return none
+  units = try @rounding.conversion()?.units
   unit = if units.step == @rounding.grid.step { estimates.step_for(@rounding) } else { units.step }
   if not Grid(unit.mul_int(2)).has(centers.step) { return none }
 

@@ -14,11 +14,12 @@ fn exact(step: Int, rows: Int = 20, origin: Int = 0) -> Member {
 
 fn converted(step: Int, rows: Int, steps: Int = 10, origin: Int = 0) -> Member {
   grid = grid_of(step, origin)
+  conversion = rounding.Conversion { rows_near_grid: rows, units: grid, unit_values: [] }
   Member {
     rows,
     median: grid.origin,
     ends: (grid.origin, grid.point(Integer.from_int(steps))),
-    rounding: Rounding { grid, evidence: :converted(rows, grid) },
+    rounding: Rounding { grid, evidence: :converted(conversion) },
   }
 }
 

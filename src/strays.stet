@@ -40,9 +40,7 @@ fn converted_but_for_strays(
   exact: Grid,
   valid_rows: Int,
 ) -> Rounding? {
-  claim if result is some(found) {
-    found.evidence is :converted(_, _) and not found.ignores_noise
-  }
+  claim if result is some(found) { found.evidence is :converted(_) and not found.ignores_noise }
 
   most_strays = valid_rows / rows_per_stray
   rows = rows_in(levels)
