@@ -4,6 +4,7 @@ import big { Integer }
 import math
 import ./bins { Histogram, Layout }
 import ./column { Column }
+import ./grid { Grid }
 import ./number
 import ./rounding { Rounding }
 
@@ -80,20 +81,38 @@ fn Kernel.height(self, at: F64, deviation: F64) -> F64 {
 
 pub data Point { at: F64, height: F64 }
 
-// Returns evenly spaced points across the window, or no points if all the values are the same.
-pub fn curve(sorted: [Integer], layout: Layout, detected: Rounding, window: Window) -> List<Point> {
+// What the curve has to allow for besides the bins: a rounding `step`, which may be wider than a
+// bin, and the `units` of a conversion.
+pub data Smoothing { step: Integer? = none, units: Grid? = none }
+
+// Returns none if all the values are the same, since they have no curve.
+pub fn Smoothing.of(detected: Rounding) -> Smoothing? {
+  if detected.evidence is :single_value { return none }
+  Smoothing { step: detected.grid.step, units: detected.conversion()?.units }
+}
+
+// Returns evenly spaced points across the window, or no points if there's no `smoothing`.
+pub fn curve(
+  sorted: [Integer],
+  layout: Layout,
+  smoothing: Smoothing?,
+  window: Window,
+) -> List<Point> {
+  Smoothing { step, units } = smoothing else return []
   if window.high - window.low < narrowest_window { return [] }
 
-  originals = match detected.evidence {
-    :single_value => return []
-    :counted(_) => pooled(sorted, layout)
-    // The second rounding leaves uneven gaps, such as 2, 3, 2, 3, which would make the curve
-    // ripple.
-    :converted(conversion) => pooled(sorted.map(value => conversion.units.round(value)), layout)
+  // The second rounding leaves uneven gaps, such as 2, 3, 2, 3, which would make the curve ripple.
+  originals = match units {
+    some(grid) => pooled(sorted.map(value => grid.round(value)), layout)
+    none => pooled(sorted, layout)
   }
 
-  step = detected.grid.step
-  stretch = if step.compare(layout.width) > 0 { number.ratio(step, layout.width) } else { 1.0 }
+  stretch = if step is some(length) and length.compare(layout.width) > 0 {
+    number.ratio(length, layout.width)
+  } else {
+    1.0
+  }
+
   kernels = originals.flat_map(kernel => {
     window.images(kernel.center, stretch).map(center => Kernel { center, rows: kernel.rows })
   })

@@ -11,7 +11,8 @@ fn curve_of(text: Str, low: Str? = none, high: Str? = none) -> List<Point> {
   one = source.scale.one()
   start = number.ratio(histogram.layout.start(), one)
   width = number.ratio(histogram.layout.width, one)
-  curve(source.values, histogram.layout, found.rounding, Window(source, histogram)).map(point => {
+  smoothing = Smoothing.of(found.rounding)
+  curve(source.values, histogram.layout, smoothing, Window(source, histogram)).map(point => {
     Point { at: start + point.at * width, height: point.height / width }
   })
 }

@@ -7,19 +7,22 @@ const fewest_rows_alone = 20
 // Nor has one in which up to this many rows differ from a value that has nine rows in ten.
 const most_odd_rows = 19
 
-// `rounding` is what a group would have alone, by its `inlier_rows`. It counts as having the step
-// `counted`, which may be another group's.
-pub data Step { rounding: Rounding, inlier_rows: Int, counted: Integer }
+// The rounding that a group would have alone, or why it has none.
+pub type Step = own(Rounding) | too_few_rows | too_few_differ | all_the_same
+
+pub fn Step.rounding(self) -> read Rounding? {
+  if self is :own(detected) { detected } else { none }
+}
 
 // A converted unit can be in the wrong bin though the width is a multiple of the `counted` step:
 // the true one may differ from that, or the second rounding or noise may take a value across an
 // edge.
-fn Step.falls_evenly(self, layout: bins.Layout) -> Bool {
-  Conversion { units, unit_values, .. } = @rounding.conversion() else return true
-  units_per_step = Grid(units.step).index_of(@rounding.grid.step)
-  units_per_bin = Grid(@counted).index_of(layout.width).mul(units_per_step)
+fn falls_evenly(own: Rounding, counted: Integer, layout: bins.Layout) -> Bool {
+  Conversion { units, unit_values, .. } = own.conversion() else return true
+  units_per_step = Grid(units.step).index_of(own.grid.step)
+  units_per_bin = Grid(counted).index_of(layout.width).mul(units_per_step)
   edges = Grid(layout.width, through: layout.start())
-  if @rounding.meant.any(value => edges.has(value)) { return false }
+  if own.meant.any(value => edges.has(value)) { return false }
 
   // If each bin has that many units, this is a unit's place in its bin, plus a constant.
   var places = unit_values.map(value => {
@@ -30,14 +33,20 @@ fn Step.falls_evenly(self, layout: bins.Layout) -> Bool {
   places[places.size - 1].sub(places[0]).compare(units_per_bin) < 0
 }
 
-// A group has no step if it's small, if its values are all the same, or if too `few_differ`.
-pub data GroupCounts { name: Text, step: Step?, few_differ: Bool, histogram: Histogram }
+// `step` goes by the `inlier_rows` that aren't far outliers. The group counts as having the
+// `counted_step`, which is another group's if its own is a worse estimate of that, or it has none.
+pub data GroupCounts {
+  name: Text,
+  inlier_rows: Int,
+  step: Step,
+  counted_step: Integer,
+  histogram: Histogram,
+}
 
 // A name mustn't break its line or act on the terminal.
 pub fn GroupCounts.shown_name(self) -> Text { printf.replace_control_chars(@name) }
 
 pub fn GroupCounts.rows(self) -> Int { @histogram.slots.sum() }
-pub fn GroupCounts.is_small(self) -> Bool { @rows() < fewest_rows_alone }
 
 // Each count is the number of the group's values between its edges, and they add up to its rows.
 pub spec fn GroupCounts.is_of(self, group: Group, layout: bins.Layout) -> Bool {
@@ -45,30 +54,26 @@ pub spec fn GroupCounts.is_of(self, group: Group, layout: bins.Layout) -> Bool {
     and @histogram.layout == layout
     and @histogram.is_of(group.values)
     and @histogram.slots.sum() == group.values.size
-    and if @step is some(step) { sharing.can_count_as(step.rounding, step.counted) }
+    and if @step is :own(detected) { sharing.can_count_as(detected, @counted_step) }
 }
 
 pub fn GroupCounts.may_show_teeth(self) -> Bool {
   claim result
-    == (@step is some(step)
-      and not (bins.is_multiple(@histogram.layout.width, step.counted)
-        and step.falls_evenly(@histogram.layout)))
+    == (@step is :own(own)
+      and not (bins.is_multiple(@histogram.layout.width, @counted_step)
+        and falls_evenly(own, @counted_step, @histogram.layout)))
 
-  step = @step else return false
-  not (Grid(step.counted).has(@histogram.layout.width) and step.falls_evenly(@histogram.layout))
+  :own(own) = @step else return false
+  not (Grid(@counted_step).has(@histogram.layout.width)
+    and falls_evenly(own, @counted_step, @histogram.layout))
 }
 
 // `groups` is in the order of the column's.
 pub data Grouping { shared_step: Integer, groups: List<GroupCounts> }
 
 // What a group brings to the choice of bins: its values that aren't far outliers, of which a small
-// group may have none, what those with noise were meant to be, and its rounding if it has a step.
-data Voice {
-  inliers: List<Integer>,
-  meant: List<Integer>,
-  rounding: Rounding? = none,
-  few_differ: Bool = false,
-}
+// group may have none, what those with noise were meant to be, and its step.
+data Voice { inliers: List<Integer>, meant: List<Integer>, step: Step }
 
 // `together` has the inliers of all the valid rows.
 fn Voice.new(group: Group, source: Column, together: Inliers) -> Voice {
@@ -76,7 +81,7 @@ fn Voice.new(group: Group, source: Column, together: Inliers) -> Voice {
   if values.size < fewest_rows_alone {
     kept = together.among(values)
     errors = ByDigits(values, source.scale.one())
-    return Voice { inliers: kept, meant: errors.meant_among(kept) }
+    return Voice { inliers: kept, meant: errors.meant_among(kept), step: :too_few_rows }
   }
 
   // A value that has most of the rows is the median.
@@ -88,14 +93,14 @@ fn Voice.new(group: Group, source: Column, together: Inliers) -> Voice {
     kept = [together.among(runs.below), runs.within, together.among(runs.above)].flat_map(
       run => copy run
     )
-    return Voice { meant: own.errors.meant_among(kept), inliers: kept, few_differ: true }
+    return Voice { meant: own.errors.meant_among(kept), inliers: kept, step: :too_few_differ }
   }
 
   detected = own.rounding()
   Voice {
     inliers: own.values,
     meant: detected.meant,
-    rounding: if detected.evidence is :single_value { none } else { detected },
+    step: if detected.evidence is :single_value { :all_the_same } else { :own(detected) },
   }
 }
 
@@ -108,7 +113,7 @@ fn member_of(sorted: [Integer], usual: [Integer], detected: Rounding) -> Member 
 fn share_steps(source: Column, voices: [Voice], together: Inliers) -> Sharing {
   var members = List<Member>()
   for at, voice in voices {
-    own = voice.rounding else continue
+    own = voice.step.rounding() else continue
     members.push(member_of(source.groups[at].values, voice.inliers, own))
   }
 
@@ -127,14 +132,13 @@ fn GroupCounts.new(
 ) -> GroupCounts {
   claim result.is_of(group, layout)
 
-  step = voice.rounding.map(detected => Step {
-    rounding: detected,
+  GroupCounts {
+    name: group.name,
     inlier_rows: voice.inliers.size,
-    counted: shared.estimates.step_for(detected),
-  })
-
-  histogram = bins.count(layout, group.values)
-  GroupCounts { name: group.name, step, few_differ: voice.few_differ, histogram }
+    step: voice.step,
+    counted_step: shared.estimates.step_for(voice.step.rounding() else shared.coarsest),
+    histogram: bins.count(layout, group.values),
+  }
 }
 
 // Returns the parts' values together, in order.
@@ -194,7 +198,7 @@ pub fn analyze_groups(source: Column, asked: Number? = none) -> Analysis {
   shared = share_steps(source, voices, together)
   parts = voices.map(voice => Part {
     values: voice.inliers,
-    step: (voice.rounding else shared.coarsest).grid.step,
+    step: (voice.step.rounding() else shared.coarsest).grid.step,
   })
 
   usual = merged(parts)

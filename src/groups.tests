@@ -50,7 +50,7 @@ test "a group whose values are all the same doesn't set the step, and isn't warn
   outcome =
     Outcome([("same", "{each("0", "7", "0.123")} ".repeat(30)), ("b", samples.flat(0, 7, 3, 5.0))])
   expect outcome.shared_step() == "5" and outcome.toothed().is_empty()
-  expect outcome.grouping.groups[0].step is none
+  expect outcome.grouping.groups[0].step is :all_the_same
 }
 
 test "if no group has a step, all the rows together give one" {
@@ -62,7 +62,7 @@ test "if no group has a step, all the rows together give one" {
 
 test "one value among 20 zeros isn't a far outlier if there are no other rows" {
   outcome = Outcome([("a", "0 ".repeat(20) + "500")])
-  expect outcome.grouping.groups[0].step is none
+  expect outcome.grouping.groups[0].step is :too_few_differ
   expect outcome.shared_step() == "500" and outcome.slots(0) == [0, 20, 1, 0]
 }
 
@@ -74,7 +74,7 @@ test "a group's common value isn't a far outlier, though the odd ones beside it 
 test "a group has a step again from 20 odd rows, or from more than one in ten" {
   (zeros, fives, has_step) = each((171, 19, false), (170, 19, true), (900, 20, true))
   outcome = Outcome([("a", "0 ".repeat(zeros) + "5 ".repeat(fives))])
-  expect (outcome.grouping.groups[0].step is not none) == has_step
+  expect (outcome.grouping.groups[0].step is :own(_)) == has_step
 }
 
 test "a small group's value isn't a far outlier just for lying far from its own group" {
@@ -101,9 +101,9 @@ test "two estimates of a converted step are one step" {
   narrow = samples.triangle(50, 9, 2, fahrenheit => (fahrenheit - 32.0) / 1.8)
   wide = samples.triangle(40, 61, 1, fahrenheit => (fahrenheit - 32.0) / 1.8)
   outcome = Outcome([("few", "20"), ("narrow", narrow), ("wide", wide)])
-  steps = outcome.grouping.groups.filter_map(group => group.step)
-  expect steps[0].rounding.grid.step != steps[1].rounding.grid.step
-  expect outcome.grouping.shared_step == steps[1].rounding.grid.step
+  steps = outcome.grouping.groups.filter_map(group => group.step.rounding()?.grid.step)
+  expect steps[0] != steps[1]
+  expect outcome.grouping.shared_step == steps[1]
   expect outcome.toothed().is_empty()
 }
 
@@ -116,7 +116,7 @@ test "a stray beside a step that has no rows isn't taken for a step in the wrong
   ])
   found = analyze_groups(column.read(rows, "x", grouped_by: "g"), number.parse("2.54"))
   group = found.grouping?.groups[1] else panic("there are groups")
-  expect group.step?.rounding.conversion()?.rows_near_grid == 190 and not group.may_show_teeth()
+  expect group.step.rounding()?.conversion()?.rows_near_grid == 190 and not group.may_show_teeth()
 }
 
 test "edges are lowered past a finer group's values that are finer still" {
@@ -125,8 +125,8 @@ test "edges are lowered past a finer group's values that are finer still" {
     ("a", samples.flat(0, 19, 5, 0.2, 1)),
     ("b", hundredths.map(at => "{F64(at) / 100.0 + 36.6 - 36.6}").join(" ")),
   ])
-  finer = outcome.grouping.groups[1].step else panic("it's large and varied")
-  expect outcome.source.scale.show(finer.rounding.grid.step) == "0.1"
+  :own(finer) = outcome.grouping.groups[1].step else panic("it's large and varied")
+  expect outcome.source.scale.show(finer.grid.step) == "0.1"
   expect outcome.edges().first() == "-0.125"
 }
 
@@ -210,13 +210,13 @@ test "beside any others, a large group has its own step, and only its own outlie
     expect group.histogram.layout == layout and group.rows() == source.values.size
     odd_rows = source.values.count(value => value != source.values[source.values.size / 2])
     is_nearly_constant = odd_rows < 20 and 10 * odd_rows <= source.values.size
-    expect (group.step is none) == (source.values.size < 20 or is_nearly_constant)
-    step = group.step else continue
+    expect (group.step is not :own(_)) == (source.values.size < 20 or is_nearly_constant)
+    :own(own) = group.step else continue
 
     alone = analyze(source)
-    expect scale.show(step.rounding.grid.step) == source.scale.show(alone.rounding.grid.step)
-    expect scale.show(step.rounding.grid.origin) == source.scale.show(alone.rounding.grid.origin)
-    expect step.inlier_rows == alone.inlier_rows <= group.histogram.counts().sum()
+    expect scale.show(own.grid.step) == source.scale.show(alone.rounding.grid.step)
+    expect scale.show(own.grid.origin) == source.scale.show(alone.rounding.grid.origin)
+    expect group.inlier_rows == alone.inlier_rows <= group.histogram.counts().sum()
   }
 }
 
@@ -317,17 +317,17 @@ test "a converted group's steps fall evenly among the bins, or just then it's wa
     layout = candidate.histogram.layout
     found = analyze_groups(source, number.parse(source.scale.show(layout.width)))
     for at, group in found.grouping?.groups else panic("there are groups") {
-      step = group.step else panic("each group is large")
-      if step.rounding.evidence is not :converted(_) { continue }
+      :own(own) = group.step else panic("each group is large")
+      if own.evidence is not :converted(_) { continue }
 
       // The group is flat, so only its end bars may be lower than a full one.
       bars = group.histogram.counts().filter(count => count > 0)
       runs = group.histogram.counts().chunks_by(count => count > 0).count(run => run[0] > 0)
-      full = number.ratio(layout.width, step.counted) * F64(all[at].rows)
+      full = number.ratio(layout.width, group.counted_step) * F64(all[at].rows)
       is_even = runs == 1
         and bars.all(count => F64(count) <= full)
         and (bars.size < 3 or bars[1..bars.size - 1].all(count => F64(count) == full))
-      expect group.may_show_teeth() == not (is_even and Grid(step.counted).has(layout.width))
+      expect group.may_show_teeth() == not (is_even and Grid(group.counted_step).has(layout.width))
     }
   }
 }
@@ -351,7 +351,7 @@ test "a group that's nearly all one value has no say in the step, and no outlier
 
   group = outcome.grouping.groups[0]
   is_nearly_one_value = 10 * common_rows >= 9 * control.size and odd_rows.size <= 19
-  expect (group.step is none) == (control.size < 20 or is_nearly_one_value)
+  expect (group.step is not :own(_)) == (control.size < 20 or is_nearly_one_value)
   if control.size < 20 or not is_nearly_one_value { return }
   expect outcome.shared_step() == "0.5"
 
@@ -364,7 +364,8 @@ test "a group that's nearly all one value has no say in the step, and no outlier
     whole == common or usual.has(value)
   })
 
-  dosed = outcome.grouping.groups[1].step else panic("it's large and varied")
+  dosed = outcome.grouping.groups[1]
+  expect dosed.step is :own(_)
   expect outcome.found.inlier_rows == kept + dosed.inlier_rows
   expect group.histogram.counts().sum() >= kept
 }

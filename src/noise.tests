@@ -109,7 +109,7 @@ fn findings(groups: [List<Text>]) -> List<Text> {
   together = analysis.analyze_groups(source)
   all.push(describe(source, together.rounding, together.inlier_rows))
   for group in together.grouping?.groups else panic("there are groups") {
-    all.push(group.step.map(step => describe(source, step.rounding, step.inlier_rows)) else "none")
+    all.push(group.step.rounding().map(own => describe(source, own, group.inlier_rows)) else "none")
   }
 
   all

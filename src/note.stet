@@ -94,12 +94,14 @@ fn on_column(source: Column, found: Analysis) -> List<Text> {
 }
 
 fn on_group(group: GroupCounts, scale: Scale) -> Text {
-  if group.is_small() { return "there are too few rows to show a step." }
-  if group.few_differ { return "too few values differ to show a rounding step." }
-  step = group.step else return "one value can't show a rounding step."
-  own = step.rounding.grid.step
-  if is_unrounded(own, group.histogram.layout) { return on_unrounded(own, scale) }
-  on_rounding(step.rounding, step.inlier_rows, group.rows(), scale)
+  match group.step {
+    :own(detected) if is_unrounded(detected.grid.step, group.histogram.layout) =>
+      on_unrounded(detected.grid.step, scale)
+    :own(detected) => on_rounding(detected, group.inlier_rows, group.rows(), scale)
+    :too_few_rows => "there are too few rows to show a step."
+    :too_few_differ => "too few values differ to show a rounding step."
+    :all_the_same => "one value can't show a rounding step."
+  }
 }
 
 fn on_groups(grouping: Grouping, layout: Layout, scale: Scale) -> List<Text> {
@@ -111,9 +113,9 @@ fn on_groups(grouping: Grouping, layout: Layout, scale: Scale) -> List<Text> {
 
 // Returns the words for a group that may show teeth.
 pub fn teeth_warning(group: GroupCounts) -> Text {
-  step = group.step else panic("only a group with a step is warned of")
+  own = group.step.rounding() else panic("only a group with a step is warned of")
   width = group.histogram.layout.width
-  reason = if Grid(step.counted).has(width) and Grid(step.rounding.grid.step).has(width) {
+  reason = if Grid(group.counted_step).has(width) and Grid(own.grid.step).has(width) {
     "the steps fall unevenly among the bins"
   } else {
     "the width isn't a whole multiple of the step"

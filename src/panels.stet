@@ -10,35 +10,49 @@ const panel_gap = 70.0
 const widest_name = (right - left) / 1.25
 const longest_name = 86
 
-// A group may have no step for the bins to go by, but its curve needs to know how it was rounded.
-// Returns none if none of its values is in an ordinary bin.
-fn rounding_for_curve(values: [Integer], group: GroupCounts, scale: number.Scale) -> Rounding? {
+// Returns the group's values that are in ordinary bins, without their noise, or none if there
+// aren't two that differ.
+fn varied_values(values: [Integer], histogram: Histogram, scale: number.Scale) -> List<Integer>? {
+  proved require number.is_ranked(values)
+  claim if result is some(cleaned) { number.is_ranked(cleaned) }
+
+  shown = values[histogram.below()..values.size - histogram.above()]
+  if shown.is_empty() { return none }
+  cleaned = noise.ByDigits(values, scale.one()).removed_from(shown)
+  if cleaned.first() == cleaned.last() { none } else { cleaned }
+}
+
+// Returns none if the group has no curve.
+fn smoothing_for(values: [Integer], group: GroupCounts, scale: number.Scale) -> Smoothing? {
   proved require number.is_ranked(values)
 
-  if group.step is some(step) { return step.rounding }
-  shown = values[group.histogram.below()..values.size - group.histogram.above()]
-  if shown.is_empty() { return none }
-  one = scale.one()
-  detected = rounding.detect(noise.ByDigits(values, one).removed_from(shown), one, values.size)
-
-  // The distance to a few odd values says nothing of the rounding, and would flatten the curve.
-  if not group.few_differ or detected.evidence is :single_value { return detected }
-  Rounding { grid: Grid(group.histogram.layout.step), evidence: :counted(shown.size) }
+  match group.step {
+    :own(detected) => Smoothing.of(detected)
+    // The bins don't go by its spacing, but the curve would have teeth if it didn't.
+    :too_few_rows => {
+      cleaned = try varied_values(values, group.histogram, scale)
+      Smoothing.of(rounding.detect(cleaned, scale.one(), values.size))
+    }
+    // The distance to a few odd values says nothing of the rounding, and would flatten the curve.
+    :too_few_differ => varied_values(values, group.histogram, scale).map(_ => Smoothing {})
+    :all_the_same => none
+  }
 }
 
 fn describe_step(group: GroupCounts, scale: number.Scale) -> Text {
-  if group.is_small() { return "too few to show a step" }
-  if group.few_differ { return "too few differ to show a step" }
-  step = group.step else return "all the same"
-  own = step.rounding.grid.step
-  (size, counted) =
-    (shortened(scale.show(own), longest_word), shortened(scale.show(step.counted), longest_word))
-  match step.rounding.evidence {
-    :single_value => panic("a group with one value has no step")
-    :counted(_) => "step {size}"
-    :converted(_) if own == step.counted => "step close to {size}"
-    :converted(_) => "step close to {size}, which counts as {counted}"
+  match group.step {
+    :own(detected) => describe_own_step(detected, group.counted_step, scale)
+    :too_few_rows => "too few to show a step"
+    :too_few_differ => "too few differ to show a step"
+    :all_the_same => "all the same"
   }
+}
+
+fn describe_own_step(detected: Rounding, counted_step: Integer, scale: number.Scale) -> Text {
+  size = shortened(scale.show(detected.grid.step), longest_word)
+  if detected.evidence is not :converted(_) { return "step {size}" }
+  if detected.grid.step == counted_step { return "step close to {size}" }
+  "step close to {size}, which counts as {shortened(scale.show(counted_step), longest_word)}"
 }
 
 // A name that's shortened gets its group's position, since others may differ only in the middle.
@@ -78,11 +92,8 @@ fn draw_panels(source: Column, found: Analysis, groups: [GroupCounts]) -> (Html,
   window = Window(source, found.histogram)
   all = List.filled_by(groups.size, at => {
     (values, histogram) = (source.groups[at].values, groups[at].histogram)
-    curve = match rounding_for_curve(values, groups[at], source.scale) {
-      some(detected) => density.curve(values, histogram.layout, detected, window)
-      none => []
-    }
-
+    smoothing = smoothing_for(values, groups[at], source.scale)
+    curve = density.curve(values, histogram.layout, smoothing, window)
     Series { histogram, curve, unit: :percent }
   })
 

@@ -9,8 +9,7 @@ import unicode/wrapping
 import ./analysis { Analysis, Comparison, GroupCounts }
 import ./bins { Histogram }
 import ./column { Column }
-import ./density { Point, Window }
-import ./grid { Grid }
+import ./density { Point, Smoothing, Window }
 import ./noise
 import ./note
 import ./number

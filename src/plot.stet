@@ -229,7 +229,8 @@ fn Plot.draw(self, legend: Html = "") -> Html {
 // Returns the plot of the whole column, and where its axis is.
 fn draw_column(source: Column, found: Analysis) -> (Html, F64) {
   histogram = found.histogram
-  curve = density.curve(source.values, histogram.layout, found.rounding, Window(source, histogram))
+  smoothing = Smoothing.of(found.rounding)
+  curve = density.curve(source.values, histogram.layout, smoothing, Window(source, histogram))
   series = Series { histogram, curve, unit: :rows }
   plot = Plot(source, found, series, plot_top, plot_bottom, series.peak())
   (plot.draw(draw_legend([series])), plot_bottom)
