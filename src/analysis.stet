@@ -10,8 +10,9 @@ import ./hazards { Noisy }
 import ./inliers { Inliers }
 import ./noise { ByDigits }
 import ./number { Number, Scale }
-import ./rounding { Conversion, Rounding }
+import ./rounding { Rounding }
 import ./sharing { Member, Sharing }
+import ./teeth
 import ./widths { Candidate, Part, Sample }
 import ./written
 

@@ -14,25 +14,6 @@ pub fn Step.rounding(self) -> read Rounding? {
   if self is :own(detected) { detected } else { none }
 }
 
-// A converted unit can be in the wrong bin though the width is a multiple of the `counted` step:
-// the true one may differ from that, or the second rounding or noise may take a value across an
-// edge.
-fn falls_evenly(own: Rounding, counted: Integer, layout: bins.Layout) -> Bool {
-  Conversion { units, unit_values, .. } = own.conversion() else return true
-  units_per_step = Grid(units.step).index_of(own.grid.step)
-  units_per_bin = Grid(counted).index_of(layout.width).mul(units_per_step)
-  edges = Grid(layout.width, through: layout.start())
-  if own.meant.any(value => edges.has(value)) { return false }
-
-  // If each bin has that many units, this is a unit's place in its bin, plus a constant.
-  var places = unit_values.map(value => {
-    units.index_of(units.round(value)).sub(edges.index_of(value).mul(units_per_bin))
-  })
-
-  number.sort(edit places)
-  places[places.size - 1].sub(places[0]).compare(units_per_bin) < 0
-}
-
 // `step` goes by the `inlier_rows` that aren't far outliers. The group counts as having the
 // `counted_step`, which is another group's if its own is a worse estimate of that, or it has none.
 pub data GroupCounts {
@@ -57,15 +38,14 @@ pub spec fn GroupCounts.is_of(self, group: Group, layout: bins.Layout) -> Bool {
     and if @step is :own(detected) { sharing.can_count_as(detected, @counted_step) }
 }
 
-pub fn GroupCounts.may_show_teeth(self) -> Bool {
-  claim result
+// Returns why the group may show false teeth, if it may.
+pub fn GroupCounts.teeth(self) -> teeth.Cause? {
+  claim (result is not none)
     == (@step is :own(own)
       and not (bins.is_multiple(@histogram.layout.width, @counted_step)
-        and falls_evenly(own, @counted_step, @histogram.layout)))
+        and teeth.falls_evenly(own, @counted_step, @histogram.layout)))
 
-  :own(own) = @step else return false
-  not (Grid(@counted_step).has(@histogram.layout.width)
-    and falls_evenly(own, @counted_step, @histogram.layout))
+  teeth.find(try @step.rounding(), @counted_step, @histogram.layout)
 }
 
 // `groups` is in the order of the column's.

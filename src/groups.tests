@@ -23,7 +23,7 @@ fn Outcome.edges(self) -> List<Text> {
 }
 
 fn Outcome.toothed(self) -> List<Text> {
-  @grouping.groups.filter(group => group.may_show_teeth()).map(group => group.name)
+  @grouping.groups.filter(group => group.teeth() is not none).map(group => group.name)
 }
 
 test "flat groups that were rounded to 2 and to 5 both stay flat" {
@@ -116,7 +116,7 @@ test "a stray beside a step that has no rows isn't taken for a step in the wrong
   ])
   found = analyze_groups(column.read(rows, "x", grouped_by: "g"), number.parse("2.54"))
   group = found.grouping?.groups[1] else panic("there are groups")
-  expect group.step.rounding()?.conversion()?.rows_near_grid == 190 and not group.may_show_teeth()
+  expect group.step.rounding()?.conversion()?.rows_near_grid == 190 and group.teeth() is none
 }
 
 test "edges are lowered past a finer group's values that are finer still" {
@@ -273,9 +273,9 @@ test "a given width is warned of for just the groups whose step doesn't go into 
   rows =
     samples.grouped([("fives", samples.flat(0, 7, 5, 5.0)), ("sevens", samples.flat(0, 5, 5, 7.0))])
   source = column.read(rows, "x", grouped_by: "g")
-  (width, has_teeth) = each(("14", true), ("35", false))
+  (width, cause) = each(("14", some(teeth.Cause.not_a_multiple)), ("35", none))
   groups = analyze_groups(source, number.parse(width)).grouping?.groups else panic("there are two")
-  expect groups.map(group => group.may_show_teeth()) == [has_teeth, false]
+  expect groups.map(group => group.teeth()) == [cause, none]
 }
 
 // Whole numbers become `factor` times as much, written to so many `places`.
@@ -327,7 +327,7 @@ test "a converted group's steps fall evenly among the bins, or just then it's wa
       is_even = runs == 1
         and bars.all(count => F64(count) <= full)
         and (bars.size < 3 or bars[1..bars.size - 1].all(count => F64(count) == full))
-      expect group.may_show_teeth() == not (is_even and Grid(group.counted_step).has(layout.width))
+      expect (group.teeth() is none) == (is_even and Grid(group.counted_step).has(layout.width))
     }
   }
 }

@@ -7,6 +7,7 @@ import ./density
 import ./grid { Grid }
 import ./number { Scale }
 import ./rounding { Rounding }
+import ./teeth
 import ./widths
 
 // With this many steps in a bin, the "step" is only where the digits of a float run out.
@@ -112,30 +113,22 @@ fn on_groups(grouping: Grouping, layout: Layout, scale: Scale) -> List<Text> {
 }
 
 // Returns the words for a group that may show teeth.
-pub fn teeth_warning(group: GroupCounts) -> Text {
-  own = group.step.rounding() else panic("only a group with a step is warned of")
-  width = group.histogram.layout.width
-  reason = if Grid(group.counted_step).has(width) and Grid(own.grid.step).has(width) {
-    "the steps fall unevenly among the bins"
-  } else {
-    "the width isn't a whole multiple of the step"
-  }
+pub fn teeth_warning(cause: teeth.Cause) -> Text { "{cause.description}, so false teeth may show" }
 
-  "{reason}, so false teeth may show"
+fn warning_for(group: GroupCounts, cause: teeth.Cause) -> Text {
+  "For {group.shown_name()}, {teeth_warning(cause)}."
 }
-
-fn warning_for(group: GroupCounts) -> Text { "For {group.shown_name()}, {teeth_warning(group)}." }
 
 // Returns a sentence for each group that may show teeth.
 pub fn on_teeth(found: Analysis) -> List<Text> {
   claim if found.grouping is some(grouping) {
     every group in grouping.groups {
-      if group.may_show_teeth() { result.has(warning_for(group)) }
+      if group.teeth() is some(cause) { result.has(warning_for(group, cause)) }
     }
   }
 
   grouping = found.grouping else return []
-  grouping.groups.filter(group => group.may_show_teeth()).map(group => warning_for(group))
+  grouping.groups.filter_map(group => group.teeth().map(cause => warning_for(group, cause)))
 }
 
 fn on_choice(found: Analysis) -> Text {

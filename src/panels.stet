@@ -79,9 +79,9 @@ fn draw_panel_heading(
   var y = top + line_height
   facts = "{group.rows().with_noun("valid row")}, {describe_step(group, scale)}"
   parts.push(label(left, y, :start, :muted, facts))
-  if group.may_show_teeth() {
+  if group.teeth() is some(cause) {
     y += line_height
-    parts.push(label(left, y, :start, :warning, "Here {note.teeth_warning(group)}."))
+    parts.push(label(left, y, :start, :warning, "Here {note.teeth_warning(cause)}."))
   }
 
   (Html.join(parts), y)
