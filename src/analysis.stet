@@ -8,10 +8,10 @@ import ./column { Column, Group }
 import ./grid { Grid }
 import ./hazards { Noisy }
 import ./inliers { Inliers }
-import ./noise { ByDigits }
 import ./number { Number, Scale }
+import ./profile { Profile, Step }
 import ./rounding { Rounding }
-import ./sharing { Member, Sharing }
+import ./sharing { Sharing }
 import ./teeth
 import ./widths { Candidate, Part, Sample }
 import ./written

@@ -1,19 +1,6 @@
 // The same steps for several groups, which end up on the same bins.
 part of analysis
 
-// A group with fewer valid rows has no step, and no far outliers of its own.
-const fewest_rows_alone = 20
-
-// Nor has one in which up to this many rows differ from a value that has nine rows in ten.
-const most_odd_rows = 19
-
-// The rounding that a group would have alone, or why it has none.
-pub type Step = own(Rounding) | too_few_rows | too_few_differ | all_the_same
-
-pub fn Step.rounding(self) -> read Rounding? {
-  if self is :own(detected) { detected } else { none }
-}
-
 // `step` goes by the `inlier_rows` that aren't far outliers. The group counts as having the
 // `counted_step`, which is another group's if its own is a worse estimate of that, or it has none.
 pub data GroupCounts {
@@ -51,62 +38,9 @@ pub fn GroupCounts.teeth(self) -> teeth.Cause? {
 // `groups` is in the order of the column's.
 pub data Grouping { shared_step: Integer, groups: List<GroupCounts> }
 
-// What a group brings to the choice of bins: its values that aren't far outliers, of which a small
-// group may have none, what those with noise were meant to be, and its step.
-data Voice { inliers: List<Integer>, meant: List<Integer>, step: Step }
-
-// `together` has the inliers of all the valid rows.
-fn Voice.new(group: Group, source: Column, together: Inliers) -> Voice {
-  values = group.values
-  if values.size < fewest_rows_alone {
-    kept = together.among(values)
-    errors = ByDigits(values, source.scale.one())
-    return Voice { inliers: kept, meant: errors.meant_among(kept), step: :too_few_rows }
-  }
-
-  // A value that has most of the rows is the median.
-  own = Inliers(values, source)
-  median = own.errors.meant_by(values[values.size / 2])
-  runs = number.cut_by(values, median, median, value => own.errors.meant_by(value))
-  odd_rows = values.size - runs.within.size
-  if 1 <= odd_rows <= most_odd_rows and 10 * odd_rows <= values.size {
-    kept = [together.among(runs.below), runs.within, together.among(runs.above)].flat_map(
-      run => copy run
-    )
-    return Voice { meant: own.errors.meant_among(kept), inliers: kept, step: :too_few_differ }
-  }
-
-  detected = own.rounding()
-  Voice {
-    inliers: own.values,
-    meant: detected.meant,
-    step: if detected.evidence is :single_value { :all_the_same } else { :own(detected) },
-  }
-}
-
-fn member_of(sorted: [Integer], usual: [Integer], detected: Rounding) -> Member {
-  ends = (usual[0], usual[usual.size - 1])
-  Member { rows: sorted.size, median: sorted[sorted.size / 2], ends, rounding: detected }
-}
-
-// `voices` has an item for each group.
-fn share_steps(source: Column, voices: [Voice], together: Inliers) -> Sharing {
-  var members = List<Member>()
-  for at, voice in voices {
-    own = voice.step.rounding() else continue
-    members.push(member_of(source.groups[at].values, voice.inliers, own))
-  }
-
-  if members.is_empty() {
-    members.push(member_of(source.values, together.values, together.rounding()))
-  }
-
-  sharing.share(members)
-}
-
 fn GroupCounts.new(
   group: Group,
-  voice: Voice,
+  profile: Profile,
   shared: Sharing,
   layout: bins.Layout,
 ) -> GroupCounts {
@@ -114,9 +48,9 @@ fn GroupCounts.new(
 
   GroupCounts {
     name: group.name,
-    inlier_rows: voice.inliers.size,
-    step: voice.step,
-    counted_step: shared.estimates.step_for(voice.step.rounding() else shared.coarsest),
+    inlier_rows: profile.inliers().size,
+    step: profile.step,
+    counted_step: shared.estimates.step_for(profile.step.rounding() else shared.coarsest),
     histogram: bins.count(layout, group.values),
   }
 }
@@ -167,24 +101,24 @@ pub fn analyze_groups(source: Column, asked: Number? = none) -> Analysis {
   claim if succeeds { result.histogram.layout.edges.size - 1 <= 100 }
   claim if succeeds {
     every group in source.groups {
-      every value in Voice(group, source, Inliers(source.values, source)).inliers {
+      every value in Profile.of_group(group, source, Inliers(source.values, source)).inliers() {
         result.histogram.layout.covers(value.value())
       }
     }
   }
 
   together = Inliers(source.values, source)
-  voices = source.groups.map(group => Voice(group, source, together))
-  shared = share_steps(source, voices, together)
-  parts = voices.map(voice => Part {
-    values: voice.inliers,
-    step: (voice.step.rounding() else shared.coarsest).grid.step,
+  profiles = source.groups.map(group => Profile.of_group(group, source, together))
+  shared = sharing.share(profiles) else Sharing.of_one(together.rounding())
+  parts = profiles.map(each => Part {
+    values: each.inliers(),
+    step: (each.step.rounding() else shared.coarsest).grid.step,
   })
 
   usual = merged(parts)
   to_avoid = hazards.find(shared.centers, List.filled_by(parts.size, at => Noisy {
     values: parts[at].values,
-    meant: voices[at].meant,
+    meant: profiles[at].meant,
     step: parts[at].step,
   }))
 
@@ -195,12 +129,12 @@ pub fn analyze_groups(source: Column, asked: Number? = none) -> Analysis {
   }
 
   prove every at, group in source.groups {
-    parts[at].values == Voice(group, source, together).inliers
+    parts[at].values == Profile.of_group(group, source, together).inliers()
   }
 
   groups = List.filled_by(
     source.groups.size,
-    at => GroupCounts(source.groups[at], voices[at], shared, found.histogram.layout),
+    at => GroupCounts(source.groups[at], profiles[at], shared, found.histogram.layout),
   )
   Analysis { ..found, grouping: Grouping { shared_step: shared.step(), groups } }
 }

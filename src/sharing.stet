@@ -2,6 +2,7 @@
 import big { Integer }
 import ./grid { Grid }
 import ./number
+import ./profile { Profile }
 import ./rounding { Rounding }
 
 // The shared step is at most this many of the coarsest, or the bins would hide too much.
@@ -10,20 +11,32 @@ const longest_stride = 4
 // A converted step is an estimate, so one within 1/50 of another is taken to be the same.
 const steps_per_estimate_error = 50
 
-// A group that has a step. `rows` counts its valid rows, and `median` is the middle one's value.
-// `ends` are its lowest and highest values, far outliers aside.
-pub data Member { rows: Int, median: Integer, ends: (Integer, Integer), rounding: Rounding }
+// A group that has a step, and that step's rounding.
+pub data Member { group: read Profile, rounding: read Rounding }
 
 fn Member.is_converted(self) -> Bool { @rounding.evidence is :converted(_) }
 
 // The more steps a converted group spans, the better its estimate of one is.
 fn Member.steps_spanned(self) -> F64 {
   units = @rounding.conversion()?.units else panic("only a converted step is an estimate")
-  number.ratio(units.round(@ends.1).sub(units.round(@ends.0)), @rounding.grid.step)
+  values = @group.inliers()
+  number.ratio(
+    units.round(values[values.size - 1]).sub(units.round(values[0])),
+    @rounding.grid.step,
+  )
 }
 
 // The converted steps that others may count as, the best estimate first.
 pub data Estimates { steps: List<Integer> = [] }
+
+fn Estimates.new(best_first: [Member]) -> Estimates {
+  var estimates = Estimates {}
+  for member in best_first {
+    estimates.steps.push_unique(estimates.step_for(member.rounding))
+  }
+
+  estimates
+}
 
 // Returns the step that a group with this rounding counts as having.
 pub fn Estimates.step_for(self, own: Rounding) -> Integer {
@@ -71,32 +84,40 @@ fn Member.unit_on_edges(self, estimates: Estimates, centers: Grid) -> Integer? {
   unit = if units.step == @rounding.grid.step { estimates.step_for(@rounding) } else { units.step }
   if not Grid(unit.mul_int(2)).has(centers.step) { return none }
 
-  edge = centers.round(@median).sub(centers.step.shr(1))
+  edge = centers.round(@group.values[@group.values.size / 2]).sub(centers.step.shr(1))
   if units.round(edge).sub(edge).abs().mul_int(4).compare(unit) < 0 { unit } else { none }
 }
 
-pub fn share(take members: List<Member>) -> Sharing {
-  require not members.is_empty()
+// Returns the rounding that stands for the member's: its own, or else that of the best estimate.
+fn Member.stand_in(self, estimates: Estimates, best_first: [Member]) -> Rounding {
+  if not @is_converted() { return @rounding }
+  step = estimates.step_for(@rounding)
+  best = best_first.first_where(member => member.rounding.grid.step == step)
+    else panic("each estimate is some group's own step")
+  best.rounding
+}
 
-  members.sort_by(member => -member.rows)
-  converted =
-    members.filter(member => member.is_converted()).sorted_by(member => -member.steps_spanned())
-  var estimates = Estimates {}
-  for member in converted {
-    estimates.steps.push_unique(estimates.step_for(member.rounding))
+// Shares the step of a column, or of all the rows together.
+pub fn Sharing.of_one(take only: Rounding) -> Sharing {
+  Sharing { estimates: Estimates {}, centers: only.centers(), coarsest: only, stride: 1 }
+}
+
+// Returns none if no group has a step. The sorts are stable, so the larger group wins each tie.
+pub fn share(groups: [Profile]) -> Sharing? {
+  var members = List<Member>()
+  for group in groups {
+    if group.step is :own(own) { members.push(Member { group, rounding: own }) }
   }
 
-  // The sort is stable, so the largest of the coarsest comes first.
+  members.sort_by(member => -member.group.values.size)
+  best_first =
+    members.filter(member => member.is_converted()).sorted_by(member => -member.steps_spanned())
+  estimates = Estimates(best_first)
+
   members.sort_with(
     (a, b) => estimates.step_for(a.rounding).compare(estimates.step_for(b.rounding)) > 0
   )
-  var coarsest = members[0].rounding
-  if members[0].is_converted() {
-    step = estimates.step_for(coarsest)
-    coarsest = converted.first_where(member => member.rounding.grid.step == step)?.rounding
-      else panic("each estimate is some group's own step")
-  }
-
+  coarsest = (try members.first()).stand_in(estimates, best_first)
   stride = stride_for(members.map(member => estimates.step_for(member.rounding)))
 
   // As for heaps in one column, a unit that would lie on an edge goes in the bin above.

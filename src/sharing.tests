@@ -2,28 +2,33 @@ fn grid_of(step: Int, origin: Int = 0) -> Grid {
   Grid(Integer.from_int(step), Integer.from_int(origin))
 }
 
-fn exact(step: Int, rows: Int = 20, origin: Int = 0) -> Member {
-  grid = grid_of(step, origin)
-  Member {
-    rows,
-    median: grid.origin,
-    ends: (grid.origin, grid.point(Integer.from_int(10))),
-    rounding: Rounding { grid, evidence: :counted(rows) },
-  }
+// A group's rows, which are all at the first point of its rounding but for one `steps` higher.
+data Made { values: List<Integer>, rounding: Rounding }
+
+fn Made.new(grid: Grid, take evidence: rounding.Evidence, rows: Size, steps: Int) -> Made {
+  values = List.filled(rows - 1, grid.origin) + [grid.point(Integer.from_int(steps))]
+  Made { values, rounding: Rounding { grid, evidence } }
 }
 
-fn converted(step: Int, rows: Int, steps: Int = 10, origin: Int = 0) -> Member {
+fn exact(step: Int, rows: Size = 20, origin: Int = 0) -> Made {
+  Made(grid_of(step, origin), :counted(rows), rows, 10)
+}
+
+fn converted(step: Int, rows: Size, steps: Int = 10, origin: Int = 0) -> Made {
   grid = grid_of(step, origin)
   conversion = rounding.Conversion { rows_near_grid: rows, units: grid, unit_values: [] }
-  Member {
-    rows,
-    median: grid.origin,
-    ends: (grid.origin, grid.point(Integer.from_int(steps))),
-    rounding: Rounding { grid, evidence: :converted(conversion) },
-  }
+  Made(grid, :converted(conversion), rows, steps)
 }
 
-fn shared_step(steps: List<Int>) -> Int? { share(steps.map(step => exact(step))).step().to_int() }
+fn Made.profile(self) -> Profile {
+  Profile { values: @values, kept: :run(@values), meant: [], step: :own(@rounding) }
+}
+
+fn shared(groups: [Made]) -> Sharing {
+  share(groups.map(group => group.profile())) else panic("each group has a step")
+}
+
+fn shared_step(steps: List<Int>) -> Int? { shared(steps.map(step => exact(step))).step().to_int() }
 
 test shared_step {
   [2, 5]       => 10
@@ -55,15 +60,15 @@ test "the shared step is the steps' least common multiple, up to four of the coa
   expect shared_step(steps) == expected
 }
 
-fn counted(members: List<Member>) -> Text {
-  estimates = share(members).estimates
-  members.map(member => "{estimates.step_for(member.rounding)}").join(" ")
+fn counted(groups: [Made]) -> Text {
+  estimates = shared(groups).estimates
+  groups.map(group => "{estimates.step_for(group.rounding)}").join(" ")
 }
 
 test "of converted steps within 2%, the one from the most steps stands for the rest" {
   expect counted([converted(2500, 99, 10), converted(2540, 20, 11)]) == "2540 2540"
   expect counted([converted(2500, 20, 101), converted(2540, 99, 100)]) == "2500 2500"
-  expect share([converted(2540, 99, 10, 1), converted(2540, 20, 11, 2)]).coarsest.grid
+  expect shared([converted(2540, 99, 10, 1), converted(2540, 20, 11, 2)]).coarsest.grid
     == grid_of(2540, 2)
 }
 
@@ -83,7 +88,7 @@ test "but not if either step is exact" {
 }
 
 test "the largest group with the coarsest step places the edges" {
-  expect share([exact(2, 99), exact(4, 30, 1), exact(4, 31, 2), exact(4, 31, 3)]).coarsest.grid
+  expect shared([exact(2, 99), exact(4, 30, 1), exact(4, 31, 2), exact(4, 31, 3)]).coarsest.grid
     == grid_of(4, 2)
-  expect share([converted(2550, 30), converted(2540, 31)]).coarsest.grid == grid_of(2540)
+  expect shared([converted(2550, 30), converted(2540, 31)]).coarsest.grid == grid_of(2540)
 }
