@@ -5,8 +5,8 @@ import big { Integer }
 import printf
 import ./bins { Histogram }
 import ./column { Column, Group }
+import ./edges { Plan }
 import ./grid { Grid }
-import ./hazards { Noisy }
 import ./inliers { Inliers }
 import ./number { Number, Scale }
 import ./profile { Profile, Step }
@@ -107,11 +107,10 @@ pub fn analyze(column: Column, asked: Number? = none) -> Analysis {
   }
 
   usual = Inliers(column.values, column)
-  detected = usual.rounding()
-  centers = detected.centers()
-  noisy = Noisy { values: usual.values, meant: detected.meant, step: centers.step }
-  to_avoid = hazards.find(centers, [noisy])
-  choose(Sample(usual.values, centers, column.min, column.max, to_avoid), detected, column, asked)
+  profiles = [Profile.of_column(column, usual)]
+  shared = sharing.share(profiles) else panic("a column has a step")
+  sample = Sample(usual.values, Plan(shared, profiles), column.min, column.max)
+  choose(sample, shared.coarsest, column, asked)
 }
 
 // The cell's decimal is at or above the slot's lower edge, and below its upper one.

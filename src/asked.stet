@@ -32,7 +32,7 @@ fn lay_out_asked(sample: Sample, scale: Scale, width: Number) -> bins.Layout {
   claim if succeeds { width.exact().equals(scale.exact(result.width)) }
 
   // A multiple of the step is never refused if the values span at most 99 of it.
-  spec step = sample.grid.step.value() * sample.stride
+  spec step = sample.plan.centers.step.value() * sample.stride
   claim every usable: Integer, count: Int {
     if width.exact().equals(scale.exact(usable))
         and usable.value() == count * step
@@ -52,7 +52,7 @@ fn lay_out_asked(sample: Sample, scale: Scale, width: Number) -> bins.Layout {
     scale.agrees_with_finer(fine, usable, width)
   }
 
-  steps = Grid(sample.grid.step.mul_int(sample.stride).mul(unit))
+  steps = Grid(sample.plan.centers.step.mul_int(sample.stride).mul(unit))
   prove steps.step.value() == step * unit.value() and steps.origin.value() == 0
   prove every usable: Integer, count: Int {
     if width.exact().equals(scale.exact(usable)) and usable.value() == count * step {

@@ -112,17 +112,12 @@ pub fn analyze_groups(source: Column, asked: Number? = none) -> Analysis {
   shared = sharing.share(profiles) else Sharing.of_one(together.rounding())
   parts = profiles.map(each => Part {
     values: each.inliers(),
-    step: (each.step.rounding() else shared.coarsest).grid.step,
+    step: each.step_or(shared.coarsest.grid.step),
   })
 
   usual = merged(parts)
-  to_avoid = hazards.find(shared.centers, List.filled_by(parts.size, at => Noisy {
-    values: parts[at].values,
-    meant: profiles[at].meant,
-    step: parts[at].step,
-  }))
-
-  sample = Sample(usual, shared.centers, source.min, source.max, to_avoid, parts, shared.stride)
+  plan = Plan(shared, profiles)
+  sample = Sample(usual, plan, source.min, source.max, parts, shared.stride)
   found = choose(sample, shared.coarsest, source, asked)
   prove every each in parts {
     every value in each.values { found.histogram.layout.covers(value.value()) }

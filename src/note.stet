@@ -4,11 +4,11 @@ import ./analysis { Analysis, GroupCounts, Grouping }
 import ./bins { Histogram, Layout }
 import ./column { Column }
 import ./density
+import ./edges
 import ./grid { Grid }
 import ./number { Scale }
 import ./rounding { Rounding }
 import ./teeth
-import ./widths
 
 // With this many steps in a bin, the "step" is only where the digits of a float run out.
 const unrounded_steps_per_bin = 1_000_000_000
@@ -141,7 +141,7 @@ fn on_choice(found: Analysis) -> Text {
 }
 
 fn on_edges(found: Analysis) -> Text {
-  if widths.has_halfway_edges(found.histogram.layout.steps_per_bin) {
+  if edges.are_halfway(found.histogram.layout.steps_per_bin) {
     is_halfway = found.rounding.grid.halfway().has(found.histogram.layout.start())
     place = if is_halfway { "halfway" } else { "about halfway" }
     steps = if found.grouping is none { "steps" } else { "the coarsest steps" }

@@ -33,6 +33,18 @@ pub fn Profile.inliers(self) -> [Integer] {
   }
 }
 
+// Returns the length of its own step, if it has one.
+pub fn Profile.step_or(self, otherwise: Integer) -> Integer {
+  @step.rounding()?.grid.step else otherwise
+}
+
+// A whole column always has a step, even if it's only assumed.
+pub fn Profile.of_column(source: Column, together: Inliers) -> Profile {
+  detected = together.rounding()
+  meant = detected.meant
+  Profile { values: source.values, kept: :run(together.values), meant, step: :own(detected) }
+}
+
 // `together` has the inliers of all the valid rows.
 pub fn Profile.of_group(group: Group, source: Column, together: Inliers) -> Profile {
   from group, source

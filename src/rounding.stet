@@ -43,18 +43,6 @@ pub fn Rounding.conversion(self) -> read Conversion? {
   if @evidence is :converted(conversion) { conversion } else { none }
 }
 
-// Returns the points that an edge belongs halfway between. If a converted unit would lie on that
-// edge, its second rounding would choose its side, so they're lowered to put it in the bin above.
-pub fn Rounding.centers(self) -> Grid {
-  claim result.step == @grid.step
-
-  if @conversion()?.units is some(units) and Grid(units.step.mul_int(2)).has(@grid.step) {
-    return Grid(@grid.step, through: @grid.origin.sub(units.step.shr(1)))
-  }
-
-  @grid
-}
-
 // Returns the same rounding, in units that are `factor` times finer.
 pub fn Rounding.times(self, factor: Integer) -> Rounding {
   evidence = match @evidence {

@@ -57,10 +57,10 @@ fn is_close(estimate: Integer, step: Integer) -> Bool {
   estimate.sub(step).abs().mul_int(steps_per_estimate_error).compare(step) <= 0
 }
 
-// The shared step is `stride` of the coarsest. An edge belongs halfway between two `centers`.
-pub data Sharing { estimates: Estimates, coarsest: Rounding, centers: Grid, stride: Int }
+// The shared step is `stride` of the coarsest. `members` runs from the coarsest step to the finest.
+pub data Sharing { members: List<Member>, estimates: Estimates, coarsest: Rounding, stride: Int }
 
-pub fn Sharing.step(self) -> Integer { @centers.step.mul_int(@stride) }
+pub fn Sharing.step(self) -> Integer { @coarsest.grid.step.mul_int(@stride) }
 
 // Returns the least common multiple of the steps that aren't left out, in units of the first.
 fn stride_for(coarsest_first: [Integer]) -> Int {
@@ -77,17 +77,6 @@ fn stride_for(coarsest_first: [Integer]) -> Int {
   stride
 }
 
-// Returns the member's converted unit, if one of them would lie on each edge between `centers`. The
-// second rounding would then choose its side, and make teeth.
-fn Member.unit_on_edges(self, estimates: Estimates, centers: Grid) -> Integer? {
-  units = try @rounding.conversion()?.units
-  unit = if units.step == @rounding.grid.step { estimates.step_for(@rounding) } else { units.step }
-  if not Grid(unit.mul_int(2)).has(centers.step) { return none }
-
-  edge = centers.round(@group.values[@group.values.size / 2]).sub(centers.step.shr(1))
-  if units.round(edge).sub(edge).abs().mul_int(4).compare(unit) < 0 { unit } else { none }
-}
-
 // Returns the rounding that stands for the member's: its own, or else that of the best estimate.
 fn Member.stand_in(self, estimates: Estimates, best_first: [Member]) -> Rounding {
   if not @is_converted() { return @rounding }
@@ -99,7 +88,7 @@ fn Member.stand_in(self, estimates: Estimates, best_first: [Member]) -> Rounding
 
 // Shares the step of a column, or of all the rows together.
 pub fn Sharing.of_one(take only: Rounding) -> Sharing {
-  Sharing { estimates: Estimates {}, centers: only.centers(), coarsest: only, stride: 1 }
+  Sharing { members: [], estimates: Estimates {}, coarsest: only, stride: 1 }
 }
 
 // Returns none if no group has a step. The sorts are stable, so the larger group wins each tie.
@@ -120,12 +109,5 @@ pub fn share(groups: [Profile]) -> Sharing? {
   coarsest = (try members.first()).stand_in(estimates, best_first)
   stride = stride_for(members.map(member => estimates.step_for(member.rounding)))
 
-  // As for heaps in one column, a unit that would lie on an edge goes in the bin above.
-  usual = coarsest.centers()
-  centers = match members.filter_map(member => member.unit_on_edges(estimates, usual)).first() {
-    some(unit) => Grid(usual.step, through: usual.origin.sub(unit.shr(1)))
-    none => usual
-  }
-
-  Sharing { estimates, coarsest, centers, stride }
+  Sharing { members, estimates, coarsest, stride }
 }

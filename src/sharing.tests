@@ -24,11 +24,15 @@ fn Made.profile(self) -> Profile {
   Profile { values: @values, kept: :run(@values), meant: [], step: :own(@rounding) }
 }
 
-fn shared(groups: [Made]) -> Sharing {
-  share(groups.map(group => group.profile())) else panic("each group has a step")
+data Shared { step: Integer, coarsest: Grid, estimates: Estimates }
+
+fn shared(groups: [Made]) -> Shared {
+  profiles = groups.map(group => group.profile())
+  found = share(profiles) else panic("each group has a step")
+  Shared { step: found.step(), coarsest: found.coarsest.grid, estimates: found.estimates }
 }
 
-fn shared_step(steps: List<Int>) -> Int? { shared(steps.map(step => exact(step))).step().to_int() }
+fn shared_step(steps: List<Int>) -> Int? { shared(steps.map(step => exact(step))).step.to_int() }
 
 test shared_step {
   [2, 5]       => 10
@@ -68,7 +72,7 @@ fn counted(groups: [Made]) -> Text {
 test "of converted steps within 2%, the one from the most steps stands for the rest" {
   expect counted([converted(2500, 99, 10), converted(2540, 20, 11)]) == "2540 2540"
   expect counted([converted(2500, 20, 101), converted(2540, 99, 100)]) == "2500 2500"
-  expect shared([converted(2540, 99, 10, 1), converted(2540, 20, 11, 2)]).coarsest.grid
+  expect shared([converted(2540, 99, 10, 1), converted(2540, 20, 11, 2)]).coarsest
     == grid_of(2540, 2)
 }
 
@@ -88,7 +92,7 @@ test "but not if either step is exact" {
 }
 
 test "the largest group with the coarsest step places the edges" {
-  expect shared([exact(2, 99), exact(4, 30, 1), exact(4, 31, 2), exact(4, 31, 3)]).coarsest.grid
+  expect shared([exact(2, 99), exact(4, 30, 1), exact(4, 31, 2), exact(4, 31, 3)]).coarsest
     == grid_of(4, 2)
-  expect shared([converted(2550, 30), converted(2540, 31)]).coarsest.grid == grid_of(2540)
+  expect shared([converted(2550, 30), converted(2540, 31)]).coarsest == grid_of(2540)
 }

@@ -1,8 +1,8 @@
 // Lays out bins at several multiples of the rounding step, and scores each against the data.
 import big { Integer }
 import ./bins { Histogram, Layout }
+import ./edges { Plan }
 import ./grid { Grid }
-import ./hazards { Hazards }
 import ./number
 
 // Each of these, times a power of ten, is a number of steps that a bin may span.
@@ -10,9 +10,6 @@ const round_multiples = [1, 2, 3, 4, 5]
 
 const fewest_bins = 5
 pub const bin_limit = 100
-
-// From this many steps in a bin, half a step is too small to see, and round edges read better.
-const fine_steps_per_bin = 100
 
 // Bins start at the lowest value, in place of a round one, if that scores this much better.
 const clear_gain = 3.0
@@ -24,10 +21,9 @@ pub data Part { values: [Integer], step: Integer }
 // bin spans a multiple of `stride` steps.
 pub type Sample {
   pub readonly values: [Integer],
-  pub readonly grid: Grid,
+  pub readonly plan: Plan,
   min: Integer?,
   max: Integer?,
-  hazards: Hazards,
   groups: [Part],
   pub readonly stride: Int,
 }
@@ -35,17 +31,16 @@ pub type Sample {
 
 pub fn Sample.new(
   values: [Integer],
-  grid: Grid,
+  take plan: Plan,
   min: Integer?,
   max: Integer?,
-  take hazards: Hazards = Hazards {},
   groups: [Part] = [],
   stride: Int = 1,
 ) -> Sample {
   require stride >= 1
   proved require number.is_ranked(values)
 
-  Sample { values, grid, min, max, hazards, groups, stride }
+  Sample { values, plan, min, max, groups, stride }
 }
 
 fn Sample.lowest(self) -> Integer { @values[0] }
@@ -53,7 +48,7 @@ fn Sample.highest(self) -> Integer { @values[@values.size - 1] }
 pub fn Sample.span(self) -> Integer { @highest().sub(@lowest()) }
 
 spec fn Sample.is_covered_by(self, layout: Layout, steps_per_bin: Integer, most: Int) -> Bool {
-  layout.step == @grid.step
+  layout.step == @plan.centers.step
     and layout.steps_per_bin == steps_per_bin
     and layout.just_covers(@values)
     and layout.edges.size - 1 <= most
@@ -76,38 +71,29 @@ pub data Candidate { histogram: Histogram, score: F64 }
 
 fn most_bins(rows: Size) -> Int { (2 * rows.isqrt()).clamp(12, bin_limit) }
 
-// A recorded 10 stands for all that rounds to 10, so an edge belongs halfway between two steps.
-pub fn has_halfway_edges(steps_per_bin: Integer) -> Bool {
-  steps_per_bin.to_int() is some(steps) and steps < fine_steps_per_bin
-}
-
 // Returns bins that cover the sample, one of which has `first` as its lowest point of the grid.
 // Returns none if that takes more than `most` bins.
 fn Sample.cover(self, steps_per_bin: Integer, first: Integer, most: Int) -> Layout? {
   claim if result is some(layout) { @is_covered_by(layout, steps_per_bin, most) }
-  claim if @fits_in(most - 1, steps_per_bin.value() * @grid.step.value()) { result is not none }
-
-  bin_width = @grid.step.mul(steps_per_bin)
-  edges = if has_halfway_edges(steps_per_bin) {
-    @hazards.avoided_by(Grid(bin_width, through: first.sub(@grid.step.shr(1))))
-  } else {
-    Grid(bin_width, through: first)
+  claim if @fits_in(most - 1, steps_per_bin.value() * @plan.centers.step.value()) {
+    result is not none
   }
 
-  apart = edges.index_of(@highest()).sub(edges.index_of(@lowest()))
-  prove (apart.value() - 1) * edges.step.value()
+  points = @plan.edges(steps_per_bin, first)
+  apart = points.index_of(@highest()).sub(points.index_of(@lowest()))
+  prove (apart.value() - 1) * points.step.value()
     < @values[@values.size - 1].value() - @values[0].value()
   prove apart.value() >= 0
-  prove if @fits_in(most - 1, edges.step.value()) { apart.value() < most }
+  prove if @fits_in(most - 1, points.step.value()) { apart.value() < most }
   last_bin = try apart.to_int()
   if last_bin >= most { return none }
-  layout = Layout(@grid.step, steps_per_bin, edges.round_down(@lowest()), last_bin + 1)
+  layout = Layout(@plan.centers.step, steps_per_bin, points.round_down(@lowest()), last_bin + 1)
   spec width = layout.width.value()
   spec start = layout.edges[0].value()
-  prove width == edges.step.value()
-  prove start == edges.origin.value() + edges.index_of(@lowest()).value() * width
+  prove width == points.step.value()
+  prove start == points.origin.value() + points.index_of(@lowest()).value() * width
   prove start + last_bin * width
-    == edges.origin.value() + edges.index_of(@highest()).value() * width
+    == points.origin.value() + points.index_of(@highest()).value() * width
   prove layout.edges[1].value() == start + width
   layout
 }
@@ -117,17 +103,17 @@ fn Sample.cover(self, steps_per_bin: Integer, first: Integer, most: Int) -> Layo
 fn Sample.start_for_limits(self, layout: Layout) -> Integer? {
   if @min is some(limit) and limit.compare(layout.start()) >= 0 {
     // A value that's off the grid may belong to a point just beyond the limit.
-    inside = @grid.round_down(limit.sub_int(1)).add(@grid.step)
-    used = @grid.round(@lowest())
+    inside = @plan.centers.round_down(limit.sub_int(1)).add(@plan.centers.step)
+    used = @plan.centers.round(@lowest())
     return if used.compare(inside) < 0 { used } else { inside }
   }
 
   limit = try @max
   if limit.compare(layout.end()) > 0 { return none }
-  (inside, used) = (@grid.round_down(limit), @grid.round(@highest()))
+  (inside, used) = (@plan.centers.round_down(limit), @plan.centers.round(@highest()))
   last = if used.compare(inside) > 0 { used } else { inside }
-  needs_room = has_halfway_edges(layout.steps_per_bin) or @highest().compare(last) >= 0
-  if needs_room { last.add(@grid.step) } else { last }
+  needs_room = edges.are_halfway(layout.steps_per_bin) or @highest().compare(last) >= 0
+  if needs_room { last.add(@plan.centers.step) } else { last }
 }
 
 // Where bins of one width may lie. `snug` starts at the lowest value, for data such as 1 to 100,
@@ -140,15 +126,17 @@ fn Sample.place(self, steps_per_bin: Integer, most: Int) -> Placing? {
       and if placing.snug is some(snug) { @is_covered_by(snug, steps_per_bin, most) }
   }
 
-  claim if @fits_in(most - 1, steps_per_bin.value() * @grid.step.value()) { result is not none }
+  claim if @fits_in(most - 1, steps_per_bin.value() * @plan.centers.step.value()) {
+    result is not none
+  }
 
-  round = try @cover(steps_per_bin, @grid.origin, most)
+  round = try @cover(steps_per_bin, @plan.centers.origin, most)
   if @start_for_limits(round) is some(first) {
     return Placing { usual: try @cover(steps_per_bin, first, most) }
   }
 
-  if not has_halfway_edges(steps_per_bin) { return Placing { usual: round } }
-  Placing { usual: round, snug: @cover(steps_per_bin, @grid.round(@lowest()), most) }
+  if not edges.are_halfway(steps_per_bin) { return Placing { usual: round } }
+  Placing { usual: round, snug: @cover(steps_per_bin, @plan.centers.round(@lowest()), most) }
 }
 
 fn Part.lowest(self) -> Integer { @values[0] }
@@ -181,9 +169,9 @@ fn Sample.score(self, layout: Layout) -> Candidate {
   claim result.histogram.layout == layout
 
   histogram = bins.count(layout, @values)
-  width = number.ratio(layout.width, @span().add(@grid.step))
+  width = number.ratio(layout.width, @span().add(@plan.centers.step))
   score = if @groups.is_empty() {
-    Part { values: @values, step: @grid.step }.score(histogram, width)
+    Part { values: @values, step: @plan.centers.step }.score(histogram, width)
   } else {
     @groups.sum(group => {
       if group.values.is_empty() {
@@ -217,7 +205,7 @@ fn Sample.candidate(self, steps_per_bin: Integer) -> Candidate? {
 // they're over the limit.
 pub fn Sample.lay_out(self, steps_per_bin: Integer) -> Layout? {
   claim if result is some(layout) { @suits(layout) and layout.steps_per_bin == steps_per_bin }
-  claim if @fits_in(99, steps_per_bin.value() * @grid.step.value()) { result is not none }
+  claim if @fits_in(99, steps_per_bin.value() * @plan.centers.step.value()) { result is not none }
 
   // Round edges may take one bin more than the edges that replace them.
   placing = try @place(steps_per_bin, bin_limit + 1)
@@ -259,7 +247,7 @@ pub fn Sample.toothed(self, chosen: Layout) -> Histogram? {
   }
 
   fifth = number.divided(chosen.width, 5)
-  edges = Grid(fifth.mul_int(4))
-  bin_count = try edges.index_of(@highest()).sub(edges.index_of(@lowest())).add_int(1).to_int()
-  bins.count(Layout(fifth, Integer.from_int(4), edges.round_down(@lowest()), bin_count), @values)
+  points = Grid(fifth.mul_int(4))
+  bin_count = try points.index_of(@highest()).sub(points.index_of(@lowest())).add_int(1).to_int()
+  bins.count(Layout(fifth, Integer.from_int(4), points.round_down(@lowest()), bin_count), @values)
 }
