@@ -1,11 +1,11 @@
-// Puts the steps together: outliers, rounding, width and counts.
+// Puts the steps together: outliers, rounding, width and counts. A column with no groups goes the
+// same way as one group that has all of its rows.
 part asked, groups
 
 import big { Integer }
 import printf
 import ./bins { Histogram }
-import ./column { Column, Group }
-import ./edges { Plan }
+import ./column { Column }
 import ./grid { Grid }
 import ./inliers { Inliers }
 import ./number { Number, Scale }
@@ -13,7 +13,7 @@ import ./profile { Profile, Step }
 import ./rounding { Rounding }
 import ./sharing { Sharing }
 import ./teeth
-import ./widths { Candidate, Part, Sample }
+import ./widths { Candidate, Sample }
 import ./written
 
 // The widths that were tried. `toothed` has bins that aren't a multiple of the step.
@@ -27,7 +27,7 @@ pub data Analysis {
   rounding: Rounding,
   comparison: Comparison?,
   histogram: Histogram,
-  grouping: Grouping? = none,
+  grouping: Grouping?,
 }
 
 // The bins are exactly as wide as the decimal that was `asked` for, if any was.
@@ -45,33 +45,23 @@ fn compare_widths(sample: Sample) -> (bins.Layout, Comparison?) {
   (layout, Comparison { candidates, chosen, toothed: sample.toothed(layout) })
 }
 
-// Counts all the values in bins of the `asked` width, or else in those that suit the sample best.
-fn choose(sample: Sample, detected: Rounding, source: Column, asked: Number?) -> Analysis {
+// Returns bins of the `asked` width, or else those that suit the sample best.
+fn choose(sample: Sample, scale: Scale, asked: Number?) -> (bins.Layout, Comparison?) {
   claim if asked is none { succeeds }
-  claim if succeeds {
-    sample.suits(result.histogram.layout)
-      and sample.keeps_stride(result.histogram.layout)
-      and result.has_width(asked, source.scale)
-      and result.histogram.is_of(source.values)
-      and result.histogram.slots.sum() == source.values.size
-      and result.inlier_rows == sample.values.size
-      and result.rounding == detected
-  }
+  claim if succeeds { sample.suits(result.0) and sample.keeps_stride(result.0) }
+  claim if succeeds and asked is some(width) { width.exact().equals(scale.exact(result.0.width)) }
 
-  (layout, comparison) = match asked {
-    some(width) => (lay_out_asked(sample, source.scale, width), none)
+  match asked {
+    some(width) => (lay_out_asked(sample, scale, width), none)
     none => compare_widths(sample)
   }
-
-  histogram = bins.count(layout, source.values)
-  Analysis { inlier_rows: sample.values.size, rounding: detected, comparison, histogram }
 }
 
 // Any `asked` width has to be above zero.
-pub fn analyze(column: Column, asked: Number? = none) -> Analysis {
+pub fn analyze(source: Column, asked: Number? = none) -> Analysis {
   // Only a width that was asked for can be refused. If it isn't, the bins are exactly that wide.
   claim if asked is none { succeeds }
-  claim if succeeds { result.has_width(asked, column.scale) }
+  claim if succeeds { result.has_width(asked, source.scale) }
 
   // The width is a whole multiple of the detected step.
   claim if succeeds {
@@ -83,34 +73,57 @@ pub fn analyze(column: Column, asked: Number? = none) -> Analysis {
   claim if succeeds {
     every slot in 0..result.histogram.slots.size {
       result.histogram.slots[slot]
-        == column.values.count(value => result.histogram.layout.is_in_slot(slot, value.value()))
+        == source.values.count(value => result.histogram.layout.is_in_slot(slot, value.value()))
     }
   }
 
   // The counts, including overflow, add up to the valid rows.
-  claim if succeeds { result.histogram.slots.sum() == column.values.size }
+  claim if succeeds { result.histogram.slots.sum() == source.values.size }
 
-  // Only far outliers overflow: there are at most 100 bins, from the one that holds the lowest of
-  // the other values to the one that holds the highest. That far outliers are found is only tested.
+  // Every group is counted on the same edges, and the width is a whole multiple of the shared step.
+  claim if succeeds and not source.groups.is_empty() {
+    result.grouping is some(grouping)
+      and grouping.groups.size == source.groups.size
+      and (every at, counts in grouping.groups {
+        counts.is_of(source.groups[at].name, source.groups[at].values, result.histogram.layout)
+      })
+      and bins.is_multiple(result.histogram.layout.width, grouping.shared_step)
+  }
+
+  // Only far outliers overflow, and there are at most 100 bins. Without groups, they run from the
+  // one that holds the lowest of the other values to the one that holds the highest. That far
+  // outliers are found is only tested.
   claim if succeeds { result.histogram.layout.edges.size - 1 <= 100 }
-  claim if succeeds {
-    result.histogram.layout.just_covers(Inliers(column.values, column).values)
-  }
-
-  // The note's count of the values that are multiples of the step is exact, float noise aside.
-  claim if succeeds {
-    result.inlier_rows == Inliers(column.values, column).values.size
+  claim if succeeds and source.groups.is_empty() {
+    result.histogram.layout.just_covers(Inliers(source.values, source).values)
   }
 
   claim if succeeds {
-    result.rounding.is_true_of(Inliers(column.values, column).values)
+    every group in source.groups {
+      every value in Profile.of_group(group, source, Inliers(source.values, source)).inliers() {
+        result.histogram.layout.covers(value.value())
+      }
+    }
   }
 
-  usual = Inliers(column.values, column)
-  profiles = [Profile.of_column(column, usual)]
-  shared = sharing.share(profiles) else panic("a column has a step")
-  sample = Sample(usual.values, Plan(shared, profiles), column.min, column.max)
-  choose(sample, shared.coarsest, column, asked)
+  // The note's count of a column's values that are multiples of the step is exact, noise aside.
+  claim if succeeds and source.groups.is_empty() {
+    result.inlier_rows == Inliers(source.values, source).values.size
+      and result.rounding.is_true_of(Inliers(source.values, source).values)
+  }
+
+  together = Inliers(source.values, source)
+  profiles = profile.of_each(source, together)
+  shared = sharing.share(profiles) else Sharing.of_one(together.rounding())
+  sample = Sample(profiles, shared, source.min, source.max)
+  (layout, comparison) = choose(sample, source.scale, asked)
+  Analysis {
+    inlier_rows: sample.rows(),
+    rounding: shared.coarsest,
+    comparison,
+    histogram: bins.count(layout, source.values),
+    grouping: if source.groups.is_empty() { none } else { Grouping(profiles, shared, layout) },
+  }
 }
 
 // The cell's decimal is at or above the slot's lower edge, and below its upper one.

@@ -125,6 +125,15 @@ pub spec fn Histogram.is_of(self, values: [Integer]) -> Bool {
   }
 }
 
+// Adds the counts of other values, in the same bins.
+pub fn Histogram.add(edit self, other: Histogram) {
+  require other.layout == @layout
+  claim @layout == old @layout
+  claim every slot in 0..@slots.size { @slots[slot] == (old @slots)[slot] + other.slots[slot] }
+
+  for slot, rows in other.slots { @slots[slot] += rows }
+}
+
 pub fn Histogram.below(self) -> Int { @slots[0] }
 pub fn Histogram.above(self) -> Int { @slots[@slots.size - 1] }
 

@@ -253,7 +253,7 @@ fn panels(
   width: F64? = none,
 ) -> List<Chart> {
   source = column.read(samples.grouped(groups), "x", limits_of(lowest, highest), grouped_by: "g")
-  found = analysis.analyze_groups(source, width.map(x => number.parse("{x}")))
+  found = analysis.analyze(source, width.map(x => number.parse("{x}")))
   svg = picture.draw(source, found, "Test")
   expect svg.count(">Widths compared") == Int(width is none) and svg.count(">Why these bins<") == 1
   (plots, _) = svg.cut_text(if width is none { ">Widths compared" } else { ">Why these bins<" })

@@ -7,7 +7,7 @@ data Outcome { source: Column, found: Analysis, grouping: Grouping }
 
 fn Outcome.new(groups: [(Text, Text)], limits: Limits = Limits {}) -> Outcome {
   source = column.read(samples.grouped(groups), "x", limits, grouped_by: "g")
-  found = analyze_groups(source)
+  found = analyze(source)
   Outcome { grouping: found.grouping else panic("there are groups"), source, found }
 }
 
@@ -114,7 +114,7 @@ test "a stray beside a step that has no rows isn't taken for a step in the wrong
     ("a", samples.flat(50, 89, 10, 2.54, 1)),
     ("b", drifting.replace("168.6\n", "") + "169.3"),
   ])
-  found = analyze_groups(column.read(rows, "x", grouped_by: "g"), number.parse("2.54"))
+  found = analyze(column.read(rows, "x", grouped_by: "g"), number.parse("2.54"))
   group = found.grouping?.groups[1] else panic("there are groups")
   expect group.step.rounding()?.conversion()?.rows_near_grid == 190 and group.teeth() is none
 }
@@ -255,18 +255,14 @@ test "asking for a width that was compared gives that candidate's bins" (
     none => column.read(first.lines(), limits: limits)
   }
 
-  free = analyzed(source, none)
+  free = analyze(source)
   compared = free.comparison else panic("no width was asked for")
   for at, candidate in compared.candidates {
     layout = candidate.histogram.layout
-    given = analyzed(source, number.parse(source.scale.show(layout.width)))
+    given = analyze(source, number.parse(source.scale.show(layout.width)))
     expect given.histogram.layout == layout
     if at == compared.chosen { expect given == Analysis { ..free, comparison: none } }
   }
-}
-
-fn analyzed(source: Column, width: Number?) -> Analysis {
-  if source.groups.is_empty() { analyze(source, width) } else { analyze_groups(source, width) }
 }
 
 test "a given width is warned of for just the groups whose step doesn't go into it" {
@@ -274,7 +270,7 @@ test "a given width is warned of for just the groups whose step doesn't go into 
     samples.grouped([("fives", samples.flat(0, 7, 5, 5.0)), ("sevens", samples.flat(0, 5, 5, 7.0))])
   source = column.read(rows, "x", grouped_by: "g")
   (width, cause) = each(("14", some(teeth.Cause.not_a_multiple)), ("35", none))
-  groups = analyze_groups(source, number.parse(width)).grouping?.groups else panic("there are two")
+  groups = analyze(source, number.parse(width)).grouping?.groups else panic("there are two")
   expect groups.map(group => group.teeth()) == [cause, none]
 }
 
@@ -312,10 +308,10 @@ test "a converted group's steps fall evenly among the bins, or just then it's wa
   )
 
   // Narrow bins show the most teeth, so this tries those and not just the best.
-  compared = analyze_groups(source).comparison else panic("no width was asked for")
+  compared = analyze(source).comparison else panic("no width was asked for")
   for candidate in compared.candidates.first_items(3) {
     layout = candidate.histogram.layout
-    found = analyze_groups(source, number.parse(source.scale.show(layout.width)))
+    found = analyze(source, number.parse(source.scale.show(layout.width)))
     for at, group in found.grouping?.groups else panic("there are groups") {
       :own(own) = group.step else panic("each group is large")
       if own.evidence is not :converted(_) { continue }

@@ -3,7 +3,7 @@ import cli
 import csv
 import io
 import system
-import ./analysis { Analysis }
+import ./analysis
 import ./column { Column, Limits }
 import ./note
 import ./number { Number }
@@ -122,19 +122,11 @@ fn read_column(options: Options) -> Column {
   }
 }
 
-fn analyze(source: Column, width: Number?) -> Analysis {
-  if source.groups.is_empty() {
-    analysis.analyze(source, width)
-  } else {
-    analysis.analyze_groups(source, width)
-  }
-}
-
 fn run(options: Options) {
   source = read_column(options)
   for warning in column.describe_skipped(source.skipped) { warn(warning) }
 
-  found = analyze(source, options.width?.number) catch e {
+  found = analysis.analyze(source, options.width?.number) catch e {
     reason = e.message(has_groups: not source.groups.is_empty())
     fail Failure { trouble: :bad_data, message: "--width {reason}" }
   }

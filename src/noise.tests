@@ -106,7 +106,7 @@ fn findings(groups: [List<Text>]) -> List<Text> {
 
   named = List.filled_by(groups.size, at => ("g{at}", groups[at].join(" ")))
   source = column.read(samples.grouped(named), "x", grouped_by: "g")
-  together = analysis.analyze_groups(source)
+  together = analysis.analyze(source)
   all.push(describe(source, together.rounding, together.inlier_rows))
   for group in together.grouping?.groups else panic("there are groups") {
     all.push(group.step.rounding().map(own => describe(source, own, group.inlier_rows)) else "none")
@@ -146,14 +146,6 @@ fn read_mixed(mix: Mix, coarse: [Text], fine: [Text]) -> Column {
   )
 }
 
-fn with_width(source: Column, width: Str) -> analysis.Analysis {
-  if source.groups.is_empty() {
-    analysis.analyze(source, number.parse(width))
-  } else {
-    analysis.analyze_groups(source, number.parse(width))
-  }
-}
-
 type StepsPerBin = Int where 1 <= it <= 5
 
 test "noise never chooses a value's bin, and edges only move if it could have" (
@@ -173,7 +165,7 @@ test "noise never chooses a value's bin, and edges only move if it could have" (
   noisy = clean.map(cells => cells.map(cell => cause.blur(cell, edit rng)))
   width = (F64(steps_per_bin * pair.coarse) / 100.0).to_fixed(2)
   source = read_mixed(mix, noisy[0], noisy[1])
-  found = with_width(source, width)
+  found = analysis.analyze(source, number.parse(width))
   layout = found.histogram.layout
   in_units = clean.map(cells => cells.map(cell => source.scale.units(number.parse(cell))))
   expect found.histogram == bins.count(layout, in_units.join([]))
@@ -195,7 +187,7 @@ test "noise never chooses a value's bin, and edges only move if it could have" (
 
 fn first_edge(values: Str, width: Str) -> Text {
   source = column.read(values.replace(" ", "\n"))
-  source.scale.show(with_width(source, width).histogram.layout.start())
+  source.scale.show(analysis.analyze(source, number.parse(width)).histogram.layout.start())
 }
 
 test "a value that's just near an edge doesn't move it" {

@@ -55,7 +55,7 @@ test "a limit is mentioned only if it visibly cuts a bin" {
 
 fn said_of_groups(groups: [(Text, Text)]) -> Text {
   source = column.read(samples.grouped(groups), "x", grouped_by: "g")
-  sentences(source, analysis.analyze_groups(source)).join(" ")
+  sentences(source, analysis.analyze(source)).join(" ")
 }
 
 test "each group gets the usual sentence on its step" {

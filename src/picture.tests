@@ -79,7 +79,7 @@ test "a vast width can be drawn, even between limits" {
 fn drawn_by_name(names: [Text]) -> Text {
   rows = samples.grouped(names.map(name => (name, "5 10 15")))
   source = column.read(rows, "x", grouped_by: "g")
-  draw(source, analysis.analyze_groups(source), "Test")
+  draw(source, analysis.analyze(source), "Test")
 }
 
 test "twelve long names fit the page, and can be told apart" {

@@ -20,17 +20,38 @@ pub fn Step.rounding(self) -> read Rounding? {
 }
 
 // The values that aren't far outliers. They're nearly always one run, which needn't be copied.
-pub type Kept = run([Integer]) | picked(List<Integer>)
+type Kept = run([Integer]) | picked(List<Integer>)
 
-// `values` has all the valid rows, in order. `meant` has the inliers that have noise, without it.
-pub data Profile { values: [Integer], kept: Kept, meant: List<Integer>, step: Step }
-
-// A small group may have none.
-pub fn Profile.inliers(self) -> [Integer] {
-  match @kept {
+fn Kept.values(self) -> [Integer] {
+  match self {
     :run(values) => values
     :picked(values) => values
   }
+}
+
+// `values` has all the valid rows, in order. Only a group has a `name`. `meant` has the inliers
+// that have noise, without it.
+pub type Profile {
+  pub readonly name: Str,
+  pub readonly values: [Integer],
+  kept: Kept,
+  pub readonly meant: List<Integer>,
+  pub readonly step: Step,
+}
+  claim @kept.values().is_empty() or number.is_ranked(@kept.values())
+
+// Returns the values that aren't far outliers, in order. A small group may have none.
+pub fn Profile.inliers(self) -> [Integer] { @kept.values() }
+
+// The lowest of all their inliers is `low`, and the highest is `high`.
+pub spec fn have_ends(profiles: [Profile], low: Int, high: Int) -> Bool {
+  (every each in profiles {
+    every value in each.inliers() { low <= value.value() <= high }
+  })
+    and (any each in profiles { each.inliers().size > 0 and each.inliers()[0].value() == low })
+    and (any each in profiles {
+      each.inliers().size > 0 and each.inliers()[each.inliers().size - 1].value() == high
+    })
 }
 
 // Returns the length of its own step, if it has one.
@@ -38,48 +59,70 @@ pub fn Profile.step_or(self, otherwise: Integer) -> Integer {
   @step.rounding()?.grid.step else otherwise
 }
 
+// Returns a profile of each group, or of the whole column if it has none. `together` has the
+// inliers of all the valid rows.
+pub fn of_each(source: Column, together: Inliers) -> List<Profile> {
+  if source.groups.is_empty() { return [Profile.of_column(source, together)] }
+  source.groups.map(group => Profile.of_group(group, source, together))
+}
+
 // A whole column always has a step, even if it's only assumed.
-pub fn Profile.of_column(source: Column, together: Inliers) -> Profile {
+fn Profile.of_column(source: Column, together: Inliers) -> Profile {
+  claim result.inliers() == together.values
+  claim result.step is :own(detected) and detected.is_true_of(together.values)
+
   detected = together.rounding()
   meant = detected.meant
-  Profile { values: source.values, kept: :run(together.values), meant, step: :own(detected) }
+  Profile {
+    name: "",
+    values: source.values,
+    kept: :run(together.values),
+    meant,
+    step: :own(detected),
+  }
 }
 
-// `together` has the inliers of all the valid rows.
 pub fn Profile.of_group(group: Group, source: Column, together: Inliers) -> Profile {
   from group, source
+  claim result.name == group.name and result.values == group.values
 
-  values = group.values
-  if values.size < fewest_rows_alone { return small(values, source, together) }
-  own = Inliers(values, source)
-  nearly_one_value(values, own.errors, together) else varied(values, own)
+  if group.values.size < fewest_rows_alone { return small(group, source, together) }
+  own = Inliers(group.values, source)
+  nearly_one_value(group, own.errors, together) else varied(group, own)
 }
 
-fn small(values: [Integer], source: Column, together: Inliers) -> Profile {
-  from values
+fn small(group: Group, source: Column, together: Inliers) -> Profile {
+  from group
 
-  kept = together.among(values)
-  meant = ByDigits(values, source.scale.one()).meant_among(kept)
-  Profile { values, kept: :run(kept), meant, step: :too_few_rows }
+  kept = together.among(group.values)
+  meant = ByDigits(group.values, source.scale.one()).meant_among(kept)
+  Profile { name: group.name, values: group.values, kept: :run(kept), meant, step: :too_few_rows }
 }
 
 // The common value is never a far outlier, and the others are if they're so among all the rows.
-fn nearly_one_value(values: [Integer], errors: ByDigits, together: Inliers) -> Profile? {
-  from values
+fn nearly_one_value(group: Group, errors: ByDigits, together: Inliers) -> Profile? {
+  from group
 
   // A value that has most of the rows is the median.
+  values = group.values
   median = errors.meant_by(values[values.size / 2])
   runs = number.cut_by(values, median, median, value => errors.meant_by(value))
   odd_rows = values.size - runs.within.size
   if not (1 <= odd_rows <= most_odd_rows and 10 * odd_rows <= values.size) { return none }
 
   kept = together.among(runs.below) + runs.within + together.among(runs.above)
-  Profile { values, meant: errors.meant_among(kept), kept: :picked(kept), step: :too_few_differ }
+  Profile {
+    name: group.name,
+    values: group.values,
+    meant: errors.meant_among(kept),
+    kept: :picked(kept),
+    step: :too_few_differ,
+  }
 }
 
-fn varied(values: [Integer], take own: Inliers) -> Profile {
+fn varied(group: Group, take own: Inliers) -> Profile {
   detected = own.rounding()
   meant = detected.meant
   step: Step = if detected.evidence is :single_value { :all_the_same } else { :own(detected) }
-  Profile { values, kept: :run(own.values), meant, step }
+  Profile { name: group.name, values: group.values, kept: :run(own.values), meant, step }
 }

@@ -20,14 +20,10 @@ fn converted(step: Int, rows: Size, steps: Int = 10, origin: Int = 0) -> Made {
   Made(grid, :converted(conversion), rows, steps)
 }
 
-fn Made.profile(self) -> Profile {
-  Profile { values: @values, kept: :run(@values), meant: [], step: :own(@rounding) }
-}
-
 data Shared { step: Integer, coarsest: Grid, estimates: Estimates }
 
 fn shared(groups: [Made]) -> Shared {
-  profiles = groups.map(group => group.profile())
+  profiles = groups.map(group => profile.rounded_as(group.values, group.rounding))
   found = share(profiles) else panic("each group has a step")
   Shared { step: found.step(), coarsest: found.coarsest.grid, estimates: found.estimates }
 }

@@ -4,6 +4,8 @@ import ./bins { Histogram, Layout }
 import ./edges { Plan }
 import ./grid { Grid }
 import ./number
+import ./profile { Profile }
+import ./sharing { Sharing }
 
 // Each of these, times a power of ten, is a number of steps that a bin may span.
 const round_multiples = [1, 2, 3, 4, 5]
@@ -14,43 +16,68 @@ pub const bin_limit = 100
 // Bins start at the lowest value, in place of a round one, if that scores this much better.
 const clear_gain = 3.0
 
-// Sorted values that are scored together, and the step that they were rounded to.
-pub data Part { values: [Integer], step: Integer }
-
-// `values` leaves out the far outliers. If there are any `groups`, it has the values of them all. A
-// bin spans a multiple of `stride` steps.
+// What the bins are fitted to: the inliers of a column, or of each of its groups. They run from
+// `lowest` to `highest`, and a bin spans a multiple of `stride` steps.
 pub type Sample {
-  pub readonly values: [Integer],
+  profiles: [Profile],
+  pub readonly lowest: Integer,
+  pub readonly highest: Integer,
   pub readonly plan: Plan,
-  min: Integer?,
-  max: Integer?,
-  groups: [Part],
   pub readonly stride: Int,
-}
-  claim number.is_ranked(@values) and @stride >= 1
-
-pub fn Sample.new(
-  values: [Integer],
-  take plan: Plan,
   min: Integer?,
   max: Integer?,
-  groups: [Part] = [],
-  stride: Int = 1,
-) -> Sample {
-  require stride >= 1
-  proved require number.is_ranked(values)
+}
+  claim @lowest.value() <= @highest.value() and @stride >= 1
 
-  Sample { values, plan, min, max, groups, stride }
+// Returns the lowest and the highest of all the inliers.
+fn ends_of(profiles: [Profile]) -> (Integer, Integer) {
+  claim profile.have_ends(profiles, result.0.value(), result.1.value())
+
+  var ends: (Integer, Integer)? = none
+  for at, each in profiles {
+    invariant match ends {
+      some((low, high)) => profile.have_ends(profiles[..at], low.value(), high.value())
+      none => every done in profiles[..at] { done.inliers().is_empty() }
+    }
+
+    values = each.inliers()
+    if values.is_empty() { continue }
+    (first, last) = (values[0], values[values.size - 1])
+    (low, high) = ends else (first, last)
+    ends = (
+      if first.compare(low) < 0 { first } else { low },
+      if last.compare(high) > 0 { last } else { high },
+    )
+  }
+
+  ends else panic("some group has a value that isn't a far outlier")
 }
 
-fn Sample.lowest(self) -> Integer { @values[0] }
-fn Sample.highest(self) -> Integer { @values[@values.size - 1] }
-pub fn Sample.span(self) -> Integer { @highest().sub(@lowest()) }
+pub fn Sample.new(profiles: [Profile], shared: Sharing, min: Integer?, max: Integer?) -> Sample {
+  from profiles
+  require shared.stride >= 1
+  claim profile.have_ends(profiles, result.lowest.value(), result.highest.value())
+
+  (lowest, highest) = ends_of(profiles)
+  Sample {
+    profiles,
+    lowest,
+    highest,
+    plan: Plan(shared, profiles),
+    stride: shared.stride,
+    min,
+    max,
+  }
+}
+
+pub fn Sample.rows(self) -> Size { @profiles.sum(each => each.inliers().size) }
+pub fn Sample.span(self) -> Integer { @highest.sub(@lowest) }
 
 spec fn Sample.is_covered_by(self, layout: Layout, steps_per_bin: Integer, most: Int) -> Bool {
   layout.step == @plan.centers.step
     and layout.steps_per_bin == steps_per_bin
-    and layout.just_covers(@values)
+    and layout.is_in_slot(1, @lowest.value())
+    and layout.is_in_slot(layout.edges.size - 1, @highest.value())
     and layout.edges.size - 1 <= most
 }
 
@@ -60,7 +87,7 @@ pub spec fn Sample.suits(self, layout: Layout) -> Bool {
 
 // The highest value is at most `count` widths above the lowest.
 pub spec fn Sample.fits_in(self, count: Int, width: Int) -> Bool {
-  @values[@values.size - 1].value() - @values[0].value() <= count * width
+  @highest.value() - @lowest.value() <= count * width
 }
 
 pub spec fn Sample.keeps_stride(self, layout: Layout) -> Bool {
@@ -80,20 +107,19 @@ fn Sample.cover(self, steps_per_bin: Integer, first: Integer, most: Int) -> Layo
   }
 
   points = @plan.edges(steps_per_bin, first)
-  apart = points.index_of(@highest()).sub(points.index_of(@lowest()))
-  prove (apart.value() - 1) * points.step.value()
-    < @values[@values.size - 1].value() - @values[0].value()
+  apart = points.index_of(@highest).sub(points.index_of(@lowest))
+  prove (apart.value() - 1) * points.step.value() < @highest.value() - @lowest.value()
   prove apart.value() >= 0
   prove if @fits_in(most - 1, points.step.value()) { apart.value() < most }
   last_bin = try apart.to_int()
   if last_bin >= most { return none }
-  layout = Layout(@plan.centers.step, steps_per_bin, points.round_down(@lowest()), last_bin + 1)
+  layout = Layout(@plan.centers.step, steps_per_bin, points.round_down(@lowest), last_bin + 1)
   spec width = layout.width.value()
   spec start = layout.edges[0].value()
   prove width == points.step.value()
-  prove start == points.origin.value() + points.index_of(@lowest()).value() * width
+  prove start == points.origin.value() + points.index_of(@lowest).value() * width
   prove start + last_bin * width
-    == points.origin.value() + points.index_of(@highest()).value() * width
+    == points.origin.value() + points.index_of(@highest).value() * width
   prove layout.edges[1].value() == start + width
   layout
 }
@@ -104,15 +130,15 @@ fn Sample.start_for_limits(self, layout: Layout) -> Integer? {
   if @min is some(limit) and limit.compare(layout.start()) >= 0 {
     // A value that's off the grid may belong to a point just beyond the limit.
     inside = @plan.centers.round_down(limit.sub_int(1)).add(@plan.centers.step)
-    used = @plan.centers.round(@lowest())
+    used = @plan.centers.round(@lowest)
     return if used.compare(inside) < 0 { used } else { inside }
   }
 
   limit = try @max
   if limit.compare(layout.end()) > 0 { return none }
-  (inside, used) = (@plan.centers.round_down(limit), @plan.centers.round(@highest()))
+  (inside, used) = (@plan.centers.round_down(limit), @plan.centers.round(@highest))
   last = if used.compare(inside) > 0 { used } else { inside }
-  needs_room = edges.are_halfway(layout.steps_per_bin) or @highest().compare(last) >= 0
+  needs_room = edges.are_halfway(layout.steps_per_bin) or @highest.compare(last) >= 0
   if needs_room { last.add(@plan.centers.step) } else { last }
 }
 
@@ -136,50 +162,46 @@ fn Sample.place(self, steps_per_bin: Integer, most: Int) -> Placing? {
   }
 
   if not edges.are_halfway(steps_per_bin) { return Placing { usual: round } }
-  Placing { usual: round, snug: @cover(steps_per_bin, @plan.centers.round(@lowest()), most) }
+  Placing { usual: round, snug: @cover(steps_per_bin, @plan.centers.round(@lowest), most) }
 }
-
-fn Part.lowest(self) -> Integer { @values[0] }
-fn Part.highest(self) -> Integer { @values[@values.size - 1] }
 
 // Where the data stops abruptly, an end bin that it only partly covers is a false dip. Each end bin
 // costs its rows times the share of it that's beyond the data, which in a thin tail is very little.
-fn Part.overhang(self, histogram: Histogram) -> F64 {
+fn overhang(sorted: [Integer], step: Integer, histogram: Histogram) -> F64 {
   layout = histogram.layout
   counts = histogram.counts()
-  half_step = @step.shr(1)
-  below = number.ratio(@lowest().sub(half_step).sub(layout.start()), layout.width)
-  above = number.ratio(layout.end().sub(half_step).sub(@highest()), layout.width)
+  half_step = step.shr(1)
+  below = number.ratio(sorted[0].sub(half_step).sub(layout.start()), layout.width)
+  above = number.ratio(layout.end().sub(half_step).sub(sorted[sorted.size - 1]), layout.width)
   F64(counts[0]) * max(below, 0.0) + F64(counts[counts.size - 1]) * max(above, 0.0)
 }
 
-// Birgé and Rozenholc's penalized log-likelihood (2006), up to a constant, less the overhang.
-// Higher is better. `width` is a bin's, in any unit that all the candidates share.
-fn Part.score(self, histogram: Histogram, width: F64) -> F64 {
+// Birgé and Rozenholc's penalized log-likelihood (2006), up to a constant. Higher is better.
+// `width` is a bin's, in any unit that all the candidates share.
+fn likelihood(histogram: Histogram, width: F64) -> F64 {
   var fit = 0.0
   for count in histogram.counts() {
     if count > 0 { fit += F64(count) * (F64(count) / width).ln() }
   }
 
   bin_count = F64(histogram.layout.bin_count())
-  fit - (bin_count - 1.0 + bin_count.ln().pow(2.5)) - @overhang(histogram)
+  fit - (bin_count - 1.0 + bin_count.ln().pow(2.5))
 }
 
+// Each group is scored by itself, and the scores are added.
 fn Sample.score(self, layout: Layout) -> Candidate {
   claim result.histogram.layout == layout
 
-  histogram = bins.count(layout, @values)
-  width = number.ratio(layout.width, @span().add(@plan.centers.step))
-  score = if @groups.is_empty() {
-    Part { values: @values, step: @plan.centers.step }.score(histogram, width)
-  } else {
-    @groups.sum(group => {
-      if group.values.is_empty() {
-        0.0
-      } else {
-        group.score(bins.count(layout, group.values), width)
-      }
-    })
+  step = @plan.centers.step
+  width = number.ratio(layout.width, @span().add(step))
+  var histogram = bins.count(layout, []), score = 0.0
+  for each in @profiles {
+    invariant histogram.layout == layout
+
+    if each.inliers().is_empty() { continue }
+    own = bins.count(layout, each.inliers())
+    score += likelihood(own, width) - overhang(each.inliers(), each.step_or(step), own)
+    histogram.add(own)
   }
 
   Candidate { histogram, score }
@@ -198,7 +220,7 @@ fn Sample.candidate(self, steps_per_bin: Integer) -> Candidate? {
     @suits(found.histogram.layout) and found.histogram.layout.steps_per_bin == steps_per_bin
   }
 
-  @best_of(try @place(steps_per_bin, most_bins(@values.size)))
+  @best_of(try @place(steps_per_bin, most_bins(@rows())))
 }
 
 // Returns the bins that a candidate of this width would have, however few the rows, or none if
@@ -248,6 +270,9 @@ pub fn Sample.toothed(self, chosen: Layout) -> Histogram? {
 
   fifth = number.divided(chosen.width, 5)
   points = Grid(fifth.mul_int(4))
-  bin_count = try points.index_of(@highest()).sub(points.index_of(@lowest())).add_int(1).to_int()
-  bins.count(Layout(fifth, Integer.from_int(4), points.round_down(@lowest()), bin_count), @values)
+  bin_count = try points.index_of(@highest).sub(points.index_of(@lowest)).add_int(1).to_int()
+  layout = Layout(fifth, Integer.from_int(4), points.round_down(@lowest), bin_count)
+  var histogram = bins.count(layout, [])
+  for each in @profiles { histogram.add(bins.count(layout, each.inliers())) }
+  histogram
 }

@@ -1,12 +1,12 @@
 import ./rounding { Rounding }
-import ./sharing { Sharing }
 
 // Lays out bins for whole numbers, in tenths. Returns the first edge and the number of bins.
 fn laid_out(values: [Int], steps: Int, lowest: Int? = none) -> (Int, Int)? {
   tenths = values.map(value => Integer.from_int(10 * value))
   limit = lowest.map(value => Integer.from_int(10 * value))
   whole = Rounding { grid: Grid(Integer.from_int(10)), evidence: :counted(values.size) }
-  sample = Sample(tenths, Plan(Sharing.of_one(whole), []), limit, none)
+  profiles = [profile.rounded_as(tenths, whole)]
+  sample = Sample(profiles, Sharing.of_one(whole), limit, none)
   layout = try sample.lay_out(Integer.from_int(steps))
   (layout.start().to_int() else panic("the values are small"), layout.bin_count())
 }
