@@ -92,7 +92,7 @@ fn Hazards.new(centers: Grid, profiles: [Profile]) -> Hazards {
   if points.is_empty() { return Hazards {} }
 
   // A finer group may have values that are finer still.
-  meant = profiles.flat_map(each => copy each.meant)
+  meant = profiles.flat_map(each => copy each.meant[..])
   moved = lowered(halfway, finest)
   if meant.any(value => moved.has(value)) { finest = common_step(centers, meant) }
   Hazards { points, drop: finest.shr(1) }
@@ -108,7 +108,7 @@ fn finer_step(noisy: Profile, centers: Grid) -> Integer {
   var place = Integer.from_int(1)
   while Grid(place.mul_int(10)).has(noisy_step) { place = place.mul_int(10) }
   places = Grid(place, through: centers.origin)
-  common_step(centers, noisy.meant + noisy.inliers().filter(value => places.has(value)))
+  common_step(centers, noisy.meant[..] + noisy.inliers().filter(value => places.has(value)))
 }
 
 // Returns the coarsest step that the centers and the values are all on.

@@ -86,9 +86,9 @@ fn Inliers.is_own_scale(self) -> Bool { @own_unit == Integer.from_int(1) }
 pub fn Inliers.rounding(self) -> Rounding {
   claim result.is_true_of(@values)
 
-  meant = @errors.meant_among(@values)
-  if not meant.is_empty() {
-    return @detect_alone(@errors.removed_from(@values)).ignoring_noise(meant)
+  if @errors.is_among(@values) {
+    without_noise = @detect_alone(@errors.removed_from(@values))
+    return without_noise.ignoring_noise(@errors.meant_among(@values))
   }
 
   // The count is the same in any scale, but only because each value is a multiple of `own_unit`,

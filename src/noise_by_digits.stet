@@ -120,12 +120,18 @@ pub fn ByDigits.meant_by(self, value: Integer) -> Integer {
   if @found.get(at) is some(noisy) and noisy.value == value { noisy.meant } else { value }
 }
 
+fn Suspect.is_among(self, sorted: [Integer]) -> Bool {
+  at = sorted.partition_point(value => value.compare(@value) < 0)
+  sorted.get(at) == @value
+}
+
+pub fn ByDigits.is_among(self, sorted: [Integer]) -> Bool {
+  @found.any(each => each.is_among(sorted))
+}
+
 // Returns what those of the `sorted` values that have noise were meant to be.
 pub fn ByDigits.meant_among(self, sorted: [Integer]) -> List<Integer> {
-  @found.filter_map(each => {
-    at = sorted.partition_point(value => value.compare(each.value) < 0)
-    if sorted.get(at) == each.value { each.meant } else { none }
-  })
+  @found.filter_map(each => if each.is_among(sorted) { each.meant } else { none })
 }
 
 pub fn ByDigits.removed_from(self, sorted: [Integer]) -> List<Integer> {

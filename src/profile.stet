@@ -35,7 +35,7 @@ pub type Profile {
   pub readonly name: Str,
   pub readonly values: [Integer],
   kept: Kept,
-  pub readonly meant: List<Integer>,
+  pub readonly meant: Frozen<List<Integer>>,
   pub readonly step: Step,
 }
   claim @kept.values().is_empty() or number.is_ranked(@kept.values())
@@ -95,7 +95,7 @@ fn small(group: Group, source: Column, together: Inliers) -> Profile {
   from group
 
   kept = together.among(group.values)
-  meant = ByDigits(group.values, source.scale.one()).meant_among(kept)
+  meant = Frozen.of(ByDigits(group.values, source.scale.one()).meant_among(kept))
   Profile { name: group.name, values: group.values, kept: :run(kept), meant, step: :too_few_rows }
 }
 
@@ -114,7 +114,7 @@ fn nearly_one_value(group: Group, errors: ByDigits, together: Inliers) -> Profil
   Profile {
     name: group.name,
     values: group.values,
-    meant: errors.meant_among(kept),
+    meant: Frozen.of(errors.meant_among(kept)),
     kept: :picked(kept),
     step: :too_few_differ,
   }

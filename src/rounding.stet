@@ -23,12 +23,12 @@ fn Conversion.times(self, factor: Integer) -> Conversion {
 }
 
 // If it `ignores_noise`, `meant` has the values that the noise was removed from, without it. Edges
-// have to keep off those.
+// have to keep off those. There may be a million, so copies share them.
 pub data Rounding {
   grid: Grid,
   evidence: Evidence,
   ignores_noise: Bool = false,
-  meant: List<Integer> = [],
+  meant: Frozen<List<Integer>> = Frozen.of([]),
 }
 
 pub spec fn Rounding.is_true_of(self, values: [Integer]) -> Bool {
@@ -54,7 +54,7 @@ pub fn Rounding.times(self, factor: Integer) -> Rounding {
     grid: @grid.times(factor),
     evidence,
     ignores_noise: @ignores_noise,
-    meant: @meant.map(value => value.mul(factor)),
+    meant: Frozen.of(@meant.map(value => value.mul(factor))),
   }
 }
 
@@ -62,7 +62,8 @@ pub fn Rounding.times(self, factor: Integer) -> Rounding {
 pub fn Rounding.ignoring_noise(take self, take meant: List<Integer>) -> Rounding {
   claim result.ignores_noise
 
-  Rounding { ..self, ignores_noise: true, meant: @meant + meant }
+  meant.extend(@meant)
+  Rounding { ..self, ignores_noise: true, meant: Frozen.of(meant) }
 }
 
 pub fn Rounding.recounted(take self, values: [Integer]) -> Rounding {
