@@ -70,29 +70,26 @@ pub fn Inliers.among(self, sorted: [Integer]) -> [Integer] {
   number.cut(sorted, @values[0], @values[@values.size - 1]).within
 }
 
-// Detects the rounding of values that have no noise in their digits, in units of `own_unit`.
-fn Inliers.detect_alone(self, cleaned: [Integer]) -> Rounding {
-  proved require number.is_ranked(cleaned)
-  claim if @is_own_scale() { result.is_true_of(cleaned) }
-
-  if @is_own_scale() { return rounding.detect(cleaned, @one, @valid_rows) }
-  own = Grid(@own_unit)
-  scaled = cleaned.map(value => own.index_of(value))
-  rounding.detect(scaled, own.index_of(@one), @valid_rows).times(@own_unit)
-}
-
 fn Inliers.is_own_scale(self) -> Bool { @own_unit == Integer.from_int(1) }
+
+// Detects the rounding of a copy that has no noise in its digits, in units of `own_unit`.
+fn Inliers.detect_as_if_alone(self) -> Rounding {
+  own = Grid(@own_unit)
+  var cleaned = @errors.removed_from(@values)
+  if not @is_own_scale() { cleaned = cleaned.map(value => own.index_of(value)) }
+  rounding.detect(cleaned, own.index_of(@one), @valid_rows).times(@own_unit)
+}
 
 pub fn Inliers.rounding(self) -> Rounding {
   claim result.is_true_of(@values)
 
   if @errors.is_among(@values) {
-    without_noise = @detect_alone(@errors.removed_from(@values))
-    return without_noise.ignoring_noise(@errors.meant_among(@values))
+    return @detect_as_if_alone().ignoring_noise(@errors.meant_among(@values))
   }
+
+  if @is_own_scale() { return rounding.detect(@values, @one, @valid_rows) }
 
   // The count is the same in any scale, but only because each value is a multiple of `own_unit`,
   // which isn't proved. So it's made again from the values as they were written, for the claim.
-  found = @detect_alone(@values)
-  if @is_own_scale() { found } else { found.recounted(@values) }
+  @detect_as_if_alone().recounted(@values)
 }
