@@ -108,7 +108,8 @@ pub fn analyze(source: Column, asked: Number? = none) -> Analysis {
 
   // The note's count of a column's values that are multiples of the step is exact, noise aside.
   claim if succeeds and source.groups.is_empty() {
-    result.inlier_rows == Inliers(source.values, source).values.size
+    result.grouping is none
+      and result.inlier_rows == Inliers(source.values, source).values.size
       and result.rounding.is_true_of(Inliers(source.values, source).values)
   }
 
@@ -117,8 +118,16 @@ pub fn analyze(source: Column, asked: Number? = none) -> Analysis {
   shared = sharing.share(profiles) else Sharing.of_one(together.rounding())
   sample = Sample(profiles, shared, source.min, source.max)
   (layout, comparison) = choose(sample, source.scale, asked)
+  prove every each in profiles {
+    every value in each.inliers() { layout.covers(value.value()) }
+  }
+
+  prove every at, group in source.groups {
+    profiles[at].inliers() == Profile.of_group(group, source, together).inliers()
+  }
+
   Analysis {
-    inlier_rows: sample.rows(),
+    inlier_rows: sample.rows,
     rounding: shared.coarsest,
     comparison,
     histogram: bins.count(layout, source.values),

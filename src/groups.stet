@@ -51,11 +51,17 @@ fn GroupCounts.new(group: Profile, shared: Sharing, layout: bins.Layout) -> Grou
 }
 
 fn Grouping.new(profiles: [Profile], shared: Sharing, layout: bins.Layout) -> Grouping {
-  claim result.groups.size == profiles.size and result.shared_step == shared.step()
+  proved require layout.step == shared.coarsest.grid.step and shared.stride >= 1
+  proved require layout.steps_per_bin.value().floor_mod(shared.stride) == 0
+  claim bins.is_multiple(layout.width, result.shared_step)
+  claim result.groups.size == profiles.size
   claim every at, counts in result.groups {
     counts.is_of(profiles[at].name, profiles[at].values, layout)
   }
 
   groups = profiles.map(group => GroupCounts(group, shared, layout))
-  Grouping { shared_step: shared.step(), groups }
+  shared_step = shared.step()
+  prove layout.width.value()
+    == layout.steps_per_bin.value().floor_div(shared.stride) * shared_step.value()
+  Grouping { shared_step, groups }
 }

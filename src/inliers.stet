@@ -46,7 +46,7 @@ pub fn Inliers.new(sorted: [Integer], source: Column) -> Inliers {
   claim 2 * result.values.size >= sorted.size
 
   // Without noise, those that stay aren't all alike unless all the values are.
-  claim if ByDigits(sorted, source.scale.one()).is_empty()
+  claim if result.errors.is_empty()
       and result.values[0].value() == result.values[result.values.size - 1].value() {
     result.values == sorted
   }

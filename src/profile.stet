@@ -62,15 +62,25 @@ pub fn Profile.step_or(self, otherwise: Integer) -> Integer {
 // Returns a profile of each group, or of the whole column if it has none. `together` has the
 // inliers of all the valid rows.
 pub fn of_each(source: Column, together: Inliers) -> List<Profile> {
+  claim if source.groups.is_empty() {
+    result.size == 1
+      and result[0].inliers() == together.values
+      and result[0].step is :own(detected)
+      and detected.is_true_of(together.values)
+  } else {
+    result.size == source.groups.size and every at, group in source.groups {
+      result[at].name == group.name
+        and result[at].values == group.values
+        and result[at].inliers() == Profile.of_group(group, source, together).inliers()
+    }
+  }
+
   if source.groups.is_empty() { return [Profile.of_column(source, together)] }
-  source.groups.map(group => Profile.of_group(group, source, together))
+  List.filled_by(source.groups.size, at => Profile.of_group(source.groups[at], source, together))
 }
 
 // A whole column always has a step, even if it's only assumed.
 fn Profile.of_column(source: Column, together: Inliers) -> Profile {
-  claim result.inliers() == together.values
-  claim result.step is :own(detected) and detected.is_true_of(together.values)
-
   detected = together.rounding()
   meant = detected.meant
   Profile {

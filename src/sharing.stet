@@ -93,6 +93,10 @@ pub fn Sharing.of_one(take only: Rounding) -> Sharing {
 
 // Returns none if no group has a step. The sorts are stable, so the larger group wins each tie.
 pub fn share(groups: [Profile]) -> Sharing? {
+  claim if result is some(shared) {
+    any group in groups { group.step is :own(own) and own == shared.coarsest }
+  }
+
   var members = List<Member>()
   for group in groups {
     if group.step is :own(own) { members.push(Member { group, rounding: own }) }

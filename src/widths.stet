@@ -20,6 +20,7 @@ const clear_gain = 3.0
 // `lowest` to `highest`, and a bin spans a multiple of `stride` steps.
 pub type Sample {
   profiles: [Profile],
+  pub readonly rows: Size,
   pub readonly lowest: Integer,
   pub readonly highest: Integer,
   pub readonly plan: Plan,
@@ -57,10 +58,13 @@ pub fn Sample.new(profiles: [Profile], shared: Sharing, min: Integer?, max: Inte
   from profiles
   require shared.stride >= 1
   claim profile.have_ends(profiles, result.lowest.value(), result.highest.value())
+  claim result.plan.centers.step == shared.coarsest.grid.step and result.stride == shared.stride
+  claim result.rows == profiles.sum(each => each.inliers().size)
 
   (lowest, highest) = ends_of(profiles)
   Sample {
     profiles,
+    rows: profiles.sum(each => each.inliers().size),
     lowest,
     highest,
     plan: Plan(shared, profiles),
@@ -70,7 +74,6 @@ pub fn Sample.new(profiles: [Profile], shared: Sharing, min: Integer?, max: Inte
   }
 }
 
-pub fn Sample.rows(self) -> Size { @profiles.sum(each => each.inliers().size) }
 pub fn Sample.span(self) -> Integer { @highest.sub(@lowest) }
 
 spec fn Sample.is_covered_by(self, layout: Layout, steps_per_bin: Integer, most: Int) -> Bool {
@@ -220,7 +223,7 @@ fn Sample.candidate(self, steps_per_bin: Integer) -> Candidate? {
     @suits(found.histogram.layout) and found.histogram.layout.steps_per_bin == steps_per_bin
   }
 
-  @best_of(try @place(steps_per_bin, most_bins(@rows())))
+  @best_of(try @place(steps_per_bin, most_bins(@rows)))
 }
 
 // Returns the bins that a candidate of this width would have, however few the rows, or none if
