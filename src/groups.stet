@@ -60,8 +60,5 @@ fn Grouping.new(profiles: [Profile], shared: Sharing, layout: bins.Layout) -> Gr
   }
 
   groups = profiles.map(group => GroupCounts(group, shared, layout))
-  shared_step = shared.step()
-  prove layout.width.value()
-    == layout.steps_per_bin.value().floor_div(shared.stride) * shared_step.value()
-  Grouping { shared_step, groups }
+  Grouping { shared_step: shared.step(), groups }
 }

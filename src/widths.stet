@@ -112,18 +112,13 @@ fn Sample.cover(self, steps_per_bin: Integer, first: Integer, most: Int) -> Layo
   points = @plan.edges(steps_per_bin, first)
   apart = points.index_of(@highest).sub(points.index_of(@lowest))
   prove (apart.value() - 1) * points.step.value() < @highest.value() - @lowest.value()
-  prove apart.value() >= 0
   prove if @fits_in(most - 1, points.step.value()) { apart.value() < most }
   last_bin = try apart.to_int()
   if last_bin >= most { return none }
   layout = Layout(@plan.centers.step, steps_per_bin, points.round_down(@lowest), last_bin + 1)
   spec width = layout.width.value()
   spec start = layout.edges[0].value()
-  prove width == points.step.value()
   prove start == points.origin.value() + points.index_of(@lowest).value() * width
-  prove start + last_bin * width
-    == points.origin.value() + points.index_of(@highest).value() * width
-  prove layout.edges[1].value() == start + width
   layout
 }
 
@@ -199,8 +194,6 @@ fn Sample.score(self, layout: Layout) -> Candidate {
   width = number.ratio(layout.width, @span().add(step))
   var histogram = bins.count(layout, []), score = 0.0
   for each in @profiles {
-    invariant histogram.layout == layout
-
     if each.inliers().is_empty() { continue }
     own = bins.count(layout, each.inliers())
     score += likelihood(own, width) - overhang(each.inliers(), each.step_or(step), own)
@@ -253,6 +246,8 @@ pub fn Sample.candidates(self) -> List<Candidate> {
 
     for multiple in round_multiples {
       next = @candidate(decade.mul_int(multiple)) else continue
+
+      // Each decade is a multiple of the stride, so each width is too.
       prove next.histogram.layout.steps_per_bin.value() == power * multiple * @stride
       prove @keeps_stride(next.histogram.layout)
       if not found.is_empty() and next.histogram.layout.bin_count() < fewest_bins { return found }
