@@ -54,8 +54,8 @@ Far outliers and the step:
 - If all values are the same, the step is their last decimal place, or 1, and there's no curve.
 
 Widths and edges:
-- The widths tried are 1 to 5 steps times a power of ten. They give at least 5 bins if the data spans
-  that many steps, and at most 12 to 100, according to the number of rows.
+- The widths tried are 1 to 5 steps times a power of ten. They give at least 5 bins if the data
+  spans that many steps, and at most 12 to 100, according to the number of rows.
 - Edges lie halfway between steps, but on the steps themselves if a bin spans 100 or more.
 - If a converted unit lies halfway between two heaps, the edges are half a unit lower. So too if a
   finer group's converted units would lie on them. If a third group's then do, it's warned of.
