@@ -289,7 +289,7 @@ as a few heights measured in centimeters among those taken in inches. Strays may
 the same, have more digits than the rest, and lie among them or beyond either end. They're counted
 as written, and the note says how many values are on the step (src/strays.stet). A conversion
 that's exact, such as whole knots given as multiples of 1.852 km/h, bears them too, whatever its
-step's digits (src/heaps.stet). With more strays than that, the comb can come back with no warning.
+step's digits (src/heaps.stet).
 
 That takes **200 rows on a dozen steps or more**, far outliers aside, averaging five rows a step.
 Less is often enough. Strays beyond an end can change the step's last digits. Three kinds of column
@@ -301,9 +301,11 @@ may take more data, or bear fewer strays:
   kilograms given in pounds, which go up by just 2.2. Then the conversion hardly shows, and the
   step may be given as 2.2.
 
+Past one stray in twenty, the whole comb can come back, with no warning.
+
 ### Where a comb can remain
 
-The program gives no warning of any comb that's listed here.
+The combs that are listed here can come with no warning.
 
 A conversion is found even if the values heap up on some of its units, or come in groups with
 nothing between them. It's missed, or its step is a few percent off, if:

@@ -18,7 +18,7 @@ import ./sharing { Estimates, Member, Sharing }
 // From this many steps in a bin, half a step is too small to see, and round edges read better.
 const fine_steps_per_bin = 100
 
-// An edge belongs halfway between two `centers`, but see `hazards`.
+// An edge belongs halfway between two `centers`, unless it would meet one of the `hazards` there.
 pub type Plan { pub readonly centers: Grid, hazards: Hazards }
 
 // Values with noise lie on these `points`. Edges that have any of them go lower by `drop`.
